@@ -1,0 +1,3 @@
+# Why the Stars Smear
+
+A tracking display for a ranch of remote telescopes.
