@@ -1,0 +1,36 @@
+fn action_of(words: Str) -> Action? { parse("2027-01-09T03:00:00Z {words}", 30s)?.action }
+
+expect action_of("guide 0.5 -1.25") == Action.guide(0.5, -1.25)
+expect action_of("guide\t+1  2\r") == Action.guide(1.0, 2.0)
+
+test action_of {
+  "start  # M42, red" => some(Action.start)
+  "end"               => some(Action.end)
+  "dither"            => some(Action.shift(:dither, 30s))
+  "dither 7.5"        => some(Action.shift(:dither, 7500ms))
+  "slew"              => some(Action.shift(:slew, 30s))
+  "slew 0"            => some(Action.shift(:slew, 0s))
+}
+
+test "blank lines and comments hold no event" {
+  expect parse(each("", "  \r", "# clear skies"), 30s) is none
+}
+
+test "a time may have an offset" {
+  expect parse("2027-01-08T20:00:00-07:00 end", 30s) == parse("2027-01-09T03:00:00Z end", 30s)
+}
+
+test "a damaged line is refused, with the reason" {
+  expect parse("03:00 start", 30s) fails :bad_time
+  expect action_of(each("", "guide 1", "guide 1 2 3", "park", "end now")) fails :bad_action
+  expect action_of(each("guide x 0", "guide 0 NaN", "guide 1e9 0")) fails :bad_offset
+  expect action_of(each("dither -1", "slew soon", "slew 1e300")) fails :bad_settle
+}
+
+test "an event reads back from its line" (ms: u32, ra: Arcseconds, dec: Arcseconds, settle: u16) {
+  actions: List<Action> = [:guide(ra, dec), :start, :end, :shift(:slew, Duration.from_ms(settle))]
+  for action in actions {
+    event = Event { at: Moment.from_ms(ms), action }
+    expect parse(event.line(), 30s) == event
+  }
+}
