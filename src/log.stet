@@ -1,0 +1,146 @@
+// What one mount did in a night. This is where readings are dropped if they were taken during a
+// deliberate shift, so no other module ever sees one.
+import ./events { Arcseconds, Event }
+
+// The star isn't being watched while readings are further apart than this.
+pub const longest_gap = 30s
+
+pub data Reading {
+  at: Moment,
+  ra: Arcseconds,
+  dec: Arcseconds,
+  stretch: Size = 0,   // how many shifts came before it, each of which moved the intended spot
+  pointing: Size = 0,  // how many of those were slews
+}
+
+// Returns whether the star was watched without a break from the earlier reading to this one.
+pub fn Reading.follows(self, earlier: Reading) -> Bool {
+  @stretch == earlier.stretch and @at - earlier.at <= longest_gap
+}
+
+// A shift lasts until the mount has settled from it, and from any before it.
+pub data Shift { start: Moment, settled: Moment }
+
+// An exposure is abandoned if the next one starts before it has ended.
+pub type Shutter = open | closed | abandoned
+
+// While the shutter is open, `end` is the time of the log's latest event.
+pub data Exposure { start: Moment, end: Moment, shutter: Shutter } where start <= end
+
+pub fn Exposure.length(self) -> Duration { @end - @start }
+
+pub type Log {
+  pub readonly readings: List<Reading> = [],
+  pub readonly shifts: List<Shift> = [],
+  pub readonly exposures: List<Exposure> = [],
+  pub readonly latest: Moment? = none,
+  slews: Size = 0,
+}
+  // No reading that's kept was taken during a shift or its settling.
+  claim every reading in @readings { not is_shifting(@shifts, reading.at) }
+
+  // No moment is in two exposures.
+  claim every i in 0..@exposures.size {
+    every j in 0..i { @exposures[j].end <= @exposures[i].start }
+  }
+
+  claim every i in 0..@readings.size {
+    every j in 0..i { @readings[j].at <= @readings[i].at }
+  }
+  claim every i in 0..@shifts.size {
+    every j in 0..i { @shifts[j].settled <= @shifts[i].settled }
+  }
+  claim every shift in @shifts { @latest is some(latest) and shift.start <= latest }
+  claim every reading in @readings { @latest is some(latest) and reading.at <= latest }
+  claim every exposure in @exposures { @latest is some(latest) and exposure.end <= latest }
+
+spec fn is_shifting(shifts: [Shift], at: Moment) -> Bool {
+  any shift in shifts { shift.start <= at <= shift.settled }
+}
+
+pub fn Log.new() -> Log { Log {} }
+
+// Events have to come in order of time, and a shift before any reading with the same time.
+pub fn Log.accepts(self, event: Event) -> Bool {
+  if @latest is some(latest) and event.at < latest { return false }
+  not (event.action is :shift(_, _) and @readings.last()?.at == event.at)
+}
+
+pub fn Log.add(edit self, event: Event) {
+  require @accepts(event)
+
+  // A shift is recorded with all of its settling time, and never forgotten.
+  claim if event.action is :shift(_, settle) {
+    @shifts.size == (old @shifts).size + 1
+      and @shifts[..@shifts.size - 1] == old @shifts
+      and @shifts[@shifts.size - 1].start == event.at
+      and @shifts[@shifts.size - 1].settled
+        == max(event.at + settle, (old @shifts).last()?.settled else event.at)
+  } else {
+    @shifts == old @shifts
+  }
+
+  // Every other reading is kept.
+  claim if event.action is :guide(_, _) and not is_shifting(@shifts, event.at) {
+    @readings.size == (old @readings).size + 1 and @readings[@readings.size - 1].at == event.at
+  }
+
+  at = event.at
+  settled = @shifts.last()?.settled
+  @latest = at
+  if edit @exposures.last() is some(exposure) and exposure.shutter is :open {
+    shutter: Shutter = match event.action {
+      :start => :abandoned
+      :end => :closed
+      :guide(_, _) | :shift(_, _) => :open
+    }
+
+    exposure = Exposure { start: exposure.start, end: at, shutter }
+  }
+
+  match event.action {
+    :guide(ra, dec) => {
+      if settled is some(moment) and at <= moment { return }
+      @readings.push(Reading { at, ra, dec, stretch: @shifts.size, pointing: @slews })
+    }
+    :shift(kind, settle) => {
+      @shifts.push(Shift { start: at, settled: max(at + settle, settled else at) })
+      if kind is :slew { @slews += 1 }
+    }
+    :start => @exposures.push(Exposure { start: at, end: at, shutter: :open })
+    :end => {}
+  }
+}
+
+// Returns the readings from `start` up to, but not including, `end`.
+pub fn Log.readings_between(self, start: Moment, end: Moment) -> [Reading] {
+  require start <= end
+
+  claim identical(result, @readings.filter(reading => start <= reading.at < end))
+
+  first = @readings.partition_point(reading => reading.at < start)
+  after = @readings.partition_point(reading => reading.at < end)
+  @readings[first..after]
+}
+
+// Returns how much of an exposure went on shifts and their settling.
+pub fn Log.shifting_time(self, exposure: Exposure) -> Duration {
+  claim 0s <= result <= exposure.length()
+
+  first = @shifts.partition_point(shift => shift.settled <= exposure.start)
+  var total = 0s, counted_to = exposure.start
+  for shift in @shifts[first..] {
+    invariant exposure.start <= counted_to <= exposure.end
+    invariant 0s <= total <= counted_to - exposure.start
+
+    if shift.start >= exposure.end { break }
+    start = max(shift.start, counted_to)
+    end = min(shift.settled, exposure.end)
+    if start < end {
+      total += end - start
+      counted_to = end
+    }
+  }
+
+  total
+}
