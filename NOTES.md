@@ -17,5 +17,5 @@
 3. Nothing that the star did before my exposure started, or after it ended, spoils it or saves it.
 4. The wind is only blamed when a neighbor was jolted at the same moment.
 5. My breakdown counts every minute that my shutter was open, once.
-6. Time that nobody could judge is never reported as usable.
+6. An exposure is never called usable unless the star was watched for most of it.
 7. The verdicts are the same whether the logs are watched as they grow or read the next morning.

@@ -1,0 +1,106 @@
+// The shape of the star that an exposure records, and whether that spoils it.
+import ./log { Exposure, Log, Reading }
+
+// Fewer readings than this don't make a shape.
+const fewest_readings = 3
+
+pub data Point { ra: F64, dec: F64 }
+
+pub fn Point.along(self, direction: Point) -> F64 { @ra * direction.ra + @dec * direction.dec }
+
+// Returns each value less the mean of its stretch. A star that stays off its spot is still round,
+// and the jump from one stretch to the next was deliberate.
+pub fn centered(readings: [Reading], values: [F64]) -> List<F64> {
+  require values.size == readings.size
+
+  var result = List<F64>()
+  for stretch in readings.chunks_by(reading => reading.stretch) {
+    part = values[result.size..result.size + stretch.size]
+    mean = part.sum() / F64(part.size)
+    for value in part { result.push(value - mean) }
+  }
+
+  result
+}
+
+// Returns where the star's light fell, around its center.
+pub fn trail(readings: [Reading]) -> List<Point> {
+  ra = centered(readings, readings.map(reading => reading.ra))
+  dec = centered(readings, readings.map(reading => reading.dec))
+  List.filled_by(readings.size, i => Point { ra: ra[i], dec: dec[i] })
+}
+
+// `smear` is the star's RMS distance from its center in the direction where that's greatest, and
+// `width` is the same at right angles. Both are in arcseconds.
+pub data Shape { smear: F64, width: F64, direction: Point }
+
+pub fn Shape.of(readings: [Reading]) -> Shape {
+  points = trail(readings)
+  count = F64(max(points.size, 1))
+  ra = points.sum(point => point.ra * point.ra) / count
+  dec = points.sum(point => point.dec * point.dec) / count
+  both = points.sum(point => point.ra * point.dec) / count
+
+  // These give the eigenvalues of the covariance. Rounding can take the smaller just below 0.
+  middle = (ra + dec) / 2.0
+  reach = ((ra - dec) / 2.0).hypot(both)
+  angle = (2.0 * both).atan2(ra - dec) / 2.0
+  Shape {
+    smear: (middle + reach).sqrt(),
+    width: max(middle - reach, 0.0).sqrt(),
+    direction: Point { ra: angle.cos(), dec: angle.sin() },
+  }
+}
+
+// Returns for how long the star was watched without a break.
+pub fn watched_time(readings: [Reading]) -> Duration {
+  var total = 0s
+  for i in 1..readings.size {
+    if readings[i].follows(readings[i - 1]) { total += readings[i].at - readings[i - 1].at }
+  }
+
+  total
+}
+
+pub type Grade = usable | spoiled | unjudged
+
+// `shifting` is how much of the exposure went on shifts and their settling.
+pub data Judgment { shape: Shape, grade: Grade, shifting: Duration }
+
+pub fn judge(log: Log, exposure: Exposure, tolerance: F64) -> Judgment {
+  claim 0s <= result.shifting <= exposure.length()
+
+  // An exposure in which the star was hardly seen is neither passed nor failed.
+  claim if own_readings(log, exposure).size < 3 { result.grade is :unjudged }
+
+  readings = log.readings_between(exposure.start, exposure.end)
+  shifting = log.shifting_time(exposure)
+  shape = Shape.of(readings)
+  is_covered = readings.size >= fewest_readings
+    and watched_time(readings) * 4 >= (exposure.length() - shifting) * 3
+
+  grade: Grade = if not is_covered {
+    :unjudged
+  } else if shape.smear <= tolerance {
+    :usable
+  } else {
+    :spoiled
+  }
+
+  Judgment { shape, grade, shifting }
+}
+
+spec fn own_readings(log: Log, exposure: Exposure) -> [Reading] {
+  log.readings.filter(reading => exposure.start <= reading.at < exposure.end)
+}
+
+// Whatever else two logs hold, they give an exposure the same shape and grade if they agree on its
+// own readings and on how much of it went on shifts.
+pub proof fn only_its_own_readings_count(a: Log, b: Log, exposure: Exposure, tolerance: F64) {
+  require identical(own_readings(a, exposure), own_readings(b, exposure))
+  require a.shifting_time(exposure) == b.shifting_time(exposure)
+
+  claim if judge(a, exposure, tolerance) returns first {
+    if judge(b, exposure, tolerance) returns second { identical(first, second) }
+  }
+}

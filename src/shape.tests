@@ -1,0 +1,62 @@
+import ./events { Event }
+import ./helpers { dither, end, guide, log_of, start }
+
+// Judges an exposure from second 100 to second 200.
+fn judged(events: [Event]) -> Judgment {
+  log = log_of(events + [start(100), end(200)])
+  judge(log, log.exposures[0], 1.0)
+}
+
+fn readings(from: Int, to: Int, ra: fn(Int) -> F64) -> List<Event> {
+  List.filled_by(to - from, i => guide(from + i, ra(from + i)))
+}
+
+fn swing(second: Int) -> F64 {
+  if second % 2 == 0 { 1.0 } else { -1.0 }
+}
+
+test "the smear is measured along the star's longest direction" {
+  shape = judged(List.filled_by(100, i => guide(100 + i, 3.0 * swing(i), 4.0 * swing(i)))).shape
+  expect shape.smear.is_near(5.0, 1e-9) and shape.width < 1e-6
+  expect shape.direction.ra.is_near(0.6, 1e-9) and shape.direction.dec.is_near(0.8, 1e-9)
+}
+
+test "an exposure is spoiled once its smear is over the tolerance" {
+  expect judged(readings(100, 200, second => swing(second))).grade is :usable
+  expect judged(readings(100, 200, second => 1.01 * swing(second))).grade is :spoiled
+}
+
+test "a star that stays off its spot is still round" {
+  expect judged(readings(100, 200, _ => 7.0)).grade is :usable
+}
+
+test "wild readings just before and just after don't count" {
+  wild = readings(0, 300, second => if 100 <= second < 200 { 0.0 } else { 50.0 * swing(second) })
+  expect judged(wild).shape.smear == 0.0 and judged(wild).grade is :usable
+}
+
+test "calm readings before and after don't save it" {
+  calm = readings(0, 999, second => if 100 <= second < 200 { 1.5 * swing(second) } else { 0.0 })
+  expect judged(calm).grade is :spoiled
+}
+
+test "neither a shift's settling nor its jump counts as smear" {
+  events = readings(100, 200, second => if second < 140 {
+    3.0
+  } else if second <= 180 {
+    40.0 * swing(second)
+  } else {
+    -2.0
+  })
+
+  judgment = judged(events + [dither(140, 40s)])
+  expect judgment.shape.smear == 0.0 and judgment.grade is :usable and judgment.shifting == 40s
+}
+
+test "the star has to be watched for three quarters of an exposure" {
+  expect judged(readings(100, 176, _ => 0.0)).grade is :usable
+  expect judged(readings(100, 175, _ => 0.0)).grade is :unjudged
+  expect judged(readings(100, 130, _ => 0.0) + readings(170, 200, _ => 0.0)).grade is :unjudged
+  expect judged([]).grade is :unjudged
+  expect judged([dither(90, 200s)]).grade is :unjudged
+}
