@@ -1,0 +1,45 @@
+import math { tau }
+import random
+import ./events { Event }
+import ./helpers { at, dither, guide, log_of }
+
+// Returns the jolts in 1,000 seconds of this motion, with some noise on top.
+fn jolts_in(more: [Event], ra: fn(Int) -> F64) -> List<Jolt> {
+  var rng = random.new(1), detector = Detector.new(1.0)
+  events = List.filled_by(1000, i => guide(i, ra(i) + 0.2 * rng.normal(), 0.2 * rng.normal()))
+  for reading in log_of(events + more).readings { _ = detector.add(reading) }
+  detector.jolts
+}
+
+test "noise, drift and the swing of a gear aren't jolts" {
+  period = each(20.0, 120.0, 480.0)
+  expect jolts_in([], second => 3.0 * (tau * F64(second) / period).sin()).is_empty()
+  expect jolts_in([], second => 0.1 * F64(second)).is_empty()
+}
+
+test "a push is one jolt, which lasts until the star comes back" {
+  expect jolts_in([], second => if 300 <= second < 340 { 4.0 } else { 0.0 })
+    == [Jolt { last_calm: at(299), last_kick: at(300), end: at(339) }]
+}
+
+test "minutes of shaking are one jolt" {
+  jolts = jolts_in([], second => if 300 <= second < 600 { 4.0 * F64(second % 3 - 1) } else { 0.0 })
+  expect jolts == [Jolt { last_calm: at(299), last_kick: at(599), end: at(599) }]
+}
+
+test "a star that stays where it was pushed is calm again a minute later" {
+  expect jolts_in([], second => if second >= 300 { 4.0 } else { 0.0 })
+    == [Jolt { last_calm: at(299), last_kick: at(300), end: at(360) }]
+}
+
+test "the jump of a shift isn't a jolt" {
+  expect jolts_in([dither(300, each(0s, 20s))], second => if second >= 300 { 9.0 } else { 0.0 })
+    .is_empty()
+}
+
+test "jolts are found by their time" {
+  jolts = jolts_in([], second => if second % 200 == 100 { 5.0 } else { 0.0 })
+  expect jolts.size == 5
+  expect between(jolts, at(300), at(650)).map(jolt => jolt.end) == [at(300), at(500)]
+  expect between(jolts, at(301), at(490)).is_empty()
+}
