@@ -1,0 +1,45 @@
+// Counts the complete turns of a gear that have been watched.
+
+// A turn is only complete if the star was seen in each of this many equal parts of it.
+const sector_count = 4
+
+// `turn` is the latest of the `visits` turns in which the star was seen in this part.
+type Sector { turn: Int = -1, visits: Size = 0 }
+
+pub type Turns {
+  pub readonly period: Duration,
+  pub readonly first: Moment,
+  pub readonly last: Moment,
+  watched: Duration = 0s,
+  sectors: [Sector; sector_count] = [Sector {}; sector_count],
+} where period > 0s
+  claim 0s <= @watched <= @last - @first
+
+pub fn Turns.new(period: Duration, at: Moment) -> Turns {
+  require period > 0s
+
+  Turns { period, first: at, last: at }
+}
+
+// `is_unbroken` says whether the star has been watched since the last call.
+pub fn Turns.see(edit self, at: Moment, is_unbroken: Bool) {
+  require at >= @last
+
+  if is_unbroken { @watched += at - @last }
+  @last = at
+  position = (at - @first) * sector_count / @period
+  edit sector = @sectors[position % sector_count]
+  if sector.turn != position / sector_count {
+    sector = Sector { turn: position / sector_count, visits: sector.visits + 1 }
+  }
+}
+
+// The gaps that dithers leave in one turn can be made up in others.
+pub fn Turns.complete(self) -> Int {
+  // No turn is counted before the gear has had the time to make it.
+  claim result * @period.micros() <= (@last - @first).micros()
+
+  var turns = @watched / @period
+  for sector in @sectors { turns = min(turns, sector.visits) }
+  turns
+}
