@@ -1,0 +1,121 @@
+// Fits a mount's drift, and a wave for each of its gears, to its readings as they come.
+//
+// Only the right ascension axis turns while a mount tracks, so that's where the waves are.
+import math { tau }
+import ./log { Reading }
+import ./regression { Regression }
+import ./turns { Turns }
+
+pub const turns_to_blame = 3
+
+// The fit mostly remembers this many turns of the slowest gear, so that it follows a gear that gets
+// worse, or whose period is a little off.
+const remembered_turns = 4
+const shortest_memory = 20m
+
+// `sine` and `cosine` are in arcseconds, and are 0 until one turn is complete.
+pub data Wave { period: Duration, turns: Int, sine: F64 = 0.0, cosine: F64 = 0.0 }
+
+pub fn Wave.amplitude(self) -> F64 { @sine.hypot(@cosine) }
+
+// What was known at the time `at`. The drifts are in arcseconds a second.
+pub data Fit {
+  at: Moment,
+  since: Moment,  // the first reading after the latest slew
+  pointing: Size,
+  waves: List<Wave>,
+  ra_drift: F64,
+  dec_drift: F64,
+}
+
+fn angle(elapsed: Duration, period: Duration) -> F64 {
+  tau * F64(elapsed.micros().floor_mod(period.micros())) / F64(period.micros())
+}
+
+// Returns how far this gear had moved the star at a reading. A slew leaves the gears in unknown
+// positions, so a fit says nothing about the other side of one.
+pub fn Fit.error_from(self, wave: Wave, reading: Reading) -> F64 {
+  if reading.pointing != @pointing { return 0.0 }
+  turned = angle(reading.at - @since, wave.period)
+  wave.sine * turned.sin() + wave.cosine * turned.cos()
+}
+
+pub fn Fit.gear_error(self, reading: Reading) -> F64 {
+  @waves.sum(wave => @error_from(wave, reading))
+}
+
+// The regression's columns. Each gear's sine and cosine follow them.
+const ra_column = 0
+const dec_column = 1
+const time_column = 2
+
+fn sine_column(gear: Size) -> Size { 3 + 2 * gear }
+
+// Follows a mount from one slew to the next.
+pub type Fitter {
+  since: Moment,
+  pub readonly previous: Reading,
+  run_start: Moment,
+  memory: Duration,
+  gears: List<Turns>,
+  regression: Regression,
+}
+
+// `first` has to be passed to `add` too.
+pub fn Fitter.new(periods: [Duration], first: Reading) -> Fitter {
+  Fitter {
+    since: first.at,
+    previous: first,
+    run_start: first.at,
+    memory: max((periods.max() else 0s) * remembered_turns, shortest_memory),
+    gears: periods.map(period => Turns.new(period, first.at)),
+    regression: Regression.new(sine_column(periods.size)),
+  }
+}
+
+// Takes the next calm reading. `is_unbroken` is false if any were left out since the last one.
+pub fn Fitter.add(edit self, reading: Reading, is_unbroken: Bool) {
+  // After a break the star may be somewhere new. Nor should a run's mean outlive the fit's memory.
+  if not is_unbroken or reading.at - @run_start > @memory {
+    @regression.start_run()
+    @run_start = reading.at
+  }
+
+  elapsed = reading.at - @since
+  var row: List<F64> = [reading.ra, reading.dec, elapsed.float_seconds()]
+  for edit gear in @gears {
+    gear.see(reading.at, is_unbroken)
+    turned = angle(elapsed, gear.period)
+    row.extend([turned.sin(), turned.cos()])
+  }
+
+  age = (reading.at - @previous.at).float_seconds() / @memory.float_seconds()
+  @regression.add(row, (-age).exp())
+  @previous = reading
+}
+
+pub fn Fitter.fit(self) -> Fit {
+  var waves = @gears.map(gear => Wave { period: gear.period, turns: gear.complete() })
+
+  // Part of a turn looks like drift, and fitting both would give wild answers.
+  var inputs: List<Size> = [time_column]
+  for gear, wave in waves {
+    if wave.turns > 0 { inputs.extend([sine_column(gear), sine_column(gear) + 1]) }
+  }
+
+  weights = @regression.solve(inputs, ra_column)
+  for gear, edit wave in waves {
+    if inputs.find(sine_column(gear)) is some(at) {
+      (wave.sine, wave.cosine) = (weights[at], weights[at + 1])
+    }
+  }
+
+  Fit {
+    at: @previous.at,
+    since: @since,
+    pointing: @previous.pointing,
+    waves,
+    ra_drift: weights[0],
+    dec_drift: @regression.solve([time_column], dec_column)[0],
+  }
+}
