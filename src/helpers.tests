@@ -1,6 +1,8 @@
 // What the tests build logs from. Their times are seconds into a night.
+import math { tau }
 import ./events { Event }
 import ./log { Log }
+import ./ranch { Gear, Mount }
 
 pub fn at(second: Int) -> Moment { Moment.from_seconds(1_799_460_000 + second) }
 
@@ -26,4 +28,17 @@ pub fn log_of(events: [Event]) -> Log {
   }
 
   log
+}
+
+// Ann's mount, which has a worm gear that turns in 400 seconds.
+pub fn mount(name: Str, east: F64 = 0.0) -> Mount {
+  Mount { name, owner: "Ann", east, north: 0.0, gears: [Gear { name: "worm", period: 400.0 }] }
+}
+
+// That gear's error, with an amplitude of 1.
+pub fn worm(second: Int) -> F64 { (tau * F64(second) / 400.0).sin() }
+
+// Returns a reading for each second from `from` up to `to`.
+pub fn readings(from: Int, to: Int, ra: fn(Int) -> F64) -> List<Event> {
+  List.filled_by(to - from, i => guide(from + i, ra(from + i)))
 }

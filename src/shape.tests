@@ -1,14 +1,10 @@
 import ./events { Event }
-import ./helpers { dither, end, guide, log_of, start }
+import ./helpers { dither, end, guide, log_of, readings, start }
 
 // Judges an exposure from second 100 to second 200.
 fn judged(events: [Event]) -> Judgment {
   log = log_of(events + [start(100), end(200)])
   judge(log, log.exposures[0], 1.0)
-}
-
-fn readings(from: Int, to: Int, ra: fn(Int) -> F64) -> List<Event> {
-  List.filled_by(to - from, i => guide(from + i, ra(from + i)))
 }
 
 fn swing(second: Int) -> F64 {
