@@ -29,7 +29,7 @@ pub type Telescope {
   events: List<Event> = [],
   used: Size = 0,
 
-  detector: Detector,
+  pub readonly detector: Detector,
   fitter: Fitter? = none,
   was_calm: Bool = false,
   fits: List<Fit> = [],

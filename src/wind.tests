@@ -1,0 +1,35 @@
+import ./helpers { at, mount, readings }
+
+type Neighbor = parked | calm | jolted(second: Int)
+
+fn telescope_of(neighbor: Neighbor) -> Telescope {
+  var made = Telescope.new(mount("N"))
+  if neighbor is :parked { return made }
+  for event in readings(0, 200, second => if neighbor == :jolted(second) { 5.0 } else { 0.0 }) {
+    made.add_line(event.line())
+  }
+
+  _ = made.catch_up()
+  made
+}
+
+// Returns whether a jolt between seconds 99 and 100 is a gust.
+fn is_gust_among(neighbors: [Neighbor]) -> Bool {
+  jolt = Jolt { last_calm: at(99), last_kick: at(100), end: at(130) }
+  is_gust(jolt, List.filled_by(neighbors.size, i => Size(i)), neighbors.map(telescope_of))
+}
+
+test "a jolt that nobody shares isn't a gust" {
+  expect not is_gust_among([]) and not is_gust_among([:parked]) and not is_gust_among([:calm])
+}
+
+test "a neighbor's jolt has to come within seconds" {
+  expect is_gust_among([:jolted(each(95, 100, 105))])
+  expect not is_gust_among([:jolted(each(94, 106, 120))])
+}
+
+test "one neighbor is enough among three, but it takes two in a crowd" {
+  expect is_gust_among([:jolted(100), :calm, :calm, :parked, :parked])
+  expect not is_gust_among([:jolted(100), :calm, :calm, :calm])
+  expect is_gust_among([:jolted(100), :jolted(102), :calm, :calm])
+}
