@@ -1,0 +1,147 @@
+// Splits an exposure's smear into what the gears, the drift and the wind did, and names the cause.
+import ./fit { Fit, turns_to_blame }
+import ./jolts { Jolt }
+import ./log { Reading }
+import ./regression { Regression }
+import ./shape { Point, centered }
+
+// A slope can't be trusted unless this much of the exposure was calm in one piece.
+const calm_share_for_drift = 0.125
+
+// What's known of an exposure. `gusts` are those of its `jolts` that neighbors shared.
+pub data Evidence { readings: [Reading], fit: Fit, jolts: List<Jolt>, gusts: List<Jolt> }
+
+fn is_in(jolts: [Jolt], reading: Reading) -> Bool { jolts.any(jolt => jolt.covers(reading.at)) }
+
+// Returns the exposure's own drift, in arcseconds a second. Jolts and the gears' waves are left
+// out, and so is any step that a jolt left behind.
+fn Evidence.drift(self) -> Point {
+  var regression = Regression.new(3), longest_run = 0
+  for run in @readings.chunks_by(reading => (reading.stretch, is_in(@jolts, reading))) {
+    if is_in(@jolts, run[0]) { continue }
+    longest_run = max(longest_run, run.size)
+    regression.start_run()
+    for reading in run {
+      seconds = (reading.at - run[0].at).float_seconds()
+      regression.add([seconds, reading.ra - @fit.gear_error(reading), reading.dec], 1.0)
+    }
+  }
+
+  if F64(longest_run) < calm_share_for_drift * F64(@readings.size) {
+    return Point { ra: 0.0, dec: 0.0 }
+  }
+
+  Point { ra: regression.solve([0], 1)[0], dec: regression.solve([0], 2)[0] }
+}
+
+// Returns how far each reading in a gust was from the calm ones, and 0 for the other readings.
+fn Evidence.gust_motion(self, unexplained: [F64]) -> List<F64> {
+  var motion = List<F64>()
+  for stretch in @readings.chunks_by(reading => reading.stretch) {
+    values = unexplained[motion.size..motion.size + stretch.size]
+    var calm = List<F64>()
+    for i, reading in stretch {
+      if not is_in(@jolts, reading) { calm.push(values[i]) }
+    }
+
+    level = if calm.is_empty() { 0.0 } else { calm.sum() / F64(calm.size) }
+    for i, reading in stretch {
+      motion.push(if is_in(@gusts, reading) { values[i] - level } else { 0.0 })
+    }
+  }
+
+  motion
+}
+
+// The star's motion in one direction, and the parts that add up to it. Each list has a value for
+// each reading, in arcseconds.
+pub data Parts {
+  motion: List<F64>,
+  gears: List<List<F64>>,
+  ra_drift: List<F64>,
+  dec_drift: List<F64>,
+  wind: List<F64>,
+  rest: List<F64>,
+}
+
+fn subtract(edit values: [F64], part: [F64]) {
+  for i, edit value in values { value -= part[i] }
+}
+
+pub fn Evidence.parts(self, direction: Point) -> Parts {
+  positions = @readings.map(reading => Point { ra: reading.ra, dec: reading.dec }.along(direction))
+  motion = centered(@readings, positions)
+  gears = @fit.waves.map(wave => {
+    centered(@readings, @readings.map(reading => @fit.error_from(wave, reading) * direction.ra))
+  })
+
+  drift = @drift()
+  seconds = centered(@readings, @readings.map(reading => (reading.at - @fit.at).float_seconds()))
+  ra_drift = seconds.map(second => second * drift.ra * direction.ra)
+  dec_drift = seconds.map(second => second * drift.dec * direction.dec)
+
+  var rest = copy motion
+  for gear in gears { subtract(edit rest, gear) }
+  subtract(edit rest, ra_drift)
+  subtract(edit rest, dec_drift)
+  wind = @gust_motion(rest)
+  subtract(edit rest, wind)
+  Parts { motion, gears, ra_drift, dec_drift, wind, rest }
+}
+
+// Returns how much of the motion's variance a part accounts for. The shares add up to 1, and one is
+// negative if that part worked against the others.
+pub fn Parts.share(self, part: [F64]) -> F64 {
+  total = @motion.sum(value => value * value)
+  var shared = 0.0
+  for i, value in @motion { shared += value * part[i] }
+  if total > 0.0 { shared / total } else { 0.0 }
+}
+
+// `too_early` is for what may be a gear's doing, before enough of its turns have been watched.
+pub type Cause = gear(index: Size) | drift | wind | too_early | unexplained
+
+// Returns whether a gear is so slow and so new that part of its turn could pass for drift.
+fn Evidence.may_mistake_gear_for_drift(self) -> Bool {
+  first = @readings.first() else return false
+  length = @readings[@readings.size - 1].at - first.at
+  @fit.waves.any(wave => wave.turns == 0 and wave.period * 2 > length)
+}
+
+// Names whatever has the largest share of the motion in the direction of the smear.
+pub fn Evidence.cause(self, direction: Point) -> Cause {
+  claim if result is :gear(index) { index < @fit.waves.size and @fit.waves[index].turns >= 3 }
+  claim if result is :wind { not @gusts.is_empty() }
+
+  parts = @parts(direction)
+  var gears = 0.0, doubtful = 0.0, worst_gear: (Size, F64)? = none
+  for index, wave in @fit.waves {
+    share = parts.share(parts.gears[index])
+    if wave.turns < turns_to_blame {
+      doubtful += share
+    } else {
+      gears += share
+      if not (worst_gear is some((_, worst)) and worst >= share) { worst_gear = (index, share) }
+    }
+  }
+
+  var drift = parts.share(parts.dec_drift)
+  ra_drift = parts.share(parts.ra_drift)
+  if @may_mistake_gear_for_drift() { doubtful += ra_drift } else { drift += ra_drift }
+
+  // A tie goes to the earlier suspect, which accuses less.
+  var suspects: List<(Cause, F64)> = [
+    (:unexplained, parts.share(parts.rest)),
+    (:too_early, doubtful),
+    (:drift, drift),
+  ]
+
+  if not @gusts.is_empty() { suspects.push((:wind, parts.share(parts.wind))) }
+  if worst_gear is some((index, _)) { suspects.push((:gear(index), gears)) }
+  var (cause, largest) = suspects[0]
+  for (suspect, share) in suspects {
+    if share > largest { (cause, largest) = (suspect, share) }
+  }
+
+  cause
+}

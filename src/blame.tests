@@ -1,0 +1,90 @@
+import random
+import ./fit { Wave }
+import ./helpers { at, worm }
+import ./shape { Shape }
+
+// An exposure of 300 seconds, with some noise on top of this motion.
+fn exposure_of(motion: fn(Int) -> (F64, F64)) -> List<Reading> {
+  var rng = random.new(3)
+  List.filled_by(300, second => {
+    (ra, dec) = motion(second)
+    Reading { at: at(second), ra: ra + 0.2 * rng.normal(), dec: dec + 0.2 * rng.normal() }
+  })
+}
+
+// A fit with a fast gear that's sound, and a worm with this amplitude.
+fn fit_with(turns: Int, amplitude: F64) -> Fit {
+  waves: List<Wave> = [
+    Wave { period: 50s, turns: 9 },
+    Wave { period: 400s, turns, sine: amplitude },
+  ]
+  Fit { at: at(299), since: at(-4000), pointing: 0, waves, ra_drift: 0.0, dec_drift: 0.0 }
+}
+
+fn cause_of(readings: [Reading], fit: Fit, jolts: [Jolt] = [], gusts: [Jolt] = []) -> Cause {
+  Evidence { readings, fit, jolts, gusts }.cause(Shape.of(readings).direction)
+}
+
+fn jolt(from: Int, to: Int) -> Jolt {
+  Jolt { last_calm: at(from - 1), last_kick: at(from), end: at(to) }
+}
+
+test "a gear is blamed after three turns, and nothing is blamed in its place before that" {
+  readings = exposure_of(second => (3.0 * worm(second), 0.0))
+  expect cause_of(readings, fit_with(0, 0.0)) is :too_early
+  expect cause_of(readings, fit_with(each(1, 2), 3.0)) is :too_early
+  expect cause_of(readings, fit_with(3, 3.0)) == :gear(1)
+}
+
+test "drift in RA waits for one turn of the slowest gear, but drift in Dec doesn't" {
+  in_ra = exposure_of(second => (0.02 * F64(second), 0.0))
+  in_dec = exposure_of(second => (0.0, 0.02 * F64(second)))
+  expect cause_of(in_ra, fit_with(0, 0.0)) is :too_early
+  expect cause_of(in_ra, fit_with(1, 0.0)) is :drift
+  expect cause_of(in_dec, fit_with(0, 0.0)) is :drift
+}
+
+test "the larger of two faults is blamed" {
+  expect cause_of(
+    exposure_of(second => (3.0 * worm(second) - 0.005 * F64(second), 0.0)),
+    fit_with(3, 3.0),
+  ) == :gear(1)
+  expect cause_of(exposure_of(second => (worm(second) - 0.03 * F64(second), 0.0)), fit_with(3, 1.0))
+    is :drift
+}
+
+test "a jolt is only the wind if it's a gust" {
+  readings = exposure_of(second => if second >= 250 { (4.0, 3.0) } else { (0.0, 0.0) })
+  push = [jolt(250, 299)]
+  expect cause_of(readings, fit_with(3, 0.0), push, push) is :wind
+  expect cause_of(readings, fit_with(3, 0.0), push) is :unexplained
+}
+
+test "the step that a snag leaves isn't drift" {
+  readings = exposure_of(second => (0.0, if second >= 150 { 5.0 } else { 0.0 }))
+  expect cause_of(readings, fit_with(3, 0.0), [jolt(150, 210)]) is :unexplained
+}
+
+test "a gear with a bad record isn't blamed for a smear that doesn't match its wave" {
+  readings = exposure_of(second => (if second % 2 == 0 { 4.0 } else { -4.0 }, 0.0))
+  expect cause_of(readings, fit_with(9, 3.0)) is :unexplained
+}
+
+test "the shares add up to the whole smear" {
+  readings = exposure_of(second => {
+    (2.0 * worm(second) + if 40 <= second <= 60 { 6.0 } else { 0.0 }, 0.01 * F64(second))
+  })
+
+  evidence = Evidence {
+    readings,
+    fit: fit_with(3, 2.0),
+    jolts: [jolt(40, 60)],
+    gusts: [jolt(40, 60)],
+  }
+
+  parts = evidence.parts(Shape.of(readings).direction)
+  shares = (parts.gears + [parts.ra_drift, parts.dec_drift, parts.wind, parts.rest]).map(
+    part => parts.share(part)
+  )
+  expect shares.sum().is_near(1.0, 1e-9) and parts.share(parts.rest).abs() < 0.05
+}
