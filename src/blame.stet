@@ -101,8 +101,8 @@ pub fn Parts.share(self, part: [F64]) -> F64 {
 // `too_early` is for what may be a gear's doing, before enough of its turns have been watched.
 pub type Cause = gear(index: Size) | drift | wind | too_early | unexplained
 
-// Returns whether a gear is so slow and so new that part of its turn could pass for drift.
-fn Evidence.may_mistake_gear_for_drift(self) -> Bool {
+// Returns whether a gear that has no wave yet turns less than twice in the exposure.
+fn Evidence.has_unknown_slow_gear(self) -> Bool {
   first = @readings.first() else return false
   length = @readings[@readings.size - 1].at - first.at
   @fit.waves.any(wave => wave.turns == 0 and wave.period * 2 > length)
@@ -127,14 +127,17 @@ pub fn Evidence.cause(self, direction: Point) -> Cause {
 
   var drift = parts.share(parts.dec_drift)
   ra_drift = parts.share(parts.ra_drift)
-  if @may_mistake_gear_for_drift() { doubtful += ra_drift } else { drift += ra_drift }
+  var rest = parts.share(parts.rest)
+  if @has_unknown_slow_gear() {
+    // Part of a turn looks like drift in RA, or like a smooth curve that nothing explains.
+    doubtful += ra_drift
+    if @jolts.is_empty() { doubtful += replace(edit rest, 0.0) }
+  } else {
+    drift += ra_drift
+  }
 
   // A tie goes to the earlier suspect, which accuses less.
-  var suspects: List<(Cause, F64)> = [
-    (:unexplained, parts.share(parts.rest)),
-    (:too_early, doubtful),
-    (:drift, drift),
-  ]
+  var suspects: List<(Cause, F64)> = [(:unexplained, rest), (:too_early, doubtful), (:drift, drift)]
 
   if not @gusts.is_empty() { suspects.push((:wind, parts.share(parts.wind))) }
   if worst_gear is some((index, _)) { suspects.push((:gear(index), gears)) }

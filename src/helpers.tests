@@ -2,7 +2,8 @@
 import math { tau }
 import ./events { Event }
 import ./log { Log }
-import ./ranch { Gear, Mount }
+import ./night { Night }
+import ./ranch { Gear, Mount, Ranch }
 
 pub fn at(second: Int) -> Moment { Moment.from_seconds(1_799_460_000 + second) }
 
@@ -41,4 +42,21 @@ pub fn worm(second: Int) -> F64 { (tau * F64(second) / 400.0).sin() }
 // Returns a reading for each second from `from` up to `to`.
 pub fn readings(from: Int, to: Int, ra: fn(Int) -> F64) -> List<Event> {
   List.filled_by(to - from, i => guide(from + i, ra(from + i)))
+}
+
+// Returns back-to-back exposures of 200 seconds from the start of the night.
+pub fn exposures(count: Size) -> List<Event> {
+  List.filled_by(2 * count, i => if i % 2 == 0 { start(100 * i) } else { end(100 * (i + 1)) })
+}
+
+// Returns a night of mounts M0, M1 and so on, which stand this many meters apart, with these logs.
+pub fn night_of(logs: [List<Event>], spacing: F64 = 5.0) -> Night {
+  mounts = List.filled_by(logs.size, i => mount("M{i}", spacing * F64(i)))
+  var night = Night.new(Ranch { name: "Mesa", mounts })
+  for index, events in logs {
+    for event in events { night.add_line(index, event.line()) }
+  }
+
+  night.refresh()
+  night
 }

@@ -33,6 +33,7 @@ pub type Log {
   pub readonly readings: List<Reading> = [],
   pub readonly shifts: List<Shift> = [],
   pub readonly exposures: List<Exposure> = [],
+  pub readonly earliest: Moment? = none,
   pub readonly latest: Moment? = none,
   slews: Size = 0,
 }
@@ -87,7 +88,7 @@ pub fn Log.add(edit self, event: Event) {
 
   at = event.at
   settled = @shifts.last()?.settled
-  @latest = at
+  (@earliest, @latest) = (@earliest else at, at)
   if edit @exposures.last() is some(exposure) and exposure.shutter is :open {
     shutter: Shutter = match event.action {
       :start => :abandoned

@@ -1,0 +1,122 @@
+// One night on the whole ranch: every mount's log, and a verdict on each of its exposures.
+import ./blame { Cause, Evidence }
+import ./jolts { Jolt }
+import ./log { Exposure }
+import ./ranch { Ranch }
+import ./shape { Judgment, judge }
+import ./telescope { Telescope }
+import ./wind
+
+// A new line can lengthen a jolt that began up to a minute earlier, and so make a gust of a
+// neighbor's. Verdicts on exposures that ended longer ago than this can't change.
+const reach_of_a_line = 2m
+
+// Only a spoiled exposure has a cause.
+pub data Verdict { exposure: Exposure, judgment: Judgment, cause: Cause? }
+  where 0s <= judgment.shifting <= exposure.length()
+
+// The lists are in the order of the ranch's mounts.
+pub type Night {
+  pub readonly name: Text,
+  pub readonly telescopes: List<Telescope>,
+  pub readonly neighbors: List<List<Size>>,
+  pub readonly verdicts: List<List<Verdict>>,
+  has_cleared_a_log: Bool = false,
+}
+
+pub fn Night.new(ranch: Ranch) -> Night {
+  Night {
+    name: ranch.name,
+    telescopes: ranch.mounts.map(Telescope.new),
+    neighbors: List.filled_by(ranch.mounts.size, index => ranch.neighbors_of(index)),
+    verdicts: List.filled(ranch.mounts.size, List<Verdict>()),
+  }
+}
+
+// Neither of these changes a verdict until `refresh`.
+pub fn Night.add_line(edit self, mount: Size, line: [u8]) { @telescopes[mount].add_line(line) }
+
+pub fn Night.clear_log(edit self, mount: Size) {
+  @telescopes[mount] = Telescope.new(@telescopes[mount].mount)
+  @has_cleared_a_log = true
+}
+
+// Brings the verdicts up to date with the lines that have been added.
+pub fn Night.refresh(edit self) {
+  var changes = List<Moment>()
+  for edit telescope in @telescopes {
+    if telescope.catch_up() is some(earliest) { changes.push(earliest) }
+  }
+
+  if replace(edit @has_cleared_a_log, false) {
+    for edit verdicts in @verdicts { verdicts.clear() }
+  }
+
+  for mount in 0..@telescopes.size {
+    if changes.min() is some(earliest) {
+      @verdicts[mount].retain(verdict => {
+        verdict.exposure.shutter is not :open and verdict.exposure.end < earliest - reach_of_a_line
+      })
+    }
+
+    for index in @verdicts[mount].size..@telescopes[mount].log.exposures.size {
+      verdict = @verdict_on(mount, @telescopes[mount].log.exposures[index])
+      @verdicts[mount].push(verdict)
+    }
+  }
+}
+
+fn Night.verdict_on(self, mount: Size, exposure: Exposure) -> Verdict {
+  // Blame never changes the judgment, which comes from the exposure's own readings.
+  claim identical(
+    result.judgment,
+    judge(@telescopes[mount].log, exposure, @telescopes[mount].mount.tolerance),
+  )
+  claim (result.cause is not none) == (result.judgment.grade is :spoiled)
+
+  claim if result.cause is some(:gear(index)) {
+    @telescopes[mount].fit_before(exposure.end) is some(fit) and fit.waves[index].turns >= 3
+  }
+
+  claim if result.cause is some(:wind) {
+    any jolt in @jolts_in(mount, exposure) { @is_gust(mount, jolt) }
+  }
+
+  telescope = @telescopes[mount]
+  judgment = judge(telescope.log, exposure, telescope.mount.tolerance)
+  if judgment.grade is not :spoiled { return Verdict { exposure, judgment, cause: none } }
+  evidence = @evidence(mount, exposure) else panic("a spoiled exposure has readings, and so a fit")
+  Verdict { exposure, judgment, cause: evidence.cause(judgment.shape.direction) }
+}
+
+// Returns none if the mount had no readings by the end of the exposure.
+pub fn Night.evidence(self, mount: Size, exposure: Exposure) -> Evidence? {
+  telescope = @telescopes[mount]
+  jolts = @jolts_in(mount, exposure)
+  Evidence {
+    readings: telescope.log.readings_between(exposure.start, exposure.end),
+    fit: try telescope.fit_before(exposure.end),
+    gusts: jolts.filter(jolt => @is_gust(mount, jolt)),
+    jolts,
+  }
+}
+
+// Minutes of shaking only count as a gust if the neighbors shook during this exposure, so each jolt
+// is cut down to it.
+fn Night.jolts_in(self, mount: Size, exposure: Exposure) -> List<Jolt> {
+  @telescopes[mount].jolts_between(exposure.start, exposure.end).map(jolt => Jolt {
+    last_calm: max(jolt.last_calm, min(exposure.start - 1s, jolt.last_kick - 1s)),
+    last_kick: min(jolt.last_kick, exposure.end),
+    end: jolt.end,
+  })
+}
+
+pub fn Night.is_gust(self, mount: Size, jolt: Jolt) -> Bool {
+  wind.is_gust(jolt, @neighbors[mount], @telescopes)
+}
+
+// Returns the times of the first and the latest event in any log.
+pub fn Night.span(self) -> (Moment, Moment)? {
+  first = try @telescopes.filter_map(telescope => telescope.log.earliest).min()
+  (first, try @telescopes.filter_map(telescope => telescope.log.latest).max())
+}

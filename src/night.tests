@@ -1,0 +1,117 @@
+import ./events { Event }
+import ./helpers { at, dither, end, exposures, guide, night_of, readings, slew, start, worm }
+
+fn causes(night: Night, mount: Size = 0) -> List<Cause?> {
+  night.verdicts[mount].map(verdict => verdict.cause)
+}
+
+// Three exposures, and a push that lasts 20 seconds.
+fn pushed_at(from: Int) -> List<Event> {
+  exposures(3) + readings(0, 600, second => if from <= second < from + 20 { 6.0 } else { 0.0 })
+}
+
+test "a bad worm is blamed from the first exposure that ends after its third turn" {
+  night = night_of([exposures(8) + readings(0, 1600, second => 4.0 * worm(second))])
+  expect causes(night)
+    == List.filled(6, some(Cause.too_early)) + List.filled(2, some(Cause.gear(0)))
+}
+
+test "after a slew, the worm has to be watched again" {
+  logged = exposures(10) + readings(0, 2000, second => 4.0 * worm(second)) + [slew(1600, 0s)]
+  expect causes(night_of([logged]))[7..] == [some(Cause.gear(0)), :too_early, :too_early]
+}
+
+test "a shared push is the wind, and a lone one isn't" {
+  night = night_of([pushed_at(300), pushed_at(302), pushed_at(500)])
+  expect causes(night, 0) == [none, some(Cause.wind), none]
+  expect causes(night, 1) == [none, some(Cause.wind), none]
+  expect causes(night, 2) == [none, none, some(Cause.unexplained)]
+}
+
+test "a mount on the far side of the ranch is no witness" {
+  expect causes(night_of([pushed_at(300), pushed_at(300)], spacing: 100.0))[1] == :unexplained
+}
+
+test "neighbors that dither together don't make a gust" {
+  night = night_of([pushed_at(300), pushed_at(300) + [dither(300, 25s)]])
+  expect causes(night, 0)[1] == :unexplained and causes(night, 1)[1] is none
+}
+
+test "a neighbor's log can arrive late, or be taken back" {
+  var night = night_of([pushed_at(300), []])
+  expect causes(night)[1] == :unexplained
+
+  for event in pushed_at(300) { night.add_line(1, event.line()) }
+  night.refresh()
+  expect causes(night)[1] == :wind
+
+  night.clear_log(1)
+  night.refresh()
+  expect causes(night)[1] == :unexplained and night.verdicts[1].is_empty()
+}
+
+test "an open exposure is judged on its readings so far" {
+  var night = night_of([[start(0)] + readings(0, 50, _ => 0.0)])
+  expect night.verdicts[0][0].judgment.grade is :usable
+
+  for event in readings(50, 100, second => F64(second)) { night.add_line(0, event.line()) }
+  night.refresh()
+  expect night.verdicts[0].map(verdict => verdict.judgment.grade) == [:spoiled]
+  expect night.span() == (at(0), at(99))
+}
+
+type Pause = Int where 0 <= it <= 70
+
+type Happening =
+  | track(Pause)
+  | push(Pause)
+  | shake(Pause)
+  | wait(Pause)
+  | open
+  | close
+  | nudge(Pause)
+  | late_nudge(Pause)
+  | move
+
+type Step = happen(on_first: Bool, on_second: Bool, Happening) | deliver(to_first: Bool)
+
+// Returns what a mount logs for this, and how many seconds that takes.
+fn logged(happening: Happening, now: Int) -> (List<Event>, Int) {
+  match happening {
+    :track(time) => (readings(now, now + time, worm), time)
+    :push(time) => (readings(now, now + time, _ => 8.0), time)
+    :shake(time) => (readings(now, now + time, second => F64(second % 3) * 8.0), time)
+    :wait(time) => ([], time)
+    :open => ([start(now)], 0)
+    :close => ([end(now)], 0)
+    :nudge(time) => ([dither(now, Duration.from_seconds(time))], 0)
+    :late_nudge(time) => ([dither(now - 3 * time, 20s)], 0)
+    :move => ([slew(now, 5s)], 0)
+  }
+}
+
+test "the verdicts are the same however the lines arrive" (steps: List<Step>) {
+  opening = [start(-20)] + readings(-20, 0, worm)
+  var live = night_of([opening, opening]), now = 0
+  var logs: List<List<Event>> = [opening, opening], delivered = [opening.size; 2]
+  for step in steps.first_items(40) + [:deliver(true), :deliver(false)] {
+    match step {
+      :happen(on_first, on_second, happening) => {
+        (events, time) = logged(happening, now)
+        for mount, is_on in [on_first, on_second] {
+          logs[mount].append(if is_on { copy events } else { readings(now, now + time, worm) })
+        }
+
+        now += time
+      }
+      :deliver(to_first) => {
+        mount = if to_first { 0 } else { 1 }
+        for event in logs[mount][delivered[mount]..] { live.add_line(mount, event.line()) }
+        delivered[mount] = logs[mount].size
+        live.refresh()
+      }
+    }
+  }
+
+  expect live.verdicts == night_of(logs).verdicts
+}
