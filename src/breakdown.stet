@@ -1,0 +1,77 @@
+// Where the time went while a mount's shutter was open.
+import ./night { Verdict }
+
+pub table Outcome | title: Str            | is_fault: Bool {
+  usable          | "Usable"              | false
+  gears           | "Gears"               | true
+  alignment       | "Alignment (drift)"   | true
+  weather         | "Weather (wind)"      | true
+  unexplained     | "Unexplained"         | true
+  shifting        | "Shifts and settling" | false
+  unjudged        | "Not judged"          | false
+}
+
+// Returns what became of an exposure, going by its readings so far.
+pub fn outlook(verdict: Verdict) -> Outcome {
+  if verdict.exposure.shutter is :abandoned { return :unjudged }
+  match verdict.cause {
+    none => if verdict.judgment.grade is :usable { :usable } else { :unjudged }
+    some(:gear(_)) => :gears
+    some(:drift) => :alignment
+    some(:wind) => :weather
+    some(:too_early | :unexplained) => :unexplained
+  }
+}
+
+// An exposure doesn't count either way until it has ended.
+pub fn outcome_of(verdict: Verdict) -> Outcome {
+  claim (result is :usable)
+    == (verdict.exposure.shutter is :closed
+      and verdict.judgment.grade is :usable
+      and verdict.cause is none)
+  claim result is not :shifting
+
+  if verdict.exposure.shutter is :open { :unjudged } else { outlook(verdict) }
+}
+
+// The microseconds of each outcome.
+pub type Breakdown { times: [Int; 7] }
+
+pub fn Breakdown.time(self, outcome: Outcome) -> Int { @times[Int(outcome)] }
+
+pub fn Breakdown.total(self) -> Int { @times.sum() }
+
+pub fn Breakdown.of(verdicts: [Verdict]) -> Breakdown {
+  // Each exposure's time is counted once, and its shifts are never counted as anything else.
+  claim result.times.sum() == verdicts.sum(verdict => verdict.exposure.length().micros())
+  claim result.time(:shifting) == verdicts.sum(verdict => verdict.judgment.shifting.micros())
+
+  var times = [0; 7]
+  for verdict in verdicts {
+    shifting = verdict.judgment.shifting.micros()
+    times[Int(Outcome.shifting)] += shifting
+    times[Int(outcome_of(verdict))] += verdict.exposure.length().micros() - shifting
+  }
+
+  Breakdown { times }
+}
+
+// Returns the fault that cost the most, or none if none cost anything.
+pub fn Breakdown.worst_fault(self) -> Outcome? {
+  faults = Outcome.all.filter(outcome => outcome.is_fault and @time(outcome) > 0)
+  faults.max_by(outcome => @time(outcome))
+}
+
+fn to_tenths(micros: Int) -> Int { (micros + 3_000_000) / 6_000_000 }
+
+// Returns each outcome's time in tenths of a minute. It's the running total that's rounded, so that
+// the figures which an owner sees still add up.
+pub fn Breakdown.tenths(self) -> List<(Outcome, Int)> {
+  var rows = List<(Outcome, Int)>(), total = 0
+  for outcome in Outcome.all {
+    rows.push((outcome, to_tenths(total + @time(outcome)) - to_tenths(total)))
+    total += @time(outcome)
+  }
+
+  rows
+}

@@ -1,0 +1,32 @@
+import arrays
+import ./events { Event }
+import ./helpers { dither, end, exposures, night_of, readings, start, worm }
+
+fn seconds(breakdown: Breakdown) -> List<Int> {
+  Outcome.all.map(outcome => breakdown.time(outcome) / 1_000_000)
+}
+
+fn breakdown_of(events: List<Event>) -> Breakdown { Breakdown.of(night_of([events]).verdicts[0]) }
+
+test "spoiled time goes to its cause, apart from the shifts in it" {
+  breakdown = breakdown_of(
+    exposures(9) + readings(0, 1800, second => 4.0 * worm(second)) + [dither(1610, 15s)]
+  )
+  expect seconds(breakdown) == [0, 585, 0, 0, 1200, 15, 0]
+  expect breakdown.total() == 1800 * 1_000_000 and breakdown.worst_fault() == :unexplained
+}
+
+test "an exposure that's open, abandoned or unwatched isn't usable" {
+  events = [start(0), end(100), start(100), start(300), end(600), start(1000)]
+  breakdown = breakdown_of(events + readings(0, 300, _ => 0.0) + readings(1000, 1051, _ => 0.0))
+  expect seconds(breakdown) == [100, 0, 0, 0, 0, 0, 550]
+  expect breakdown.worst_fault() is none
+}
+
+test "the rounded minutes add up, and none is far off" (times: [u32; 7]) {
+  breakdown = Breakdown { times: arrays.map(times, time => Int(time)) }
+  expect breakdown.tenths().sum(row => row.1) == to_tenths(breakdown.total())
+  for (outcome, tenths) in breakdown.tenths() {
+    expect (tenths * 6_000_000 - breakdown.time(outcome)).abs() < 6_000_000
+  }
+}
