@@ -17,7 +17,7 @@ fn disk_with_ranch() -> FakeDisk {
 }
 
 with Env = FakeEnv { vars: Map(), arguments: ["watch", "ranch.json"] },
-  Fs, Disk = disk_with_ranch(),
+  Fs, Disk, FileInfo, FileControl = disk_with_ranch(),
   Log = FakeLog.new(),
   Signals = FakeSignals.new(),
   Stdin = FakeStdin { input: [], stays_open: true },
