@@ -4,16 +4,22 @@
 import cli
 import io
 import screen_io { ScreenIo }
+import system
 import terminal
+import zone { Zone }
 import extra/term_ui as ui
+import ./feed { Feed }
+import ./night { Night }
 import ./ranch { Ranch }
+import ./report
 import ./view
 
 // Shows whether gears, drift or wind are spoiling each telescope's exposures.
 data Options { command: Command }
 
 type Command =
-  | watch(ranch: cli.File)  // show the mounts that RANCH lists
+  | watch(ranch: cli.File)                    // show the mounts that RANCH lists
+  | report(ranch: cli.File, night: cli.File)  // write each owner's breakdown in NIGHT/reports
 
 Options is cli.Cli { command as "COMMAND" }
 
@@ -25,6 +31,42 @@ const time_to_stop = 5s
 fn load_ranch(path: Path) -> Ranch {
   bytes = io.read(path) catch e { fail Failure { message: "can't read the ranch file: {e}" } }
   Ranch.parse(bytes) catch e { fail Failure { message: "the ranch file isn't valid: {e}" } }
+}
+
+fn local_zone() -> Zone {
+  zone.local(system.time_zone()) catch e { fail Failure { message: "{e}" } }
+}
+
+// Reads all that the logs hold so far.
+fn load_night(ranch: Ranch, folder: Path) -> (Night, Feed) {
+  _ = io.list_names(folder) catch e {
+    fail Failure { message: "can't read the night's folder: {e}" }
+  }
+
+  var night = Night.new(ranch)
+  var feed = Feed.new(folder, night)
+  feed.poll(edit night)
+  (night, feed)
+}
+
+// The other owners still get their reports if a log can't be read.
+fn write_reports(ranch: Ranch, folder: Path) -> u8 {
+  var (night, feed) = load_night(ranch, folder)
+  feed.finish(edit night)
+  local = local_zone()
+  report.save_all(folder, night, feed.errors, local) catch e {
+    fail Failure { message: "can't save the reports: {e}" }
+  }
+
+  for mount, telescope in night.telescopes {
+    if feed.errors[mount] is some(error) { io.print_error("smear: can't read a log: {error}") }
+    if telescope.skipped is some(skipped) {
+      io.print_error("smear: {telescope.mount.name}.log: {skipped.describe()}")
+    }
+  }
+
+  Console.print("Wrote {report.owners(night).size.with_noun("report", "reports")}.")
+  if feed.errors.all(error => error is none) { 0 } else { 1 }
 }
 
 // Takes over the terminal, runs the view until it ends, and then puts the terminal back.
@@ -47,6 +89,7 @@ fn watch(ranch: Ranch) -> u8 {
 fn run(command: Command) -> u8 {
   match command {
     :watch(ranch_file) => watch(load_ranch(ranch_file.path()))
+    :report(ranch_file, folder) => write_reports(load_ranch(ranch_file.path()), folder.path())
   }
 }
 

@@ -2,6 +2,7 @@
 import sockets { FakeSignals }
 import system { FakeDisk, FakeEnv, FakeLog, FakeStdin, FakeStdout }
 import unix { FakeTerminal }
+import ./helpers { exposures, readings }
 
 const ranch_file = `
   {"name": "Mesa", "mounts": [
@@ -13,6 +14,8 @@ const ranch_file = `
 fn disk_with_ranch() -> FakeDisk {
   var disk = FakeDisk.new()
   disk.write_file("ranch.json", ranch_file)
+  events = exposures(1) + readings(0, 200, _ => 0.0)
+  disk.write_file("night/A1.log", events.map(event => event.line()).join("\n"))
   disk
 }
 
@@ -54,4 +57,27 @@ test "it says what's wrong with the ranch file" {
   Fs.write_file("ranch.json", `{"name": "Mesa", "mounts": []}`)
   Stdin.after(1s, "q")
   expect main() == 1 and Log.lines.any(line => line.contains("has no mounts"))
+}
+
+fn saved_report(owner: Str) -> Text { io.read_text("night/reports/{owner}.txt") }
+
+test "each owner gets a report on their own mounts" {
+  Env.arguments = ["report", "ranch.json", "night"]
+  expect main() == 0 and Stdout.out == "Wrote 2 reports.\n"
+  expect saved_report("Ann").contains("A1: 3.3 usable minutes of 3.3")
+  expect saved_report("Bo").contains("B1: no exposures")
+  expect not saved_report("Ann").contains("B1") and not saved_report("Bo").contains("A1")
+}
+
+test "a log that can't be read is a failure, but the reports are written" {
+  Env.arguments = ["report", "ranch.json", "night"]
+  io.make_folders("night/B1.log")
+  expect main() == 1 and saved_report("Ann").contains("3.3 usable")
+  expect saved_report("Bo").contains("can't read the log")
+}
+
+test "a full disk and a missing night are failures" {
+  Env.arguments = ["report", "ranch.json", each("night", "nigth")]
+  Fs.free_bytes = 0
+  expect main() == 1 and Stdout.out.is_empty() and not Fs.is_folder("nigth")
 }

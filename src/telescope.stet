@@ -15,7 +15,7 @@ const longest_night = 24h
 pub data Skipped { count: Size, line_number: Size, mistake: Mistake }
 
 pub fn Skipped.describe(self) -> Text {
-  "{@count.with_noun("line", "lines")} skipped, first line {@line_number}: {@mistake.message}"
+  "{@count.with_noun("line", "lines")} skipped, starting at line {@line_number}: {@mistake.message}"
 }
 
 pub type Telescope {

@@ -1,0 +1,43 @@
+// Wording that the screen and the owners' reports share.
+import ./fit { Fit, Wave, turns_to_blame }
+import ./night { Verdict }
+import ./ranch { Mount }
+
+pub fn arcseconds(value: F64) -> Text { "{value.to_fixed(2)}\"" }
+
+pub fn minutes(tenths: Int) -> Text { "{tenths / 10}.{tenths % 10}" }
+
+pub fn stopwatch(time: Duration) -> Text {
+  "{time.seconds() / 60}:{(time.seconds() % 60).zero_pad(2)}"
+}
+
+pub fn verdict(mount: Mount, given: Verdict) -> Text {
+  if given.exposure.shutter is :abandoned { return "never ended" }
+  text: Text = match given.cause {
+    none => if given.judgment.grade is :usable { "usable" } else { "too few readings" }
+    some(:gear(index)) => "spoiled by a gear ({mount.gears[index].name})"
+    some(:drift) => "spoiled by drift"
+    some(:wind) => "spoiled by wind"
+    some(:too_early) => "spoiled, too early to tell why"
+    some(:unexplained) => "spoiled, cause unknown"
+  }
+
+  if given.exposure.shutter is :open { "so far {text}" } else { text }
+}
+
+// A gear's size isn't given until the gear could be blamed.
+pub fn wave(fitted: Wave) -> Text {
+  if fitted.turns < turns_to_blame { return "{fitted.turns} of {turns_to_blame} turns watched" }
+  "±{arcseconds(fitted.amplitude())} after {fitted.turns} turns"
+}
+
+fn rate(per_second: F64) -> Text {
+  rounded = (per_second * 60.0).round_to(2)
+  "{if rounded < 0.0 { "-" } else { "+" }}{arcseconds(rounded.abs())}"
+}
+
+pub fn drift(fit: Fit) -> Text {
+  is_ra_known = fit.waves.all(fitted => fitted.turns > 0)
+  ra: Text = if is_ra_known { rate(fit.ra_drift) } else { "?" }
+  "RA {ra} Dec {rate(fit.dec_drift)} a minute"
+}
