@@ -8,6 +8,7 @@ import system
 import terminal
 import zone { Zone }
 import extra/term_ui as ui
+import ./demo
 import ./feed { Feed }
 import ./night { Night }
 import ./ranch { Ranch }
@@ -20,6 +21,13 @@ data Options { command: Command }
 type Command =
   | watch(ranch: cli.File)                    // show the mounts that RANCH lists
   | report(ranch: cli.File, night: cli.File)  // write each owner's breakdown in NIGHT/reports
+  | demo(Demo)                                // watch a made-up night, sped up
+
+data Demo {
+  save: cli.File?,  // write its ranch file and logs in this folder instead
+}
+
+Demo is cli.Cli { save as "--save FOLDER" }
 
 Options is cli.Cli { command as "COMMAND" }
 
@@ -69,6 +77,11 @@ fn write_reports(ranch: Ranch, folder: Path) -> u8 {
   if feed.errors.all(error => error is none) { 0 } else { 1 }
 }
 
+fn save_demo(folder: Path) -> u8 {
+  demo.save(folder, demo.ranch()) catch e { fail Failure { message: "can't save the demo: {e}" } }
+  0
+}
+
 // Takes over the terminal, runs the view until it ends, and then puts the terminal back.
 fn watch(ranch: Ranch) -> u8 {
   (ending, received) = terminal.full_screen(time_to_stop, screen => with ScreenIo = screen.io() {
@@ -90,6 +103,8 @@ fn run(command: Command) -> u8 {
   match command {
     :watch(ranch_file) => watch(load_ranch(ranch_file.path()))
     :report(ranch_file, folder) => write_reports(load_ranch(ranch_file.path()), folder.path())
+    :demo(Demo { save: some(folder) }) => save_demo(folder.path())
+    :demo(Demo { save: none }) => watch(demo.ranch())
   }
 }
 
