@@ -13,13 +13,15 @@ import ./feed { Feed }
 import ./night { Night }
 import ./ranch { Ranch }
 import ./report
-import ./view
+import ./screen/app { App, Scene }
+import ./screen/source { Playback, Source }
+import ./screen/view
 
 // Shows whether gears, drift or wind are spoiling each telescope's exposures.
 data Options { command: Command }
 
 type Command =
-  | watch(ranch: cli.File)                    // show the mounts that RANCH lists
+  | watch(ranch: cli.File, night: cli.File)   // follow the logs in the folder NIGHT
   | report(ranch: cli.File, night: cli.File)  // write each owner's breakdown in NIGHT/reports
   | demo(Demo)                                // watch a made-up night, sped up
 
@@ -35,6 +37,9 @@ type Failure { message: LogLine }
 
 // How long the program has to finish after a signal such as SIGTERM.
 const time_to_stop = 5s
+
+// The demo opens partway into its night, so that there's something to see.
+const demo_head_start = 70m
 
 fn load_ranch(path: Path) -> Ranch {
   bytes = io.read(path) catch e { fail Failure { message: "can't read the ranch file: {e}" } }
@@ -83,9 +88,16 @@ fn save_demo(folder: Path) -> u8 {
 }
 
 // Takes over the terminal, runs the view until it ends, and then puts the terminal back.
-fn watch(ranch: Ranch) -> u8 {
+fn watch(take night: Night, take source: Source) -> u8 {
+  var app = App.new()
+  local = local_zone()
   (ending, received) = terminal.full_screen(time_to_stop, screen => with ScreenIo = screen.io() {
-    ui.run_without_undo((edit provider) => with ui.View = edit provider { view.show(ranch) })
+    // `ui.run` would copy the whole night for each event, and there's no unsaved work to protect.
+    ui.run_without_undo((edit provider) => with ui.View = edit provider {
+      source.drive(edit night)
+      errors = source.errors(night)
+      view.show(edit app, Scene { night, errors, local }, source.status(night))
+    })
   }) catch e {
     fail Failure { message: "can't use the terminal: {e}" }
   }
@@ -99,12 +111,22 @@ fn watch(ranch: Ranch) -> u8 {
   }
 }
 
+fn watch_demo() -> u8 {
+  made_up = demo.ranch()
+  var night = Night.new(made_up), player = demo.Player.new(made_up)
+  player.advance(demo_head_start, edit night)
+  watch(night, :demo(Playback { player }))
+}
+
 fn run(command: Command) -> u8 {
   match command {
-    :watch(ranch_file) => watch(load_ranch(ranch_file.path()))
+    :watch(ranch_file, folder) => {
+      (night, feed) = load_night(load_ranch(ranch_file.path()), folder.path())
+      watch(night, :logs(feed))
+    }
     :report(ranch_file, folder) => write_reports(load_ranch(ranch_file.path()), folder.path())
     :demo(Demo { save: some(folder) }) => save_demo(folder.path())
-    :demo(Demo { save: none }) => watch(demo.ranch())
+    :demo(Demo { save: none }) => watch_demo()
   }
 }
 

@@ -1,8 +1,10 @@
 // These tests run the real main on a fake terminal. Time is simulated, so waiting takes no time.
 import sockets { FakeSignals }
 import system { FakeDisk, FakeEnv, FakeLog, FakeStdin, FakeStdout }
+import tasks
 import unix { FakeTerminal }
-import ./helpers { exposures, readings }
+import extra/tui
+import ./helpers { exposures, readings, start }
 
 const ranch_file = `
   {"name": "Mesa", "mounts": [
@@ -19,7 +21,7 @@ fn disk_with_ranch() -> FakeDisk {
   disk
 }
 
-with Env = FakeEnv { vars: Map(), arguments: ["watch", "ranch.json"] },
+with Env = FakeEnv { vars: Map(), arguments: ["watch", "ranch.json", "night"] },
   Fs, Disk, FileInfo, FileControl = disk_with_ranch(),
   Log = FakeLog.new(),
   Signals = FakeSignals.new(),
@@ -80,4 +82,39 @@ test "a full disk and a missing night are failures" {
   Env.arguments = ["report", "ranch.json", each("night", "nigth")]
   Fs.free_bytes = 0
   expect main() == 1 and Stdout.out.is_empty() and not Fs.is_folder("nigth")
+}
+
+// Returns what's on the terminal now.
+fn screen() -> Text {
+  var pane = tui.Pane.new(80, 24, 0)
+  _ = pane.push(Stdout.out)
+  pane.frame(0).text()
+}
+
+// Runs main for a minute, while `attend` does what it likes.
+fn while_watching(attend: concurrent fn()) {
+  run_as_written()
+  Stdin.after(1m, "q")
+  _ = tasks.all(() => { expect main() == 0 }, attend)
+}
+
+test "a log that appears while the screen is open is shown" {
+  while_watching(() => {
+    _ = tasks.sleep(5s)
+    expect screen().contains("no log yet")
+
+    events = [start(100)] + readings(100, 200, _ => 0.0)
+    io.append_lines("night/B1.log", events.map(event => "{event.line()}\n").join(""))
+    _ = tasks.sleep(2s)
+    expect not screen().contains("no log yet") and screen().contains("0.00\" usable")
+  })
+}
+
+test "the demo plays, and can be paused" {
+  Env.arguments = ["demo"]
+  Stdin.after(3050ms, " ")
+  while_watching(() => {
+    _ = tasks.sleep(30s)
+    expect screen().contains("demo paused  03:11:00 UTC")
+  })
 }

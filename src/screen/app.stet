@@ -1,0 +1,62 @@
+// What the attendant has chosen to look at.
+import zone { Zone }
+import ../night { Night, Verdict }
+import ./timeline { Timeline }
+
+// What there is to look at. `errors` says, for each mount, why its log can't be read.
+pub data Scene { night: read Night, errors: [Text?], local: read Zone }
+
+// Returns what's wrong with a mount's log, if anything.
+pub fn Scene.warning(self, mount: Size) -> Text? {
+  if @errors[mount] is some(error) { return "can't read {error}" }
+  @night.telescopes[mount].skipped.map(skipped => skipped.describe())
+}
+
+const window_lengths = [5m, 15m, 30m, 1h, 2h, 4h, 8h, 16h, 24h]
+
+pub type App {
+  pub mount: Size = 0,
+
+  // The time that's being looked back at, or none while following the logs. It isn't an exposure's
+  // number, so that going to a neighbor shows the same moment.
+  pub readonly cursor: Moment? = none,
+  zoom: Size = 2,
+}
+
+pub fn App.new() -> App { App {} }
+
+// Returns the position of the chosen mount's exposure that's at the cursor, or else its latest.
+pub fn App.exposure(self, night: Night) -> Size? {
+  verdicts = night.verdicts[@mount]
+  last = try Size.of(verdicts.size - 1)
+  cursor = @cursor else return last
+  max(verdicts.partition_point(verdict => verdict.exposure.start <= cursor) - 1, 0)
+}
+
+fn middle(verdict: Verdict) -> Moment { verdict.exposure.start + verdict.exposure.length() / 2 }
+
+pub fn App.go_to_earlier_exposure(edit self, night: Night) {
+  verdicts = night.verdicts[@mount]
+  index = @exposure(night) else return
+  @cursor = middle(verdicts[max(index - 1, 0)])
+}
+
+// Going past the latest exposure follows the logs again.
+pub fn App.go_to_later_exposure(edit self, night: Night) {
+  verdicts = night.verdicts[@mount]
+  index = @exposure(night) else return @follow_logs()
+  @cursor = verdicts.get(index + 1).map(middle)
+}
+
+pub fn App.follow_logs(edit self) { @cursor = none }
+
+pub fn App.zoom_in(edit self) { @zoom = max(@zoom - 1, 0) }
+pub fn App.zoom_out(edit self) { @zoom = min(@zoom + 1, window_lengths.size - 1) }
+
+// Returns the time to show across this many columns, or none until there's an event.
+pub fn App.timeline(self, night: Night, columns: Size) -> Timeline? {
+  (first, latest) = try night.span()
+  length = window_lengths[@zoom]
+  end = min(latest, if @cursor is some(cursor) { cursor + length / 2 } else { latest })
+  Timeline { start: max(first, end - length), length, columns }
+}

@@ -1,0 +1,33 @@
+// Each cause has one color and one letter on every page, so none depends on color alone.
+import extra/tui { Style }
+import ../breakdown { Outcome }
+
+pub const plain = Style {}
+pub const muted = Style { dim: true }
+pub const heading = Style { bold: true }
+pub const warning = Style { color: :red, bold: true }
+
+pub table style_of(outcome: Outcome) -> Style {
+  :usable                => Style { color: :green }
+  :gears                 => Style { color: :magenta }
+  :alignment             => Style { color: :yellow }
+  :weather               => Style { color: :cyan }
+  :unexplained           => Style { color: :red }
+  :shifting or :unjudged => muted
+}
+
+// An exposure's bar is made of its fill, and a spoiled one has its mark too.
+pub data Symbols { mark: Str, fill: Str, word: Str }
+
+pub table symbols_of(outcome: Outcome) -> Symbols {
+  :usable                => Symbols { mark: "━", fill: "━", word: "usable" }
+  :gears                 => Symbols { mark: "G", fill: "─", word: "gear" }
+  :alignment             => Symbols { mark: "D", fill: "─", word: "drift" }
+  :weather               => Symbols { mark: "W", fill: "─", word: "wind" }
+  :unexplained           => Symbols { mark: "?", fill: "─", word: "unknown" }
+  :shifting or :unjudged => Symbols { mark: "·", fill: "·", word: "unjudged" }
+}
+
+pub fn jolt_mark(is_gust: Bool) -> (Str, Style) {
+  if is_gust { ("≈", Style { color: :cyan, bold: true }) } else { ("!", warning) }
+}
