@@ -14,7 +14,13 @@ pub fn Scene.warning(self, mount: Size) -> Text? {
 
 const window_lengths = [5m, 15m, 30m, 1h, 2h, 4h, 8h, 16h, 24h]
 
+pub table Page | title: Str {
+  ranch        | "Ranch"
+  mount        | "Mount"
+}
+
 pub type App {
+  pub page: Page = :ranch,
   pub mount: Size = 0,
 
   // The time that's being looked back at, or none while following the logs. It isn't an exposure's
@@ -25,12 +31,24 @@ pub type App {
 
 pub fn App.new() -> App { App {} }
 
+// These stop at either end.
+pub fn App.turn_page(edit self, step: Int) { @page = Page.all.get(Int(@page) + step) else @page }
+
+pub fn App.move_to_mount(edit self, night: Night, step: Int) {
+  @mount = (@mount + step).clamp(0, night.telescopes.size - 1)
+}
+
 // Returns the position of the chosen mount's exposure that's at the cursor, or else its latest.
 pub fn App.exposure(self, night: Night) -> Size? {
   verdicts = night.verdicts[@mount]
   last = try Size.of(verdicts.size - 1)
   cursor = @cursor else return last
   max(verdicts.partition_point(verdict => verdict.exposure.start <= cursor) - 1, 0)
+}
+
+// The same, but none while following the logs.
+pub fn App.pinned_exposure(self, night: Night) -> Size? {
+  if @cursor is none { none } else { @exposure(night) }
 }
 
 fn middle(verdict: Verdict) -> Moment { verdict.exposure.start + verdict.exposure.length() / 2 }

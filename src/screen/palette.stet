@@ -1,6 +1,8 @@
 // Each cause has one color and one letter on every page, so none depends on color alone.
 import extra/tui { Style }
 import ../breakdown { Outcome }
+import ../night { Verdict }
+import ../words
 
 pub const plain = Style {}
 pub const muted = Style { dim: true }
@@ -26,6 +28,17 @@ pub table symbols_of(outcome: Outcome) -> Symbols {
   :weather               => Symbols { mark: "W", fill: "─", word: "wind" }
   :unexplained           => Symbols { mark: "?", fill: "─", word: "unknown" }
   :shifting or :unjudged => Symbols { mark: "·", fill: "·", word: "unjudged" }
+}
+
+// Returns a verdict in a dozen columns or so.
+pub fn caption(verdict: Verdict) -> Text {
+  outcome = breakdown.outlook(verdict)
+  word = symbols_of(outcome).word
+  if outcome is :unjudged {
+    word
+  } else {
+    "{words.arcseconds(verdict.judgment.shape.smear)} {word}"
+  }
 }
 
 pub fn jolt_mark(is_gust: Bool) -> (Str, Style) {

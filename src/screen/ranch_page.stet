@@ -66,12 +66,7 @@ fn mount_row(app: App, scene: Scene, mount: Size, timeline_width: Size) {
     )
     ui.canvas(height: :fixed(1), (edit frame) => {
       timeline = app.timeline(night, timeline_width) else return
-      chosen = if mount == app.mount and app.cursor is not none {
-        app.exposure(night)
-      } else {
-        none
-      }
-
+      chosen = if mount == app.mount { app.pinned_exposure(night) } else { none }
       timeline.draw_exposures(edit frame, night, mount, chosen)
     })
   })
@@ -94,8 +89,7 @@ fn status_of(scene: Scene, mount: Size) -> Run {
 
   outcome = breakdown.outlook(verdict)
   if outcome is :unjudged { return muted("exposing") }
-  smear = words.arcseconds(verdict.judgment.shape.smear)
-  Run { text: "{smear} {palette.symbols_of(outcome).word}", style: palette.style_of(outcome) }
+  Run { text: palette.caption(verdict), style: palette.style_of(outcome) }
 }
 
 fn muted(text: Str) -> Run { Run { text, style: palette.muted } }

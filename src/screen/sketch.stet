@@ -4,10 +4,11 @@ import extra/tui { Frame, Style }
 import ../log { Reading }
 import ../shape
 import ./dots { Dots }
+import ./palette
 
 // These are in multiples of the mount's tolerance.
 const blur = 0.35
-const usual_radius = 4.0
+const usual_radius = 3.0
 
 // A spot is solid once it has had this many seconds of light.
 const solid_light = 40.0
@@ -15,11 +16,9 @@ const solid_light = 40.0
 // An ordered dither. A dot is lit if its brightness, in sixteenths, is above its number here.
 const thresholds = [[0, 8, 2, 10], [12, 4, 14, 6], [3, 11, 1, 9], [15, 7, 13, 5]]
 
-// Sketches that share this radius, in arcseconds, can be compared.
-pub fn common_radius(tolerance: F64) -> F64 { usual_radius * tolerance }
-
-// Returns a radius that holds the whole star.
-pub fn radius_to_fit(readings: [Reading], tolerance: F64) -> F64 {
+// Returns a radius that holds the whole star, in arcseconds. Cutting off a long tail would make a
+// spoiled star look round.
+fn radius_to_fit(readings: [Reading], tolerance: F64) -> F64 {
   furthest = shape.trail(readings).map(point => max(point.ra.abs(), point.dec.abs())).max() else 0.0
   tolerance * max(usual_radius, (furthest / tolerance + 2.0 * blur).ceil())
 }
@@ -54,8 +53,10 @@ fn light(readings: [Reading], tolerance: F64, radius: F64, size: Size) -> List<F
   seconds
 }
 
-// Draws the star in the largest square that fits in the middle of the frame.
-pub fn draw(edit frame: Frame, readings: [Reading], tolerance: F64, radius: F64, style: Style) {
+// Draws the star in the largest square that fits in the middle of the frame, with its radius in the
+// corner.
+pub fn draw(edit frame: Frame, readings: [Reading], tolerance: F64, style: Style) {
+  radius = radius_to_fit(readings, tolerance)
   rows = min(frame.rows, frame.columns / 2)
   var picture = Dots.new(2 * rows, rows)
   size = picture.width
@@ -70,5 +71,7 @@ pub fn draw(edit frame: Frame, readings: [Reading], tolerance: F64, radius: F64,
     }
   }
 
-  picture.draw(edit frame, (frame.columns - 2 * rows) / 2, (frame.rows - rows) / 2)
+  (left, top) = ((frame.columns - 2 * rows) / 2, (frame.rows - rows) / 2)
+  frame.put(left, top + rows - 1, "±{radius.round_to(1)}\"", palette.muted)
+  picture.draw(edit frame, left, top)
 }

@@ -10,10 +10,10 @@ fn star(seconds: Size, motion: fn(F64) -> (F64, F64)) -> List<Reading> {
 // Returns the columns and rows that a sketch reaches across, and how many dots it has.
 fn measure(readings: [Reading]) -> (Int, Int, Int) {
   var frame = Frame.new((24, 12)), columns = Set<Int>(), rows = Set<Int>(), count = 0
-  draw(edit frame, readings, 1.0, 4.0, Style {})
+  draw(edit frame, readings, 1.0, Style {})
   for row, line in frame.text().lines() {
     for column, char in line.char_list() {
-      if char == ' ' { continue }
+      if char is not '⠁'..='⣿' { continue }
       columns.add(column)
       rows.add(row)
       count += u8.wrap(Int(char)).count_ones()
@@ -27,10 +27,10 @@ test "a still star is round, and a drifting one is a streak along its drift" {
   (columns, rows, _) = measure(star(300, _ => (0.0, 0.0)))
   expect (columns - 2 * rows).abs() <= 1
 
-  (ra_columns, ra_rows, _) = measure(star(300, second => (second / 60.0, 0.0)))
+  (ra_columns, ra_rows, _) = measure(star(300, second => (second / 70.0, 0.0)))
   expect ra_columns > 2 * columns and ra_rows <= rows
 
-  (dec_columns, dec_rows, _) = measure(star(300, second => (0.0, second / 60.0)))
+  (dec_columns, dec_rows, _) = measure(star(300, second => (0.0, second / 70.0)))
   expect dec_columns <= columns and dec_rows > 2 * rows
 }
 
@@ -40,6 +40,6 @@ test "the sketch grows as the exposure goes on" {
 }
 
 test "the radius widens to hold a long streak" {
-  expect radius_to_fit(star(300, _ => (9.0, 0.0)), 1.0) == 4.0
+  expect radius_to_fit(star(300, _ => (9.0, 0.0)), 1.0) == 3.0
   expect radius_to_fit(star(301, second => (second / 15.0, 0.0)), 1.0) == 11.0
 }

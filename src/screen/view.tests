@@ -37,7 +37,7 @@ const down = "\x1b[B"
 
 test "the ranch page marks each exposure, and lines up the gusts" {
   expect screen_after("").lines()[..6].join("\n") == `
-    Mesa                                                          live  02:28:20 UTC
+    Mesa  1 Ranch  2 Mount                                        live  02:28:20 UTC
     Mount   Owner   Smear now       Usable ╷02:00       ╷02:10       ╷02:20
     M0      Ann     settling           0%  ?───?────?───?───?────?───G───G────
     M1      Ann     silent 1:40       87%  ╺━━━╺━━━━W─≈─╺━━━╺━━━━╺━━━╺━━━╺━━━━
@@ -57,4 +57,21 @@ test "a log's bad lines are pointed out" {
   night.add_line(1, "oops")
   expect frame_after("", night).text().contains("*M1")
   expect frame_after(down, night).text().contains("1 line skipped, starting at line 1617")
+}
+
+test "the mount page has the fit, the neighbors' jolts and the latest sketches" {
+  screen = screen_after("\r")
+  expect screen.contains("worm 400s ±4.00\" after 3 turns")
+  expect screen.contains("neighbors                    2                      1")
+  expect screen.contains("#8 02:23") and screen.contains("1.23\" gear")
+}
+
+test "looking back shows the fit as it was then" {
+  screen = screen_after("2" + left.repeat(3))
+  expect screen.contains("worm 400s 2 of 3 turns watched") and screen.contains("#5 02:13")
+}
+
+test "a neighbor is shown at the same moment" {
+  screen = screen_after("2" + left.repeat(5) + down)
+  expect screen.contains("M1  Ann") and screen.contains("#3 02:06") and screen.contains(" wind")
 }
