@@ -1,5 +1,5 @@
 // Splits an exposure's smear into what the gears, the drift and the wind did, and names the cause.
-import ./fit { Fit, turns_to_blame }
+import ./fit { Fit, Wave, turns_to_blame }
 import ./jolts { Jolt }
 import ./log { Reading }
 import ./regression { Regression }
@@ -57,36 +57,50 @@ fn Evidence.gust_motion(self, unexplained: [F64]) -> List<F64> {
 // each reading, in arcseconds.
 pub data Parts {
   motion: List<F64>,
-  gears: List<List<F64>>,
-  ra_drift: List<F64>,
-  dec_drift: List<F64>,
+  gears: List<F64>,  // only those that have been watched for long enough to blame
+  drift: List<F64>,
   wind: List<F64>,
+  doubtful: List<F64>,  // what may be the doing of the other gears
   rest: List<F64>,
 }
 
-fn subtract(edit values: [F64], part: [F64]) {
-  for i, edit value in values { value -= part[i] }
+fn plus(a: [F64], b: [F64]) -> List<F64> { List.filled_by(a.size, i => a[i] + b[i]) }
+fn minus(a: [F64], b: [F64]) -> List<F64> { List.filled_by(a.size, i => a[i] - b[i]) }
+
+fn Evidence.gear_motion(self, wave: Wave, direction: Point) -> List<F64> {
+  centered(@readings, @readings.map(reading => @fit.error_from(wave, reading) * direction.ra))
+}
+
+// Returns whether a gear that has no wave yet turns less than twice in the exposure.
+fn Evidence.has_unknown_slow_gear(self) -> Bool {
+  first = @readings.first() else return false
+  length = @readings[@readings.size - 1].at - first.at
+  @fit.waves.any(wave => wave.turns == 0 and wave.period * 2 > length)
 }
 
 pub fn Evidence.parts(self, direction: Point) -> Parts {
   positions = @readings.map(reading => Point { ra: reading.ra, dec: reading.dec }.along(direction))
   motion = centered(@readings, positions)
-  gears = @fit.waves.map(wave => {
-    centered(@readings, @readings.map(reading => @fit.error_from(wave, reading) * direction.ra))
-  })
+  nothing = List.filled(motion.size, 0.0)
+  var gears = nothing, doubtful = nothing
+  for wave in @fit.waves {
+    edit part = if wave.turns >= turns_to_blame { gears } else { doubtful }
+    part = plus(part, @gear_motion(wave, direction))
+  }
 
-  drift = @drift()
+  // Part of a gear's turn looks like drift in RA, or like a smooth curve that nothing explains.
+  is_unsure = @has_unknown_slow_gear()
+  rate = @drift()
   seconds = centered(@readings, @readings.map(reading => (reading.at - @fit.at).float_seconds()))
-  ra_drift = seconds.map(second => second * drift.ra * direction.ra)
-  dec_drift = seconds.map(second => second * drift.dec * direction.dec)
+  ra_drift = seconds.map(second => second * rate.ra * direction.ra)
+  var drift = seconds.map(second => second * rate.dec * direction.dec)
+  if is_unsure { doubtful = plus(doubtful, ra_drift) } else { drift = plus(drift, ra_drift) }
 
-  var rest = copy motion
-  for gear in gears { subtract(edit rest, gear) }
-  subtract(edit rest, ra_drift)
-  subtract(edit rest, dec_drift)
-  wind = @gust_motion(rest)
-  subtract(edit rest, wind)
-  Parts { motion, gears, ra_drift, dec_drift, wind, rest }
+  unexplained = minus(motion, plus(plus(gears, doubtful), drift))
+  wind = @gust_motion(unexplained)
+  var rest = minus(unexplained, wind)
+  if is_unsure and @jolts.is_empty() { (doubtful, rest) = (plus(doubtful, rest), nothing) }
+  Parts { motion, gears, drift, wind, doubtful, rest }
 }
 
 // Returns how much of the motion's variance a part accounts for. The shares add up to 1, and one is
@@ -101,11 +115,18 @@ pub fn Parts.share(self, part: [F64]) -> F64 {
 // `too_early` is for what may be a gear's doing, before enough of its turns have been watched.
 pub type Cause = gear(index: Size) | drift | wind | too_early | unexplained
 
-// Returns whether a gear that has no wave yet turns less than twice in the exposure.
-fn Evidence.has_unknown_slow_gear(self) -> Bool {
-  first = @readings.first() else return false
-  length = @readings[@readings.size - 1].at - first.at
-  @fit.waves.any(wave => wave.turns == 0 and wave.period * 2 > length)
+// Returns the gear with the largest share, among those that can be blamed.
+fn Evidence.worst_gear(self, parts: Parts, direction: Point) -> Size? {
+  claim if result is some(index) { index < @fit.waves.size and @fit.waves[index].turns >= 3 }
+
+  var worst: Size? = none, largest = 0.0
+  for index, wave in @fit.waves {
+    if wave.turns < turns_to_blame { continue }
+    share = parts.share(@gear_motion(wave, direction))
+    if share > largest { (worst, largest) = (index, share) }
+  }
+
+  worst
 }
 
 // Names whatever has the largest share of the motion in the direction of the smear.
@@ -113,34 +134,19 @@ pub fn Evidence.cause(self, direction: Point) -> Cause {
   claim if result is :gear(index) { index < @fit.waves.size and @fit.waves[index].turns >= 3 }
   claim if result is :wind { not @gusts.is_empty() }
 
-  parts = @parts(direction)
-  var gears = 0.0, doubtful = 0.0, worst_gear: (Size, F64)? = none
-  for index, wave in @fit.waves {
-    share = parts.share(parts.gears[index])
-    if wave.turns < turns_to_blame {
-      doubtful += share
-    } else {
-      gears += share
-      if not (worst_gear is some((_, worst)) and worst >= share) { worst_gear = (index, share) }
-    }
-  }
-
-  var drift = parts.share(parts.dec_drift)
-  ra_drift = parts.share(parts.ra_drift)
-  var rest = parts.share(parts.rest)
-  if @has_unknown_slow_gear() {
-    // Part of a turn looks like drift in RA, or like a smooth curve that nothing explains.
-    doubtful += ra_drift
-    if @jolts.is_empty() { doubtful += replace(edit rest, 0.0) }
-  } else {
-    drift += ra_drift
-  }
-
   // A tie goes to the earlier suspect, which accuses less.
-  var suspects: List<(Cause, F64)> = [(:unexplained, rest), (:too_early, doubtful), (:drift, drift)]
+  parts = @parts(direction)
+  var suspects: List<(Cause, F64)> = [
+    (:unexplained, parts.share(parts.rest)),
+    (:too_early, parts.share(parts.doubtful)),
+    (:drift, parts.share(parts.drift)),
+  ]
 
   if not @gusts.is_empty() { suspects.push((:wind, parts.share(parts.wind))) }
-  if worst_gear is some((index, _)) { suspects.push((:gear(index), gears)) }
+  if @worst_gear(parts, direction) is some(index) {
+    suspects.push((:gear(index), parts.share(parts.gears)))
+  }
+
   var (cause, largest) = suspects[0]
   for (suspect, share) in suspects {
     if share > largest { (cause, largest) = (suspect, share) }

@@ -1,5 +1,4 @@
 import random
-import ./fit { Wave }
 import ./helpers { at, worm }
 import ./shape { Shape }
 
@@ -83,8 +82,15 @@ test "the shares add up to the whole smear" {
   }
 
   parts = evidence.parts(Shape.of(readings).direction)
-  shares = (parts.gears + [parts.ra_drift, parts.dec_drift, parts.wind, parts.rest]).map(
+  shares = [parts.gears, parts.drift, parts.wind, parts.doubtful, parts.rest].map(
     part => parts.share(part)
   )
   expect shares.sum().is_near(1.0, 1e-9) and parts.share(parts.rest).abs() < 0.05
+}
+
+test "a gear that can't be blamed yet has no part of its own" {
+  readings = exposure_of(second => (3.0 * worm(second), 0.0))
+  evidence = Evidence { readings, fit: fit_with(2, 3.0), jolts: [], gusts: [] }
+  parts = evidence.parts(Shape.of(readings).direction)
+  expect parts.share(parts.gears) == 0.0 and parts.share(parts.doubtful) > 0.95
 }
