@@ -17,6 +17,7 @@ const window_lengths = [5m, 15m, 30m, 1h, 2h, 4h, 8h, 16h, 24h]
 pub table Page | title: Str {
   ranch        | "Ranch"
   mount        | "Mount"
+  exposure     | "Exposure"
 }
 
 pub type App {

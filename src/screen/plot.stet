@@ -5,7 +5,7 @@ import ./dots { Dots }
 import ./palette
 import ./timeline { Timeline }
 
-pub const gutter = 10
+pub const gutter = 12
 
 pub type Plot { timeline: Timeline, low: F64, high: F64, picture: Dots }
 
@@ -44,7 +44,7 @@ pub fn Plot.curve(edit self, readings: [Reading], values: [F64], style: Style) {
 }
 
 pub fn Plot.draw(self, edit frame: Frame, title: Str, style: Style) {
-  if frame.rows > 1 {
+  if frame.rows > 2 {
     frame.put(0, 0, scale_label(@high), palette.muted)
     frame.put(0, frame.rows - 1, scale_label(@low), palette.muted)
   }

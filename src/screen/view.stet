@@ -3,6 +3,7 @@ import extra/term_ui as ui
 import extra/tui { Style }
 import ../words
 import ./app { App, Page, Scene }
+import ./exposure_page
 import ./mount_page
 import ./palette
 import ./ranch_page
@@ -15,6 +16,10 @@ pub fn show(edit app: App, scene: Scene, status: Str) {
     :mount => {
       mount_title(app, scene)
       mount_page.show(app, scene)
+    }
+    :exposure => {
+      mount_title(app, scene)
+      exposure_page.show(app, scene)
     }
   }
 

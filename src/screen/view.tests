@@ -37,7 +37,7 @@ const down = "\x1b[B"
 
 test "the ranch page marks each exposure, and lines up the gusts" {
   expect screen_after("").lines()[..6].join("\n") == `
-    Mesa  1 Ranch  2 Mount                                        live  02:28:20 UTC
+    Mesa  1 Ranch  2 Mount  3 Exposure                            live  02:28:20 UTC
     Mount   Owner   Smear now       Usable ╷02:00       ╷02:10       ╷02:20
     M0      Ann     settling           0%  ?───?────?───?───?────?───G───G────
     M1      Ann     silent 1:40       87%  ╺━━━╺━━━━W─≈─╺━━━╺━━━━╺━━━╺━━━╺━━━━
@@ -62,7 +62,7 @@ test "a log's bad lines are pointed out" {
 test "the mount page has the fit, the neighbors' jolts and the latest sketches" {
   screen = screen_after("\r")
   expect screen.contains("worm 400s ±4.00\" after 3 turns")
-  expect screen.contains("neighbors                    2                      1")
+  expect screen.contains("neighbors                      2                     1")
   expect screen.contains("#8 02:23") and screen.contains("1.23\" gear")
 }
 
@@ -74,4 +74,33 @@ test "looking back shows the fit as it was then" {
 test "a neighbor is shown at the same moment" {
   screen = screen_after("2" + left.repeat(5) + down)
   expect screen.contains("M1  Ann") and screen.contains("#3 02:06") and screen.contains(" wind")
+}
+
+test "the exposure page takes the smear apart" {
+  geared = screen_after("\r\r")
+  expect geared.contains("#8 from 02:23:20 for 3:20") and geared.contains("by a gear (worm)")
+  expect geared.contains("Gear 100%") and geared.contains("Drift 0%") and geared.contains("Wind 0%")
+
+  windy = screen_after("3" + left.repeat(5) + down)
+  expect windy.contains("spoiled by wind") and windy.contains("Wind 100%")
+}
+
+test "the exposure page gives a gear no share before its third turn" {
+  screen = screen_after("3" + left.repeat(3))
+  expect screen.contains("too early to tell") and screen.contains("Unsure 100%")
+  expect screen.contains("Gear 0%")
+}
+
+test "an open exposure's verdict is marked as provisional" {
+  expect screen_after("3" + down + down).contains("so far usable")
+}
+
+test "every page can be drawn at any size, for any mount" {
+  night = sample_night()
+  for size in [(0, 0), (1, 1), (12, 5), (45, 12), (250, 70)] {
+    for page in ["1", "2", "3"] {
+      expect frame_after(page + (down + left + "-").repeat(4), night, size).rows == size.1
+      expect frame_after(page + down + left + "+", night_of([[]]), size).rows == size.1
+    }
+  }
 }
