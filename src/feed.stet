@@ -14,7 +14,11 @@ type Bookmark {
 }
 
 // `errors` says, for each mount, why its log couldn't be read at the latest try.
-pub type Feed { folder: Path, bookmarks: List<Bookmark>, pub readonly errors: List<Text?> }
+pub type Feed {
+  pub readonly folder: Path,
+  bookmarks: List<Bookmark>,
+  pub readonly errors: List<Text?>,
+}
 
 pub fn Feed.new(folder: Path, night: Night) -> Feed {
   count = night.telescopes.size

@@ -95,6 +95,7 @@ fn watch(take night: Night, take source: Source) -> u8 {
     // `ui.run` would copy the whole night for each event, and there's no unsaved work to protect.
     ui.run_without_undo((edit provider) => with ui.View = edit provider {
       source.drive(edit night)
+      if ui.is_pressed(:char('w')) { app.notice = source.write_reports(night, local) }
       errors = source.errors(night)
       view.show(edit app, Scene { night, errors, local }, source.status(night))
     })

@@ -118,3 +118,17 @@ test "the demo plays, and can be paused" {
     expect screen().contains("demo paused  03:11:00 UTC")
   })
 }
+
+test "w writes the reports, and says if it can't" {
+  Fs.free_bytes = 0
+  Stdin.after(1s, "w")
+  Stdin.after(10s, "w")
+  while_watching(() => {
+    _ = tasks.sleep(2s)
+    expect screen().contains("Can't save the reports")
+
+    Fs.free_bytes = 1_000_000
+    _ = tasks.sleep(10s)
+    expect screen().contains("Wrote 2 reports") and saved_report("Bo").contains("B1: no exposures")
+  })
+}

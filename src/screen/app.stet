@@ -1,6 +1,7 @@
 // What the attendant has chosen to look at.
 import zone { Zone }
 import ../night { Night, Verdict }
+import ../report
 import ./timeline { Timeline }
 
 // What there is to look at. `errors` says, for each mount, why its log can't be read.
@@ -18,11 +19,14 @@ pub table Page | title: Str {
   ranch        | "Ranch"
   mount        | "Mount"
   exposure     | "Exposure"
+  report       | "Report"
 }
 
 pub type App {
   pub page: Page = :ranch,
   pub mount: Size = 0,
+  pub is_help_open: Bool = false,
+  pub notice: Text? = none,
 
   // The time that's being looked back at, or none while following the logs. It isn't an exposure's
   // number, so that going to a neighbor shows the same moment.
@@ -37,6 +41,15 @@ pub fn App.turn_page(edit self, step: Int) { @page = Page.all.get(Int(@page) + s
 
 pub fn App.move_to_mount(edit self, night: Night, step: Int) {
   @mount = (@mount + step).clamp(0, night.telescopes.size - 1)
+}
+
+// Chooses the first mount of another owner, going round from the last owner to the first.
+pub fn App.move_to_owner(edit self, night: Night, step: Int) {
+  owners = report.owners(night)
+  current = owners.find(night.telescopes[@mount].mount.owner) else panic("every owner is listed")
+  owner = owners[(current + step).floor_mod(owners.size)]
+  @mount = night.telescopes.find_where(telescope => telescope.mount.owner == owner)
+    else panic("every owner has a mount")
 }
 
 // Returns the position of the chosen mount's exposure that's at the cursor, or else its latest.

@@ -1,8 +1,10 @@
 // Keeps the night on the screen up to date, from real logs or from the demo.
+import zone { Zone }
 import extra/term_ui as ui
 import ../demo { Player }
 import ../feed { Feed }
 import ../night { Night }
+import ../report
 
 const poll_interval = 1s
 const demo_interval = 100ms
@@ -45,4 +47,14 @@ pub fn Source.status(self, night: Night) -> Text {
       some((_, latest)) => if Clock.now() - latest > stale_after { "logs ended" } else { "live" }
     }
   }
+}
+
+// Returns what to tell the attendant.
+pub fn Source.write_reports(self, night: Night, local: Zone) -> Text {
+  :logs(feed) = self else return "The demo has no folder to write reports in."
+  report.save_all(feed.folder, night, feed.errors, local) catch e {
+    return "Can't save the reports: {e}"
+  }
+
+  "Wrote {report.owners(night).size.with_noun("report", "reports")} in the night's folder."
 }

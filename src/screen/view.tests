@@ -1,5 +1,6 @@
 import zone { Zone }
 import extra/tui
+import ../demo
 import ../helpers { dither, exposures, night_of, readings, start, worm }
 import ../night { Night }
 
@@ -37,7 +38,7 @@ const down = "\x1b[B"
 
 test "the ranch page marks each exposure, and lines up the gusts" {
   expect screen_after("").lines()[..6].join("\n") == `
-    Mesa  1 Ranch  2 Mount  3 Exposure                            live  02:28:20 UTC
+    Mesa  1 Ranch  2 Mount  3 Exposure  4 Report                  live  02:28:20 UTC
     Mount   Owner   Smear now       Usable ╷02:00       ╷02:10       ╷02:20
     M0      Ann     settling           0%  ?───?────?───?───?────?───G───G────
     M1      Ann     silent 1:40       87%  ╺━━━╺━━━━W─≈─╺━━━╺━━━━╺━━━╺━━━╺━━━━
@@ -98,9 +99,31 @@ test "an open exposure's verdict is marked as provisional" {
 test "every page can be drawn at any size, for any mount" {
   night = sample_night()
   for size in [(0, 0), (1, 1), (12, 5), (45, 12), (250, 70)] {
-    for page in ["1", "2", "3"] {
+    for page in ["1", "2", "3", "4", "?"] {
       expect frame_after(page + (down + left + "-").repeat(4), night, size).rows == size.1
       expect frame_after(page + down + left + "+", night_of([[]]), size).rows == size.1
     }
   }
+}
+
+test "the report page goes round the owners" {
+  night = Night.new(demo.ranch(3))
+  for (keys, owner) in [("4", "Ada"), ("4" + right, "Bruno"), ("4" + left, "Chiyo")] {
+    expect frame_after(keys, night).text().contains("the night's breakdown for {owner}")
+  }
+}
+
+test "the help opens and closes" {
+  expect screen_after("?").contains("Write every owner's report")
+  expect screen_after("?q") == screen_after("")
+}
+
+type Choices = List<u8> where it.size <= 30
+
+test "no keys lose the header or the hints" (choices: Choices) {
+  pushed = exposures(2) + readings(0, 300, second => push(second, 100))
+  keys: List<Str> = ["1", "2", "3", "4", "\r", "\x1b[A", down, left, right, "n", "+", "-"]
+  typed = choices.map(choice => keys[choice % keys.size]).join("")
+  screen = frame_after(typed, night_of([pushed, [start(5), start(5)], []])).text()
+  expect screen.starts_with("Mesa") and screen.contains("q quit")
 }
