@@ -21,7 +21,7 @@ pub fn Wave.amplitude(self) -> F64 { @sine.hypot(@cosine) }
 // What was known at the time `at`. The drifts are in arcseconds a second.
 pub data Fit {
   at: Moment,
-  since: Moment,  // the first reading after the latest slew
+  since: Moment,  // the first reading that the fit was given
   pointing: Size,
   waves: List<Wave>,
   ra_drift: F64,
@@ -51,7 +51,7 @@ const time_column = 2
 
 fn sine_column(gear: Size) -> Size { 3 + 2 * gear }
 
-// Follows a mount from one slew to the next.
+// Follows a mount for as long as it keeps tracking one target.
 pub type Fitter {
   since: Moment,
   pub readonly previous: Reading,
@@ -71,6 +71,11 @@ pub fn Fitter.new(periods: [Duration], first: Reading) -> Fitter {
     gears: periods.map(period => Turns.new(period, first.at)),
     regression: Regression.new(sine_column(periods.size)),
   }
+}
+
+// A slew leaves the gears in unknown positions, and after a long silence their turns are forgotten.
+pub fn Fitter.can_go_on_to(self, reading: Reading) -> Bool {
+  reading.pointing == @previous.pointing and reading.at - @previous.at <= @memory
 }
 
 // Takes the next calm reading. `is_unbroken` is false if any were left out since the last one.

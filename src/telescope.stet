@@ -91,15 +91,15 @@ fn Telescope.apply(edit self, event: Event) {
 }
 
 fn Telescope.add_to_fit(edit self, reading: Reading) {
-  is_new_pointing = @fitter?.previous.pointing != reading.pointing
-  if is_new_pointing {
+  is_new_fit = not (@fitter is some(current) and current.can_go_on_to(reading))
+  if is_new_fit {
     @fitter = Fitter.new(@mount.gears.map(gear => duration(gear.period)), reading)
   }
 
   edit fitter = @fitter else panic("the first reading makes a fitter")
   fitter.add(reading, @was_calm and reading.follows(fitter.previous))
   is_due = @fits.last() is some(last) and reading.at - last.at >= fit_interval
-  if is_new_pointing or is_due { @fits.push(fitter.fit()) }
+  if is_new_fit or is_due { @fits.push(fitter.fit()) }
 }
 
 pub fn Telescope.jolts_between(self, start: Moment, end: Moment) -> [Jolt] {

@@ -54,3 +54,11 @@ test "jolts are left out of the fit, even if they come once a turn" {
   known = telescope.fit_before(at(1700)) else panic("there are readings")
   expect known.waves[0].turns == 3 and known.waves[0].amplitude() == 0.0
 }
+
+test "turns that the fit has forgotten no longer count" {
+  before = readings(0, 1700, second => 2.0 * worm(second))
+  clouded = telescope_after(before + readings(2700, 2800, second => 2.0 * worm(second)))
+  parked = telescope_after(before + readings(9000, 9100, second => 2.0 * worm(second)))
+  expect clouded.fit_before(at(2800))?.waves.first()?.turns == 4
+  expect parked.fit_before(at(9100))?.waves.first()?.turns == 0
+}
