@@ -24,6 +24,9 @@ pub table Mistake | message: Str {
   other_night     | "its time is over a day from the log's first"
 }
 
+// Programs on Windows often begin a file with this.
+const byte_order_mark = "\u{feff}"
+
 fn parse_offset(word: [u8]) -> Arcseconds {
   number = word.to_float() else fail Mistake.bad_offset
   Arcseconds.of(number) else fail Mistake.bad_offset
@@ -36,7 +39,7 @@ fn parse_settle(word: [u8]) -> Duration {
 
 // Returns none for a blank line or a comment.
 pub fn parse(line: [u8], usual_settle: Duration) -> Event? {
-  words = line.cut('#').0.words().list()
+  words = (line.strip_prefix(byte_order_mark) else line).cut('#').0.words().list()
   stamp = try words.first()
   at = time.parse(stamp) else fail Mistake.bad_time
   action: Action = match words[1..] {

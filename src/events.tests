@@ -34,3 +34,7 @@ test "an event reads back from its line" (ms: u32, ra: Arcseconds, dec: Arcsecon
     expect parse(event.line(), 30s) == event
   }
 }
+
+test "a line from Windows is read like any other" {
+  expect parse("\u{feff}2027-01-09T03:00:00Z end\r", 30s)?.action == :end
+}
