@@ -19,3 +19,41 @@
 5. My breakdown counts every minute that my shutter was open, once.
 6. An exposure is never called usable unless the star was watched for most of it.
 7. The verdicts are the same whether the logs are watched as they grow or read the next morning.
+
+## Other rules
+**Judging**
+- An exposure has the reading at its start, and not the one at its end.
+- It's only judged if it has three readings, and the star was watched for three quarters of it,
+  leaving out shifts. A gap of over 30 seconds between readings isn't watched time.
+- A star that stays off its spot isn't smeared.
+- A shift during an exposure doesn't spoil it, though the real picture may show a double star. The
+  readings on each side are centered separately, and the shift's time gets its own line in the
+  breakdown.
+- An exposure that's still open, or never got its `end`, is "not judged" in the breakdown. An `end`
+  with no `start` is ignored.
+- The ranch page's "Usable" is a share of the time that was judged.
+
+**Blaming**
+- All of a spoiled exposure goes to whatever has the largest share of its smear. If that's none of
+  gears, drift or wind, it's unexplained.
+- Mounts are taken to be equatorial, so gears only move the star in RA. Each gear is one sine wave,
+  so list a harmonic as another gear.
+- Turns are counted in watched time, and each quarter of a turn has to have been seen as often. So a
+  gear that turns within about four readings may never be counted.
+- The count starts again after a slew, or a silence longer than the fit remembers. That's four turns
+  of the slowest gear, and at least 20 minutes.
+- What may be a gear's doing before its third turn is "too early to tell", counts as unexplained,
+  and stays so. That includes drift in RA until each slow gear has turned once.
+- A jolt is a sudden move of more than the tolerance, and over four times the star's usual wander.
+- A gust needs one neighbor to share it if at most three were guiding, and otherwise two. The
+  mounts' clocks have to agree to within a few seconds.
+
+**Files and times**
+- Lines may come out of order. A bad line is skipped and reported, and so is one whose time is over
+  a day from the log's first.
+- A missing log means that the mount isn't in use. One that's replaced or cut short is read again.
+- `watch` waits for a line's line break, but `report` takes a last line without one.
+- `report` replaces earlier reports. If a log can't be read, it still writes them all, and exits
+  with 1. `demo --save` replaces nothing.
+- Times are shown in the machine's time zone. "Now" is the latest time in any log, and the header
+  says "logs ended" once that's two minutes old.

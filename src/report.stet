@@ -47,7 +47,7 @@ fn minutes_section(name: Str, breakdown: Breakdown) -> List<Text> {
   }
 
   lines.push(match breakdown.worst_fault() {
-    none => "  No time was lost to tracking faults."
+    none => "  No exposure was found to be spoiled."
     some(:gears) => "  Gears seem to have cost the most."
     some(:alignment) => "  Alignment seems to have cost the most."
     some(:weather) => "  Weather seems to have cost the most."
