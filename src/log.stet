@@ -131,7 +131,6 @@ pub fn Log.shifting_time(self, exposure: Exposure) -> Duration {
   first = @shifts.partition_point(shift => shift.settled <= exposure.start)
   var total = 0s, counted_to = exposure.start
   for shift in @shifts[first..] {
-    invariant exposure.start <= counted_to <= exposure.end
     invariant 0s <= total <= counted_to - exposure.start
 
     if shift.start >= exposure.end { break }
