@@ -63,8 +63,8 @@ NOTES.md has the finer rules.
 ## What's only tested
 Reading the files, the arithmetic of the smear and the fit, whether the *right* cause is named, and
 the screen. Causes are checked against made-up nights with known faults, and not yet against real
-logs. Generated logs check that verdicts are the same however the lines arrive. That events reach a
-log in order is checked at run time.
+logs. Keeping the verdicts up to date is only tested too: on generated logs, they're the same however
+the lines arrive. That events reach a log in order is checked at run time.
 
 A night of 60 mounts and 3 million readings takes about 2 seconds and 210 MB to load.
 

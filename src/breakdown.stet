@@ -46,6 +46,15 @@ pub fn Breakdown.of(verdicts: [Verdict]) -> Breakdown {
   claim result.times.sum() == verdicts.sum(verdict => verdict.exposure.length().micros())
   claim result.time(:shifting) == verdicts.sum(verdict => verdict.judgment.shifting.micros())
 
+  // The rest of it goes to its own outcome.
+  claim every outcome: Outcome {
+    outcome is :shifting
+      or result.time(outcome) == verdicts.sum(verdict => {
+        tracked = verdict.exposure.length().micros() - verdict.judgment.shifting.micros()
+        if outcome_of(verdict) == outcome { tracked } else { 0 }
+      })
+  }
+
   var times = [0; 7]
   for verdict in verdicts {
     shifting = verdict.judgment.shifting.micros()

@@ -1,4 +1,3 @@
-import arrays
 import ./events { Event }
 import ./helpers { dither, end, exposures, night_of, readings, start, worm }
 
@@ -24,7 +23,8 @@ test "an exposure that's open, abandoned or unwatched isn't usable" {
 }
 
 test "the rounded minutes add up, and none is far off" (times: [u32; 7]) {
-  breakdown = Breakdown { times: arrays.map(times, time => Int(time)) }
+  var breakdown = Breakdown { times: [0; 7] }
+  for index, time in times { breakdown.times[index] = time }
   expect breakdown.tenths().sum(row => row.1) == to_tenths(breakdown.total())
   for (outcome, tenths) in breakdown.tenths() {
     expect (tenths * 6_000_000 - breakdown.time(outcome)).abs() < 6_000_000

@@ -82,6 +82,7 @@ pub fn Log.add(edit self, event: Event) {
   }
 
   // Every other reading is kept.
+  claim identical(@readings.first_items((old @readings).size), old @readings)
   claim if event.action is :guide(_, _) and not is_shifting(@shifts, event.at) {
     @readings.size == (old @readings).size + 1 and @readings[@readings.size - 1].at == event.at
   }

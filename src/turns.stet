@@ -18,12 +18,16 @@ pub type Turns {
 pub fn Turns.new(period: Duration, at: Moment) -> Turns {
   require period > 0s
 
+  claim result.period == period and result.first == at and result.last == at
+
   Turns { period, first: at, last: at }
 }
 
 // `is_unbroken` says whether the star has been watched since the last call.
 pub fn Turns.see(edit self, at: Moment, is_unbroken: Bool) {
   require at >= @last
+
+  claim @period == old @period and @first == old @first and @last == at
 
   if is_unbroken { @watched += at - @last }
   @last = at
