@@ -6,6 +6,8 @@
   known from the neighbors. So an exposure's smear, its sketch and whether it's spoiled come from
   its own readings alone. Naming the cause splits up those same readings, with two facts from
   outside: the gears' waves as they were known when it ended, and which jolts the neighbors shared.
+- **Is an exposure usable if it went mostly on a shift?** No: rule 6 holds of its whole length. It's
+  "not judged", however the star behaved in the rest, so the shift still isn't a fault (rule 1).
 - **How many turns are "several"?** Three.
 - **What's in a log?** The spec gives no format, so README.md defines one.
 - **How do owners receive their breakdown?** The program writes a file for each owner. Sending it
@@ -23,8 +25,9 @@
 ## Other rules
 **Judging**
 - An exposure has the reading at its start, and not the one at its end.
-- It's only judged if it has three readings, and the star was watched for three quarters of it,
-  leaving out shifts. A gap of over 30 seconds between readings isn't watched time.
+- It's only judged if it has three readings, and the star was watched for over half of its whole
+  length, and for three quarters of what's left after shifts. A gap of over 30 seconds between
+  readings isn't watched time, and nor is one with a shift in it.
 - A star that stays off its spot isn't smeared.
 - A shift during an exposure doesn't spoil it, though the real picture may show a double star. The
   readings on each side are centered separately, and the shift's time gets its own line in the

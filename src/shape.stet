@@ -62,6 +62,12 @@ pub fn watched_time(readings: [Reading]) -> Duration {
   total
 }
 
+// Shifts don't count against the three quarters, but a few good seconds can't vouch for an exposure
+// that went mostly on them.
+fn is_covered(length: Duration, shifting: Duration, watched: Duration) -> Bool {
+  watched.micros() * 4 >= (length - shifting).micros() * 3 and watched > length - watched
+}
+
 pub type Grade = usable | spoiled | unjudged
 
 // `shifting` is how much of the exposure went on shifts and their settling.
@@ -76,10 +82,10 @@ pub fn judge(log: Log, exposure: Exposure, tolerance: F64) -> Judgment {
   readings = log.readings_between(exposure.start, exposure.end)
   shifting = log.shifting_time(exposure)
   shape = Shape.of(readings)
-  is_covered = readings.size >= fewest_readings
-    and watched_time(readings) * 4 >= (exposure.length() - shifting) * 3
+  is_seen = readings.size >= fewest_readings
+    and is_covered(exposure.length(), shifting, watched_time(readings))
 
-  grade: Grade = if not is_covered {
+  grade: Grade = if not is_seen {
     :unjudged
   } else if shape.smear <= tolerance {
     :usable

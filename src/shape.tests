@@ -56,3 +56,15 @@ test "the star has to be watched for three quarters of an exposure" {
   expect judged([]).grade is :unjudged
   expect judged([dither(90, 200s)]).grade is :unjudged
 }
+
+test "an exposure that went mostly on a shift is neither passed nor failed" {
+  size = each(0.0, 5.0)
+  log = log_of([start(0), dither(0, 290s), end(300)] + readings(0, 300, at => size * swing(at)))
+  expect log.readings.size == 9
+  expect judge(log, log.exposures[0], 1.0).grade is :unjudged
+}
+
+test "the star has to be watched for over half of an exposure, shifts and all" {
+  expect judged(readings(100, 200, _ => 0.0) + [dither(100, 47s)]).grade is :usable
+  expect judged(readings(100, 200, _ => 0.0) + [dither(100, 48s)]).grade is :unjudged
+}
