@@ -1,6 +1,6 @@
 // What one mount did in a night. This is where readings are dropped if they were taken during a
 // deliberate shift, so no other module ever sees one.
-import ./events { Arcseconds, Event }
+import ./events { Arcseconds, Event, ShiftKind }
 
 // The star isn't being watched while readings are further apart than this.
 pub const longest_gap = 30s
@@ -19,7 +19,7 @@ pub fn Reading.follows(self, earlier: Reading) -> Bool {
 }
 
 // A shift lasts until the mount has settled from it, and from any before it.
-pub data Shift { start: Moment, settled: Moment }
+pub data Shift { kind: ShiftKind, start: Moment, settled: Moment }
 
 // An exposure is abandoned if the next one starts before it has ended.
 pub type Shutter = open | closed | abandoned
@@ -40,23 +40,37 @@ pub type Log {
   // No reading that's kept was taken during a shift or its settling.
   claim every reading in @readings { not is_shifting(@shifts, reading.at) }
 
+  // A reading is numbered by the shifts and the slews that came before it.
+  claim every reading in @readings {
+    reading.stretch == @shifts.count(shift => shift.start <= reading.at)
+      and reading.pointing == slews_by(@shifts, reading.at)
+  }
+  claim @slews == @shifts.count(shift => shift.kind is :slew)
+
   // No moment is in two exposures.
   claim every i in 0..@exposures.size {
     every j in 0..i { @exposures[j].end <= @exposures[i].start }
   }
 
+  claim every i in 0..@exposures.size - 1 { @exposures[i].shutter is not :open }
   claim every i in 0..@readings.size {
     every j in 0..i { @readings[j].at <= @readings[i].at }
   }
   claim every i in 0..@shifts.size {
-    every j in 0..i { @shifts[j].settled <= @shifts[i].settled }
+    every j in 0..i {
+      @shifts[j].start <= @shifts[i].start and @shifts[j].settled <= @shifts[i].settled
+    }
   }
   claim every shift in @shifts { @latest is some(latest) and shift.start <= latest }
   claim every reading in @readings { @latest is some(latest) and reading.at <= latest }
   claim every exposure in @exposures { @latest is some(latest) and exposure.end <= latest }
 
-spec fn is_shifting(shifts: [Shift], at: Moment) -> Bool {
+pub spec fn is_shifting(shifts: [Shift], at: Moment) -> Bool {
   any shift in shifts { shift.start <= at <= shift.settled }
+}
+
+pub spec fn slews_by(shifts: [Shift], at: Moment) -> Int {
+  shifts.count(shift => shift.kind is :slew and shift.start <= at)
 }
 
 pub fn Log.new() -> Log { Log {} }
@@ -71,9 +85,10 @@ pub fn Log.add(edit self, event: Event) {
   require @accepts(event)
 
   // A shift is recorded with all of its settling time, and never forgotten.
-  claim if event.action is :shift(_, settle) {
+  claim if event.action is :shift(kind, settle) {
     @shifts.size == (old @shifts).size + 1
       and @shifts[..@shifts.size - 1] == old @shifts
+      and @shifts[@shifts.size - 1].kind == kind
       and @shifts[@shifts.size - 1].start == event.at
       and @shifts[@shifts.size - 1].settled
         == max(event.at + settle, (old @shifts).last()?.settled else event.at)
@@ -81,10 +96,33 @@ pub fn Log.add(edit self, event: Event) {
     @shifts == old @shifts
   }
 
-  // Every other reading is kept.
+  // Every other reading is kept as it was logged, and none is made up.
   claim identical(@readings.first_items((old @readings).size), old @readings)
-  claim if event.action is :guide(_, _) and not is_shifting(@shifts, event.at) {
-    @readings.size == (old @readings).size + 1 and @readings[@readings.size - 1].at == event.at
+  claim if event.action is :guide(ra, dec) and not is_shifting(@shifts, event.at) {
+    @readings.size == (old @readings).size + 1
+      and @readings.last() is some(kept)
+      and kept.at == event.at
+      and identical(kept.ra, ra)
+      and identical(kept.dec, dec)
+  } else {
+    @readings.size == (old @readings).size
+  }
+
+  // Each `start` opens an exposure, which runs until the next `start` or `end` and is then fixed.
+  claim @exposures.size == (old @exposures).size + if event.action is :start { 1 } else { 0 }
+  claim if event.action is :start {
+    @exposures.last() == Exposure { start: event.at, end: event.at, shutter: :open }
+  }
+
+  claim every i, before in old @exposures {
+    if before.shutter is :open {
+      @exposures[i].start == before.start
+        and @exposures[i].end == event.at
+        and (@exposures[i].shutter is :closed) == (event.action is :end)
+        and (@exposures[i].shutter is :abandoned) == (event.action is :start)
+    } else {
+      @exposures[i] == before
+    }
   }
 
   at = event.at
@@ -106,7 +144,7 @@ pub fn Log.add(edit self, event: Event) {
       @readings.push(Reading { at, ra, dec, stretch: @shifts.size, pointing: @slews })
     }
     :shift(kind, settle) => {
-      @shifts.push(Shift { start: at, settled: max(at + settle, settled else at) })
+      @shifts.push(Shift { kind, start: at, settled: max(at + settle, settled else at) })
       if kind is :slew { @slews += 1 }
     }
     :start => @exposures.push(Exposure { start: at, end: at, shutter: :open })
