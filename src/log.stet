@@ -163,23 +163,55 @@ pub fn Log.readings_between(self, start: Moment, end: Moment) -> [Reading] {
   @readings[first..after]
 }
 
+// A shift's time runs from its start up to, but not including, the moment when it has settled.
+pub spec fn is_spent_shifting(shifts: [Shift], micro: Int) -> Bool {
+  any shift in shifts { shift.start.micros() <= micro < shift.settled.micros() }
+}
+
+// Counts the microseconds one by one, so that overlapping shifts can't be counted twice.
+pub spec fn micros_shifting(shifts: [Shift], from: Int, to: Int) -> Int {
+  range_list(from, to).count(micro => is_spent_shifting(shifts, micro))
+}
+
+proof fn all_spent_shifting(shifts: [Shift], origin: Int, from: Int, to: Int) {
+  require origin <= from <= to, every micro in from..to { is_spent_shifting(shifts, micro) }
+
+  claim micros_shifting(shifts, origin, to) == micros_shifting(shifts, origin, from) + to - from
+}
+
+proof fn none_spent_shifting(shifts: [Shift], origin: Int, from: Int, to: Int) {
+  require origin <= from <= to, every micro in from..to { not is_spent_shifting(shifts, micro) }
+
+  claim micros_shifting(shifts, origin, to) == micros_shifting(shifts, origin, from)
+}
+
 // Returns how much of an exposure went on shifts and their settling.
 pub fn Log.shifting_time(self, exposure: Exposure) -> Duration {
   claim 0s <= result <= exposure.length()
+  claim result.micros() == micros_shifting(@shifts, exposure.start.micros(), exposure.end.micros())
 
+  spec origin = exposure.start.micros()
   first = @shifts.partition_point(shift => shift.settled <= exposure.start)
   var total = 0s, counted_to = exposure.start
-  for shift in @shifts[first..] {
-    invariant 0s <= total <= counted_to - exposure.start
+  for index in first..@shifts.size {
+    invariant exposure.start <= counted_to <= exposure.end
+    invariant total.micros() == micros_shifting(@shifts, origin, counted_to.micros())
+    invariant every i in 0..index {
+      min(@shifts[i].settled, exposure.end) <= max(@shifts[i].start, counted_to)
+    }
 
+    shift = @shifts[index]
     if shift.start >= exposure.end { break }
     start = max(shift.start, counted_to)
     end = min(shift.settled, exposure.end)
     if start < end {
+      proof none_spent_shifting(@shifts, origin, counted_to.micros(), start.micros())
+      proof all_spent_shifting(@shifts, origin, start.micros(), end.micros())
       total += end - start
       counted_to = end
     }
   }
 
+  proof none_spent_shifting(@shifts, origin, counted_to.micros(), exposure.end.micros())
   total
 }
