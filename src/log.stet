@@ -18,6 +18,21 @@ pub fn Reading.follows(self, earlier: Reading) -> Bool {
   @stretch == earlier.stretch and @at - earlier.at <= longest_gap
 }
 
+// The time from each reading to the next, leaving out gaps of over 30 seconds or with a shift.
+pub spec fn micros_watched(readings: [Reading]) -> Int {
+  if readings.size < 2 { return 0 }
+  (earlier, last) = (readings[readings.size - 2], readings[readings.size - 1])
+  gap = last.at.micros() - earlier.at.micros()
+  micros_watched(readings[..readings.size - 1])
+    + if gap <= 30_000_000 and last.stretch == earlier.stretch { gap } else { 0 }
+}
+
+pub spec fn is_in_order(readings: [Reading]) -> Bool {
+  every i in 0..readings.size {
+    every j in 0..i { readings[j].at <= readings[i].at }
+  }
+}
+
 // A shift lasts until the mount has settled from it, and from any before it.
 pub data Shift { kind: ShiftKind, start: Moment, settled: Moment }
 
@@ -53,9 +68,7 @@ pub type Log {
   }
 
   claim every i in 0..@exposures.size - 1 { @exposures[i].shutter is not :open }
-  claim every i in 0..@readings.size {
-    every j in 0..i { @readings[j].at <= @readings[i].at }
-  }
+  claim is_in_order(@readings)
   claim every i in 0..@shifts.size {
     every j in 0..i {
       @shifts[j].start <= @shifts[i].start and @shifts[j].settled <= @shifts[i].settled
@@ -157,6 +170,7 @@ pub fn Log.readings_between(self, start: Moment, end: Moment) -> [Reading] {
   require start <= end
 
   claim identical(result, @readings.filter(reading => start <= reading.at < end))
+  claim is_in_order(result)
 
   first = @readings.partition_point(reading => reading.at < start)
   after = @readings.partition_point(reading => reading.at < end)

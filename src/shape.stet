@@ -1,5 +1,6 @@
 // The shape of the star that an exposure records, and whether that spoils it.
-import ./log { Exposure, Log, Reading }
+import ./log { Exposure, Log, Reading, is_in_order, micros_shifting, micros_watched }
+import ./ranch { Positive }
 
 // Fewer readings than this don't make a shape.
 const fewest_readings = 3
@@ -30,9 +31,12 @@ pub fn trail(readings: [Reading]) -> List<Point> {
   List.filled_by(readings.size, i => Point { ra: ra[i], dec: dec[i] })
 }
 
+// This rules out NaN, which would be neither within a tolerance nor over it.
+pub type Spread = F64 where it >= 0.0
+
 // `smear` is the star's RMS distance from its center in the direction where that's greatest, and
 // `width` is the same at right angles. Both are in arcseconds.
-pub data Shape { smear: F64, width: F64, direction: Point }
+pub data Shape { smear: Spread, width: Spread, direction: Point }
 
 pub fn Shape.of(readings: [Reading]) -> Shape {
   points = trail(readings)
@@ -54,8 +58,15 @@ pub fn Shape.of(readings: [Reading]) -> Shape {
 
 // Returns for how long the star was watched without a break.
 pub fn watched_time(readings: [Reading]) -> Duration {
+  claim if is_in_order(readings) { result.micros() == micros_watched(readings) }
+
   var total = 0s
   for i in 1..readings.size {
+    invariant if is_in_order(readings) and i <= readings.size {
+      total.micros() == micros_watched(readings[..i])
+        and 0s <= total <= readings[i - 1].at - readings[0].at
+    }
+
     if readings[i].follows(readings[i - 1]) { total += readings[i].at - readings[i - 1].at }
   }
 
@@ -73,11 +84,21 @@ pub type Grade = usable | spoiled | unjudged
 // `shifting` is how much of the exposure went on shifts and their settling.
 pub data Judgment { shape: Shape, grade: Grade, shifting: Duration }
 
-pub fn judge(log: Log, exposure: Exposure, tolerance: F64) -> Judgment {
+pub fn judge(log: Log, exposure: Exposure, tolerance: Positive) -> Judgment {
   claim 0s <= result.shifting <= exposure.length()
+  claim result.shifting.micros()
+    == micros_shifting(log.shifts, exposure.start.micros(), exposure.end.micros())
 
-  // An exposure in which the star was hardly seen is neither passed nor failed.
-  claim if own_readings(log, exposure).size < 3 { result.grade is :unjudged }
+  // An exposure in which the star was hardly seen is neither passed nor failed, and any other is.
+  spec watched = micros_watched(own_readings(log, exposure))
+  spec length = exposure.end.micros() - exposure.start.micros()
+  claim (result.grade is not :unjudged)
+    == (own_readings(log, exposure).size >= 3
+      and 2 * watched > length
+      and 4 * watched >= 3 * (length - result.shifting.micros()))
+
+  claim if result.grade is :usable { result.shape.smear <= tolerance }
+  claim if result.grade is :spoiled { result.shape.smear > tolerance }
 
   readings = log.readings_between(exposure.start, exposure.end)
   shifting = log.shifting_time(exposure)
@@ -102,7 +123,7 @@ spec fn own_readings(log: Log, exposure: Exposure) -> [Reading] {
 
 // Whatever else two logs hold, they give an exposure the same shape and grade if they agree on its
 // own readings and on how much of it went on shifts.
-pub proof fn only_its_own_readings_count(a: Log, b: Log, exposure: Exposure, tolerance: F64) {
+pub proof fn only_its_own_readings_count(a: Log, b: Log, exposure: Exposure, tolerance: Positive) {
   require identical(own_readings(a, exposure), own_readings(b, exposure))
   require a.shifting_time(exposure) == b.shifting_time(exposure)
 
