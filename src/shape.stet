@@ -1,6 +1,10 @@
 // The shape of the star that an exposure records, and whether that spoils it.
-import ./log { Exposure, Log, Reading, is_in_order, micros_shifting, micros_watched }
+import ./log {
+  Exposure, Log, Reading, Shift, is_in_order, is_spent_shifting, micros_shifting, micros_watched,
+}
 import ./ranch { Positive }
+
+part proofs/shape
 
 // Fewer readings than this don't make a shape.
 const fewest_readings = 3
@@ -14,9 +18,18 @@ pub fn Point.along(self, direction: Point) -> F64 { @ra * direction.ra + @dec * 
 pub fn centered(readings: [Reading], values: [F64]) -> List<F64> {
   require values.size == readings.size
 
+  centered_in_parts(stretch_sizes(readings), values)
+}
+
+// The stretches' own numbers depend on the rest of the night, and their sizes don't.
+fn stretch_sizes(readings: [Reading]) -> List<Size> {
+  readings.chunks_by(reading => reading.stretch).map(stretch => stretch.size)
+}
+
+fn centered_in_parts(sizes: [Size], values: [F64]) -> List<F64> {
   var result = List<F64>()
-  for stretch in readings.chunks_by(reading => reading.stretch) {
-    part = values[result.size..result.size + stretch.size]
+  for size in sizes {
+    part = values[result.size..result.size + size]
     mean = part.sum() / F64(part.size)
     for value in part { result.push(value - mean) }
   }
@@ -121,13 +134,42 @@ spec fn own_readings(log: Log, exposure: Exposure) -> [Reading] {
   log.readings.filter(reading => exposure.start <= reading.at < exposure.end)
 }
 
-// Whatever else two logs hold, they give an exposure the same shape and grade if they agree on its
-// own readings and on how much of it went on shifts.
+// Two logs agree on an exposure if its readings have the same times, RAs and Decs, shifts began at
+// the same moments in it, and the same moments of it went on settling. They may differ in anything
+// that's outside it, such as how many shifts came before.
+spec fn agree_on(exposure: Exposure, a: Log, b: Log) -> Bool {
+  are_logged_alike(own_readings(a, exposure), own_readings(b, exposure))
+    and every micro in exposure.start.micros()..exposure.end.micros() {
+      begins_a_shift(a.shifts, micro) == begins_a_shift(b.shifts, micro)
+        and is_spent_shifting(a.shifts, micro) == is_spent_shifting(b.shifts, micro)
+    }
+}
+
+spec fn are_logged_alike(a: [Reading], b: [Reading]) -> Bool {
+  a.size == b.size and every i in 0..a.size {
+    a[i].at == b[i].at and identical(a[i].ra, b[i].ra) and identical(a[i].dec, b[i].dec)
+  }
+}
+
+spec fn begins_a_shift(shifts: [Shift], micro: Int) -> Bool {
+  any shift in shifts { shift.start.micros() == micro }
+}
+
 pub proof fn only_its_own_readings_count(a: Log, b: Log, exposure: Exposure, tolerance: Positive) {
-  require identical(own_readings(a, exposure), own_readings(b, exposure))
-  require a.shifting_time(exposure) == b.shifting_time(exposure)
+  require agree_on(exposure, a, b)
 
   claim if judge(a, exposure, tolerance) returns first {
     if judge(b, exposure, tolerance) returns second { identical(first, second) }
   }
+
+  spec ours = own_readings(a, exposure)
+  spec theirs = own_readings(b, exposure)
+  same_breaks(a, b, exposure)
+  same_watched_time(ours, theirs)
+  same_shape(ours, theirs)
+  count_same(
+    range_list(exposure.start.micros(), exposure.end.micros()),
+    micro => is_spent_shifting(a.shifts, micro),
+    micro => is_spent_shifting(b.shifts, micro),
+  )
 }

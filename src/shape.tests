@@ -1,5 +1,5 @@
 import ./events { Event }
-import ./helpers { dither, end, guide, log_of, readings, start }
+import ./helpers { dither, end, guide, log_of, readings, slew, start }
 
 // Judges an exposure from second 100 to second 200.
 fn judged(events: [Event]) -> Judgment {
@@ -67,4 +67,10 @@ test "an exposure that went mostly on a shift is neither passed nor failed" {
 test "the star has to be watched for over half of an exposure, shifts and all" {
   expect judged(readings(100, 200, _ => 0.0) + [dither(100, 47s)]).grade is :usable
   expect judged(readings(100, 200, _ => 0.0) + [dither(100, 48s)]).grade is :unjudged
+}
+
+test "shifts before and after an exposure change nothing in it" {
+  own = readings(100, 200, second => F64(second % 7) + F64(second / 150)) + [dither(150, 5s)]
+  others = [each(dither(10, 30s), slew(99, 999ms), dither(200, 9s))]
+  expect judged(own + others) == judged(own) and judged(own).grade is :spoiled
 }
