@@ -41,6 +41,15 @@ pub type Detector {
   previous: Reading? = none,
   is_in_jolt: Bool = false,
 }
+  claim are_in_order(@jolts)
+  claim every jolt in @jolts { @previous is some(previous) and jolt.end <= previous.at }
+
+pub spec fn are_in_order(jolts: [Jolt]) -> Bool {
+  every i in 0..jolts.size {
+    jolts[i].last_calm <= jolts[i].last_kick <= jolts[i].end
+      and every j in 0..i { jolts[j].end <= jolts[i].last_calm }
+  }
+}
 
 // A move of less than `smallest_jolt` arcseconds isn't a jolt, however still the star has been.
 pub fn Detector.new(smallest_jolt: F64) -> Detector { Detector { smallest_jolt } }
@@ -51,6 +60,8 @@ fn Detector.forget_position(edit self) {
 
 // Takes the mount's next reading, and returns whether it's calm.
 pub fn Detector.add(edit self, reading: Reading) -> Bool {
+  require (@previous else reading).at <= reading.at
+
   previous = @previous else reading
   @previous = reading
   if not reading.follows(previous) { @forget_position() }
@@ -76,6 +87,9 @@ pub fn Detector.add(edit self, reading: Reading) -> Bool {
 }
 
 fn Detector.record(edit self, at: Moment, previous: Moment, is_kick: Bool) {
+  proved require @previous?.at == at and previous <= at
+  proved require every jolt in @jolts { jolt.end <= previous }
+
   if @is_in_jolt and edit @jolts.last() is some(jolt) {
     jolt.end = at
     if is_kick { jolt.last_kick = at }
@@ -85,8 +99,12 @@ fn Detector.record(edit self, at: Moment, previous: Moment, is_kick: Bool) {
   }
 }
 
-// Returns the jolts that overlap this time. A mount's jolts are in order and don't overlap.
+// Returns the jolts that overlap this time.
 pub fn between(jolts: [Jolt], start: Moment, end: Moment) -> [Jolt] {
+  proved require are_in_order(jolts)
+
+  claim result == jolts.filter(jolt => start <= jolt.end and jolt.last_calm <= end)
+
   later = jolts[jolts.partition_point(jolt => jolt.end < start)..]
   later[..later.partition_point(jolt => jolt.last_calm <= end)]
 }

@@ -2,7 +2,7 @@
 import ./blame { Cause, Evidence }
 import ./jolts { Jolt }
 import ./log { Exposure }
-import ./ranch { Ranch }
+import ./ranch { Ranch, are_within }
 import ./shape { Judgment, judge }
 import ./telescope { Telescope }
 import ./wind
@@ -22,14 +22,29 @@ pub type Night {
   pub readonly neighbors: List<List<Size>>,
   pub readonly verdicts: List<List<Verdict>>,
   has_cleared_a_log: Bool = false,
+  reach: ProofOnly<F64>,  // the ranch's `neighbor_distance`
 }
+  claim @neighbors.size == @telescopes.size and @verdicts.size == @telescopes.size
+
+  // A mount's neighbors are other mounts, within reach of it.
+  claim every mount in 0..@telescopes.size {
+    every other in @neighbors[mount] {
+      other < @telescopes.size
+        and other != mount
+        and are_within(@reach, @telescopes[mount].mount, @telescopes[other].mount)
+    }
+  }
 
 pub fn Night.new(ranch: Ranch) -> Night {
+  claim identical(result.reach, ranch.neighbor_distance)
+  claim identical(result.telescopes.map(telescope => telescope.mount), ranch.mounts)
+
   Night {
     name: ranch.name,
     telescopes: ranch.mounts.map(Telescope.new),
     neighbors: List.filled_by(ranch.mounts.size, index => ranch.neighbors_of(index)),
     verdicts: List.filled(ranch.mounts.size, List<Verdict>()),
+    reach: proof_only(ranch.neighbor_distance),
   }
 }
 
@@ -82,11 +97,32 @@ fn Night.verdict_on(self, mount: Size, exposure: Exposure) -> Verdict {
     any jolt in @jolts_in(mount, exposure) { @is_gust(mount, jolt) }
   }
 
+  claim if result.cause is some(:wind) { @was_jolted_with_a_neighbor(mount, exposure) }
+
   telescope = @telescopes[mount]
   judgment = judge(telescope.log, exposure, telescope.mount.tolerance)
   if judgment.grade is not :spoiled { return Verdict { exposure, judgment, cause: none } }
   evidence = @evidence(mount, exposure) else panic("a spoiled exposure has readings, and so a fit")
   Verdict { exposure, judgment, cause: evidence.cause(judgment.shape.direction) }
+}
+
+// Whether one of the mount's jolts reached into the exposure, and another mount within reach was
+// jolted within 4 seconds of it.
+spec fn Night.was_jolted_with_a_neighbor(self, mount: Size, exposure: Exposure) -> Bool {
+  require mount < @telescopes.size
+
+  any jolt in @telescopes[mount].detector.jolts {
+    jolt.last_calm <= exposure.end
+      and exposure.start <= jolt.end
+      and any other in 0..@telescopes.size {
+        other != mount
+          and are_within(@reach, @telescopes[mount].mount, @telescopes[other].mount)
+          and any shared in @telescopes[other].detector.jolts {
+            jolt.last_calm <= shared.last_kick + 4s
+              and shared.last_calm <= min(jolt.last_kick, exposure.end) + 4s
+          }
+      }
+  }
 }
 
 // Returns none if the mount had no readings by the end of the exposure.
@@ -104,6 +140,15 @@ pub fn Night.evidence(self, mount: Size, exposure: Exposure) -> Evidence? {
 // Minutes of shaking only count as a gust if the neighbors shook during this exposure, so each jolt
 // is cut down to it.
 fn Night.jolts_in(self, mount: Size, exposure: Exposure) -> List<Jolt> {
+  claim every cut in result {
+    any jolt in @telescopes[mount].detector.jolts {
+      jolt.last_calm <= exposure.end
+        and exposure.start <= jolt.end
+        and jolt.last_calm <= cut.last_calm
+        and cut.last_kick == min(jolt.last_kick, exposure.end)
+    }
+  }
+
   @telescopes[mount].jolts_between(exposure.start, exposure.end).map(jolt => Jolt {
     last_calm: max(jolt.last_calm, min(exposure.start - 1s, jolt.last_kick - 1s)),
     last_kick: min(jolt.last_kick, exposure.end),

@@ -52,9 +52,20 @@ pub fn Ranch.parse(bytes: [u8]) -> Ranch {
 
 fn Mount.distance_to(self, other: Mount) -> F64 { (@east - other.east).hypot(@north - other.north) }
 
+pub spec fn are_within(reach: F64, a: Mount, b: Mount) -> Bool {
+  (a.east - b.east).hypot(a.north - b.north) <= reach
+}
+
 // Returns the positions in `mounts` of this mount's neighbors, the nearest first.
 pub fn Ranch.neighbors_of(self, index: Size) -> List<Size> {
   require index < @mounts.size
+
+  // Each other mount that's within reach is listed once, and nothing else is.
+  claim every other in result { other < @mounts.size }
+  claim every other in 0..@mounts.size {
+    is_neighbor = other != index and are_within(@neighbor_distance, @mounts[index], @mounts[other])
+    result.count_of(other) == if is_neighbor { 1 } else { 0 }
+  }
 
   mount = @mounts[index]
   var neighbors = List<Size>()
