@@ -73,7 +73,7 @@ A night of 60 mounts and 3 million readings takes about 2 seconds and 210 MB to 
 |-|-|
 | ranch, events, feed | The ranch file, a log's lines, and following the files |
 | log, shape | A mount's readings without its shifts, and the judgment of an exposure |
-| jolts, wind, turns, regression, fit, blame | Finding the causes |
+| jolts, wind, turns, regression, fit, history, blame | Finding the causes |
 | telescope, night | Keeping all of that up to date, for one mount and for the ranch |
 | breakdown, report, words | The owners' reports |
 | screen/, demo, main | The pages and keys, the made-up night, and the commands |

@@ -1,12 +1,10 @@
 // Turns the lines of one mount's log into its readings, jolts and fits.
 import ./events { Event, Mistake }
-import ./fit { Fit, Fitter }
+import ./fit { Fit }
+import ./history { History }
 import ./jolts { Detector, Jolt }
-import ./log { Log, Reading }
+import ./log { Log }
 import ./ranch { Mount, duration }
-
-// How often the fit is recorded, so that each exposure can be explained by what was known then.
-const fit_interval = 20s
 
 // One line with a wild date would otherwise stretch the night to reach it.
 const longest_night = 24h
@@ -30,13 +28,12 @@ pub type Telescope {
   used: Size = 0,
 
   pub readonly detector: Detector,
-  fitter: Fitter? = none,
-  was_calm: Bool = false,
-  fits: List<Fit> = [],
+  history: History,
 }
 
 pub fn Telescope.new(mount: Mount) -> Telescope {
-  Telescope { mount, detector: Detector.new(mount.tolerance) }
+  periods = mount.gears.map(gear => duration(gear.period))
+  Telescope { mount, detector: Detector.new(mount.tolerance), history: History.new(periods) }
 }
 
 // The line has no effect on the log until `catch_up`.
@@ -75,7 +72,8 @@ pub fn Telescope.catch_up(edit self) -> Moment? {
 // A shift may be logged after the readings that it excuses, so the events are put in order and
 // everything is worked out afresh.
 fn Telescope.start_again(edit self) {
-  (@log, @detector, @fitter, @fits) = (Log.new(), Detector.new(@mount.tolerance), none, [])
+  (@log, @detector) = (Log.new(), Detector.new(@mount.tolerance))
+  @history = History.new(@history.periods)
   for event in @events.sorted_by(event => (event.at, event.action is not :shift(_, _))) {
     @apply(event)
   }
@@ -86,20 +84,7 @@ fn Telescope.apply(edit self, event: Event) {
   @log.add(event)
   reading = @log.readings.get(count) else return
   is_calm = @detector.add(reading)
-  if is_calm { @add_to_fit(reading) }
-  @was_calm = is_calm
-}
-
-fn Telescope.add_to_fit(edit self, reading: Reading) {
-  is_new_fit = not (@fitter is some(current) and current.can_go_on_to(reading))
-  if is_new_fit {
-    @fitter = Fitter.new(@mount.gears.map(gear => duration(gear.period)), reading)
-  }
-
-  edit fitter = @fitter else panic("the first reading makes a fitter")
-  fitter.add(reading, @was_calm and reading.follows(fitter.previous))
-  is_due = @fits.last() is some(last) and reading.at - last.at >= fit_interval
-  if is_new_fit or is_due { @fits.push(fitter.fit()) }
+  @history.add(reading, is_calm)
 }
 
 pub fn Telescope.jolts_between(self, start: Moment, end: Moment) -> [Jolt] {
@@ -110,5 +95,5 @@ pub fn Telescope.jolts_between(self, start: Moment, end: Moment) -> [Jolt] {
 pub fn Telescope.fit_before(self, time: Moment) -> read Fit? {
   claim if result is some(known) { known.at < time }
 
-  @fits.get(@fits.partition_point(known => known.at < time) - 1)
+  @history.fit_before(time)
 }
