@@ -28,6 +28,13 @@ pub data Fit {
   dec_drift: F64,
 }
 
+// Whether the fit has a wave for each of these periods, with no more turns than this time holds.
+pub spec fn Fit.has_turns_within(self, periods: [Duration], micros: Int) -> Bool {
+  @waves.size == periods.size and every i, wave in @waves {
+    wave.period == periods[i] and wave.turns * periods[i].micros() <= micros
+  }
+}
+
 fn angle(elapsed: Duration, period: Duration) -> F64 {
   tau * F64(elapsed.micros().floor_mod(period.micros())) / F64(period.micros())
 }
@@ -59,10 +66,19 @@ pub type Fitter {
   memory: Duration,
   gears: List<Turns>,
   regression: Regression,
+  pub readonly periods: ProofOnly<List<Duration>>,
+  pub readonly watched: ProofOnly<Duration> = proof_only(0s),
 }
+  claim 0s <= @watched <= @previous.at - @since
+  claim @gears.size == @periods.size
+  claim every i, gear in @gears {
+    gear.period == @periods[i] and gear.watched == @watched and gear.last == @previous.at
+  }
 
 // `first` has to be passed to `add` too.
 pub fn Fitter.new(periods: [Duration], first: Reading) -> Fitter {
+  claim result.periods == periods and result.watched == 0s and identical(result.previous, first)
+
   Fitter {
     since: first.at,
     previous: first,
@@ -70,6 +86,7 @@ pub fn Fitter.new(periods: [Duration], first: Reading) -> Fitter {
     memory: max((periods.max() else 0s) * remembered_turns, shortest_memory),
     gears: periods.map(period => Turns.new(period, first.at)),
     regression: Regression.new(sine_column(periods.size)),
+    periods: proof_only(periods),
   }
 }
 
@@ -80,6 +97,11 @@ pub fn Fitter.can_go_on_to(self, reading: Reading) -> Bool {
 
 // Takes the next calm reading. `is_unbroken` is false if any were left out since the last one.
 pub fn Fitter.add(edit self, reading: Reading, is_unbroken: Bool) {
+  require @previous.at <= reading.at
+
+  claim @periods == old @periods and identical(@previous, reading)
+  claim @watched == old @watched + if is_unbroken { reading.at - old @previous.at } else { 0s }
+
   // After a break the star may be somewhere new. Nor should a run's mean outlive the fit's memory.
   if not is_unbroken or reading.at - @run_start > @memory {
     @regression.start_run()
@@ -96,10 +118,14 @@ pub fn Fitter.add(edit self, reading: Reading, is_unbroken: Bool) {
 
   age = (reading.at - @previous.at).float_seconds() / @memory.float_seconds()
   @regression.add(row, (-age).exp())
+  @watched = proof_only(@watched + if is_unbroken { reading.at - @previous.at } else { 0s })
   @previous = reading
 }
 
 pub fn Fitter.fit(self) -> Fit {
+  claim result.at == @previous.at and result.pointing == @previous.pointing
+  claim result.has_turns_within(@periods, @watched.micros())
+
   var waves = @gears.map(gear => Wave { period: gear.period, turns: gear.complete() })
 
   // Part of a turn looks like drift, and fitting both would give wild answers.

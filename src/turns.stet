@@ -10,7 +10,7 @@ pub type Turns {
   pub readonly period: Duration,
   pub readonly first: Moment,
   pub readonly last: Moment,
-  watched: Duration = 0s,
+  pub readonly watched: Duration = 0s,
   sectors: [Sector; sector_count] = [Sector {}; sector_count],
 } where period > 0s
   claim 0s <= @watched <= @last - @first
@@ -19,6 +19,7 @@ pub fn Turns.new(period: Duration, at: Moment) -> Turns {
   require period > 0s
 
   claim result.period == period and result.first == at and result.last == at
+  claim result.watched == 0s
 
   Turns { period, first: at, last: at }
 }
@@ -28,6 +29,7 @@ pub fn Turns.see(edit self, at: Moment, is_unbroken: Bool) {
   require at >= @last
 
   claim @period == old @period and @first == old @first and @last == at
+  claim @watched == old @watched + if is_unbroken { at - old @last } else { 0s }
 
   if is_unbroken { @watched += at - @last }
   @last = at
@@ -40,8 +42,8 @@ pub fn Turns.see(edit self, at: Moment, is_unbroken: Bool) {
 
 // The gaps that dithers leave in one turn can be made up in others.
 pub fn Turns.complete(self) -> Int {
-  // No turn is counted before the gear has had the time to make it.
-  claim result * @period.micros() <= (@last - @first).micros()
+  // No turn is counted before the gear has had the time to make it, with the star being watched.
+  claim result * @period.micros() <= @watched.micros() <= (@last - @first).micros()
 
   var turns = @watched / @period
   for sector in @sectors { turns = min(turns, sector.visits) }
