@@ -38,11 +38,12 @@ pub type Detector {
   ra: Average = Average {},
   dec: Average = Average {},
   usual_distance: Average = Average {},
-  previous: Reading? = none,
+  pub readonly previous: Reading? = none,
   is_in_jolt: Bool = false,
 }
   claim are_in_order(@jolts)
   claim every jolt in @jolts { @previous is some(previous) and jolt.end <= previous.at }
+  claim if @previous is none { @ra.count == 0 and not @is_in_jolt }
 
 pub spec fn are_in_order(jolts: [Jolt]) -> Bool {
   every i in 0..jolts.size {
@@ -61,6 +62,10 @@ fn Detector.forget_position(edit self) {
 // Takes the mount's next reading, and returns whether it's calm.
 pub fn Detector.add(edit self, reading: Reading) -> Bool {
   require (@previous else reading).at <= reading.at
+
+  // The jump of a shift is never a jolt, and nor is the first reading.
+  claim if (old @previous)?.stretch != reading.stretch { result and @jolts == old @jolts }
+  claim identical(@previous, some(reading))
 
   previous = @previous else reading
   @previous = reading

@@ -29,7 +29,9 @@ pub spec fn micros_watched(readings: [Reading]) -> Int {
 
 pub spec fn is_in_order(readings: [Reading]) -> Bool {
   every i in 0..readings.size {
-    every j in 0..i { readings[j].at <= readings[i].at }
+    every j in 0..i {
+      readings[j].at <= readings[i].at and readings[j].pointing <= readings[i].pointing
+    }
   }
 }
 

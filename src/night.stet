@@ -93,6 +93,10 @@ fn Night.verdict_on(self, mount: Size, exposure: Exposure) -> Verdict {
     @telescopes[mount].fit_before(exposure.end) is some(fit) and fit.waves[index].turns >= 3
   }
 
+  claim if result.cause is some(:gear(index)) {
+    @telescopes[mount].has_watched(3, index, exposure.end)
+  }
+
   claim if result.cause is some(:wind) {
     any jolt in @jolts_in(mount, exposure) { @is_gust(mount, jolt) }
   }

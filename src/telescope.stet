@@ -1,7 +1,7 @@
 // Turns the lines of one mount's log into its readings, jolts and fits.
 import ./events { Event, Mistake }
 import ./fit { Fit }
-import ./history { History }
+import ./history { History, micros_on_target }
 import ./jolts { Detector, Jolt }
 import ./log { Log }
 import ./ranch { Mount, duration }
@@ -30,6 +30,13 @@ pub type Telescope {
   pub readonly detector: Detector,
   history: History,
 }
+  // The jolts and the fits come from the log's readings and the mount's gears.
+  claim identical(@detector.previous, @log.readings.last())
+  claim identical(@history.readings, @log.readings)
+  claim @history.periods.size == @mount.gears.size
+  claim every i, gear in @mount.gears {
+    Duration.from_float_seconds(gear.period) == @history.periods[i]
+  }
 
 pub fn Telescope.new(mount: Mount) -> Telescope {
   periods = mount.gears.map(gear => duration(gear.period))
@@ -94,6 +101,20 @@ pub fn Telescope.jolts_between(self, start: Moment, end: Moment) -> [Jolt] {
 // Returns the last fit that was made before this time. There's one as soon as there's a reading.
 pub fn Telescope.fit_before(self, time: Moment) -> read Fit? {
   claim if result is some(known) { known.at < time }
+  claim (result is not none) == any reading in @log.readings { reading.at < time }
+  claim if result is some(known) {
+    known.waves.size == @mount.gears.size
+      and every gear, wave in known.waves { @has_watched(wave.turns, gear, time) }
+  }
 
   @history.fit_before(time)
+}
+
+// Whether the log's readings from before this time cover so many of the gear's periods, counting
+// only those that no slew separates from the last of them.
+pub spec fn Telescope.has_watched(self, turns: Int, gear: Int, time: Moment) -> Bool {
+  @mount.gears.get(gear) is some(found)
+    and Duration.from_float_seconds(found.period) is some(period)
+    and @log.readings.last_where(reading => reading.at < time) is some(last)
+    and micros_on_target(@log.readings, last.pointing, last.at) >= turns * period.micros()
 }
