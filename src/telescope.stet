@@ -3,7 +3,7 @@ import ./events { Event, Mistake }
 import ./fit { Fit }
 import ./history { History, micros_on_target }
 import ./jolts { Detector, Jolt }
-import ./log { Log }
+import ./log { Log, is_shifting }
 import ./ranch { Mount, duration }
 
 // One line with a wild date would otherwise stretch the night to reach it.
@@ -30,6 +30,15 @@ pub type Telescope {
   pub readonly detector: Detector,
   history: History,
 }
+  // However late a shift's line came, no reading from its time is left in the log.
+  claim @used <= @events.size
+  claim every event in @events[..@used] {
+    if event.action is :shift(_, settle) {
+      every reading in @log.readings { not event.at <= reading.at <= event.at + settle }
+    }
+  }
+  claim every event in @events[..@used] { is_recorded(event, @log) }
+
   // The jolts and the fits come from the log's readings and the mount's gears.
   claim identical(@detector.previous, @log.readings.last())
   claim identical(@history.readings, @log.readings)
@@ -38,6 +47,20 @@ pub type Telescope {
     Duration.from_float_seconds(gear.period) == @history.periods[i]
   }
 
+// Whether the log has this event's shift or exposure, or else its reading or a shift to excuse it.
+spec fn is_recorded(event: Event, log: Log) -> Bool {
+  match event.action {
+    :shift(kind, settle) => any shift in log.shifts {
+      shift.kind == kind and shift.start == event.at and shift.settled >= event.at + settle
+    }
+    :guide(ra, dec) => is_shifting(log.shifts, event.at) or any reading in log.readings {
+      reading.at == event.at and identical(reading.ra, ra) and identical(reading.dec, dec)
+    }
+    :start => any exposure in log.exposures { exposure.start == event.at }
+    :end => true
+  }
+}
+
 pub fn Telescope.new(mount: Mount) -> Telescope {
   periods = mount.gears.map(gear => duration(gear.period))
   Telescope { mount, detector: Detector.new(mount.tolerance), history: History.new(periods) }
@@ -45,6 +68,12 @@ pub fn Telescope.new(mount: Mount) -> Telescope {
 
 // The line has no effect on the log until `catch_up`.
 pub fn Telescope.add_line(edit self, line: [u8]) {
+  // An event is either kept or reported.
+  claim if events.parse(line, duration(@mount.settle)) returns some(event) {
+    identical(@events, old @events + [event])
+      or @skipped?.count == ((old @skipped)?.count else 0) + 1
+  }
+
   @line_count += 1
   parsed = events.parse(line, duration(@mount.settle)) catch mistake { return @skip(mistake) }
   event = parsed else return
@@ -62,8 +91,12 @@ fn Telescope.skip(edit self, mistake: Mistake) {
 
 // Works through the new lines, and returns the earliest time on any of them.
 pub fn Telescope.catch_up(edit self) -> Moment? {
+  claim @used == @events.size and identical(@events, old @events)
+
   earliest = try @events[@used..].min_by(event => event.at)?.at
   for index in @used..@events.size {
+    invariant every event in @events[..index] { is_recorded(event, @log) }
+
     if not @log.accepts(@events[index]) {
       @start_again()
       break
@@ -79,14 +112,24 @@ pub fn Telescope.catch_up(edit self) -> Moment? {
 // A shift may be logged after the readings that it excuses, so the events are put in order and
 // everything is worked out afresh.
 fn Telescope.start_again(edit self) {
-  (@log, @detector) = (Log.new(), Detector.new(@mount.tolerance))
+  claim every event in @events { is_recorded(event, @log) }
+
+  (@used, @log, @detector) = (0, Log.new(), Detector.new(@mount.tolerance))
   @history = History.new(@history.periods)
-  for event in @events.sorted_by(event => (event.at, event.action is not :shift(_, _))) {
+  sorted = @events.sorted_by(event => (event.at, event.action is not :shift(_, _)))
+  for index, event in sorted {
+    invariant every earlier in sorted[..index] { is_recorded(earlier, @log) }
+
     @apply(event)
   }
 }
 
 fn Telescope.apply(edit self, event: Event) {
+  claim is_recorded(event, @log)
+  claim every earlier: Event {
+    if is_recorded(earlier, old @log) { is_recorded(earlier, @log) }
+  }
+
   count = @log.readings.size
   @log.add(event)
   reading = @log.readings.get(count) else return
