@@ -58,6 +58,8 @@ pub fn Night.clear_log(edit self, mount: Size) {
 
 // Brings the verdicts up to date with the lines that have been added.
 pub fn Night.refresh(edit self) {
+  claim every mount in 0..@telescopes.size { @has_each_exposure_once(mount) }
+
   var changes = List<Moment>()
   for edit telescope in @telescopes {
     if telescope.catch_up() is some(earliest) { changes.push(earliest) }
@@ -68,20 +70,45 @@ pub fn Night.refresh(edit self) {
   }
 
   for mount in 0..@telescopes.size {
-    if changes.min() is some(earliest) {
-      @verdicts[mount].retain(verdict => {
-        verdict.exposure.shutter is not :open and verdict.exposure.end < earliest - reach_of_a_line
-      })
-    }
+    invariant every done in 0..mount { @has_each_exposure_once(done) }
 
-    for index in @verdicts[mount].size..@telescopes[mount].log.exposures.size {
+    kept = count_unaffected(@verdicts[mount], @telescopes[mount].log.exposures, changes.min())
+    @verdicts[mount].truncate(kept)
+    for index in kept..@telescopes[mount].log.exposures.size {
+      invariant every done in 0..mount { @has_each_exposure_once(done) }
+      invariant @verdicts[mount].map(verdict => verdict.exposure)
+        == @telescopes[mount].log.exposures[..index]
+
       verdict = @verdict_on(mount, @telescopes[mount].log.exposures[index])
       @verdicts[mount].push(verdict)
     }
   }
 }
 
+spec fn Night.has_each_exposure_once(self, mount: Int) -> Bool {
+  require 0 <= mount < @telescopes.size
+
+  @verdicts[mount].map(verdict => verdict.exposure) == @telescopes[mount].log.exposures
+}
+
+// Returns how many of a mount's first verdicts still stand, given the earliest of the new lines.
+fn count_unaffected(verdicts: [Verdict], exposures: [Exposure], changed_at: Moment?) -> Size {
+  claim result <= min(verdicts.size, exposures.size)
+  claim every i in 0..result { verdicts[i].exposure == exposures[i] }
+
+  for index, verdict in verdicts {
+    exposure = verdict.exposure
+    is_in_reach = changed_at is some(earliest)
+      and (exposure.shutter is :open or exposure.end >= earliest - reach_of_a_line)
+    if is_in_reach or exposures.get(index) != exposure { return index }
+  }
+
+  verdicts.size
+}
+
 fn Night.verdict_on(self, mount: Size, exposure: Exposure) -> Verdict {
+  claim result.exposure == exposure
+
   // Blame never changes the judgment, which comes from the exposure's own readings.
   claim identical(
     result.judgment,
