@@ -31,11 +31,19 @@ pub fn outcome_of(verdict: Verdict) -> Outcome {
       and verdict.cause is none)
   claim result is not :shifting
 
+  // No fault is charged with an exposure that it wasn't blamed for.
+  spec is_closed = verdict.exposure.shutter is :closed
+  claim (result is :gears) == (is_closed and verdict.cause is some(:gear(_)))
+  claim (result is :alignment) == (is_closed and verdict.cause is some(:drift))
+  claim (result is :weather) == (is_closed and verdict.cause is some(:wind))
+  claim result.is_fault == (is_closed and verdict.cause is not none)
+
   if verdict.exposure.shutter is :open { :unjudged } else { outlook(verdict) }
 }
 
 // The microseconds of each outcome.
 pub type Breakdown { times: [Int; 7] }
+  claim every time in @times { time >= 0 }
 
 pub fn Breakdown.time(self, outcome: Outcome) -> Int { @times[Int(outcome)] }
 
@@ -76,6 +84,14 @@ fn to_tenths(micros: Int) -> Int { (micros + 3_000_000) / 6_000_000 }
 // Returns each outcome's time in tenths of a minute. It's the running total that's rounded, so that
 // the figures which an owner sees still add up.
 pub fn Breakdown.tenths(self) -> List<(Outcome, Int)> {
+  claim result.map(row => row.0) == Outcome.all
+
+  // They add up to the whole time, to the nearest tenth.
+  claim (result.sum(row => row.1) * 6_000_000 - @times.sum()).abs() <= 3_000_000
+
+  // Each is less than a tenth from its true time, so what cost nothing is shown as nothing.
+  claim every row in result { (row.1 * 6_000_000 - @time(row.0)).abs() < 6_000_000 }
+
   var rows = List<(Outcome, Int)>(), total = 0
   for outcome in Outcome.all {
     rows.push((outcome, to_tenths(total + @time(outcome)) - to_tenths(total)))
