@@ -1,5 +1,6 @@
 import ./events { Event }
 import ./helpers { at, dither, end, exposures, guide, night_of, readings, slew, start, worm }
+import ./model { expected_of, exposures_in, rough_logs, rough_night }
 
 fn causes(night: Night, mount: Size = 0) -> List<Cause?> {
   night.verdicts[mount].map(verdict => verdict.cause)
@@ -114,4 +115,35 @@ test "the verdicts are the same however the lines arrive" (steps: List<Step>) {
   }
 
   expect live.verdicts == night_of(logs).verdicts
+}
+
+test "the exposures and their judgments are those of a plain model" (seed: u32) {
+  logs = rough_logs(seed)
+  night = rough_night(logs)
+  for mount, verdicts in night.verdicts {
+    expect verdicts.map(verdict => verdict.exposure) == exposures_in(logs[mount])
+    for verdict in verdicts {
+      expected = expected_of(logs[mount], verdict.exposure, [1.5, 2.0, 1.0][mount])
+      expect verdict.judgment.shifting.seconds() == expected.shifting
+      expect verdict.judgment.shape.smear.is_near(expected.smear, 1e-9)
+      expect verdict.judgment.grade == expected.grade
+    }
+  }
+}
+
+// The tests on rough nights would say little if these never came up.
+test "rough nights have every kind of verdict" {
+  verdicts =
+    List.filled_by(20, seed => rough_night(rough_logs(u32(seed))).verdicts.join([])).join([])
+  for cause in [Cause.gear(0), :drift, :wind, :too_early, :unexplained] {
+    expect verdicts.count(verdict => verdict.cause == cause) >= 5
+  }
+
+  for grade in shape.Grade.all {
+    expect verdicts.count(verdict => verdict.judgment.grade == grade) >= 5
+  }
+
+  for shutter in log.Shutter.all {
+    expect verdicts.count(verdict => verdict.exposure.shutter == shutter) >= 5
+  }
 }

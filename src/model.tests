@@ -1,0 +1,160 @@
+// Rough nights, and a slow, plain model that works straight from their lines. It shares no code
+// with the program. Every time is a whole second.
+import math { tau }
+import random { Rng }
+import ./events { Event }
+import ./helpers { at, dither, end, guide, slew, start }
+import ./log { Exposure, Shutter }
+import ./night { Night }
+import ./ranch { Gear, Mount, Ranch }
+import ./shape { Grade }
+
+const length = 500
+const period = 50
+
+// M0 and M1 are neighbors, and M2 is just out of M1's reach.
+pub fn rough_ranch() -> Ranch {
+  gears: List<Gear> = [Gear { name: "pulley", period: F64(period) }]
+  mounts = [(0.0, 1.5), (6.0, 2.0), (12.5, 1.0)]
+  Ranch {
+    name: "Mesa",
+    neighbor_distance: 10.0,
+    mounts: List.filled_by(3, i => {
+      (place, tolerance) = mounts[i]
+      Mount { name: "M{i}", owner: "Ann", east: place, north: place * 1.3, gears, tolerance }
+    }),
+  }
+}
+
+// Returns a log for each of those mounts, in order of time. They have ties, silences on each side
+// of the 30 seconds, shifts that overlap, and starts and ends that don't pair up.
+pub fn rough_logs(seed: u32) -> List<List<Event>> {
+  var rng = random.new(seed)
+  gusts = List.filled_by(3, _ => rng.below(length))
+  List.filled_by(3, _ => rough_log(edit rng, gusts + [rng.below(length)]))
+}
+
+fn rough_log(edit rng: Rng, pushes: [Int]) -> List<Event> {
+  (swing, drift) = (4.0 * F64(rng.below(2)), if rng.below(4) == 0 { 0.1 } else { 0.0 })
+  var events: List<Event> = [start(0)], second = 0
+  while second < length {
+    push = if pushes.any(from => from <= second < from + 15) { 20.0 } else { 0.0 }
+    ra = swing * (tau * F64(second) / F64(period)).sin() + 0.2 * rng.normal()
+    events.push(guide(second, ra, push + drift * F64(second) + 0.2 * rng.normal()))
+    settle = Duration.from_seconds(rng.below(2) * rng.below(50))
+    match rng.below(400) {
+      0..=5 => events.extend([end(second), start(second)])
+      6 => events.push(start(second))
+      7 => events.push(end(second))
+      8..=10 => events.push(dither(second, settle))
+      11 => events.push(slew(second, settle))
+      12..=13 => second += 28 + rng.below(4)
+      else => second += [0, 1, 2, 2, 3][rng.below(5)]
+    }
+  }
+
+  events
+}
+
+pub fn rough_night(logs: [List<Event>]) -> Night {
+  var night = Night.new(rough_ranch())
+  for mount, events in logs {
+    for event in events { night.add_line(mount, event.line()) }
+  }
+
+  night.refresh()
+  night
+}
+
+pub fn is_excused(events: [Event], time: Moment) -> Bool {
+  events.any(event => event.action is :shift(_, settle) and event.at <= time <= event.at + settle)
+}
+
+pub fn shifts_by(events: [Event], time: Moment) -> Int {
+  events.count(event => event.action is :shift(_, _) and event.at <= time)
+}
+
+pub fn exposures_in(events: [Event]) -> List<Exposure> {
+  var exposures = List<Exposure>()
+  for index, event in events {
+    if event.action is not :start { continue }
+    next = events[index + 1..].first_where(later => later.action is :start | :end)
+    shutter: Shutter = match next?.action {
+      none => :open
+      some(:end) => :closed
+      some(_) => :abandoned
+    }
+
+    exposures.push(Exposure {
+      start: event.at,
+      end: next?.at else events[events.size - 1].at,
+      shutter,
+    })
+  }
+
+  exposures
+}
+
+data Sighting { at: Moment, ra: F64, dec: F64, shifts: Int }
+
+pub data Expected { smear: F64, grade: Grade, shifting: Int }
+
+pub fn expected_of(events: [Event], exposure: Exposure, tolerance: F64) -> Expected {
+  shifts = events.filter(event => event.action is :shift(_, _))
+  var seen = List<Sighting>()
+  for event in events {
+    :guide(ra, dec) = event.action else continue
+    if exposure.start <= event.at < exposure.end and not is_excused(shifts, event.at) {
+      seen.push(Sighting { at: event.at, ra, dec, shifts: shifts_by(shifts, event.at) })
+    }
+  }
+
+  var watched = 0, shifting = 0
+  for second in exposure.start.seconds()..exposure.end.seconds() {
+    middle = Moment.from_seconds(second) + 500ms
+    if is_excused(shifts, middle) { shifting += 1 }
+    before = seen.last_where(sighting => sighting.at < middle) else continue
+    after = seen.first_where(sighting => sighting.at > middle) else continue
+    if before.shifts == after.shifts and after.at - before.at <= 30s { watched += 1 }
+  }
+
+  seconds = (exposure.end - exposure.start).seconds()
+  smear = smear_of(seen)
+  is_judged = seen.size >= 3 and 2 * watched > seconds and 4 * watched >= 3 * (seconds - shifting)
+  grade: Grade = if not is_judged {
+    :unjudged
+  } else if smear > tolerance {
+    :spoiled
+  } else {
+    :usable
+  }
+
+  Expected { smear, grade, shifting }
+}
+
+// Narrows in on the direction in which the star's RMS distance from its center is greatest.
+fn smear_of(seen: [Sighting]) -> F64 {
+  offsets = seen.map(sighting => {
+    group = seen.filter(other => other.shifts == sighting.shifts)
+    count = F64(group.size)
+    (
+      sighting.ra - group.sum(other => other.ra) / count,
+      sighting.dec - group.sum(other => other.dec) / count,
+    )
+  })
+
+  var best = 0.0, step = tau / 8.0
+  for _ in 0..24 {
+    best = [best - step, best, best + step].max_by(angle => rms(offsets, angle)) else best
+    step *= 0.5
+  }
+
+  rms(offsets, best)
+}
+
+fn rms(offsets: [(F64, F64)], angle: F64) -> F64 {
+  (cosine, sine) = (angle.cos(), angle.sin())
+  (
+    offsets.sum(((ra, dec)) => (ra * cosine + dec * sine).powi(2)) / F64(max(offsets.size, 1))
+  ).sqrt()
+}
