@@ -1,6 +1,9 @@
+import random
 import ./events { Event }
 import ./helpers { at, dither, end, exposures, guide, night_of, readings, slew, start, worm }
-import ./model { expected_of, exposures_in, rough_logs, rough_night }
+import ./model {
+  expected_of, exposures_in, is_excused, rough_logs, rough_night, rough_ranch, shifts_by,
+}
 
 fn causes(night: Night, mount: Size = 0) -> List<Cause?> {
   night.verdicts[mount].map(verdict => verdict.cause)
@@ -145,5 +148,55 @@ test "rough nights have every kind of verdict" {
 
   for shutter in log.Shutter.all {
     expect verdicts.count(verdict => verdict.exposure.shutter == shutter) >= 5
+  }
+}
+
+test "neither a shift's jump nor its settling changes any grade or cause" (seed: u32) {
+  logs = rough_logs(seed)
+  thrown = logs.map(events => {
+    shifts = events.filter(event => event.action is :shift(_, _))
+    events.map(event => {
+      :guide(ra, dec) = event.action else return event
+      jump = 16.0 * F64(shifts_by(shifts, event.at) % 3)
+      ringing = if is_excused(shifts, event.at) {
+        90.0 * F64(event.at.seconds()).sin()
+      } else {
+        0.0
+      }
+
+      Event { ..event, action: :guide(ra + jump + ringing, dec - jump + ringing) }
+    })
+  })
+
+  (before, after) = (rough_night(logs), rough_night(thrown))
+  for mount, verdicts in before.verdicts {
+    expect after.telescopes[mount].detector.jolts == before.telescopes[mount].detector.jolts
+    expect after.verdicts[mount].map(verdict => (verdict.judgment.grade, verdict.cause))
+      == verdicts.map(verdict => (verdict.judgment.grade, verdict.cause))
+  }
+}
+
+test "at every refresh, the verdicts are those of the lines so far, put in order" (seed: u32) {
+  // Some lines come minutes late, but those that share a time stay in their order.
+  var rng = random.new(seed), delays = Map<Moment, Duration>()
+  logs = rough_logs(seed).map(events => {
+    for event in events {
+      delays[event.at] = if rng.below(25) == 0 { 1s * rng.below(300) } else { 0s }
+    }
+
+    events.sorted_by(event => event.at + (delays.get(event.at) else panic("it was just set")))
+  })
+
+  var live = Night.new(rough_ranch()), delivered = [0; 3]
+  while any mount in 0..3 { delivered[mount] < logs[mount].size } {
+    mount = rng.below(3)
+    for event in logs[mount][delivered[mount]..].first_items(rng.below(120)) {
+      live.add_line(mount, event.line())
+      delivered[mount] += 1
+    }
+
+    live.refresh()
+    so_far = List.filled_by(3, i => logs[i][..delivered[i]].sorted_by(event => event.at))
+    expect live.verdicts == rough_night(so_far).verdicts
   }
 }

@@ -1,4 +1,5 @@
 import ./helpers { dither, exposures, night_of, readings, worm }
+import ./model { expected_of, exposures_in, rough_logs, rough_night }
 
 test "a report gives the minutes, the likely cause and each loss" {
   // The worm goes bad as its third turn begins.
@@ -43,4 +44,51 @@ test "a gear isn't named as a fault, or given a size, before its third turn" {
   report = for_owner("Ann", night, [none], Zone.new_utc())
   expect report.contains("worm (400 s): 2 of 3 turns watched") and report.contains("too early")
   expect report.contains("Gears                  0.0 min") and not report.contains("by a gear")
+}
+
+// Returns the number that comes just after this text.
+fn figure_after(label: Str, text: Str) -> F64 {
+  text.cut_text(label).1?.words().first()?.to_float() else panic("the report has this figure")
+}
+
+test "the minutes that an owner reads are those of the log, and add up" (seed: u32) {
+  logs = rough_logs(seed)
+  night = rough_night(logs)
+  report = for_owner("Ann", night, [none, none, none], Zone.new_utc())
+  for mount, events in logs {
+    var seconds = Map<Text, Int>(), open = 0
+    for index, exposure in exposures_in(events) {
+      expected = expected_of(events, exposure, night.telescopes[mount].mount.tolerance)
+      title = match (exposure.shutter, expected.grade, night.verdicts[mount][index].cause) {
+        (:closed, :usable, _) => "Usable"
+        (:closed, :spoiled, some(:gear(_))) => "Gears"
+        (:closed, :spoiled, some(:drift)) => "Alignment (drift)"
+        (:closed, :spoiled, some(:wind)) => "Weather (wind)"
+        (:closed, :spoiled, _) => "Unexplained"
+        else => "Not judged"
+      }
+
+      length = (exposure.end - exposure.start).seconds()
+      seconds.get_or_insert(title, 0) += length - expected.shifting
+      seconds.get_or_insert("Shifts and settling", 0) += expected.shifting
+      open += length
+    }
+
+    section = report.cut_text("\nM{mount}:").1 else panic("each mount has a section")
+    if open == 0 {
+      expect section.starts_with(" no exposures")
+      continue
+    }
+
+    var total = 0.0
+    for outcome in breakdown.Outcome.all {
+      figure = figure_after("\n  {outcome.title}", section)
+      expect figure.is_near(F64(seconds.get(outcome.title) else 0) / 60.0, 0.099)
+      total += figure
+    }
+
+    expect figure_after("minutes of", section).is_near(total, 1e-9)
+    expect total.is_near(F64(open) / 60.0, 0.051)
+    expect figure_after(" ", section) == figure_after("Usable", section)
+  }
 }

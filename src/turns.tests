@@ -29,3 +29,26 @@ test "a gap in one turn is made up in another" {
   expect turns_after(260, second => not (80 <= second < 100)) == 2
   expect turns_after(261, second => not (80 <= second < 100)) == 3
 }
+
+type Gap = Int where 0 <= it <= 100
+
+test "the count is the least of the periods watched and each quarter's turns" (
+  steps: List<(Gap, Bool)>,
+) {
+  var turns = Turns.new(20s, at(0)), second = 0, watched = 0, seen = Set<Int>()
+  for (gap, is_unbroken) in steps {
+    second += gap
+    turns.see(at(second), is_unbroken)
+    if is_unbroken { watched += gap }
+    seen.add(second / 5)
+
+    quarters = [0, 1, 2, 3].map(quarter => seen.count(part => part % 4 == quarter))
+    expect turns.complete() == (quarters + [watched / 20]).min()
+  }
+}
+
+test "each quarter has to be seen in three different turns" {
+  // The last quarter is seen many times, but only in the first two turns.
+  expect turns_after(8000, second => second < 160 or second % 80 < 60) == 2
+  expect turns_after(8000, second => second < 160 or second % 80 < 60 or second == 799) == 3
+}
