@@ -11,6 +11,8 @@ pub table Outcome | title: Str            | is_fault: Bool {
   unjudged        | "Not judged"          | false
 }
 
+claim not Outcome.shifting.is_fault
+
 // Returns what became of an exposure, going by its readings so far.
 pub fn outlook(verdict: Verdict) -> Outcome {
   if verdict.exposure.shutter is :abandoned { return :unjudged }

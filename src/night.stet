@@ -3,7 +3,7 @@ import ./blame { Cause, Evidence }
 import ./jolts { Jolt }
 import ./log { Exposure }
 import ./ranch { Ranch, are_within }
-import ./shape { Judgment, judge }
+import ./shape { Judgment, judge, own_readings }
 import ./telescope { Telescope }
 import ./wind
 
@@ -32,6 +32,15 @@ pub type Night {
       other < @telescopes.size
         and other != mount
         and are_within(@reach, @telescopes[mount].mount, @telescopes[other].mount)
+    }
+  }
+
+  // None is left out, and none can be a witness twice.
+  claim every mount in 0..@telescopes.size {
+    every other in 0..@telescopes.size {
+      if other != mount and are_within(@reach, @telescopes[mount].mount, @telescopes[other].mount) {
+        @neighbors[mount].count_of(other) == 1
+      }
     }
   }
 
@@ -158,6 +167,11 @@ spec fn Night.was_jolted_with_a_neighbor(self, mount: Size, exposure: Exposure) 
 
 // Returns none if the mount had no readings by the end of the exposure.
 pub fn Night.evidence(self, mount: Size, exposure: Exposure) -> Evidence? {
+  // The readings that are split among the causes are the ones that were judged.
+  claim if result is some(evidence) {
+    identical(evidence.readings, own_readings(@telescopes[mount].log, exposure))
+  }
+
   telescope = @telescopes[mount]
   jolts = @jolts_in(mount, exposure)
   Evidence {

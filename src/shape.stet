@@ -130,7 +130,7 @@ pub fn judge(log: Log, exposure: Exposure, tolerance: Positive) -> Judgment {
   Judgment { shape, grade, shifting }
 }
 
-spec fn own_readings(log: Log, exposure: Exposure) -> [Reading] {
+pub spec fn own_readings(log: Log, exposure: Exposure) -> [Reading] {
   log.readings.filter(reading => exposure.start <= reading.at < exposure.end)
 }
 
