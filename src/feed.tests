@@ -48,6 +48,24 @@ test "a log that's rewritten or replaced is read again from its start" {
   expect watch.poll() == [7.0]
 }
 
+test "a replaced log is read again even if it ends as the old one did" {
+  var watch = Watch.new()
+  Fs.write_file("logs/M0.log", lines([1.0] + List.filled(9, 0.0)))
+  expect watch.poll()[0] == 1.0
+
+  io.save("logs/M0.log", lines([2.0] + List.filled(10, 0.0)))
+  expect watch.poll()[0] == 2.0
+}
+
+test "half a line of the old log isn't joined to the new one" {
+  var watch = Watch.new()
+  Fs.write_file("logs/M0.log", lines([1.0]) + "2027-01-09T")
+  expect watch.poll() == [1.0]
+
+  io.save("logs/M0.log", lines([2.0]))
+  expect watch.poll() == [2.0] and watch.night.telescopes[0].skipped is none
+}
+
 test "a log that can't be read is reported, and the others go on" {
   var watch = Watch.new()
   Fs.write_file("logs/M0.log", lines([1.0]))

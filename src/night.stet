@@ -107,8 +107,7 @@ fn count_unaffected(verdicts: [Verdict], exposures: [Exposure], changed_at: Mome
 
   for index, verdict in verdicts {
     exposure = verdict.exposure
-    is_in_reach = changed_at is some(earliest)
-      and (exposure.shutter is :open or exposure.end >= earliest - reach_of_a_line)
+    is_in_reach = changed_at is some(earliest) and exposure.end >= earliest - reach_of_a_line
     if is_in_reach or exposures.get(index) != exposure { return index }
   }
 

@@ -54,6 +54,31 @@ test "a neighbor's log can arrive late, or be taken back" {
   expect causes(night)[1] == :unexplained and night.verdicts[1].is_empty()
 }
 
+test "a neighbor's line can change a verdict almost a minute after the exposure ended" {
+  // The neighbor's star is pushed at 193, and is still out of place when it's kicked again at 253.
+  own = [start(0), end(200)] + readings(0, 260, second => if second == 199 { 30.0 } else { 0.0 })
+  var night = night_of([own, readings(0, 253, second => if second >= 193 { 6.0 } else { 0.0 })])
+  expect causes(night) == [some(Cause.unexplained)]
+
+  night.add_line(1, guide(253, 12.0).line())
+  night.refresh()
+  expect causes(night) == [some(Cause.wind)]
+}
+
+test "one mount's late line isn't missed because another's is recent" {
+  var night = night_of([pushed_at(100), []])
+  night.add_line(0, dither(100, 25s).line())
+  night.add_line(1, guide(600).line())
+  night.refresh()
+  expect causes(night) == [none, none, none]
+}
+
+test "minutes of shaking are only the wind where a neighbor shook too" {
+  shaking = readings(0, 600, second => if second >= 100 { 8.0 * F64(second % 3) } else { 0.0 })
+  night = night_of([exposures(3) + shaking, pushed_at(300)])
+  expect causes(night).map(cause => cause == :wind) == [false, true, false]
+}
+
 test "an open exposure is judged on its readings so far" {
   var night = night_of([[start(0)] + readings(0, 50, _ => 0.0)])
   expect night.verdicts[0][0].judgment.grade is :usable
