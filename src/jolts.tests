@@ -43,3 +43,25 @@ test "jolts are found by their time" {
   expect between(jolts, at(300), at(650)).map(jolt => jolt.end) == [at(300), at(500)]
   expect between(jolts, at(301), at(490)).is_empty()
 }
+
+test "a jolt is over four times the star's usual wander" {
+  (size, count) = each((2.1, 0), (2.3, 1))
+  var detector = Detector.new(1.0)
+  for second in 0..200 {
+    _ = detector.add(Reading { at: at(second), ra: F64(second % 2) - 0.5, dec: 0.0 })
+  }
+
+  _ = detector.add(Reading { at: at(200), ra: 0.0, dec: size })
+  expect detector.jolts.size == count
+}
+
+test "a move that nobody watched isn't a jolt" {
+  (gap, count) = each((30, 1), (31, 0))
+  var detector = Detector.new(1.0)
+  for second in 0..=20 {
+    _ = detector.add(Reading { at: at(second), ra: 0.0, dec: 0.0 })
+  }
+
+  _ = detector.add(Reading { at: at(20 + gap), ra: 9.0, dec: 0.0 })
+  expect detector.jolts.size == count
+}

@@ -1,4 +1,4 @@
-import ./helpers { at, dither, guide, mount, readings, slew, worm }
+import ./helpers { at, dither, end, guide, mount, readings, slew, start, worm }
 
 fn Telescope.add_events(edit self, logged: [Event]) -> Moment? {
   for event in logged { @add_line(event.line()) }
@@ -61,4 +61,38 @@ test "turns that the fit has forgotten no longer count" {
   parked = telescope_after(before + readings(9000, 9100, second => 2.0 * worm(second)))
   expect clouded.fit_before(at(2800))?.waves.first()?.turns == 4
   expect parked.fit_before(at(9100))?.waves.first()?.turns == 0
+}
+
+test "the mount's own tolerance and settling time are used, even after a late line" {
+  var telescope = Telescope.new(Mount { ..mount("A"), tolerance: 3.0, settle: 7.0 })
+  bumps =
+    readings(0, 200, second => if second == 50 { 2.9 } else if second == 100 { 3.1 } else { 0.0 })
+  _ = telescope.add_events(bumps)
+  expect telescope.detector.jolts.map(jolt => jolt.end) == [at(100)]
+
+  telescope.add_line("{at(150)} dither")
+  _ = telescope.catch_up()
+  expect telescope.detector.jolts.map(jolt => jolt.end) == [at(100)]
+  expect telescope.log.readings_between(at(149), at(159)).map(kept => kept.at) == [at(149), at(158)]
+}
+
+test "a line may be a day from the log's first, either way, and no more" {
+  telescope =
+    telescope_after([guide(0), guide(86_400), guide(-86_400), guide(86_401), guide(-86_401)])
+  expect telescope.skipped == Skipped { count: 2, line_number: 4, mistake: :other_night }
+}
+
+test "a fast gear's turns are remembered for 20 minutes" {
+  (silence, turns) = each((1200, 4), (1201, 0))
+  var telescope =
+    Telescope.new(Mount { ..mount("A"), gears: [ranch.Gear { name: "belt", period: 50.0 }] })
+  _ = telescope.add_events(readings(0, 201, _ => 0.0) + [guide(200 + silence)])
+  expect telescope.fit_before(at(2000))?.waves.first()?.turns == turns
+}
+
+test "starts and ends that share a time are taken in the order of their lines" {
+  // The reading comes late, so that the lines are sorted.
+  telescope = telescope_after([start(0), end(9), start(9), end(9), start(9), guide(1)])
+  expect telescope.log.exposures.map(exposure => (exposure.length(), exposure.shutter))
+    == [(9s, log.Shutter.closed), (0s, log.Shutter.closed), (0s, log.Shutter.open)]
 }

@@ -1,11 +1,12 @@
 import ./helpers { at, mount, readings }
 
-type Neighbor = parked | calm | jolted(second: Int)
+type Neighbor = parked | calm | jolted(second: Int) | calm_from(second: Int)
 
 fn telescope_of(neighbor: Neighbor) -> Telescope {
   var made = Telescope.new(mount("N"))
   if neighbor is :parked { return made }
-  for event in readings(0, 200, second => if neighbor == :jolted(second) { 5.0 } else { 0.0 }) {
+  first = if neighbor is :calm_from(from) { from } else { 0 }
+  for event in readings(first, 200, second => if neighbor == :jolted(second) { 5.0 } else { 0.0 }) {
     made.add_line(event.line())
   }
 
@@ -32,4 +33,9 @@ test "one neighbor is enough among three, but it takes two in a crowd" {
   expect is_gust_among([:jolted(100), :calm, :calm, :parked, :parked])
   expect not is_gust_among([:jolted(100), :calm, :calm, :calm])
   expect is_gust_among([:jolted(100), :jolted(102), :calm, :calm])
+}
+
+test "a neighbor that began guiding later doesn't make a crowd" {
+  expect not is_gust_among([:jolted(100), :calm, :calm, :calm_from(130)])
+  expect is_gust_among([:jolted(100), :calm, :calm, :calm_from(131)])
 }
