@@ -1,4 +1,4 @@
-import ./helpers { dither, exposures, night_of, readings, worm }
+import ./helpers { dither, exposures, night_of, readings, start, worm }
 import ./model { expected_of, exposures_in, rough_logs, rough_night }
 
 test "a report gives the minutes, the likely cause and each loss" {
@@ -46,6 +46,21 @@ test "a gear isn't named as a fault, or given a size, before its third turn" {
   expect report.contains("Gears                  0.0 min") and not report.contains("by a gear")
 }
 
+test "drift is put down to alignment, and a gust to the weather" {
+  drifting = exposures(3)
+    + readings(0, 600, second => if second < 420 { 0.0 } else { 0.05 * F64(second - 420) })
+  pushed = exposures(1) + readings(0, 200, second => if 100 <= second < 120 { 6.0 } else { 0.0 })
+  (logs, fault) = each(([drifting, drifting], "Alignment"), ([pushed, pushed], "Weather"))
+  report = for_owner("Ann", night_of(logs), [none, none], Zone.new_utc())
+  expect report.count("  {fault} seems to have cost the most.") == 2
+}
+
+test "an exposure that's still open is listed as not counted" {
+  night = night_of([[start(0)] + readings(0, 61, _ => 0.0)])
+  report = for_owner("Ann", night, [none], Zone.new_utc())
+  expect report.contains("0.0 usable minutes of 1.0") and report.contains("so far usable")
+}
+
 // Returns the number that comes just after this text.
 fn figure_after(label: Str, text: Str) -> F64 {
   text.cut_text(label).1?.words().first()?.to_float() else panic("the report has this figure")
@@ -75,11 +90,6 @@ test "the minutes that an owner reads are those of the log, and add up" (seed: u
     }
 
     section = report.cut_text("\nM{mount}:").1 else panic("each mount has a section")
-    if open == 0 {
-      expect section.starts_with(" no exposures")
-      continue
-    }
-
     var total = 0.0
     for outcome in breakdown.Outcome.all {
       figure = figure_after("\n  {outcome.title}", section)
