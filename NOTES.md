@@ -4,8 +4,9 @@
 - **How far does "judged solely on its own readings" reach?** A worm gear takes longer to turn once
   than most exposures last, so no exposure could show several turns by itself, and a gust is only
   known from the neighbors. So an exposure's smear, its sketch and whether it's spoiled come from
-  its own readings alone. Naming the cause splits up those same readings, with two facts from
-  outside: the gears' waves as they were known when it ended, and which jolts the neighbors shared.
+  its own readings alone. Naming the cause splits up those same readings, with three facts from
+  outside: the gears' waves as they were known when it ended, which of its readings were in a jolt,
+  and which of those jolts the neighbors shared.
 - **Is an exposure usable if it went mostly on a shift?** No: rule 6 holds of its whole length. It's
   "not judged", however the star behaved in the rest, so the shift still isn't a fault (rule 1).
 - **How many turns are "several"?** Three.

@@ -1,7 +1,7 @@
 // One night on the whole ranch: every mount's log, and a verdict on each of its exposures.
 import ./blame { Cause, Evidence }
 import ./jolts { Jolt }
-import ./log { Exposure }
+import ./log { Exposure, Log }
 import ./ranch { Ranch, are_within }
 import ./shape { Judgment, judge, own_readings }
 import ./telescope { Telescope }
@@ -145,22 +145,24 @@ fn Night.verdict_on(self, mount: Size, exposure: Exposure) -> Verdict {
   Verdict { exposure, judgment, cause: evidence.cause(judgment.shape.direction) }
 }
 
-// Whether one of the mount's jolts reached into the exposure, and another mount within reach was
-// jolted within 4 seconds of it.
+spec fn is_felt(jolt: Jolt, log: Log, exposure: Exposure) -> Bool {
+  any reading in own_readings(log, exposure) { jolt.last_calm < reading.at <= jolt.end }
+}
+
+// Whether one of the exposure's readings was taken in a jolt, and another mount within reach was
+// jolted within 4 seconds of that jolt.
 spec fn Night.was_jolted_with_a_neighbor(self, mount: Size, exposure: Exposure) -> Bool {
   require mount < @telescopes.size
 
   any jolt in @telescopes[mount].detector.jolts {
-    jolt.last_calm <= exposure.end
-      and exposure.start <= jolt.end
-      and any other in 0..@telescopes.size {
-        other != mount
-          and are_within(@reach, @telescopes[mount].mount, @telescopes[other].mount)
-          and any shared in @telescopes[other].detector.jolts {
-            jolt.last_calm <= shared.last_kick + 4s
-              and shared.last_calm <= min(jolt.last_kick, exposure.end) + 4s
-          }
-      }
+    is_felt(jolt, @telescopes[mount].log, exposure) and any other in 0..@telescopes.size {
+      other != mount
+        and are_within(@reach, @telescopes[mount].mount, @telescopes[other].mount)
+        and any shared in @telescopes[other].detector.jolts {
+          jolt.last_calm <= shared.last_kick + 4s
+            and shared.last_calm <= min(jolt.last_kick, exposure.end) + 4s
+        }
+    }
   }
 }
 
@@ -186,14 +188,18 @@ pub fn Night.evidence(self, mount: Size, exposure: Exposure) -> Evidence? {
 fn Night.jolts_in(self, mount: Size, exposure: Exposure) -> List<Jolt> {
   claim every cut in result {
     any jolt in @telescopes[mount].detector.jolts {
-      jolt.last_calm <= exposure.end
-        and exposure.start <= jolt.end
+      is_felt(jolt, @telescopes[mount].log, exposure)
         and jolt.last_calm <= cut.last_calm
         and cut.last_kick == min(jolt.last_kick, exposure.end)
     }
   }
 
-  @telescopes[mount].jolts_between(exposure.start, exposure.end).map(jolt => Jolt {
+  // A jolt that began after the exposure's last reading had no part in it.
+  readings = @telescopes[mount].log.readings_between(exposure.start, exposure.end)
+  felt = @telescopes[mount].jolts_between(exposure.start, exposure.end)
+    .filter(jolt => readings.any(reading => jolt.covers(reading.at)))
+
+  felt.map(jolt => Jolt {
     last_calm: max(jolt.last_calm, min(exposure.start - 1s, jolt.last_kick - 1s)),
     last_kick: min(jolt.last_kick, exposure.end),
     end: jolt.end,

@@ -79,6 +79,12 @@ test "minutes of shaking are only the wind where a neighbor shook too" {
   expect causes(night).map(cause => cause == :wind) == [false, true, false]
 }
 
+test "a jolt just after an exposure's end doesn't change its cause" {
+  // The worm's crest is a smooth curve, which nothing explains before the first turn.
+  crest = [start(0), end(200)] + readings(0, 200, second => 4.0 * worm(second))
+  expect causes(night_of([crest + [guide(200, each(0.0, 50.0))]])) == [some(Cause.too_early)]
+}
+
 test "an open exposure is judged on its readings so far" {
   var night = night_of([[start(0)] + readings(0, 50, _ => 0.0)])
   expect night.verdicts[0][0].judgment.grade is :usable

@@ -1,7 +1,7 @@
 import zone { Zone }
 import extra/tui
 import ../demo
-import ../helpers { dither, exposures, night_of, readings, start, worm }
+import ../helpers { dither, end, exposures, night_of, readings, start, worm }
 import ../night { Night }
 
 fn push(second: Int, from: Int) -> F64 {
@@ -70,6 +70,29 @@ test "the mount page has the fit, the neighbors' jolts and the latest sketches" 
 test "looking back shows the fit as it was then" {
   screen = screen_after("2" + left.repeat(3))
   expect screen.contains("worm 400s 2 of 3 turns watched") and screen.contains("#5 02:13")
+}
+
+test "an exposure's fit isn't one from just after its end" {
+  expect screen_after("2" + left.repeat(2)).contains("worm 400s 2 of 3 turns watched")
+}
+
+test "an exposure's sketch and its page show nothing from before or after it" {
+  events = [start(100), end(200)] + readings(100, 200, worm)
+  (calm, wild) = (
+    night_of([events + readings(90, 100, _ => 0.0) + readings(200, 210, _ => 0.0)]),
+    night_of([events + readings(90, 100, _ => 0.9) + readings(200, 210, _ => -9.0)]),
+  )
+
+  expect frame_after("3", wild).text() == frame_after("3", calm).text()
+  expect cards(wild) == cards(calm) and cards(calm).contains("#1 02:01")
+}
+
+// Returns the part of the mount page that has the sketches.
+fn cards(night: Night) -> Text {
+  lines = frame_after("2", night).text().lines()
+  lines.last_items(9)
+    .map(line => Text.from_chars(line.char_list()[min(38, line.char_count())..]))
+    .join("\n")
 }
 
 test "a neighbor is shown at the same moment" {
