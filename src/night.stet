@@ -152,6 +152,8 @@ spec fn is_felt(jolt: Jolt, log: Log, exposure: Exposure) -> Bool {
 // Whether one of the exposure's readings was taken in a jolt, and another mount within reach was
 // jolted within 4 seconds of that jolt.
 spec fn Night.was_jolted_with_a_neighbor(self, mount: Size, exposure: Exposure) -> Bool {
+  opaque
+
   require mount < @telescopes.size
 
   any jolt in @telescopes[mount].detector.jolts {
@@ -173,8 +175,22 @@ pub fn Night.evidence(self, mount: Size, exposure: Exposure) -> Evidence? {
     identical(evidence.readings, own_readings(@telescopes[mount].log, exposure))
   }
 
+  claim if result is some(evidence) and not evidence.gusts.is_empty() {
+    any jolt in @jolts_in(mount, exposure) { @is_gust(mount, jolt) }
+  }
+
+  claim if result is some(evidence) and not evidence.gusts.is_empty() {
+    @was_jolted_with_a_neighbor(mount, exposure)
+  }
+
   telescope = @telescopes[mount]
   jolts = @jolts_in(mount, exposure)
+
+  // The gusts are found from cut jolts, and the claim is about whole ones.
+  prove every cut in jolts {
+    if @is_gust(mount, cut) returns true { @was_jolted_with_a_neighbor(mount, exposure) }
+  }
+
   Evidence {
     readings: telescope.log.readings_between(exposure.start, exposure.end),
     fit: try telescope.fit_before(exposure.end),

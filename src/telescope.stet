@@ -150,12 +150,18 @@ pub fn Telescope.fit_before(self, time: Moment) -> read Fit? {
       and every gear, wave in known.waves { @has_watched(wave.turns, gear, time) }
   }
 
+  claim if result is some(known) {
+    every gear, wave in known.waves { wave.turns < 3 or @has_watched(3, gear, time) }
+  }
+
   @history.fit_before(time)
 }
 
 // Whether the log's readings from before this time cover so many of the gear's periods, counting
 // only those that no slew separates from the last of them.
 pub spec fn Telescope.has_watched(self, turns: Int, gear: Int, time: Moment) -> Bool {
+  opaque
+
   @mount.gears.get(gear) is some(found)
     and Duration.from_float_seconds(found.period) is some(period)
     and @log.readings.last_where(reading => reading.at < time) is some(last)
