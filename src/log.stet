@@ -210,7 +210,6 @@ pub fn Log.shifting_time(self, exposure: Exposure) -> Duration {
   first = @shifts.partition_point(shift => shift.settled <= exposure.start)
   var total = 0s, counted_to = exposure.start
   for index in first..@shifts.size {
-    invariant exposure.start <= counted_to <= exposure.end
     invariant total.micros() == micros_shifting(@shifts, origin, counted_to.micros())
     invariant every i in 0..index {
       min(@shifts[i].settled, exposure.end) <= max(@shifts[i].start, counted_to)

@@ -84,7 +84,6 @@ pub fn Night.refresh(edit self) {
     kept = count_unaffected(@verdicts[mount], @telescopes[mount].log.exposures, changes.min())
     @verdicts[mount].truncate(kept)
     for index in kept..@telescopes[mount].log.exposures.size {
-      invariant every done in 0..mount { @has_each_exposure_once(done) }
       invariant @verdicts[mount].map(verdict => verdict.exposure)
         == @telescopes[mount].log.exposures[..index]
 

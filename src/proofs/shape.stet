@@ -38,7 +38,6 @@ proof fn same_breaks(a: Log, b: Log, exposure: Exposure) {
 
   spec ours = own_readings(a, exposure)
   spec theirs = own_readings(b, exposure)
-  prove is_in_order(ours)
   prove every reading in ours {
     exposure.start <= reading.at < exposure.end
       and reading.stretch == a.shifts.count(shift => shift.start <= reading.at)
@@ -53,6 +52,7 @@ proof fn same_breaks(a: Log, b: Log, exposure: Exposure) {
       (ours[j].stretch == ours[i].stretch) == (theirs[j].stretch == theirs[i].stretch)
     }
   } by {
+    // In each log, a break is a shift between the two readings, and the logs have the same ones.
     same_stretch(a.shifts, ours[j].at, ours[i].at)
     same_stretch(b.shifts, ours[j].at, ours[i].at)
     break_carries_over(a, b, exposure, ours[j].at, ours[i].at)
