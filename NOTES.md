@@ -9,6 +9,9 @@
   and which of those jolts the neighbors shared.
 - **Is an exposure usable if it went mostly on a shift?** No: rule 6 holds of its whole length. It's
   "not judged", however the star behaved in the rest, so the shift still isn't a fault (rule 1).
+- **What's "the same moment" in rule 4?** Two jolts within 4 seconds of each other. A jolt runs from
+  its first sudden move to its last, and those can be a minute apart if the star stays out of place.
+  So a neighbor that's kicked before and after my jolt, and is held out of place between, counts.
 - **How many turns are "several"?** Three.
 - **What's in a log?** The spec gives no format, so README.md defines one.
 - **How do owners receive their breakdown?** The program writes a file for each owner. Sending it
@@ -55,6 +58,8 @@
 **Files and times**
 - Lines may come out of order. A bad line is skipped and reported, and so is one whose time is over
   a day from the log's first.
+- Lines with the same time are taken in the order of the file, except that shifts come first. So if
+  one exposure starts as another ends, the `end` has to be written first.
 - A missing log means that the mount isn't in use. One that's replaced or cut short is read again.
 - `watch` waits for a line's line break, but `report` takes a last line without one.
 - `report` replaces earlier reports. If a log can't be read, it still writes them all, and exits

@@ -47,24 +47,46 @@ A night is a folder with a log for each mount, such as A1.log:
 NOTES.md has the finer rules.
 
 ## What's proved
-- **Shifts.** No reading that's kept for judging, fitting or plotting was taken during a logged
-  shift or its settling, and no other reading is dropped on that account.
-- **Own readings.** An exposure's smear, and whether it's usable, depend only on the readings from
-  its start to its end and on how much of it went on shifts. Blame never changes them.
-- **Gears.** A gear is only blamed if a fit from before the exposure's end gives it three turns or
-  more. The counter never counts a turn sooner than the gear could make it. Feeding the counter, and
-  copying its count into the fit, are only tested.
-- **Wind.** It's only blamed if a neighbor had a jolt within 4 seconds of one of the mount's own.
-  Finding the jolts and the neighbors is only tested.
-- **Minutes.** A mount's exposures never overlap, its breakdown adds up to their length, and the
-  shifting time that was measured in them is counted as shifting alone. Only an exposure that ended,
-  and was judged usable, is classed as usable. Measuring that time and printing are only tested.
+The numbers are those of the rules in NOTES.md. The proofs begin once a line has been parsed, and
+end before anything is printed. Those about a verdict hold as it's worked out: that one which is
+kept stays up to date is only tested.
+
+1. **Shifts.** No reading that's kept for judging, fitting or plotting was taken during a logged
+   shift or its settling, however late the shift's line came. Every other reading is kept, with its
+   time, RA and Dec. An exposure's shifting time is exactly the part of it that shifts cover, and
+   isn't a fault. The first reading after a shift is never a jolt. That the jump stays out of the
+   smear and the fit is only tested.
+2. **Gears.** A gear is only blamed if the log's readings from before the exposure's end cover three
+   of its periods in watched time, with no slew between any of them and the last. Watched time
+   leaves out gaps of over 30 seconds, and gaps with a shift in them. That each quarter of the turn
+   was seen three times, and that a long silence restarts the count, are only tested.
+3. **Own readings.** Two logs give an exposure the same smear and the same grade (usable, spoiled or
+   not judged) if they agree on its readings' times, RAs and Decs, and on the shifts and settling
+   within it. They may differ in anything else, including earlier shifts. Blame never changes the
+   smear or the grade, but the cause does use facts from outside (see NOTES.md).
+4. **Wind.** It's only blamed if one of the exposure's readings was in a jolt, and a neighbor had a
+   jolt within 4 seconds of that one. A mount's neighbors are exactly the other mounts within
+   `neighbor_distance`. Finding the jolts, and needing two witnesses in a crowd, are only tested.
+5. **Minutes.** An exposure runs from its `start` to the next `start` or `end`, overlaps no other,
+   and has exactly one verdict. A breakdown adds up to the exposures' length, with shifting time on
+   its own line, and gives a fault only the exposures that were blamed on it. Each rounded figure is
+   less than a tenth of a minute from its true time, and they add up to the whole, to the nearest
+   tenth. Printing them is only tested.
+6. **Usable.** An exposure is judged exactly when it has three readings, and the star was watched
+   for over half of its length and three quarters of what's left after shifts. Then it's usable if
+   its smear is within the tolerance, and spoiled if it's over. Only one that ended adds usable
+   minutes. The arithmetic of the smear is only tested.
 
 ## What's only tested
-Reading the files, the arithmetic of the smear and the fit, whether the *right* cause is named, and
-the screen. Causes are checked against made-up nights with known faults, and not yet against real
-logs. Keeping the verdicts up to date is only tested too: on generated logs, they're the same however
-the lines arrive. That events reach a log in order is checked at run time.
+- **Rule 7.** On generated logs, the verdicts are the same however the lines arrive.
+- **From the lines to the report.** On generated nights, the exposures, smears, grades and printed
+  minutes match a plain model's (src/model.tests), and no grade or cause changes with what the star
+  does in a shift.
+- **Whether the *right* cause is named,** or any cause at all. That's checked against made-up nights
+  with known faults, and not yet against real logs.
+- Reading the files, the arithmetic of the fit, and the screen.
+
+That events reach a log in order, and that a smear isn't NaN, are checked at run time.
 
 A night of 60 mounts and 3 million readings takes about 2 seconds and 210 MB to load.
 
@@ -76,4 +98,5 @@ A night of 60 mounts and 3 million readings takes about 2 seconds and 210 MB to 
 | jolts, wind, turns, regression, fit, history, blame | Finding the causes |
 | telescope, night | Keeping all of that up to date, for one mount and for the ranch |
 | breakdown, report, words | The owners' reports |
+| proofs/ | The lemmas that shape's and history's claims need |
 | screen/, demo, main | The pages and keys, the made-up night, and the commands |
