@@ -30,3 +30,8 @@ test "the rounded minutes add up, and none is far off" (times: [u32; 7]) {
     expect (tenths * 6_000_000 - breakdown.time(outcome)).abs() < 6_000_000
   }
 }
+
+test "back-to-back exposures both count if the second's start is written before the first's end" {
+  events = [start(0), start(200), end(200), end(400)] + readings(0, 400, _ => 0.0)
+  expect seconds(breakdown_of(events)) == [400, 0, 0, 0, 0, 0, 0]
+}
