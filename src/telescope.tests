@@ -1,3 +1,4 @@
+import random
 import ./helpers { at, dither, end, guide, mount, readings, slew, start, worm }
 
 fn Telescope.add_events(edit self, logged: [Event]) -> Moment? {
@@ -95,4 +96,24 @@ test "starts and ends that share a time are taken in the order of their lines" {
   telescope = telescope_after([start(0), end(9), start(9), end(9), start(9), guide(1)])
   expect telescope.log.exposures.map(exposure => (exposure.length(), exposure.shutter))
     == [(9s, log.Shutter.closed), (0s, log.Shutter.closed), (0s, log.Shutter.open)]
+}
+
+type Length = Int where 1 <= it <= 3
+type Rest = Int where 0 <= it <= 2
+
+test "the exposures are those that were taken, in whatever order their lines come" (
+  taken: List<(Rest, Length)>,
+  seed: u32,
+) {
+  var lines = List<Event>(), expected = List<log.Exposure>(), second = 0
+  for (rest, length) in taken {
+    opened = second + rest
+    second = opened + length
+    lines.extend([start(opened), guide(opened), end(second)])
+    expected.push(log.Exposure { start: at(opened), end: at(second), shutter: :closed })
+  }
+
+  var rng = random.new(seed)
+  rng.shuffle(edit lines)
+  expect telescope_after(lines).log.exposures == expected
 }
