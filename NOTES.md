@@ -58,8 +58,9 @@
 **Files and times**
 - Lines may come out of order. A bad line is skipped and reported, and so is one whose time is over
   a day from the log's first.
-- Lines with the same time are taken in the order of the file, except that shifts come first. So if
-  one exposure starts as another ends, the `end` has to be written first.
+- Lines with the same time are taken in the order of the file, with two exceptions. Shifts come
+  first. And while an exposure is open, a `start` and an `end` mean that it ended as the next began,
+  whichever is written first.
 - A missing log means that the mount isn't in use. One that's replaced or cut short is read again.
 - `watch` waits for a line's line break, but `report` takes a last line without one.
 - `report` replaces earlier reports. If a log can't be read, it still writes them all, and exits

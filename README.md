@@ -67,8 +67,9 @@ kept stays up to date is only tested.
 4. **Wind.** It's only blamed if one of the exposure's readings was in a jolt, and a neighbor had a
    jolt within 4 seconds of that one. A mount's neighbors are exactly the other mounts within
    `neighbor_distance`. Finding the jolts, and needing two witnesses in a crowd, are only tested.
-5. **Minutes.** An exposure runs from its `start` to the next `start` or `end`, overlaps no other,
-   and has exactly one verdict. A breakdown adds up to the exposures' length, with shifting time on
+5. **Minutes.** An exposure runs from its `start` to the next `start` or `end` (NOTES.md gives the
+   order of a tie), overlaps no other, and has exactly one verdict.
+   A breakdown adds up to the exposures' length, with shifting time on
    its own line, and gives a fault only the exposures that were blamed on it. Each rounded figure is
    less than a tenth of a minute from its true time, and they add up to the whole, to the nearest
    tenth. Printing them is only tested.

@@ -129,8 +129,17 @@ pub fn Log.add(edit self, event: Event) {
     @exposures.last() == Exposure { start: event.at, end: event.at, shutter: :open }
   }
 
+  // But if that `start` has an `end` with the same time right after it, the `end` is taken first.
+  spec last = (old @exposures).size - 1
+  spec is_swapped = event.action is :end
+    and last >= 1
+    and (old @exposures)[last - 1].shutter is :abandoned
+    and (old @exposures)[last].shutter is :open
+    and (old @exposures)[last].start == event.at
   claim every i, before in old @exposures {
-    if before.shutter is :open {
+    if is_swapped and i == last - 1 {
+      @exposures[i] == Exposure { ..before, shutter: :closed }
+    } else if before.shutter is :open and not is_swapped {
       @exposures[i].start == before.start
         and @exposures[i].end == event.at
         and (@exposures[i].shutter is :closed) == (event.action is :end)
@@ -143,16 +152,7 @@ pub fn Log.add(edit self, event: Event) {
   at = event.at
   settled = @shifts.last()?.settled
   (@earliest, @latest) = (@earliest else at, at)
-  if edit @exposures.last() is some(exposure) and exposure.shutter is :open {
-    shutter: Shutter = match event.action {
-      :start => :abandoned
-      :end => :closed
-      :guide(_, _) | :shift(_, _) => :open
-    }
-
-    exposure = Exposure { start: exposure.start, end: at, shutter }
-  }
-
+  run_on(edit @exposures, event)
   match event.action {
     :guide(ra, dec) => {
       if settled is some(moment) and at <= moment { return }
@@ -165,6 +165,28 @@ pub fn Log.add(edit self, event: Event) {
     :start => @exposures.push(Exposure { start: at, end: at, shutter: :open })
     :end => {}
   }
+}
+
+// Lengthens the open exposure to this event, which may end it.
+fn run_on(edit exposures: [Exposure], event: Event) {
+  last = Size.of(exposures.size - 1) else return
+  start = exposures[last].start
+  if exposures[last].shutter is not :open { return }
+
+  // When one exposure starts as another ends, the `start` may be written first.
+  is_tie = event.action is :end and event.at == start
+  if is_tie and edit exposures.get(last - 1) is some(earlier) and earlier.shutter is :abandoned {
+    earlier = Exposure { ..earlier, shutter: :closed }
+    return
+  }
+
+  shutter: Shutter = match event.action {
+    :start => :abandoned
+    :end => :closed
+    :guide(_, _) | :shift(_, _) => :open
+  }
+
+  exposures[last] = Exposure { start, end: event.at, shutter }
 }
 
 // Returns the readings from `start` up to, but not including, `end`.

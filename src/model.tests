@@ -75,10 +75,17 @@ pub fn shifts_by(events: [Event], time: Moment) -> Int {
 }
 
 pub fn exposures_in(events: [Event]) -> List<Exposure> {
+  // An `end` that shares its time with the second of two `start`s belongs between them.
+  var marks = events.filter(event => event.action is :start | :end)
+  for i in 2..marks.size {
+    is_pattern = marks[i - 2..=i].map(mark => mark.action) == [:start, :start, :end]
+    if is_pattern and marks[i - 1].at == marks[i].at { marks.swap(i - 1, i) }
+  }
+
   var exposures = List<Exposure>()
-  for index, event in events {
+  for index, event in marks {
     if event.action is not :start { continue }
-    next = events[index + 1..].first_where(later => later.action is :start | :end)
+    next = marks.get(index + 1)
     shutter: Shutter = match next?.action {
       none => :open
       some(:end) => :closed
