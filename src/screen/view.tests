@@ -150,3 +150,8 @@ test "no keys lose the header or the hints" (choices: Choices) {
   screen = frame_after(typed, night_of([pushed, [start(5), start(5)], []])).text()
   expect screen.starts_with("Mesa") and screen.contains("q quit")
 }
+
+test "a start that was logged twice doesn't stop the left arrow" {
+  night = night_of([exposures(3) + [start(400)] + readings(0, 600, worm)])
+  expect frame_after("3" + left.repeat(5), night).text().contains("#1 from 02:00:00")
+}
