@@ -65,5 +65,6 @@
 - `watch` waits for a line's line break, but `report` takes a last line without one.
 - `report` replaces earlier reports. If a log can't be read, it still writes them all, and exits
   with 1. `demo --save` replaces nothing.
+- ← and → pass over an exposure of no length if the next one starts at the same time.
 - Times are shown in the machine's time zone. "Now" is the latest time in any log, and the header
   says "logs ended" once that's two minutes old.

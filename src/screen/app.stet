@@ -67,10 +67,13 @@ pub fn App.pinned_exposure(self, night: Night) -> Size? {
 
 fn middle(verdict: Verdict) -> Moment { verdict.exposure.start + verdict.exposure.length() / 2 }
 
+// A time can't tell apart exposures that start together, so those of no length are passed over.
 pub fn App.go_to_earlier_exposure(edit self, night: Night) {
   verdicts = night.verdicts[@mount]
   index = @exposure(night) else return
-  @cursor = middle(verdicts[max(index - 1, 0)])
+  start = verdicts[index].exposure.start
+  earlier = verdicts.last_where(verdict => verdict.exposure.start < start)
+  @cursor = middle(earlier else verdicts[index])
 }
 
 // Going past the latest exposure follows the logs again.
