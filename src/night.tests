@@ -85,6 +85,13 @@ test "a jolt just after an exposure's end doesn't change its cause" {
   expect causes(night_of([crest + [guide(200, each(0.0, 50.0))]])) == [some(Cause.too_early)]
 }
 
+test "a kick after an exposure's end doesn't turn its snag into the wind" {
+  snag = [start(0), end(200)] + readings(0, 210, second => if second >= 160 { 6.0 } else { 0.0 })
+  bumped = readings(0, 260, second => if second == 190 { 6.0 } else { 0.0 })
+  night = night_of([snag + [guide(210, each(6.0, 12.0))], bumped])
+  expect causes(night) == [some(Cause.unexplained)]
+}
+
 test "an open exposure is judged on its readings so far" {
   var night = night_of([[start(0)] + readings(0, 50, _ => 0.0)])
   expect night.verdicts[0][0].judgment.grade is :usable
