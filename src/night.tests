@@ -102,6 +102,35 @@ test "an open exposure is judged on its readings so far" {
   expect night.span() == (at(0), at(99))
 }
 
+// A star that jumps between three places, and holds each for a few seconds or up to a minute.
+fn jumps(edit rng: random.Rng) -> List<Event> {
+  var events = readings(0, 20, _ => 0.0)
+  while events.size < 300 {
+    (place, time) = ([0.0, 0.0, 6.0, 12.0][rng.below(4)], 1 + rng.below([8, 70][rng.below(2)]))
+    events.append(readings(events.size, events.size + time, _ => place))
+  }
+
+  events
+}
+
+test "nothing that my star does after an exposure changes its verdict or its parts" (seed: u32) {
+  var rng = random.new(seed)
+  own = jumps(edit rng)
+  for closed in 30..230 by 10 {
+    bump = closed - rng.below(20)
+    neighbor = readings(bump - 20, bump + 1, second => if second == bump { 6.0 } else { 0.0 })
+    shutter = [start(closed - 1 - rng.below(30)), end(closed)]
+    cut = night_of([shutter + own[..closed], neighbor])
+    whole = night_of([shutter + own[..closed + 70], neighbor])
+    expect whole.verdicts[0] == cut.verdicts[0]
+
+    verdict = cut.verdicts[0][0]
+    direction = verdict.judgment.shape.direction
+    expect whole.evidence(0, verdict.exposure)?.parts(direction)
+      == cut.evidence(0, verdict.exposure)?.parts(direction)
+  }
+}
+
 type Pause = Int where 0 <= it <= 70
 
 type Happening =
