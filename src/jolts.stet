@@ -24,6 +24,10 @@ pub data Jolt { last_calm: Moment, last_kick: Moment, end: Moment }
 
 pub fn Jolt.covers(self, at: Moment) -> Bool { @last_calm < at <= @end }
 
+// A reading that found the star out of place. `from` is the time of the reading before it. It's a
+// kick if the star moved suddenly between the two, as it does at the start of each jolt.
+pub data Stray { from: Moment, at: Moment, is_kick: Bool }
+
 // An average that forgets old values.
 type Average { value: F64 = 0.0, count: Size = 0 }
 
@@ -34,6 +38,7 @@ fn Average.add(edit self, value: F64, weight: F64) {
 
 pub type Detector {
   pub readonly jolts: List<Jolt> = [],
+  pub readonly strays: List<Stray> = [],
   smallest_jolt: F64,
   ra: Average = Average {},
   dec: Average = Average {},
@@ -95,12 +100,29 @@ fn Detector.record(edit self, at: Moment, previous: Moment, is_kick: Bool) {
   proved require @previous?.at == at and previous <= at
   proved require every jolt in @jolts { jolt.end <= previous }
 
+  @strays.push(Stray { from: previous, at, is_kick: is_kick or not @is_in_jolt })
   if @is_in_jolt and edit @jolts.last() is some(jolt) {
     jolt.end = at
     if is_kick { jolt.last_kick = at }
   } else {
     @jolts.push(Jolt { last_calm: previous, last_kick: at, end: at })
     @is_in_jolt = true
+  }
+}
+
+fn Detector.strays_in(self, jolt: Jolt) -> [Stray] {
+  later = @strays[@strays.partition_point(stray => stray.from < jolt.last_calm)..]
+  later[..later.partition_point(stray => stray.at <= jolt.end)]
+}
+
+// Returns what the readings from before this time had shown of a jolt.
+pub fn Detector.known_before(self, jolt: Jolt, time: Moment) -> Jolt? {
+  strays = @strays_in(jolt)
+  known = strays[..strays.partition_point(stray => stray.at < time)]
+  Jolt {
+    last_calm: jolt.last_calm,
+    last_kick: try known.last_where(stray => stray.is_kick)?.at,
+    end: try known.last()?.at,
   }
 }
 

@@ -209,14 +209,15 @@ fn Night.jolts_in(self, mount: Size, exposure: Exposure) -> List<Jolt> {
     }
   }
 
-  // A jolt that began after the exposure's last reading had no part in it.
+  // What the star did after the exposure's last reading had no part in it.
   readings = @telescopes[mount].log.readings_between(exposure.start, exposure.end)
   felt = @telescopes[mount].jolts_between(exposure.start, exposure.end)
+    .filter_map(jolt => @telescopes[mount].detector.known_before(jolt, exposure.end))
     .filter(jolt => readings.any(reading => jolt.covers(reading.at)))
 
   felt.map(jolt => Jolt {
     last_calm: max(jolt.last_calm, min(exposure.start - 1s, jolt.last_kick - 1s)),
-    last_kick: min(jolt.last_kick, exposure.end),
+    last_kick: jolt.last_kick,
     end: jolt.end,
   })
 }
