@@ -14,6 +14,11 @@ fn pushed_at(from: Int) -> List<Event> {
   exposures(3) + readings(0, 600, second => if from <= second < from + 20 { 6.0 } else { 0.0 })
 }
 
+// Each kick moves the star further off, where it stays.
+fn kicked_at(kicks: [Int]) -> List<Event> {
+  readings(0, 400, second => 6.0 * F64(kicks.count(kick => kick <= second)))
+}
+
 test "a bad worm is blamed from the first exposure that ends after its third turn" {
   night = night_of([exposures(8) + readings(0, 1600, second => 4.0 * worm(second))])
   expect causes(night)
@@ -30,6 +35,11 @@ test "a shared push is the wind, and a lone one isn't" {
   expect causes(night, 0) == [none, some(Cause.wind), none]
   expect causes(night, 1) == [none, some(Cause.wind), none]
   expect causes(night, 2) == [none, none, some(Cause.unexplained)]
+}
+
+test "a neighbor that's kicked before and after my jolt, and still in between, is no witness" {
+  bumped = exposures(1) + readings(0, 260, second => if second == 150 { 30.0 } else { 0.0 })
+  expect causes(night_of([bumped, kicked_at([125, 175])])) == [some(Cause.unexplained)]
 }
 
 test "a mount on the far side of the ranch is no witness" {
