@@ -141,6 +141,34 @@ test "nothing that my star does after an exposure changes its verdict or its par
   }
 }
 
+// They come less than a minute apart, so they're all in one jolt.
+fn random_kicks(edit rng: random.Rng) -> List<Int> {
+  var kicks: List<Int> = [20 + rng.below(60)]
+  for i in 0..rng.below(5) { kicks.push(kicks[i] + 1 + rng.below(59)) }
+  kicks
+}
+
+test "there's a gust exactly when a kick that I felt came with a neighbor's" (seed: u32) {
+  var rng = random.new(seed)
+  (own, theirs) = (random_kicks(edit rng), random_kicks(edit rng))
+  opened = rng.below(150)
+  closed = opened + 1 + rng.below(200)
+  night = night_of([[start(opened), end(closed)] + kicked_at(own), kicked_at(theirs)])
+
+  // A kick holds the star out of place until the next one, or else through the minute after it.
+  var is_shared = false
+  for i, kick in own {
+    is_felt = kick < closed and opened < (own.get(i + 1) else kick + 61)
+
+    // Each came in the second before its reading, so 5 seconds between readings may be only 4.
+    if is_felt and theirs.any(other => (other - kick).abs() <= 5) { is_shared = true }
+  }
+
+  verdict = night.verdicts[0][0]
+  expect night.evidence(0, verdict.exposure)?.gusts.is_empty() == not is_shared
+  expect verdict.cause != :wind or is_shared
+}
+
 type Pause = Int where 0 <= it <= 70
 
 type Happening =
