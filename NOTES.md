@@ -5,13 +5,14 @@
   than most exposures last, so no exposure could show several turns by itself, and a gust is only
   known from the neighbors. So an exposure's smear, its sketch and whether it's spoiled come from
   its own readings alone. Naming the cause splits up those same readings, with three facts from
-  outside: the gears' waves as they were known when it ended, which of its readings were in a jolt,
-  and which of those jolts the neighbors shared.
+  outside: the gears' waves and the mount's jolts, both as they were known when it ended, and which
+  of those jolts the neighbors shared.
 - **Is an exposure usable if it went mostly on a shift?** No: rule 6 holds of its whole length. It's
   "not judged", however the star behaved in the rest, so the shift still isn't a fault (rule 1).
-- **What's "the same moment" in rule 4?** Two jolts within 4 seconds of each other. A jolt runs from
-  its first sudden move to its last, and those can be a minute apart if the star stays out of place.
-  So a neighbor that's kicked before and after my jolt, and is held out of place between, counts.
+- **What's "the same moment" in rule 4?** Two kicks within 4 seconds of each other. A kick is a
+  sudden move between two readings, and a jolt has one or more. One shared kick makes a gust of all
+  of that jolt in the exposure, so a snag that runs into a gust counts as wind. And a neighbor that
+  shakes all the time is always a witness. Should each kick be blamed by itself?
 - **How many turns are "several"?** Three.
 - **What's in a log?** The spec gives no format, so README.md defines one.
 - **How do owners receive their breakdown?** The program writes a file for each owner. Sending it
@@ -52,6 +53,8 @@
 - What may be a gear's doing before its third turn is "too early to tell", counts as unexplained,
   and stays so. That includes drift in RA until each slow gear has turned once.
 - A jolt is a sudden move of more than the tolerance, and over four times the star's usual wander.
+- The kicks that count for an exposure are its own, and the one that had the star out of place as it
+  began.
 - A gust needs one neighbor to share it if at most three were guiding, and otherwise two. The
   mounts' clocks have to agree to within a few seconds.
 

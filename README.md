@@ -64,9 +64,10 @@ kept stays up to date is only tested.
    not judged) if they agree on its readings' times, RAs and Decs, and on the shifts and settling
    within it. They may differ in anything else, including earlier shifts. Blame never changes the
    smear or the grade, but the cause does use facts from outside (see NOTES.md).
-4. **Wind.** It's only blamed if one of the exposure's readings was in a jolt, and a neighbor had a
-   jolt within 4 seconds of that one. A mount's neighbors are exactly the other mounts within
-   `neighbor_distance`. Finding the jolts, and needing two witnesses in a crowd, are only tested.
+4. **Wind.** It's only blamed if one of the exposure's readings was in a jolt, and one of that
+   jolt's kicks, from before the exposure's end, came within 4 seconds of a neighbor's. A mount's
+   neighbors are exactly the other mounts within `neighbor_distance`. Finding the jolts and their
+   kicks, and needing two witnesses in a crowd, are only tested.
 5. **Minutes.** An exposure runs from its `start` to the next `start` or `end` (NOTES.md gives the
    order of a tie), overlaps no other, and has exactly one verdict.
    A breakdown adds up to the exposures' length, with shifting time on

@@ -24,9 +24,7 @@ fn cause_of(readings: [Reading], fit: Fit, jolts: [Jolt] = [], gusts: [Jolt] = [
   Evidence { readings, fit, jolts, gusts }.cause(Shape.of(readings).direction)
 }
 
-fn jolt(from: Int, to: Int) -> Jolt {
-  Jolt { last_calm: at(from - 1), last_kick: at(from), end: at(to) }
-}
+fn jolt(from: Int, to: Int) -> Jolt { Jolt { last_calm: at(from - 1), end: at(to) } }
 
 test "a gear is blamed after three turns, and nothing is blamed in its place before that" {
   readings = exposure_of(second => (3.0 * worm(second), 0.0))

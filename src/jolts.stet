@@ -1,5 +1,5 @@
 // Finds the sudden disturbances in one mount's readings.
-import ./log { Reading }
+import ./log { Exposure, Reading }
 
 // A reading is disturbed if it's this many times further from the star's recent position than
 // usual.
@@ -19,8 +19,8 @@ const longest_pause = 6s
 // A star that has been still for this long has a new position, as after a cable snags.
 const longest_push = 60s
 
-// The star moved suddenly between `last_calm` and `last_kick`, and was out of place until `end`.
-pub data Jolt { last_calm: Moment, last_kick: Moment, end: Moment }
+// The star moved suddenly just after `last_calm`, and was out of place until `end`.
+pub data Jolt { last_calm: Moment, end: Moment }
 
 pub fn Jolt.covers(self, at: Moment) -> Bool { @last_calm < at <= @end }
 
@@ -44,25 +44,27 @@ pub type Detector {
   dec: Average = Average {},
   usual_distance: Average = Average {},
   pub readonly previous: Reading? = none,
-  is_in_jolt: Bool = false,
+  last_kick: Moment? = none,  // of the jolt that the star is in
 }
   claim are_in_order(@jolts)
   claim every jolt in @jolts { @previous is some(previous) and jolt.end <= previous.at }
-  claim if @previous is none { @ra.count == 0 and not @is_in_jolt }
+  claim if @previous is none { @ra.count == 0 and @last_kick is none }
+
+  claim every i, stray in @strays {
+    stray.from <= stray.at and every j in 0..i { @strays[j].at <= stray.from }
+  }
+  claim every stray in @strays { @previous is some(previous) and stray.at <= previous.at }
 
 pub spec fn are_in_order(jolts: [Jolt]) -> Bool {
   every i in 0..jolts.size {
-    jolts[i].last_calm <= jolts[i].last_kick <= jolts[i].end
-      and every j in 0..i { jolts[j].end <= jolts[i].last_calm }
+    jolts[i].last_calm <= jolts[i].end and every j in 0..i { jolts[j].end <= jolts[i].last_calm }
   }
 }
 
 // A move of less than `smallest_jolt` arcseconds isn't a jolt, however still the star has been.
 pub fn Detector.new(smallest_jolt: F64) -> Detector { Detector { smallest_jolt } }
 
-fn Detector.forget_position(edit self) {
-  (@ra, @dec, @is_in_jolt) = (Average {}, Average {}, false)
-}
+fn Detector.forget_position(edit self) { (@ra, @dec, @last_kick) = (Average {}, Average {}, none) }
 
 // Takes the mount's next reading, and returns whether it's calm.
 pub fn Detector.add(edit self, reading: Reading) -> Bool {
@@ -72,58 +74,75 @@ pub fn Detector.add(edit self, reading: Reading) -> Bool {
   claim if (old @previous)?.stretch != reading.stretch { result and @jolts == old @jolts }
   claim identical(@previous, some(reading))
 
+  // A kick is a move from one reading to the next, and so takes no more than 30 seconds.
+  claim @strays == old @strays or any is_kick in [true, false] {
+    old @previous is some(before)
+      and reading.follows(before)
+      and @strays == old @strays + [Stray { from: before.at, at: reading.at, is_kick }]
+  }
+
   previous = @previous else reading
   @previous = reading
   if not reading.follows(previous) { @forget_position() }
-  if @is_in_jolt and @jolts.last() is some(jolt) {
-    if previous.at - jolt.end >= longest_pause { @is_in_jolt = false }
-    if reading.at - jolt.last_kick > longest_push { @forget_position() }
+  if @last_kick is some(kicked) and @jolts.last() is some(jolt) {
+    if previous.at - jolt.end >= longest_pause { @last_kick = none }
+    if reading.at - kicked > longest_push { @forget_position() }
   }
 
   distance = (reading.ra - @ra.value).hypot(reading.dec - @dec.value)
   limit = max(@smallest_jolt, sudden_ratio * @usual_distance.value)
   is_ready = @ra.count >= readings_for_position and @usual_distance.count >= readings_for_distance
   if is_ready and distance > limit {
-    is_kick = (reading.ra - previous.ra).hypot(reading.dec - previous.dec) > limit
-    @record(reading.at, previous.at, is_kick)
+    step = (reading.ra - previous.ra).hypot(reading.dec - previous.dec)
+    @record(Stray {
+      from: previous.at,
+      at: reading.at,
+      is_kick: @last_kick is none or step > limit,
+    })
+
     return false
   }
 
-  if @is_in_jolt { return false }
+  if @last_kick is not none { return false }
   if @ra.count > 0 { @usual_distance.add(distance, distance_weight) }
   @ra.add(reading.ra, position_weight)
   @dec.add(reading.dec, position_weight)
   true
 }
 
-fn Detector.record(edit self, at: Moment, previous: Moment, is_kick: Bool) {
-  proved require @previous?.at == at and previous <= at
-  proved require every jolt in @jolts { jolt.end <= previous }
+fn Detector.record(edit self, stray: Stray) {
+  proved require @previous?.at == stray.at and stray.from <= stray.at
+  proved require every jolt in @jolts { jolt.end <= stray.from }
+  proved require every earlier in @strays { earlier.at <= stray.from }
 
-  @strays.push(Stray { from: previous, at, is_kick: is_kick or not @is_in_jolt })
-  if @is_in_jolt and edit @jolts.last() is some(jolt) {
-    jolt.end = at
-    if is_kick { jolt.last_kick = at }
+  @strays.push(stray)
+  if @last_kick is not none and edit @jolts.last() is some(jolt) {
+    jolt.end = stray.at
   } else {
-    @jolts.push(Jolt { last_calm: previous, last_kick: at, end: at })
-    @is_in_jolt = true
+    @jolts.push(Jolt { last_calm: stray.from, end: stray.at })
   }
+
+  if stray.is_kick { @last_kick = stray.at }
 }
 
-fn Detector.strays_in(self, jolt: Jolt) -> [Stray] {
-  later = @strays[@strays.partition_point(stray => stray.from < jolt.last_calm)..]
-  later[..later.partition_point(stray => stray.at <= jolt.end)]
+pub fn Detector.strays_within(self, start: Moment, end: Moment) -> [Stray] {
+  claim result == @strays.filter(stray => start <= stray.from and stray.at <= end)
+
+  later = @strays[@strays.partition_point(stray => stray.from < start)..]
+  later[..later.partition_point(stray => stray.at <= end)]
 }
 
-// Returns what the readings from before this time had shown of a jolt.
-pub fn Detector.known_before(self, jolt: Jolt, time: Moment) -> Jolt? {
-  strays = @strays_in(jolt)
-  known = strays[..strays.partition_point(stray => stray.at < time)]
-  Jolt {
-    last_calm: jolt.last_calm,
-    last_kick: try known.last_where(stray => stray.is_kick)?.at,
-    end: try known.last()?.at,
+// Cuts a jolt down to an exposure: from the kick that had the star out of place as it began, to the
+// last stray before it ended.
+pub fn Detector.cut(self, jolt: Jolt, exposure: Exposure) -> Jolt? {
+  claim if result is some(part) {
+    jolt.last_calm <= part.last_calm and part.end <= jolt.end and part.end < exposure.end
   }
+
+  strays = @strays_within(jolt.last_calm, jolt.end)
+  known = strays[..strays.partition_point(stray => stray.at < exposure.end)]
+  kick = known.last_where(stray => stray.is_kick and stray.at <= exposure.start)
+  Jolt { last_calm: kick?.from else jolt.last_calm, end: try known.last()?.at }
 }
 
 // Returns the jolts that overlap this time.

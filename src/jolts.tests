@@ -3,12 +3,18 @@ import random
 import ./events { Event }
 import ./helpers { at, dither, guide, log_of }
 
-// Returns the jolts in 1,000 seconds of this motion, with some noise on top.
-fn jolts_in(more: [Event], ra: fn(Int) -> F64) -> List<Jolt> {
+// Follows 1,000 seconds of this motion, with some noise on top.
+fn detector_after(more: [Event], ra: fn(Int) -> F64) -> Detector {
   var rng = random.new(1), detector = Detector.new(1.0)
   events = List.filled_by(1000, i => guide(i, ra(i) + 0.2 * rng.normal(), 0.2 * rng.normal()))
   for reading in log_of(events + more).readings { _ = detector.add(reading) }
-  detector.jolts
+  detector
+}
+
+fn jolts_in(more: [Event], ra: fn(Int) -> F64) -> List<Jolt> { detector_after(more, ra).jolts }
+
+fn Detector.kicks(self) -> List<Moment> {
+  @strays.filter(stray => stray.is_kick).map(kick => kick.at)
 }
 
 test "noise, drift and the swing of a gear aren't jolts" {
@@ -18,18 +24,22 @@ test "noise, drift and the swing of a gear aren't jolts" {
 }
 
 test "a push is one jolt, which lasts until the star comes back" {
-  expect jolts_in([], second => if 300 <= second < 340 { 4.0 } else { 0.0 })
-    == [Jolt { last_calm: at(299), last_kick: at(300), end: at(339) }]
+  detector = detector_after([], second => if 300 <= second < 340 { 4.0 } else { 0.0 })
+  expect detector.jolts == [Jolt { last_calm: at(299), end: at(339) }]
+  expect detector.kicks() == [at(300)]
 }
 
 test "minutes of shaking are one jolt" {
-  jolts = jolts_in([], second => if 300 <= second < 600 { 4.0 * F64(second % 3 - 1) } else { 0.0 })
-  expect jolts == [Jolt { last_calm: at(299), last_kick: at(599), end: at(599) }]
+  detector =
+    detector_after([], second => if 300 <= second < 600 { 4.0 * F64(second % 3 - 1) } else { 0.0 })
+  expect detector.jolts == [Jolt { last_calm: at(299), end: at(599) }]
+  expect detector.kicks().last() == at(599)
 }
 
 test "a star that stays where it was pushed is calm again a minute later" {
-  expect jolts_in([], second => if second >= 300 { 4.0 } else { 0.0 })
-    == [Jolt { last_calm: at(299), last_kick: at(300), end: at(360) }]
+  detector = detector_after([], second => if second >= 300 { 4.0 } else { 0.0 })
+  expect detector.jolts == [Jolt { last_calm: at(299), end: at(360) }]
+  expect detector.kicks() == [at(300)]
 }
 
 test "the jump of a shift isn't a jolt" {

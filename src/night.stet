@@ -1,15 +1,15 @@
 // One night on the whole ranch: every mount's log, and a verdict on each of its exposures.
 import ./blame { Cause, Evidence }
-import ./jolts { Jolt }
+import ./jolts { Jolt, Stray }
 import ./log { Exposure, Log }
 import ./ranch { Ranch, are_within }
 import ./shape { Judgment, judge, own_readings }
 import ./telescope { Telescope }
 import ./wind
 
-// A new line can lengthen a jolt that began up to a minute earlier, and so make a gust of a
+// A new line can show a kick since the reading up to 30 seconds before it, and so make a gust of a
 // neighbor's. Verdicts on exposures that ended longer ago than this can't change.
-const reach_of_a_line = 2m
+const reach_of_a_line = 1m
 
 // Only a spoiled exposure has a cause.
 pub data Verdict { exposure: Exposure, judgment: Judgment, cause: Cause? }
@@ -148,22 +148,32 @@ spec fn is_felt(jolt: Jolt, log: Log, exposure: Exposure) -> Bool {
   any reading in own_readings(log, exposure) { jolt.last_calm < reading.at <= jolt.end }
 }
 
-// Whether one of the exposure's readings was taken in a jolt, and another mount within reach was
-// jolted within 4 seconds of that jolt.
+// Whether one of the exposure's readings was taken in a jolt, and one of that jolt's kicks from
+// before the exposure's end was shared.
 spec fn Night.was_jolted_with_a_neighbor(self, mount: Size, exposure: Exposure) -> Bool {
   opaque
 
   require mount < @telescopes.size
 
   any jolt in @telescopes[mount].detector.jolts {
-    is_felt(jolt, @telescopes[mount].log, exposure) and any other in 0..@telescopes.size {
-      other != mount
-        and are_within(@reach, @telescopes[mount].mount, @telescopes[other].mount)
-        and any shared in @telescopes[other].detector.jolts {
-          jolt.last_calm <= shared.last_kick + 4s
-            and shared.last_calm <= min(jolt.last_kick, exposure.end) + 4s
-        }
-    }
+    is_felt(jolt, @telescopes[mount].log, exposure)
+      and any kick in @telescopes[mount].detector.strays {
+        jolt.last_calm <= kick.from
+          and kick.at <= jolt.end
+          and kick.at < exposure.end
+          and @is_shared_kick(mount, kick)
+      }
+  }
+}
+
+// Whether another mount within reach was kicked within 4 seconds of this kick.
+spec fn Night.is_shared_kick(self, mount: Size, kick: Stray) -> Bool {
+  require mount < @telescopes.size
+
+  kick.is_kick and any other in 0..@telescopes.size {
+    other != mount
+      and are_within(@reach, @telescopes[mount].mount, @telescopes[other].mount)
+      and wind.was_kicked_too(@telescopes[other], kick)
   }
 }
 
@@ -205,25 +215,28 @@ fn Night.jolts_in(self, mount: Size, exposure: Exposure) -> List<Jolt> {
     any jolt in @telescopes[mount].detector.jolts {
       is_felt(jolt, @telescopes[mount].log, exposure)
         and jolt.last_calm <= cut.last_calm
-        and cut.last_kick == min(jolt.last_kick, exposure.end)
+        and cut.end <= jolt.end
+        and cut.end < exposure.end
     }
   }
 
-  // What the star did after the exposure's last reading had no part in it.
-  readings = @telescopes[mount].log.readings_between(exposure.start, exposure.end)
-  felt = @telescopes[mount].jolts_between(exposure.start, exposure.end)
-    .filter_map(jolt => @telescopes[mount].detector.known_before(jolt, exposure.end))
-    .filter(jolt => readings.any(reading => jolt.covers(reading.at)))
-
-  felt.map(jolt => Jolt {
-    last_calm: max(jolt.last_calm, min(exposure.start - 1s, jolt.last_kick - 1s)),
-    last_kick: jolt.last_kick,
-    end: jolt.end,
-  })
+  telescope = @telescopes[mount]
+  readings = telescope.log.readings_between(exposure.start, exposure.end)
+  telescope.jolts_between(exposure.start, exposure.end)
+    .filter_map(jolt => telescope.detector.cut(jolt, exposure))
+    .filter(cut => readings.any(reading => cut.covers(reading.at)))
 }
 
+// A jolt is a gust if the neighbors shared any of its kicks.
 pub fn Night.is_gust(self, mount: Size, jolt: Jolt) -> Bool {
-  wind.is_gust(jolt, @neighbors[mount], @telescopes)
+  claim if result {
+    any kick in @telescopes[mount].detector.strays {
+      jolt.last_calm <= kick.from and kick.at <= jolt.end and @is_shared_kick(mount, kick)
+    }
+  }
+
+  @telescopes[mount].detector.strays_within(jolt.last_calm, jolt.end)
+    .any(stray => stray.is_kick and wind.is_gust(stray, @neighbors[mount], @telescopes))
 }
 
 // Returns the times of the first and the latest event in any log.

@@ -64,13 +64,13 @@ test "a neighbor's log can arrive late, or be taken back" {
   expect causes(night)[1] == :unexplained and night.verdicts[1].is_empty()
 }
 
-test "a neighbor's line can change a verdict almost a minute after the exposure ended" {
-  // The neighbor's star is pushed at 193, and is still out of place when it's kicked again at 253.
+test "a neighbor's line can change a verdict half a minute after the exposure ended" {
+  // The neighbor's star is seen at 203, and has been kicked by the time it's next seen.
   own = [start(0), end(200)] + readings(0, 260, second => if second == 199 { 30.0 } else { 0.0 })
-  var night = night_of([own, readings(0, 253, second => if second >= 193 { 6.0 } else { 0.0 })])
+  var night = night_of([own, readings(0, 204, _ => 0.0)])
   expect causes(night) == [some(Cause.unexplained)]
 
-  night.add_line(1, guide(253, 12.0).line())
+  night.add_line(1, guide(233, 12.0).line())
   night.refresh()
   expect causes(night) == [some(Cause.wind)]
 }

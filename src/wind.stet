@@ -1,5 +1,5 @@
 // Tells a gust, which neighbors share, from a jolt of one mount's own.
-import ./jolts { Jolt }
+import ./jolts { Stray }
 import ./log { longest_gap }
 import ./telescope { Telescope }
 
@@ -9,34 +9,33 @@ const travel_time = 4s
 // Among more neighbors than this, one may well be bumped at the same moment by chance.
 const few_neighbors = 3
 
-pub fn are_simultaneous(a: Jolt, b: Jolt) -> Bool {
-  claim result == (a.last_calm <= b.last_kick + 4s and b.last_calm <= a.last_kick + 4s)
-
-  max(a.last_calm - b.last_kick, b.last_calm - a.last_kick) <= travel_time
-}
-
-fn shares(neighbor: Telescope, jolt: Jolt) -> Bool {
-  neighbor.jolts_between(jolt.last_calm - travel_time, jolt.last_kick + travel_time)
-    .any(other => are_simultaneous(jolt, other))
+fn shares(neighbor: Telescope, kick: Stray) -> Bool {
+  reach = travel_time + longest_gap
+  neighbor.detector.strays_within(kick.from - reach, kick.at + reach)
+    .any(other => other.is_kick and max(kick.from - other.at, other.from - kick.at) <= travel_time)
 }
 
 // A neighbor that was parked or settling had no chance to notice.
-fn was_guiding(neighbor: Telescope, jolt: Jolt) -> Bool {
-  next = neighbor.log.readings.partition_point(reading => reading.at < jolt.last_calm)
-  neighbor.log.readings.get(next) is some(reading) and reading.at <= jolt.last_kick + longest_gap
+fn was_guiding(neighbor: Telescope, kick: Stray) -> Bool {
+  next = neighbor.log.readings.partition_point(reading => reading.at < kick.from)
+  neighbor.log.readings.get(next) is some(reading) and reading.at <= kick.at + longest_gap
+}
+
+pub spec fn was_kicked_too(neighbor: Telescope, kick: Stray) -> Bool {
+  any other in neighbor.detector.strays {
+    other.is_kick and kick.from <= other.at + 4s and other.from <= kick.at + 4s
+  }
 }
 
 // `neighbors` are positions in `telescopes`.
-pub fn is_gust(jolt: Jolt, neighbors: [Size], telescopes: [Telescope]) -> Bool {
+pub fn is_gust(kick: Stray, neighbors: [Size], telescopes: [Telescope]) -> Bool {
   require every neighbor in neighbors { neighbor < telescopes.size }
 
   claim if result {
-    any neighbor in neighbors {
-      any other in telescopes[neighbor].detector.jolts { are_simultaneous(jolt, other) }
-    }
+    any neighbor in neighbors { was_kicked_too(telescopes[neighbor], kick) }
   }
 
-  witnesses = neighbors.count(neighbor => shares(telescopes[neighbor], jolt))
-  guiding = neighbors.count(neighbor => was_guiding(telescopes[neighbor], jolt))
+  witnesses = neighbors.count(neighbor => shares(telescopes[neighbor], kick))
+  guiding = neighbors.count(neighbor => was_guiding(telescopes[neighbor], kick))
   witnesses >= if guiding <= few_neighbors { 1 } else { 2 }
 }

@@ -16,8 +16,8 @@ fn telescope_of(neighbor: Neighbor) -> Telescope {
 
 // Returns whether a jolt between seconds 99 and 100 is a gust.
 fn is_gust_among(neighbors: [Neighbor]) -> Bool {
-  jolt = Jolt { last_calm: at(99), last_kick: at(100), end: at(130) }
-  is_gust(jolt, List.filled_by(neighbors.size, i => Size(i)), neighbors.map(telescope_of))
+  kick = Stray { from: at(99), at: at(100), is_kick: true }
+  is_gust(kick, List.filled_by(neighbors.size, i => Size(i)), neighbors.map(telescope_of))
 }
 
 test "a jolt that nobody shares isn't a gust" {
