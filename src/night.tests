@@ -51,6 +51,12 @@ test "neighbors that dither together don't make a gust" {
   expect causes(night, 0)[1] == :unexplained and causes(night, 1)[1] is none
 }
 
+test "neighbors that were settling when a gust came don't outvote the one that felt it" {
+  settling = pushed_at(300) + [dither(290, 35s)]
+  night = night_of([pushed_at(300), pushed_at(300), settling, settling, settling], spacing: 1.0)
+  expect causes(night)[1] == :wind
+}
+
 test "a neighbor's log can arrive late, or be taken back" {
   var night = night_of([pushed_at(300), []])
   expect causes(night)[1] == :unexplained
