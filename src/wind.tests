@@ -1,4 +1,4 @@
-import ./helpers { at, mount, readings }
+import ./helpers { at, dither, mount, readings }
 
 type Neighbor = parked | calm | jolted(second: Int) | calm_from(second: Int)
 
@@ -38,4 +38,26 @@ test "one neighbor is enough among three, but it takes two in a crowd" {
 test "a neighbor that began guiding later doesn't make a crowd" {
   expect not is_gust_among([:jolted(100), :calm, :calm, :calm_from(130)])
   expect is_gust_among([:jolted(100), :calm, :calm, :calm_from(131)])
+}
+
+type Second = Int where 0 <= it <= 60
+
+test "a neighbor is in the crowd exactly when its star was watched as I was kicked" (
+  before: Second,
+  length: Second,
+  is_shift: Bool,
+) {
+  // No reading is kept from `first` to `last`, because of a shift or else a cloud.
+  (first, last) = (110 - before, 110 - before + length)
+  logged = readings(0, first, _ => 0.0) + readings(last + 1, 200, _ => 0.0)
+  var away = Telescope.new(mount("N"))
+  for event in logged { away.add_line(event.line()) }
+  if is_shift { away.add_line(dither(first, 1s * length).line()) }
+  _ = away.catch_up()
+
+  is_break = is_shift or (last + 1) - (first - 1) > 30
+  was_watched = not is_break or last < 99 or first > 100
+  others = [Neighbor.jolted(100), :calm, :calm].map(telescope_of)
+  kick = Stray { from: at(99), at: at(100), is_kick: true }
+  expect is_gust(kick, [0, 1, 2, 3], others + [away]) == not was_watched
 }
