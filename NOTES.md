@@ -55,8 +55,8 @@
 - A jolt is a sudden move of more than the tolerance, and over four times the star's usual wander.
 - The kicks that count for an exposure are its own, and the one that had the star out of place as it
   began.
-- A gust needs one neighbor to share it if at most three were guiding, and otherwise two. The
-  mounts' clocks have to agree to within a few seconds.
+- A gust needs one neighbor to share it if at most three were being watched at that moment, and
+  otherwise two. The mounts' clocks have to agree to within a few seconds.
 
 **Files and times**
 - Lines may come out of order. A bad line is skipped and reported, and so is one whose time is over

@@ -17,8 +17,9 @@ fn shares(neighbor: Telescope, kick: Stray) -> Bool {
 
 // A neighbor that was parked or settling had no chance to notice.
 fn was_guiding(neighbor: Telescope, kick: Stray) -> Bool {
-  next = neighbor.log.readings.partition_point(reading => reading.at < kick.from)
-  neighbor.log.readings.get(next) is some(reading) and reading.at <= kick.at + longest_gap
+  readings = neighbor.log.readings
+  next = readings.partition_point(reading => reading.at < kick.at)
+  0 < next < readings.size and readings[next].follows(readings[next - 1])
 }
 
 pub spec fn was_kicked_too(neighbor: Telescope, kick: Stray) -> Bool {

@@ -36,8 +36,8 @@ test "one neighbor is enough among three, but it takes two in a crowd" {
 }
 
 test "a neighbor that began guiding later doesn't make a crowd" {
-  expect not is_gust_among([:jolted(100), :calm, :calm, :calm_from(130)])
-  expect is_gust_among([:jolted(100), :calm, :calm, :calm_from(131)])
+  expect not is_gust_among([:jolted(100), :calm, :calm, :calm_from(99)])
+  expect is_gust_among([:jolted(100), :calm, :calm, :calm_from(each(100, 130, 131))])
 }
 
 type Second = Int where 0 <= it <= 60
