@@ -57,6 +57,19 @@ test "neighbors that were settling when a gust came don't outvote the one that f
   expect causes(night)[1] == :wind
 }
 
+test "a cloud over two drifting mounts isn't a gust" {
+  seen = readings(0, 100, second => 0.07 * F64(second))
+    + readings(125, 200, second => 0.07 * F64(second))
+  night = night_of([exposures(1) + seen, seen])
+  expect night.telescopes[0].jolts_between(at(0), at(200)).is_empty()
+}
+
+test "steady drift on a new target isn't the wind" {
+  drifting = List.filled_by(50, i => guide(204 + 4 * i, 0.0, F64(i)))
+  logged = exposures(2) + readings(0, 200, _ => 0.0) + [slew(200, 0s)] + drifting
+  expect causes(night_of([logged, logged])) == [none, some(Cause.drift)]
+}
+
 test "a neighbor's log can arrive late, or be taken back" {
   var night = night_of([pushed_at(300), []])
   expect causes(night)[1] == :unexplained
