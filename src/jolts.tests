@@ -75,3 +75,43 @@ test "a move that nobody watched isn't a jolt" {
   _ = detector.add(Reading { at: at(20 + gap), ra: 9.0, dec: 0.0 })
   expect detector.jolts.size == count
 }
+
+// A star that only drifts and follows a worm. Each target has its own drift, and its own share of
+// the worm's error. There are dithers, and clouds that hide the star for up to 40 seconds.
+fn smooth_readings(seed: u32) -> List<Reading> {
+  var rng = random.new(seed), readings = List<Reading>(), second = 0
+  (step, worm, period) = (1 + rng.below(4), 8.0 * rng.float(), 300.0 + 300.0 * rng.float())
+  for pointing in 0..4 {
+    (size, phase) = (worm * (0.3 + 0.7 * rng.float()), tau * rng.float())
+    (ra_drift, dec_drift) =
+      (0.2 * (rng.float() - 0.5), 0.4 * (rng.float() - 0.5) * F64(rng.below(2)))
+    for stretch in 2 * pointing..2 * pointing + 2 {
+      second += rng.below(30)
+      for index in 0..100 {
+        second += if index % 30 == 29 { step + rng.below(37) } else { step }
+        time = F64(second)
+        ra = size * (tau * time / period + phase).sin() + ra_drift * time + 0.2 * rng.float()
+        dec = dec_drift * time + 0.2 * rng.float()
+        readings.push(Reading { at: at(second), ra, dec, stretch, pointing })
+      }
+    }
+  }
+
+  readings
+}
+
+test "a smoothly moving star has no jolt, unless it's pushed" (seed: u32, stretch: u8) {
+  readings = smooth_readings(seed)
+  pushed_index = 100 * Int(stretch % 8) + 25
+  var smooth = Detector.new(1.0), pushed = Detector.new(1.0)
+  for index, reading in readings {
+    _ = smooth.add(reading)
+    _ = pushed.add(Reading {
+      ..reading,
+      ra: reading.ra + if index == pushed_index { 40.0 } else { 0.0 },
+    })
+  }
+
+  expect smooth.jolts.is_empty()
+  expect pushed.kicks().first() == readings[pushed_index].at
+}
