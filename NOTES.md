@@ -52,7 +52,9 @@
   of the slowest gear, and at least 20 minutes.
 - What may be a gear's doing before its third turn is "too early to tell", counts as unexplained,
   and stays so. That includes drift in RA until each slow gear has turned once.
-- A jolt is a sudden move of more than the tolerance, and over four times the star's usual wander.
+- A jolt is a sudden move of over four times the star's usual wander, which takes it off its course
+  by more than the tolerance. It has to be larger just after readings were missed. A gust that builds
+  slowly may not be a jolt, and a large error of a gear that turns in some 20 readings may be one.
 - The kicks that count for an exposure are its own, and the one that had the star out of place as it
   began.
 - A gust needs one neighbor to share it if at most three were being watched at that moment, and

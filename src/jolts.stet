@@ -5,6 +5,10 @@ import ./log { Exposure, Reading }
 // usual.
 const sudden_ratio = 4.0
 
+// A jolt only begins if the star is also this share of that distance off its course. It's under 1
+// because the course has begun to follow a gust that takes a few readings to build.
+const off_course_share = 0.75
+
 // How much of each calm reading goes into the recent position, and into the usual distance.
 const position_weight = 0.15
 const distance_weight = 0.02
@@ -36,19 +40,54 @@ fn Average.add(edit self, value: F64, weight: F64) {
   @value += (value - @value) * max(1.0 / F64(@count), weight)
 }
 
+// A position on the sky, at a time in seconds on a Track's clock.
+data Place { time: F64 = 0.0, ra: F64 = 0.0, dec: F64 = 0.0 }
+
+fn Place.distance_to(self, other: Place) -> F64 { (@ra - other.ra).hypot(@dec - other.dec) }
+
+// Returns the place that's this share of the way to another.
+fn Place.toward(self, other: Place, share: F64) -> Place {
+  Place {
+    time: @time + (other.time - @time) * share,
+    ra: @ra + (other.ra - @ra) * share,
+    dec: @dec + (other.dec - @dec) * share,
+  }
+}
+
+// `recent` is an average of the calm readings, and `older` is an average of `recent`. Both lag
+// behind a moving star, and the line through them is its course.
+type Track {
+  recent: Place = Place {},
+  older: Place = Place {},
+  count: Size = 0,
+  clock: F64 = 0.0,  // It stands still in a jolt, whose readings were left out and not missed.
+}
+
+fn Track.add(edit self, place: Place) {
+  (@count, @clock) = (@count + 1, place.time)
+  weight = max(1.0 / F64(@count), position_weight)
+  @recent = @recent.toward(place, weight)
+  @older = @older.toward(@recent, weight)
+}
+
+fn Track.expected_at(self, time: F64) -> Place {
+  span = @recent.time - @older.time
+  if span > 0.0 { @older.toward(@recent, (time - @older.time) / span) } else { @recent }
+}
+
 pub type Detector {
   pub readonly jolts: List<Jolt> = [],
   pub readonly strays: List<Stray> = [],
   smallest_jolt: F64,
-  ra: Average = Average {},
-  dec: Average = Average {},
+  track: Track = Track {},
   usual_distance: Average = Average {},
+  usual_gap: Average = Average {},  // in seconds
   pub readonly previous: Reading? = none,
   last_kick: Moment? = none,  // of the jolt that the star is in
 }
   claim are_in_order(@jolts)
   claim every jolt in @jolts { @previous is some(previous) and jolt.end <= previous.at }
-  claim if @previous is none { @ra.count == 0 and @last_kick is none }
+  claim if @previous is none { @track.count == 0 and @last_kick is none }
 
   claim every i, stray in @strays {
     stray.from <= stray.at and every j in 0..i { @strays[j].at <= stray.from }
@@ -64,7 +103,28 @@ pub spec fn are_in_order(jolts: [Jolt]) -> Bool {
 // A move of less than `smallest_jolt` arcseconds isn't a jolt, however still the star has been.
 pub fn Detector.new(smallest_jolt: F64) -> Detector { Detector { smallest_jolt } }
 
-fn Detector.forget_position(edit self) { (@ra, @dec, @last_kick) = (Average {}, Average {}, none) }
+fn Detector.forget_position(edit self) { (@track, @last_kick) = (Track {}, none) }
+
+// Drift and gears also take the star from its recent position, so it has to be off its course too.
+fn Detector.is_sudden(self, place: Place) -> Bool {
+  limit = sudden_ratio * @usual_distance.value * @allowance_at(place.time)
+  off_course = place.distance_to(@track.expected_at(place.time))
+  place.distance_to(@track.recent) > limit
+    and off_course > max(@smallest_jolt, off_course_share * limit)
+}
+
+// Returns how many times further than usual the star may wander, if readings have been missed. A
+// gear's wave bends away from its course with the square of the time. Early in the night the usual
+// distance may be that of the wave's crest, where the star hardly moves, so more is allowed.
+fn Detector.allowance_at(self, time: F64) -> F64 {
+  (age, usual_age) = (time - @track.recent.time, @usual_gap.value / position_weight)
+  is_early = F64(@usual_distance.count) * distance_weight < 1.0
+  if age > usual_age > 0.0 {
+    (age / usual_age).powi(if is_early { 4 } else { 2 })
+  } else {
+    1.0
+  }
+}
 
 // Takes the mount's next reading, and returns whether it's calm.
 pub fn Detector.add(edit self, reading: Reading) -> Bool {
@@ -89,10 +149,13 @@ pub fn Detector.add(edit self, reading: Reading) -> Bool {
     if reading.at - kicked > longest_push { @forget_position() }
   }
 
-  distance = (reading.ra - @ra.value).hypot(reading.dec - @dec.value)
+  gap = (reading.at - previous.at).float_seconds()
+  place = Place { time: @track.clock + gap, ra: reading.ra, dec: reading.dec }
+  distance = place.distance_to(@track.recent)
   limit = max(@smallest_jolt, sudden_ratio * @usual_distance.value)
-  is_ready = @ra.count >= readings_for_position and @usual_distance.count >= readings_for_distance
-  if is_ready and distance > limit {
+  is_ready =
+    @track.count >= readings_for_position and @usual_distance.count >= readings_for_distance
+  if is_ready and distance > limit and (@last_kick is not none or @is_sudden(place)) {
     step = (reading.ra - previous.ra).hypot(reading.dec - previous.dec)
     @record(Stray {
       from: previous.at,
@@ -104,9 +167,12 @@ pub fn Detector.add(edit self, reading: Reading) -> Bool {
   }
 
   if @last_kick is not none { return false }
-  if @ra.count > 0 { @usual_distance.add(distance, distance_weight) }
-  @ra.add(reading.ra, position_weight)
-  @dec.add(reading.dec, position_weight)
+  if @track.count > 0 {
+    @usual_distance.add(distance, distance_weight)
+    @usual_gap.add(gap, distance_weight)
+  }
+
+  @track.add(place)
   true
 }
 

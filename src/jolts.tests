@@ -115,3 +115,27 @@ test "a smoothly moving star has no jolt, unless it's pushed" (seed: u32, stretc
   expect smooth.jolts.is_empty()
   expect pushed.kicks().first() == readings[pushed_index].at
 }
+
+test "a night that begins at the crest of a worm's wave has no jolt as the star speeds up" {
+  var detector = Detector.new(1.0)
+  for reading in smooth_readings(each(1028, 31_458, 37_576, 47_424)) { _ = detector.add(reading) }
+  expect detector.jolts.is_empty()
+}
+
+test "a gust that takes a few seconds to build is a jolt" {
+  rise = each(2, 4, 8)
+  jolts = jolts_in([], second => if 300 <= second < 330 {
+    6.0 * F64(min(second - 299, rise)) / F64(rise)
+  } else {
+    0.0
+  })
+
+  expect jolts.size == 1 and at(299) <= jolts[0].last_calm <= at(302)
+}
+
+test "a push is found however soon it follows another" {
+  again = 340 + each(2, 8, 12, 20)
+  detector =
+    detector_after([], second => if 300 <= second < 340 or second == again { 4.0 } else { 0.0 })
+  expect detector.kicks() == [at(300), at(again)]
+}
