@@ -1,9 +1,11 @@
+import math { tau }
 import random
 import ./events { Event }
 import ./helpers { at, dither, end, exposures, guide, night_of, readings, slew, start, worm }
 import ./model {
   expected_of, exposures_in, is_excused, rough_logs, rough_night, rough_ranch, shifts_by,
 }
+import ./ranch { Gear, Mount }
 
 fn causes(night: Night, mount: Size = 0) -> List<Cause?> {
   night.verdicts[mount].map(verdict => verdict.cause)
@@ -28,6 +30,27 @@ test "a bad worm is blamed from the first exposure that ends after its third tur
 test "after a slew, the worm has to be watched again" {
   logged = exposures(10) + readings(0, 2000, second => 4.0 * worm(second)) + [slew(1600, 0s)]
   expect causes(night_of([logged]))[7..] == [some(Cause.gear(0)), :too_early, :too_early]
+}
+
+// Returns the causes in the first half hour of a mount whose worm is its only fault. Its other
+// gear is a sound pulley, and it dithers before each exposure.
+fn causes_with_pulley(period: F64, pulley: F64, size: F64, phase: Int, length: Int) -> List<Cause> {
+  gears: List<Gear> = [Gear { name: "worm", period }, Gear { name: "pulley", period: pulley }]
+  var night = Night.new(Ranch { name: "Mesa", mounts: [Mount { ..helpers.mount("A"), gears }] })
+  for second in 0..1800 by 2 {
+    age = second % (length + 20)
+    if age == 0 { night.add_line(0, dither(second, 15s).line()) }
+    if age == 0 { night.add_line(0, end(second).line()) }
+    if age == 20 { night.add_line(0, start(second).line()) }
+    night.add_line(0, guide(second, size * (tau * F64(second + phase) / period).sin()).line())
+  }
+
+  night.refresh()
+  causes(night).filter_map(cause => cause)
+}
+
+test "a sound pulley isn't blamed for a worm that has yet to turn once" {
+  expect not causes_with_pulley(598.0, 122.0, 14.0, 485, 120).has(:gear(1))
 }
 
 test "a shared push is the wind, and a lone one isn't" {
