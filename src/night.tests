@@ -53,6 +53,16 @@ test "a sound pulley isn't blamed for a worm that has yet to turn once" {
   expect not causes_with_pulley(598.0, 122.0, 14.0, 485, 120).has(:gear(1))
 }
 
+test "nothing but the worm is blamed on a mount that has no other fault" (seed: u32) {
+  var rng = random.new(seed)
+  (period, pulley) = (380.0 + 220.0 * rng.float(), 50.0 + 80.0 * rng.float())
+  (size, phase) = (2.0 + 14.0 * rng.float(), rng.below(600))
+  for length in [30, 60, 90, 120, 300] {
+    expect causes_with_pulley(period, pulley, size, phase, length)
+      .all(cause => cause is :gear(0) | :too_early)
+  }
+}
+
 test "a shared push is the wind, and a lone one isn't" {
   night = night_of([pushed_at(300), pushed_at(302), pushed_at(500)])
   expect causes(night, 0) == [none, some(Cause.wind), none]
