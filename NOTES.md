@@ -51,7 +51,8 @@
 - The count starts again after a slew, or a silence longer than the fit remembers. That's four turns
   of the slowest gear, and at least 20 minutes.
 - What may be a gear's doing before its third turn is "too early to tell", counts as unexplained,
-  and stays so. That includes drift in RA until each slow gear has turned once.
+  and stays so. A gear is slow if it turns less than twice in the exposure. Until each slow gear has
+  turned once, drift in RA and the other slow gears are too early to tell as well.
 - A jolt is a sudden move of over four times the star's usual wander, which takes it off its course
   by more than the tolerance. It has to be larger just after readings were missed. A gust that builds
   slowly may not be a jolt, and a large error of a gear that turns in some 20 readings may be one.

@@ -71,11 +71,19 @@ fn Evidence.gear_motion(self, wave: Wave, direction: Point) -> List<F64> {
   centered(@readings, @readings.map(reading => @fit.error_from(wave, reading) * direction.ra))
 }
 
-// Returns whether a gear that has no wave yet turns less than twice in the exposure.
-fn Evidence.has_unknown_slow_gear(self) -> Bool {
+// Returns whether a gear turns less than twice in the exposure.
+fn Evidence.is_slow(self, wave: Wave) -> Bool {
   first = @readings.first() else return false
-  length = @readings[@readings.size - 1].at - first.at
-  @fit.waves.any(wave => wave.turns == 0 and wave.period * 2 > length)
+  wave.period * 2 > @readings[@readings.size - 1].at - first.at
+}
+
+fn Evidence.has_unknown_slow_gear(self) -> Bool {
+  @fit.waves.any(wave => wave.turns == 0 and @is_slow(wave))
+}
+
+// A slow gear that has no wave yet can pass for another slow one, in the fit and in the exposure.
+fn Evidence.can_blame(self, wave: Wave) -> Bool {
+  wave.turns >= turns_to_blame and not (@is_slow(wave) and @has_unknown_slow_gear())
 }
 
 pub fn Evidence.parts(self, direction: Point) -> Parts {
@@ -84,7 +92,7 @@ pub fn Evidence.parts(self, direction: Point) -> Parts {
   nothing = List.filled(motion.size, 0.0)
   var gears = nothing, doubtful = nothing
   for wave in @fit.waves {
-    edit part = if wave.turns >= turns_to_blame { gears } else { doubtful }
+    edit part = if @can_blame(wave) { gears } else { doubtful }
     part = plus(part, @gear_motion(wave, direction))
   }
 
@@ -121,7 +129,7 @@ fn Evidence.worst_gear(self, parts: Parts, direction: Point) -> Size? {
 
   var worst: Size? = none, largest = 0.0
   for index, wave in @fit.waves {
-    if wave.turns < turns_to_blame { continue }
+    if not @can_blame(wave) { continue }
     share = parts.share(@gear_motion(wave, direction))
     if share > largest { (worst, largest) = (index, share) }
   }

@@ -41,6 +41,14 @@ test "drift in RA waits for one turn of the slowest gear, but drift in Dec doesn
   expect cause_of(in_dec, fit_with(0, 0.0)) is :drift
 }
 
+test "a gear that turns twice in the exposure doesn't wait for a slower one" {
+  readings = exposure_of(second => (3.0 * worm(8 * second), 0.0))
+  waves: List<Wave> = [Wave { period: 50s, turns: 9, sine: 3.0 }, Wave { period: 400s, turns: 0 }]
+  fit = Fit { ..fit_with(0, 0.0), waves }
+  expect cause_of(readings[..102], fit) == :gear(0)
+  expect cause_of(readings[..100], fit) is :too_early
+}
+
 test "the larger of two faults is blamed" {
   expect cause_of(
     exposure_of(second => (3.0 * worm(second) - 0.005 * F64(second), 0.0)),
