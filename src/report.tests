@@ -46,6 +46,11 @@ test "a gear isn't named as a fault, or given a size, before its third turn" {
   expect report.contains("Gears                  0.0 min") and not report.contains("by a gear")
 }
 
+test "the last reading counts in what's said of the gears" {
+  night = night_of([readings(0, 1201, second => 5.0 * worm(second))])
+  expect for_owner("Ann", night, [none], Zone.new_utc()).contains("±5.00\" after 3 turns")
+}
+
 test "drift is put down to alignment, and a gust to the weather" {
   drifting = exposures(3)
     + readings(0, 600, second => if second < 420 { 0.0 } else { 0.05 * F64(second - 420) })
