@@ -1,4 +1,4 @@
-import ./helpers { dither, exposures, night_of, readings, start, worm }
+import ./helpers { at, dither, end, exposures, night_of, readings, start, worm }
 import ./model { expected_of, exposures_in, rough_logs, rough_night }
 
 test "a report gives the minutes, the likely cause and each loss" {
@@ -49,6 +49,15 @@ test "a gear isn't named as a fault, or given a size, before its third turn" {
 test "the last reading counts in what's said of the gears" {
   night = night_of([readings(0, 1201, second => 5.0 * worm(second))])
   expect for_owner("Ann", night, [none], Zone.new_utc()).contains("±5.00\" after 3 turns")
+}
+
+test "what's said of the last reading doesn't depend on a line that follows it" (seed: u32) {
+  events = rough_logs(seed)[0]
+  for count in 1..60 {
+    later = end(events[count - 1].at.seconds() - at(0).seconds() + 1)
+    expect fit_section(rough_night([events[..count]]), 0)
+      == fit_section(rough_night([events[..count] + [later]]), 0)
+  }
 }
 
 test "drift is put down to alignment, and a gust to the weather" {
