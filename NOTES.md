@@ -50,6 +50,8 @@
   gear that turns within about four readings may never be counted.
 - The count starts again after a slew, or a silence longer than the fit remembers. That's four turns
   of the slowest gear, and at least 20 minutes.
+- The fit is brought up to date every 20 seconds, and takes only calm readings. So what's shown of
+  it, on the screen or in a report, may be a little behind the last reading.
 - What may be a gear's doing before its third turn is "too early to tell", counts as unexplained,
   and stays so. A gear is slow if it turns less than twice in the exposure. Until each slow gear has
   turned once, drift in RA and the other slow gears are too early to tell as well.

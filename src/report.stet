@@ -59,8 +59,7 @@ fn minutes_section(name: Str, breakdown: Breakdown) -> List<Text> {
 
 fn fit_section(night: Night, mount: Size) -> List<Text> {
   telescope = night.telescopes[mount]
-  latest = telescope.log.latest else return []
-  fit = telescope.fit_before(latest) else return []
+  fit = telescope.latest_fit() else return []
   var lines: List<Text> = ["", "  At the last reading:"]
   for index, gear in telescope.mount.gears {
     lines.push("    {gear.name} ({gear.period} s): {words.wave(fit.waves[index])}")

@@ -157,6 +157,8 @@ pub fn Telescope.fit_before(self, time: Moment) -> read Fit? {
   @history.fit_before(time)
 }
 
+pub fn Telescope.latest_fit(self) -> read Fit? { @fit_before((try @log.latest) + 1us) }
+
 // Whether the log's readings from before this time cover so many of the gear's periods, counting
 // only those that no slew separates from the last of them.
 pub spec fn Telescope.has_watched(self, turns: Int, gear: Int, time: Moment) -> Bool {

@@ -135,13 +135,13 @@ fn draw_jolt_counts(edit frame: Frame, night: Night, mount: Size, timeline: Time
 fn facts(app: App, night: Night) {
   telescope = night.telescopes[app.mount]
   ui.label("")
-  time = if app.pinned_exposure(night) is some(index) {
-    night.verdicts[app.mount][index].exposure.end
+  known = if app.pinned_exposure(night) is some(index) {
+    telescope.fit_before(night.verdicts[app.mount][index].exposure.end)
   } else {
-    (telescope.log.latest else return) + 1us
+    telescope.latest_fit()
   }
 
-  fit = telescope.fit_before(time) else return ui.label("No readings yet.", style: palette.muted)
+  fit = known else return ui.label("No readings yet.", style: palette.muted)
   ui.label("Drift {words.drift(fit)}", style: palette.style_of(:alignment))
   for index, gear in telescope.mount.gears {
     ui.label(
