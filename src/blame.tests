@@ -94,6 +94,20 @@ test "the shares add up to the whole smear" {
   expect shares.sum().is_near(1.0, 1e-9) and parts.share(parts.rest).abs() < 0.05
 }
 
+test "a gust is measured from the calm readings on its own side of a shift" {
+  readings = List.filled_by(200, second => Reading {
+    at: at(second),
+    ra: if 150 <= second < 170 { 6.0 } else { 0.0 },
+    dec: 0.0,
+    stretch: second / 100,
+  })
+
+  push = [jolt(150, 169)]
+  evidence = Evidence { readings, fit: fit_with(3, 0.0), jolts: push, gusts: push }
+  parts = evidence.parts(Shape.of(readings).direction)
+  expect parts.wind[160].is_near(6.0, 1e-9) and parts.share(parts.wind).is_near(1.0, 1e-9)
+}
+
 test "a gear that can't be blamed yet has no part of its own" {
   readings = exposure_of(second => (3.0 * worm(second), 0.0))
   evidence = Evidence { readings, fit: fit_with(2, 3.0), jolts: [], gusts: [] }
