@@ -68,6 +68,7 @@ pub fn Night.clear_log(edit self, mount: Size) {
 // Brings the verdicts up to date with the lines that have been added.
 pub fn Night.refresh(edit self) {
   claim every mount in 0..@telescopes.size { @has_each_exposure_once(mount) }
+  claim every telescope in @telescopes { telescope.is_caught_up() }
 
   var changes = List<Moment>()
   for edit telescope in @telescopes {

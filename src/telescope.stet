@@ -48,6 +48,7 @@ pub type Telescope {
   }
 
 // Whether the log has this event's shift or exposure, or else its reading or a shift to excuse it.
+// No exposure runs on through an `end`.
 spec fn is_recorded(event: Event, log: Log) -> Bool {
   match event.action {
     :shift(kind, settle) => any shift in log.shifts {
@@ -57,7 +58,9 @@ spec fn is_recorded(event: Event, log: Log) -> Bool {
       reading.at == event.at and identical(reading.ra, ra) and identical(reading.dec, dec)
     }
     :start => any exposure in log.exposures { exposure.start == event.at }
-    :end => true
+    :end => log.latest is some(latest) and event.at <= latest and every exposure in log.exposures {
+      event.at <= exposure.start or (exposure.end <= event.at and exposure.shutter is not :open)
+    }
   }
 }
 
@@ -68,10 +71,14 @@ pub fn Telescope.new(mount: Mount) -> Telescope {
 
 // The line has no effect on the log until `catch_up`.
 pub fn Telescope.add_line(edit self, line: [u8]) {
-  // An event is either kept or reported.
+  // An event is kept, unless it's over a day from the first. Then it's reported.
   claim if events.parse(line, duration(@mount.settle)) returns some(event) {
-    identical(@events, old @events + [event])
-      or @skipped?.count == ((old @skipped)?.count else 0) + 1
+    if (old @events).first() is some(first)
+        and (event.at.micros() - first.at.micros()).abs() > 86_400_000_000 {
+      identical(@events, old @events) and @skipped?.count == ((old @skipped)?.count else 0) + 1
+    } else {
+      identical(@events, old @events + [event])
+    }
   }
 
   @line_count += 1
@@ -89,9 +96,11 @@ fn Telescope.skip(edit self, mistake: Mistake) {
   @skipped = Skipped { ..earlier, count: earlier.count + 1 }
 }
 
+pub spec fn Telescope.is_caught_up(self) -> Bool { @used == @events.size }
+
 // Works through the new lines, and returns the earliest time on any of them.
 pub fn Telescope.catch_up(edit self) -> Moment? {
-  claim @used == @events.size and identical(@events, old @events)
+  claim @is_caught_up() and identical(@events, old @events)
 
   earliest = try @events[@used..].min_by(event => event.at)?.at
   for index in @used..@events.size {
