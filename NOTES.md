@@ -13,6 +13,19 @@
   sudden move between two readings, and a jolt has one or more. One shared kick makes a gust of all
   of that jolt in the exposure, so a snag that runs into a gust counts as wind. And a neighbor that
   shakes all the time is always a witness. Should each kick be blamed by itself?
+- **Which night does a log belong to?** That of its first line. So if a mount's clock is days out
+  when it writes that line, the rest of its night is skipped, with a warning. A wrong date also gets
+  into every report's heading, and if it's ahead, becomes "now" on the screen. The night could
+  instead be named on the command line.
+- **Does rule 1 cover a shift whose line is damaged,** such as `dither 10s`? No: it's skipped with a
+  warning, so its jump counts against the mount. It could take the usual settling time instead.
+- **Does rule 7 cover a log that's edited in place?** Not if the edit keeps its length and is before
+  the last 128 bytes, as from `dither 10` to `dither 30`. `watch` then has to be started again. To
+  notice, it would have to read every log in full each second.
+- **Should readings be weighted by time?** Each counts the same in a smear, so a calm burst of quick
+  readings can outweigh minutes of slow, bad ones.
+- **Should an `end` with no `start` be reported?** It's ignored, so an exposure whose `start` was
+  never logged is in no line of the breakdown, and there's no warning.
 - **How many turns are "several"?** Three.
 - **What's in a log?** The spec gives no format, so README.md defines one.
 - **How do owners receive their breakdown?** The program writes a file for each owner. Sending it
@@ -37,8 +50,7 @@
 - A shift during an exposure doesn't spoil it, though the real picture may show a double star. The
   readings on each side are centered separately, and the shift's time gets its own line in the
   breakdown.
-- An exposure that's still open, or never got its `end`, is "not judged" in the breakdown. An `end`
-  with no `start` is ignored.
+- An exposure that's still open, or never got its `end`, is "not judged" in the breakdown.
 - The ranch page's "Usable" is a share of the time that was judged.
 
 **Blaming**
@@ -56,8 +68,9 @@
   and stays so. A gear is slow if it turns less than twice in the exposure. Until each slow gear has
   turned once, drift in RA and the other slow gears are too early to tell as well.
 - A jolt is a sudden move of over four times the star's usual wander, which takes it off its course
-  by more than the tolerance. It has to be larger just after readings were missed. A gust that builds
-  slowly may not be a jolt, and a large error of a gear that turns in some 20 readings may be one.
+  by more than the tolerance. It has to be larger just after readings were missed. A gust that
+  builds slowly may not be a jolt. A large error of a gear that turns in under 20 readings may be
+  one, if it appears after a calm spell.
 - The kicks that count for an exposure are its own, and the one that had the star out of place as it
   began.
 - A gust needs one neighbor to share it if at most three were being watched at that moment, and

@@ -52,10 +52,10 @@ end before anything is printed. Those about a verdict hold as it's worked out: t
 kept stays up to date is only tested.
 
 1. **Shifts.** No reading that's kept for judging, fitting or plotting was taken during a logged
-   shift or its settling, however late the shift's line came. Every other reading is kept, with its
-   time, RA and Dec. An exposure's shifting time is exactly the part of it that shifts cover, and
-   isn't a fault. The first reading after a shift is never a jolt. That the jump stays out of the
-   smear and the fit is only tested.
+   shift or its settling, however late the shift's line came. Every other reading within a day of
+   the log's first line is kept, with its time, RA and Dec. An exposure's shifting time is exactly
+   the part of it that shifts cover, and isn't a fault. The first reading after a shift is never a
+   jolt. That the jump stays out of the smear and the fit is only tested.
 2. **Gears.** A gear is only blamed if the log's readings from before the exposure's end cover three
    of its periods in watched time, with no slew between any of them and the last. Watched time
    leaves out gaps of over 30 seconds, and gaps with a shift in them. That each quarter of the turn
@@ -63,17 +63,18 @@ kept stays up to date is only tested.
 3. **Own readings.** Two logs give an exposure the same smear and the same grade (usable, spoiled or
    not judged) if they agree on its readings' times, RAs and Decs, and on the shifts and settling
    within it. They may differ in anything else, including earlier shifts. Blame never changes the
-   smear or the grade, but the cause does use facts from outside (see NOTES.md).
+   smear or the grade, but the cause does use facts from outside (see NOTES.md). That what its own
+   star did after its end doesn't change the cause is only tested.
 4. **Wind.** It's only blamed if one of the exposure's readings was in a jolt, and one of that
    jolt's kicks, from before the exposure's end, came within 4 seconds of a neighbor's. A mount's
    neighbors are exactly the other mounts within `neighbor_distance`. Finding the jolts and their
    kicks, and needing two witnesses in a crowd, are only tested.
-5. **Minutes.** An exposure runs from its `start` to the next `start` or `end` (NOTES.md gives the
-   order of a tie), overlaps no other, and has exactly one verdict.
-   A breakdown adds up to the exposures' length, with shifting time on
+5. **Minutes.** An exposure runs from its `start` to the next `start` or `end`, overlaps no other,
+   and has exactly one verdict. A breakdown adds up to the exposures' length, with shifting time on
    its own line, and gives a fault only the exposures that were blamed on it. Each rounded figure is
    less than a tenth of a minute from its true time, and they add up to the whole, to the nearest
-   tenth. Printing them is only tested.
+   tenth. Printing them is only tested, and so is that lines which come out of order never add an
+   exposure or a reading twice.
 6. **Usable.** An exposure is judged exactly when it has three readings, and the star was watched
    for over half of its length and three quarters of what's left after shifts. Then it's usable if
    its smear is within the tolerance, and spoiled if it's over. Only one that ended adds usable
@@ -85,7 +86,8 @@ kept stays up to date is only tested.
   minutes match a plain model's (src/model.tests), and no grade or cause changes with what the star
   does in a shift.
 - **Whether the *right* cause is named,** or any cause at all. That's checked against made-up nights
-  with known faults, and not yet against real logs.
+  with known faults, and not yet against real logs. On generated ones, drift and a slow worm are
+  never a jolt, and a bad worm is never put down to drift or another gear.
 - Reading the files, the arithmetic of the fit, and the screen.
 
 That events reach a log in order, and that a smear isn't NaN, are checked at run time.
