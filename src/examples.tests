@@ -1,0 +1,64 @@
+// The owner's worked examples, from the lines of two logs to the reports. Their times are seconds
+// after 03:00 UTC.
+import zone { Zone }
+import ./helpers { at }
+import ./night { Night }
+import ./ranch { Mount, Ranch }
+import ./report
+
+fn line(second: Int, words: Str) -> Text { "{at(3600 + second)} {words}" }
+
+// Returns a reading every 2 seconds. RA is -0.1 and +0.1 by turns, plus this motion in RA and Dec.
+fn guiding(from: Int, to: Int, motion: fn(Int) -> (F64, F64)) -> List<Text> {
+  List.filled_by((to - from) / 2, i => {
+    (ra, dec) = motion(from + 2 * i)
+    line(from + 2 * i, "guide {ra + if i % 2 == 0 { -0.1 } else { 0.1 }} {dec}")
+  })
+}
+
+fn exposure_of(readings: [Text]) -> List<Text> {
+  [line(0, "start")] + readings + [line(300, "end")]
+}
+
+fn calm() -> List<Text> { exposure_of(guiding(0, 300, _ => (0.0, 0.0))) }
+
+// Returns Ann's report on A and Bo's on B, which have to be the same live as the next morning.
+fn reports(a: [Text], b: [Text] = []) -> (Text, Text) {
+  mounts: List<Mount> = [
+    Mount { name: "A", owner: "Ann", east: 0.0, north: 0.0 },
+    Mount { name: "B", owner: "Bo", east: 4.0, north: 0.0 },
+  ]
+
+  var morning = Night.new(Ranch { name: "Mesa", mounts })
+  var live = copy morning
+  for mount, lines in [a, b] {
+    for text in lines {
+      morning.add_line(mount, text)
+      live.add_line(mount, text)
+      live.refresh()
+    }
+  }
+
+  morning.refresh()
+  expect written(live) == written(morning)
+  written(morning)
+}
+
+fn written(night: Night) -> (Text, Text) {
+  local = Zone.new_utc()
+  (
+    report.for_owner("Ann", night, [none, none], local),
+    report.for_owner("Bo", night, [none, none], local),
+  )
+}
+
+test "a first line with the wrong date costs nobody their night or their heading" {
+  wrong: Text = "{each("1970", "2031")}-01-01T00:00:05Z guide 0 0"
+  (ann, bo) = reports([wrong] + calm(), calm())
+  for text in [ann, bo] {
+    expect text.contains("Sat 9 Jan 2027 03:00 to Sat 03:05 UTC")
+    expect text.contains("5.0 usable minutes of 5.0")
+  }
+
+  expect ann.contains("Warning: 1 line skipped, starting at line 1:") and not bo.contains("Warning")
+}
