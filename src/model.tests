@@ -66,6 +66,13 @@ pub fn rough_night(logs: [List<Event>]) -> Night {
   night
 }
 
+// Returns whether each line is within a day of the middle time, or of the earlier of two.
+pub fn are_in_night(events: [Event]) -> List<Bool> {
+  var times = events.map(event => event.at).sorted()
+  while times.size > 2 { times = times[1..times.size - 1] }
+  events.map(event => times[0] - 24h <= event.at <= times[0] + 24h)
+}
+
 pub fn is_excused(events: [Event], time: Moment) -> Bool {
   events.any(event => event.action is :shift(_, settle) and event.at <= time <= event.at + settle)
 }

@@ -1,5 +1,7 @@
-import ./helpers { at, dither, end, exposures, night_of, readings, start, worm }
-import ./model { expected_of, exposures_in, rough_logs, rough_night }
+import random
+import ./events { Event }
+import ./helpers { at, dither, end, exposures, log_of, night_of, readings, start, worm }
+import ./model { are_in_night, expected_of, exposures_in, rough_logs, rough_night }
 
 test "a report gives the minutes, the likely cause and each loss" {
   // The worm goes bad as its third turn begins.
@@ -114,5 +116,42 @@ test "the minutes that an owner reads are those of the log, and add up" (seed: u
     expect figure_after("minutes of", section).is_near(total, 1e-9)
     expect total.is_near(F64(open) / 60.0, 0.051)
     expect figure_after(" ", section) == figure_after("Usable", section)
+  }
+}
+
+fn report_on(night: Night) -> Text { for_owner("Ann", night, [none, none, none], Zone.new_utc()) }
+
+test "at every refresh, a report is that of the lines within a day of the middle one" (seed: u32) {
+  // M0 writes its log by three clocks in turn, so the middle swings from one to another. Some are
+  // about a day apart, so that only a part of their lines is skipped.
+  var rng = random.new(seed), written = List<Event>(), done = [0; 3]
+  logs = rough_logs(seed)
+  errors = [0s, [-24h, -72h, -500_000h][rng.below(3)], [24h, 72h, 35_000h][rng.below(3)]]
+  var live = rough_night([[], logs[1], logs[2]])
+  for _ in 0..12 {
+    clock = rng.below(3)
+    for event in logs[0][done[clock]..].first_items(1 + rng.below([2, 120][rng.below(2)])) {
+      dated = Event { ..event, at: event.at + errors[clock] }
+      live.add_line(0, dated.line())
+      written.push(dated)
+      done[clock] += 1
+    }
+
+    live.refresh()
+    is_kept = are_in_night(written)
+    var kept = List<Event>()
+    for index, event in written {
+      if is_kept[index] { kept.push(event) }
+    }
+
+    (report, morning) = (report_on(live), rough_night([written, logs[1], logs[2]]))
+    expect live.telescopes[0].log == log_of(kept)
+    expect live.verdicts == morning.verdicts and report == report_on(morning)
+    if is_kept.find(false) is some(first) {
+      count = (written.size - kept.size).with_noun("line", "lines")
+      expect report.contains("Warning: {count} skipped, starting at line {first + 1}:")
+    } else {
+      expect not report.contains("skipped")
+    }
   }
 }
