@@ -13,10 +13,6 @@
   sudden move between two readings, and a jolt has one or more. One shared kick makes a gust of all
   of that jolt in the exposure, so a snag that runs into a gust counts as wind. And a neighbor that
   shakes all the time is always a witness. Should each kick be blamed by itself?
-- **Which night does a log belong to?** That of its first line. So if a mount's clock is days out
-  when it writes that line, the rest of its night is skipped, with a warning. A wrong date also gets
-  into every report's heading, and if it's ahead, becomes "now" on the screen. The night could
-  instead be named on the command line.
 - **Does rule 1 cover a shift whose line is damaged,** such as `dither 10s`? No: it's skipped with a
   warning, so its jump counts against the mount. It could take the usual settling time instead.
 - **Does rule 7 cover a log that's edited in place?** Not if the edit keeps its length and is before
@@ -38,7 +34,9 @@
 4. The wind is only blamed when a neighbor was jolted at the same moment.
 5. My breakdown counts every minute that my shutter was open, once.
 6. An exposure is never called usable unless the star was watched for most of it.
-7. The verdicts are the same whether the logs are watched as they grow or read the next morning.
+7. The verdicts and warnings are the same whether the logs are watched as they grow or read the next
+   morning.
+8. One line that's days out never costs me my night.
 
 ## Other rules
 **Judging**
@@ -77,8 +75,10 @@
   otherwise two. The mounts' clocks have to agree to within a few seconds.
 
 **Files and times**
-- Lines may come out of order. A bad line is skipped and reported, and so is one whose time is over
-  a day from the log's first.
+- Lines may come out of order. A bad line is skipped, with a warning.
+- A log's night is that of the middle time among its readable lines, or the earlier of two. Lines
+  over a day from that time are skipped too, wherever they stand, and never reach a heading or "now".
+  In `watch`, they come back if later lines move the middle.
 - Lines with the same time are taken in the order of the file, with two exceptions. Shifts come
   first. And while an exposure is open, a `start` and an `end` mean that it ended as the next began,
   whichever is written first.

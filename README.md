@@ -46,6 +46,10 @@ A night is a folder with a log for each mount, such as A1.log:
 
 NOTES.md has the finer rules.
 
+## Limits
+- A log's night is that of its middle time. If a mount's clock is days out for most of a log, the
+  lines with the right date are the ones that are skipped, and the wrong date reaches every heading.
+
 ## What's proved
 The numbers are those of the rules in NOTES.md. The proofs begin once a line has been parsed, and
 end before anything is printed. Those about a verdict hold as it's worked out: that one which is
@@ -53,7 +57,7 @@ kept stays up to date is only tested.
 
 1. **Shifts.** No reading that's kept for judging, fitting or plotting was taken during a logged
    shift or its settling, however late the shift's line came. Every other reading within a day of
-   the log's first line is kept, with its time, RA and Dec. An exposure's shifting time is exactly
+   the log's middle time is kept, with its time, RA and Dec. An exposure's shifting time is exactly
    the part of it that shifts cover, and isn't a fault. The first reading after a shift is never a
    jolt. That the jump stays out of the smear and the fit is only tested.
 2. **Gears.** A gear is only blamed if the log's readings from before the exposure's end cover three
@@ -79,6 +83,10 @@ kept stays up to date is only tested.
    for over half of its length and three quarters of what's left after shifts. Then it's usable if
    its smear is within the tolerance, and spoiled if it's over. Only one that ended adds usable
    minutes. The arithmetic of the smear is only tested.
+8. **Wrong dates.** A log's night has exactly its readable lines that are within a day of their
+   middle time, and the others are counted as skipped. If over half of them were written in one day,
+   all of those are kept. A log's first and latest times, from which the headings and "now" are
+   taken, are those of lines in its night. The line number in the warning is only tested.
 
 ## What's only tested
 - **Rule 7.** On generated logs, the verdicts are the same however the lines arrive.
@@ -97,7 +105,7 @@ A night of 60 mounts and 3 million readings takes about 2 seconds and 210 MB to 
 ## The code
 | In src/ | |
 |-|-|
-| ranch, events, feed | The ranch file, a log's lines, and following the files |
+| ranch, events, lines, feed | The ranch file, a log's lines, which are its night's, and following the files |
 | log, shape | A mount's readings without its shifts, and the judgment of an exposure |
 | jolts, wind, turns, regression, fit, history, blame | Finding the causes |
 | telescope, night | Keeping all of that up to date, for one mount and for the ranch |

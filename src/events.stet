@@ -21,7 +21,7 @@ pub table Mistake | message: Str {
   bad_action      | "expected guide RA DEC, start, end, dither or slew"
   bad_offset      | "RA and DEC have to be arcseconds, from -648000 to 648000"
   bad_settle      | "the time to settle has to be from 0 to 86400 seconds"
-  other_night     | "its time is over a day from the log's first"
+  other_night     | "its time is over a day from the middle of the log"
 }
 
 // Programs on Windows often begin a file with this.

@@ -33,7 +33,7 @@ test "a log is read once, wherever its writer pauses" {
 
   io.open_to_write("logs/M0.log").add(text[pause..])
   expect watch.poll() == [1.25, 2.25, 3.25] and watch.poll().size == 3
-  expect watch.night.telescopes[0].skipped is none
+  expect watch.night.telescopes[0].skipped() is none
 }
 
 test "a log that's rewritten or replaced is read again from its start" {
@@ -63,7 +63,7 @@ test "half a line of the old log isn't joined to the new one" {
   expect watch.poll() == [1.0]
 
   io.save("logs/M0.log", lines([2.0]))
-  expect watch.poll() == [2.0] and watch.night.telescopes[0].skipped is none
+  expect watch.poll() == [2.0] and watch.night.telescopes[0].skipped() is none
 }
 
 test "a log that can't be read is reported, and the others go on" {

@@ -99,6 +99,8 @@ pub fn Log.accepts(self, event: Event) -> Bool {
 pub fn Log.add(edit self, event: Event) {
   require @accepts(event)
 
+  claim @earliest == (old @earliest else event.at) and @latest == event.at
+
   // A shift is recorded with all of its settling time, and never forgotten.
   claim if event.action is :shift(kind, settle) {
     @shifts.size == (old @shifts).size + 1

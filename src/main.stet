@@ -73,7 +73,7 @@ fn write_reports(ranch: Ranch, folder: Path) -> u8 {
 
   for mount, telescope in night.telescopes {
     if feed.errors[mount] is some(error) { io.print_error("smear: can't read a log: {error}") }
-    if telescope.skipped is some(skipped) {
+    if telescope.skipped() is some(skipped) {
       io.print_error("smear: {telescope.mount.name}.log: {skipped.describe()}")
     }
   }

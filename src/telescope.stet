@@ -1,43 +1,40 @@
 // Turns the lines of one mount's log into its readings, jolts and fits.
-import ./events { Event, Mistake }
+import ./events { Event }
 import ./fit { Fit }
 import ./history { History, micros_on_target }
 import ./jolts { Detector, Jolt }
+import ./lines { Dates, Lines, Skipped }
 import ./log { Log, is_shifting }
 import ./ranch { Mount, duration }
-
-// One line with a wild date would otherwise stretch the night to reach it.
-const longest_night = 24h
-
-// How many of a log's lines couldn't be used, and what was wrong with the first.
-pub data Skipped { count: Size, line_number: Size, mistake: Mistake }
-
-pub fn Skipped.describe(self) -> Text {
-  "{@count.with_noun("line", "lines")} skipped, starting at line {@line_number}: {@mistake.message}"
-}
 
 pub type Telescope {
   pub readonly mount: Mount,
   pub readonly log: Log = Log.new(),
-  pub readonly skipped: Skipped? = none,
-  line_count: Size = 0,
 
-  // Every event is kept, because one that comes late means starting again. The first `used` are in
-  // the log.
-  events: List<Event> = [],
+  // Every event is kept, because one that comes late, or moves the night, means starting again. Of
+  // the first `used`, those on the night's dates are in the log.
+  lines: Lines = Lines.new(),
   used: Size = 0,
+  dates: Dates = Dates {},
+  other_nights: Skipped? = none,
 
   pub readonly detector: Detector,
   history: History,
 }
   // However late a shift's line came, no reading from its time is left in the log.
-  claim @used <= @events.size
-  claim every event in @events[..@used] {
-    if event.action is :shift(_, settle) {
+  claim @used <= @lines.events.size
+  claim every event in @lines.events[..@used] {
+    if event.action is :shift(_, settle) and @dates.has(event.at) {
       every reading in @log.readings { not event.at <= reading.at <= event.at + settle }
     }
   }
-  claim every event in @events[..@used] { is_recorded(event, @log) }
+  claim every event in @lines.events[..@used] {
+    if @dates.has(event.at) { is_recorded(event, @log) }
+  }
+
+  // The log begins and ends with lines of its own night.
+  claim if @log.earliest is some(time) { @dates.has(time) and is_on_a_line(time, @lines.events) }
+  claim if @log.latest is some(time) { @dates.has(time) and is_on_a_line(time, @lines.events) }
 
   // The jolts and the fits come from the log's readings and the mount's gears.
   claim identical(@detector.previous, @log.readings.last())
@@ -46,6 +43,10 @@ pub type Telescope {
   claim every i, gear in @mount.gears {
     Duration.from_float_seconds(gear.period) == @history.periods[i]
   }
+
+spec fn is_on_a_line(time: Moment, events: [Event]) -> Bool {
+  any event in events { event.at == time }
+}
 
 // Whether the log has this event's shift or exposure, or else its reading or a shift to excuse it.
 // No exposure runs on through an `end`.
@@ -71,69 +72,96 @@ pub fn Telescope.new(mount: Mount) -> Telescope {
 
 // The line has no effect on the log until `catch_up`.
 pub fn Telescope.add_line(edit self, line: [u8]) {
-  // An event is kept, unless it's over a day from the first. Then it's reported.
   claim if events.parse(line, duration(@mount.settle)) returns some(event) {
-    if (old @events).first() is some(first)
-        and (event.at.micros() - first.at.micros()).abs() > 86_400_000_000 {
-      identical(@events, old @events) and @skipped?.count == ((old @skipped)?.count else 0) + 1
-    } else {
-      identical(@events, old @events + [event])
-    }
+    identical(@lines.events, old @lines.events + [event])
   }
 
-  @line_count += 1
-  parsed = events.parse(line, duration(@mount.settle)) catch mistake { return @skip(mistake) }
-  event = parsed else return
-  if @events.first() is some(first) and (event.at - first.at).abs() > longest_night {
-    return @skip(:other_night)
-  }
-
-  @events.push(event)
+  @lines.add(line, duration(@mount.settle))
 }
 
-fn Telescope.skip(edit self, mistake: Mistake) {
-  earlier = @skipped else Skipped { count: 0, line_number: @line_count, mistake }
-  @skipped = Skipped { ..earlier, count: earlier.count + 1 }
+pub fn Telescope.skipped(self) -> Skipped? {
+  @lines.unreadable?.with_more(@other_nights) else @other_nights
 }
 
-pub spec fn Telescope.is_caught_up(self) -> Bool { @used == @events.size }
+pub spec fn Telescope.is_caught_up(self) -> Bool { @used == @lines.events.size }
 
-// Works through the new lines, and returns the earliest time on any of them.
+// Works through the new lines, and returns the earliest time on any line that came into the night
+// or left it.
 pub fn Telescope.catch_up(edit self) -> Moment? {
-  claim @is_caught_up() and identical(@events, old @events)
+  claim @is_caught_up() and identical(@lines, old @lines)
 
-  earliest = try @events[@used..].min_by(event => event.at)?.at
-  for index in @used..@events.size {
-    invariant every event in @events[..index] { is_recorded(event, @log) }
-
-    if not @log.accepts(@events[index]) {
-      @start_again()
-      break
-    }
-
-    @apply(@events[index])
+  // New lines settle the night afresh. Those over a day from the middle are counted as skipped.
+  claim if (old self).is_caught_up() {
+    @dates == old @dates and @other_nights == old @other_nights
+  } else {
+    @dates.are_those_of(@lines.events)
+      and (@other_nights?.count else 0) == @lines.events.count(event => not @dates.has(event.at))
   }
 
-  @used = @events.size
-  earliest
+  if @used == @lines.events.size { return none }
+  dates = @lines.dates()
+  @other_nights = @lines.outside(dates)
+  moved = if dates == @dates {
+    none
+  } else {
+    earliest_of(@lines.events, time => dates.has(time) != @dates.has(time))
+  }
+
+  added = earliest_of(@lines.events[@used..], time => dates.has(time))
+  if moved is none { @go_on(dates) } else { @start_again(dates) }
+  @used = @lines.events.size
+  [moved, added].filter_map(time => time).min()
 }
 
-// A shift may be logged after the readings that it excuses, so the events are put in order and
-// everything is worked out afresh.
-fn Telescope.start_again(edit self) {
-  claim every event in @events { is_recorded(event, @log) }
+fn earliest_of(events: [Event], is_wanted: fn(Moment) -> Bool) -> Moment? {
+  events.filter_map(event => if is_wanted(event.at) { event.at } else { none }).min()
+}
 
-  (@used, @log, @detector) = (0, Log.new(), Detector.new(@mount.tolerance))
-  @history = History.new(@history.periods)
-  sorted = @events.sorted_by(event => (event.at, event.action is not :shift(_, _)))
-  for index, event in sorted {
-    invariant every earlier in sorted[..index] { is_recorded(earlier, @log) }
+// Adds the new events to the log, for as long as they come in order.
+fn Telescope.go_on(edit self, dates: Dates) {
+  proved require every event in @lines.events { dates.has(event.at) == @dates.has(event.at) }
 
+  claim @dates == dates
+  claim every event in @lines.events {
+    if dates.has(event.at) { is_recorded(event, @log) }
+  }
+
+  @dates = dates
+  for index in @used..@lines.events.size {
+    invariant every event in @lines.events[..index] {
+      if dates.has(event.at) { is_recorded(event, @log) }
+    }
+
+    event = @lines.events[index]
+    if not dates.has(event.at) { continue }
+    if not @log.accepts(event) { return @start_again(dates) }
     @apply(event)
   }
 }
 
+// A shift may be logged after the readings that it excuses, so the events are put in order and
+// everything is worked out afresh.
+fn Telescope.start_again(edit self, dates: Dates) {
+  claim @dates == dates
+  claim every event in @lines.events {
+    if dates.has(event.at) { is_recorded(event, @log) }
+  }
+
+  (@used, @dates, @log, @detector) = (0, dates, Log.new(), Detector.new(@mount.tolerance))
+  @history = History.new(@history.periods)
+  sorted = @lines.events.sorted_by(event => (event.at, event.action is not :shift(_, _)))
+  for index, event in sorted {
+    invariant every earlier in sorted[..index] {
+      if dates.has(earlier.at) { is_recorded(earlier, @log) }
+    }
+
+    if dates.has(event.at) { @apply(event) }
+  }
+}
+
 fn Telescope.apply(edit self, event: Event) {
+  proved require @dates.has(event.at) and is_on_a_line(event.at, @lines.events)
+
   claim is_recorded(event, @log)
   claim every earlier: Event {
     if is_recorded(earlier, old @log) { is_recorded(earlier, @log) }

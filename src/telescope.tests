@@ -30,7 +30,7 @@ test "bad lines are counted, and the rest are used" {
   }
 
   _ = telescope.catch_up()
-  expect telescope.skipped == Skipped { count: 2, line_number: 3, mistake: :bad_time }
+  expect telescope.skipped() == Skipped { count: 2, line_number: 3, mistake: :bad_time }
   expect telescope.log.readings.size == 2
 }
 
@@ -77,10 +77,10 @@ test "the mount's own tolerance and settling time are used, even after a late li
   expect telescope.log.readings_between(at(149), at(159)).map(kept => kept.at) == [at(149), at(158)]
 }
 
-test "a line may be a day from the log's first, either way, and no more" {
+test "a line may be a day from the log's middle time, either way, and no more" {
   telescope =
     telescope_after([guide(0), guide(86_400), guide(-86_400), guide(86_401), guide(-86_401)])
-  expect telescope.skipped == Skipped { count: 2, line_number: 4, mistake: :other_night }
+  expect telescope.skipped() == Skipped { count: 2, line_number: 4, mistake: :other_night }
 }
 
 test "a fast gear's turns are remembered for 20 minutes" {
@@ -116,4 +116,10 @@ test "the exposures are those that were taken, in whatever order their lines com
   var rng = random.new(seed)
   rng.shuffle(edit lines)
   expect telescope_after(lines).log.exposures == expected
+}
+
+test "a line of another night is named first if it comes before an unreadable one" {
+  var telescope = telescope_after([guide(0), guide(90_000), guide(1)])
+  telescope.add_line("oops")
+  expect telescope.skipped() == Skipped { count: 2, line_number: 2, mistake: :other_night }
 }

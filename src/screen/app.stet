@@ -10,7 +10,7 @@ pub data Scene { night: read Night, errors: [Text?], local: read Zone }
 // Returns what's wrong with a mount's log, if anything.
 pub fn Scene.warning(self, mount: Size) -> Text? {
   if @errors[mount] is some(error) { return "can't read {error}" }
-  @night.telescopes[mount].skipped.map(skipped => skipped.describe())
+  @night.telescopes[mount].skipped().map(skipped => skipped.describe())
 }
 
 const window_lengths = [5m, 15m, 30m, 1h, 2h, 4h, 8h, 16h, 24h]
