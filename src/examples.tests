@@ -62,3 +62,18 @@ test "a first line with the wrong date costs nobody their night or their heading
 
   expect ann.contains("Warning: 1 line skipped, starting at line 1:") and not bo.contains("Warning")
 }
+
+// The star is 5 arcseconds further on after this shift, which is at 150 and on line 77.
+fn shifted_by(words: Str) -> List<Text> {
+  var lines = exposure_of(guiding(0, 300, second => (if second >= 150 { 5.0 } else { 0.0 }, 0.0)))
+  lines.insert(76, line(150, words))
+  lines
+}
+
+test "a shift whose time can't be read takes the usual one, with a warning" {
+  (ann, _) = reports(shifted_by("dither 10s"))
+  expect ann.contains("A: 4.5 usable minutes of 5.0")
+  expect ann.contains("Shifts and settling    0.5 min")
+  expect ann.contains("Warning: 1 damaged shift took the usual settling time, at line 77\n")
+  expect not ann.contains("skipped")
+}
