@@ -155,3 +155,38 @@ test "at every refresh, a report is that of the lines within a day of the middle
     }
   }
 }
+
+test "whatever follows a shift's word, it's a shift that the mount isn't blamed for" (
+  seed: u32,
+  junk: List<u8>,
+) {
+  // Rough mounts usually take 30 seconds to settle.
+  var rng = random.new(seed)
+  var damaged = rough_night([])
+  var mended = List<Event>()
+  var numbers = List<Text>()
+  endings = ["10s", "-1", "86401", "NaN", "1,5", "10 20", "5 guide 0 0"].map(
+    text => copy text.bytes
+  ) + [concat(["?", junk])]
+  for index, event in rough_logs(seed)[0] {
+    if event.action is :shift(kind, _) and rng.below(3) > 0 {
+      damaged.add_line(0, concat(["{event.at} {kind.name} ", endings[rng.below(endings.size)]]))
+      mended.push(Event { ..event, action: :shift(kind, 30s) })
+      numbers.push("{index + 1}")
+    } else {
+      damaged.add_line(0, event.line())
+      mended.push(event)
+    }
+  }
+
+  damaged.refresh()
+  expect damaged.telescopes[0].log == log_of(mended)
+  expect damaged.verdicts == rough_night([mended]).verdicts
+
+  warnings =
+    report_on(damaged).lines().filter(line => line.contains("Warning")).map(line => Text(line))
+  expect warnings.size == min(numbers.size, 1)
+  for warning in warnings {
+    expect warning.contains("usual settling time") and warning.ends_with(" {numbers.join(", ")}")
+  }
+}
