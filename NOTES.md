@@ -13,8 +13,6 @@
   sudden move between two readings, and a jolt has one or more. One shared kick makes a gust of all
   of that jolt in the exposure, so a snag that runs into a gust counts as wind. And a neighbor that
   shakes all the time is always a witness. Should each kick be blamed by itself?
-- **Does rule 1 cover a shift whose line is damaged,** such as `dither 10s`? No: it's skipped with a
-  warning, so its jump counts against the mount. It could take the usual settling time instead.
 - **Does rule 7 cover a log that's edited in place?** Not if the edit keeps its length and is before
   the last 128 bytes, as from `dither 10` to `dither 30`. `watch` then has to be started again. To
   notice, it would have to read every log in full each second.
@@ -28,7 +26,8 @@
   is left to the ranch.
 
 ## Rules that must always hold
-1. A shift that I asked for, and its settling time, never count against my mount.
+1. A shift that I asked for, and its settling time, never count against my mount, even if that time
+   can't be read.
 2. My gear is never blamed until it has been watched through three complete turns.
 3. Nothing that the star did before my exposure started, or after it ended, spoils it or saves it.
 4. The wind is only blamed when a neighbor was jolted at the same moment.
@@ -79,6 +78,8 @@
 - A log's night is that of the middle time among its readable lines, or the earlier of two. Lines
   over a day from that time are skipped too, wherever they stand, and never reach a heading or "now".
   In `watch`, they come back if later lines move the middle.
+- A line with a good time and then the word `dither` or `slew` is a shift, whatever follows. If the
+  rest can't be read, it takes the mount's `settle`, and one warning lists all such lines.
 - Lines with the same time are taken in the order of the file, with two exceptions. Shifts come
   first. And while an exposure is open, a `start` and an `end` mean that it ended as the next began,
   whichever is written first.

@@ -59,7 +59,8 @@ kept stays up to date is only tested.
    shift or its settling, however late the shift's line came. Every other reading within a day of
    the log's middle time is kept, with its time, RA and Dec. An exposure's shifting time is exactly
    the part of it that shifts cover, and isn't a fault. The first reading after a shift is never a
-   jolt. That the jump stays out of the smear and the fit is only tested.
+   jolt. That the jump stays out of the smear and the fit is only tested, and so is that a damaged
+   shift's line is read as a shift.
 2. **Gears.** A gear is only blamed if the log's readings from before the exposure's end cover three
    of its periods in watched time, with no slew between any of them and the last. Watched time
    leaves out gaps of over 30 seconds, and gaps with a shift in them. That each quarter of the turn

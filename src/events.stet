@@ -16,11 +16,13 @@ pub type ShiftKind = dither | slew
 
 pub data Event { at: Moment, action: Action }
 
+// A shift is damaged if the rest of its line can't be read.
+pub data Parsed { event: Event, is_damaged: Bool = false }
+
 pub table Mistake | message: Str {
   bad_time        | "it doesn't begin with a time such as 2027-01-09T03:00:00Z"
   bad_action      | "expected guide RA DEC, start, end, dither or slew"
   bad_offset      | "RA and DEC have to be arcseconds, from -648000 to 648000"
-  bad_settle      | "the time to settle has to be from 0 to 86400 seconds"
   other_night     | "its time is over a day from the middle of the log"
 }
 
@@ -32,13 +34,26 @@ fn parse_offset(word: [u8]) -> Arcseconds {
   Arcseconds.of(number) else fail Mistake.bad_offset
 }
 
-fn parse_settle(word: [u8]) -> Duration {
-  number = word.to_float() else fail Mistake.bad_settle
-  duration(Seconds.of(number) else fail Mistake.bad_settle)
+// Returns none if these words aren't a number of seconds, or nothing at all.
+fn parse_settle(words: [[u8]], usual: Duration) -> Duration? {
+  match words {
+    [] => usual
+    [seconds] => duration(try Seconds.of(try seconds.to_float()))
+    else => none
+  }
+}
+
+// A damaged shift still moved the star, so it's never refused.
+fn parse_shift(at: Moment, kind: ShiftKind, rest: [[u8]], usual_settle: Duration) -> Parsed {
+  settle = parse_settle(rest, usual_settle)
+  Parsed {
+    event: Event { at, action: :shift(kind, settle else usual_settle) },
+    is_damaged: settle is none,
+  }
 }
 
 // Returns none for a blank line or a comment.
-pub fn parse(line: [u8], usual_settle: Duration) -> Event? {
+pub fn parse(line: [u8], usual_settle: Duration) -> Parsed? {
   words = (line.strip_prefix(byte_order_mark) else line).cut('#').0.words().list()
   stamp = try words.first()
   at = time.parse(stamp) else fail Mistake.bad_time
@@ -46,14 +61,12 @@ pub fn parse(line: [u8], usual_settle: Duration) -> Event? {
     ["guide", ra, dec] => :guide(parse_offset(ra), parse_offset(dec))
     ["start"] => :start
     ["end"] => :end
-    ["dither"] => :shift(:dither, usual_settle)
-    ["dither", seconds] => :shift(:dither, parse_settle(seconds))
-    ["slew"] => :shift(:slew, usual_settle)
-    ["slew", seconds] => :shift(:slew, parse_settle(seconds))
+    ["dither", ..] => return parse_shift(at, :dither, words[2..], usual_settle)
+    ["slew", ..] => return parse_shift(at, :slew, words[2..], usual_settle)
     else => fail Mistake.bad_action
   }
 
-  Event { at, action }
+  Parsed { event: Event { at, action } }
 }
 
 pub fn Event.line(self) -> Text {

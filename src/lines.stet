@@ -1,5 +1,5 @@
 // The lines of one mount's log as they were written, and which of them belong to its night.
-import ./events { Event, Mistake }
+import ./events { Event, Mistake, Parsed }
 
 // A line with a wild date would otherwise stretch the night to reach it.
 const reach_of_a_night = 24h
@@ -20,7 +20,8 @@ pub fn Skipped.with_more(self, more: Skipped?) -> Skipped {
 pub type Lines {
   pub readonly events: List<Event> = [],  // of every readable line, whatever its date
   pub readonly unreadable: Skipped? = none,
-  others: List<Size> = [],  // for each line that has no event, how many events came before it
+  others: List<Size> = [],   // for each line that has no event, how many events came before it
+  damaged: List<Size> = [],  // positions in `events`
   span: (Moment, Moment)? = none,
 }
   claim every event in @events { @span is some((first, last)) and first <= event.at <= last }
@@ -29,19 +30,20 @@ pub type Lines {
 pub fn Lines.new() -> Lines { Lines {} }
 
 pub fn Lines.add(edit self, line: [u8], usual_settle: Duration) {
-  claim if events.parse(line, usual_settle) returns some(event) {
-    identical(@events, old @events + [event])
+  claim if events.parse(line, usual_settle) returns some(parsed) {
+    identical(@events, old @events + [parsed.event])
   }
 
   claim identical(@events.first_items((old @events).size), old @events)
 
-  parsed = events.parse(line, usual_settle) catch mistake {
+  found = events.parse(line, usual_settle) catch mistake {
     line_number = @events.size + @others.size + 1
     @unreadable = Skipped { count: 1, line_number, mistake }.with_more(@unreadable)
     none
   }
 
-  event = parsed else return @others.push(@events.size)
+  Parsed { event, is_damaged } = found else return @others.push(@events.size)
+  if is_damaged { @damaged.push(@events.size) }
   (first, last) = @span else (event.at, event.at)
   @span = (min(first, event.at), max(last, event.at))
   @events.push(event)
@@ -114,4 +116,9 @@ pub fn Lines.outside(self, dates: Dates) -> Skipped? {
   first = try @events.find_where(event => not dates.has(event.at))
   count = @events.count(event => not dates.has(event.at))
   Skipped { count, line_number: @number_of(first), mistake: :other_night }
+}
+
+// Returns the line numbers of the damaged shifts on these dates.
+pub fn Lines.damaged_shifts(self, dates: Dates) -> List<Size> {
+  @damaged.filter(event => dates.has(@events[event].at)).map(event => @number_of(event))
 }

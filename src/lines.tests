@@ -27,3 +27,8 @@ test "comments and unreadable lines have a number, and no say in the night" {
   expect lines.outside(lines.dates()) == Skipped { count: 1, line_number: 6, mistake: :other_night }
   expect lines.unreadable == Skipped { count: 2, line_number: 4, mistake: :bad_action }
 }
+
+test "a damaged shift of another night is only skipped" {
+  lines = lines_of(["{at(-200_000)} slew 5s", "# M42", "{at(0)} slew 5s", guide(1).line()])
+  expect lines.damaged_shifts(lines.dates()) == [3] and lines.outside(lines.dates())?.count == 1
+}

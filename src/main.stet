@@ -16,6 +16,7 @@ import ./report
 import ./screen/app { App, Scene }
 import ./screen/source { Playback, Source }
 import ./screen/view
+import ./words
 
 // Shows whether gears, drift or wind are spoiling each telescope's exposures.
 data Options { command: Command }
@@ -73,8 +74,8 @@ fn write_reports(ranch: Ranch, folder: Path) -> u8 {
 
   for mount, telescope in night.telescopes {
     if feed.errors[mount] is some(error) { io.print_error("smear: can't read a log: {error}") }
-    if telescope.skipped() is some(skipped) {
-      io.print_error("smear: {telescope.mount.name}.log: {skipped.describe()}")
+    for warning in words.warnings(telescope) {
+      io.print_error("smear: {telescope.mount.name}.log: {warning}")
     }
   }
 

@@ -2,9 +2,9 @@
 import sockets { FakeSignals }
 import system { FakeDisk, FakeEnv, FakeLog, FakeStdin, FakeStdout }
 import tasks
-import unix { FakeTerminal }
+import unix { FakeStderr, FakeTerminal }
 import extra/tui
-import ./helpers { exposures, readings, start }
+import ./helpers { at, exposures, readings, start }
 
 const ranch_file = `
   {"name": "Mesa", "mounts": [
@@ -25,6 +25,7 @@ with Env = FakeEnv { vars: Map(), arguments: ["watch", "ranch.json", "night"] },
   Fs, Disk, FileInfo, FileControl = disk_with_ranch(),
   Log = FakeLog.new(),
   Signals = FakeSignals.new(),
+  Stderr = FakeStderr {},
   Stdin = FakeStdin { input: [], stays_open: true },
   Stdout, Console = FakeStdout.new(),
   Terminal = FakeTerminal.new()
@@ -69,6 +70,17 @@ test "each owner gets a report on their own mounts" {
   expect saved_report("Ann").contains("A1: 3.3 usable minutes of 3.3")
   expect saved_report("Bo").contains("B1: no exposures")
   expect not saved_report("Ann").contains("B1") and not saved_report("Bo").contains("A1")
+}
+
+test "what's wrong in a log is printed, and isn't a failure" {
+  Env.arguments = ["report", "ranch.json", "night"]
+  Fs.write_file("night/B1.log", "oops\n{at(0)} dither 10s\n")
+  expect main() == 0
+  expect Stderr.bytes.utf8_lossy() == `
+    smear: B1.log: 1 line skipped, starting at line 1: it doesn't begin with a time such as 2027-01-09T03:00:00Z
+    smear: B1.log: 1 damaged shift took the usual settling time, at line 2
+
+    `
 }
 
 test "a log that can't be read is a failure, but the reports are written" {

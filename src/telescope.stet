@@ -72,8 +72,8 @@ pub fn Telescope.new(mount: Mount) -> Telescope {
 
 // The line has no effect on the log until `catch_up`.
 pub fn Telescope.add_line(edit self, line: [u8]) {
-  claim if events.parse(line, duration(@mount.settle)) returns some(event) {
-    identical(@lines.events, old @lines.events + [event])
+  claim if events.parse(line, duration(@mount.settle)) returns some(parsed) {
+    identical(@lines.events, old @lines.events + [parsed.event])
   }
 
   @lines.add(line, duration(@mount.settle))
@@ -82,6 +82,8 @@ pub fn Telescope.add_line(edit self, line: [u8]) {
 pub fn Telescope.skipped(self) -> Skipped? {
   @lines.unreadable?.with_more(@other_nights) else @other_nights
 }
+
+pub fn Telescope.damaged_shifts(self) -> List<Size> { @lines.damaged_shifts(@dates) }
 
 pub spec fn Telescope.is_caught_up(self) -> Bool { @used == @lines.events.size }
 

@@ -2,6 +2,7 @@
 import ./fit { Fit, Wave, turns_to_blame }
 import ./night { Verdict }
 import ./ranch { Mount }
+import ./telescope { Telescope }
 
 pub fn arcseconds(value: F64) -> Text { "{value.to_fixed(2)}\"" }
 
@@ -40,4 +41,20 @@ pub fn drift(fit: Fit) -> Text {
   is_ra_known = fit.waves.all(fitted => fitted.turns > 0)
   ra: Text = if is_ra_known { rate(fit.ra_drift) } else { "?" }
   "RA {ra} Dec {rate(fit.dec_drift)} a minute"
+}
+
+// Returns a line for each kind of thing that's wrong in a mount's log.
+pub fn warnings(telescope: Telescope) -> List<Text> {
+  var found = List<Text>()
+  if telescope.skipped() is some(skipped) { found.push(skipped.describe()) }
+
+  damaged = telescope.damaged_shifts()
+  if not damaged.is_empty() {
+    shifts = damaged.size.with_noun("damaged shift", "damaged shifts")
+    noun = if damaged.size == 1 { "line" } else { "lines" }
+    numbers = damaged.map(number => "{number}").join(", ")
+    found.push("{shifts} took the usual settling time, at {noun} {numbers}")
+  }
+
+  found
 }

@@ -2,15 +2,16 @@
 import zone { Zone }
 import ../night { Night, Verdict }
 import ../report
+import ../words
 import ./timeline { Timeline }
 
 // What there is to look at. `errors` says, for each mount, why its log can't be read.
 pub data Scene { night: read Night, errors: [Text?], local: read Zone }
 
 // Returns what's wrong with a mount's log, if anything.
-pub fn Scene.warning(self, mount: Size) -> Text? {
-  if @errors[mount] is some(error) { return "can't read {error}" }
-  @night.telescopes[mount].skipped().map(skipped => skipped.describe())
+pub fn Scene.warnings(self, mount: Size) -> List<Text> {
+  if @errors[mount] is some(error) { return ["can't read {error}"] }
+  words.warnings(@night.telescopes[mount])
 }
 
 const window_lengths = [5m, 15m, 30m, 1h, 2h, 4h, 8h, 16h, 24h]

@@ -51,7 +51,7 @@ fn mount_row(app: App, scene: Scene, mount: Size, timeline_width: Size) {
   status = status_of(scene, mount)
   ui.row(() => {
     name = night.telescopes[mount].mount.name
-    if scene.warning(mount) is none {
+    if scene.warnings(mount).is_empty() {
       cell(name, name_width, palette.heading)
     } else {
       cell("*{name}", name_width, palette.warning)

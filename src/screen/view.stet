@@ -39,7 +39,7 @@ table key_hints(page: Page) -> Str {
 }
 
 fn footer(edit app: App, scene: Scene) {
-  if scene.warning(app.mount) is some(warning) { ui.label(warning, style: palette.warning) }
+  for warning in scene.warnings(app.mount) { ui.label(warning, style: palette.warning) }
   if app.notice is some(notice) {
     ui.text(notice, style: palette.heading)
     if ui.after(notice, notice_time) { app.notice = none }

@@ -1,7 +1,7 @@
 import zone { Zone }
 import extra/tui
 import ../demo
-import ../helpers { dither, end, exposures, night_of, readings, start, worm }
+import ../helpers { at, dither, end, exposures, night_of, readings, start, worm }
 import ../night { Night }
 
 fn push(second: Int, from: Int) -> F64 {
@@ -58,6 +58,18 @@ test "a log's bad lines are pointed out" {
   night.add_line(1, "oops")
   expect frame_after("", night).text().contains("*M1")
   expect frame_after(down, night).text().contains("1 line skipped, starting at line 1617")
+}
+
+test "each kind of warning marks the mount, and has a line of its own" {
+  var night = sample_night()
+  night.add_line(0, "{at(1700)} dither 10s")
+  night.refresh()
+  expect frame_after("", night).text().contains("*M0")
+
+  night.add_line(0, "oops")
+  screen = frame_after(each("1", "2", "3"), night).text()
+  expect screen.contains("\n1 damaged shift took the usual settling time, at line 1618\n")
+  expect screen.contains("\n1 line skipped, starting at line 1619")
 }
 
 test "the mount page has the fit, the neighbors' jolts and the latest sketches" {
