@@ -22,8 +22,8 @@ fn exposure_of(readings: [Text]) -> List<Text> {
 
 fn calm() -> List<Text> { exposure_of(guiding(0, 300, _ => (0.0, 0.0))) }
 
-// Returns Ann's report on A and Bo's on B, which have to be the same live as the next morning.
-fn reports(a: [Text], b: [Text] = []) -> (Text, Text) {
+// Returns the night of Ann's A and Bo's B, which has to be the same live as the next morning.
+fn night_after(a: [Text], b: [Text] = []) -> Night {
   mounts: List<Mount> = [
     Mount { name: "A", owner: "Ann", east: 0.0, north: 0.0 },
     Mount { name: "B", owner: "Bo", east: 4.0, north: 0.0 },
@@ -40,9 +40,11 @@ fn reports(a: [Text], b: [Text] = []) -> (Text, Text) {
   }
 
   morning.refresh()
-  expect written(live) == written(morning)
-  written(morning)
+  expect live.verdicts == morning.verdicts and written(live) == written(morning)
+  morning
 }
+
+fn reports(a: [Text], b: [Text] = []) -> (Text, Text) { written(night_after(a, b)) }
 
 fn written(night: Night) -> (Text, Text) {
   local = Zone.new_utc()
@@ -76,4 +78,22 @@ test "a shift whose time can't be read takes the usual one, with a warning" {
   expect ann.contains("Shifts and settling    0.5 min")
   expect ann.contains("Warning: 1 damaged shift took the usual settling time, at line 77\n")
   expect not ann.contains("skipped")
+}
+
+// Returns a reading every `step` seconds, whose RA is this far off to each side by turns.
+fn swinging(from: Int, to: Int, step: Int, size: F64) -> List<Text> {
+  List.filled_by((to - from) / step, i => {
+    line(from + step * i, "guide {if i % 2 == 0 { -size } else { size }} 0")
+  })
+}
+
+test "a burst of calm readings doesn't save an exposure" {
+  (ann, _) = reports(exposure_of(swinging(0, 240, 10, 1.8) + swinging(240, 300, 1, 0.0)))
+  expect ann.contains("A: 0.0 usable minutes of 5.0") and ann.contains("1.60\"  spoiled")
+}
+
+test "a burst of bad readings doesn't spoil one" {
+  lines = exposure_of(swinging(0, 270, 10, 0.0) + swinging(270, 300, 1, 2.0))
+  judgment = night_after(lines).verdicts[0][0].judgment
+  expect judgment.grade is :usable and judgment.shape.smear.to_fixed(2) == "0.67"
 }
