@@ -1,5 +1,5 @@
 import random
-import ./helpers { at, worm }
+import ./helpers { at, padded, worm }
 import ./shape { Shape }
 
 // An exposure of 300 seconds, with some noise on top of this motion.
@@ -113,4 +113,30 @@ test "a gear that can't be blamed yet has no part of its own" {
   evidence = Evidence { readings, fit: fit_with(2, 3.0), jolts: [], gusts: [] }
   parts = evidence.parts(Shape.of(readings).direction)
   expect parts.share(parts.gears) == 0.0 and parts.share(parts.doubtful) > 0.95
+}
+
+// Returns the smear and each cause's share of it, if the first of these jolts is a gust.
+fn figures_of(readings: [Reading], turns: Int, jolts: [Jolt]) -> List<F64> {
+  shape = Shape.of(readings)
+  evidence = Evidence { readings, fit: fit_with(turns, 2.0), jolts, gusts: jolts.first_items(1) }
+  parts = evidence.parts(shape.direction)
+  [shape.smear] + [parts.gears, parts.drift, parts.wind, parts.doubtful, parts.rest].map(part => {
+    parts.share(part)
+  })
+}
+
+test "readings that add no time change neither the smear nor any cause's share" (seed: u32) {
+  // The second jolt may leave too little of the exposure calm to give a slope.
+  var rng = random.new(seed)
+  (from, length, turns) = (rng.below(50), 1 + rng.below(30), rng.below(4))
+  jolts = [jolt(from, from + length), jolt(90, 90 + rng.below(210))].first_items(rng.below(3))
+  readings = exposure_of(second => {
+    push = if jolts.any(each => each.covers(at(second))) { 6.0 } else { 0.0 }
+    (3.0 * worm(second) + push, 0.02 * F64(second) + worm(3 * second))
+  })
+
+  expected = figures_of(readings, turns, jolts)
+  for i, figure in figures_of(padded(readings, seed), turns, jolts) {
+    expect figure.is_near(expected[i], 1e-6)
+  }
 }

@@ -1,7 +1,8 @@
 // What the tests build logs from. Their times are seconds into a night.
 import math { tau }
+import random
 import ./events { Event }
-import ./log { Log }
+import ./log { Log, Reading }
 import ./night { Night }
 import ./ranch { Gear, Mount, Ranch }
 
@@ -42,6 +43,26 @@ pub fn worm(second: Int) -> F64 { (tau * F64(second) / 400.0).sin() }
 // Returns a reading for each second from `from` up to `to`.
 pub fn readings(from: Int, to: Int, ra: fn(Int) -> F64) -> List<Event> {
   List.filled_by(to - from, i => guide(from + i, ra(from + i)))
+}
+
+// Returns the same light in more readings. Those in one spell are logged many times over, and a
+// wild one comes long after the last.
+pub fn padded(plain: [Reading], seed: u32) -> List<Reading> {
+  var rng = random.new(seed)
+  (from, copies) = (plain[rng.below(plain.size)].at, 2 + rng.below(40))
+  last = plain[plain.size - 1]
+  plain.flat_map(reading => {
+    List.filled(if from <= reading.at < from + 40s { copies } else { 1 }, reading)
+  })
+    + [
+      Reading {
+        ..last,
+        at: last.at + 31s,
+        ra: 90.0,
+        dec: -70.0,
+        stretch: last.stretch + rng.below(2),
+      },
+    ]
 }
 
 // Returns back-to-back exposures of 200 seconds from the start of the night.

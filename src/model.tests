@@ -109,7 +109,7 @@ pub fn exposures_in(events: [Event]) -> List<Exposure> {
   exposures
 }
 
-data Sighting { at: Moment, ra: F64, dec: F64, shifts: Int }
+data Sighting { at: Moment, ra: F64, dec: F64, shifts: Int, light: F64 = 0.0 }
 
 pub data Expected { smear: F64, grade: Grade, shifting: Int }
 
@@ -129,11 +129,21 @@ pub fn expected_of(events: [Event], exposure: Exposure, tolerance: F64) -> Expec
     if is_excused(shifts, middle) { shifting += 1 }
     before = seen.last_where(sighting => sighting.at < middle) else continue
     after = seen.first_where(sighting => sighting.at > middle) else continue
-    if before.shifts == after.shifts and after.at - before.at <= 30s { watched += 1 }
+    if before.shifts != after.shifts or after.at - before.at > 30s { continue }
+    watched += 1
+
+    // Half of this second's light falls where the star was last seen, and half where it's next
+    // seen.
+    for time in [before.at, after.at] {
+      count = F64(seen.count(sighting => sighting.at == time))
+      for edit sighting in seen {
+        if sighting.at == time { sighting.light += 0.5 / count }
+      }
+    }
   }
 
   seconds = (exposure.end - exposure.start).seconds()
-  smear = smear_of(seen)
+  smear = smear_of(seen.filter(sighting => sighting.light > 0.0))
   is_judged = seen.size >= 3 and 2 * watched > seconds and 4 * watched >= 3 * (seconds - shifting)
   grade: Grade = if not is_judged {
     :unjudged
@@ -150,11 +160,12 @@ pub fn expected_of(events: [Event], exposure: Exposure, tolerance: F64) -> Expec
 fn smear_of(seen: [Sighting]) -> F64 {
   offsets = seen.map(sighting => {
     group = seen.filter(other => other.shifts == sighting.shifts)
-    count = F64(group.size)
-    (
-      sighting.ra - group.sum(other => other.ra) / count,
-      sighting.dec - group.sum(other => other.dec) / count,
-    )
+    light = group.sum(other => other.light)
+    Sighting {
+      ..sighting,
+      ra: sighting.ra - group.sum(other => other.light * other.ra) / light,
+      dec: sighting.dec - group.sum(other => other.light * other.dec) / light,
+    }
   })
 
   var best = 0.0, step = tau / 8.0
@@ -166,9 +177,9 @@ fn smear_of(seen: [Sighting]) -> F64 {
   rms(offsets, best)
 }
 
-fn rms(offsets: [(F64, F64)], angle: F64) -> F64 {
+fn rms(offsets: [Sighting], angle: F64) -> F64 {
+  if offsets.is_empty() { return 0.0 }
   (cosine, sine) = (angle.cos(), angle.sin())
-  (
-    offsets.sum(((ra, dec)) => (ra * cosine + dec * sine).powi(2)) / F64(max(offsets.size, 1))
-  ).sqrt()
+  squares = offsets.sum(offset => offset.light * (offset.ra * cosine + offset.dec * sine).powi(2))
+  (squares / offsets.sum(offset => offset.light)).sqrt()
 }

@@ -1,4 +1,4 @@
-import ../helpers { at }
+import ../helpers { at, padded }
 
 fn star(seconds: Size, motion: fn(F64) -> (F64, F64)) -> List<Reading> {
   List.filled_by(seconds, second => {
@@ -42,4 +42,12 @@ test "the sketch grows as the exposure goes on" {
 test "the radius widens to hold a long streak" {
   expect radius_to_fit(star(300, _ => (9.0, 0.0)), 1.0) == 3.0
   expect radius_to_fit(star(301, second => (second / 15.0, 0.0)), 1.0) == 11.0
+}
+
+test "readings that add no time don't change the sketch" (seed: u32) {
+  streak = star(300, second => (second / 71.0, (second / 50.0).sin()))
+  var plain = Frame.new((24, 12)), more = Frame.new((24, 12))
+  draw(edit plain, streak, 1.0, Style {})
+  draw(edit more, padded(streak, seed), 1.0, Style {})
+  expect more.text() == plain.text()
 }
