@@ -16,8 +16,6 @@
 - **Does rule 7 cover a log that's edited in place?** Not if the edit keeps its length and is before
   the last 128 bytes, as from `dither 10` to `dither 30`. `watch` then has to be started again. To
   notice, it would have to read every log in full each second.
-- **Should readings be weighted by time?** Each counts the same in a smear, so a calm burst of quick
-  readings can outweigh minutes of slow, bad ones.
 - **Should an `end` with no `start` be reported?** It's ignored, so an exposure whose `start` was
   never logged is in no line of the breakdown, and there's no warning.
 - **How many turns are "several"?** Three.
@@ -43,6 +41,10 @@
 - It's only judged if it has three readings, and the star was watched for over half of its whole
   length, and for three quarters of what's left after shifts. A gap of over 30 seconds between
   readings isn't watched time, and nor is one with a shift in it.
+- Each reading counts for half of the watched time between it and the exposure's readings on each
+  side. Readings with the same time share that equally, so one with no watched time beside it counts
+  for nothing. The center, the smear, the sketch and the causes' shares all use these weights. The
+  fit of the night's gears and drift doesn't.
 - A star that stays off its spot isn't smeared.
 - A shift during an exposure doesn't spoil it, though the real picture may show a double star. The
   readings on each side are centered separately, and the shift's time gets its own line in the

@@ -34,7 +34,8 @@ The ranch file lists the mounts. Positions are in meters, and gear periods in se
 
 `gears` may be left out, and so may `neighbor_distance`, `tolerance` and `settle`, whose defaults
 are shown. An exposure is spoiled if its *smear* is over the tolerance. That's the star's RMS
-distance from its center, in arcseconds, in the direction where it's greatest.
+distance from its center over the time that it was watched, in arcseconds, in the direction where
+it's greatest.
 
 A night is a folder with a log for each mount, such as A1.log:
 
@@ -83,7 +84,7 @@ kept stays up to date is only tested.
 6. **Usable.** An exposure is judged exactly when it has three readings, and the star was watched
    for over half of its length and three quarters of what's left after shifts. Then it's usable if
    its smear is within the tolerance, and spoiled if it's over. Only one that ended adds usable
-   minutes. The arithmetic of the smear is only tested.
+   minutes. The arithmetic of the smear, with its weights, is only tested.
 8. **Wrong dates.** A log's night has exactly its readable lines that are within a day of their
    middle time, and the others are counted as skipped. If over half of them were written in one day,
    all of those are kept. A log's first and latest times, from which the headings and "now" are

@@ -3,7 +3,7 @@ import ./fit { Fit, Wave, turns_to_blame }
 import ./jolts { Jolt }
 import ./log { Reading }
 import ./regression { Regression }
-import ./shape { Point, centered }
+import ./shape { Point, centered, mean, weights_of }
 
 // A slope can't be trusted unless this much of the exposure was calm in one piece.
 const calm_share_for_drift = 0.125
@@ -15,36 +15,36 @@ fn is_in(jolts: [Jolt], reading: Reading) -> Bool { jolts.any(jolt => jolt.cover
 
 // Returns the exposure's own drift, in arcseconds a second. Jolts and the gears' waves are left
 // out, and so is any step that a jolt left behind.
-fn Evidence.drift(self) -> Point {
-  var regression = Regression.new(3), longest_run = 0
+fn Evidence.drift(self, weights: [F64]) -> Point {
+  var regression = Regression.new(3), longest_run = 0.0, done = 0
   for run in @readings.chunks_by(reading => (reading.stretch, is_in(@jolts, reading))) {
+    run_weights = weights[done..done + run.size]
+    done += run.size
     if is_in(@jolts, run[0]) { continue }
-    longest_run = max(longest_run, run.size)
+    longest_run = max(longest_run, run_weights.sum())
     regression.start_run()
-    for reading in run {
+    for i, reading in run {
+      if run_weights[i] == 0.0 { continue }
       seconds = (reading.at - run[0].at).float_seconds()
-      regression.add([seconds, reading.ra - @fit.gear_error(reading), reading.dec], 1.0)
+      row = [seconds, reading.ra - @fit.gear_error(reading), reading.dec]
+      regression.add(row, 1.0, run_weights[i])
     }
   }
 
-  if F64(longest_run) < calm_share_for_drift * F64(@readings.size) {
-    return Point { ra: 0.0, dec: 0.0 }
-  }
-
+  if longest_run < calm_share_for_drift * weights.sum() { return Point { ra: 0.0, dec: 0.0 } }
   Point { ra: regression.solve([0], 1)[0], dec: regression.solve([0], 2)[0] }
 }
 
 // Returns how far each reading in a gust was from the calm ones, and 0 for the other readings.
-fn Evidence.gust_motion(self, unexplained: [F64]) -> List<F64> {
+fn Evidence.gust_motion(self, weights: [F64], unexplained: [F64]) -> List<F64> {
   var motion = List<F64>()
   for stretch in @readings.chunks_by(reading => reading.stretch) {
     values = unexplained[motion.size..motion.size + stretch.size]
-    var calm = List<F64>()
-    for i, reading in stretch {
-      if not is_in(@jolts, reading) { calm.push(values[i]) }
-    }
+    calm_weights = List.filled_by(stretch.size, i => {
+      if is_in(@jolts, stretch[i]) { 0.0 } else { weights[motion.size + i] }
+    })
 
-    level = if calm.is_empty() { 0.0 } else { calm.sum() / F64(calm.size) }
+    level = mean(calm_weights, i => values[i]) else 0.0
     for i, reading in stretch {
       motion.push(if is_in(@gusts, reading) { values[i] - level } else { 0.0 })
     }
@@ -56,6 +56,7 @@ fn Evidence.gust_motion(self, unexplained: [F64]) -> List<F64> {
 // The star's motion in one direction, and the parts that add up to it. Each list has a value for
 // each reading, in arcseconds.
 pub data Parts {
+  weights: List<F64>,  // in seconds of light
   motion: List<F64>,
   gears: List<F64>,  // only those that have been watched for long enough to blame
   drift: List<F64>,
@@ -67,8 +68,9 @@ pub data Parts {
 fn plus(a: [F64], b: [F64]) -> List<F64> { List.filled_by(a.size, i => a[i] + b[i]) }
 fn minus(a: [F64], b: [F64]) -> List<F64> { List.filled_by(a.size, i => a[i] - b[i]) }
 
-fn Evidence.gear_motion(self, wave: Wave, direction: Point) -> List<F64> {
-  centered(@readings, @readings.map(reading => @fit.error_from(wave, reading) * direction.ra))
+fn Evidence.gear_motion(self, weights: [F64], wave: Wave, direction: Point) -> List<F64> {
+  errors = @readings.map(reading => @fit.error_from(wave, reading) * direction.ra)
+  centered(@readings, weights, errors)
 }
 
 // Returns whether a gear turns less than twice in the exposure.
@@ -88,35 +90,40 @@ fn Evidence.can_blame(self, wave: Wave) -> Bool {
 
 pub fn Evidence.parts(self, direction: Point) -> Parts {
   positions = @readings.map(reading => Point { ra: reading.ra, dec: reading.dec }.along(direction))
-  motion = centered(@readings, positions)
+  weights = weights_of(@readings)
+  motion = centered(@readings, weights, positions)
   nothing = List.filled(motion.size, 0.0)
   var gears = nothing, doubtful = nothing
   for wave in @fit.waves {
     edit part = if @can_blame(wave) { gears } else { doubtful }
-    part = plus(part, @gear_motion(wave, direction))
+    part = plus(part, @gear_motion(weights, wave, direction))
   }
 
   // Part of a gear's turn looks like drift in RA, or like a smooth curve that nothing explains.
   is_unsure = @has_unknown_slow_gear()
-  rate = @drift()
-  seconds = centered(@readings, @readings.map(reading => (reading.at - @fit.at).float_seconds()))
+  rate = @drift(weights)
+  times = @readings.map(reading => (reading.at - @fit.at).float_seconds())
+  seconds = centered(@readings, weights, times)
   ra_drift = seconds.map(second => second * rate.ra * direction.ra)
   var drift = seconds.map(second => second * rate.dec * direction.dec)
   if is_unsure { doubtful = plus(doubtful, ra_drift) } else { drift = plus(drift, ra_drift) }
 
   unexplained = minus(motion, plus(plus(gears, doubtful), drift))
-  wind = @gust_motion(unexplained)
+  wind = @gust_motion(weights, unexplained)
   var rest = minus(unexplained, wind)
   if is_unsure and @jolts.is_empty() { (doubtful, rest) = (plus(doubtful, rest), nothing) }
-  Parts { motion, gears, drift, wind, doubtful, rest }
+  Parts { weights, motion, gears, drift, wind, doubtful, rest }
 }
 
 // Returns how much of the motion's variance a part accounts for. The shares add up to 1, and one is
 // negative if that part worked against the others.
 pub fn Parts.share(self, part: [F64]) -> F64 {
-  total = @motion.sum(value => value * value)
-  var shared = 0.0
-  for i, value in @motion { shared += value * part[i] }
+  var total = 0.0, shared = 0.0
+  for i, value in @motion {
+    total += @weights[i] * value * value
+    shared += @weights[i] * value * part[i]
+  }
+
   if total > 0.0 { shared / total } else { 0.0 }
 }
 
@@ -130,7 +137,7 @@ fn Evidence.worst_gear(self, parts: Parts, direction: Point) -> Size? {
   var worst: Size? = none, largest = 0.0
   for index, wave in @fit.waves {
     if not @can_blame(wave) { continue }
-    share = parts.share(@gear_motion(wave, direction))
+    share = parts.share(@gear_motion(parts.weights, wave, direction))
     if share > largest { (worst, largest) = (index, share) }
   }
 

@@ -7,7 +7,7 @@ const damping = 1e-4
 // The rows come in runs, each of which has a constant term of its own.
 pub type Regression {
   means: List<F64>,  // of each column, in this run
-  run_size: Size = 0,
+  run_weight: F64 = 0.0,
   // for two columns, the summed product of their distances from the mean
   products: List<List<F64>>,
 }
@@ -17,16 +17,16 @@ pub fn Regression.new(columns: Size) -> Regression {
   Regression { means: zeros, products: List.filled(columns, zeros) }
 }
 
-pub fn Regression.start_run(edit self) { @run_size = 0 }
+pub fn Regression.start_run(edit self) { @run_weight = 0.0 }
 
 // This is Welford's update. The weight of all earlier rows is multiplied by `retention`.
-pub fn Regression.add(edit self, row: [F64], retention: F64) {
-  require row.size == @means.size
+pub fn Regression.add(edit self, row: [F64], retention: F64, weight: F64 = 1.0) {
+  require row.size == @means.size and weight > 0.0
 
-  @run_size += 1
-  share = 1.0 / F64(@run_size)
+  @run_weight += weight
+  share = weight / @run_weight
   for i, edit products in @products {
-    distance = (row[i] - @means[i]) * (1.0 - share)
+    distance = (row[i] - @means[i]) * (1.0 - share) * weight
     for j, edit product in products {
       product = product * retention + distance * (row[j] - @means[j])
     }

@@ -29,11 +29,11 @@ test "a report gives the minutes, the likely cause and each loss" {
         drift: RA -0.01" Dec +0.00" a minute
 
       Exposures that aren't counted as usable, with their length and smear:
-        #5    02:13:20   3:20   1.54"  spoiled, cause unknown
-        #6    02:16:40   3:20   1.54"  spoiled, cause unknown
-        #7    02:20:00   3:20   1.54"  spoiled by a gear (worm)
-        #8    02:23:20   3:20   1.54"  spoiled by a gear (worm)
-        #9    02:26:40   3:20   1.54"  spoiled by a gear (worm)
+        #5    02:13:20   3:20   1.53"  spoiled, cause unknown
+        #6    02:16:40   3:20   1.53"  spoiled, cause unknown
+        #7    02:20:00   3:20   1.53"  spoiled by a gear (worm)
+        #8    02:23:20   3:20   1.53"  spoiled by a gear (worm)
+        #9    02:26:40   3:20   1.53"  spoiled by a gear (worm)
 
     M1: no exposures
       Warning: can't read the log: M1.log: denied

@@ -13,12 +13,43 @@ pub data Point { ra: F64, dec: F64 }
 
 pub fn Point.along(self, direction: Point) -> F64 { @ra * direction.ra + @dec * direction.dec }
 
+// Returns the seconds of light that each reading stands for, which are half of the watched time on
+// each side of it. Readings with the same time share that equally.
+pub fn weights_of(readings: [Reading]) -> List<F64> {
+  shared_out(readings.map(reading => reading.at), watched_gaps(readings))
+}
+
+// Returns the watched time just before each reading, and then that after the last.
+fn watched_gaps(readings: [Reading]) -> List<Duration> {
+  List.filled_by(readings.size + 1, i => {
+    is_watched = 0 < i < readings.size and readings[i].follows(readings[i - 1])
+    if is_watched { readings[i].at - readings[i - 1].at } else { 0s }
+  })
+}
+
+fn shared_out(times: [Moment], gaps: [Duration]) -> List<F64> {
+  var weights = List<F64>()
+  for tied in times.chunks_by(time => time) {
+    around = gaps[weights.size] + gaps[weights.size + tied.size]
+    weights.grow_by(tied.size, around.float_seconds() / F64(2 * tied.size))
+  }
+
+  weights
+}
+
+// Returns the weighted mean of a value for each position, or none if nothing has any weight.
+pub fn mean(weights: [F64], value: fn(Size) -> F64) -> F64? {
+  var sum = 0.0, total = 0.0
+  for i, weight in weights { (sum, total) = (sum + weight * value(i), total + weight) }
+  if total > 0.0 { sum / total } else { none }
+}
+
 // Returns each value less the mean of its stretch. A star that stays off its spot is still round,
 // and the jump from one stretch to the next was deliberate.
-pub fn centered(readings: [Reading], values: [F64]) -> List<F64> {
-  require values.size == readings.size
+pub fn centered(readings: [Reading], weights: [F64], values: [F64]) -> List<F64> {
+  require values.size == readings.size and weights.size == readings.size
 
-  centered_in_parts(stretch_sizes(readings), values)
+  centered_in_parts(stretch_sizes(readings), weights, values)
 }
 
 // The stretches' own numbers depend on the rest of the night, and their sizes don't.
@@ -26,22 +57,29 @@ fn stretch_sizes(readings: [Reading]) -> List<Size> {
   readings.chunks_by(reading => reading.stretch).map(stretch => stretch.size)
 }
 
-fn centered_in_parts(sizes: [Size], values: [F64]) -> List<F64> {
+fn centered_in_parts(sizes: [Size], weights: [F64], values: [F64]) -> List<F64> {
   var result = List<F64>()
   for size in sizes {
-    part = values[result.size..result.size + size]
-    mean = part.sum() / F64(part.size)
-    for value in part { result.push(value - mean) }
+    (from, to) = (result.size, result.size + size)
+
+    // A stretch that got no light has no center, and its jump mustn't show in a plot.
+    part = values[from..to]
+    center = mean(weights[from..to], i => part[i]) else part.sum() / F64(size)
+    for value in part { result.push(value - center) }
   }
 
   result
 }
 
-// Returns where the star's light fell, around its center.
-pub fn trail(readings: [Reading]) -> List<Point> {
-  ra = centered(readings, readings.map(reading => reading.ra))
-  dec = centered(readings, readings.map(reading => reading.dec))
-  List.filled_by(readings.size, i => Point { ra: ra[i], dec: dec[i] })
+// A place where the star was, around its center, and the seconds of light that fell there.
+pub data Spot { ra: F64, dec: F64, seconds: F64 }
+
+// Returns a spot for each reading.
+pub fn trail(readings: [Reading]) -> List<Spot> {
+  weights = weights_of(readings)
+  ra = centered(readings, weights, readings.map(reading => reading.ra))
+  dec = centered(readings, weights, readings.map(reading => reading.dec))
+  List.filled_by(readings.size, i => Spot { ra: ra[i], dec: dec[i], seconds: weights[i] })
 }
 
 // This rules out NaN, which would be neither within a tolerance nor over it.
@@ -52,11 +90,11 @@ pub type Spread = F64 where it >= 0.0
 pub data Shape { smear: Spread, width: Spread, direction: Point }
 
 pub fn Shape.of(readings: [Reading]) -> Shape {
-  points = trail(readings)
-  count = F64(max(points.size, 1))
-  ra = points.sum(point => point.ra * point.ra) / count
-  dec = points.sum(point => point.dec * point.dec) / count
-  both = points.sum(point => point.ra * point.dec) / count
+  spots = trail(readings)
+  weights = spots.map(spot => spot.seconds)
+  ra = mean(weights, i => spots[i].ra * spots[i].ra) else 0.0
+  dec = mean(weights, i => spots[i].dec * spots[i].dec) else 0.0
+  both = mean(weights, i => spots[i].ra * spots[i].dec) else 0.0
 
   // These give the eigenvalues of the covariance. Rounding can take the smaller just below 0.
   middle = (ra + dec) / 2.0
@@ -70,7 +108,7 @@ pub fn Shape.of(readings: [Reading]) -> Shape {
 }
 
 // Returns for how long the star was watched without a break.
-pub fn watched_time(readings: [Reading]) -> Duration {
+fn watched_time(readings: [Reading]) -> Duration {
   claim if is_in_order(readings) { result.micros() == micros_watched(readings) }
 
   var total = 0s

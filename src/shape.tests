@@ -74,3 +74,12 @@ test "shifts before and after an exposure change nothing in it" {
   others = [each(dither(10, 30s), slew(99, 999ms), dither(200, 9s))]
   expect judged(own + others) == judged(own) and judged(own).grade is :spoiled
 }
+
+test "a reading counts for half of the watched time on each side of it" {
+  events = [0, 2, 2, 8, 38, 69, 100, 101, 103].map(second => guide(second)) + [dither(102, 0s)]
+  expect weights_of(log_of(events).readings) == [1.0, 2.0, 2.0, 18.0, 15.0, 0.0, 0.5, 0.5, 0.0]
+}
+
+test "readings that all have one time make no smear" {
+  expect judged([guide(150, 9.0), guide(150, -9.0), guide(150)]).shape.smear == 0.0
+}

@@ -87,11 +87,24 @@ proof fn same_sizes(a: [Reading], b: [Reading]) {
   }
 }
 
-proof fn same_centered(a: [Reading], b: [Reading], values: [F64]) {
-  require break_alike(a, b), values.size == a.size
+proof fn same_weights(a: [Reading], b: [Reading]) {
+  require are_logged_alike(a, b), break_alike(a, b)
 
-  claim if centered(a, values) returns first {
-    if centered(b, values) returns second { identical(first, second) }
+  claim if weights_of(a) returns first {
+    if weights_of(b) returns second { identical(first, second) }
+  }
+
+  prove a.map(reading => reading.at) == b.map(reading => reading.at)
+  prove if watched_gaps(a) returns first {
+    if watched_gaps(b) returns second { first == second }
+  }
+}
+
+proof fn same_centered(a: [Reading], b: [Reading], weights: [F64], values: [F64]) {
+  require break_alike(a, b), values.size == a.size, weights.size == a.size
+
+  claim if centered(a, weights, values) returns first {
+    if centered(b, weights, values) returns second { identical(first, second) }
   }
 
   same_sizes(a, b)
@@ -110,8 +123,11 @@ proof fn same_trail(a: [Reading], b: [Reading]) {
   prove identical(a.map(reading => reading.ra), b.map(reading => reading.ra))
   prove identical(a.map(reading => reading.dec), b.map(reading => reading.dec))
 
-  same_centered(a, b, a.map(reading => reading.ra))
-  same_centered(a, b, a.map(reading => reading.dec))
+  same_weights(a, b)
+  if weights_of(a) returns weights and weights.size == a.size {
+    same_centered(a, b, weights, a.map(reading => reading.ra))
+    same_centered(a, b, weights, a.map(reading => reading.dec))
+  }
 }
 
 proof fn same_shape(a: [Reading], b: [Reading]) {

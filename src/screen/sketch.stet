@@ -1,5 +1,5 @@
-// Sketches the star that an exposure is recording. Each reading adds a little blurred light where
-// the star was, so the sketch grows as the exposure goes on.
+// Sketches the star that an exposure is recording. Each reading adds its seconds of blurred light
+// where the star was, so the sketch grows as the exposure goes on.
 import extra/tui { Frame, Style }
 import ../log { Reading }
 import ../shape
@@ -19,18 +19,18 @@ const thresholds = [[0, 8, 2, 10], [12, 4, 14, 6], [3, 11, 1, 9], [15, 7, 13, 5]
 // Returns a radius that holds the whole star, in arcseconds. Cutting off a long tail would make a
 // spoiled star look round.
 fn radius_to_fit(readings: [Reading], tolerance: F64) -> F64 {
-  furthest = shape.trail(readings).map(point => max(point.ra.abs(), point.dec.abs())).max() else 0.0
+  lit = shape.trail(readings).filter(spot => spot.seconds > 0.0)
+  furthest = lit.map(spot => max(spot.ra.abs(), spot.dec.abs())).max() else 0.0
   tolerance * max(usual_radius, (furthest / tolerance + 2.0 * blur).ceil())
 }
 
 // Returns the seconds that the star spent on each dot of a square, with RA across and Dec up.
 fn dwell_times(readings: [Reading], radius: F64, size: Size) -> Map<(Int, Int), F64> {
   var times = Map<(Int, Int), F64>()
-  seconds = shape.watched_time(readings).float_seconds() / F64(max(readings.size, 1))
-  for point in shape.trail(readings) {
-    x = ((1.0 + point.ra / radius) * F64(size) / 2.0).round().to_int(0, size) else continue
-    y = ((1.0 - point.dec / radius) * F64(size) / 2.0).round().to_int(0, size) else continue
-    times.get_or_insert((x, y), 0.0) += seconds
+  for spot in shape.trail(readings) {
+    x = ((1.0 + spot.ra / radius) * F64(size) / 2.0).round().to_int(0, size) else continue
+    y = ((1.0 - spot.dec / radius) * F64(size) / 2.0).round().to_int(0, size) else continue
+    times.get_or_insert((x, y), 0.0) += spot.seconds
   }
 
   times

@@ -76,7 +76,7 @@ test "the mount page has the fit, the neighbors' jolts and the latest sketches" 
   screen = screen_after("\r")
   expect screen.contains("worm 400s ±4.00\" after 3 turns")
   expect screen.contains("neighbors                      2                     1")
-  expect screen.contains("#8 02:23") and screen.contains("1.23\" gear")
+  expect screen.contains("#8 02:23") and screen.contains("1.22\" gear")
 }
 
 test "looking back shows the fit as it was then" {
