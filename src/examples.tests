@@ -97,3 +97,18 @@ test "a burst of bad readings doesn't spoil one" {
   judgment = night_after(lines).verdicts[0][0].judgment
   expect judgment.grade is :usable and judgment.shape.smear.to_fixed(2) == "0.67"
 }
+
+// A is knocked from side to side for 90 seconds, and B is bumped once.
+fn knocked_and_bumped_at(bump: Int) -> Text {
+  knocked = guiding(0, 300, second => {
+    (if not 100 <= second < 190 { 0.0 } else if second / 10 % 2 == 0 { 6.0 } else { -6.0 }, 0.0)
+  })
+
+  bumped = guiding(0, 300, second => (if bump <= second <= bump + 2 { 3.0 } else { 0.0 }, 0.0))
+  reports(exposure_of(knocked), exposure_of(bumped)).0
+}
+
+test "a snag isn't the wind because a neighbor shared a late kick" {
+  expect knocked_and_bumped_at(180).contains("spoiled, cause unknown")
+  expect knocked_and_bumped_at(100).contains("spoiled by wind")
+}
