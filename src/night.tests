@@ -200,7 +200,7 @@ fn random_kicks(edit rng: random.Rng) -> List<Int> {
   kicks
 }
 
-test "there's a gust exactly when a kick that I felt came with a neighbor's" (seed: u32) {
+test "there's a gust exactly from the first kick that I felt and a neighbor shared" (seed: u32) {
   var rng = random.new(seed)
   (own, theirs) = (random_kicks(edit rng), random_kicks(edit rng))
   opened = rng.below(150)
@@ -208,17 +208,26 @@ test "there's a gust exactly when a kick that I felt came with a neighbor's" (se
   night = night_of([[start(opened), end(closed)] + kicked_at(own), kicked_at(theirs)])
 
   // A kick holds the star out of place until the next one, or else through the minute after it.
-  var is_shared = false
+  var shared = List<Moment>()
   for i, kick in own {
     is_felt = kick < closed and opened < (own.get(i + 1) else kick + 61)
 
     // Each came in the second before its reading, so 5 seconds between readings may be only 4.
-    if is_felt and theirs.any(other => (other - kick).abs() <= 5) { is_shared = true }
+    if is_felt and theirs.any(other => (other - kick).abs() <= 5) { shared.push(at(kick)) }
   }
 
   verdict = night.verdicts[0][0]
-  expect night.evidence(0, verdict.exposure)?.gusts.is_empty() == not is_shared
-  expect verdict.cause != :wind or is_shared
+  evidence = night.evidence(0, verdict.exposure) else panic("there are readings")
+  expect evidence.gusts.is_empty() == shared.is_empty()
+  expect verdict.cause != :wind or not shared.is_empty()
+
+  wind = evidence.parts(verdict.judgment.shape.direction).wind
+  for i, reading in evidence.readings {
+    is_blown =
+      shared.any(kick => kick <= reading.at) and own.any(kick => reading.at <= at(kick + 60))
+    expect evidence.gusts.any(gust => gust.covers(reading.at)) == is_blown
+    expect is_blown or wind[i] == 0.0
+  }
 }
 
 type Pause = Int where 0 <= it <= 70

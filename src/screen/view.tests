@@ -47,6 +47,21 @@ test "the ranch page marks each exposure, and lines up the gusts" {
     `
 }
 
+test "a jolt is marked and plotted as the mount's own until a neighbor shares a kick" {
+  shaking =
+    readings(0, 600, second => if 100 <= second < 500 { 8.0 * F64(second % 3) } else { 0.0 })
+  night = night_of([shaking, readings(0, 600, second => push(second, 400))])
+  rows = frame_after("", night).text().lines().map(row => row.char_list())
+  (own, gust) = (rows[2].find('!'), rows[2].find('≈'))
+  expect own is some(first) and gust is some(second) and first < second
+  expect rows[3].find('≈') == gust and not rows[3].has('!')
+
+  // This row goes through the middle of the plot of RA.
+  styles = [false, true].map(is_gust => palette.jolt_mark(is_gust).1)
+  runs = frame_after("2", night).runs()[4]
+  expect runs.map(run => run.style).filter(style => styles.has(style)) == styles
+}
+
 test "the arrows step back through the exposures, and forward to the present" {
   expect screen_after(left).contains("looking back")
   expect screen_after(left + right).contains("looking back")
