@@ -9,10 +9,6 @@
   of those jolts the neighbors shared.
 - **Is an exposure usable if it went mostly on a shift?** No: rule 6 holds of its whole length. It's
   "not judged", however the star behaved in the rest, so the shift still isn't a fault (rule 1).
-- **What's "the same moment" in rule 4?** Two kicks within 4 seconds of each other. A kick is a
-  sudden move between two readings, and a jolt has one or more. One shared kick makes a gust of all
-  of that jolt in the exposure, so a snag that runs into a gust counts as wind. And a neighbor that
-  shakes all the time is always a witness. Should each kick be blamed by itself?
 - **Does rule 7 cover a log that's edited in place?** Not if the edit keeps its length and is before
   the last 128 bytes, as from `dither 10` to `dither 30`. `watch` then has to be started again. To
   notice, it would have to read every log in full each second.
@@ -71,7 +67,10 @@
   builds slowly may not be a jolt. A large error of a gear that turns in under 20 readings may be
   one, if it appears after a calm spell.
 - The kicks that count for an exposure are its own, and the one that had the star out of place as it
-  began.
+  began. A jolt is wind only from the first of those that was shared, and what came before is the
+  mount's own. The timelines and the mount's plots split a whole jolt at its first shared kick.
+- Two kicks come at "the same moment" (rule 4) if they're within 4 seconds. A kick is a sudden move
+  between two readings, and a jolt has one or more.
 - A gust needs one neighbor to share it if at most three were being watched at that moment, and
   otherwise two. The mounts' clocks have to agree to within a few seconds.
 

@@ -72,9 +72,11 @@ kept stays up to date is only tested.
    smear or the grade, but the cause does use facts from outside (see NOTES.md). That what its own
    star did after its end doesn't change the cause is only tested.
 4. **Wind.** It's only blamed if one of the exposure's readings was in a jolt, and one of that
-   jolt's kicks, from before the exposure's end, came within 4 seconds of a neighbor's. A mount's
-   neighbors are exactly the other mounts within `neighbor_distance`. Finding the jolts and their
-   kicks, and needing two witnesses in a crowd, are only tested.
+   jolt's kicks, from before the exposure's end, came within 4 seconds of a neighbor's. Each gust that an
+   exposure is given begins with such a shared kick. A mount's neighbors are exactly the other mounts
+   within `neighbor_distance`. Finding the jolts and their kicks, that a gust begins at the *first*
+   shared kick and is all that the wind's share counts, and needing two witnesses in a crowd, are
+   only tested.
 5. **Minutes.** An exposure runs from its `start` to the next `start` or `end`, overlaps no other,
    and has exactly one verdict. A breakdown adds up to the exposures' length, with shifting time on
    its own line, and gives a fault only the exposures that were blamed on it. Each rounded figure is

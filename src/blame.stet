@@ -8,7 +8,7 @@ import ./shape { Point, centered, mean, weights_of }
 // A slope can't be trusted unless this much of the exposure was calm in one piece.
 const calm_share_for_drift = 0.125
 
-// What's known of an exposure. `gusts` are those of its `jolts` that neighbors shared.
+// What's known of an exposure. `gusts` are the parts of its `jolts` from a shared kick on.
 pub data Evidence { readings: [Reading], fit: Fit, jolts: List<Jolt>, gusts: List<Jolt> }
 
 fn is_in(jolts: [Jolt], reading: Reading) -> Bool { jolts.any(jolt => jolt.covers(reading.at)) }

@@ -15,6 +15,8 @@ const reach_of_a_line = 1m
 pub data Verdict { exposure: Exposure, judgment: Judgment, cause: Cause? }
   where 0s <= judgment.shifting <= exposure.length()
 
+pub data Disturbance { jolt: Jolt, is_gust: Bool }
+
 // The lists are in the order of the ranch's mounts.
 pub type Night {
   pub readonly name: Text,
@@ -133,7 +135,7 @@ fn Night.verdict_on(self, mount: Size, exposure: Exposure) -> Verdict {
   }
 
   claim if result.cause is some(:wind) {
-    any jolt in @jolts_in(mount, exposure) { @is_gust(mount, jolt) }
+    any jolt in @jolts_in(mount, exposure) { @gust_in(mount, jolt) is not none }
   }
 
   claim if result.cause is some(:wind) { @was_jolted_with_a_neighbor(mount, exposure) }
@@ -178,6 +180,14 @@ spec fn Night.is_shared_kick(self, mount: Size, kick: Stray) -> Bool {
   }
 }
 
+spec fn Night.begins_with_a_shared_kick(self, mount: Size, gust: Jolt) -> Bool {
+  require mount < @telescopes.size
+
+  any kick in @telescopes[mount].detector.strays {
+    kick.from == gust.last_calm and kick.at <= gust.end and @is_shared_kick(mount, kick)
+  }
+}
+
 // Returns none if the mount had no readings by the end of the exposure.
 pub fn Night.evidence(self, mount: Size, exposure: Exposure) -> Evidence? {
   // The readings that are split among the causes are the ones that were judged.
@@ -186,11 +196,15 @@ pub fn Night.evidence(self, mount: Size, exposure: Exposure) -> Evidence? {
   }
 
   claim if result is some(evidence) and not evidence.gusts.is_empty() {
-    any jolt in @jolts_in(mount, exposure) { @is_gust(mount, jolt) }
+    any jolt in @jolts_in(mount, exposure) { @gust_in(mount, jolt) is not none }
   }
 
   claim if result is some(evidence) and not evidence.gusts.is_empty() {
     @was_jolted_with_a_neighbor(mount, exposure)
+  }
+
+  claim if result is some(evidence) {
+    every gust in evidence.gusts { @begins_with_a_shared_kick(mount, gust) }
   }
 
   telescope = @telescopes[mount]
@@ -198,13 +212,13 @@ pub fn Night.evidence(self, mount: Size, exposure: Exposure) -> Evidence? {
 
   // The gusts are found from cut jolts, and the claim is about whole ones.
   prove every cut in jolts {
-    if @is_gust(mount, cut) returns true { @was_jolted_with_a_neighbor(mount, exposure) }
+    if @gust_in(mount, cut) returns some(_) { @was_jolted_with_a_neighbor(mount, exposure) }
   }
 
   Evidence {
     readings: telescope.log.readings_between(exposure.start, exposure.end),
     fit: try telescope.fit_before(exposure.end),
-    gusts: jolts.filter(jolt => @is_gust(mount, jolt)),
+    gusts: jolts.filter_map(jolt => @gust_in(mount, jolt)),
     jolts,
   }
 }
@@ -228,16 +242,34 @@ fn Night.jolts_in(self, mount: Size, exposure: Exposure) -> List<Jolt> {
     .filter(cut => readings.any(reading => cut.covers(reading.at)))
 }
 
-// A jolt is a gust if the neighbors shared any of its kicks.
-pub fn Night.is_gust(self, mount: Size, jolt: Jolt) -> Bool {
-  claim if result {
-    any kick in @telescopes[mount].detector.strays {
-      jolt.last_calm <= kick.from and kick.at <= jolt.end and @is_shared_kick(mount, kick)
-    }
+// Returns the part of a jolt from the first kick that the neighbors shared. What came before that
+// is the mount's own.
+pub fn Night.gust_in(self, mount: Size, jolt: Jolt) -> Jolt? {
+  claim if result is some(gust) {
+    jolt.last_calm <= gust.last_calm
+      and gust.end == jolt.end
+      and @begins_with_a_shared_kick(mount, gust)
   }
 
-  @telescopes[mount].detector.strays_within(jolt.last_calm, jolt.end)
-    .any(stray => stray.is_kick and wind.is_gust(stray, @neighbors[mount], @telescopes))
+  kick = try @telescopes[mount].detector.strays_within(jolt.last_calm, jolt.end)
+    .first_where(stray => stray.is_kick and wind.is_gust(stray, @neighbors[mount], @telescopes))
+  Jolt { last_calm: kick.from, end: jolt.end }
+}
+
+// Splits the jolts that overlap this time into the mount's own parts and the gusts, for the screen.
+pub fn Night.disturbances(self, mount: Size, start: Moment, end: Moment) -> List<Disturbance> {
+  var found = List<Disturbance>()
+  for jolt in @telescopes[mount].jolts_between(start, end) {
+    gust = @gust_in(mount, jolt)
+    if gust != jolt {
+      own = Jolt { ..jolt, end: gust?.last_calm else jolt.end }
+      found.push(Disturbance { jolt: own, is_gust: false })
+    }
+
+    if gust is some(shared) { found.push(Disturbance { jolt: shared, is_gust: true }) }
+  }
+
+  found
 }
 
 // Returns the times of the first and the latest event in any log.

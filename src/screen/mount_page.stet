@@ -3,7 +3,7 @@ import extra/term_ui as ui
 import extra/tui { Frame, Style }
 import ../breakdown
 import ../log { Reading }
-import ../night { Night }
+import ../night { Disturbance, Night }
 import ../telescope { Telescope }
 import ../words
 import ./app { App, Scene }
@@ -81,9 +81,9 @@ fn draw_errors(edit frame: Frame, night: Night, mount: Size, timeline: Timeline,
     graph.curve(stretch, fitted(telescope, stretch, axis), style)
   }
 
-  for jolt in telescope.jolts_between(timeline.start, timeline.end()) {
+  for Disturbance { jolt, is_gust } in night.disturbances(mount, timeline.start, timeline.end()) {
     moved = telescope.log.readings_between(jolt.last_calm, jolt.end + 1us)
-    (_, jolt_style) = palette.jolt_mark(night.is_gust(mount, jolt))
+    (_, jolt_style) = palette.jolt_mark(is_gust)
     graph.curve(moved, moved.map(reading => axis.of(reading)), jolt_style)
   }
 

@@ -2,7 +2,7 @@
 import zone { Zone }
 import extra/tui { Frame, Style }
 import ../breakdown { Outcome }
-import ../night { Night }
+import ../night { Disturbance, Night }
 import ./palette
 
 pub data Timeline { start: Moment, length: Duration, columns: Size }
@@ -55,8 +55,8 @@ pub fn Timeline.draw_exposures(self, edit frame: Frame, night: Night, mount: Siz
 
   var jolted = Set<Int>()
   if @length <= longest_column_with_jolts * @columns {
-    for jolt in night.telescopes[mount].jolts_between(@start, @end()) {
-      (mark, style) = palette.jolt_mark(night.is_gust(mount, jolt))
+    for Disturbance { jolt, is_gust } in night.disturbances(mount, @start, @end()) {
+      (mark, style) = palette.jolt_mark(is_gust)
       frame.put(@position(jolt.last_calm), 0, mark, style)
       jolted.add(@position(jolt.last_calm))
     }
