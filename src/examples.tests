@@ -112,3 +112,13 @@ test "a snag isn't the wind because a neighbor shared a late kick" {
   expect knocked_and_bumped_at(180).contains("spoiled, cause unknown")
   expect knocked_and_bumped_at(100).contains("spoiled by wind")
 }
+
+test "an end with no start gets a warning, until the start turns up" {
+  lines = calm() + guiding(310, 610, _ => (0.0, 0.0)) + [line(610, "end")]
+  (before, _) = reports(lines)
+  expect before.contains("A: 5.0 usable minutes of 5.0")
+  expect before.contains("Warning: 1 end with no start, at 03:10:10\n")
+
+  (after, _) = reports(lines + [line(310, "start")])
+  expect after.contains("A: 10.0 usable minutes of 10.0") and not after.contains("Warning")
+}
