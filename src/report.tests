@@ -183,10 +183,41 @@ test "whatever follows a shift's word, it's a shift that the mount isn't blamed 
   expect damaged.telescopes[0].log == log_of(mended)
   expect damaged.verdicts == rough_night([mended]).verdicts
 
-  warnings =
-    report_on(damaged).lines().filter(line => line.contains("Warning")).map(line => Text(line))
+  warnings = report_on(damaged)
+    .lines()
+    .filter(line => line.contains("Warning") and not line.contains("with no start"))
+    .map(line => Text(line))
   expect warnings.size == min(numbers.size, 1)
   for warning in warnings {
     expect warning.contains("usual settling time") and warning.ends_with(" {numbers.join(", ")}")
+  }
+}
+
+type Mark { second: Second, is_start: Bool }
+type Second = Int where 0 <= it <= 9
+
+test "every end either closes an exposure or is warned of, whenever it comes" (marks: List<Mark>) {
+  var live = rough_night([]), written = List<Event>()
+  for mark in marks.first_items(12) {
+    event = if mark.is_start { start(mark.second) } else { end(mark.second) }
+    written.push(event)
+    live.add_line(0, event.line())
+    live.refresh()
+
+    var ends = written.filter(each => each.action is :end).map(each => each.at).sorted()
+    for exposure in exposures_in(written.sorted_by(each => each.at)) {
+      if exposure.shutter is not :closed { continue }
+      _ = ends.remove(ends.find(exposure.end) else panic("an end closed it"))
+    }
+
+    report = report_on(live)
+    expect report == report_on(rough_night([written]))
+    if ends.first() is some(first) {
+      warning = report.lines().first_where(line => line.contains("Warning")) else ""
+      expect warning.starts_with("  Warning: {ends.size.with_noun("end", "ends")} with no start")
+      expect warning.ends_with("at 02:00:0{(first - at(0)).seconds()}")
+    } else {
+      expect not report.contains("Warning")
+    }
   }
 }
