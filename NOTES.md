@@ -12,8 +12,6 @@
 - **Does rule 7 cover a log that's edited in place?** Not if the edit keeps its length and is before
   the last 128 bytes, as from `dither 10` to `dither 30`. `watch` then has to be started again. To
   notice, it would have to read every log in full each second.
-- **Should an `end` with no `start` be reported?** It's ignored, so an exposure whose `start` was
-  never logged is in no line of the breakdown, and there's no warning.
 - **How many turns are "several"?** Three.
 - **What's in a log?** The spec gives no format, so README.md defines one.
 - **How do owners receive their breakdown?** The program writes a file for each owner. Sending it
@@ -84,6 +82,9 @@
 - Lines with the same time are taken in the order of the file, with two exceptions. Shifts come
   first. And while an exposure is open, a `start` and an `end` mean that it ended as the next began,
   whichever is written first.
+- An `end` that ends no exposure adds no minutes, since its length can't be known. A warning says how
+  many there were and when the first was, until their `start`s turn up. A repeated `end` is one too.
+- Warnings are in the report, on standard error and on the screen, and leave the exit code at 0.
 - A missing log means that the mount isn't in use. One that's replaced or cut short is read again.
 - `watch` waits for a line's line break, but `report` takes a last line without one.
 - `report` replaces earlier reports. If a log can't be read, it still writes them all, and exits

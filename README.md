@@ -78,7 +78,8 @@ kept stays up to date is only tested.
    shared kick and is all that the wind's share counts, and needing two witnesses in a crowd, are
    only tested.
 5. **Minutes.** An exposure runs from its `start` to the next `start` or `end`, overlaps no other,
-   and has exactly one verdict. A breakdown adds up to the exposures' length, with shifting time on
+   and has exactly one verdict. An `end` is noted for a warning exactly when no exposure was open.
+   A breakdown adds up to the exposures' length, with shifting time on
    its own line, and gives a fault only the exposures that were blamed on it. Each rounded figure is
    less than a tenth of a minute from its true time, and they add up to the whole, to the nearest
    tenth. Printing them is only tested, and so is that lines which come out of order never add an

@@ -50,6 +50,7 @@ pub type Log {
   pub readonly readings: List<Reading> = [],
   pub readonly shifts: List<Shift> = [],
   pub readonly exposures: List<Exposure> = [],
+  pub readonly lone_ends: List<Moment> = [],  // the times of the ends that ended no exposure
   pub readonly earliest: Moment? = none,
   pub readonly latest: Moment? = none,
   slews: Size = 0,
@@ -151,7 +152,15 @@ pub fn Log.add(edit self, event: Event) {
     }
   }
 
+  // An `end` is noted exactly when there's no exposure for it to close.
+  claim if event.action is :end and every before in old @exposures { before.shutter is not :open } {
+    @lone_ends == old @lone_ends + [event.at]
+  } else {
+    @lone_ends == old @lone_ends
+  }
+
   at = event.at
+  was_open = @exposures.last()?.shutter == :open
   settled = @shifts.last()?.settled
   (@earliest, @latest) = (@earliest else at, at)
   run_on(edit @exposures, event)
@@ -165,7 +174,7 @@ pub fn Log.add(edit self, event: Event) {
       if kind is :slew { @slews += 1 }
     }
     :start => @exposures.push(Exposure { start: at, end: at, shutter: :open })
-    :end => {}
+    :end => if not was_open { @lone_ends.push(at) }
   }
 }
 

@@ -74,7 +74,7 @@ fn write_reports(ranch: Ranch, folder: Path) -> u8 {
 
   for mount, telescope in night.telescopes {
     if feed.errors[mount] is some(error) { io.print_error("smear: can't read a log: {error}") }
-    for warning in words.warnings(telescope) {
+    for warning in words.warnings(telescope, local) {
       io.print_error("smear: {telescope.mount.name}.log: {warning}")
     }
   }

@@ -74,11 +74,12 @@ test "each owner gets a report on their own mounts" {
 
 test "what's wrong in a log is printed, and isn't a failure" {
   Env.arguments = ["report", "ranch.json", "night"]
-  Fs.write_file("night/B1.log", "oops\n{at(0)} dither 10s\n")
+  Fs.write_file("night/B1.log", "oops\n{at(0)} dither 10s\n{at(5)} end\n{at(9)} end\n")
   expect main() == 0
   expect Stderr.bytes.utf8_lossy() == `
     smear: B1.log: 1 line skipped, starting at line 1: it doesn't begin with a time such as 2027-01-09T03:00:00Z
     smear: B1.log: 1 damaged shift took the usual settling time, at line 2
+    smear: B1.log: 2 ends with no start, the first at 02:00:05
 
     `
 }

@@ -24,7 +24,7 @@ pub fn for_owner(owner: Str, night: Night, errors: [Text?], local: Zone) -> Text
     lines.push("")
     lines.append(minutes_section(telescope.mount.name, Breakdown.of(night.verdicts[mount])))
     if errors[mount] is some(error) { lines.push("  Warning: can't read the log: {error}") }
-    for warning in words.warnings(telescope) { lines.push("  Warning: {warning}") }
+    for warning in words.warnings(telescope, local) { lines.push("  Warning: {warning}") }
     lines.append(fit_section(night, mount))
     lines.append(losses_section(night, mount, local))
   }

@@ -1,4 +1,5 @@
 // Wording that the screen and the owners' reports share.
+import zone { Zone }
 import ./fit { Fit, Wave, turns_to_blame }
 import ./night { Verdict }
 import ./ranch { Mount }
@@ -44,7 +45,7 @@ pub fn drift(fit: Fit) -> Text {
 }
 
 // Returns a line for each kind of thing that's wrong in a mount's log.
-pub fn warnings(telescope: Telescope) -> List<Text> {
+pub fn warnings(telescope: Telescope, local: Zone) -> List<Text> {
   var found = List<Text>()
   if telescope.skipped() is some(skipped) { found.push(skipped.describe()) }
 
@@ -54,6 +55,13 @@ pub fn warnings(telescope: Telescope) -> List<Text> {
     noun = if damaged.size == 1 { "line" } else { "lines" }
     numbers = damaged.map(number => "{number}").join(", ")
     found.push("{shifts} took the usual settling time, at {noun} {numbers}")
+  }
+
+  ends = telescope.log.lone_ends
+  if ends.first() is some(first) {
+    which = if ends.size == 1 { "at" } else { "the first at" }
+    time = local.format("%H:%M:%S", first)
+    found.push("{ends.size.with_noun("end", "ends")} with no start, {which} {time}")
   }
 
   found

@@ -11,7 +11,7 @@ pub data Scene { night: read Night, errors: [Text?], local: read Zone }
 // Returns what's wrong with a mount's log, if anything.
 pub fn Scene.warnings(self, mount: Size) -> List<Text> {
   if @errors[mount] is some(error) { return ["can't read {error}"] }
-  words.warnings(@night.telescopes[mount])
+  words.warnings(@night.telescopes[mount], @local)
 }
 
 const window_lengths = [5m, 15m, 30m, 1h, 2h, 4h, 8h, 16h, 24h]

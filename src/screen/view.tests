@@ -82,9 +82,12 @@ test "each kind of warning marks the mount, and has a line of its own" {
   expect frame_after("", night).text().contains("*M0")
 
   night.add_line(0, "oops")
+  night.add_line(0, end(1700).line())
+  night.refresh()
   screen = frame_after(each("1", "2", "3"), night).text()
   expect screen.contains("\n1 damaged shift took the usual settling time, at line 1618\n")
   expect screen.contains("\n1 line skipped, starting at line 1619")
+  expect screen.contains("\n1 end with no start, at 02:28:20\n")
 }
 
 test "the mount page has the fit, the neighbors' jolts and the latest sketches" {
