@@ -1,9 +1,10 @@
 // The owner's worked examples, from the lines of two logs to the reports. Their times are seconds
 // after 03:00 UTC.
+import math { tau }
 import zone { Zone }
 import ./helpers { at }
 import ./night { Night }
-import ./ranch { Mount, Ranch }
+import ./ranch { Gear, Mount, Ranch }
 import ./report
 
 fn line(second: Int, words: Str) -> Text { "{at(3600 + second)} {words}" }
@@ -23,9 +24,9 @@ fn exposure_of(readings: [Text]) -> List<Text> {
 fn calm() -> List<Text> { exposure_of(guiding(0, 300, _ => (0.0, 0.0))) }
 
 // Returns the night of Ann's A and Bo's B, which has to be the same live as the next morning.
-fn night_after(a: [Text], b: [Text] = []) -> Night {
+fn night_after(a: [Text], b: [Text] = [], gears: [Gear] = []) -> Night {
   mounts: List<Mount> = [
-    Mount { name: "A", owner: "Ann", east: 0.0, north: 0.0 },
+    Mount { name: "A", owner: "Ann", east: 0.0, north: 0.0, gears },
     Mount { name: "B", owner: "Bo", east: 4.0, north: 0.0 },
   ]
 
@@ -121,4 +122,19 @@ test "an end with no start gets a warning, until the start turns up" {
 
   (after, _) = reports(lines + [line(310, "start")])
   expect after.contains("A: 10.0 usable minutes of 10.0") and not after.contains("Warning")
+}
+
+// A has a worm that has yet to turn once, and its star swings this far each way once a minute.
+fn wobbling(ra: F64, dec: F64) -> Text {
+  lines = exposure_of(guiding(0, 300, second => {
+    swing = (tau * F64(second) / 60.0).sin()
+    (ra * swing, dec * swing)
+  }))
+
+  written(night_after(lines, gears: [Gear { name: "worm", period: 479.0 }])).0
+}
+
+test "a wobble is only too early to tell if it's in RA" {
+  expect wobbling(0.0, 3.0).contains("spoiled, cause unknown")
+  expect wobbling(3.0, 0.0).contains("spoiled, too early to tell why")
 }
