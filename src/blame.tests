@@ -1,3 +1,4 @@
+import math { tau }
 import random
 import ./helpers { at, padded, worm }
 import ./shape { Shape }
@@ -139,4 +140,25 @@ test "readings that add no time change neither the smear nor any cause's share" 
   for i, figure in figures_of(padded(readings, seed), turns, jolts) {
     expect figure.is_near(expected[i], 1e-6)
   }
+}
+
+test "nothing that the star does in Dec is ever put in doubt" (seed: u32) {
+  var rng = random.new(seed)
+  (size, period, slope) = (2.0 + 4.0 * rng.float(), 5.0 + 600.0 * rng.float(), 0.02 * rng.float())
+  ra_size = 4.0 * rng.float() * F64(rng.below(2))
+  (fit, jolts) = (fit_with(rng.below(4), ra_size), [jolt(40, 60)].first_items(rng.below(2)))
+  readings = exposure_of(second => {
+    (ra_size * worm(second), size * (tau * F64(second) / period).sin() + slope * F64(second))
+  })
+
+  direction = Shape.of(readings).direction
+  only_ra = readings.map(reading => Reading { ..reading, dec: 0.0 })
+  expected = Evidence { readings: only_ra, fit, jolts, gusts: [] }.parts(direction).doubtful
+  parts = Evidence { readings, fit, jolts, gusts: [] }.parts(direction)
+  for i, value in parts.doubtful {
+    expect value.is_near(expected[i], 1e-9)
+    expect (value + parts.gears[i] + parts.drift[i] + parts.rest[i]).is_near(parts.motion[i], 1e-9)
+  }
+
+  expect ra_size > 0.0 or cause_of(readings, fit, jolts) is not :too_early
 }
