@@ -59,7 +59,8 @@
   it, on the screen or in a report, may be a little behind the last reading.
 - What may be a gear's doing before its third turn is "too early to tell", counts as unexplained,
   and stays so. A gear is slow if it turns less than twice in the exposure. Until each slow gear has
-  turned once, drift in RA and the other slow gears are too early to tell as well.
+  turned once, drift in RA and the other slow gears are too early to tell as well. Only motion in RA
+  can be.
 - A jolt is a sudden move of over four times the star's usual wander, which takes it off its course
   by more than the tolerance. It has to be larger just after readings were missed. A gust that
   builds slowly may not be a jolt. A large error of a gear that turns in under 20 readings may be

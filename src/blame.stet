@@ -111,7 +111,13 @@ pub fn Evidence.parts(self, direction: Point) -> Parts {
   unexplained = minus(motion, plus(plus(gears, doubtful), drift))
   wind = @gust_motion(weights, unexplained)
   var rest = minus(unexplained, wind)
-  if is_unsure and @jolts.is_empty() { (doubtful, rest) = (plus(doubtful, rest), nothing) }
+  if is_unsure and @jolts.is_empty() {
+    // No gear moves the star in Dec, so what's left there stays unexplained.
+    in_dec = centered(@readings, weights, @readings.map(reading => reading.dec * direction.dec))
+    dec_rest = minus(in_dec, drift)
+    (doubtful, rest) = (plus(doubtful, minus(rest, dec_rest)), dec_rest)
+  }
+
   Parts { weights, motion, gears, drift, wind, doubtful, rest }
 }
 
