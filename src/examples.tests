@@ -138,3 +138,16 @@ test "a wobble is only too early to tell if it's in RA" {
   expect wobbling(0.0, 3.0).contains("spoiled, cause unknown")
   expect wobbling(3.0, 0.0).contains("spoiled, too early to tell why")
 }
+
+test "a shared push just after missed readings is still a gust" {
+  // The reading before the push is this many seconds before it. Past 30, nobody watched the move.
+  for gap in 2..=30 by 2 {
+    lines = exposure_of(
+      guiding(0, 222 - gap, _ => (0.0, 0.0))
+        + guiding(220, 300, second => (if second < 250 { 5.0 } else { 0.0 }, 0.0))
+    )
+
+    (ann, bo) = reports(lines, lines)
+    expect ann.contains("spoiled by wind") and bo.contains("spoiled by wind")
+  }
+}

@@ -139,3 +139,14 @@ test "a push is found however soon it follows another" {
     detector_after([], second => if 300 <= second < 340 or second == again { 4.0 } else { 0.0 })
   expect detector.kicks() == [at(300), at(again)]
 }
+
+test "early in the night, a push after missed readings has to be larger, but is still found" {
+  (size, count) = each((5.0, 0), (20.0, 1))
+  var detector = Detector.new(1.0)
+  for second in 0..=40 {
+    _ = detector.add(Reading { at: at(second), ra: 0.2 * F64(second % 2), dec: 0.0 })
+  }
+
+  _ = detector.add(Reading { at: at(50), ra: size, dec: 0.0 })
+  expect detector.jolts.size == count
+}
