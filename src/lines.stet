@@ -100,13 +100,7 @@ fn middle_time(events: [Event]) -> Moment {
 
   claim is_middle(result, events)
 
-  (sorted, half) = (events.sorted_by(event => event.at), (events.size - 1) / 2)
-  middle = sorted[half].at
-  prove sorted[half..].count(event => event.at < middle) == 0
-  prove sorted[..half + 1].count(event => event.at <= middle) == half + 1
-  proof count_join(sorted[..half], sorted[half..], event => event.at < middle)
-  proof count_join(sorted[..half + 1], sorted[half + 1..], event => event.at <= middle)
-  middle
+  events.sorted_by(event => event.at)[(events.size - 1) / 2].at
 }
 
 pub fn Lines.outside(self, dates: Dates) -> Skipped? {

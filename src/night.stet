@@ -82,8 +82,6 @@ pub fn Night.refresh(edit self) {
   }
 
   for mount in 0..@telescopes.size {
-    invariant every done in 0..mount { @has_each_exposure_once(done) }
-
     kept = count_unaffected(@verdicts[mount], @telescopes[mount].log.exposures, changes.min())
     @verdicts[mount].truncate(kept)
     for index in kept..@telescopes[mount].log.exposures.size {

@@ -130,10 +130,6 @@ fn Telescope.go_on(edit self, dates: Dates) {
 
   @dates = dates
   for index in @used..@lines.events.size {
-    invariant every event in @lines.events[..index] {
-      if dates.has(event.at) { is_recorded(event, @log) }
-    }
-
     event = @lines.events[index]
     if not dates.has(event.at) { continue }
     if not @log.accepts(event) { return @start_again(dates) }

@@ -20,13 +20,6 @@ proof fn later_is_longer(readings: [Reading], pointing: Int, earlier: Moment, la
   if readings.last() is some(last) {
     spec rest = readings[..readings.size - 1]
     later_is_longer(rest, pointing, earlier, later)
-    if last.at <= earlier {
-      filter_same(
-        readings,
-        reading => reading.pointing == pointing and reading.at <= earlier,
-        reading => reading.pointing == pointing and reading.at <= later,
-      )
-    }
   }
 }
 

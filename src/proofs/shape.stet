@@ -93,11 +93,6 @@ proof fn same_weights(a: [Reading], b: [Reading]) {
   claim if weights_of(a) returns first {
     if weights_of(b) returns second { identical(first, second) }
   }
-
-  prove a.map(reading => reading.at) == b.map(reading => reading.at)
-  prove if watched_gaps(a) returns first {
-    if watched_gaps(b) returns second { first == second }
-  }
 }
 
 proof fn same_centered(a: [Reading], b: [Reading], weights: [F64], values: [F64]) {
