@@ -32,9 +32,9 @@ pub fn Lines.new() -> Lines { Lines {} }
 pub fn Lines.add(edit self, line: [u8], usual_settle: Duration) {
   claim if events.parse(line, usual_settle) returns some(parsed) {
     identical(@events, old @events + [parsed.event])
+  } else {
+    identical(@events, old @events)
   }
-
-  claim identical(@events.first_items((old @events).size), old @events)
 
   found = events.parse(line, usual_settle) catch mistake {
     line_number = @events.size + @others.size + 1
