@@ -23,7 +23,7 @@ pub table Mistake | message: Str {
   bad_time        | "it doesn't begin with a time such as 2027-01-09T03:00:00Z"
   bad_action      | "expected guide RA DEC, start, end, dither or slew"
   bad_offset      | "RA and DEC have to be arcseconds, from -648000 to 648000"
-  other_night     | "its time is over a day from the middle of the log"
+  other_night     | "it's over a day from the log's middle"
 }
 
 // Programs on Windows often begin a file with this.
