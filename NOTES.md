@@ -1,21 +1,9 @@
 # Notes
 
 ## Open questions about the spec
-- **How far does "judged solely on its own readings" reach?** A worm gear takes longer to turn once
-  than most exposures last, so no exposure could show several turns by itself, and a gust is only
-  known from the neighbors. So an exposure's smear, its sketch and whether it's spoiled come from
-  its own readings alone. Naming the cause splits up those same readings, with three facts from
-  outside: the gears' waves and the mount's jolts, both as they were known when it ended, and which
-  of those jolts the neighbors shared.
-- **Is an exposure usable if it went mostly on a shift?** No: rule 6 holds of its whole length. It's
-  "not judged", however the star behaved in the rest, so the shift still isn't a fault (rule 1).
-- **Does rule 7 cover a log that's edited in place?** Not if the edit keeps its length and is before
-  the last 128 bytes, as from `dither 10` to `dither 30`. `watch` then has to be started again. To
-  notice, it would have to read every log in full each second.
-- **How many turns are "several"?** Three.
-- **What's in a log?** The spec gives no format, so README.md defines one.
-- **How do owners receive their breakdown?** The program writes a file for each owner. Sending it
-  is left to the ranch.
+- **Does rule 1 cover a shift whose own date is wrong?** No: its line is skipped with a warning,
+  like any other that's over a day from the middle, so its jump counts against the mount. It could
+  instead take the time of the line before it.
 
 ## Rules that must always hold
 1. A shift that I asked for, and its settling time, never count against my mount, even if that time
@@ -31,10 +19,14 @@
 
 ## Other rules
 **Judging**
+- An exposure's own readings decide its smear, its sketch and its grade. Outside facts only name the
+  cause: the gears' waves and the mount's jolts, both as they were known when it ended, and which
+  kicks the neighbors shared.
 - An exposure has the reading at its start, and not the one at its end.
 - It's only judged if it has three readings, and the star was watched for over half of its whole
   length, and for three quarters of what's left after shifts. A gap of over 30 seconds between
   readings isn't watched time, and nor is one with a shift in it.
+- So one that went mostly on a shift is "not judged", however the star behaved in the rest.
 - Each reading counts for half of the watched time between it and the exposure's readings on each
   side. Readings with the same time share that equally, so one with no watched time beside it counts
   for nothing. The center, the smear, the sketch and the causes' shares all use these weights. The
@@ -51,8 +43,8 @@
   gears, drift or wind, it's unexplained.
 - Mounts are taken to be equatorial, so gears only move the star in RA. Each gear is one sine wave,
   so list a harmonic as another gear.
-- Turns are counted in watched time, and each quarter of a turn has to have been seen as often. So a
-  gear that turns within about four readings may never be counted.
+- "Several" turns are three. They're counted in watched time, and each quarter of a turn has to have
+  been seen as often. So a gear that turns within about four readings may never be counted.
 - The count starts again after a slew, or a silence longer than the fit remembers. That's four turns
   of the slowest gear, and at least 20 minutes.
 - The fit is brought up to date every 20 seconds, and takes only calm readings. So what's shown of
@@ -74,17 +66,19 @@
   otherwise two. The mounts' clocks have to agree to within a few seconds.
 
 **Files and times**
+- A log has the format that README.md gives. Each owner's report is a file, and sending it is left
+  to the ranch.
 - Lines may come out of order. A bad line is skipped, with a warning.
 - A log's night is that of the middle time among its readable lines, or the earlier of two. Lines
-  over a day from that time are skipped too, wherever they stand, and never reach a heading or "now".
-  In `watch`, they come back if later lines move the middle.
+  over a day from that time are skipped too, wherever they stand, and never reach a heading or
+  "now". In `watch`, they come back if later lines move the middle.
 - A line with a good time and then the word `dither` or `slew` is a shift, whatever follows. If the
   rest can't be read, it takes the mount's `settle`, and one warning lists all such lines.
 - Lines with the same time are taken in the order of the file, with two exceptions. Shifts come
   first. And while an exposure is open, a `start` and an `end` mean that it ended as the next began,
   whichever is written first.
-- An `end` that ends no exposure adds no minutes, since its length can't be known. A warning says how
-  many there were and when the first was, until their `start`s turn up. A repeated `end` is one too.
+- An `end` that ends no exposure, such as a repeated one, adds no minutes. A warning says how many
+  there were and when the first was, until their `start`s turn up.
 - Warnings are in the report, on standard error and on the screen, and leave the exit code at 0.
 - A missing log means that the mount isn't in use. One that's replaced or cut short is read again.
 - `watch` waits for a line's line break, but `report` takes a last line without one.

@@ -50,18 +50,22 @@ NOTES.md has the finer rules.
 ## Limits
 - A log's night is that of its middle time. If a mount's clock is days out for most of a log, the
   lines with the right date are the ones that are skipped, and the wrong date reaches every heading.
+- `watch` misses an edit that keeps a log's length, as from `dither 10` to `dither 30`, and then has
+  to be started again.
+- A neighbor that always shakes is always a witness to a gust.
+- A fast gear's error that appears on two neighbors at once can pass for a gust.
 
 ## What's proved
 The numbers are those of the rules in NOTES.md. The proofs begin once a line has been parsed, and
 end before anything is printed. Those about a verdict hold as it's worked out: that one which is
 kept stays up to date is only tested.
 
-1. **Shifts.** No reading that's kept for judging, fitting or plotting was taken during a logged
-   shift or its settling, however late the shift's line came. Every other reading within a day of
-   the log's middle time is kept, with its time, RA and Dec. An exposure's shifting time is exactly
-   the part of it that shifts cover, and isn't a fault. The first reading after a shift is never a
-   jolt. That the jump stays out of the smear and the fit is only tested, and so is that a damaged
-   shift's line is read as a shift.
+1. **Shifts.** No reading that's kept for judging, fitting or plotting was taken during one of the
+   night's shifts or its settling, however late the shift's line came. Every other reading within a
+   day of the log's middle time is kept, with its time, RA and Dec. An exposure's shifting time is
+   exactly the part of it that shifts cover, and isn't a fault. The first reading after a shift is
+   never a jolt. That the jump stays out of the smear and the fit is only tested, and so is that a
+   damaged shift's line is read as a shift.
 2. **Gears.** A gear is only blamed if the log's readings from before the exposure's end cover three
    of its periods in watched time, with no slew between any of them and the last. Watched time
    leaves out gaps of over 30 seconds, and gaps with a shift in them. That each quarter of the turn
@@ -72,35 +76,37 @@ kept stays up to date is only tested.
    smear or the grade, but the cause does use facts from outside (see NOTES.md). That what its own
    star did after its end doesn't change the cause is only tested.
 4. **Wind.** It's only blamed if one of the exposure's readings was in a jolt, and one of that
-   jolt's kicks, from before the exposure's end, came within 4 seconds of a neighbor's. Each gust that an
-   exposure is given begins with such a shared kick. A mount's neighbors are exactly the other mounts
-   within `neighbor_distance`. Finding the jolts and their kicks, that a gust begins at the *first*
-   shared kick and is all that the wind's share counts, and needing two witnesses in a crowd, are
-   only tested.
+   jolt's kicks, from before the exposure's end, came within 4 seconds of a neighbor's. Each gust
+   that an exposure is given begins with such a shared kick. A mount's neighbors are exactly the
+   other mounts within `neighbor_distance`. Finding the jolts and their kicks, that a gust begins at
+   the *first* shared kick and is all that the wind's share counts, and needing two witnesses in a
+   crowd, are only tested.
 5. **Minutes.** An exposure runs from its `start` to the next `start` or `end`, overlaps no other,
-   and has exactly one verdict. An `end` is noted for a warning exactly when no exposure was open.
-   A breakdown adds up to the exposures' length, with shifting time on
-   its own line, and gives a fault only the exposures that were blamed on it. Each rounded figure is
-   less than a tenth of a minute from its true time, and they add up to the whole, to the nearest
-   tenth. Printing them is only tested, and so is that lines which come out of order never add an
-   exposure or a reading twice.
+   and has exactly one verdict. An `end` is noted for a warning exactly when no exposure was open. A
+   breakdown adds up to the exposures' length, with shifting time on its own line, and gives a fault
+   only the exposures that were blamed on it. Each rounded figure is less than a tenth of a minute
+   from its true time, and they add up to the whole, to the nearest tenth. Printing them is only
+   tested, and so is that lines which come out of order never add an exposure or a reading twice.
 6. **Usable.** An exposure is judged exactly when it has three readings, and the star was watched
    for over half of its length and three quarters of what's left after shifts. Then it's usable if
    its smear is within the tolerance, and spoiled if it's over. Only one that ended adds usable
    minutes. The arithmetic of the smear, with its weights, is only tested.
+7. **Live and next morning.** This is only tested, as below.
 8. **Wrong dates.** A log's night has exactly its readable lines that are within a day of their
    middle time, and the others are counted as skipped. If over half of them were written in one day,
    all of those are kept. A log's first and latest times, from which the headings and "now" are
    taken, are those of lines in its night. The line number in the warning is only tested.
 
 ## What's only tested
-- **Rule 7.** On generated logs, the verdicts are the same however the lines arrive.
+- **Rule 7.** On generated logs, the verdicts and warnings are the same however the lines arrive.
 - **From the lines to the report.** On generated nights, the exposures, smears, grades and printed
   minutes match a plain model's (src/model.tests), and no grade or cause changes with what the star
   does in a shift.
+- **The owner's worked examples** are in src/examples.tests, each run live and as the next morning.
 - **Whether the *right* cause is named,** or any cause at all. That's checked against made-up nights
   with known faults, and not yet against real logs. On generated ones, drift and a slow worm are
-  never a jolt, and a bad worm is never put down to drift or another gear.
+  never a jolt, and a bad worm is never put down to drift or another gear. Motion in Dec is never
+  "too early to tell", and readings that add no time change no cause's share.
 - Reading the files, the arithmetic of the fit, and the screen.
 
 That events reach a log in order, and that a smear isn't NaN, are checked at run time.
