@@ -1,27 +1,32 @@
 # Notes
 
 ## Open questions about the spec
-- **Does rule 1 cover a shift whose own date is wrong?** No: its line is skipped with a warning,
-  like any other that's over a day from the middle, so its jump counts against the mount. It could
-  instead take the time of the line before it.
+- **Should rough air that sets in all at once stay a jolt?** It does, since rough air only takes
+  what's outside jolts, and a jolt lasts for as long as its kicks do. So it's the wind if a neighbor
+  shared a kick, and otherwise unexplained. A jolt could instead end after some minutes.
+- **In "2 of 4 neighbors", who are the 4?** Those that have a flutter in that minute, since they
+  decide whether it's rough. It could instead be all that are in reach.
 
 ## Rules that must always hold
 1. A shift that I asked for, and its settling time, never count against my mount, even if that time
-   can't be read.
+   can't be read. But a shift whose own date is wrong is skipped with a warning, like any such line.
 2. My gear is never blamed until it has been watched through three complete turns.
 3. Nothing that the star did before my exposure started, or after it ended, spoils it or saves it.
 4. The wind is only blamed when a neighbor was jolted at the same moment.
 5. My breakdown counts every minute that my shutter was open, once.
 6. An exposure is never called usable unless the star was watched for most of it.
-7. The verdicts and warnings are the same whether the logs are watched as they grow or read the next
-   morning.
+7. The verdicts, spells and warnings are the same whether the logs are watched as they grow or read
+   the next morning.
 8. One line that's days out never costs me my night.
+9. Rough air is only blamed if a neighbor's star shook too, in the same minute and during my
+   exposure.
+10. Rough air only names a cause, and never changes a smear, a grade or my usable minutes.
 
 ## Other rules
 **Judging**
 - An exposure's own readings decide its smear, its sketch and its grade. Outside facts only name the
   cause: the gears' waves and the mount's jolts, both as they were known when it ended, and which
-  kicks the neighbors shared.
+  kicks and flutter the neighbors shared.
 - An exposure has the reading at its start, and not the one at its end.
 - It's only judged if it has three readings, and the star was watched for over half of its whole
   length, and for three quarters of what's left after shifts. A gap of over 30 seconds between
@@ -40,7 +45,7 @@
 
 **Blaming**
 - All of a spoiled exposure goes to whatever has the largest share of its smear. If that's none of
-  gears, drift or wind, it's unexplained.
+  gears, drift, wind or rough air, it's unexplained. Rough air loses a tie.
 - Mounts are taken to be equatorial, so gears only move the star in RA. Each gear is one sine wave,
   so list a harmonic as another gear.
 - "Several" turns are three. They're counted in watched time, and each quarter of a turn has to have
@@ -64,6 +69,30 @@
   between two readings, and a jolt has one or more.
 - A gust needs one neighbor to share it if at most three were being watched at that moment, and
   otherwise two. The mounts' clocks have to agree to within a few seconds.
+
+**Rough air**
+- A reading's flutter is its distance, in RA and Dec together, from where steady motion between the
+  readings on each side would put the star. It has none unless both gaps are watched time. Readings
+  with the same time count as one, at their mean.
+- A mount's flutter in a clock minute is the middle one of that minute's, or the lower of two. With
+  fewer than three, it has none.
+- A minute is rough if my flutter is over my tolerance, and it's shared by at least one neighbor,
+  and by at least half of those that have a flutter then. A neighbor shares it if its flutter is
+  over *my* tolerance, and at least half of mine. Its shutter needn't be open.
+- For an exposure's cause, all this is worked out only from the readings between its start and end,
+  the neighbors' too. Spells, `~` and the mount page go by the whole night's, so they may disagree
+  with a verdict about a minute at its edge.
+- In rough minutes and outside jolts, rough air takes the quick part of what's otherwise unexplained
+  or too early to tell. That's how far it departs from its own average over 15 seconds each way.
+  Gears that can be blamed, drift and gusts keep their shares.
+- That average uses the readings' weights, and takes in those exactly 15 seconds away. It stops at a
+  shift or a jolt, so that neither's jump passes for rough air.
+- Wind and rough air count together in saying what cost the most.
+- Rough minutes make one spell if at most 10 minutes pass from the end of one to the start of the
+  next, whether or not an exposure was open. The report gives each spell's start, end and largest
+  flutter among its rough minutes.
+- A `~` never hides a cause's letter, a gust or a jolt. The mount page gives the flutter of the
+  latest minute in view that has one.
 
 **Files and times**
 - A log has the format that README.md gives. Each owner's report is a file, and sending it is left
