@@ -113,16 +113,22 @@ data Sighting { at: Moment, ra: F64, dec: F64, shifts: Int, light: F64 = 0.0 }
 
 pub data Expected { smear: F64, grade: Grade, shifting: Int }
 
-pub fn expected_of(events: [Event], exposure: Exposure, tolerance: F64) -> Expected {
+fn sightings(events: [Event], from: Moment, to: Moment) -> List<Sighting> {
   shifts = events.filter(event => event.action is :shift(_, _))
   var seen = List<Sighting>()
   for event in events {
     :guide(ra, dec) = event.action else continue
-    if exposure.start <= event.at < exposure.end and not is_excused(shifts, event.at) {
+    if from <= event.at < to and not is_excused(shifts, event.at) {
       seen.push(Sighting { at: event.at, ra, dec, shifts: shifts_by(shifts, event.at) })
     }
   }
 
+  seen
+}
+
+pub fn expected_of(events: [Event], exposure: Exposure, tolerance: F64) -> Expected {
+  shifts = events.filter(event => event.action is :shift(_, _))
+  var seen = sightings(events, exposure.start, exposure.end)
   var watched = 0, shifting = 0
   for second in exposure.start.seconds()..exposure.end.seconds() {
     middle = Moment.from_seconds(second) + 500ms
@@ -182,4 +188,37 @@ fn rms(offsets: [Sighting], angle: F64) -> F64 {
   (cosine, sine) = (angle.cos(), angle.sin())
   squares = offsets.sum(offset => offset.light * (offset.ra * cosine + offset.dec * sine).powi(2))
   (squares / offsets.sum(offset => offset.light)).sqrt()
+}
+
+fn mean_at(seen: [Sighting], time: Moment) -> (F64, F64) {
+  tied = seen.filter(sighting => sighting.at == time)
+  (tied.sum(each => each.ra) / F64(tied.size), tied.sum(each => each.dec) / F64(tied.size))
+}
+
+// Returns each minute that has a flutter, and its size, going by the lines between these times.
+pub fn flutters_in(events: [Event], from: Moment, to: Moment) -> List<(Moment, F64)> {
+  seen = sightings(events, from, to)
+  var minutes = Map<Int, Map<Moment, F64>>()
+  for middle in seen {
+    before = seen.last_where(sighting => sighting.at < middle.at) else continue
+    after = seen.first_where(sighting => sighting.at > middle.at) else continue
+    (early, late) =
+      ((middle.at - before.at).float_seconds(), (after.at - middle.at).float_seconds())
+    if early > 30.0 or late > 30.0 or before.shifts != after.shifts { continue }
+
+    (a, b, c) = (mean_at(seen, before.at), mean_at(seen, middle.at), mean_at(seen, after.at))
+    ra = b.0 - (late * a.0 + early * c.0) / (early + late)
+    dec = b.1 - (late * a.1 + early * c.1) / (early + late)
+    minutes.get_or_insert(middle.at.seconds() / 60, Map()).put(middle.at, ra.hypot(dec))
+  }
+
+  var found = List<(Moment, F64)>()
+  for minute, flutters in minutes {
+    var sizes = flutters.values().sorted_by(size => size)
+    if sizes.size < 3 { continue }
+    while sizes.size > 2 { sizes = sizes[1..sizes.size - 1] }
+    found.push((Moment.from_seconds(60 * minute), sizes[0]))
+  }
+
+  found
 }

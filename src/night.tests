@@ -1,6 +1,7 @@
 import math { tau }
 import random
 import ./events { Event }
+import ./flutter
 import ./helpers { at, dither, end, exposures, guide, night_of, readings, slew, start, worm }
 import ./model {
   expected_of, exposures_in, is_excused, rough_logs, rough_night, rough_ranch, shifts_by,
@@ -364,5 +365,7 @@ test "at every refresh, the verdicts are those of the lines so far, put in order
     live.refresh()
     so_far = List.filled_by(3, i => logs[i][..delivered[i]].sorted_by(event => event.at))
     expect live.verdicts == rough_night(so_far).verdicts
+    telescope = live.telescopes[mount]
+    expect telescope.flutters == flutter.by_minute(telescope.log.readings)
   }
 }

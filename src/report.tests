@@ -1,5 +1,6 @@
 import random
 import ./events { Event }
+import ./flutter
 import ./helpers { at, dither, end, exposures, log_of, night_of, readings, start, worm }
 import ./model { are_in_night, expected_of, exposures_in, rough_logs, rough_night }
 
@@ -146,6 +147,7 @@ test "at every refresh, a report is that of the lines within a day of the middle
 
     (report, morning) = (report_on(live), rough_night([written, logs[1], logs[2]]))
     expect live.telescopes[0].log == log_of(kept)
+    expect live.telescopes[0].flutters == flutter.by_minute(log_of(kept).readings)
     expect live.verdicts == morning.verdicts and report == report_on(morning)
     if is_kept.find(false) is some(first) {
       count = (written.size - kept.size).with_noun("line", "lines")

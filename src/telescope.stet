@@ -1,6 +1,7 @@
-// Turns the lines of one mount's log into its readings, jolts and fits.
+// Turns the lines of one mount's log into its readings, jolts, flutters and fits.
 import ./events { Event }
 import ./fit { Fit }
+import ./flutter { Flutter }
 import ./history { History, micros_on_target }
 import ./jolts { Detector, Jolt }
 import ./lines { Dates, Lines, Skipped }
@@ -19,6 +20,7 @@ pub type Telescope {
   other_nights: Skipped? = none,
 
   pub readonly detector: Detector,
+  pub readonly flutters: List<Flutter> = [],
   history: History,
 }
   // However late a shift's line came, no reading from its time is left in the log.
@@ -112,7 +114,9 @@ pub fn Telescope.catch_up(edit self) -> Moment? {
   added = earliest_of(@lines.events[@used..], time => dates.has(time))
   if moved is none { @go_on(dates) } else { @start_again(dates) }
   @used = @lines.events.size
-  [moved, added].filter_map(time => time).min()
+  changed_at = try [moved, added].filter_map(time => time).min()
+  flutter.update(edit @flutters, @log.readings, changed_at)
+  changed_at
 }
 
 fn earliest_of(events: [Event], is_wanted: fn(Moment) -> Bool) -> Moment? {

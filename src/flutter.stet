@@ -1,0 +1,57 @@
+// Measures how much one mount's star shakes from each reading to the next.
+import sorted
+import ./log { Reading, longest_gap }
+
+// With fewer flutters than this, a minute has none.
+const fewest_flutters = 3
+
+// A mount's flutter in the clock minute that begins at `minute`, in arcseconds.
+pub data Flutter { minute: Moment, size: F64 }
+
+// Returns the readings with those that share a time made into one, at their mean.
+fn merged(readings: [Reading]) -> List<Reading> {
+  readings.chunks_by(reading => reading.at).map(tied => Reading {
+    ..tied[0],
+    ra: tied.sum(reading => reading.ra) / F64(tied.size),
+    dec: tied.sum(reading => reading.dec) / F64(tied.size),
+  })
+}
+
+// Returns how far a reading is from where steady motion between these two would put the star.
+fn departure(before: Reading, reading: Reading, after: Reading) -> F64 {
+  share = (reading.at - before.at).float_seconds() / (after.at - before.at).float_seconds()
+  ra = reading.ra - (before.ra + (after.ra - before.ra) * share)
+  dec = reading.dec - (before.dec + (after.dec - before.dec) * share)
+  ra.hypot(dec)
+}
+
+// Returns the flutter of each minute that has one, in order, going by these readings alone.
+pub fn by_minute(readings: [Reading]) -> List<Flutter> {
+  seen = merged(readings)
+  var found = List<Flutter>(), sizes = List<F64>(), done = 0
+  for run in seen.chunks_by(reading => reading.at.round_down(1m)) {
+    sizes.clear()
+    for i in max(done, 1)..min(done + run.size, seen.size - 1) {
+      if seen[i].follows(seen[i - 1]) and seen[i + 1].follows(seen[i]) {
+        sizes.push(departure(seen[i - 1], seen[i], seen[i + 1]))
+      }
+    }
+
+    done += run.size
+    if sizes.size < fewest_flutters { continue }
+    middle = (sizes.size - 1) / 2
+    sorted.select_nth(edit sizes, middle, (a, b) => a < b)
+    found.push(Flutter { minute: run[0].at.round_down(1m), size: sizes[middle] })
+  }
+
+  found
+}
+
+// Brings a log's flutters up to date, if its readings from before `changed_at` are as they were.
+pub fn update(edit flutters: List<Flutter>, readings: [Reading], changed_at: Moment) {
+  // A reading bears on the flutters of those on each side of it.
+  from = (changed_at - longest_gap).round_down(1m)
+  needed = readings[readings.partition_point(reading => reading.at < from - longest_gap)..]
+  flutters.truncate(flutters.partition_point(flutter => flutter.minute < from))
+  flutters.append(by_minute(needed).filter(flutter => flutter.minute >= from))
+}
