@@ -55,3 +55,14 @@ pub fn update(edit flutters: List<Flutter>, readings: [Reading], changed_at: Mom
   flutters.truncate(flutters.partition_point(flutter => flutter.minute < from))
   flutters.append(by_minute(needed).filter(flutter => flutter.minute >= from))
 }
+
+pub fn size_in(flutters: [Flutter], minute: Moment) -> F64? {
+  found = try flutters.get(flutters.partition_point(flutter => flutter.minute < minute))
+  if found.minute == minute { found.size } else { none }
+}
+
+// Returns the flutters of the minutes that overlap the time from `start` up to `end`.
+pub fn between(flutters: [Flutter], start: Moment, end: Moment) -> [Flutter] {
+  later = flutters[flutters.partition_point(flutter => flutter.minute + 1m <= start)..]
+  later[..later.partition_point(flutter => flutter.minute < end)]
+}

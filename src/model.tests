@@ -56,8 +56,36 @@ fn rough_log(edit rng: Rng, pushes: [Int]) -> List<Event> {
   events
 }
 
-pub fn rough_night(logs: [List<Event>]) -> Night {
-  var night = Night.new(rough_ranch())
+// Five mounts in a row, each within reach of two on each side.
+pub fn shaky_ranch() -> Ranch {
+  mounts = List.filled_by(5, i => Mount {
+    ..rough_ranch().mounts[i % 3],
+    name: "M{i}",
+    east: 5.0 * F64(i),
+    north: 0.0,
+  })
+
+  Ranch { ..rough_ranch(), mounts }
+}
+
+// Returns a rough log for each of those, in air that changes every 100 seconds. Some mounts feel it
+// less than others.
+pub fn shaky_logs(seed: u32) -> List<List<Event>> {
+  var rng = random.new(seed)
+  seeing = List.filled_by(length / 100, _ => 4.0 * rng.float())
+  gust = rng.below(length)
+  List.filled_by(5, _ => {
+    felt = [0.3, 0.7, 1.0, 1.0][rng.below(4)]
+    rough_log(edit rng, [gust, rng.below(length)]).map(event => {
+      :guide(ra, dec) = event.action else return event
+      size = felt * seeing[(event.at - at(0)).seconds() / 100]
+      Event { ..event, action: :guide(ra + size * rng.normal(), dec + size * rng.normal()) }
+    })
+  })
+}
+
+pub fn rough_night(logs: [List<Event>], ranch: Ranch = rough_ranch()) -> Night {
+  var night = Night.new(ranch)
   for mount, events in logs {
     for event in events { night.add_line(mount, event.line()) }
   }
@@ -221,4 +249,24 @@ pub fn flutters_in(events: [Event], from: Moment, to: Moment) -> List<(Moment, F
   }
 
   found
+}
+
+// Returns the rough minutes of a mount on the shaky ranch, with their flutters.
+pub fn rough_minutes_in(
+  logs: [List<Event>],
+  mount: Size,
+  from: Moment,
+  to: Moment,
+) -> List<(Moment, F64)> {
+  tolerance = shaky_ranch().mounts[mount].tolerance
+  var theirs = List<(Moment, F64)>()
+  for other, events in logs {
+    if 1 <= (other - mount).abs() <= 2 { theirs.append(flutters_in(events, from, to)) }
+  }
+
+  flutters_in(logs[mount], from, to).filter(((minute, mine)) => {
+    sizes = theirs.filter(pair => pair.0 == minute).map(pair => pair.1)
+    against = sizes.count(size => size <= tolerance or 2.0 * size < mine)
+    mine > tolerance and against < sizes.size and against <= sizes.size - against
+  })
 }

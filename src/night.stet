@@ -1,5 +1,7 @@
 // One night on the whole ranch: every mount's log, and a verdict on each of its exposures.
+import ./air { Air, Spell }
 import ./blame { Cause, Evidence }
+import ./flutter
 import ./jolts { Jolt, Stray }
 import ./log { Exposure, Log }
 import ./ranch { Ranch, are_within }
@@ -268,6 +270,22 @@ pub fn Night.disturbances(self, mount: Size, start: Moment, end: Moment) -> List
   }
 
   found
+}
+
+// Returns the minutes that overlap this time, going by all of the night's readings.
+pub fn Night.air_between(self, mount: Size, start: Moment, end: Moment) -> Air {
+  Air {
+    tolerance: @telescopes[mount].mount.tolerance,
+    mine: flutter.between(@telescopes[mount].flutters, start, end),
+    theirs: @neighbors[mount].map(other => {
+      copy flutter.between(@telescopes[other].flutters, start, end)
+    }),
+  }
+}
+
+pub fn Night.spells(self, mount: Size) -> List<Spell> {
+  (first, latest) = @span() else return []
+  @air_between(mount, first, latest).spells()
 }
 
 // Returns the times of the first and the latest event in any log.

@@ -1,6 +1,7 @@
 // The nightly breakdown that each owner receives.
 import io
 import zone { Zone }
+import ./air { Spell }
 import ./breakdown { Breakdown }
 import ./night { Night }
 import ./words
@@ -23,6 +24,7 @@ pub fn for_owner(owner: Str, night: Night, errors: [Text?], local: Zone) -> Text
     if telescope.mount.owner != owner { continue }
     lines.push("")
     lines.append(minutes_section(telescope.mount.name, Breakdown.of(night.verdicts[mount])))
+    for spell in night.spells(mount) { lines.push(spell_line(spell, local)) }
     if errors[mount] is some(error) { lines.push("  Warning: can't read the log: {error}") }
     for warning in words.warnings(telescope, local) { lines.push("  Warning: {warning}") }
     lines.append(fit_section(night, mount))
@@ -55,6 +57,11 @@ fn minutes_section(name: Str, breakdown: Breakdown) -> List<Text> {
   })
 
   lines
+}
+
+fn spell_line(spell: Spell, local: Zone) -> Text {
+  (start, end) = (local.format("%H:%M", spell.start), local.format("%H:%M", spell.end))
+  "  Rough air from {start} to {end}, flutter up to {words.arcseconds(spell.flutter)}"
 }
 
 fn fit_section(night: Night, mount: Size) -> List<Text> {

@@ -2,7 +2,10 @@ import random
 import ./events { Event }
 import ./flutter
 import ./helpers { at, dither, end, exposures, log_of, night_of, readings, start, worm }
-import ./model { are_in_night, expected_of, exposures_in, rough_logs, rough_night }
+import ./model {
+  are_in_night, expected_of, exposures_in, rough_logs, rough_minutes_in, rough_night, shaky_logs,
+  shaky_ranch,
+}
 
 test "a report gives the minutes, the likely cause and each loss" {
   // The worm goes bad as its third turn begins.
@@ -76,6 +79,36 @@ test "an exposure that's still open is listed as not counted" {
   night = night_of([[start(0)] + readings(0, 61, _ => 0.0)])
   report = for_owner("Ann", night, [none], Zone.new_utc())
   expect report.contains("0.0 usable minutes of 1.0") and report.contains("so far usable")
+}
+
+test "each spell gets a line under the breakdown, in order, even with no exposure" {
+  shaking = readings(0, 900, second => {
+    F64(second % 2) * if second < 120 { 3.0 } else if second >= 840 { 2.0 } else { 0.0 }
+  })
+
+  expect for_owner("Ann", night_of([shaking, shaking]), [none, none], Zone.new_utc()).contains(`
+    M0: no exposures
+      Rough air from 02:00 to 02:02, flutter up to 3.00"
+      Rough air from 02:14 to 02:15, flutter up to 2.00"
+
+    `)
+}
+
+test "the rough minutes and the spell that an owner reads are those of a plain model" (seed: u32) {
+  // The night is too short for two spells.
+  (logs, mount) = (shaky_logs(seed), seed % 5)
+  night = rough_night(logs, shaky_ranch())
+  expected = rough_minutes_in(logs, mount, at(0), at(600))
+  expect night.air_between(mount, at(0), at(600)).rough_minutes().map(rough => rough.minute)
+    == expected.map(pair => pair.0)
+
+  report = for_owner("Ann", night, List<Text?>.filled(5, none), Zone.new_utc())
+  section = report.cut_text("\nM{mount}:").1?.cut_text("\n\n").0 else panic("it has a section")
+  expect section.count("Rough air from") == min(expected.size, 1)
+  largest = expected.map(pair => pair.1).max() else return
+  from = (expected[0].0 - at(0)).seconds() / 60
+  to = (expected[expected.size - 1].0 - at(0)).seconds() / 60 + 1
+  expect section.contains("from 02:0{from} to 02:0{to}, flutter up to {largest.to_fixed(2)}\"")
 }
 
 // Returns the number that comes just after this text.
