@@ -1,5 +1,7 @@
-// Splits an exposure's smear into what the gears, the drift and the wind did, and names the cause.
+// Splits an exposure's smear into what the gears, the drift and the weather did, and names the
+// cause.
 import ./fit { Fit, Wave, turns_to_blame }
+import ./flutter { Flutter }
 import ./jolts { Jolt }
 import ./log { Reading }
 import ./regression { Regression }
@@ -8,16 +10,30 @@ import ./shape { Point, centered, mean, weights_of }
 // A slope can't be trusted unless this much of the exposure was calm in one piece.
 const calm_share_for_drift = 0.125
 
+// Motion is quick as far as it departs from its average over this long each way.
+const averaging_reach = 15s
+
 // What's known of an exposure. `gusts` are the parts of its `jolts` from a shared kick on.
-pub data Evidence { readings: [Reading], fit: Fit, jolts: List<Jolt>, gusts: List<Jolt> }
+pub data Evidence {
+  readings: [Reading],
+  fit: Fit,
+  jolts: List<Jolt>,
+  gusts: List<Jolt>,
+  rough_minutes: List<Flutter> = [],
+}
 
 fn is_in(jolts: [Jolt], reading: Reading) -> Bool { jolts.any(jolt => jolt.covers(reading.at)) }
+
+// Splits the readings at each shift, and at each end of a jolt.
+fn Evidence.runs(self) -> List<[Reading]> {
+  @readings.chunks_by(reading => (reading.stretch, is_in(@jolts, reading)))
+}
 
 // Returns the exposure's own drift, in arcseconds a second. Jolts and the gears' waves are left
 // out, and so is any step that a jolt left behind.
 fn Evidence.drift(self, weights: [F64]) -> Point {
   var regression = Regression.new(3), longest_run = 0.0, done = 0
-  for run in @readings.chunks_by(reading => (reading.stretch, is_in(@jolts, reading))) {
+  for run in @runs() {
     run_weights = weights[done..done + run.size]
     done += run.size
     if is_in(@jolts, run[0]) { continue }
@@ -53,6 +69,47 @@ fn Evidence.gust_motion(self, weights: [F64], unexplained: [F64]) -> List<F64> {
   motion
 }
 
+// Returns how far each value is from the average of those around it.
+fn departures(readings: [Reading], weights: [F64], values: [F64]) -> List<F64> {
+  // Running totals keep this quick, however close together the readings are.
+  var light: List<F64> = [0.0], sums: List<F64> = [0.0]
+  for i, weight in weights {
+    light.push(light[i] + weight)
+    sums.push(sums[i] + weight * values[i])
+  }
+
+  var found = List<F64>(), first = 0, after = 0
+  for i, reading in readings {
+    while reading.at - readings[first].at > averaging_reach { first += 1 }
+    while after < readings.size and readings[after].at - reading.at <= averaging_reach {
+      after += 1
+    }
+
+    seconds = light[after] - light[first]
+    found.push(if seconds > 0.0 { values[i] - (sums[after] - sums[first]) / seconds } else { 0.0 })
+  }
+
+  found
+}
+
+// Returns rough air's part of this motion, which is 0 in jolts and outside rough minutes. No
+// average reaches across a shift or into a jolt, whose jump would look quick.
+fn Evidence.quick_part(self, weights: [F64], motion: [F64]) -> List<F64> {
+  var quick = List.filled(motion.size, 0.0), done = 0
+  if @rough_minutes.is_empty() { return quick }
+  for run in @runs() {
+    (from, to) = (done, done + run.size)
+    done = to
+    if is_in(@jolts, run[0]) { continue }
+    for i, value in departures(run, weights[from..to], motion[from..to]) {
+      is_rough = flutter.size_in(@rough_minutes, run[i].at.round_down(1m)) is not none
+      if is_rough { quick[from + i] = value }
+    }
+  }
+
+  quick
+}
+
 // The star's motion in one direction, and the parts that add up to it. Each list has a value for
 // each reading, in arcseconds.
 pub data Parts {
@@ -61,6 +118,7 @@ pub data Parts {
   gears: List<F64>,  // only those that have been watched for long enough to blame
   drift: List<F64>,
   wind: List<F64>,
+  rough_air: List<F64>,
   doubtful: List<F64>,  // what may be the doing of the other gears
   rest: List<F64>,
 }
@@ -118,7 +176,17 @@ pub fn Evidence.parts(self, direction: Point) -> Parts {
     (doubtful, rest) = (plus(doubtful, minus(rest, dec_rest)), dec_rest)
   }
 
-  Parts { weights, motion, gears, drift, wind, doubtful, rest }
+  (quick_doubtful, quick_rest) = (@quick_part(weights, doubtful), @quick_part(weights, rest))
+  Parts {
+    weights,
+    motion,
+    gears,
+    drift,
+    wind,
+    rough_air: plus(quick_doubtful, quick_rest),
+    doubtful: minus(doubtful, quick_doubtful),
+    rest: minus(rest, quick_rest),
+  }
 }
 
 // Returns how much of the motion's variance a part accounts for. The shares add up to 1, and one is

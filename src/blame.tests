@@ -162,3 +162,81 @@ test "nothing that the star does in Dec is ever put in doubt" (seed: u32) {
 
   expect ra_size > 0.0 or cause_of(readings, fit, jolts) is not :too_early
 }
+
+fn rough(minutes: [Int]) -> List<Flutter> {
+  minutes.map(minute => Flutter { minute: at(60 * minute), size: 3.0 })
+}
+
+// The mount's gears are sound, and it has no jolts.
+fn in_rough_air(readings: [Reading], minutes: [Int] = [0, 1, 2, 3, 4]) -> Evidence {
+  Evidence { readings, fit: fit_with(3, 0.0), jolts: [], gusts: [], rough_minutes: rough(minutes) }
+}
+
+fn shake(second: Int) -> F64 {
+  if second % 2 == 0 { -1.5 } else { 1.5 }
+}
+
+const along_ra = Point { ra: 1.0, dec: 0.0 }
+
+test "rough air takes quick motion in its own minutes, even if that was too early to tell" {
+  readings = exposure_of(second => (shake(second), 0.0))
+  fit = fit_with(each(0, 3), 0.0)
+  parts = Evidence { ..in_rough_air(readings, [1, 2, 4]), fit }.parts(along_ra)
+  expect parts.share(parts.rough_air).is_near(0.6, 0.03)
+}
+
+test "rough air takes next to nothing of a slow wobble" {
+  parts = in_rough_air(exposure_of(second => (3.0 * worm(3 * second), 0.0))).parts(along_ra)
+  expect parts.share(parts.rough_air) < 0.1
+}
+
+test "the average takes in readings that are 15 seconds away, and no more" {
+  for (step, share) in [(15, 1.3), (16, 0.0)] {
+    readings = List.filled_by(19, i => Reading { at: at(step * i), ra: shake(i), dec: 0.0 })
+    parts = in_rough_air(readings).parts(along_ra)
+    expect parts.share(parts.rough_air).is_near(share, 0.05)
+  }
+}
+
+test "a snag in rough air gives it nothing" {
+  readings = List.filled_by(300, second => {
+    Reading { at: at(second), ra: if 100 <= second <= 120 { 6.0 } else { 0.0 }, dec: 0.0 }
+  })
+
+  parts = Evidence { ..in_rough_air(readings), jolts: [jolt(100, 120)] }.parts(along_ra)
+  expect parts.rough_air.all(value => value.is_near(0.0, 1e-9))
+}
+
+test "rough air has just the quick part of what was left, and the others keep theirs" (seed: u32) {
+  var rng = random.new(seed)
+  (from, shift, minutes) =
+    (rng.below(250), rng.below(400), [0, 1, 2, 3, 4].filter(_ => rng.below(3) > 0))
+  jolts = [jolt(from, from + rng.below(20)), jolt(280, 285)].first_items(rng.below(3))
+  readings = exposure_of(second => (2.0 * worm(second) + shake(second), 0.02 * F64(second)))
+    .filter(_ => rng.below(3) == 0)
+    .map(reading => Reading { ..reading, stretch: if reading.at < at(shift) { 0 } else { 1 } })
+  calm = Evidence { readings, fit: fit_with(rng.below(4), 2.0), jolts, gusts: jolts.first_items(1) }
+  direction = Shape.of(readings).direction
+  before = calm.parts(direction)
+  after = Evidence { ..calm, rough_minutes: rough(minutes) }.parts(direction)
+  expect (after.motion, after.gears, after.drift, after.wind)
+    == (before.motion, before.gears, before.drift, before.wind)
+
+  left = plus(before.rest, before.doubtful)
+  for i, reading in readings {
+    expect (after.rough_air[i] + after.rest[i] + after.doubtful[i]).is_near(left[i], 1e-9)
+
+    var sum = 0.0, light = 0.0
+    for j, other in readings {
+      if (other.at - reading.at).seconds().abs() > 15 or other.stretch != reading.stretch {
+        continue
+      }
+
+      if readings[min(i, j)..=max(i, j)].any(between => is_in(jolts, between)) { continue }
+      (sum, light) = (sum + before.weights[j] * left[j], light + before.weights[j])
+    }
+
+    is_rough = minutes.has((reading.at - at(0)).seconds() / 60) and light > 0.0
+    expect after.rough_air[i].is_near(if is_rough { left[i] - sum / light } else { 0.0 }, 1e-9)
+  }
+}
