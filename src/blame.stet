@@ -202,7 +202,7 @@ pub fn Parts.share(self, part: [F64]) -> F64 {
 }
 
 // `too_early` is for what may be a gear's doing, before enough of its turns have been watched.
-pub type Cause = gear(index: Size) | drift | wind | too_early | unexplained
+pub type Cause = gear(index: Size) | drift | wind | rough_air | too_early | unexplained
 
 // Returns the gear with the largest share, among those that can be blamed.
 fn Evidence.worst_gear(self, parts: Parts, direction: Point) -> Size? {
@@ -222,8 +222,9 @@ fn Evidence.worst_gear(self, parts: Parts, direction: Point) -> Size? {
 pub fn Evidence.cause(self, direction: Point) -> Cause {
   claim if result is :gear(index) { index < @fit.waves.size and @fit.waves[index].turns >= 3 }
   claim if result is :wind { not @gusts.is_empty() }
+  claim if result is :rough_air { not @rough_minutes.is_empty() }
 
-  // A tie goes to the earlier suspect, which accuses less.
+  // A tie goes to the earlier suspect, which accuses less. Rough air loses to them all.
   parts = @parts(direction)
   var suspects: List<(Cause, F64)> = [
     (:unexplained, parts.share(parts.rest)),
@@ -235,6 +236,8 @@ pub fn Evidence.cause(self, direction: Point) -> Cause {
   if @worst_gear(parts, direction) is some(index) {
     suspects.push((:gear(index), parts.share(parts.gears)))
   }
+
+  if not @rough_minutes.is_empty() { suspects.push((:rough_air, parts.share(parts.rough_air))) }
 
   var (cause, largest) = suspects[0]
   for (suspect, share) in suspects {

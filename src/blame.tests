@@ -240,3 +240,15 @@ test "rough air has just the quick part of what was left, and the others keep th
     expect after.rough_air[i].is_near(if is_rough { left[i] - sum / light } else { 0.0 }, 1e-9)
   }
 }
+
+test "rough air loses a tie" {
+  // Each of the two minutes has the same motion, and all of it is quick.
+  readings = [(0, -2.0), (2, 2.0), (4, -2.0), (60, -2.0), (62, 2.0), (64, -2.0)].map(
+    ((second, ra)) => { Reading { at: at(second), ra, dec: 0.0 } }
+  )
+
+  parts = in_rough_air(readings, [0]).parts(along_ra)
+  expect parts.share(parts.rough_air) == parts.share(parts.rest)
+  expect in_rough_air(readings, [0]).cause(along_ra) is :unexplained
+  expect in_rough_air(readings, [0, 1]).cause(along_ra) is :rough_air
+}

@@ -6,6 +6,7 @@ pub table Outcome | title: Str            | is_fault: Bool {
   gears           | "Gears"               | true
   alignment       | "Alignment (drift)"   | true
   weather         | "Weather (wind)"      | true
+  rough_air       | "Weather (rough air)" | true
   unexplained     | "Unexplained"         | true
   shifting        | "Shifts and settling" | false
   unjudged        | "Not judged"          | false
@@ -21,6 +22,7 @@ pub fn outlook(verdict: Verdict) -> Outcome {
     some(:gear(_)) => :gears
     some(:drift) => :alignment
     some(:wind) => :weather
+    some(:rough_air) => :rough_air
     some(:too_early | :unexplained) => :unexplained
   }
 }
@@ -38,13 +40,14 @@ pub fn outcome_of(verdict: Verdict) -> Outcome {
   claim (result is :gears) == (is_closed and verdict.cause is some(:gear(_)))
   claim (result is :alignment) == (is_closed and verdict.cause is some(:drift))
   claim (result is :weather) == (is_closed and verdict.cause is some(:wind))
+  claim (result is :rough_air) == (is_closed and verdict.cause is some(:rough_air))
   claim result.is_fault == (is_closed and verdict.cause is not none)
 
   if verdict.exposure.shutter is :open { :unjudged } else { outlook(verdict) }
 }
 
 // The microseconds of each outcome.
-pub type Breakdown { times: [Int; 7] }
+pub type Breakdown { times: [Int; 8] }
   claim every time in @times { time >= 0 }
 
 pub fn Breakdown.time(self, outcome: Outcome) -> Int { @times[Int(outcome)] }
@@ -65,7 +68,7 @@ pub fn Breakdown.of(verdicts: [Verdict]) -> Breakdown {
       })
   }
 
-  var times = [0; 7]
+  var times = [0; 8]
   for verdict in verdicts {
     shifting = verdict.judgment.shifting.micros()
     times[Int(Outcome.shifting)] += shifting
@@ -75,10 +78,12 @@ pub fn Breakdown.of(verdicts: [Verdict]) -> Breakdown {
   Breakdown { times }
 }
 
-// Returns the fault that cost the most, or none if none cost anything.
+// Returns the fault that cost the most, or none if none cost anything. The two kinds of
+// weather count together.
 pub fn Breakdown.worst_fault(self) -> Outcome? {
   faults = Outcome.all.filter(outcome => outcome.is_fault and @time(outcome) > 0)
-  faults.max_by(outcome => @time(outcome))
+  weather = @time(:weather) + @time(:rough_air)
+  faults.max_by(outcome => if outcome is :weather | :rough_air { weather } else { @time(outcome) })
 }
 
 fn to_tenths(micros: Int) -> Int { (micros + 3_000_000) / 6_000_000 }

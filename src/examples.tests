@@ -1,4 +1,4 @@
-// The owner's worked examples, from the lines of two logs to the reports. Their times are seconds
+// The owner's worked examples, from the lines of the logs to the reports. Their times are seconds
 // after 03:00 UTC.
 import math { tau }
 import zone { Zone }
@@ -23,37 +23,47 @@ fn exposure_of(readings: [Text]) -> List<Text> {
 
 fn calm() -> List<Text> { exposure_of(guiding(0, 300, _ => (0.0, 0.0))) }
 
-// Returns the night of Ann's A and Bo's B, which has to be the same live as the next morning.
+fn report_for(owner: Str, night: Night) -> Text {
+  report.for_owner(owner, night, List<Text?>.filled(night.telescopes.size, none), Zone.new_utc())
+}
+
+// Returns the night of these mounts, which has to be the same live as the next morning.
+fn night_on(mounts: [Mount], logs: [List<Text>]) -> Night {
+  var morning = Night.new(Ranch { name: "Mesa", mounts })
+  var live = copy morning
+  for mount, lines in logs {
+    for text in lines { morning.add_line(mount, text) }
+  }
+
+  morning.refresh()
+  for mount, lines in logs {
+    for text in lines {
+      live.add_line(mount, text)
+      live.refresh()
+    }
+  }
+
+  expect live.verdicts == morning.verdicts
+  for mount in mounts {
+    expect report_for(mount.owner, live) == report_for(mount.owner, morning)
+  }
+
+  morning
+}
+
+// Returns the night of Ann's A and Bo's B.
 fn night_after(a: [Text], b: [Text] = [], gears: [Gear] = []) -> Night {
   mounts: List<Mount> = [
     Mount { name: "A", owner: "Ann", east: 0.0, north: 0.0, gears },
     Mount { name: "B", owner: "Bo", east: 4.0, north: 0.0 },
   ]
 
-  var morning = Night.new(Ranch { name: "Mesa", mounts })
-  var live = copy morning
-  for mount, lines in [a, b] {
-    for text in lines {
-      morning.add_line(mount, text)
-      live.add_line(mount, text)
-      live.refresh()
-    }
-  }
-
-  morning.refresh()
-  expect live.verdicts == morning.verdicts and written(live) == written(morning)
-  morning
+  night_on(mounts, [copy a, copy b])
 }
 
 fn reports(a: [Text], b: [Text] = []) -> (Text, Text) { written(night_after(a, b)) }
 
-fn written(night: Night) -> (Text, Text) {
-  local = Zone.new_utc()
-  (
-    report.for_owner("Ann", night, [none, none], local),
-    report.for_owner("Bo", night, [none, none], local),
-  )
-}
+fn written(night: Night) -> (Text, Text) { (report_for("Ann", night), report_for("Bo", night)) }
 
 test "a first line with the wrong date costs nobody their night or their heading" {
   wrong: Text = "{each("1970", "2031")}-01-01T00:00:05Z guide 0 0"
@@ -150,4 +160,147 @@ test "a shared push just after missed readings is still a gust" {
     (ann, bo) = reports(lines, lines)
     expect ann.contains("spoiled by wind") and bo.contains("spoiled by wind")
   }
+}
+
+// Returns a reading every 2 seconds, whose RA is this far off to each side by turns, plus the
+// motion.
+fn shaking(from: Int, to: Int, size: F64, motion: fn(Int) -> F64) -> List<Text> {
+  List.filled_by((to - from) / 2, i => {
+    second = from + 2 * i
+    line(second, "guide {motion(second) + if second % 4 == 0 { -size } else { size }} 0")
+  })
+}
+
+fn shakes_by(size: F64) -> List<Text> { exposure_of(swinging(0, 300, 2, size)) }
+
+// Mounts A, B and so on stand 3 meters apart, and each has an owner of the same name.
+fn row_of(count: Size) -> List<Mount> {
+  List.filled_by(count, i => {
+    name: Text = "{Char(u8('A' + i))}"
+    Mount { name, owner: name, east: 3.0 * F64(i), north: 0.0 }
+  })
+}
+
+fn report_of_a(logs: [List<Text>]) -> Text { report_for("A", night_on(row_of(logs.size), logs)) }
+
+const by_rough_air = "spoiled by rough air"
+const unknown = "spoiled, cause unknown"
+
+test "shaking that a neighbor shares is rough air" {
+  var mounts = row_of(2), logs = [shakes_by(1.5), shakes_by(1.5)]
+  if each(false, true) { mounts[0].gears = [Gear { name: "worm", period: 479.0 }] }
+  if each(false, true) {
+    (mounts[1].tolerance, logs[1]) = (5.0, swinging(0, 300, 2, 1.5))
+  }
+
+  text = report_for("A", night_on(mounts, logs))
+  expect text.contains("1.50\"  spoiled by rough air")
+  expect text.contains(`
+    A: 0.0 usable minutes of 5.0 exposed
+      Usable                 0.0 min
+      Gears                  0.0 min
+      Alignment (drift)      0.0 min
+      Weather (wind)         0.0 min
+      Weather (rough air)    5.0 min  █████████████████████████
+      Unexplained            0.0 min
+      Shifts and settling    0.0 min
+      Not judged             0.0 min
+      Weather seems to have cost the most.
+      Rough air from 03:00 to 03:05, flutter up to 3.00"
+
+    `)
+}
+
+test "rough air is named once the neighbor's log arrives" {
+  var night = Night.new(Ranch { name: "Mesa", mounts: row_of(2) })
+  for mount, verdict in [unknown, by_rough_air] {
+    for text in shakes_by(1.5) { night.add_line(mount, text) }
+    night.refresh()
+    expect report_for("A", night).contains(verdict)
+    expect report_for("A", night).count("Rough air from") == mount
+  }
+}
+
+test "shaking isn't rough air if the neighbor is steady, missing, far off or slewing" {
+  var mounts = row_of(2)
+  (east, theirs) = each(
+    (3.0, shakes_by(0.1)),
+    (3.0, List<Text>()),
+    (16.0, shakes_by(1.5)),
+    (3.0, [line(0, "slew 300")] + shakes_by(1.5)),
+  )
+
+  mounts[1].east = east
+  text = report_for("A", night_on(mounts, [shakes_by(1.5), theirs]))
+  expect text.contains(unknown) and not text.contains("Rough air")
+}
+
+test "a neighbor has to shake half as much as I do, and over my tolerance" {
+  night = night_on(row_of(2), [shakes_by(1.5), shakes_by(0.75)])
+  expect report_for("A", night).contains(by_rough_air)
+  expect report_for("B", night).contains("B: 5.0 usable minutes")
+  expect report_for("B", night).contains("Rough air from 03:00 to 03:05, flutter up to 1.50\"")
+  expect report_of_a([shakes_by(1.5), shakes_by(0.7)]).contains(unknown)
+
+  mild = report_for(each("A", "B"), night_on(row_of(2), [shakes_by(0.5), shakes_by(0.5)]))
+  expect mild.contains("5.0 usable minutes") and not mild.contains("Rough air")
+}
+
+test "half of the neighbors that have a flutter have to share it" {
+  (shaky, steady) = (shakes_by(1.5), shakes_by(0.1))
+  expect report_of_a([shaky, shaky, shaky, steady, steady]).contains(by_rough_air)
+  expect report_of_a([shaky, shaky, steady, steady, steady]).contains(unknown)
+  expect report_of_a([shaky, shaky, steady, [], []]).contains(by_rough_air)
+}
+
+test "a neighbor that only shook after my exposure makes a spell, but no cause" {
+  text = report_of_a([
+    [line(0, "start"), line(20, "end")] + swinging(0, 60, 2, 1.5),
+    swinging(0, 20, 2, 0.1) + swinging(20, 60, 2, 1.5),
+  ])
+
+  expect text.contains(unknown) and text.contains("Rough air from 03:00 to 03:01")
+}
+
+test "rough air excuses neither drift nor a slow wobble" {
+  drifting = shaking(0, 300, 0.6, second => 0.02 * F64(second))
+  swaying = shaking(0, 300, 0.6, second => 3.0 * (tau * F64(second) / 150.0).cos())
+  (mine, verdict) =
+    each((drifting, "1.82\"  spoiled by drift"), (swaying, "2.20\"  spoiled, cause unknown"))
+  text = report_of_a([exposure_of(mine), shakes_by(0.6)])
+  expect text.contains(verdict)
+  expect text.contains("Rough air from 03:00 to 03:05, flutter up to 1.20\"")
+}
+
+test "a shift in rough air keeps its own minutes, and doesn't split the spell" {
+  mine = swinging(0, 120, 2, 1.5) + [line(120, "dither 60")] + shaking(120, 300, 1.5, _ => 5.0)
+  text = report_of_a([exposure_of(mine), shakes_by(1.5)])
+  expect text.contains("Weather (rough air)    4.0 min")
+    and text.contains("Shifts and settling    1.0 min")
+  expect text.count("Rough air") == 1 and text.contains("Rough air from 03:00 to 03:05")
+}
+
+// The star shakes for three minutes, drifts at this rate for five, and is then pushed.
+fn eventful(rate: F64) -> List<Text> {
+  swinging(0, 180, 2, 1.5) + shaking(180, 1680, 0.1, second => {
+    rate * F64((second - 600).clamp(0, 300)) + if 1600 <= second < 1630 { 5.0 } else { 0.0 }
+  })
+}
+
+test "rough air and wind together cost more than drift" {
+  var mine = eventful(0.02)
+  for (from, to) in [(1500, 1680), (600, 900), (0, 180)] {
+    mine.insert(to / 2, line(to, "end"))
+    mine.insert(from / 2, line(from, "start"))
+  }
+
+  night = night_on(row_of(2), [mine, eventful(0.0)])
+  expect night.verdicts[0].filter_map(verdict => verdict.cause) == [:rough_air, :drift, :wind]
+
+  text = report_for("A", night)
+  expect text.contains("Weather (rough air)    3.0 min")
+    and text.contains("Weather (wind)         3.0 min")
+  expect text.contains("Alignment (drift)      5.0 min")
+    and text.contains("Weather seems to have cost the most.")
+  expect text.count("Rough air") == 1 and text.contains("Rough air from 03:00 to 03:03")
 }

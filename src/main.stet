@@ -18,7 +18,7 @@ import ./screen/source { Playback, Source }
 import ./screen/view
 import ./words
 
-// Shows whether gears, drift or wind are spoiling each telescope's exposures.
+// Shows whether gears, drift or weather are spoiling each telescope's exposures.
 data Options { command: Command }
 
 type Command =

@@ -1,7 +1,7 @@
 // One night on the whole ranch: every mount's log, and a verdict on each of its exposures.
 import ./air { Air, Spell }
 import ./blame { Cause, Evidence }
-import ./flutter
+import ./flutter { Flutter }
 import ./jolts { Jolt, Stray }
 import ./log { Exposure, Log }
 import ./ranch { Ranch, are_within }
@@ -220,7 +220,23 @@ pub fn Night.evidence(self, mount: Size, exposure: Exposure) -> Evidence? {
     fit: try telescope.fit_before(exposure.end),
     gusts: jolts.filter_map(jolt => @gust_in(mount, jolt)),
     jolts,
+    rough_minutes: @rough_minutes_in(mount, exposure),
   }
+}
+
+// Only the readings from this exposure's time count, the neighbors' too.
+fn Night.rough_minutes_in(self, mount: Size, exposure: Exposure) -> List<Flutter> {
+  tolerance = @telescopes[mount].mount.tolerance
+  mine = @flutters_in(mount, exposure)
+
+  // Most of the work is in the neighbors' flutters, which a steady star has no need of.
+  if not mine.any(own => own.size > tolerance) { return [] }
+  theirs = @neighbors[mount].map(other => @flutters_in(other, exposure))
+  Air { tolerance, mine, theirs }.rough_minutes()
+}
+
+fn Night.flutters_in(self, mount: Size, exposure: Exposure) -> List<Flutter> {
+  flutter.by_minute(@telescopes[mount].log.readings_between(exposure.start, exposure.end))
 }
 
 // Minutes of shaking only count as a gust if the neighbors shook during this exposure, so each jolt

@@ -22,6 +22,7 @@ test "a report gives the minutes, the likely cause and each loss" {
       Gears                 10.0 min  █████████
       Alignment (drift)      0.0 min
       Weather (wind)         0.0 min
+      Weather (rough air)    0.0 min
       Unexplained            6.7 min  ██████
       Shifts and settling    0.5 min  █
       Not judged             0.0 min
@@ -129,6 +130,7 @@ test "the minutes that an owner reads are those of the log, and add up" (seed: u
         (:closed, :spoiled, some(:gear(_))) => "Gears"
         (:closed, :spoiled, some(:drift)) => "Alignment (drift)"
         (:closed, :spoiled, some(:wind)) => "Weather (wind)"
+        (:closed, :spoiled, some(:rough_air)) => "Weather (rough air)"
         (:closed, :spoiled, _) => "Unexplained"
         else => "Not judged"
       }

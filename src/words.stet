@@ -20,6 +20,7 @@ pub fn verdict(mount: Mount, given: Verdict) -> Text {
     some(:gear(index)) => "spoiled by a gear ({mount.gears[index].name})"
     some(:drift) => "spoiled by drift"
     some(:wind) => "spoiled by wind"
+    some(:rough_air) => "spoiled by rough air"
     some(:too_early) => "spoiled, too early to tell why"
     some(:unexplained) => "spoiled, cause unknown"
   }

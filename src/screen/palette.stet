@@ -14,6 +14,7 @@ pub table style_of(outcome: Outcome) -> Style {
   :gears                 => Style { color: :magenta }
   :alignment             => Style { color: :yellow }
   :weather               => Style { color: :cyan }
+  :rough_air             => Style { color: :blue }
   :unexplained           => Style { color: :red }
   :shifting or :unjudged => muted
 }
@@ -26,6 +27,7 @@ pub table symbols_of(outcome: Outcome) -> Symbols {
   :gears                 => Symbols { mark: "G", fill: "─", word: "gear" }
   :alignment             => Symbols { mark: "D", fill: "─", word: "drift" }
   :weather               => Symbols { mark: "W", fill: "─", word: "wind" }
+  :rough_air             => Symbols { mark: "R", fill: "─", word: "rough" }
   :unexplained           => Symbols { mark: "?", fill: "─", word: "unknown" }
   :shifting or :unjudged => Symbols { mark: "·", fill: "·", word: "unjudged" }
 }
