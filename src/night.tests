@@ -4,7 +4,8 @@ import ./events { Event }
 import ./flutter
 import ./helpers { at, dither, end, exposures, guide, night_of, readings, slew, start, worm }
 import ./model {
-  expected_of, exposures_in, is_excused, rough_logs, rough_night, rough_ranch, shifts_by,
+  expected_of, exposures_in, is_excused, rough_logs, rough_minutes_in, rough_night, rough_ranch,
+  shaky_logs, shaky_ranch, shifts_by,
 }
 import ./ranch { Gear, Mount }
 
@@ -319,7 +320,14 @@ test "rough nights have every kind of verdict" {
 }
 
 test "neither a shift's jump nor its settling changes any grade or cause" (seed: u32) {
-  logs = rough_logs(seed)
+  expect_shifts_to_change_nothing(rough_logs(seed), rough_ranch())
+}
+
+test "nor do they in rough air" (seed: u32) {
+  expect_shifts_to_change_nothing(shaky_logs(seed), shaky_ranch())
+}
+
+fn expect_shifts_to_change_nothing(logs: [List<Event>], ranch: Ranch) {
   thrown = logs.map(events => {
     shifts = events.filter(event => event.action is :shift(_, _))
     events.map(event => {
@@ -335,7 +343,7 @@ test "neither a shift's jump nor its settling changes any grade or cause" (seed:
     })
   })
 
-  (before, after) = (rough_night(logs), rough_night(thrown))
+  (before, after) = (rough_night(logs, ranch), rough_night(thrown, ranch))
   for mount, verdicts in before.verdicts {
     expect after.telescopes[mount].detector.jolts == before.telescopes[mount].detector.jolts
     expect after.verdicts[mount].map(verdict => (verdict.judgment.grade, verdict.cause))
@@ -367,5 +375,75 @@ test "at every refresh, the verdicts are those of the lines so far, put in order
     expect live.verdicts == rough_night(so_far).verdicts
     telescope = live.telescopes[mount]
     expect telescope.flutters == flutter.by_minute(telescope.log.readings)
+  }
+}
+
+test "an exposure's rough minutes are a plain model's, from the lines of its own time" (seed: u32) {
+  (logs, mount) = (shaky_logs(seed), seed % 5)
+  night = rough_night(logs, shaky_ranch())
+  for verdict in night.verdicts[mount] {
+    evidence = night.evidence(mount, verdict.exposure) else continue
+    expected = rough_minutes_in(logs, mount, verdict.exposure.start, verdict.exposure.end)
+    expect evidence.rough_minutes.map(rough => rough.minute) == expected.map(pair => pair.0)
+    expect verdict.cause != :rough_air or not expected.is_empty()
+  }
+}
+
+// The tests on shaky nights would say little if these never came up.
+test "shaky nights have exposures that rough air spoiled, and others that it didn't" {
+  verdicts = List
+    .filled_by(10, seed => {
+      rough_night(shaky_logs(u32(seed)), shaky_ranch()).verdicts.join([])
+    })
+    .join([])
+
+  for cause in [Cause.rough_air, :gear(0), :drift, :wind, :unexplained] {
+    expect verdicts.count(verdict => verdict.cause == cause) >= 5
+  }
+}
+
+test "without my neighbors, there's no rough air, and my judgments are the same" (seed: u32) {
+  logs = shaky_logs(seed)
+  (shared, alone) = (rough_night(logs, shaky_ranch()), rough_night(logs[..1], shaky_ranch()))
+  expect alone.spells(0).is_empty() and not causes(alone).has(:rough_air)
+  expect alone.verdicts[0].map(verdict => verdict.judgment)
+    == shared.verdicts[0].map(verdict => verdict.judgment)
+}
+
+test "a slow wobble is never put down to rough air" (seed: u32) {
+  // The shaking alone is too small to spoil the exposure.
+  var rng = random.new(seed)
+  (period, size, phase) = (75.0 + 500.0 * rng.float(), 2.5 + 6.0 * rng.float(), rng.below(600))
+  logged = [start(0), end(300)] + readings(0, 300, second => {
+    size * (tau * F64(second + phase) / period).sin() + 1.2 * F64(second % 2)
+  })
+
+  night = night_of([logged, logged])
+  expect night.spells(0).size == 1 and causes(night) != [some(Cause.rough_air)]
+}
+
+test "at every refresh, rough air's verdicts and spells are those of the next morning" (seed: u32) {
+  // A few lines come minutes late, and some logs lag far behind the others.
+  var rng = random.new(seed)
+  logs = shaky_logs(seed).map(events => {
+    delays = events.map(_ => if rng.below(60) == 0 { 1s * rng.below(300) } else { 0s })
+    List
+      .filled_by(events.size, i => (events[i].at + delays[i], events[i]))
+      .sorted_by(pair => pair.0)
+      .map(pair => pair.1)
+  })
+
+  var live = Night.new(shaky_ranch()), delivered = [0; 5]
+  for _ in 0..20 {
+    mount = rng.below(5)
+    for event in logs[mount][delivered[mount]..].first_items(rng.below(200)) {
+      live.add_line(mount, event.line())
+      delivered[mount] += 1
+    }
+
+    live.refresh()
+    morning = rough_night(List.filled_by(5, i => copy logs[i][..delivered[i]]), shaky_ranch())
+    expect live.verdicts == morning.verdicts
+    for other in 0..5 { expect live.spells(other) == morning.spells(other) }
   }
 }
