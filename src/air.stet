@@ -18,7 +18,7 @@ pub fn Air.witnesses(self, mine: Flutter) -> Witnesses {
   }
 }
 
-fn Air.is_rough(self, mine: Flutter) -> Bool {
+pub fn Air.is_rough(self, mine: Flutter) -> Bool {
   if not mine.size > @tolerance { return false }
   Witnesses { sharing, out_of } = @witnesses(mine)
   sharing >= 1 and 2 * sharing >= out_of

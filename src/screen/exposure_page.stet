@@ -1,4 +1,4 @@
-// One exposure: its star, and its smear taken apart into gears, drift and wind.
+// One exposure: its star, and its smear taken apart into gears, drift, wind and rough air.
 import extra/term_ui as ui
 import extra/tui { Style }
 import ../blame { Evidence, Parts }
@@ -7,7 +7,7 @@ import ../night { Verdict }
 import ../words
 import ./app { App, Scene }
 import ./palette
-import ./plot { Plot, gutter }
+import ./plot { Plot, gutter, rows_for_scale }
 import ./sketch
 import ./timeline { Timeline }
 
@@ -62,6 +62,7 @@ fn lanes(parts: Parts) -> List<Lane> {
     lane_for("Gear", parts.gears, parts, palette.style_of(:gears)),
     lane_for("Drift", parts.drift, parts, palette.style_of(:alignment)),
     lane_for("Wind", parts.wind, parts, palette.style_of(:weather)),
+    lane_for("Rough", parts.rough_air, parts, palette.style_of(:rough_air)),
     lane_for("Rest", parts.rest, parts, palette.muted),
   ]
 
@@ -85,12 +86,18 @@ fn separated(evidence: Evidence, verdict: Verdict, tolerance: F64) {
       columns: max(columns - gutter, 0),
     }
 
+    height = rows / all_lanes.size
+    blank = Plot.new(timeline, height, every_value, 2.0 * tolerance)
     for lane in all_lanes {
-      ui.canvas(height: :fixed(rows / all_lanes.size), (edit frame) => {
-        var graph = Plot.new(timeline, frame.rows, every_value, 2.0 * tolerance)
+      ui.canvas(height: :fixed(height), (edit frame) => {
+        var graph = copy blank
         graph.curve(evidence.readings, lane.values, lane.style)
         graph.draw(edit frame, lane.title, lane.style)
       })
+    }
+
+    if height < rows_for_scale {
+      ui.label("Each is drawn from {blank.scale()}", style: palette.muted)
     }
   })
 }

@@ -1,4 +1,4 @@
-// One mount: its errors, its fit, its neighbors' jolts and the sketches of its exposures.
+// One mount: its errors, fit and flutter, its neighbors' jolts and the sketches of its exposures.
 import extra/term_ui as ui
 import extra/tui { Frame, Style }
 import ../breakdown
@@ -17,7 +17,7 @@ const card_width = 14
 const card_height = 8
 
 // With more rows than this, the nearest neighbors each get one.
-const rows_without_neighbors = 21
+const rows_without_neighbors = 22
 const most_neighbor_rows = 5
 
 pub fn show(app: App, scene: Scene) {
@@ -41,6 +41,7 @@ pub fn show(app: App, scene: Scene) {
     }
 
     lane("", (edit frame) => timeline.draw_axis(edit frame, scene.local))
+    lane("flutter", (edit frame) => draw_flutter(edit frame, scene, app.mount, timeline))
     ui.row(height: :fixed(card_height), () => {
       ui.column(width: :fixed(facts_width), () => facts(app, night))
       ui.canvas((edit frame) => draw_cards(edit frame, app, scene))
@@ -129,6 +130,17 @@ fn draw_jolt_counts(edit frame: Frame, night: Night, mount: Size, timeline: Time
     style = if count > 1 { palette.style_of(:weather) } else { palette.muted }
     frame.put(column, 0, if count > 9 { "+" } else { "{count}" }, style)
   }
+}
+
+// Gives the flutter of the latest minute in view that has one.
+fn draw_flutter(edit frame: Frame, scene: Scene, mount: Size, timeline: Timeline) {
+  air = scene.night.air_between(mount, timeline.start, timeline.end())
+  latest = air.mine.last() else return frame.put(0, 0, "none in view", palette.muted)
+  witnesses = air.witnesses(latest)
+  who = "{witnesses.sharing} of {witnesses.out_of.with_noun("neighbor", "neighbors")}"
+  time = scene.local.format("%H:%M", latest.minute)
+  style = if air.is_rough(latest) { palette.style_of(:rough_air) } else { palette.muted }
+  frame.put(0, 0, "{who} shared a flutter of {words.arcseconds(latest.size)} at {time}", style)
 }
 
 // Lists the fit as it was at the end of the chosen exposure, or as it is now.

@@ -27,7 +27,7 @@ pub table symbols_of(outcome: Outcome) -> Symbols {
   :gears                 => Symbols { mark: "G", fill: "─", word: "gear" }
   :alignment             => Symbols { mark: "D", fill: "─", word: "drift" }
   :weather               => Symbols { mark: "W", fill: "─", word: "wind" }
-  :rough_air             => Symbols { mark: "R", fill: "─", word: "rough" }
+  :rough_air             => Symbols { mark: "R", fill: "─", word: "rough air" }
   :unexplained           => Symbols { mark: "?", fill: "─", word: "unknown" }
   :shifting or :unjudged => Symbols { mark: "·", fill: "·", word: "unjudged" }
 }
@@ -35,13 +35,15 @@ pub table symbols_of(outcome: Outcome) -> Symbols {
 // Returns a verdict in a dozen columns or so.
 pub fn caption(verdict: Verdict) -> Text {
   outcome = breakdown.outlook(verdict)
-  word = symbols_of(outcome).word
+  (word, _) = symbols_of(outcome).word.cut(' ')
   if outcome is :unjudged {
     word
   } else {
     "{words.arcseconds(verdict.judgment.shape.smear)} {word}"
   }
 }
+
+pub const rough_minute_mark = "~"
 
 pub fn jolt_mark(is_gust: Bool) -> (Str, Style) {
   if is_gust { ("≈", Style { color: :cyan, bold: true }) } else { ("!", warning) }

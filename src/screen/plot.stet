@@ -7,6 +7,9 @@ import ./timeline { Timeline }
 
 pub const gutter = 12
 
+// A lower graph only has room for its title.
+pub const rows_for_scale = 3
+
 pub type Plot { timeline: Timeline, low: F64, high: F64, picture: Dots }
 
 // The scale holds all of `values`, and covers at least `least_range`.
@@ -44,7 +47,7 @@ pub fn Plot.curve(edit self, readings: [Reading], values: [F64], style: Style) {
 }
 
 pub fn Plot.draw(self, edit frame: Frame, title: Str, style: Style) {
-  if frame.rows > 2 {
+  if frame.rows >= rows_for_scale {
     frame.put(0, 0, scale_label(@high), palette.muted)
     frame.put(0, frame.rows - 1, scale_label(@low), palette.muted)
   }
@@ -56,5 +59,7 @@ pub fn Plot.draw(self, edit frame: Frame, title: Str, style: Style) {
 
   @picture.draw(edit frame, gutter, 0)
 }
+
+pub fn Plot.scale(self) -> Text { "{@low.to_fixed(1)}\" to {@high.to_fixed(1)}\"" }
 
 fn scale_label(value: F64) -> Text { "{value.to_fixed(1)}\"".pad_start(gutter - 1) }

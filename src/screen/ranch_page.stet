@@ -94,18 +94,22 @@ fn status_of(scene: Scene, mount: Size) -> Run {
 
 fn muted(text: Str) -> Run { Run { text, style: palette.muted } }
 
+// The first line is for the exposures' bars, and the second for the marks that are drawn over them.
 fn legend() {
-  var runs = List<Run>()
+  var bars = List<Run>(), marks = List<Run>()
   for outcome in Outcome.all {
     if outcome is :shifting { continue }
     symbols = palette.symbols_of(outcome)
-    runs.push(Run { text: "{symbols.mark} {symbols.word}  ", style: palette.style_of(outcome) })
+    bars.push(Run { text: "{symbols.mark} {symbols.word}  ", style: palette.style_of(outcome) })
   }
 
   for (is_gust, word) in [(true, "gust"), (false, "jolt")] {
     (mark, style) = palette.jolt_mark(is_gust)
-    runs.push(Run { text: "{mark} {word}  ", style })
+    marks.push(Run { text: "{mark} {word}  ", style })
   }
 
-  ui.styled_text(runs, wraps: false)
+  style = palette.style_of(:rough_air)
+  marks.push(Run { text: "{palette.rough_minute_mark} rough minute", style })
+  ui.styled_text(bars, wraps: false)
+  ui.styled_text(marks, wraps: false)
 }

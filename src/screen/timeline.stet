@@ -35,7 +35,7 @@ pub fn Timeline.draw_axis(self, edit frame: Frame, local: Zone) {
 // Jolts would hide everything else if a column held more time than this.
 const longest_column_with_jolts = 3m
 
-// Draws a bar for each of a mount's exposures, and a mark for each jolt.
+// Draws a bar for each of a mount's exposures, and marks for its rough minutes and jolts.
 pub fn Timeline.draw_exposures(self, edit frame: Frame, night: Night, mount: Size, chosen: Size?) {
   var bars = List<Bar>()
   for index, verdict in night.verdicts[mount] {
@@ -53,6 +53,9 @@ pub fn Timeline.draw_exposures(self, edit frame: Frame, night: Night, mount: Siz
     if bar.outcome is :usable and bar.width > 1 { frame.put(bar.first, 0, "╺", bar.style()) }
   }
 
+  // These come before the jolts and the letters, so as never to hide one.
+  @draw_rough_minutes(edit frame, night, mount, bars.first_where(bar => bar.is_chosen))
+
   var jolted = Set<Int>()
   if @length <= longest_column_with_jolts * @columns {
     for Disturbance { jolt, is_gust } in night.disturbances(mount, @start, @end()) {
@@ -67,6 +70,18 @@ pub fn Timeline.draw_exposures(self, edit frame: Frame, night: Night, mount: Siz
     var column = bar.first
     while jolted.has(column) and column < bar.first + bar.width - 1 { column += 1 }
     frame.put(column, 0, palette.symbols_of(bar.outcome).mark, bar.style())
+  }
+}
+
+// They may cover all of the chosen exposure's bar, so they keep its highlight.
+fn Timeline.draw_rough_minutes(self, edit frame: Frame, night: Night, mount: Size, chosen: Bar?) {
+  for rough in night.air_between(mount, @start, @end()).rough_minutes() {
+    first = max(@position(rough.minute), 0)
+    for column in first..max(@position(rough.minute + 1m), first + 1) {
+      is_chosen = chosen is some(bar) and bar.first <= column < bar.first + bar.width
+      style = Style { ..palette.style_of(:rough_air), reverse: is_chosen }
+      frame.put(column, 0, palette.rough_minute_mark, style)
+    }
   }
 }
 

@@ -61,6 +61,10 @@ const help_text = """
   In a plot, dots are readings, the curve is the fit, and ┊ is a shift.
   ≈ is a gust that neighbors shared, and ! is a jolt of the mount's own.
   The neighbors row counts how many of them were jolted at each moment.
+  Flutter is how far the star jumps about from one reading to the next.
+  ~ is a rough minute: its flutter is over the tolerance, and shared by
+  at least half of the neighbors that have one. R marks an exposure that
+  this rough air spoiled, and Rough is its share of the smear.
   """
 
 fn help(edit app: App) {

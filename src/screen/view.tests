@@ -1,6 +1,7 @@
 import zone { Zone }
 import extra/tui
 import ../demo
+import ../events { Event }
 import ../helpers { at, dither, end, exposures, night_of, readings, start, worm }
 import ../night { Night }
 
@@ -184,4 +185,78 @@ test "no keys lose the header or the hints" (choices: Choices) {
 test "a start that was logged twice doesn't stop the left arrow" {
   night = night_of([exposures(3) + [start(400)] + readings(0, 600, worm)])
   expect frame_after("3" + left.repeat(5), night).text().contains("#1 from 02:00:00")
+}
+
+// An exposure of five minutes, in which RA is this far off to each side by turns.
+fn shakes_by(size: F64) -> List<Event> {
+  [start(0), end(300)] + readings(0, 300, second => if second % 2 == 0 { -size } else { size })
+}
+
+// The first three of these five neighbors shake.
+fn shaky_night() -> Night {
+  night_of([1.5, 1.5, 1.5, 0.1, 0.1].map(shakes_by), spacing: 3.0)
+}
+
+test "the timelines mark rough minutes, and the exposures that they spoiled" {
+  lines = frame_after("", shaky_night()).text().lines().map(line => Text(line))
+  expect lines[2] == "M0      Ann     idle               0%  R~~~~~~"
+  expect lines[5] == "M3      Ann     idle             100%  ╺━━━━━━"
+  expect lines[21] == "━ usable  G gear  D drift  W wind  R rough air  ? unknown  · unjudged"
+  expect lines[22] == "≈ gust  ! jolt  ~ rough minute"
+  expect frame_after("2", shaky_night()).text().contains("exposures   R~~~~~~~~~~\n")
+}
+
+test "a rough minute is marked with no exposure, and keeps a chosen one's highlight" {
+  night = night_of([shakes_by(0.75), shakes_by(0.75)[2..]])
+  expect frame_after("", night).text().lines()[2..4].all(line => line.ends_with("  ~~~~~~~"))
+
+  runs = frame_after("2" + left, night)
+      .runs()
+      .first_where(row => row[0].text.starts_with("exposures"))
+    else panic("the page has this row")
+  expect runs.any(run => run.text == "~~~~~~~~~~~" and run.style.reverse)
+}
+
+test "a rough minute never hides a letter, a gust or a jolt" {
+  // Both shake all night and share a gust, and the first is bumped as well.
+  logs = [900, 5000].map(bump => {
+    exposures(6) + readings(0, 1200, second => {
+      3.0 * F64(second % 2) + 5.0 * (push(second, 500) + push(second, bump))
+    })
+  })
+
+  expect frame_after("", night_of(logs)).text().lines()[2].ends_with(" R~~~R~~~~W~≈~R~~~?~!~~R~~~")
+}
+
+test "the mount page gives the latest flutter in view, and how many shared it" {
+  screen = frame_after("2", shaky_night()).text()
+  expect screen.contains("2 of 4 neighbors shared a flutter of 3.00\" at 02:04")
+  expect screen.contains("1.50\" rough\n")
+
+  // The air calms down, one neighbor stops guiding, and the last minute has too few readings.
+  logged = shakes_by(1.5) + [start(1500), end(1700)] + readings(1500, 1742, _ => 0.0)
+  night = night_of([logged, logged, shakes_by(1.5)])
+  expect frame_after("2", night)
+    .text()
+    .contains("0 of 1 neighbor shared a flutter of 0.00\" at 02:28")
+  expect frame_after("2++" + left, night)
+    .text()
+    .contains("2 of 2 neighbors shared a flutter of 3.00\" at 02:04")
+  expect frame_after("2" + down.repeat(2) + "++", night).text().contains("flutter     none in view")
+}
+
+test "the exposure page has rough air's share beside the others, and their scale" {
+  screen = frame_after("3", shaky_night()).text()
+  for words in [
+    "by rough air", "Wind 0%", "Rough 103%", "Rest 0%", "Unsure -3%", "-1.5\" to 1.5\"",
+  ] {
+    expect screen.contains(words)
+  }
+
+  expect screen_after("\r\r").contains("Rough 0%")
+}
+
+test "all of the help fits on the screen" {
+  screen = screen_after("?")
+  expect help_text.lines().all(line => screen.contains(line)) and help_text.contains("~ is a rough")
 }
