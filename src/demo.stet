@@ -98,6 +98,19 @@ fn gusts_at(mount: Mount, length: Duration) -> List<Push> {
   gusts
 }
 
+// The air is rough over the whole ranch between these times since dusk. It comes and goes slowly,
+// or it would be a gust.
+const rough_from = 2h
+const rough_until = 3h + 10m
+const time_to_roughen = 8m
+
+// Returns how far the air throws the star about in each direction, in arcseconds RMS.
+fn roughness(second: Int) -> F64 {
+  time = Duration.from_seconds(second)
+  depth = min(time - rough_from, rough_until - time)
+  1.3 * (depth.float_seconds() / time_to_roughen.float_seconds()).clamp(0.0, 1.0)
+}
+
 type Simulation {
   mount: Mount,
   flaw: Flaw,
@@ -127,8 +140,9 @@ fn Simulation.track(edit self, seconds: Int) {
     age = now - @shifted_at
     drift = @flaw.drift * age / 60.0
     ringing = if age < @mount.settle { 12.0 * (-age / 4.0).exp() * age.cos() } else { 0.0 }
-    var ra = @gear_error(now) + 0.3 * drift + ringing + 0.25 * @rng.normal()
-    var dec = drift - ringing + 0.25 * @rng.normal()
+    noise = max(0.25, roughness(@second))
+    var ra = @gear_error(now) + 0.3 * drift + ringing + noise * @rng.normal()
+    var dec = drift - ringing + noise * @rng.normal()
     for push in @pushes {
       (pushed_ra, pushed_dec) = push.offset(now)
       (ra, dec) = (ra + pushed_ra, dec + pushed_dec)

@@ -4,10 +4,10 @@ import ./feed { Feed }
 
 with Fs, Disk, FileInfo, FileControl = FakeDisk.new()
 
-fn played_night(step: Duration) -> Night {
+fn played_night(step: Duration, length: Duration = 2h) -> Night {
   made_up = ranch(12)
-  var night = Night.new(made_up), player = Player.new(made_up, 2h)
-  for _ in 0..2h / step { player.advance(step, edit night) }
+  var night = Night.new(made_up), player = Player.new(made_up, length)
+  for _ in 0..length / step { player.advance(step, edit night) }
   night
 }
 
@@ -40,8 +40,28 @@ test "the wind is only blamed for an exposure in which a gust blew" {
   }
 }
 
+test "every mount has about an hour of rough air, which is blamed then and at no other time" {
+  night = played_night(4h, 4h)
+  for mount, verdicts in night.verdicts {
+    // Fog splits a mount's spell.
+    spells = night.spells(mount)
+    expect spells.size == if flaw_of(mount) is :foggy { 2 } else { 1 }
+    (start, end) = (spells[0].start, spells[spells.size - 1].end)
+    expect dusk + rough_from <= start and end <= dusk + rough_until and end - start >= 55m
+
+    blamed =
+      verdicts.filter(verdict => verdict.cause == :rough_air).map(verdict => verdict.exposure)
+    expect blamed.all(exposure => start < exposure.end and exposure.start < end)
+    if flaw_of(mount) is :sound {
+      expect Breakdown.of(verdicts).time(:rough_air) >= (30m).micros()
+    }
+  }
+}
+
 test "watching the night gives the verdicts that reading it afterward does" {
-  expect played_night(90s).verdicts == played_night(2h).verdicts
+  (live, morning) = (played_night(90s, 3h), played_night(3h, 3h))
+  expect live.verdicts == morning.verdicts
+  for mount in 0..12 { expect live.spells(mount) == morning.spells(mount) }
 }
 
 test "a saved night reads back, and isn't saved over" {
