@@ -56,6 +56,22 @@ pub fn update(edit flutters: List<Flutter>, readings: [Reading], changed_at: Mom
   flutters.append(by_minute(needed).filter(flutter => flutter.minute >= from))
 }
 
+// Returns `by_minute` of a part of a log, given the whole log's flutters. Only the minutes of the
+// part's first and last readings can differ from those.
+pub fn of_part(readings: [Reading], whole: [Flutter]) -> List<Flutter> {
+  first = readings.first() else return []
+  from = first.at.round_down(1m) + 1m
+  to = readings[readings.size - 1].at.round_down(1m)
+  if from >= to { return by_minute(readings) }
+
+  // Each of those two also needs the nearest reading from beyond it.
+  after_first = readings[readings.partition_point(reading => reading.at < from)].at
+  before_last = readings[readings.partition_point(reading => reading.at < to) - 1].at
+  by_minute(readings[..readings.partition_point(reading => reading.at <= after_first)])
+    + between(whole, from, to)
+    + by_minute(readings[readings.partition_point(reading => reading.at < before_last)..])
+}
+
 pub fn size_in(flutters: [Flutter], minute: Moment) -> F64? {
   found = try flutters.get(flutters.partition_point(flutter => flutter.minute < minute))
   if found.minute == minute { found.size } else { none }

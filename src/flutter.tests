@@ -1,3 +1,4 @@
+import random
 import ./events { Event }
 import ./helpers { at, dither, guide, log_of }
 import ./model { flutters_in, rough_logs }
@@ -49,5 +50,16 @@ test "the flutters are those of a plain model" (seed: u32) {
   expect found.size == expected.size
   for i, (minute, size) in expected {
     expect found[i].minute == minute and found[i].size.is_near(size, 1e-9)
+  }
+}
+
+test "the flutters of a part of a log owe nothing to the rest of it" (seed: u32) {
+  var rng = random.new(seed)
+  log = log_of(rough_logs(seed)[0])
+  whole = by_minute(log.readings)
+  for _ in 0..50 {
+    from = rng.below(500)
+    part = log.readings_between(at(from), at(from + rng.below(300)))
+    expect of_part(part, whole) == by_minute(part)
   }
 }

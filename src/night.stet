@@ -236,7 +236,8 @@ fn Night.rough_minutes_in(self, mount: Size, exposure: Exposure) -> List<Flutter
 }
 
 fn Night.flutters_in(self, mount: Size, exposure: Exposure) -> List<Flutter> {
-  flutter.by_minute(@telescopes[mount].log.readings_between(exposure.start, exposure.end))
+  telescope = @telescopes[mount]
+  flutter.of_part(telescope.log.readings_between(exposure.start, exposure.end), telescope.flutters)
 }
 
 // Minutes of shaking only count as a gust if the neighbors shook during this exposure, so each jolt
