@@ -36,3 +36,24 @@ test "a spell lasts through a lull of 10 minutes, and has its rough minutes' lar
     Spell { start: at(24 * 60), end: at(25 * 60), flutter: 2.0 },
   ]
 }
+
+test "spells hold every rough minute, and part only at lulls of over 10 minutes" (steps: List<u8>) {
+  var minutes = List<(Int, F64)>(), lulls = 0
+  for step in steps {
+    lull = Int(step % 14)
+    if minutes.is_empty() or lull > 10 { lulls += 1 }
+    minutes.push(((minutes.last()?.0 else 0) + 1 + lull, 2.0 + F64(step / 14)))
+  }
+
+  mine = flutters(minutes)
+  spells = Air { tolerance: 1.0, mine, theirs: [mine] }.spells()
+  var held = List<Flutter>()
+  for spell in spells {
+    inside = mine.filter(own => spell.start <= own.minute < spell.end)
+    expect inside.first()?.minute == spell.start and inside.last()?.minute == spell.end - 1m
+    expect inside.map(own => own.size).max() == spell.flutter
+    held.append(inside)
+  }
+
+  expect held == mine and spells.size == lulls
+}
