@@ -11,6 +11,8 @@ pub data Air { tolerance: F64, mine: List<Flutter>, theirs: List<List<Flutter>> 
 pub data Witnesses { sharing: Size, out_of: Size }
 
 pub fn Air.witnesses(self, mine: Flutter) -> Witnesses {
+  claim result.sharing == 0 or any flutters in @theirs { shook(flutters, mine.minute, @tolerance) }
+
   sizes = @theirs.filter_map(flutters => flutter.size_in(flutters, mine.minute))
   Witnesses {
     sharing: sizes.count(size => size > @tolerance and size >= mine.size / 2.0),
@@ -24,7 +26,19 @@ pub fn Air.is_rough(self, mine: Flutter) -> Bool {
   sharing >= 1 and 2 * sharing >= out_of
 }
 
-pub fn Air.rough_minutes(self) -> List<Flutter> { @mine.filter(mine => @is_rough(mine)) }
+// Whether these flutters have one of over `tolerance` in this minute.
+pub spec fn shook(flutters: [Flutter], minute: Moment, tolerance: F64) -> Bool {
+  any flutter in flutters { flutter.minute == minute and flutter.size > tolerance }
+}
+
+pub fn Air.rough_minutes(self) -> List<Flutter> {
+  claim every rough in result {
+    shook(@mine, rough.minute, @tolerance)
+      and any flutters in @theirs { shook(flutters, rough.minute, @tolerance) }
+  }
+
+  @mine.filter(mine => @is_rough(mine))
+}
 
 // `flutter` is the largest among the spell's rough minutes.
 pub data Spell { start: Moment, end: Moment, flutter: F64 }

@@ -1,5 +1,5 @@
 // One night on the whole ranch: every mount's log, and a verdict on each of its exposures.
-import ./air { Air, Spell }
+import ./air { Air, Spell, shook }
 import ./blame { Cause, Evidence }
 import ./flutter { Flutter }
 import ./jolts { Jolt, Stray }
@@ -139,6 +139,7 @@ fn Night.verdict_on(self, mount: Size, exposure: Exposure) -> Verdict {
   }
 
   claim if result.cause is some(:wind) { @was_jolted_with_a_neighbor(mount, exposure) }
+  claim if result.cause is some(:rough_air) { @shook_with_a_neighbor(mount, exposure) }
 
   telescope = @telescopes[mount]
   judgment = judge(telescope.log, exposure, telescope.mount.tolerance)
@@ -188,6 +189,23 @@ spec fn Night.begins_with_a_shared_kick(self, mount: Size, gust: Jolt) -> Bool {
   }
 }
 
+// Whether this mount and another within reach both fluttered by over its tolerance in one minute,
+// going by the readings from the exposure's time.
+spec fn Night.shook_with_a_neighbor(self, mount: Size, exposure: Exposure) -> Bool {
+  opaque
+
+  require mount < @telescopes.size
+
+  tolerance = @telescopes[mount].mount.tolerance
+  any other in 0..@telescopes.size {
+    other != mount
+      and are_within(@reach, @telescopes[mount].mount, @telescopes[other].mount)
+      and any own in @flutters_in(mount, exposure) {
+        own.size > tolerance and shook(@flutters_in(other, exposure), own.minute, tolerance)
+      }
+  }
+}
+
 // Returns none if the mount had no readings by the end of the exposure.
 pub fn Night.evidence(self, mount: Size, exposure: Exposure) -> Evidence? {
   // The readings that are split among the causes are the ones that were judged.
@@ -205,6 +223,10 @@ pub fn Night.evidence(self, mount: Size, exposure: Exposure) -> Evidence? {
 
   claim if result is some(evidence) {
     every gust in evidence.gusts { @begins_with_a_shared_kick(mount, gust) }
+  }
+
+  claim if result is some(evidence) and not evidence.rough_minutes.is_empty() {
+    @shook_with_a_neighbor(mount, exposure)
   }
 
   telescope = @telescopes[mount]
@@ -226,16 +248,28 @@ pub fn Night.evidence(self, mount: Size, exposure: Exposure) -> Evidence? {
 
 // Only the readings from this exposure's time count, the neighbors' too.
 fn Night.rough_minutes_in(self, mount: Size, exposure: Exposure) -> List<Flutter> {
+  claim result.is_empty() or @shook_with_a_neighbor(mount, exposure)
+
   tolerance = @telescopes[mount].mount.tolerance
   mine = @flutters_in(mount, exposure)
 
   // Most of the work is in the neighbors' flutters, which a steady star has no need of.
   if not mine.any(own => own.size > tolerance) { return [] }
   theirs = @neighbors[mount].map(other => @flutters_in(other, exposure))
-  Air { tolerance, mine, theirs }.rough_minutes()
+  rough = Air { tolerance, mine, theirs }.rough_minutes()
+  prove if rough.size > 0 {
+    shook(@flutters_in(mount, exposure), rough[0].minute, tolerance)
+      and any other in @neighbors[mount] {
+        shook(@flutters_in(other, exposure), rough[0].minute, tolerance)
+      }
+  }
+
+  rough
 }
 
 fn Night.flutters_in(self, mount: Size, exposure: Exposure) -> List<Flutter> {
+  claim every found in result { exposure.start.round_down(1m) <= found.minute < exposure.end }
+
   telescope = @telescopes[mount]
   flutter.of_part(telescope.log.readings_between(exposure.start, exposure.end), telescope.flutters)
 }

@@ -38,6 +38,8 @@ pub type Telescope {
   claim if @log.earliest is some(time) { @dates.has(time) and is_on_a_line(time, @lines.events) }
   claim if @log.latest is some(time) { @dates.has(time) and is_on_a_line(time, @lines.events) }
 
+  claim flutter.are_in_order(@flutters)
+
   // The jolts and the fits come from the log's readings and the mount's gears.
   claim identical(@detector.previous, @log.readings.last())
   claim identical(@history.readings, @log.readings)
