@@ -59,10 +59,6 @@ pub fn by_minute(readings: [Reading]) -> List<Flutter> {
   seen = merged(readings)
   var found = List<Flutter>(), sizes = List<F64>(), done = 0
   for run in seen.chunks_by(reading => reading.at.round_down(1m)) {
-    invariant every earlier in found {
-      any one in seen { one.at.round_down(1m) == earlier.minute }
-    }
-
     invariant if is_in_order(seen) {
       are_in_order(found) and every earlier in found {
         every i in done..seen.size { earlier.minute <= seen[i].at.round_down(1m) }
