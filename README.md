@@ -1,9 +1,9 @@
 # Why the Stars Smear
 
 A tracking display for a ranch of remote telescopes. It follows each mount's guiding log, separates
-repeating gear errors, steady drift and wind gusts that neighbors share, and marks the exposures
-that each has spoiled. It sketches every exposure's star as it grows, and writes each owner a
-breakdown of the night.
+repeating gear errors, steady drift, and the gusts and rough air that neighbors share, and marks the
+exposures that each has spoiled. It sketches every exposure's star as it grows, and writes each
+owner a breakdown of the night.
 
 ## Running it
 `stet build` writes the program to tmp/main.
@@ -17,12 +17,16 @@ The screen is made for 80 by 24 or more, and a font with braille. Press `?` for 
 
 | Key | Page | What it shows |
 |-|-|-|
-| 1 | Ranch | A timeline for each mount, marked `G` for a gear, `D` for drift and `W` for wind. A gust is a column of `≈` |
-| 2 | Mount | Its errors with the fit over them, its neighbors' jolts, and its exposures' sketches |
-| 3 | Exposure | One star, and its smear taken apart into gear, drift and wind |
-| 4 | Report | The owner's breakdown so far. `w` writes everyone's |
+| 1 | Ranch | A timeline for each mount, marked `G` for a gear, `D` for drift, `W` for wind and `R` for rough air. A gust is a column of `≈`, and rough minutes are `~` |
+| 2 | Mount | Its errors with the fit over them, its neighbors' jolts, its latest flutter and how many shared it, and its exposures' sketches |
+| 3 | Exposure | One star, and its smear taken apart into gear, drift, wind and rough air |
+| 4 | Report | The owner's breakdown so far, with each spell of rough air. `w` writes everyone's |
 
 ↑ and ↓ choose a mount, ← and → step through its exposures, `n` returns to now, and `+` and `-` zoom.
+
+*Rough air* is lasting weather, such as steady wind or bad seeing. It shows as *flutter*, which is
+how far the star jumps about from one reading to the next. A minute is rough if a mount's flutter is
+over its tolerance and its neighbors share it. The demo has an hour of it, from two hours after dusk.
 
 ## What it reads
 The ranch file lists the mounts. Positions are in meters, and gear periods in seconds.
@@ -50,10 +54,16 @@ NOTES.md has the finer rules.
 ## Limits
 - A log's night is that of its middle time. If a mount's clock is days out for most of a log, the
   lines with the right date are the ones that are skipped, and the wrong date reaches every heading.
+- A shift whose own date is wrong is skipped with a warning, so its jump counts against the mount.
 - `watch` misses an edit that keeps a log's length, as from `dither 10` to `dither 30`, and then has
   to be started again.
 - A neighbor that always shakes is always a witness to a gust.
 - A fast gear's error that appears on two neighbors at once can pass for a gust.
+- Steady wind can't be told from bad seeing. Both are rough air.
+- Blaming rough air needs readings at most 15 seconds apart.
+- Neighbors that all shake for reasons of their own pass for weather.
+- Rough air that sets in all at once is a jolt at first, so a few exposures may go to the wind, or
+  be unexplained. And a long gust can make a spell of one minute.
 
 ## What's proved
 The numbers are those of the rules in NOTES.md. The proofs begin once a line has been parsed, and
@@ -96,29 +106,40 @@ kept stays up to date is only tested.
    middle time, and the others are counted as skipped. If over half of them were written in one day,
    all of those are kept. A log's first and latest times, from which the headings and "now" are
    taken, are those of lines in its night. The line number in the warning is only tested.
+9. **Rough air.** It's only blamed if the mount and another within `neighbor_distance` each have a
+   flutter of over the mount's tolerance in the same minute, and that minute overlaps the exposure.
+   Measuring those flutters is only tested, and so is that they owe nothing to readings from outside
+   the exposure. So are needing half of the mount's flutter and half of the neighbors, rough air's
+   share, and the spells.
+10. **Only a cause.** As in 3 and 6, a smear and a grade depend on no neighbor and no cause. Only a
+    spoiled exposure has a cause, so rough air takes no usable minutes.
 
 ## What's only tested
-- **Rule 7.** On generated logs, the verdicts and warnings are the same however the lines arrive.
-- **From the lines to the report.** On generated nights, the exposures, smears, grades and printed
-  minutes match a plain model's (src/model.tests), and no grade or cause changes with what the star
-  does in a shift.
+- **Rule 7.** On generated logs, the verdicts, spells and warnings are the same however the lines
+  arrive.
+- **From the lines to the report.** On generated nights, the exposures, smears, grades, flutters,
+  rough minutes and printed minutes match a plain model's (src/model.tests), and no grade or cause
+  changes with what the star does in a shift.
 - **The owner's worked examples** are in src/examples.tests, each run live and as the next morning.
 - **Whether the *right* cause is named,** or any cause at all. That's checked against made-up nights
   with known faults, and not yet against real logs. On generated ones, drift and a slow worm are
   never a jolt, and a bad worm is never put down to drift or another gear. Motion in Dec is never
-  "too early to tell", and readings that add no time change no cause's share.
+  "too early to tell", and readings that add no time change no cause's share. Rough air takes
+  nothing from gears that can be blamed, drift or gusts, and isn't blamed for a wobble that takes
+  75 seconds or more.
 - Reading the files, the arithmetic of the fit, and the screen.
 
 That events reach a log in order, and that a smear isn't NaN, are checked at run time.
 
-A night of 60 mounts and 3 million readings takes about 2 seconds and 210 MB to load.
+A night of 60 mounts and 3 million readings takes about 2 seconds and 220 MB to load, or 3
+seconds if the air is rough from dusk to dawn.
 
 ## The code
 | In src/ | |
 |-|-|
 | ranch, events, lines, feed | The ranch file, a log's lines, which are its night's, and following the files |
 | log, shape | A mount's readings without its shifts, and the judgment of an exposure |
-| jolts, wind, turns, regression, fit, history, blame | Finding the causes |
+| jolts, wind, flutter, air, turns, regression, fit, history, blame | Finding the causes |
 | telescope, night | Keeping all of that up to date, for one mount and for the ranch |
 | breakdown, report, words | The owners' reports |
 | proofs/ | The lemmas that shape's and history's claims need |
