@@ -26,7 +26,8 @@ The screen is made for 80 by 24 or more, and a font with braille. Press `?` for 
 
 *Rough air* is lasting weather, such as steady wind or bad seeing. It shows as *flutter*, which is
 how far the star jumps about from one reading to the next. A minute is rough if a mount's flutter is
-over its tolerance and its neighbors share it. The demo has an hour of it, from two hours after dusk.
+over its tolerance and its neighbors share it. The demo has an hour of it, from two hours after
+dusk.
 
 ## What it reads
 The ranch file lists the mounts. Positions are in meters, and gear periods in seconds.
