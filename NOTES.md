@@ -1,11 +1,12 @@
 # Notes
 
 ## Open questions about the spec
-- **Should rough air that sets in all at once stay a jolt?** It does, since rough air only takes
-  what's outside jolts, and a jolt lasts for as long as its kicks do. So it's the wind if a neighbor
-  shared a kick, and otherwise unexplained. A jolt could instead end after some minutes.
-- **In "2 of 4 neighbors", who are the 4?** Those that have a flutter in that minute, since they
-  decide whether it's rough. It could instead be all that are in reach.
+- **Can a gear be "likely" before its third turn on that target?** No, by rule 2, and because it has
+  no ± figure until then. So on a target that's left sooner, its exposures stay "too early to tell".
+  A smaller gear that does have a figure is still named if that's at least the smear. The verdict
+  could instead wait for every gear.
+- **Which target is an exposure on, if there's a slew in the middle of it?** Each one that it has
+  readings of. So by rule 12, one with a reading before the slew isn't named from the fit after it.
 
 ## Rules that must always hold
 1. A shift that I asked for, and its settling time, never count against my mount, even if that time
@@ -21,12 +22,15 @@
 9. Rough air is only blamed if a neighbor's star shook too, in the same minute and during my
    exposure.
 10. Rough air only names a cause, and never changes a smear, a grade or my usable minutes.
+11. A second look only changes a verdict of "too early to tell", and never a smear, a grade or my
+    usable minutes.
+12. What a gear does on one target never names it for an exposure on another.
 
 ## Other rules
 **Judging**
 - An exposure's own readings decide its smear, its sketch and its grade. Outside facts only name the
   cause: the gears' waves and the mount's jolts, both as they were known when it ended, and which
-  kicks and flutter the neighbors shared.
+  kicks and flutter the neighbors shared. Only the second look goes by a later fit.
 - An exposure has the reading at its start, and not the one at its end.
 - It's only judged if it has three readings, and the star was watched for over half of its whole
   length, and for three quarters of what's left after shifts. A gap of over 30 seconds between
@@ -54,10 +58,10 @@
   of the slowest gear, and at least 20 minutes.
 - The fit is brought up to date every 20 seconds, and takes only calm readings. So what's shown of
   it, on the screen or in a report, may be a little behind the last reading.
-- What may be a gear's doing before its third turn is "too early to tell", counts as unexplained,
-  and stays so. A gear is slow if it turns less than twice in the exposure. Until each slow gear has
-  turned once, drift in RA and the other slow gears are too early to tell as well. Only motion in RA
-  can be.
+- What may be a gear's doing before its third turn is "too early to tell", and counts as unexplained
+  unless a second look names a gear. A gear is slow if it turns less than twice in the exposure.
+  Until each slow gear has turned once, drift in RA and the other slow gears are too early to tell
+  as well. Only motion in RA can be.
 - A jolt is a sudden move of over four times the star's usual wander, which takes it off its course
   by more than the tolerance. It has to be larger just after readings were missed. A gust that
   builds slowly may not be a jolt. A large error of a gear that turns in under 20 readings may be
@@ -69,6 +73,17 @@
   between two readings, and a jolt has one or more.
 - A gust needs one neighbor to share it if at most three were being watched at that moment, and
   otherwise two. The mounts' clocks have to agree to within a few seconds.
+
+**The second look**
+- It's for each exposure that got its `end` and is too early to tell. It takes the fit as it stood
+  at the last reading before the first slew at or after that end, or else at the latest reading.
+- A gear's swing is its ± figure in that fit. The gear with the largest is "likely" if its swing is
+  at least the smear, before either is rounded. Gears whose figures read the same tie, and the first
+  in the ranch file is taken.
+- A likely gear counts and is marked as any gear is. The exposure's parts and shares stay as they
+  were known when it ended.
+- In `watch` the verdict follows the fit, so it can change gear, or go back to "too early to tell"
+  if the swing shrinks or a long silence restarts the count of turns.
 
 **Rough air**
 - A reading's flutter is its distance, in RA and Dec together, from where steady motion between the
@@ -85,6 +100,8 @@
 - In rough minutes and outside jolts, rough air takes the quick part of what's otherwise unexplained
   or too early to tell. That's how far it departs from its own average over 15 seconds each way.
   Gears that can be blamed, drift and gusts keep their shares.
+- So rough air that sets in all at once is a jolt for as long as its kicks last. It's the wind if a
+  neighbor shared a kick, and otherwise unexplained.
 - That average uses the readings' weights, and takes in those exactly 15 seconds away. It stops at a
   shift or a jolt, so that neither's jump passes for rough air.
 - Wind and rough air count together in saying what cost the most.
@@ -92,7 +109,7 @@
   next, whether or not an exposure was open. The report gives each spell's start, end and largest
   flutter among its rough minutes.
 - A `~` never hides a cause's letter, a gust or a jolt. The mount page gives the flutter of the
-  latest minute in view that has one.
+  latest minute in view that has one. Its "2 of 4 neighbors" counts those that have a flutter then.
 
 **Files and times**
 - A log has the format that README.md gives. Each owner's report is a file, and sending it is left
