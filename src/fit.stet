@@ -51,6 +51,22 @@ pub fn Fit.gear_error(self, reading: Reading) -> F64 {
   @waves.sum(wave => @error_from(wave, reading))
 }
 
+// Returns the gear with the largest swing, if that's at least this smear. A swing is the ± figure,
+// which a gear only has once it could be blamed.
+pub fn Fit.likely_gear(self, smear: F64) -> Size? {
+  var largest: Size? = none, largest_figure = 0.0
+  for index, wave in @waves {
+    if wave.turns < turns_to_blame { continue }
+
+    // Figures that read the same are a tie, which goes to the first.
+    figure = wave.amplitude().round_to(2)
+    if largest is none or figure > largest_figure { (largest, largest_figure) = (index, figure) }
+  }
+
+  gear = try largest
+  if @waves[gear].amplitude() >= smear { gear } else { none }
+}
+
 // The regression's columns. Each gear's sine and cosine follow them.
 const ra_column = 0
 const dec_column = 1

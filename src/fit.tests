@@ -49,3 +49,24 @@ test "the fit follows a gear that goes bad late in the night" {
   fit = fitted(20_000, second => if second > 14_000 { 3.0 * wave(second, 480) } else { 0.0 })
   expect fit.waves[0].amplitude() > 2.7
 }
+
+// Each gear has its turns and its swing.
+fn likely_among(gears: List<(Int, F64)>, smear: F64) -> Size? {
+  waves = gears.map(((turns, swing)) => Wave { period: 400s, turns, cosine: -swing })
+  Fit { at: at(0), since: at(0), pointing: 0, waves, ra_drift: 0.0, dec_drift: 0.0 }.likely_gear(
+    smear
+  )
+}
+
+test likely_among {
+  [], 2.0                             => none
+  [(3, 2.0)], 2.0                     => some(0)
+  [(3, 2.0)], 2.001                   => none
+  [(2, 9.0)], 2.0                     => none
+  [(3, 2.5), (9, 3.0), (4, 2.8)], 2.0 => some(1)
+  [(2, 9.0), (3, 2.5)], 2.0           => some(1)
+  [(2, 9.0), (3, 1.5)], 2.0           => none
+  [(3, 1.0), (3, 3.0), (3, 3.0)], 2.0 => some(1)
+  [(3, 2.998), (3, 3.002)], 2.0       => some(0)
+  [(3, 3.0), (3, 3.01)], 2.0          => some(1)
+}

@@ -5,7 +5,7 @@ import ./flutter { Flutter }
 import ./history { History, micros_on_target }
 import ./jolts { Detector, Jolt }
 import ./lines { Dates, Lines, Skipped }
-import ./log { Log, is_shifting }
+import ./log { Exposure, Log, is_shifting }
 import ./ranch { Mount, duration }
 
 pub type Telescope {
@@ -199,6 +199,16 @@ pub fn Telescope.fit_before(self, time: Moment) -> read Fit? {
 }
 
 pub fn Telescope.latest_fit(self) -> read Fit? { @fit_before((try @log.latest) + 1us) }
+
+// Returns the last fit before the mount's next slew, or so far, if all of the exposure's readings
+// are of that fit's target.
+pub fn Telescope.fit_in_hindsight(self, exposure: Exposure) -> read Fit? {
+  later = @log.shifts[@log.shifts.partition_point(shift => shift.start < exposure.end)..]
+  slew = later.first_where(shift => shift.kind is :slew)
+  known = try @fit_before(slew?.start else (try @log.latest) + 1us)
+  first = try @log.readings_between(exposure.start, exposure.end).first()
+  if first.pointing == known.pointing { known } else { none }
+}
 
 // Whether the log's readings from before this time cover so many of the gear's periods, counting
 // only those that no slew separates from the last of them.

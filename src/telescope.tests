@@ -49,6 +49,24 @@ test "a slew starts the count of turns again, and a dither doesn't" {
   expect slewed.fit_before(at(1700))?.waves.first()?.turns == 0
 }
 
+// Returns when the fit for a second look at an exposure from 100 to 200 was made.
+fn hindsight_after(shifts: List<Event>) -> Moment? {
+  telescope = telescope_after([start(100), end(200)] + readings(0, 1001, worm) + shifts)
+  telescope.fit_in_hindsight(telescope.log.exposures[0])?.at
+}
+
+test "hindsight goes as far as the first slew at or after the exposure's end" {
+  expect hindsight_after([]) == at(1000)
+  expect hindsight_after([dither(500, 19s)]) == at(1000)
+  expect hindsight_after([slew(501, 5s), slew(800, 5s)]) == at(500)
+  expect hindsight_after([slew(200, 5s)]) == at(180)
+  expect hindsight_after([slew(each(60, 100), 19s), slew(501, 5s)]) == at(500)
+}
+
+test "there's no hindsight for an exposure that has a reading of an earlier target" {
+  expect hindsight_after([slew(each(101, 150, 199), 5s)]) is none
+}
+
 test "jolts are left out of the fit, even if they come once a turn" {
   telescope =
     telescope_after(readings(0, 1700, second => if 100 <= second % 400 < 130 { 8.0 } else { 0.0 }))
