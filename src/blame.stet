@@ -201,8 +201,16 @@ pub fn Parts.share(self, part: [F64]) -> F64 {
   if total > 0.0 { shared / total } else { 0.0 }
 }
 
-// `too_early` is for what may be a gear's doing, before enough of its turns have been watched.
-pub type Cause = gear(index: Size) | drift | wind | rough_air | too_early | unexplained
+// `too_early` is for what may be a gear's doing, before enough of its turns have been watched. Only
+// the night's second look can turn that into `likely_gear`.
+pub type Cause =
+  | gear(index: Size)
+  | likely_gear(index: Size)
+  | drift
+  | wind
+  | rough_air
+  | too_early
+  | unexplained
 
 // Returns the gear with the largest share, among those that can be blamed.
 fn Evidence.worst_gear(self, parts: Parts, direction: Point) -> Size? {

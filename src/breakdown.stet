@@ -19,7 +19,7 @@ pub fn outlook(verdict: Verdict) -> Outcome {
   if verdict.exposure.shutter is :abandoned { return :unjudged }
   match verdict.cause {
     none => if verdict.judgment.grade is :usable { :usable } else { :unjudged }
-    some(:gear(_)) => :gears
+    some(:gear(_) | :likely_gear(_)) => :gears
     some(:drift) => :alignment
     some(:wind) => :weather
     some(:rough_air) => :rough_air
@@ -37,7 +37,7 @@ pub fn outcome_of(verdict: Verdict) -> Outcome {
 
   // No fault is charged with an exposure that it wasn't blamed for.
   spec is_closed = verdict.exposure.shutter is :closed
-  claim (result is :gears) == (is_closed and verdict.cause is some(:gear(_)))
+  claim (result is :gears) == (is_closed and verdict.cause is some(:gear(_) | :likely_gear(_)))
   claim (result is :alignment) == (is_closed and verdict.cause is some(:drift))
   claim (result is :weather) == (is_closed and verdict.cause is some(:wind))
   claim (result is :rough_air) == (is_closed and verdict.cause is some(:rough_air))

@@ -11,8 +11,14 @@ test "spoiled time goes to its cause, apart from the shifts in it" {
   breakdown = breakdown_of(
     exposures(9) + readings(0, 1800, second => 4.0 * worm(second)) + [dither(1610, 15s)]
   )
-  expect seconds(breakdown) == [0, 585, 0, 0, 0, 1200, 15, 0]
-  expect breakdown.total() == 1800 * 1_000_000 and breakdown.worst_fault() == :unexplained
+  expect seconds(breakdown) == [0, 1785, 0, 0, 0, 0, 15, 0]
+  expect breakdown.total() == 1800 * 1_000_000 and breakdown.worst_fault() == :gears
+}
+
+test "what's still too early to tell is unexplained" {
+  breakdown = breakdown_of(exposures(6) + readings(0, 1200, second => 4.0 * worm(second)))
+  expect seconds(breakdown) == [0, 0, 0, 0, 0, 1200, 0, 0]
+  expect breakdown.worst_fault() == :unexplained
 }
 
 test "an exposure that's open, abandoned or unwatched isn't usable" {

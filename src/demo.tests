@@ -18,6 +18,8 @@ test "each mount is blamed for the flaw that it was given, and no other" {
     causes = verdicts.filter_map(verdict => verdict.cause)
     expect causes.has(:gear(0)) == (flaw is :worn_worm)
     expect causes.has(:gear(1)) == (flaw is :bad_pulley)
+    expect not causes.has(:likely_gear(0)) or flaw is :worn_worm
+    expect not causes.has(:likely_gear(1)) or flaw is :bad_pulley
     expect causes.has(:drift) == (flaw is :misaligned)
     expect (Breakdown.of(verdicts).time(:unjudged) > 0) == (flaw is :foggy)
     if flaw is :snagging { expect causes.has(:unexplained) }

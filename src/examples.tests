@@ -304,3 +304,116 @@ test "rough air and wind together cost more than drift" {
     and text.contains("Weather seems to have cost the most.")
   expect text.count("Rough air") == 1 and text.contains("Rough air from 03:00 to 03:03")
 }
+
+// Returns six exposures of 300 seconds, back to back, with this motion in RA and Dec.
+fn run_from(from: Int, motion: fn(Int) -> (F64, F64)) -> List<Text> {
+  var lines = List<Text>()
+  for opened in from..from + 1800 by 300 {
+    lines.push(line(opened, "start"))
+    for second in opened..opened + 300 by 2 {
+      (ra, dec) = motion(second)
+      lines.push(line(second, "guide {ra} {dec}"))
+    }
+
+    lines.push(line(opened + 300, "end"))
+  }
+
+  lines
+}
+
+fn sine(second: Int, period: F64 = 400.0) -> F64 { (tau * F64(second) / period).sin() }
+
+fn wavy_run(from: Int) -> List<Text> { run_from(from, second => (3.0 * sine(second), 0.0)) }
+
+const worm = Gear { name: "worm", period: 400.0 }
+const pulley = Gear { name: "pulley", period: 250.0 }
+
+fn geared_report(lines: List<Text>, gears: List<Gear> = [worm]) -> Text {
+  report_for("A", night_on([Mount { ..row_of(1)[0], gears }], [lines]))
+}
+
+// Returns the verdict on each exposure that a report lists.
+fn verdicts_in(text: Str) -> List<Text> {
+  text.lines().filter_map(row => row.cut_text("\"  ").1.map(verdict => Text(verdict)))
+}
+
+fn times(count: Size, verdict: Str) -> List<Text> { List.filled(count, Text(verdict)) }
+
+const too_early = "spoiled, too early to tell why"
+const likely_worm = "spoiled, likely by a gear (worm)"
+const by_worm = "spoiled by a gear (worm)"
+
+const worms_run = `
+  #1    03:00:00   5:00   2.01"  spoiled, likely by a gear (worm)
+  #2    03:05:00   5:00   2.03"  spoiled, likely by a gear (worm)
+  #3    03:10:00   5:00   2.01"  spoiled, likely by a gear (worm)
+  #4    03:15:00   5:00   2.03"  spoiled, likely by a gear (worm)
+  #5    03:20:00   5:00   2.01"  spoiled by a gear (worm)
+  #6    03:25:00   5:00   2.03"  spoiled by a gear (worm)
+  `
+
+fn has_the_worms_run(text: Str) -> Bool { worms_run.lines().all(row => text.contains(row)) }
+
+test "a bad worm is the likely cause of the exposures before its third turn" {
+  text = geared_report(wavy_run(0))
+  expect has_the_worms_run(text) and text.contains("Gears seem to have cost the most.")
+  expect text.contains("Gears                 30.0 min")
+  expect text.contains("Unexplained            0.0 min")
+}
+
+test "a worm that's sound on the next target is still likely on this one" {
+  text = geared_report(wavy_run(0) + [line(1810, "slew 20")] + run_from(2000, _ => (0.0, 0.0)))
+  expect has_the_worms_run(text) and text.contains("A: 30.0 usable minutes of 60.0")
+}
+
+test "a worm that's bad on the next target isn't likely on this one" {
+  drifting = run_from(0, second => (0.02 * F64(second), 0.0))
+  text = geared_report(drifting + [line(1810, "slew 20")] + wavy_run(2000))
+  expect verdicts_in(text)
+    == times(1, too_early)
+      + times(5, "spoiled by drift")
+      + times(4, likely_worm)
+      + times(2, by_worm)
+  expect text.contains("Gears                 30.0 min")
+  expect text.contains("Alignment (drift)     25.0 min")
+  expect text.contains("Unexplained            5.0 min")
+}
+
+test "a smear that's larger than the swing stays too early to tell" {
+  text = geared_report(run_from(0, second => {
+    jitter = if second >= 300 { 0.0 } else if second % 4 == 0 { -4.0 } else { 4.0 }
+    (3.0 * sine(second) + jitter, 0.0)
+  }))
+
+  expect text.contains("4.48\"  {too_early}")
+  expect verdicts_in(text)[..4] == times(1, too_early) + times(3, likely_worm)
+}
+
+fn verdicts_with(worms: F64, pulleys: F64) -> List<Text> {
+  lines = run_from(0, second => (worms * sine(second) + pulleys * sine(second, 250.0), 0.0))
+  verdicts_in(geared_report(lines, [pulley, worm]))
+}
+
+test "the likely gear is the one with the largest swing" {
+  expect verdicts_with(3.0, 1.0)[..4] == times(4, likely_worm)
+  expect verdicts_with(1.0, 3.0)
+    == times(2, "spoiled, likely by a gear (pulley)") + times(4, "spoiled by a gear (pulley)")
+}
+
+test "a second look leaves drift its exposure" {
+  text = geared_report(run_from(0, second => (3.0 * sine(second), 0.06 * F64(min(second, 300)))))
+  expect text.contains("5.40\"  spoiled by drift")
+  expect verdicts_in(text)[..4] == times(1, "spoiled by drift") + times(3, likely_worm)
+}
+
+test "the likely gear is named once the rest of the log arrives" {
+  var night = Night.new(Ranch { name: "Mesa", mounts: [Mount { ..row_of(1)[0], gears: [worm] }] })
+  lines = wavy_run(0)
+  for text in lines[..152] { night.add_line(0, text) }
+  night.refresh()
+  expect lines[151] == line(300, "end") and verdicts_in(report_for("A", night)) == [too_early]
+
+  for text in lines[152..] { night.add_line(0, text) }
+  night.refresh()
+  expect has_the_worms_run(report_for("A", night))
+}

@@ -10,7 +10,8 @@ import ./telescope { Telescope }
 import ./wind
 
 // A new line can show a kick since the reading up to 30 seconds before it, and so make a gust of a
-// neighbor's. Verdicts on exposures that ended longer ago than this can't change.
+// neighbor's. Verdicts on exposures that ended longer ago than this can't change, except by a
+// second look.
 const reach_of_a_line = 1m
 
 // Only a spoiled exposure has a cause.
@@ -93,7 +94,17 @@ pub fn Night.refresh(edit self) {
       verdict = @verdict_on(mount, @telescopes[mount].log.exposures[index])
       @verdicts[mount].push(verdict)
     }
+
+    for edit verdict in @verdicts[mount] { verdict.look_again(@telescopes[mount]) }
   }
+}
+
+// Names the likely gear for an exposure that was too early to tell. The fit goes on changing, so an
+// earlier second look counts for nothing.
+fn Verdict.look_again(edit self, telescope: Telescope) {
+  if @exposure.shutter is not :closed or @cause is not some(:too_early | :likely_gear(_)) { return }
+  gear = telescope.fit_in_hindsight(@exposure)?.likely_gear(@judgment.shape.smear)
+  @cause = if gear is some(index) { Cause.likely_gear(index) } else { Cause.too_early }
 }
 
 spec fn Night.has_each_exposure_once(self, mount: Int) -> Bool {

@@ -26,7 +26,7 @@ fn kicked_at(kicks: [Int]) -> List<Event> {
 test "a bad worm is blamed from the first exposure that ends after its third turn" {
   night = night_of([exposures(8) + readings(0, 1600, second => 4.0 * worm(second))])
   expect causes(night)
-    == List.filled(6, some(Cause.too_early)) + List.filled(2, some(Cause.gear(0)))
+    == List.filled(6, some(Cause.likely_gear(0))) + List.filled(2, some(Cause.gear(0)))
 }
 
 test "after a slew, the worm has to be watched again" {
@@ -52,7 +52,8 @@ fn causes_with_pulley(period: F64, pulley: F64, size: F64, phase: Int, length: I
 }
 
 test "a sound pulley isn't blamed for a worm that has yet to turn once" {
-  expect not causes_with_pulley(598.0, 122.0, 14.0, 485, 120).has(:gear(1))
+  found = causes_with_pulley(598.0, 122.0, 14.0, 485, 120)
+  expect not found.has(:gear(1)) and not found.has(:likely_gear(1))
 }
 
 test "nothing but the worm is blamed on a mount that has no other fault" (seed: u32) {
@@ -61,7 +62,7 @@ test "nothing but the worm is blamed on a mount that has no other fault" (seed: 
   (size, phase) = (2.0 + 14.0 * rng.float(), rng.below(600))
   for length in [30, 60, 90, 120, 300] {
     expect causes_with_pulley(period, pulley, size, phase, length)
-      .all(cause => cause is :gear(0) | :too_early)
+      .all(cause => cause is :gear(0) | :likely_gear(0) | :too_early)
   }
 }
 

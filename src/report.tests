@@ -127,7 +127,7 @@ test "the minutes that an owner reads are those of the log, and add up" (seed: u
       expected = expected_of(events, exposure, night.telescopes[mount].mount.tolerance)
       title = match (exposure.shutter, expected.grade, night.verdicts[mount][index].cause) {
         (:closed, :usable, _) => "Usable"
-        (:closed, :spoiled, some(:gear(_))) => "Gears"
+        (:closed, :spoiled, some(:gear(_) | :likely_gear(_))) => "Gears"
         (:closed, :spoiled, some(:drift)) => "Alignment (drift)"
         (:closed, :spoiled, some(:wind)) => "Weather (wind)"
         (:closed, :spoiled, some(:rough_air)) => "Weather (rough air)"

@@ -18,6 +18,7 @@ pub fn verdict(mount: Mount, given: Verdict) -> Text {
   text: Text = match given.cause {
     none => if given.judgment.grade is :usable { "usable" } else { "too few readings" }
     some(:gear(index)) => "spoiled by a gear ({mount.gears[index].name})"
+    some(:likely_gear(index)) => "spoiled, likely by a gear ({mount.gears[index].name})"
     some(:drift) => "spoiled by drift"
     some(:wind) => "spoiled by wind"
     some(:rough_air) => "spoiled by rough air"

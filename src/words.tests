@@ -16,14 +16,15 @@ fn said(shutter: Shutter, grade: Grade, cause: Cause?) -> Text {
 }
 
 test said {
-  :closed, :usable, none                => "usable"
-  :closed, :unjudged, none              => "too few readings"
-  :closed, :spoiled, some(:gear(0))     => "spoiled by a gear (worm)"
-  :closed, :spoiled, some(:gear(1))     => "spoiled by a gear (belt)"
-  :closed, :spoiled, some(:drift)       => "spoiled by drift"
-  :closed, :spoiled, some(:wind)        => "spoiled by wind"
-  :closed, :spoiled, some(:too_early)   => "spoiled, too early to tell why"
-  :closed, :spoiled, some(:unexplained) => "spoiled, cause unknown"
-  :open, :usable, none                  => "so far usable"
-  :abandoned, :usable, none             => "never ended"
+  :closed, :usable, none                   => "usable"
+  :closed, :unjudged, none                 => "too few readings"
+  :closed, :spoiled, some(:gear(0))        => "spoiled by a gear (worm)"
+  :closed, :spoiled, some(:gear(1))        => "spoiled by a gear (belt)"
+  :closed, :spoiled, some(:likely_gear(1)) => "spoiled, likely by a gear (belt)"
+  :closed, :spoiled, some(:drift)          => "spoiled by drift"
+  :closed, :spoiled, some(:wind)           => "spoiled by wind"
+  :closed, :spoiled, some(:too_early)      => "spoiled, too early to tell why"
+  :closed, :spoiled, some(:unexplained)    => "spoiled, cause unknown"
+  :open, :usable, none                     => "so far usable"
+  :abandoned, :usable, none                => "never ended"
 }

@@ -61,10 +61,10 @@ def check_night(noise, expected, spells):
         assert text.count("Rough air from") == spells * (MOUNTS // 3), fault
 
 
-# 15 of the 157 exposures have a gust. The first 4 end before the worm has made three turns.
+# 15 of the 157 exposures have a gust. The worm is only likely for the first 4.
 expected = {
     "none": {"Usable": 710, "Weather (wind)": 75},
-    "gear": {"Gears": 690, "Weather (wind)": 75, "Unexplained": 20},
+    "gear": {"Gears": 710, "Weather (wind)": 75},
     "drift": {"Alignment (drift)": 710, "Weather (wind)": 75},
 }
 check_night(0.25, expected, spells=0)

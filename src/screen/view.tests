@@ -41,7 +41,7 @@ test "the ranch page marks each exposure, and lines up the gusts" {
   expect screen_after("").lines()[..6].join("\n") == `
     Mesa  1 Ranch  2 Mount  3 Exposure  4 Report                  live  02:28:20 UTC
     Mount   Owner   Smear now       Usable ╷02:00       ╷02:10       ╷02:20
-    M0      Ann     settling           0%  ?───?────?───?───?────?───G───G────
+    M0      Ann     settling           0%  G───G────G───G───G────G───G───G────
     M1      Ann     silent 1:40       87%  ╺━━━╺━━━━W─≈─╺━━━╺━━━━╺━━━╺━━━╺━━━━
     M2      Ann     0.00" usable      75%  ╺━━━╺━━━━W─≈─╺━━━╺━━━━?─!─╺━━━╺━━━━╺━
     M3      Ann     no log yet
@@ -142,8 +142,13 @@ test "the exposure page takes the smear apart" {
 
 test "the exposure page gives a gear no share before its third turn" {
   screen = screen_after("3" + left.repeat(3))
-  expect screen.contains("too early to tell") and screen.contains("Unsure 100%")
+  expect screen.contains("likely by a gear") and screen.contains("Unsure 100%")
   expect screen.contains("Gear 0%")
+
+  short = night_of([exposures(5) + readings(0, 1000, second => 4.0 * worm(second))])
+  early = frame_after("3", short).text()
+  expect early.contains("too early to tell") and early.contains("Unsure 100%")
+  expect early.contains("Gear 0%")
 }
 
 test "an open exposure's verdict is marked as provisional" {
