@@ -4,6 +4,7 @@ import ../demo
 import ../events { Event }
 import ../helpers { at, dither, end, exposures, night_of, readings, start, worm }
 import ../night { Night }
+import ../ranch { Gear, Mount, Ranch }
 
 fn push(second: Int, from: Int) -> F64 {
   if from <= second < from + 20 { 6.0 } else { 0.0 }
@@ -264,4 +265,42 @@ test "the exposure page has rough air's share beside the others, and their scale
 test "all of the help fits on the screen" {
   screen = screen_after("?")
   expect help_text.lines().all(line => screen.contains(line)) and help_text.contains("~ is a rough")
+}
+
+// Returns the first few of six exposures of five minutes, which a gear of this name spoils.
+fn geared_night(name: Str, count: Size = 6) -> Night {
+  gears: List<Gear> = [Gear { name, period: 400.0 }]
+  var night = Night.new(Ranch { name: "Mesa", mounts: [Mount { ..helpers.mount("A"), gears }] })
+  for opened in 0..300 * count by 300 {
+    shot = readings(opened, opened + 300, second => 3.0 * worm(second))
+    for event in [start(opened)] + shot + [end(opened + 300)] { night.add_line(0, event.line()) }
+  }
+
+  night.refresh()
+  night
+}
+
+test "the timelines and the sketches mark a likely gear as they do any gear" {
+  night = geared_night("worm")
+  row = Text(frame_after("", night).text().lines()[2])
+  expect row.count("G") == 6 and not row.contains("?")
+
+  screen = frame_after("2" + left.repeat(6), night).text()
+  expect screen.contains("#1 02:00") and screen.count("\" gear") == 3
+  expect screen.lines().any(line => line.starts_with("exposures") and line.count("G") == 6)
+}
+
+// Returns these columns of the first exposure's page, below its headings.
+fn first_exposure(night: Night, from: Size, to: Size) -> List<Text> {
+  lines = frame_after("3" + left.repeat(6), night).text().lines()
+  lines[2..].map(line => Text.from_chars(line.pad_end(80).char_list()[from..to]).trim_end())
+}
+
+test "the exposure page gives a likely gear in full, and keeps its parts and shares" {
+  name = each("worm", "pulley", "main worm wheel, second harmonic")
+  (early, late) = (geared_night(name, 1), geared_night(name))
+  expect first_exposure(early, 0, 32).has("spoiled, too early to tell why")
+  expect first_exposure(late, 0, 32).join(" ").contains("spoiled, likely by a gear ({name})")
+  expect first_exposure(late, 32, 80) == first_exposure(early, 32, 80)
+  expect first_exposure(late, 32, 80).any(line => line.starts_with("Unsure 100%"))
 }
