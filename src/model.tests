@@ -8,6 +8,7 @@ import ./log { Exposure, Shutter }
 import ./night { Night }
 import ./ranch { Gear, Mount, Ranch }
 import ./shape { Grade }
+import ./words
 
 const length = 500
 const period = 50
@@ -269,4 +270,45 @@ pub fn rough_minutes_in(
     against = sizes.count(size => size <= tolerance or 2.0 * size < mine)
     mine > tolerance and against < sizes.size and against <= sizes.size - against
   })
+}
+
+// One mount, whose worm may or may not turn three times on a target.
+pub fn geared_ranch() -> Ranch {
+  gears: List<Gear> = [Gear { name: "worm", period: 90.0 }, Gear { name: "pulley", period: 50.0 }]
+  Ranch { ..rough_ranch(), mounts: [Mount { ..rough_ranch().mounts[2], gears }] }
+}
+
+// Returns a rough log for it, with a slew at any time, and one where an exposure starts or ends.
+// The worm is of another size on each target.
+pub fn geared_log(seed: u32) -> List<Event> {
+  var rng = random.new(seed)
+  var events = rough_log(edit rng, [])
+  marks = events.filter(event => event.action is :start | :end)
+  for time in [at(rng.below(length)), marks[rng.below(marks.size)].at] {
+    events.push(Event { at: time, action: :shift(:slew, 1s * rng.below(20)) })
+  }
+
+  slews = events.filter(event => event.action is :shift(:slew, _))
+  sizes = List.filled_by(slews.size + 1, _ => 8.0 * rng.float())
+  events.sorted_by(event => event.at).map(event => {
+    :guide(ra, dec) = event.action else return event
+    wave = (tau * (event.at - at(0)).float_seconds() / 90.0).sin()
+    Event { ..event, action: :guide(ra + sizes[shifts_by(slews, event.at)] * wave, dec) }
+  })
+}
+
+// Returns the gear that its owner would pick for an exposure. The fit is the program's: the swings
+// are those that a report would give if the log had stopped just before the next slew.
+pub fn likely_gear_in(events: [Event], exposure: Exposure, smear: F64) -> Size? {
+  slews = events.filter(event => event.action is :shift(:slew, _))
+  next = slews.first_where(event => event.at >= exposure.end)?.at else at(length + 100)
+  last = try sightings(events, at(0), next).last()
+  own = sightings(events, exposure.start, exposure.end)
+  if own.any(each => shifts_by(slews, each.at) != shifts_by(slews, last.at)) { return none }
+
+  stopped = rough_night([events.filter(event => event.at < next)], geared_ranch())
+  waves = try stopped.telescopes[0].latest_fit()?.waves
+  figures = waves.map(wave => words.wave(wave).strip_prefix("±")?.cut('"').0.to_float())
+  gear = try figures.find(try figures.filter_map(figure => figure).max())
+  if waves[gear].sine.hypot(waves[gear].cosine) < smear { none } else { gear }
 }

@@ -4,8 +4,8 @@ import ./events { Event }
 import ./flutter
 import ./helpers { at, dither, end, exposures, guide, night_of, readings, slew, start, worm }
 import ./model {
-  expected_of, exposures_in, is_excused, rough_logs, rough_minutes_in, rough_night, rough_ranch,
-  shaky_logs, shaky_ranch, shifts_by,
+  expected_of, exposures_in, geared_log, geared_ranch, is_excused, likely_gear_in, rough_logs,
+  rough_minutes_in, rough_night, rough_ranch, shaky_logs, shaky_ranch, shifts_by,
 }
 import ./ranch { Gear, Mount }
 
@@ -446,5 +446,102 @@ test "at every refresh, rough air's verdicts and spells are those of the next mo
     morning = rough_night(List.filled_by(5, i => copy logs[i][..delivered[i]]), shaky_ranch())
     expect live.verdicts == morning.verdicts
     for other in 0..5 { expect live.spells(other) == morning.spells(other) }
+  }
+}
+
+// The worm is bad on every target, and there's one exposure, from 100 to 300.
+fn cause_after(seconds: Int, others: List<Event> = []) -> Cause? {
+  logged = [start(100), end(300)] + others + readings(0, seconds, second => 4.0 * worm(second))
+  causes(night_of([logged]))[0]
+}
+
+test "a gear isn't likely until it has turned three times on the exposure's target" {
+  expect cause_after(1200) == :too_early and cause_after(1201) == :likely_gear(0)
+  expect cause_after(3000, [slew(each(300, 1200), 5s)]) == :too_early
+  expect cause_after(3000, [slew(1201, 5s)]) == :likely_gear(0)
+}
+
+test "an exposure with a slew in it isn't named from a later target than its first reading's" {
+  expect cause_after(3000, [slew(each(110, 290), 15s)]) == :too_early
+  expect cause_after(3000, [slew(100, 15s)]) == :likely_gear(0)
+}
+
+test "an exposure that never ended gets no second look" {
+  expect cause_after(3000, [start(299)]) == :too_early
+  open = night_of([[start(0)] + readings(0, 1100, second => 4.0 * worm(second))])
+  expect causes(open) == [some(Cause.too_early)]
+}
+
+test "a likely gear is taken back if the fit no longer bears it out" {
+  var night = night_of([exposures(1) + readings(0, 1300, second => 4.0 * worm(second))])
+  expect causes(night) == [some(Cause.likely_gear(0))]
+
+  // The worm goes quiet, or is lost for hours, or a slew's line comes late.
+  for event in each(readings(1300, 5000, _ => 0.0), [guide(9000)], [slew(700, 5s)]) {
+    night.add_line(0, event.line())
+  }
+
+  night.refresh()
+  expect causes(night) == [some(Cause.too_early)]
+}
+
+test "a second look names a plain model's gear, and changes nothing else" (seed: u32) {
+  logged = geared_log(seed)
+  night = rough_night([logged], geared_ranch())
+  for verdict in night.verdicts[0] {
+    var expected = night.verdict_on(0, verdict.exposure)
+    if expected.exposure.shutter is :closed and expected.cause == :too_early {
+      gear = likely_gear_in(logged, expected.exposure, expected.judgment.shape.smear)
+      if gear is some(index) { expected.cause = Cause.likely_gear(index) }
+    }
+
+    expect verdict == expected
+  }
+}
+
+// The tests on geared nights would say little if these never came up.
+test "geared nights have each gear as the likely one, and exposures that stay too early" {
+  found = List
+    .filled_by(60, seed => causes(rough_night([geared_log(u32(seed))], geared_ranch())))
+    .join([])
+  for cause in [Cause.likely_gear(0), :likely_gear(1), :too_early] {
+    expect found.count(each_cause => each_cause == cause) >= 5
+  }
+}
+
+test "what the gears do after a slew names none of them for an earlier reading" (seed: u32) {
+  logged = geared_log(seed)
+  night = rough_night([logged], geared_ranch())
+  for shift in night.telescopes[0].log.shifts.filter(shift => shift.kind is :slew) {
+    worsened = logged.map(event => {
+      if event.at < shift.start or event.action is not :guide(_, _) { return event }
+      Event { ..event, action: :guide(9.0 * worm(8 * (event.at - at(0)).seconds()), 0.0) }
+    })
+
+    for index, verdict in rough_night([worsened], geared_ranch()).verdicts[0] {
+      own = night.telescopes[0].log.readings_between(verdict.exposure.start, verdict.exposure.end)
+      if verdict.exposure.end <= shift.start {
+        expect verdict == night.verdicts[0][index]
+      } else if own.any(reading => reading.at < shift.start) {
+        expect verdict.cause is not some(:likely_gear(_)) or verdict == night.verdicts[0][index]
+      }
+    }
+  }
+}
+
+test "at every refresh, the likely gears are those of the next morning" (seed: u32) {
+  // Slews are logged up to five minutes late.
+  var rng = random.new(seed)
+  late = 1s * rng.below(300)
+  logged = geared_log(seed).sorted_by(event => {
+    event.at + if event.action is :shift(:slew, _) { late } else { 0s }
+  })
+
+  var live = Night.new(geared_ranch()), delivered = 0
+  for events in logged.chunks(1 + rng.below(40)) {
+    for event in events { live.add_line(0, event.line()) }
+    delivered += events.size
+    live.refresh()
+    expect live.verdicts == rough_night([copy logged[..delivered]], geared_ranch()).verdicts
   }
 }
