@@ -229,6 +229,7 @@ fn Evidence.worst_gear(self, parts: Parts, direction: Point) -> Size? {
 // Names whatever has the largest share of the motion in the direction of the smear.
 pub fn Evidence.cause(self, direction: Point) -> Cause {
   claim if result is :gear(index) { index < @fit.waves.size and @fit.waves[index].turns >= 3 }
+  claim result is not :likely_gear(_)
   claim if result is :wind { not @gusts.is_empty() }
   claim if result is :rough_air { not @rough_minutes.is_empty() }
 

@@ -54,6 +54,10 @@ pub fn Fit.gear_error(self, reading: Reading) -> F64 {
 // Returns the gear with the largest swing, if that's at least this smear. A swing is the ± figure,
 // which a gear only has once it could be blamed.
 pub fn Fit.likely_gear(self, smear: F64) -> Size? {
+  claim if result is some(gear) {
+    gear < @waves.size and @waves[gear].turns >= 3 and @waves[gear].amplitude() >= smear
+  }
+
   var largest: Size? = none, largest_figure = 0.0
   for index, wave in @waves {
     if wave.turns < turns_to_blame { continue }

@@ -83,6 +83,7 @@ pub fn History.fit_before(self, time: Moment) -> read Fit? {
   claim if result is some(known) { known.at < time }
   claim if @readings.last_where(reading => reading.at < time) is some(last) {
     result is some(known)
+      and known.pointing == last.pointing
       and known.has_turns_within(@periods, micros_on_target(@readings, last.pointing, last.at))
   } else {
     result is none

@@ -75,6 +75,11 @@ pub fn Night.refresh(edit self) {
   claim every mount in 0..@telescopes.size { @has_each_exposure_once(mount) }
   claim every telescope in @telescopes { telescope.is_caught_up() }
 
+  // No likely gear is left over from an earlier look.
+  claim every mount, verdicts in @verdicts {
+    every verdict in verdicts { verdict.is_borne_out(@telescopes[mount]) }
+  }
+
   var changes = List<Moment>()
   for edit telescope in @telescopes {
     if telescope.catch_up() is some(earliest) { changes.push(earliest) }
@@ -102,9 +107,34 @@ pub fn Night.refresh(edit self) {
 // Names the likely gear for an exposure that was too early to tell. The fit goes on changing, so an
 // earlier second look counts for nothing.
 fn Verdict.look_again(edit self, telescope: Telescope) {
-  if @exposure.shutter is not :closed or @cause is not some(:too_early | :likely_gear(_)) { return }
-  gear = telescope.fit_in_hindsight(@exposure)?.likely_gear(@judgment.shape.smear)
-  @cause = if gear is some(index) { Cause.likely_gear(index) } else { Cause.too_early }
+  claim @is_borne_out(telescope)
+
+  // Only "too early to tell" changes, and only in its cause.
+  claim @exposure == old @exposure and identical(@judgment, old @judgment)
+  claim if old @cause is some(:too_early | :likely_gear(_)) {
+    @cause is some(:too_early | :likely_gear(_))
+  } else {
+    @cause == old @cause
+  }
+
+  if @cause is not some(:too_early | :likely_gear(_)) { return }
+  @cause = Cause.too_early
+  if @exposure.shutter is not :closed { return }
+  fit = telescope.fit_in_hindsight(@exposure) else return
+  if fit.likely_gear(@judgment.shape.smear) is some(gear) { @cause = Cause.likely_gear(gear) }
+}
+
+// A gear may only be likely for an exposure that has ended. It has to have turned three times on
+// that exposure's target, and to swing there by at least the smear.
+spec fn Verdict.is_borne_out(self, telescope: Telescope) -> Bool {
+  if @cause is some(:likely_gear(gear)) {
+    @exposure.shutter is :closed
+      and telescope.has_watched_on_target(gear, @exposure)
+      and telescope.fit_in_hindsight(@exposure)?.waves.get(gear) is some(wave)
+      and wave.amplitude() >= @judgment.shape.smear
+  } else {
+    true
+  }
 }
 
 spec fn Night.has_each_exposure_once(self, mount: Int) -> Bool {
@@ -136,6 +166,7 @@ fn Night.verdict_on(self, mount: Size, exposure: Exposure) -> Verdict {
     judge(@telescopes[mount].log, exposure, @telescopes[mount].mount.tolerance),
   )
   claim (result.cause is not none) == (result.judgment.grade is :spoiled)
+  claim result.cause is not some(:likely_gear(_))
 
   claim if result.cause is some(:gear(index)) {
     @telescopes[mount].fit_before(exposure.end) is some(fit) and fit.waves[index].turns >= 3

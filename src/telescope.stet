@@ -7,6 +7,7 @@ import ./jolts { Detector, Jolt }
 import ./lines { Dates, Lines, Skipped }
 import ./log { Exposure, Log, is_shifting }
 import ./ranch { Mount, duration }
+import ./shape { own_readings }
 
 pub type Telescope {
   pub readonly mount: Mount,
@@ -195,6 +196,10 @@ pub fn Telescope.fit_before(self, time: Moment) -> read Fit? {
     every gear, wave in known.waves { wave.turns < 3 or @has_watched(3, gear, time) }
   }
 
+  claim if result is some(known) {
+    @log.readings.last_where(reading => reading.at < time)?.pointing == known.pointing
+  }
+
   @history.fit_before(time)
 }
 
@@ -203,6 +208,14 @@ pub fn Telescope.latest_fit(self) -> read Fit? { @fit_before((try @log.latest) +
 // Returns the last fit before the mount's next slew, or so far, if all of the exposure's readings
 // are of that fit's target.
 pub fn Telescope.fit_in_hindsight(self, exposure: Exposure) -> read Fit? {
+  claim if result is some(known) {
+    every reading in own_readings(@log, exposure) { reading.pointing == known.pointing }
+  }
+
+  claim if result is some(known) {
+    every gear, wave in known.waves { wave.turns < 3 or @has_watched_on_target(gear, exposure) }
+  }
+
   later = @log.shifts[@log.shifts.partition_point(shift => shift.start < exposure.end)..]
   slew = later.first_where(shift => shift.kind is :slew)
   known = try @fit_before(slew?.start else (try @log.latest) + 1us)
@@ -219,4 +232,17 @@ pub spec fn Telescope.has_watched(self, turns: Int, gear: Int, time: Moment) -> 
     and Duration.from_float_seconds(found.period) is some(period)
     and @log.readings.last_where(reading => reading.at < time) is some(last)
     and micros_on_target(@log.readings, last.pointing, last.at) >= turns * period.micros()
+}
+
+// Whether all of the exposure's readings are of one target, whose readings cover three of the
+// gear's periods.
+pub spec fn Telescope.has_watched_on_target(self, gear: Int, exposure: Exposure) -> Bool {
+  opaque
+
+  @mount.gears.get(gear) is some(found)
+    and Duration.from_float_seconds(found.period) is some(period)
+    and any last in @log.readings {
+      micros_on_target(@log.readings, last.pointing, last.at) >= 3 * period.micros()
+        and every reading in own_readings(@log, exposure) { reading.pointing == last.pointing }
+    }
 }
