@@ -53,7 +53,7 @@ pub type Log {
   pub readonly lone_ends: List<Moment> = [],  // the times of the ends that ended no exposure
   pub readonly earliest: Moment? = none,
   pub readonly latest: Moment? = none,
-  slews: Size = 0,
+  pub readonly slews: List<Moment> = [],  // when each began
 }
   // No reading that's kept was taken during a shift or its settling.
   claim every reading in @readings { not is_shifting(@shifts, reading.at) }
@@ -63,7 +63,9 @@ pub type Log {
     reading.stretch == @shifts.count(shift => shift.start <= reading.at)
       and reading.pointing == slews_by(@shifts, reading.at)
   }
-  claim @slews == @shifts.count(shift => shift.kind is :slew)
+  claim @slews.size == @shifts.count(shift => shift.kind is :slew)
+  claim @slews == @shifts.filter(shift => shift.kind is :slew).map(shift => shift.start)
+  claim @slews.is_sorted()
 
   // No moment is in two exposures.
   claim every i in 0..@exposures.size {
@@ -167,11 +169,11 @@ pub fn Log.add(edit self, event: Event) {
   match event.action {
     :guide(ra, dec) => {
       if settled is some(moment) and at <= moment { return }
-      @readings.push(Reading { at, ra, dec, stretch: @shifts.size, pointing: @slews })
+      @readings.push(Reading { at, ra, dec, stretch: @shifts.size, pointing: @slews.size })
     }
     :shift(kind, settle) => {
       @shifts.push(Shift { kind, start: at, settled: max(at + settle, settled else at) })
-      if kind is :slew { @slews += 1 }
+      if kind is :slew { @slews.push(at) }
     }
     :start => @exposures.push(Exposure { start: at, end: at, shutter: :open })
     :end => if not was_open { @lone_ends.push(at) }

@@ -216,9 +216,8 @@ pub fn Telescope.fit_in_hindsight(self, exposure: Exposure) -> read Fit? {
     every gear, wave in known.waves { wave.turns < 3 or @has_watched_on_target(gear, exposure) }
   }
 
-  later = @log.shifts[@log.shifts.partition_point(shift => shift.start < exposure.end)..]
-  slew = later.first_where(shift => shift.kind is :slew)
-  known = try @fit_before(slew?.start else (try @log.latest) + 1us)
+  next_slew = @log.slews.get(@log.slews.partition_point(slew => slew < exposure.end))
+  known = try @fit_before(next_slew else (try @log.latest) + 1us)
   first = try @log.readings_between(exposure.start, exposure.end).first()
   if first.pointing == known.pointing { known } else { none }
 }
