@@ -29,6 +29,11 @@ how far the star jumps about from one reading to the next. A minute is rough if 
 over its tolerance and its neighbors share it. The demo has an hour of it, from two hours after
 dusk.
 
+A gear isn't blamed before its third turn, so the first exposures on a target may be "too early to
+tell". Each gets a *second look* once it has ended, by the last fit on that target. If the largest
+gear's *swing*, which is its ± figure, is at least the smear, the verdict is "spoiled, likely by a
+gear", and the minutes go under "Gears". This is the one place where later readings name a cause.
+
 ## What it reads
 The ranch file lists the mounts. Positions are in meters, and gear periods in seconds.
 
@@ -60,6 +65,9 @@ NOTES.md has the finer rules.
   to be started again.
 - A neighbor that always shakes is always a witness to a gust.
 - A fast gear's error that appears on two neighbors at once can pass for a gust.
+- "Likely" goes by size alone, so another fault in RA can pass for the gear.
+- No gear is likely on a target that's left before its third turn, or for an exposure that has
+  readings of two targets.
 - Steady wind can't be told from bad seeing. Both are rough air.
 - Blaming rough air needs readings at most 15 seconds apart.
 - Neighbors that all shake for reasons of their own pass for weather.
@@ -80,12 +88,13 @@ kept stays up to date is only tested.
 2. **Gears.** A gear is only blamed if the log's readings from before the exposure's end cover three
    of its periods in watched time, with no slew between any of them and the last. Watched time
    leaves out gaps of over 30 seconds, and gaps with a shift in them. That each quarter of the turn
-   was seen three times, and that a long silence restarts the count, are only tested.
+   was seen three times, and that a long silence restarts the count, are only tested. A gear that's
+   only "likely" may make its three turns after the exposure, as in 12.
 3. **Own readings.** Two logs give an exposure the same smear and the same grade (usable, spoiled or
    not judged) if they agree on its readings' times, RAs and Decs, and on the shifts and settling
    within it. They may differ in anything else, including earlier shifts. Blame never changes the
    smear or the grade, but the cause does use facts from outside (see NOTES.md). That what its own
-   star did after its end doesn't change the cause is only tested.
+   star did after its end doesn't change the cause, except by a second look, is only tested.
 4. **Wind.** It's only blamed if one of the exposure's readings was in a jolt, and one of that
    jolt's kicks, from before the exposure's end, came within 4 seconds of a neighbor's. Each gust
    that an exposure is given begins with such a shared kick. A mount's neighbors are exactly the
@@ -114,13 +123,22 @@ kept stays up to date is only tested.
    share, and the spells.
 10. **Only a cause.** As in 3 and 6, a smear and a grade depend on no neighbor and no cause. Only a
     spoiled exposure has a cause, so rough air takes no usable minutes.
+11. **The second look.** It only changes a cause between "too early to tell" and a likely gear, and
+    never an exposure's time, smear or grade, so it takes no usable minutes. A likely gear's minutes
+    go under "Gears".
+12. **One target.** After every update, a gear is only likely for an exposure that got its `end`,
+    and whose readings are all of one target. That target's readings cover three of the gear's
+    periods in watched time, and its swing in a fit made on that target is at least the smear. That
+    the fit is the last before the next slew and owes nothing to later targets, that the gear has
+    the largest swing, and that it's named whenever it should be, are only tested.
 
 ## What's only tested
 - **Rule 7.** On generated logs, the verdicts, spells and warnings are the same however the lines
   arrive.
 - **From the lines to the report.** On generated nights, the exposures, smears, grades, flutters,
   rough minutes and printed minutes match a plain model's (src/model.tests), and no grade or cause
-  changes with what the star does in a shift.
+  changes with what the star does in a shift. The likely gears match a model's too, though it uses
+  the program's own fit.
 - **The owner's worked examples** are in src/examples.tests, each run live and as the next morning.
 - **Whether the *right* cause is named,** or any cause at all. That's checked against made-up nights
   with known faults, and not yet against real logs. On generated ones, drift and a slow worm are
