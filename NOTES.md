@@ -3,8 +3,9 @@
 ## Open questions about the spec
 - **Can a gear be "likely" before its third turn on that target?** No, by rule 2, and because it has
   no ± figure until then. So on a target that's left sooner, its exposures stay "too early to tell".
-  A smaller gear that does have a figure is still named if that's at least the smear. The verdict
-  could instead wait for every gear.
+- **Should "likely" wait until every gear has turned once?** It doesn't, since it goes by size alone.
+  But a bad worm that has yet to turn once can give a sound pulley a ± figure. If the mount slews
+  then, the pulley stays the likely gear for the smaller smears.
 - **Which target is an exposure on, if there's a slew in the middle of it?** Each one that it has
   readings of. So by rule 12, one with a reading before the slew isn't named from the fit after it.
 

@@ -65,7 +65,8 @@ NOTES.md has the finer rules.
   to be started again.
 - A neighbor that always shakes is always a witness to a gust.
 - A fast gear's error that appears on two neighbors at once can pass for a gust.
-- "Likely" goes by size alone, so another fault in RA can pass for the gear.
+- "Likely" goes by size alone, so another fault in RA can pass for the gear. So can a bad worm that
+  has yet to turn once on that target, which may get a sound pulley named.
 - No gear is likely on a target that's left before its third turn, or for an exposure that has
   readings of two targets.
 - Steady wind can't be told from bad seeing. Both are rough air.
@@ -142,10 +143,10 @@ kept stays up to date is only tested.
 - **The owner's worked examples** are in src/examples.tests, each run live and as the next morning.
 - **Whether the *right* cause is named,** or any cause at all. That's checked against made-up nights
   with known faults, and not yet against real logs. On generated ones, drift and a slow worm are
-  never a jolt, and a bad worm is never put down to drift or another gear. Motion in Dec is never
-  "too early to tell", and readings that add no time change no cause's share. Rough air takes
-  nothing from gears that can be blamed, drift or gusts, and isn't blamed for a wobble that takes
-  75 seconds or more.
+  never a jolt, and a bad worm is never put down to drift or another gear, except as "likely" before
+  its first turn. Motion in Dec is never "too early to tell", and readings that add no time change
+  no cause's share. Rough air takes nothing from gears that can be blamed, drift or gusts, and isn't
+  blamed for a wobble that takes 75 seconds or more.
 - Reading the files, the arithmetic of the fit, and the screen.
 
 That events reach a log in order, and that a smear isn't NaN, are checked at run time.
