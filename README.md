@@ -76,62 +76,66 @@ NOTES.md has the finer rules.
   be unexplained. And a long gust can make a spell of one minute.
 
 ## What's proved
-The numbers are those of the rules in NOTES.md. The proofs begin once a line has been parsed, and
-end before anything is printed. Those about a verdict hold as it's worked out: that one which is
-kept stays up to date is only tested.
+The numbers are those of the rules in NOTES.md. Three gaps apply to all of them:
+- Reading the files, parsing a line and printing are only tested.
+- What's said of a verdict holds when it's worked out. Keeping it up to date as more lines come is
+  only tested.
+- The proofs say when a cause can't be blamed. They don't say that the right cause is named, or any.
 
-1. **Shifts.** No reading that's kept for judging, fitting or plotting was taken during one of the
-   night's shifts or its settling, however late the shift's line came. Every other reading within a
-   day of the log's middle time is kept, with its time, RA and Dec. An exposure's shifting time is
-   exactly the part of it that shifts cover, and isn't a fault. The first reading after a shift is
-   never a jolt. That the jump stays out of the smear and the fit is only tested, and so is that a
-   damaged shift's line is read as a shift.
-2. **Gears.** A gear is only blamed if the log's readings from before the exposure's end cover three
-   of its periods in watched time, with no slew between any of them and the last. Watched time
-   leaves out gaps of over 30 seconds, and gaps with a shift in them. That each quarter of the turn
-   was seen three times, and that a long silence restarts the count, are only tested. A gear that's
-   only "likely" may make its three turns after the exposure, as in 12.
-3. **Own readings.** Two logs give an exposure the same smear and the same grade (usable, spoiled or
-   not judged) if they agree on its readings' times, RAs and Decs, and on the shifts and settling
-   within it. They may differ in anything else, including earlier shifts. Blame never changes the
-   smear or the grade, but the cause does use facts from outside (see NOTES.md). That what its own
-   star did after its end doesn't change the cause, except by a second look, is only tested.
-4. **Wind.** It's only blamed if one of the exposure's readings was in a jolt, and one of that
-   jolt's kicks, from before the exposure's end, came within 4 seconds of a neighbor's. Each gust
-   that an exposure is given begins with such a shared kick. A mount's neighbors are exactly the
-   other mounts within `neighbor_distance`. Finding the jolts and their kicks, that a gust begins at
-   the *first* shared kick and is all that the wind's share counts, and needing two witnesses in a
-   crowd, are only tested.
+1. **Shifts.** No reading from a shift or its settling is judged, fitted or plotted, however late
+   the shift's line came. Every other reading within a day of the log's middle time is kept, with
+   its time, RA and Dec. An exposure's shifting time is exactly the part of it that shifts cover,
+   and isn't a fault. The first reading after a shift is never a jolt.
+   *Only tested:* the jump stays out of the smear and the fit, and a damaged shift is still a shift.
+2. **Gears.** A gear is only blamed if the star was watched for three of its periods before the
+   exposure's end, with no slew up to the exposure's last reading. Watched time leaves out gaps of
+   over 30 seconds, and gaps with a shift in them. For a gear that's only "likely", see 12.
+   *Only tested:* each quarter of the turn was seen three times, and a long silence restarts the
+   count.
+3. **Own readings.** An exposure's smear and its grade (usable, spoiled or not judged) depend only
+   on its own readings, the shifts and settling within it, and the mount's tolerance. Its cause does
+   use facts from outside (see NOTES.md).
+   *Only tested:* what its star did after its end changes the cause only by a second look.
+4. **Wind.** It's only blamed if the exposure has a reading in a jolt, and a neighbor shared one of
+   that jolt's kicks before the exposure's end. A *kick* is a sudden move between two readings, and
+   it's shared if that gap is within 4 seconds of the neighbor's gap. So with slow readings, the
+   moves themselves may be further apart. Each gust begins with a shared kick. A mount's neighbors
+   are exactly the other mounts within `neighbor_distance`.
+   *Only tested:* finding jolts and kicks; that the shared kick still had the star out of place
+   during the exposure; that the wind's share is just the motion from the first such kick on; and
+   needing two witnesses in a crowd.
 5. **Minutes.** An exposure runs from its `start` to the next `start` or `end`, overlaps no other,
    and has exactly one verdict. An `end` is noted for a warning exactly when no exposure was open. A
    breakdown adds up to the exposures' length, with shifting time on its own line, and gives a fault
    only the exposures that were blamed on it. Each rounded figure is less than a tenth of a minute
-   from its true time, and they add up to the whole, to the nearest tenth. Printing them is only
-   tested, and so is that lines which come out of order never add an exposure or a reading twice.
-6. **Usable.** An exposure is judged exactly when it has three readings, and the star was watched
-   for over half of its length and three quarters of what's left after shifts. Then it's usable if
-   its smear is within the tolerance, and spoiled if it's over. Only one that ended adds usable
-   minutes. The arithmetic of the smear, with its weights, is only tested.
+   from its true time, and they add up to the whole, to the nearest tenth.
+   *Only tested:* lines that come out of order never add an exposure or a reading twice.
+6. **Usable.** An exposure is judged exactly when it has at least three readings, and the star was
+   watched for over half of its length and three quarters of what's left after shifts. Then it's
+   usable if its smear is within the tolerance, and spoiled if it's over. Only one that ended adds
+   usable minutes.
+   *Only tested:* working out the smear.
 7. **Live and next morning.** This is only tested, as below.
 8. **Wrong dates.** A log's night has exactly its readable lines that are within a day of their
-   middle time, and the others are counted as skipped. If over half of them were written in one day,
-   all of those are kept. A log's first and latest times, from which the headings and "now" are
-   taken, are those of lines in its night. The line number in the warning is only tested.
-9. **Rough air.** It's only blamed if the mount and another within `neighbor_distance` each have a
-   flutter of over the mount's tolerance in the same minute, and that minute overlaps the exposure.
-   Measuring those flutters is only tested, and so is that they owe nothing to readings from outside
-   the exposure. So are needing half of the mount's flutter and half of the neighbors, rough air's
-   share, and the spells.
-10. **Only a cause.** As in 3 and 6, a smear and a grade depend on no neighbor and no cause. Only a
-    spoiled exposure has a cause, so rough air takes no usable minutes.
+   middle time, and the others are counted as skipped. If over half of them are dated within one
+   day, all of those are kept. The headings and "now" go by first and latest times that come from
+   kept lines.
+   *Only tested:* the line number in the warning.
+9. **Rough air.** It's only blamed if the mount and a neighbor each have a flutter of over the
+   mount's tolerance in the same minute, and that minute overlaps the exposure.
+   *Only tested:* measuring flutter, and from the exposure's time alone; needing half of the mount's
+   flutter and half of the neighbors; rough air's share; and the spells.
+10. **Only a cause.** As in 3, no neighbor and no cause changes a smear or a grade. Only a spoiled
+    exposure has a cause, so rough air takes no usable minutes.
 11. **The second look.** It only changes a cause between "too early to tell" and a likely gear, and
     never an exposure's time, smear or grade, so it takes no usable minutes. A likely gear's minutes
     go under "Gears".
-12. **One target.** After every update, a gear is only likely for an exposure that got its `end`,
-    and whose readings are all of one target. That target's readings cover three of the gear's
-    periods in watched time, and its swing in a fit made on that target is at least the smear. That
-    the fit is the last before the next slew and owes nothing to later targets, that the gear has
-    the largest swing, and that it's named whenever it should be, are only tested.
+12. **One target.** A gear is only likely if the exposure got its `end`, and all of its readings are
+    of one target. The star was watched on that target for three of the gear's periods, and the
+    gear's swing, in a fit made while on that target, is at least the smear. This holds after every
+    update. But it isn't proved that the swing comes from that target's readings alone.
+    *Only tested:* later targets don't change the swing; the fit is the last before the next slew;
+    and the gear with the largest swing is named whenever it should be.
 
 ## What's only tested
 - **Rule 7.** On generated logs, the verdicts, spells and warnings are the same however the lines
