@@ -1,13 +1,7 @@
 # Notes
 
 ## Open questions about the spec
-- **Can a gear be "likely" before its third turn on that target?** No, by rule 2, and because it has
-  no ± figure until then. So on a target that's left sooner, its exposures stay "too early to tell".
-- **Should "likely" wait until every gear has turned once?** It doesn't, since it goes by size alone.
-  But a bad worm that has yet to turn once can give a sound pulley a ± figure. If the mount slews
-  then, the pulley stays the likely gear for the smaller smears.
-- **Which target is an exposure on, if there's a slew in the middle of it?** Each one that it has
-  readings of. So by rule 12, one with a reading before the slew isn't named from the fit after it.
+None.
 
 ## Rules that must always hold
 1. A shift that I asked for, and its settling time, never count against my mount, even if that time
@@ -81,6 +75,9 @@
 - A gear's swing is its ± figure in that fit. The gear with the largest is "likely" if its swing is
   at least the smear, before either is rounded. Gears whose figures read the same tie, and the first
   in the ranch file is taken.
+- No gear is likely before its third turn on that target, or unless every one of the mount's gears
+  has turned at least once in that fit. Until then the exposure stays too early to tell.
+- An exposure with readings of two targets isn't named by a second look.
 - A likely gear counts and is marked as any gear is. The exposure's parts and shares stay as they
   were known when it ended.
 - In `watch` the verdict follows the fit, so it can change gear, or go back to "too early to tell"
