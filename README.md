@@ -65,10 +65,9 @@ NOTES.md has the finer rules.
   to be started again.
 - A neighbor that always shakes is always a witness to a gust.
 - A fast gear's error that appears on two neighbors at once can pass for a gust.
-- "Likely" goes by size alone, so another fault in RA can pass for the gear. So can a bad worm that
-  has yet to turn once on that target, which may get a sound pulley named.
-- No gear is likely on a target that's left before its third turn, or for an exposure that has
-  readings of two targets.
+- "Likely" goes by size alone, so another fault in RA can pass for the gear.
+- No gear is likely on a target that's left before its third turn, or before every gear's first. Nor
+  is one for an exposure that has readings of two targets.
 - Steady wind can't be told from bad seeing. Both are rough air.
 - Blaming rough air needs readings at most 15 seconds apart.
 - Neighbors that all shake for reasons of their own pass for weather.
@@ -132,8 +131,9 @@ The numbers are those of the rules in NOTES.md. Three gaps apply to all of them:
     go under "Gears".
 12. **One target.** A gear is only likely if the exposure got its `end`, and all of its readings are
     of one target. The star was watched on that target for three of the gear's periods, and the
-    gear's swing, in a fit made while on that target, is at least the smear. This holds after every
-    update. But it isn't proved that the swing comes from that target's readings alone.
+    gear's swing, in a fit made while on that target, is at least the smear. That fit has counted a
+    turn of every gear. This holds after every update. But it isn't proved that the swing comes from
+    that target's readings alone.
     *Only tested:* later targets don't change the swing; the fit is the last before the next slew;
     and the gear with the largest swing is named whenever it should be.
 
@@ -147,8 +147,8 @@ The numbers are those of the rules in NOTES.md. Three gaps apply to all of them:
 - **The owner's worked examples** are in src/examples.tests, each run live and as the next morning.
 - **Whether the *right* cause is named,** or any cause at all. That's checked against made-up nights
   with known faults, and not yet against real logs. On generated ones, drift and a slow worm are
-  never a jolt, and a bad worm is never put down to drift or another gear, except as "likely" before
-  its first turn. Motion in Dec is never "too early to tell", and readings that add no time change
+  never a jolt, and a bad worm is never put down to drift or another gear.
+  Motion in Dec is never "too early to tell", and readings that add no time change
   no cause's share. Rough air takes nothing from gears that can be blamed, drift or gusts, and isn't
   blamed for a wobble that takes 75 seconds or more.
 - Reading the files, the arithmetic of the fit, and the screen.

@@ -305,20 +305,29 @@ test "rough air and wind together cost more than drift" {
   expect text.count("Rough air") == 1 and text.contains("Rough air from 03:00 to 03:03")
 }
 
-// Returns six exposures of 300 seconds, back to back, with this motion in RA and Dec.
-fn run_from(from: Int, motion: fn(Int) -> (F64, F64)) -> List<Text> {
+// Returns exposures of this length, back to back, with this motion in RA and Dec.
+fn back_to_back(
+  count: Size,
+  length: Int,
+  motion: fn(Int) -> (F64, F64),
+  from: Int = 0,
+) -> List<Text> {
   var lines = List<Text>()
-  for opened in from..from + 1800 by 300 {
+  for opened in from..from + count * length by length {
     lines.push(line(opened, "start"))
-    for second in opened..opened + 300 by 2 {
+    for second in opened..opened + length by 2 {
       (ra, dec) = motion(second)
       lines.push(line(second, "guide {ra} {dec}"))
     }
 
-    lines.push(line(opened + 300, "end"))
+    lines.push(line(opened + length, "end"))
   }
 
   lines
+}
+
+fn run_from(from: Int, motion: fn(Int) -> (F64, F64)) -> List<Text> {
+  back_to_back(6, 300, motion, from)
 }
 
 fn sine(second: Int, period: F64 = 400.0) -> F64 { (tau * F64(second) / period).sin() }
@@ -416,4 +425,15 @@ test "the likely gear is named once the rest of the log arrives" {
   for text in lines[152..] { night.add_line(0, text) }
   night.refresh()
   expect has_the_worms_run(report_for("A", night))
+}
+
+test "no gear is likely until every gear has turned once" {
+  gears: List<Gear> = [Gear { name: "worm", period: 479.0 }, Gear { name: "pulley", period: 110.0 }]
+  bad_worm = geared_report(back_to_back(14, 30, second => (15.0 * sine(second, 479.0), 0.0)), gears)
+  for number in [1, 2, 7, 8, 9, 10] {
+    expect bad_worm.lines().any(row => row.contains("#{number} ") and row.ends_with(too_early))
+  }
+
+  bad_pulley = back_to_back(2, 300, second => (3.0 * sine(second, 110.0), 0.0))
+  expect verdicts_in(geared_report(bad_pulley, gears))[0] == "spoiled, likely by a gear (pulley)"
 }

@@ -52,12 +52,16 @@ pub fn Fit.gear_error(self, reading: Reading) -> F64 {
 }
 
 // Returns the gear with the largest swing, if that's at least this smear. A swing is the ± figure,
-// which a gear only has once it could be blamed.
+// which a gear only has once it could be blamed. A gear that has yet to turn once has no wave, so
+// its error may be in another's swing.
 pub fn Fit.likely_gear(self, smear: F64) -> Size? {
   claim if result is some(gear) {
     gear < @waves.size and @waves[gear].turns >= 3 and @waves[gear].amplitude() >= smear
   }
 
+  claim result is none or every wave in @waves { wave.turns >= 1 }
+
+  if @waves.any(wave => wave.turns < 1) { return none }
   var largest: Size? = none, largest_figure = 0.0
   for index, wave in @waves {
     if wave.turns < turns_to_blame { continue }

@@ -65,6 +65,9 @@ test likely_among {
   [(2, 9.0)], 2.0                     => none
   [(3, 2.5), (9, 3.0), (4, 2.8)], 2.0 => some(1)
   [(2, 9.0), (3, 2.5)], 2.0           => some(1)
+  [(1, 9.0), (3, 2.5)], 2.0           => some(1)
+  [(0, 0.0), (3, 2.5)], 2.0           => none
+  [(3, 2.5), (0, 0.0)], 2.0           => none
   [(2, 9.0), (3, 1.5)], 2.0           => none
   [(3, 1.0), (3, 3.0), (3, 3.0)], 2.0 => some(1)
   [(3, 2.998), (3, 3.002)], 2.0       => some(0)

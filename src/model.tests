@@ -308,6 +308,7 @@ pub fn likely_gear_in(events: [Event], exposure: Exposure, smear: F64) -> Size? 
 
   stopped = rough_night([events.filter(event => event.at < next)], geared_ranch())
   waves = try stopped.telescopes[0].latest_fit()?.waves
+  if waves.any(wave => words.wave(wave).starts_with("0 of")) { return none }
   figures = waves.map(wave => words.wave(wave).strip_prefix("±")?.cut('"').0.to_float())
   gear = try figures.find(try figures.filter_map(figure => figure).max())
   if waves[gear].sine.hypot(waves[gear].cosine) < smear { none } else { gear }

@@ -125,13 +125,16 @@ fn Verdict.look_again(edit self, telescope: Telescope) {
 }
 
 // A gear may only be likely for an exposure that has ended. It has to have turned three times on
-// that exposure's target, and to swing there by at least the smear.
+// that exposure's target, and to swing there by at least the smear, in a fit in which every gear
+// has turned.
 spec fn Verdict.is_borne_out(self, telescope: Telescope) -> Bool {
   if @cause is some(:likely_gear(gear)) {
     @exposure.shutter is :closed
       and telescope.has_watched_on_target(gear, @exposure)
-      and telescope.fit_in_hindsight(@exposure)?.waves.get(gear) is some(wave)
+      and telescope.fit_in_hindsight(@exposure) is some(fit)
+      and fit.waves.get(gear) is some(wave)
       and wave.amplitude() >= @judgment.shape.smear
+      and every other in fit.waves { other.turns >= 1 }
   } else {
     true
   }

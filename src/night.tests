@@ -472,11 +472,10 @@ test "an exposure that never ended gets no second look" {
   expect causes(open) == [some(Cause.too_early)]
 }
 
-// README.md gives this as a limit.
-test "a worm that has yet to turn once can pass for a likely pulley" {
+test "a worm that has yet to turn once doesn't pass for a likely pulley" {
   gears: List<Gear> = [Gear { name: "worm", period: 400.0 }, Gear { name: "pulley", period: 100.0 }]
   ranch = Ranch { name: "Mesa", mounts: [Mount { ..helpers.mount("A"), gears }] }
-  for (seconds, cause) in [(380, Cause.likely_gear(1)), (1300, Cause.likely_gear(0))] {
+  for (seconds, cause) in [(380, Cause.too_early), (1300, Cause.likely_gear(0))] {
     logged = [start(60), end(140)] + readings(0, seconds, second => 20.0 * worm(second))
     expect causes(rough_night([logged], ranch)) == [some(cause)]
   }
