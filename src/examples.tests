@@ -437,3 +437,32 @@ test "no gear is likely until every gear has turned once" {
   bad_pulley = back_to_back(2, 300, second => (3.0 * sine(second, 110.0), 0.0))
   expect verdicts_in(geared_report(bad_pulley, gears))[0] == "spoiled, likely by a gear (pulley)"
 }
+
+// The `start` at 300 is missing, and each later one is written before the `end` with its time.
+fn missing_a_start() -> List<Text> {
+  var lines = swinging(0, 1200, 2, 0.1) + [line(1200, "end")]
+  for second in [900, 600, 300] {
+    lines.insert(second / 2, line(second, "end"))
+    if second > 300 { lines.insert(second / 2, line(second, "start")) }
+  }
+
+  [line(0, "start")] + lines
+}
+
+fn lengths_in(night: Night) -> List<Duration> {
+  night.verdicts[0].map(verdict => verdict.exposure.length())
+}
+
+test "one missing start loses only its own exposure" {
+  night = night_after(missing_a_start())
+  expect lengths_in(night) == [5m, 5m, 5m]
+  expect written(night).0.contains("A: 15.0 usable minutes of 15.0")
+  expect written(night).0.contains("Warning: 1 end with no start, at 03:10:00\n")
+}
+
+test "exposures of no length stay so if a start comes next" {
+  night = night_after(missing_a_start() + [line(1000, "start")])
+  expect lengths_in(night) == [5m, 0s, 0s, 200s]
+  expect written(night).0.contains("A: 8.3 usable minutes of 8.3")
+  expect not written(night).0.contains("Warning")
+}
