@@ -141,3 +141,26 @@ test "a line of another night is named first if it comes before an unreadable on
   telescope.add_line("oops")
   expect telescope.skipped() == Skipped { count: 2, line_number: 2, mistake: :other_night }
 }
+
+test "a missing start loses its own exposure and no other, in whatever order the lines come" (
+  taken: List<(Rest, Length)>,
+  seed: u32,
+) {
+  var rng = random.new(seed), lines = List<Event>(), second = 0
+  var expected = List<log.Exposure>(), lost = List<Moment>()
+  for (rest, length) in taken {
+    opened = second + rest
+    second = opened + length
+    lines.push(end(second))
+    if rng.below(4) == 0 {
+      lost.push(at(second))
+    } else {
+      lines.push(start(opened))
+      expected.push(log.Exposure { start: at(opened), end: at(second), shutter: :closed })
+    }
+  }
+
+  rng.shuffle(edit lines)
+  found = telescope_after(lines).log
+  expect found.exposures == expected and found.lone_ends == lost
+}
