@@ -1,7 +1,8 @@
 # Notes
 
 ## Open questions about the spec
-None.
+- **After several pairs of `start` and `end`, how late must the next `end` be?** Later than the first
+  pair. So an `end` that repeats the last pair's time still saves the exposures before it.
 
 ## Rules that must always hold
 1. A shift that I asked for, and its settling time, never count against my mount, even if that time
@@ -121,6 +122,10 @@ None.
 - Lines with the same time are taken in the order of the file, with two exceptions. Shifts come
   first. And while an exposure is open, a `start` and an `end` mean that it ended as the next began,
   whichever is written first.
+- A `start` and then an `end` with the same time, while no exposure is open, are a *pair*. Look past
+  any more pairs to the next `start` or `end`. If that's an `end` at a later time, each pair means
+  that one exposure ended as the next began, and the first pair's `end` has no start. Otherwise, and
+  until that line comes, they're exposures of no length.
 - An `end` that ends no exposure, such as a repeated one, adds no minutes. A warning says how many
   there were and when the first was, until their `start`s turn up.
 - Warnings are in the report, on standard error and on the screen, and leave the exit code at 0.

@@ -61,6 +61,8 @@ NOTES.md has the finer rules.
 - A log's night is that of its middle time. If a mount's clock is days out for most of a log, the
   lines with the right date are the ones that are skipped, and the wrong date reaches every heading.
 - A shift whose own date is wrong is skipped with a warning, so its jump counts against the mount.
+- An exposure of no length just before a missing `start` is misread, as one that runs on to the next
+  `end`.
 - `watch` misses an edit that keeps a log's length, as from `dither 10` to `dither 30`, and then has
   to be started again.
 - A neighbor that always shakes is always a witness to a gust.
@@ -104,10 +106,12 @@ The numbers are those of the rules in NOTES.md. Three gaps apply to all of them:
    during the exposure; that the wind's share is just the motion from the first such kick on; and
    needing two witnesses in a crowd.
 5. **Minutes.** An exposure runs from its `start` to the next `start` or `end`, overlaps no other,
-   and has exactly one verdict. An `end` is noted for a warning exactly when no exposure was open. A
-   breakdown adds up to the exposures' length, with shifting time on its own line, and gives a fault
-   only the exposures that were blamed on it. Each rounded figure is less than a tenth of a minute
-   from its true time, and they add up to the whole, to the nearest tenth.
+   and has exactly one verdict. Where a `start` is written before an `end` with the same time, the
+   `end` is taken first as NOTES.md says. Each `end` that finds no exposure open notes exactly one
+   for a warning: itself, or that of the first of the pairs just before it. A breakdown adds up to
+   the exposures' length, with shifting time on its own line, and gives a fault only the exposures
+   that were blamed on it. Each rounded figure is less than a tenth of a minute from its true time,
+   and they add up to the whole, to the nearest tenth.
    *Only tested:* lines that come out of order never add an exposure or a reading twice.
 6. **Usable.** An exposure is judged exactly when it has at least three readings, and the star was
    watched for over half of its length and three quarters of what's left after shifts. Then it's

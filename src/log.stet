@@ -54,7 +54,18 @@ pub type Log {
   pub readonly earliest: Moment? = none,
   pub readonly latest: Moment? = none,
   pub readonly slews: List<Moment> = [],  // when each began
+
+  // How many of the last exposures are pairs, whose `start` came while none was open, and whose
+  // `end` has the same time. The last may be open still. They have no length unless an `end` comes
+  // next.
+  pub readonly pairs: Size = 0,
 }
+  claim @pairs <= @exposures.size
+  claim every i in @exposures.size - @pairs..@exposures.size {
+    @exposures[i].shutter is :open
+      or (@exposures[i].shutter is :closed and @exposures[i].end == @exposures[i].start)
+  }
+
   // No reading that's kept was taken during a shift or its settling.
   claim every reading in @readings { not is_shifting(@shifts, reading.at) }
 
@@ -128,7 +139,7 @@ pub fn Log.add(edit self, event: Event) {
     @readings.size == (old @readings).size
   }
 
-  // Each `start` opens an exposure, which runs until the next `start` or `end` and is then fixed.
+  // Each `start` opens an exposure, which runs until the next `start` or `end`.
   claim @exposures.size == (old @exposures).size + if event.action is :start { 1 } else { 0 }
   claim if event.action is :start {
     @exposures.last() == Exposure { start: event.at, end: event.at, shutter: :open }
@@ -141,8 +152,18 @@ pub fn Log.add(edit self, event: Event) {
     and (old @exposures)[last - 1].shutter is :abandoned
     and (old @exposures)[last].shutter is :open
     and (old @exposures)[last].start == event.at
+
+  // And if an `end` follows pairs, each of their exposures runs until the next one begins.
+  spec was_shut = every before in old @exposures { before.shutter is not :open }
+  spec first_pair = (old @exposures).size - old @pairs
+  spec is_chain = event.action is :end and was_shut and old @pairs > 0
   claim every i, before in old @exposures {
-    if is_swapped and i == last - 1 {
+    if is_chain and i >= first_pair {
+      @exposures[i] == Exposure {
+        ..before,
+        end: if i == last { event.at } else { (old @exposures)[i + 1].start },
+      }
+    } else if is_swapped and i == last - 1 {
       @exposures[i] == Exposure { ..before, shutter: :closed }
     } else if before.shutter is :open and not is_swapped {
       @exposures[i].start == before.start
@@ -154,11 +175,19 @@ pub fn Log.add(edit self, event: Event) {
     }
   }
 
-  // An `end` is noted exactly when there's no exposure for it to close.
-  claim if event.action is :end and every before in old @exposures { before.shutter is not :open } {
+  // An `end` that finds no exposure open is noted, or else the first pair's is.
+  claim if is_chain {
+    @lone_ends == old @lone_ends + [(old @exposures)[first_pair].start]
+  } else if event.action is :end and was_shut {
     @lone_ends == old @lone_ends + [event.at]
   } else {
     @lone_ends == old @lone_ends
+  }
+
+  claim @pairs == match event.action {
+    :start => if was_shut { old @pairs + 1 } else { 0 }
+    :end => if not was_shut and (old @exposures)[last].start == event.at { old @pairs } else { 0 }
+    :guide(_, _) | :shift(_, _) => old @pairs
   }
 
   at = event.at
@@ -175,9 +204,28 @@ pub fn Log.add(edit self, event: Event) {
       @shifts.push(Shift { kind, start: at, settled: max(at + settle, settled else at) })
       if kind is :slew { @slews.push(at) }
     }
-    :start => @exposures.push(Exposure { start: at, end: at, shutter: :open })
-    :end => if not was_open { @lone_ends.push(at) }
+    :start => {
+      @exposures.push(Exposure { start: at, end: at, shutter: :open })
+      @pairs = if was_open { 0 } else { @pairs + 1 }
+    }
+    :end => {
+      if not was_open {
+        @lone_ends.push(chain(edit @exposures[@exposures.size - @pairs..], at))
+      }
+
+      if not was_open or @exposures.last()?.start != at { @pairs = 0 }
+    }
   }
+}
+
+// An `end` has followed these pairs, so in each of them one exposure ended as the next began.
+// Returns the time of the `end` that has no start.
+fn chain(edit pairs: [Exposure], end: Moment) -> Moment {
+  for i in 0..pairs.size {
+    pairs[i] = Exposure { ..pairs[i], end: pairs.get(i + 1)?.start else end }
+  }
+
+  pairs.first()?.start else end
 }
 
 // Lengthens the open exposure to this event, which may end it.

@@ -1,4 +1,5 @@
 import ./helpers { at, dither, end, guide, log_of, slew, start }
+import ./model { exposures_in }
 
 test "readings are dropped from the moment of a shift to the end of its settling" {
   log = log_of([guide(9), guide(10), dither(10, 5s), guide(15), guide(16)])
@@ -47,4 +48,13 @@ test "the shifting time is the seconds that any shift covers" (
 
   exposure = Exposure { start: at(from), end: at(from + length), shutter: :closed }
   expect log.shifting_time(exposure) == covered
+}
+
+type Tick = Int where 0 <= it <= 4
+
+test "starts and ends with many ties make a plain model's exposures" (marks: List<(Tick, Bool)>) {
+  events = marks.first_items(12)
+    .map(((second, is_start)) => if is_start { start(second) } else { end(second) })
+    .sorted_by(event => event.at)
+  expect log_of(events).exposures == exposures_in(events)
 }

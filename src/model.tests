@@ -110,12 +110,24 @@ pub fn shifts_by(events: [Event], time: Moment) -> Int {
   events.count(event => event.action is :shift(_, _) and event.at <= time)
 }
 
+fn is_pair(marks: [Event]) -> Bool {
+  marks is [first, second, ..]
+    and first.action is :start
+    and second.action is :end
+    and first.at == second.at
+}
+
 pub fn exposures_in(events: [Event]) -> List<Exposure> {
-  // An `end` that shares its time with the second of two `start`s belongs between them.
-  var marks = events.filter(event => event.action is :start | :end)
-  for i in 2..marks.size {
-    is_pattern = marks[i - 2..=i].map(mark => mark.action) == [:start, :start, :end]
-    if is_pattern and marks[i - 1].at == marks[i].at { marks.swap(i - 1, i) }
+  // A pair's `end` belongs first if an exposure was open, or if a later `end` follows the pairs.
+  written = events.filter(event => event.action is :start | :end)
+  var marks = copy written
+  for i in 0..marks.size {
+    if not is_pair(written[i..]) { continue }
+    var after = i
+    while is_pair(written[after..]) { after += 2 }
+    was_open = i > 0 and marks[i - 1].action is :start
+    is_ended = written.get(after) is some(next) and next.action is :end and next.at > written[i].at
+    if was_open or is_ended { marks.swap(i, i + 1) }
   }
 
   var exposures = List<Exposure>()

@@ -54,7 +54,7 @@ spec fn is_on_a_line(time: Moment, events: [Event]) -> Bool {
 }
 
 // Whether the log has this event's shift or exposure, or else its reading or a shift to excuse it.
-// No exposure runs on through an `end`.
+// No exposure runs on through an `end`, and nor will a pair's.
 spec fn is_recorded(event: Event, log: Log) -> Bool {
   match event.action {
     :shift(kind, settle) => any shift in log.shifts {
@@ -64,9 +64,15 @@ spec fn is_recorded(event: Event, log: Log) -> Bool {
       reading.at == event.at and identical(reading.ra, ra) and identical(reading.dec, dec)
     }
     :start => any exposure in log.exposures { exposure.start == event.at }
-    :end => log.latest is some(latest) and event.at <= latest and every exposure in log.exposures {
-      event.at <= exposure.start or (exposure.end <= event.at and exposure.shutter is not :open)
-    }
+    :end => log.latest is some(latest)
+      and event.at <= latest
+      and every i, exposure in log.exposures {
+        event.at <= exposure.start
+          or (exposure.end <= event.at
+            and exposure.shutter is not :open
+            and (i < log.exposures.size - log.pairs
+              or log.exposures.get(i + 1) is some(next) and next.start <= event.at))
+      }
   }
 }
 
