@@ -1,7 +1,9 @@
 // The owner's worked examples, from the lines of the logs to the reports. Their times are seconds
 // after 03:00 UTC.
 import math { tau }
+import random
 import zone { Zone }
+import ./blame { Cause }
 import ./helpers { at }
 import ./night { Night }
 import ./ranch { Gear, Mount, Ranch }
@@ -37,8 +39,9 @@ fn night_on(mounts: [Mount], logs: [List<Text>]) -> Night {
 
   morning.refresh()
   for mount, lines in logs {
-    for text in lines {
-      live.add_line(mount, text)
+    // A log of hours would take too long a line at a time.
+    for chunk in lines.chunks(if lines.size < 4000 { 1 } else { 47 }) {
+      for text in chunk { live.add_line(mount, text) }
       live.refresh()
     }
   }
@@ -465,4 +468,44 @@ test "exposures of no length stay so if a start comes next" {
   expect lengths_in(night) == [5m, 0s, 0s, 200s]
   expect written(night).0.contains("A: 8.3 usable minutes of 8.3")
   expect not written(night).0.contains("Warning")
+}
+
+fn shake(second: Int, size: F64) -> F64 {
+  if second % 4 == 0 { -size } else { size }
+}
+
+// The shaking is slight for ten minutes, and then this large.
+fn sudden_shake(second: Int, size: F64) -> F64 {
+  shake(second, if second < 600 { 0.1 } else { size })
+}
+
+const by_drift = "spoiled by drift"
+
+test "shaking that sets in at once doesn't hide drift for more than ten minutes" {
+  mine = back_to_back(72, 300, second => (sudden_shake(second, 1.5), 0.03 * F64(second)))
+  theirs = back_to_back(each(72, 0), 300, second => (sudden_shake(second, 1.5), 0.0))
+  (ann, bo) = reports(mine, theirs)
+  found = verdicts_in(ann)
+  expect found[..2] + found[4..] == times(70, by_drift) and ann.count("2.58\"") == 72
+  expect ann.contains("Alignment seems to have cost the most.")
+  expect theirs.is_empty() or verdicts_in(bo)[2..] == times(68, by_rough_air)
+}
+
+test "nor does it hide a bad worm" {
+  mine = back_to_back(36, 300, second => (6.0 * sine(second), sudden_shake(second, 3.0)))
+  theirs = back_to_back(36, 300, second => (0.0, sudden_shake(second, 3.0)))
+  (ann, _) = written(night_after(mine, theirs, [worm]))
+  expect verdicts_in(ann)[10..] == times(26, by_worm)
+}
+
+test "noise that sets in at once is rough air after ten minutes" {
+  var rng = random.new(each(1, 2, 3))
+  logs = List.filled_by(2, _ => back_to_back(36, 300, second => {
+    size = if second < 600 { 0.2 } else { 2.0 }
+    (size * rng.normal(), size * rng.normal())
+  }))
+
+  for verdicts in night_after(logs[0], logs[1], [worm]).verdicts {
+    expect verdicts[4..].map(verdict => verdict.cause) == List.filled(32, some(Cause.rough_air))
+  }
 }
