@@ -86,6 +86,7 @@ pub type Detector {
   last_kick: Moment? = none,  // of the jolt that the star is in
 }
   claim are_in_order(@jolts)
+  claim every jolt in @jolts { jolt.end - jolt.last_calm <= 10m }
   claim every jolt in @jolts { @previous is some(previous) and jolt.end <= previous.at }
   claim if @previous is none { @track.count == 0 and @last_kick is none }
 

@@ -150,3 +150,62 @@ test "early in the night, a push after missed readings has to be larger, but is 
   _ = detector.add(Reading { at: at(50), ra: size, dec: 0.0 })
   expect detector.jolts.size == count
 }
+
+// A star that's still until second 600, and then shakes in one of three ways. Dithers, clouds and
+// pauses of a few seconds break the shaking up.
+fn lasting_shake(seed: u32) -> List<Reading> {
+  var rng = random.new(seed), readings = List<Reading>(), stretch = 0
+  (step, size, manner) = ([1, 2, 4, 10][rng.below(4)], 3.0 + 10.0 * rng.float(), rng.below(3))
+  (period, spacing, kind) = (4.5 + 30.0 * rng.float(), 100 + 20 * rng.below(20), rng.below(4))
+  for second in 0..2400 by step {
+    (index, age) = (second / step, (second + spacing - 600 % spacing) % spacing)
+    left = if second < 600 { spacing } else { spacing - age }
+    if kind == 0 and left == step { stretch += 1 }
+    if kind == 1 and left <= 40 { continue }
+    turned = tau * match manner {
+      0 => F64(index) / 2.0
+      1 => F64(index) / period
+      else => rng.float()
+    }
+
+    reach = if second < 600 or (kind == 2 and left <= 12) { 0.0 } else { size }
+    (ra, dec) = (reach * turned.cos() + 0.1 * rng.normal(), reach * turned.sin())
+    readings.push(Reading { at: at(second), ra, dec, stretch })
+  }
+
+  readings
+}
+
+test "shaking that keeps on is calm after ten minutes, and a push is still found in it" (
+  seed: u32,
+) {
+  readings = lasting_shake(seed)
+  var detector = Detector.new(1.0)
+  for reading in readings {
+    expect detector.add(reading) or at(600) <= reading.at <= at(1210)
+  }
+
+  expect detector.jolts.size > 0 and detector.jolts.all(jolt => jolt.end < at(1200))
+
+  last = readings[readings.size - 1]
+  for second in 1..=4 {
+    _ = detector.add(Reading {
+      ..last,
+      at: last.at + 1s * second,
+      ra: if second < 4 { last.ra } else { 500.0 },
+    })
+  }
+
+  expect detector.kicks().last() == last.at + 4s
+}
+
+test "pushes with calm between them are jolts all night" {
+  (length, spacing) = each((1, 20), (1, 60), (30, 65), (50, 120))
+  detector =
+    detector_after([], second => if second >= 60 and second % spacing < length { 4.0 } else { 0.0 })
+  expect detector.kicks()
+    == List
+      .filled_by(1000, second => second)
+      .filter(second => second >= 60 and second % spacing == 0)
+      .map(at)
+}
