@@ -17,10 +17,11 @@
 8. One line that's days out never costs me my night.
 9. Rough air is only blamed if a neighbor's star shook too, in the same minute and during my
    exposure.
-10. Rough air only names a cause, and never changes a smear, a grade or my usable minutes.
+10. Naming a cause, such as rough air, never changes a smear, a grade or my usable minutes.
 11. A second look only changes a verdict of "too early to tell", and never a smear, a grade or my
     usable minutes.
 12. What a gear does on one target never names it for an exposure on another.
+13. Shaking that keeps on is never a jolt for more than ten minutes.
 
 ## Other rules
 **Judging**
@@ -62,6 +63,10 @@
   by more than the tolerance. It has to be larger just after readings were missed. A gust that
   builds slowly may not be a jolt. A large error of a gear that turns in under 20 readings may be
   one, if it appears after a calm spell.
+- Motion that sets in at once and keeps on is a jolt for ten minutes at most. Then it becomes the
+  star's usual wander, the gears are fitted again, and a new jolt has to stand out from it. Dithers,
+  clouds and pauses don't restart the ten minutes. Only a star that's as still as it was before, for
+  30 seconds and ten readings, does.
 - The kicks that count for an exposure are its own, and the one that had the star out of place as it
   began. A jolt is wind only from the first of those that was shared, and what came before is the
   mount's own. The timelines and the mount's plots split a whole jolt at its first shared kick.
@@ -99,7 +104,7 @@
 - In rough minutes and outside jolts, rough air takes the quick part of what's otherwise unexplained
   or too early to tell. That's how far it departs from its own average over 15 seconds each way.
   Gears that can be blamed, drift and gusts keep their shares.
-- So rough air that sets in all at once is a jolt for as long as its kicks last. It's the wind if a
+- So rough air that sets in all at once is a jolt for up to ten minutes. That part is the wind if a
   neighbor shared a kick, and otherwise unexplained.
 - That average uses the readings' weights, and takes in those exactly 15 seconds away. It stops at a
   shift or a jolt, so that neither's jump passes for rough air.

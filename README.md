@@ -73,8 +73,8 @@ NOTES.md has the finer rules.
 - Steady wind can't be told from bad seeing. Both are rough air.
 - Blaming rough air needs readings at most 15 seconds apart.
 - Neighbors that all shake for reasons of their own pass for weather.
-- Rough air that sets in all at once is a jolt at first, so a few exposures may go to the wind, or
-  be unexplained. And a long gust can make a spell of one minute.
+- Rough air or other motion that sets in all at once may be a jolt for its first ten minutes at most,
+  which may go to the wind, or be unexplained. And a long gust can make a spell of one minute.
 
 ## What's proved
 The numbers are those of the rules in NOTES.md. Three gaps apply to all of them:
@@ -140,6 +140,8 @@ The numbers are those of the rules in NOTES.md. Three gaps apply to all of them:
     that target's readings alone.
     *Only tested:* later targets don't change the swing; the fit is the last before the next slew;
     and the gear with the largest swing is named whenever it should be.
+13. **Lasting shaking.** No one jolt is longer than ten minutes.
+    *Only tested:* nor is a run of jolts that dithers, clouds or pauses break up.
 
 ## What's only tested
 - **Rule 7.** On generated logs, the verdicts, spells and warnings are the same however the lines

@@ -23,6 +23,13 @@ const longest_pause = 6s
 // A star that has been still for this long has a new position, as after a cable snags.
 const longest_push = 60s
 
+// Motion that has kept on for this long is no longer sudden.
+const longest_unrest = 10m
+
+// It has stopped once the star has been as still as before for this long, and for
+// `readings_for_distance`.
+const longest_lull = 30s
+
 // The star moved suddenly just after `last_calm`, and was out of place until `end`.
 pub data Jolt { last_calm: Moment, end: Moment }
 
@@ -75,20 +82,83 @@ fn Track.expected_at(self, time: F64) -> Place {
   if span > 0.0 { @older.toward(@recent, (time - @older.time) / span) } else { @recent }
 }
 
+// Where a star has been lately, and how far it usually wanders from there.
+type Habit {
+  track: Track = Track {},
+  usual_distance: Average = Average {},
+  usual_gap: Average = Average {},  // in seconds
+}
+
+// `gap` is the seconds since the reading before.
+fn Habit.place_of(self, reading: Reading, gap: F64) -> Place {
+  Place { time: @track.clock + gap, ra: reading.ra, dec: reading.dec }
+}
+
+// Returns how far a reading is from the star's recent position, or 0 if that isn't known.
+fn Habit.distance_to(self, reading: Reading) -> F64 {
+  if @track.count > 0 { @place_of(reading, 0.0).distance_to(@track.recent) } else { 0.0 }
+}
+
+fn Habit.learn(edit self, reading: Reading, gap: F64) {
+  if @track.count > 0 {
+    @usual_distance.add(@distance_to(reading), distance_weight)
+    @usual_gap.add(gap, distance_weight)
+  }
+
+  @track.add(@place_of(reading, gap))
+}
+
+// Returns how many times further than usual the star may wander, if readings have been missed. A
+// gear's wave bends away from its course with the square of the time. Early in the night the usual
+// distance may be that of the wave's crest, where the star hardly moves, so more is allowed.
+fn Habit.allowance_at(self, time: F64) -> F64 {
+  (age, usual_age) = (time - @track.recent.time, @usual_gap.value / position_weight)
+  is_early = F64(@usual_distance.count) * distance_weight < 1.0
+  if age > usual_age > 0.0 {
+    (age / usual_age).powi(if is_early { 4 } else { 2 })
+  } else {
+    1.0
+  }
+}
+
+// Jolts with no lull between them, as when a dither, a cloud or a pause breaks up the shaking.
+type Unrest {
+  since: Moment,
+  limit: F64,    // how far the star could wander before
+  habit: Habit,  // learned from every reading, in a jolt or not
+  still_since: Moment,
+  still_count: Size = 0,  // of the readings since then
+}
+
+// Takes the next reading, and returns whether the unrest is over.
+fn Unrest.see(edit self, reading: Reading, gap: F64, distance: F64) -> Bool {
+  @habit.learn(reading, gap)
+  if distance > @limit { (@still_since, @still_count) = (reading.at, 0) } else { @still_count += 1 }
+  @still_count >= readings_for_distance and reading.at - @still_since >= longest_lull
+}
+
 pub type Detector {
   pub readonly jolts: List<Jolt> = [],
   pub readonly strays: List<Stray> = [],
   smallest_jolt: F64,
-  track: Track = Track {},
-  usual_distance: Average = Average {},
-  usual_gap: Average = Average {},  // in seconds
+  habit: Habit = Habit {},  // learned from the calm readings
+  unrest: Unrest? = none,
   pub readonly previous: Reading? = none,
   last_kick: Moment? = none,  // of the jolt that the star is in
 }
   claim are_in_order(@jolts)
   claim every jolt in @jolts { jolt.end - jolt.last_calm <= 10m }
   claim every jolt in @jolts { @previous is some(previous) and jolt.end <= previous.at }
-  claim if @previous is none { @track.count == 0 and @last_kick is none }
+  claim if @previous is none {
+    @habit.track.count == 0 and @last_kick is none and @unrest is none
+  }
+
+  // The jolt that the star is in is part of the unrest.
+  claim if @unrest is some(unrest) {
+    @jolts.last() is some(jolt) and unrest.since <= jolt.last_calm
+  } else {
+    @last_kick is none
+  }
 
   claim every i, stray in @strays {
     stray.from <= stray.at and every j in 0..i { @strays[j].at <= stray.from }
@@ -104,27 +174,25 @@ pub spec fn are_in_order(jolts: [Jolt]) -> Bool {
 // A move of less than `smallest_jolt` arcseconds isn't a jolt, however still the star has been.
 pub fn Detector.new(smallest_jolt: F64) -> Detector { Detector { smallest_jolt } }
 
-fn Detector.forget_position(edit self) { (@track, @last_kick) = (Track {}, none) }
+fn Detector.forget_position(edit self) { (@habit.track, @last_kick) = (Track {}, none) }
+
+fn Detector.limit(self) -> F64 {
+  max(@smallest_jolt, sudden_ratio * @habit.usual_distance.value)
+}
 
 // Drift and gears also take the star from its recent position, so it has to be off its course too.
 fn Detector.is_sudden(self, place: Place) -> Bool {
-  limit = sudden_ratio * @usual_distance.value * @allowance_at(place.time)
-  off_course = place.distance_to(@track.expected_at(place.time))
-  place.distance_to(@track.recent) > limit
+  limit = sudden_ratio * @habit.usual_distance.value * @habit.allowance_at(place.time)
+  off_course = place.distance_to(@habit.track.expected_at(place.time))
+  place.distance_to(@habit.track.recent) > limit
     and off_course > max(@smallest_jolt, off_course_share * limit)
 }
 
-// Returns how many times further than usual the star may wander, if readings have been missed. A
-// gear's wave bends away from its course with the square of the time. Early in the night the usual
-// distance may be that of the wave's crest, where the star hardly moves, so more is allowed.
-fn Detector.allowance_at(self, time: F64) -> F64 {
-  (age, usual_age) = (time - @track.recent.time, @usual_gap.value / position_weight)
-  is_early = F64(@usual_distance.count) * distance_weight < 1.0
-  if age > usual_age > 0.0 {
-    (age / usual_age).powi(if is_early { 4 } else { 2 })
-  } else {
-    1.0
-  }
+fn Detector.is_out_of_place(self, reading: Reading, gap: F64) -> Bool {
+  @habit.track.count >= readings_for_position
+    and @habit.usual_distance.count >= readings_for_distance
+    and @habit.distance_to(reading) > @limit()
+    and (@last_kick is not none or @is_sudden(@habit.place_of(reading, gap)))
 }
 
 // Takes the mount's next reading, and returns whether it's calm.
@@ -144,49 +212,58 @@ pub fn Detector.add(edit self, reading: Reading) -> Bool {
 
   previous = @previous else reading
   @previous = reading
-  if not reading.follows(previous) { @forget_position() }
+  if not reading.follows(previous) {
+    @forget_position()
+    if edit @unrest is some(unrest) { unrest.habit.track = Track {} }
+  }
+
   if @last_kick is some(kicked) and @jolts.last() is some(jolt) {
     if previous.at - jolt.end >= longest_pause { @last_kick = none }
     if reading.at - kicked > longest_push { @forget_position() }
   }
 
   gap = (reading.at - previous.at).float_seconds()
-  place = Place { time: @track.clock + gap, ra: reading.ra, dec: reading.dec }
-  distance = place.distance_to(@track.recent)
-  limit = max(@smallest_jolt, sudden_ratio * @usual_distance.value)
-  is_ready =
-    @track.count >= readings_for_position and @usual_distance.count >= readings_for_distance
-  if is_ready and distance > limit and (@last_kick is not none or @is_sudden(place)) {
+  var is_stray = @is_out_of_place(reading, gap)
+  if is_stray and @unrest is some(unrest) and reading.at - unrest.since > longest_unrest {
+    // This is how the star moves now.
+    (@habit, @unrest, @last_kick) = (unrest.habit, none, none)
+    is_stray = @is_out_of_place(reading, gap)
+  }
+
+  if is_stray {
     step = (reading.ra - previous.ra).hypot(reading.dec - previous.dec)
     @record(Stray {
       from: previous.at,
       at: reading.at,
-      is_kick: @last_kick is none or step > limit,
+      is_kick: @last_kick is none or step > @limit(),
     })
-
-    return false
   }
 
-  if @last_kick is not none { return false }
-  if @track.count > 0 {
-    @usual_distance.add(distance, distance_weight)
-    @usual_gap.add(gap, distance_weight)
+  is_calm = @last_kick is none
+  if edit @unrest is some(unrest) {
+    is_over = unrest.see(reading, gap, @habit.distance_to(reading))
+    if is_over and is_calm { @unrest = none }
   }
 
-  @track.add(place)
-  true
+  if is_calm { @habit.learn(reading, gap) }
+  is_calm
 }
 
 fn Detector.record(edit self, stray: Stray) {
   proved require @previous?.at == stray.at and stray.from <= stray.at
   proved require every jolt in @jolts { jolt.end <= stray.from }
   proved require every earlier in @strays { earlier.at <= stray.from }
+  proved require stray.at - (@unrest?.since else stray.from) <= longest_unrest
 
   @strays.push(stray)
   if @last_kick is not none and edit @jolts.last() is some(jolt) {
     jolt.end = stray.at
   } else {
     @jolts.push(Jolt { last_calm: stray.from, end: stray.at })
+  }
+
+  if @unrest is none {
+    @unrest = Unrest { since: stray.from, limit: @limit(), habit: @habit, still_since: stray.at }
   }
 
   if stray.is_kick { @last_kick = stray.at }

@@ -199,6 +199,12 @@ test "shaking that keeps on is calm after ten minutes, and a push is still found
   expect detector.kicks().last() == last.at + 4s
 }
 
+test "shaking is still shaking while the usual wander has half caught up with it" {
+  var detector = Detector.new(1.0)
+  for reading in lasting_shake(each(347, 773, 1485, 2019)) { _ = detector.add(reading) }
+  expect detector.jolts.all(jolt => jolt.end < at(1200))
+}
+
 test "pushes with calm between them are jolts all night" {
   (length, spacing) = each((1, 20), (1, 60), (30, 65), (50, 120))
   detector =
