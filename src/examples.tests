@@ -509,3 +509,28 @@ test "noise that sets in at once is rough air after ten minutes" {
     expect verdicts[4..].map(verdict => verdict.cause) == List.filled(32, some(Cause.rough_air))
   }
 }
+
+fn stray_a_minute(second: Int) -> F64 {
+  if second % 60 == 30 { 3.0 } else { 0.0 }
+}
+
+test "a stray reading a minute doesn't hide drift" {
+  mine = back_to_back(36, 600, second => (stray_a_minute(second), 0.02 * F64(second)))
+  (ann, _) = reports(mine, back_to_back(each(36, 0), 600, second => (stray_a_minute(second), 0.0)))
+  expect ann.count("3.45\"  spoiled by drift") == 36
+  expect ann.contains("Alignment (drift)    360.0 min")
+}
+
+test "a stray reading in Dec doesn't cost a bad worm an exposure" {
+  text = geared_report(
+    run_from(0, second => (3.0 * sine(second), if second == 150 { 4.0 } else { 0.0 }))
+  )
+  expect verdicts_in(text)[..4] == times(4, likely_worm)
+  expect text.contains("Gears                 30.0 min")
+}
+
+test "a jolt's own motion isn't too early to tell" {
+  until = each(150, 250, 1800)
+  text = geared_report(run_from(0, second => (if 100 <= second < until { 4.0 } else { 0.0 }, 0.0)))
+  expect verdicts_in(text) == [unknown]
+}
