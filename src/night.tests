@@ -8,6 +8,7 @@ import ./model {
   rough_minutes_in, rough_night, rough_ranch, shaky_logs, shaky_ranch, shifts_by,
 }
 import ./ranch { Gear, Mount }
+import ./shape { Point }
 
 fn causes(night: Night, mount: Size = 0) -> List<Cause?> {
   night.verdicts[mount].map(verdict => verdict.cause)
@@ -553,4 +554,86 @@ test "at every refresh, the likely gears are those of the next morning" (seed: u
     live.refresh()
     expect live.verdicts == rough_night([copy logged[..delivered]], geared_ranch()).verdicts
   }
+}
+
+// Returns the cause of one exposure of this length, which has some noise on top of this motion.
+// With two mounts, the neighbor's star does the same.
+fn cause_in_noise(
+  length: Int,
+  mounts: Size,
+  edit rng: random.Rng,
+  motion: fn(Int) -> Point,
+) -> Cause? {
+  (step, noise) = (1 + rng.below(3), 0.25 * rng.float())
+  logs = List.filled_by(
+    mounts,
+    _ => [start(0), end(length)] + List.filled_by(length / step, i => {
+      Point { ra, dec } = motion(step * i)
+      guide(step * i, ra + noise * rng.normal(), dec + noise * rng.normal())
+    }),
+  )
+
+  causes(night_of(logs))[0]
+}
+
+// A push that repeats, from the first minute on.
+data Bumps { spacing: Int, length: Int, size: Point }
+
+// They're too small or too brief to spoil an exposure.
+fn small_bumps(edit rng: random.Rng) -> Bumps {
+  (spacing, angle) = (20 + rng.below(100), tau * rng.float())
+  Bumps { spacing, length: 1 + rng.below(spacing / 15), size: polar(3.0, angle) }
+}
+
+fn polar(size: F64, angle: F64) -> Point {
+  Point { ra: size * angle.cos(), dec: size * angle.sin() }
+}
+
+fn Bumps.added_to(self, second: Int, ra: F64, dec: F64) -> Point {
+  if second < 40 or second % @spacing >= @length { return Point { ra, dec } }
+  Point { ra: ra + @size.ra, dec: dec + @size.dec }
+}
+
+test "drift is still drift, however many small jolts break it up" (seed: u32) {
+  var rng = random.new(seed)
+  (length, bumps) = (300 * (1 + rng.below(4)), small_bumps(edit rng))
+
+  // Drift in RA is only named once the worm has turned.
+  angle = if length > 900 { tau * rng.float() } else { tau / 4.0 }
+  rate = polar((5.0 + 10.0 * rng.float()) / F64(length), angle)
+  expect cause_in_noise(length, 1 + rng.below(2), edit rng, second => {
+    bumps.added_to(second, rate.ra * F64(second), rate.dec * F64(second))
+  }) == :drift
+}
+
+test "a worm's first turn is still too early to tell, however many small jolts break it up" (
+  seed: u32,
+) {
+  var rng = random.new(seed)
+  (bumps, size, phase) = (small_bumps(edit rng), 3.0 + 3.0 * rng.float(), rng.below(400))
+  expect cause_in_noise(300, 1 + rng.below(2), edit rng, second => {
+    bumps.added_to(second, size * worm(second + phase), 0.0)
+  }) == :too_early
+}
+
+test "nor does one long push in Dec take a worm's first turn" (seed: u32) {
+  var rng = random.new(seed)
+  (from, length, phase) = (40 + rng.below(260), 1 + rng.below(40), rng.below(400))
+  expect cause_in_noise(300, 1 + rng.below(2), edit rng, second => {
+    Point {
+      ra: 4.0 * worm(second + phase),
+      dec: if from <= second < from + length { 4.0 } else { 0.0 },
+    }
+  }) == :too_early
+}
+
+test "a snag is never too early to tell, nor drift, however it comes and goes" (seed: u32) {
+  var rng = random.new(seed)
+  (length, size) = (60 * (2 + rng.below(5)), polar(6.0 + 6.0 * rng.float(), tau * rng.float()))
+  (from, rise) = (length / 3 + rng.below(length / 3), 1 + rng.below(6))
+  (until, left) = (from + 20 + rng.below(length), [0.0, 0.4, -0.4][rng.below(3)])
+  expect cause_in_noise(length, 1, edit rng, second => {
+    share = if second < until { F64((second - from).clamp(0, rise)) / F64(rise) } else { left }
+    Point { ra: share * size.ra, dec: share * size.dec }
+  }) == :unexplained
 }
