@@ -58,11 +58,16 @@
 - What may be a gear's doing before its third turn is "too early to tell", and counts as unexplained
   unless a second look names a gear. A gear is slow if it turns less than twice in the exposure.
   Until each slow gear has turned once, drift in RA and the other slow gears are too early to tell
-  as well. Only motion in RA can be.
+  as well. Only motion in RA can be, and never a jolt's own, or the step that it left.
+- Jolts take only their own share. If the star was calm for at least half of its watched time, in
+  however many pieces, its drift is drift, and what may be a gear's doing is too early to tell.
+  Otherwise drift needs an eighth of that time in one piece.
 - A jolt is a sudden move of over four times the star's usual wander, which takes it off its course
   by more than the tolerance. It has to be larger just after readings were missed. A gust that
   builds slowly may not be a jolt. A large error of a gear that turns in under 20 readings may be
   one, if it appears after a calm spell.
+- A jolt ends when the star is back where it was, or on its course, or has gone a minute with no
+  kick.
 - Motion that sets in at once and keeps on is a jolt for ten minutes at most. Then it becomes the
   star's usual wander, the gears are fitted again, and a new jolt has to stand out from it. Dithers,
   clouds and pauses don't restart the ten minutes. Only a star that's as still as it was before, for

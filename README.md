@@ -169,7 +169,7 @@ seconds if the air is rough from dusk to dawn.
 |-|-|
 | ranch, events, lines, feed | The ranch file, a log's lines, which are its night's, and following the files |
 | log, shape | A mount's readings without its shifts, and the judgment of an exposure |
-| jolts, wind, flutter, air, turns, regression, fit, history, blame | Finding the causes |
+| jolts, wind, flutter, air, calm, turns, regression, fit, history, blame | Finding the causes |
 | telescope, night | Keeping all of that up to date, for one mount and for the ranch |
 | breakdown, report, words | The owners' reports |
 | proofs/ | The lemmas that shape's and history's claims need |

@@ -1,14 +1,11 @@
 // Splits an exposure's smear into what the gears, the drift and the weather did, and names the
 // cause.
+import ./calm { Calm }
 import ./fit { Fit, Wave, turns_to_blame }
 import ./flutter { Flutter }
 import ./jolts { Jolt }
 import ./log { Reading }
-import ./regression { Regression }
 import ./shape { Point, centered, mean, weights_of }
-
-// A slope can't be trusted unless this much of the exposure was calm in one piece.
-const calm_share_for_drift = 0.125
 
 // Motion is quick as far as it departs from its average over this long each way.
 const averaging_reach = 15s
@@ -20,6 +17,7 @@ pub data Evidence {
   jolts: List<Jolt>,
   gusts: List<Jolt>,
   rough_minutes: List<Flutter> = [],
+  tolerance: F64 = 1.0,  // the mount's
 }
 
 fn is_in(jolts: [Jolt], reading: Reading) -> Bool { jolts.any(jolt => jolt.covers(reading.at)) }
@@ -27,28 +25,6 @@ fn is_in(jolts: [Jolt], reading: Reading) -> Bool { jolts.any(jolt => jolt.cover
 // Splits the readings at each shift, and at each end of a jolt.
 fn Evidence.runs(self) -> List<[Reading]> {
   @readings.chunks_by(reading => (reading.stretch, is_in(@jolts, reading)))
-}
-
-// Returns the exposure's own drift, in arcseconds a second. Jolts and the gears' waves are left
-// out, and so is any step that a jolt left behind.
-fn Evidence.drift(self, weights: [F64]) -> Point {
-  var regression = Regression.new(3), longest_run = 0.0, done = 0
-  for run in @runs() {
-    run_weights = weights[done..done + run.size]
-    done += run.size
-    if is_in(@jolts, run[0]) { continue }
-    longest_run = max(longest_run, run_weights.sum())
-    regression.start_run()
-    for i, reading in run {
-      if run_weights[i] == 0.0 { continue }
-      seconds = (reading.at - run[0].at).float_seconds()
-      row = [seconds, reading.ra - @fit.gear_error(reading), reading.dec]
-      regression.add(row, 1.0, run_weights[i])
-    }
-  }
-
-  if longest_run < calm_share_for_drift * weights.sum() { return Point { ra: 0.0, dec: 0.0 } }
-  Point { ra: regression.solve([0], 1)[0], dec: regression.solve([0], 2)[0] }
 }
 
 // Returns how far each reading in a gust was from the calm ones, and 0 for the other readings.
@@ -157,25 +133,29 @@ pub fn Evidence.parts(self, direction: Point) -> Parts {
     part = plus(part, @gear_motion(weights, wave, direction))
   }
 
-  // Part of a gear's turn looks like drift in RA, or like a smooth curve that nothing explains.
-  is_unsure = @has_unknown_slow_gear()
-  rate = @drift(weights)
+  // The exposure's own drift, in arcseconds a second, leaves out the jolts and the gears' waves.
+  is_calm = @readings.map(reading => not is_in(@jolts, reading))
+  calm = Calm { readings: @readings, weights, is_calm, tolerance: @tolerance }
+  ra = @readings.map(reading => reading.ra - @fit.gear_error(reading))
+  rate = Point { ra: calm.slope(ra), dec: calm.slope(@readings.map(reading => reading.dec)) }
   times = @readings.map(reading => (reading.at - @fit.at).float_seconds())
   seconds = centered(@readings, weights, times)
   ra_drift = seconds.map(second => second * rate.ra * direction.ra)
   var drift = seconds.map(second => second * rate.dec * direction.dec)
+
+  // Part of a gear's turn looks like drift in RA, or like a smooth curve that nothing explains. No
+  // gear moves the star in Dec, or jolts it.
+  is_unsure = @has_unknown_slow_gear()
   if is_unsure { doubtful = plus(doubtful, ra_drift) } else { drift = plus(drift, ra_drift) }
+  if is_unsure and calm.is_at_least_half() {
+    curve = calm.course(minus(ra, seconds.map(second => second * rate.ra)))
+    doubtful =
+      plus(doubtful, centered(@readings, weights, curve.map(value => value * direction.ra)))
+  }
 
   unexplained = minus(motion, plus(plus(gears, doubtful), drift))
   wind = @gust_motion(weights, unexplained)
-  var rest = minus(unexplained, wind)
-  if is_unsure and @jolts.is_empty() {
-    // No gear moves the star in Dec, so what's left there stays unexplained.
-    in_dec = centered(@readings, weights, @readings.map(reading => reading.dec * direction.dec))
-    dec_rest = minus(in_dec, drift)
-    (doubtful, rest) = (plus(doubtful, minus(rest, dec_rest)), dec_rest)
-  }
-
+  rest = minus(unexplained, wind)
   (quick_doubtful, quick_rest) = (@quick_part(weights, doubtful), @quick_part(weights, rest))
   Parts {
     weights,

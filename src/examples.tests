@@ -534,3 +534,11 @@ test "a jolt's own motion isn't too early to tell" {
   text = geared_report(run_from(0, second => (if 100 <= second < until { 4.0 } else { 0.0 }, 0.0)))
   expect verdicts_in(text) == [unknown]
 }
+
+test "nor is it if the star comes back just after a minute" {
+  until = each(160, 162, 164, 166, 168)
+  text = geared_report(
+    back_to_back(1, 300, second => (if 100 <= second < until { 4.0 } else { 0.0 }, 0.0))
+  )
+  expect verdicts_in(text) == [unknown]
+}

@@ -176,6 +176,14 @@ pub fn Detector.new(smallest_jolt: F64) -> Detector { Detector { smallest_jolt }
 
 fn Detector.forget_position(edit self) { (@habit.track, @last_kick) = (Track {}, none) }
 
+// Ends a jolt with the star in a new position, from which its very next move may be another.
+fn Detector.settle_at(edit self, reading: Reading) {
+  proved require @previous is not none
+
+  @forget_position()
+  for _ in 0..readings_for_position { @habit.track.add(@habit.place_of(reading, 0.0)) }
+}
+
 fn Detector.limit(self) -> F64 {
   max(@smallest_jolt, sudden_ratio * @habit.usual_distance.value)
 }
@@ -188,11 +196,21 @@ fn Detector.is_sudden(self, place: Place) -> Bool {
     and off_course > max(@smallest_jolt, off_course_share * limit)
 }
 
+// Drift and gears go on during a jolt, so the star may come back further along its course.
+fn Detector.is_still_off_course(self, reading: Reading, jolt: Jolt) -> Bool {
+  place = @habit.place_of(reading, (reading.at - jolt.last_calm).float_seconds())
+  place.distance_to(@habit.track.expected_at(place.time)) > @limit()
+}
+
 fn Detector.is_out_of_place(self, reading: Reading, gap: F64) -> Bool {
-  @habit.track.count >= readings_for_position
+  is_ready = @habit.track.count >= readings_for_position
     and @habit.usual_distance.count >= readings_for_distance
-    and @habit.distance_to(reading) > @limit()
-    and (@last_kick is not none or @is_sudden(@habit.place_of(reading, gap)))
+  if not (is_ready and @habit.distance_to(reading) > @limit()) { return false }
+  if @last_kick is not none and @jolts.last() is some(jolt) {
+    @is_still_off_course(reading, jolt)
+  } else {
+    @is_sudden(@habit.place_of(reading, gap))
+  }
 }
 
 // Takes the mount's next reading, and returns whether it's calm.
@@ -218,8 +236,12 @@ pub fn Detector.add(edit self, reading: Reading) -> Bool {
   }
 
   if @last_kick is some(kicked) and @jolts.last() is some(jolt) {
-    if previous.at - jolt.end >= longest_pause { @last_kick = none }
-    if reading.at - kicked > longest_push { @forget_position() }
+    is_back = previous.at - jolt.end >= longest_pause
+    if is_back { @last_kick = none }
+
+    // If it came back well along its course, its old position would make another jolt at once.
+    has_moved_on = is_back and @habit.distance_to(previous) > @limit() / 2.0
+    if has_moved_on or reading.at - kicked > longest_push { @settle_at(previous) }
   }
 
   gap = (reading.at - previous.at).float_seconds()

@@ -215,3 +215,18 @@ test "pushes with calm between them are jolts all night" {
       .filter(second => second >= 60 and second % spacing == 0)
       .map(at)
 }
+
+test "a jolt ends once a drifting star is back on its course" {
+  jolts = jolts_in(
+    [],
+    second => 0.06 * F64(second) + if second >= 300 and second % 60 < 20 { 6.0 } else { 0.0 },
+  )
+  expect jolts
+    == List.filled_by(12, i => Jolt { last_calm: at(299 + 60 * i), end: at(319 + 60 * i) })
+}
+
+test "a star that has just taken a new position can be jolted from it" {
+  back = each(361..366)
+  detector = detector_after([], second => if 300 <= second < back { 4.0 } else { 0.0 })
+  expect detector.kicks() == [at(300), at(back)]
+}

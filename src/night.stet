@@ -288,6 +288,7 @@ pub fn Night.evidence(self, mount: Size, exposure: Exposure) -> Evidence? {
     gusts: jolts.filter_map(jolt => @gust_in(mount, jolt)),
     jolts,
     rough_minutes: @rough_minutes_in(mount, exposure),
+    tolerance: telescope.mount.tolerance,
   }
 }
 

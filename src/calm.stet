@@ -1,0 +1,106 @@
+// Works out how an exposure's star moved apart from its jolts. Each list of values has the star's
+// position along one axis at each reading.
+import ./log { Reading }
+import ./regression { Regression }
+
+// If most of the time went on jolts, a slope needs this much of it in one piece.
+const share_for_slope = 0.125
+
+// The star's speed during a jolt is taken from this long on each side.
+const speed_reach = 30s
+
+// How many readings on each side of a jolt can show that the star came back.
+const edge_readings = 3
+
+// A jolt that moves the star by no more than `tolerance` in the end leaves no step.
+pub data Calm { readings: [Reading], weights: [F64], is_calm: [Bool], tolerance: F64 }
+
+pub fn Calm.is_at_least_half(self) -> Bool {
+  var lead = 0.0
+  for i, weight in @weights {
+    lead += if @is_calm[i] { weight } else { -weight }
+  }
+
+  lead >= 0.0
+}
+
+// Returns whether the star went on from one calm reading to the next as if nothing had happened.
+fn Calm.goes_on(self, values: [F64], before: Size, after: Size) -> Bool {
+  stretch = @readings[before].stretch
+  if after == before + 1 { return @readings[after].stretch == stretch }
+  if not @readings[after].follows(@readings[before]) { return false }
+
+  // A jolt's first and last moves may be too small to count as part of it.
+  for i in max(before + 1 - edge_readings, 0)..=before {
+    for j in after..min(after + edge_readings, values.size) {
+      are_calm = [i, j].all(each => @is_calm[each] and @readings[each].stretch == stretch)
+      if are_calm and (values[j] - values[i]).abs() <= @tolerance { return true }
+    }
+  }
+
+  false
+}
+
+// Returns how far the calm star moved in a second, leaving out any step that a jolt left behind.
+// It's 0 if too little was calm to tell.
+pub fn Calm.slope(self, values: [F64]) -> F64 {
+  var regression = Regression.new(2), previous: Size? = none, piece = 0.0, longest_piece = 0.0
+  for i, reading in @readings {
+    if not @is_calm[i] or @weights[i] == 0.0 { continue }
+    if previous is some(before) and not @goes_on(values, before, i) {
+      regression.start_run()
+      piece = 0.0
+    }
+
+    (previous, piece) = (i, piece + @weights[i])
+    longest_piece = max(longest_piece, piece)
+    regression.add([(reading.at - @readings[0].at).float_seconds(), values[i]], 1.0, @weights[i])
+  }
+
+  is_known = longest_piece >= share_for_slope * @weights.sum() or @is_at_least_half()
+  if is_known { regression.solve([0], 1)[0] } else { 0.0 }
+}
+
+// Returns how far the star would have moved between these calm readings, but for the jolt between.
+fn Calm.bridge(self, values: [F64], before: Size, after: Size) -> F64 {
+  if after == before + 1 or @goes_on(values, before, after) {
+    return values[after] - values[before]
+  }
+
+  (start, end) = (@readings[before].at, @readings[after].at)
+  from = @readings.partition_point(reading => reading.at < start - speed_reach)
+  to = @readings.partition_point(reading => reading.at <= end + speed_reach)
+  nearby = Calm {
+    readings: @readings[from..to],
+    weights: @weights[from..to],
+    is_calm: @is_calm[from..to],
+    tolerance: @tolerance,
+  }
+
+  nearby.slope(values[from..to]) * (end - start).float_seconds()
+}
+
+// Returns where the star would have been without its jolts and the steps that they left.
+pub fn Calm.course(self, values: [F64]) -> List<F64> {
+  var course = List<F64>(), previous: Size? = none
+  for i, reading in @readings {
+    if not @is_calm[i] { continue }
+    if previous is some(before) {
+      (start, level) = (@readings[before].at, course[before])
+      moved = @bridge(values, before, i)
+      for jolted in @readings[before + 1..i] {
+        share = (jolted.at - start).float_seconds() / (reading.at - start).float_seconds()
+        course.push(level + share * moved)
+      }
+
+      course.push(level + moved)
+    } else {
+      course.grow_to(i + 1, values[i])
+    }
+
+    previous = i
+  }
+
+  course.grow_to(values.size, course.last() else 0.0)
+  course
+}
