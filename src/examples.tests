@@ -542,3 +542,17 @@ test "nor is it if the star comes back just after a minute" {
   )
   expect verdicts_in(text) == [unknown]
 }
+
+// Returns the report on one exposure, with no readings between 130 and 170.
+fn clouded(ra: fn(Int) -> F64) -> Text {
+  seconds = List.filled_by(150, i => 2 * i).filter(second => not 130 < second < 170)
+  report_of_a([exposure_of(seconds.map(second => line(second, "guide {ra(second)} 0")))])
+}
+
+test "a star that moves once behind a cloud isn't drifting" {
+  expect clouded(second => if second <= 130 { 0.0 } else { 4.0 }).contains("2.00\"  {unknown}")
+}
+
+test "one that drifts on each side of the cloud is" {
+  expect clouded(second => 0.02 * F64(second)).contains("1.85\"  {by_drift}")
+}
