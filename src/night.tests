@@ -637,3 +637,21 @@ test "a snag is never too early to tell, nor drift, however it comes and goes" (
     Point { ra: share * size.ra, dec: share * size.dec }
   }) == :unexplained
 }
+
+test "an exposure is drift exactly when its star drifted while it was watched" (seed: u32) {
+  // Behind each cloud a still star jumps, always the same way, and a drifting one goes on.
+  var rng = random.new(seed)
+  (clouds, clear, is_drifting) = (1 + rng.below(10), 160 + rng.below(100), rng.below(2) == 0)
+  var logged: List<Event> = [start(0)], second = 0
+  for piece in 0..=clouds {
+    if piece > 0 { second += 30 + rng.below(15) }
+    for _ in 0..clear / 2 {
+      dec = if is_drifting { 0.02 * F64(second) } else { 4.0 * F64(piece) }
+      logged.push(guide(second, 0.2 * rng.normal(), dec + 0.2 * rng.normal()))
+      second += 2
+    }
+  }
+
+  expect causes(night_of([logged + [end(second)]]))[0]
+    == if is_drifting { Cause.drift } else { :unexplained }
+}
