@@ -59,6 +59,8 @@
   unless a second look names a gear. A gear is slow if it turns less than twice in the exposure.
   Until each slow gear has turned once, drift in RA and the other slow gears are too early to tell
   as well. Only motion in RA can be, and never a jolt's own, or the step that it left.
+- Only motion in watched time is evidence of drift. If there's some, the drift is taken to have gone
+  on behind a cloud.
 - Jolts take only their own share. If the star was calm for at least half of its watched time, in
   however many pieces, its drift is drift, and what may be a gear's doing is too early to tell.
   Otherwise drift needs an eighth of that time in one piece.

@@ -24,13 +24,13 @@ pub fn Calm.is_at_least_half(self) -> Bool {
   lead >= 0.0
 }
 
-// Returns whether the star went on from one calm reading to the next as if nothing had happened.
+// Returns whether the star was seen to go on from one calm reading to the next, with no step.
 fn Calm.goes_on(self, values: [F64], before: Size, after: Size) -> Bool {
-  stretch = @readings[before].stretch
-  if after == before + 1 { return @readings[after].stretch == stretch }
   if not @readings[after].follows(@readings[before]) { return false }
+  if after == before + 1 { return true }
 
   // A jolt's first and last moves may be too small to count as part of it.
+  stretch = @readings[before].stretch
   for i in max(before + 1 - edge_readings, 0)..=before {
     for j in after..min(after + edge_readings, values.size) {
       are_calm = [i, j].all(each => @is_calm[each] and @readings[each].stretch == stretch)
@@ -41,8 +41,8 @@ fn Calm.goes_on(self, values: [F64], before: Size, after: Size) -> Bool {
   false
 }
 
-// Returns how far the calm star moved in a second, leaving out any step that a jolt left behind.
-// It's 0 if too little was calm to tell.
+// Returns how far the calm star moved in a second, leaving out what nobody watched, and any step
+// that a jolt left behind. It's 0 if too little was calm to tell.
 pub fn Calm.slope(self, values: [F64]) -> F64 {
   var regression = Regression.new(2), previous: Size? = none, piece = 0.0, longest_piece = 0.0
   for i, reading in @readings {
