@@ -556,3 +556,11 @@ test "a star that moves once behind a cloud isn't drifting" {
 test "one that drifts on each side of the cloud is" {
   expect clouded(second => 0.02 * F64(second)).contains("1.85\"  {by_drift}")
 }
+
+test "a shared gust is the wind for as long as it holds" {
+  (length, from, until, smear) = each((300, 60, 180, "1.96"), (600, 200, 500, "2.00"))
+  lines = back_to_back(1, length, second => (if from <= second < until { 4.0 } else { 0.0 }, 0.0))
+  (ann, bo) = reports(lines, lines)
+  for text in [ann, bo] { expect text.contains("{smear}\"  spoiled by wind") }
+  expect reports(lines).0.contains("{smear}\"  {unknown}")
+}
