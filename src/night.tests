@@ -655,3 +655,32 @@ test "an exposure is drift exactly when its star drifted while it was watched" (
   expect causes(night_of([logged + [end(second)]]))[0]
     == if is_drifting { Cause.drift } else { :unexplained }
 }
+
+test "a shared move is the wind, however long it holds and however it lets go" (seed: u32) {
+  var rng = random.new(seed)
+  (length, size) = (300 * (1 + rng.below(4)), polar(5.0 + 5.0 * rng.float(), tau * rng.float()))
+  from = length / 5 + rng.below(length / 2)
+  (until, fall) = (from + length / 5 + rng.below(length), [1, 1, 10, 40][rng.below(4)])
+  expect cause_in_noise(length, 2, edit rng, second => {
+    share = if second < from {
+      0.0
+    } else {
+      F64((until + fall - second).clamp(0, fall)) / F64(fall)
+    }
+
+    Point { ra: share * size.ra, dec: share * size.dec }
+  }) == :wind
+}
+
+fn step_at(from: Int, size: F64, second: Int) -> F64 {
+  if second >= from { size } else { 0.0 }
+}
+
+test "a small shared move doesn't excuse my own snag, before it or after" (seed: u32) {
+  var rng = random.new(seed)
+  (gust, snag) = (100 + rng.below(400), 200 + rng.below(200))
+  if (gust - snag).abs() <= 5 { return }
+  theirs = readings(0, 600, second => step_at(gust, 1.5, second))
+  mine = readings(0, 600, second => step_at(gust, 1.5, second) + step_at(snag, 10.0, second))
+  expect causes(night_of([[start(0), end(600)] + mine, theirs]))[0] == :unexplained
+}
