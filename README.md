@@ -103,8 +103,8 @@ The numbers are those of the rules in NOTES.md. Three gaps apply to all of them:
    moves themselves may be further apart. Each gust begins with a shared kick. A mount's neighbors
    are exactly the other mounts within `neighbor_distance`.
    *Only tested:* finding jolts and kicks; that the shared kick still had the star out of place
-   during the exposure; that the wind's share is just the motion from the first such kick on; and
-   needing two witnesses in a crowd.
+   during the exposure; that the wind's share is just the motion from the first such kick on, for as
+   long as the star stays where it was put; and needing two witnesses in a crowd.
 5. **Minutes.** An exposure runs from its `start` to the next `start` or `end`, overlaps no other,
    and has exactly one verdict. Where a `start` is written before an `end` with the same time, the
    `end` is taken first as NOTES.md says. Each `end` that finds no exposure open notes exactly one

@@ -10,12 +10,17 @@ import ./shape { Point, centered, mean, weights_of }
 // Motion is quick as far as it departs from its average over this long each way.
 const averaging_reach = 15s
 
-// What's known of an exposure. `gusts` are the parts of its `jolts` from a shared kick on.
+// A star stays where it was put while it's within this share of the move.
+const staying_share = 1.0 / 3.0
+
+// What's known of an exposure. `gusts` are the parts of its `jolts` from a shared kick on. Each of
+// the `pushes` is the part of a gust in which shared kicks in this exposure put the star somewhere.
 pub data Evidence {
   readings: [Reading],
   fit: Fit,
   jolts: List<Jolt>,
   gusts: List<Jolt>,
+  pushes: List<Jolt> = [],
   rough_minutes: List<Flutter> = [],
   tolerance: F64 = 1.0,  // the mount's
 }
@@ -27,19 +32,69 @@ fn Evidence.runs(self) -> List<[Reading]> {
   @readings.chunks_by(reading => (reading.stretch, is_in(@jolts, reading)))
 }
 
-// Returns how far each reading in a gust was from the calm ones, and 0 for the other readings.
-fn Evidence.gust_motion(self, weights: [F64], unexplained: [F64]) -> List<F64> {
-  var motion = List<F64>()
+// Returns the values with each calm one averaged with those around it.
+fn Evidence.steadied(self, weights: [F64], values: [F64]) -> List<F64> {
+  var found = List<F64>()
+  for run in @runs() {
+    (from, to) = (found.size, found.size + run.size)
+    part = values[from..to]
+    found.append(
+      if is_in(@jolts, run[0]) {
+        copy part
+      } else {
+        minus(part, departures(run, weights[from..to], part))
+      }
+    )
+  }
+
+  found
+}
+
+// Returns how far the pushes had moved the star, at each reading while it stayed where it was put.
+fn Evidence.held_motion(self, calm: Calm, values: [F64], drift: [F64]) -> List<F64> {
+  var held = List.filled(values.size, 0.0)
+  if @pushes.is_empty() { return held }
+  steady = @steadied(calm.weights, values)
+  for push in @pushes {
+    before = @readings.partition_point(reading => reading.at <= push.last_calm) - 1
+    put = @readings.partition_point(reading => reading.at <= push.end) - 1
+
+    // The push may have come in a jolt of the mount's own, whose move isn't the wind's.
+    last_calm = calm.is_calm[..=before].find_last_where(is_calm => is_calm) else before
+    is_nearer = (values[put] - values[last_calm]).abs() < (values[put] - values[before]).abs()
+    from = if is_nearer { last_calm } else { before }
+    moved = values[put] - values[from]
+    for i in put..values.size {
+      if @readings[i].stretch != @readings[put].stretch { break }
+
+      // A gust that lets go gently looks like drift, so the star may stay with or without that.
+      away = steady[i] - values[put]
+      if min(away.abs(), (away + drift[i] - drift[put]).abs()) < staying_share * moved.abs() {
+        held[i] = held[from] + moved
+      } else if calm.is_calm[i] {
+        break
+      }
+    }
+  }
+
+  held
+}
+
+// Returns how far each reading in a gust was from the calm ones, and then how far the star was
+// held.
+fn Evidence.gust_motion(self, calm: Calm, unexplained: [F64], drift: [F64]) -> List<F64> {
+  var motion = @held_motion(calm, unexplained, drift), done = 0
   for stretch in @readings.chunks_by(reading => reading.stretch) {
-    values = unexplained[motion.size..motion.size + stretch.size]
     calm_weights = List.filled_by(stretch.size, i => {
-      if is_in(@jolts, stretch[i]) { 0.0 } else { weights[motion.size + i] }
+      if calm.is_calm[done + i] { calm.weights[done + i] } else { 0.0 }
     })
 
-    level = mean(calm_weights, i => values[i]) else 0.0
+    level = mean(calm_weights, i => unexplained[done + i] - motion[done + i]) else 0.0
     for i, reading in stretch {
-      motion.push(if is_in(@gusts, reading) { values[i] - level } else { 0.0 })
+      if is_in(@gusts, reading) { motion[done + i] = unexplained[done + i] - level }
     }
+
+    done += stretch.size
   }
 
   motion
@@ -154,7 +209,7 @@ pub fn Evidence.parts(self, direction: Point) -> Parts {
   }
 
   unexplained = minus(motion, plus(plus(gears, doubtful), drift))
-  wind = @gust_motion(weights, unexplained)
+  wind = @gust_motion(calm, unexplained, drift)
   rest = minus(unexplained, wind)
   (quick_doubtful, quick_rest) = (@quick_part(weights, doubtful), @quick_part(weights, rest))
   Parts {

@@ -286,6 +286,7 @@ pub fn Night.evidence(self, mount: Size, exposure: Exposure) -> Evidence? {
     readings: telescope.log.readings_between(exposure.start, exposure.end),
     fit: try telescope.fit_before(exposure.end),
     gusts: jolts.filter_map(jolt => @gust_in(mount, jolt)),
+    pushes: jolts.filter_map(jolt => @push_in(mount, jolt, exposure)),
     jolts,
     rough_minutes: @rough_minutes_in(mount, exposure),
     tolerance: telescope.mount.tolerance,
@@ -351,6 +352,20 @@ pub fn Night.gust_in(self, mount: Size, jolt: Jolt) -> Jolt? {
   kick = try @telescopes[mount].detector.strays_within(jolt.last_calm, jolt.end)
     .first_where(stray => stray.is_kick and wind.is_gust(stray, @neighbors[mount], @telescopes))
   Jolt { last_calm: kick.from, end: jolt.end }
+}
+
+// Returns the part of a jolt from its first shared kick in this exposure, for as long as the star
+// was left where the last shared kick put it.
+fn Night.push_in(self, mount: Size, jolt: Jolt, exposure: Exposure) -> Jolt? {
+  var push = try @gust_in(mount, Jolt { ..jolt, last_calm: max(jolt.last_calm, exposure.start) })
+  strays = @telescopes[mount].detector.strays_within(push.last_calm, push.end)
+  for stray in reverse strays {
+    if not stray.is_kick { continue }
+    if wind.is_gust(stray, @neighbors[mount], @telescopes) { break }
+    push.end = stray.from
+  }
+
+  push
 }
 
 // Splits the jolts that overlap this time into the mount's own parts and the gusts, for the screen.

@@ -230,7 +230,11 @@ test "there's a gust exactly from the first kick that I felt and a neighbor shar
     is_blown =
       shared.any(kick => kick <= reading.at) and own.any(kick => reading.at <= at(kick + 60))
     expect evidence.gusts.any(gust => gust.covers(reading.at)) == is_blown
-    expect is_blown or wind[i] == 0.0
+
+    // The star stays where my last kick put it.
+    last = at(own[own.size - 1])
+    is_held = shared.has(last) and at(opened) < last <= reading.at
+    expect is_blown or (wind[i] != 0.0) == is_held
   }
 }
 
@@ -683,4 +687,35 @@ test "a small shared move doesn't excuse my own snag, before it or after" (seed:
   theirs = readings(0, 600, second => step_at(gust, 1.5, second))
   mine = readings(0, 600, second => step_at(gust, 1.5, second) + step_at(snag, 10.0, second))
   expect causes(night_of([[start(0), end(600)] + mine, theirs]))[0] == :unexplained
+}
+
+test "a held gust outlasts a stray reading or a cloud, and leaves a larger drift its exposure" {
+  pushed = readings(0, 600, second => step_at(200, 4.0, second))
+  stray = each(230, 300)
+  (mine, cause) = each(
+    (
+      readings(
+        0,
+        600,
+        second => step_at(200, 4.0, second) + if second == stray { 5.0 } else { 0.0 },
+      ),
+      Cause.wind,
+    ),
+    (pushed[..stray + 40] + pushed[stray + 80..], Cause.wind),
+    (readings(0, 600, second => step_at(200, 4.0, second) + 0.003 * F64(second)), Cause.wind),
+    (readings(0, 600, second => step_at(200, 4.0, second) + 0.03 * F64(second)), Cause.drift),
+  )
+
+  ranch = Ranch {
+    name: "Mesa",
+    mounts: ["A", "B"].map(name => Mount { ..helpers.mount(name), gears: [] }),
+  }
+
+  expect causes(rough_night([[start(0), end(600)] + mine, pushed], ranch)) == [some(cause)]
+}
+
+test "a gust that was held in one exposure doesn't excuse the next" {
+  theirs = readings(0, 400, second => step_at(100, 4.0, second))
+  mine = readings(0, 400, second => step_at(100, 4.0, second) - step_at(300, 4.0, second))
+  expect causes(night_of([exposures(2) + mine, theirs])) == [some(Cause.wind), :unexplained]
 }
