@@ -1,8 +1,13 @@
 # Notes
 
 ## Open questions about the spec
-- **After several pairs of `start` and `end`, how late must the next `end` be?** Later than the first
-  pair. So an `end` that repeats the last pair's time still saves the exposures before it.
+- **After several pairs of `start` and `end`, how late must the next `end` be?** Later than the
+  first pair. So an `end` that repeats the last pair's time still saves the exposures before it.
+- **What if one gear is too fast for its turns to be counted?** It never turns once, so no gear on
+  that mount is ever "likely". A bad worm is still blamed from its third turn on.
+- **Does a held gust carry into the next exposure?** Only for the rest of its jolt, which ends a
+  minute after its last kick. "Within that exposure" is taken as the one in which the star was
+  moved.
 
 ## Rules that must always hold
 1. A shift that I asked for, and its settling time, never count against my mount, even if that time
@@ -135,7 +140,7 @@
   "now". In `watch`, they come back if later lines move the middle.
 - A line with a good time and then the word `dither` or `slew` is a shift, whatever follows. If the
   rest can't be read, it takes the mount's `settle`, and one warning lists all such lines.
-- Lines with the same time are taken in the order of the file, with two exceptions. Shifts come
+- Lines with the same time are taken in the order of the file, except as follows. Shifts come
   first. And while an exposure is open, a `start` and an `end` mean that it ended as the next began,
   whichever is written first.
 - A `start` and then an `end` with the same time, while no exposure is open, are a *pair*. Look past

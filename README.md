@@ -13,7 +13,8 @@ owner a breakdown of the night.
     tmp/main watch sample/ranch.json sample/night     # follow a night's logs as they grow
     tmp/main report sample/ranch.json sample/night    # write sample/night/reports/OWNER.txt
 
-The screen is made for 80 by 24 or more, and a font with braille. Press `?` for help, and `q` to quit.
+The screen is made for 80 by 24 or more, and a font with braille. Press `?` for help, and `q` to
+quit.
 
 | Key | Page | What it shows |
 |-|-|-|
@@ -22,7 +23,8 @@ The screen is made for 80 by 24 or more, and a font with braille. Press `?` for 
 | 3 | Exposure | One star, and its smear taken apart into gear, drift, wind and rough air |
 | 4 | Report | The owner's breakdown so far, with each spell of rough air. `w` writes everyone's |
 
-↑ and ↓ choose a mount, ← and → step through its exposures, `n` returns to now, and `+` and `-` zoom.
+↑ and ↓ choose a mount, ← and → step through its exposures, `n` returns to now, and `+` and `-`
+zoom.
 
 *Rough air* is lasting weather, such as steady wind or bad seeing. It shows as *flutter*, which is
 how far the star jumps about from one reading to the next. A minute is rough if a mount's flutter is
@@ -70,11 +72,13 @@ NOTES.md has the finer rules.
 - "Likely" goes by size alone, so another fault in RA can pass for the gear.
 - No gear is likely on a target that's left before its third turn, or before every gear's first. Nor
   is one for an exposure that has readings of two targets.
+- Now and then, a gust that lets go gently passes for drift or a gear, or goes unexplained. And a
+  push that's hard to make out against a bad worm's first turn can leave that exposure unexplained.
 - Steady wind can't be told from bad seeing. Both are rough air.
 - Blaming rough air needs readings at most 15 seconds apart.
 - Neighbors that all shake for reasons of their own pass for weather.
-- Rough air or other motion that sets in all at once may be a jolt for its first ten minutes at most,
-  which may go to the wind, or be unexplained. And a long gust can make a spell of one minute.
+- Rough air or other motion that sets in all at once may be a jolt for its first ten minutes at
+  most, which may go to the wind, or be unexplained. And a long gust can make a spell of one minute.
 
 ## What's proved
 The numbers are those of the rules in NOTES.md. Three gaps apply to all of them:
@@ -150,13 +154,18 @@ The numbers are those of the rules in NOTES.md. Three gaps apply to all of them:
   rough minutes and printed minutes match a plain model's (src/model.tests), and no grade or cause
   changes with what the star does in a shift. The likely gears match a model's too, though it uses
   the program's own fit.
+- **A missing `start`** loses its own exposure and no other, in whatever order the lines come.
 - **The owner's worked examples** are in src/examples.tests, each run live and as the next morning.
 - **Whether the *right* cause is named,** or any cause at all. That's checked against made-up nights
-  with known faults, and not yet against real logs. On generated ones, drift and a slow worm are
-  never a jolt, and a bad worm is never put down to drift or another gear.
-  Motion in Dec is never "too early to tell", and readings that add no time change
-  no cause's share. Rough air takes nothing from gears that can be blamed, drift or gusts, and isn't
-  blamed for a wobble that takes 75 seconds or more.
+  with known faults, and not yet against real logs. On generated ones:
+  - Drift and a slow worm are never a jolt, and a bad worm is never put down to drift or another
+    gear.
+  - Motion in Dec is never "too early to tell", and nor is a snag. Small jolts hide neither drift
+    nor a worm's first turn, and a star that only moves behind clouds isn't drifting.
+  - A shared move is the wind however long it holds, and doesn't excuse a larger snag.
+  - Readings that add no time change no cause's share.
+  - Rough air takes nothing from gears that can be blamed, drift or gusts, and isn't blamed for a
+    wobble that takes 75 seconds or more.
 - Reading the files, the arithmetic of the fit, and the screen.
 
 That events reach a log in order, and that a smear isn't NaN, are checked at run time.
