@@ -9,8 +9,9 @@ const share_for_slope = 0.125
 // The star's speed during a jolt is taken from this long on each side.
 const speed_reach = 30s
 
-// How many readings on each side of a jolt can show that the star came back.
-const edge_readings = 3
+// A jolt's first and last moves may be too small to count as part of it, so the star's position at
+// this many times on each side can show that it came back.
+const edge_times = 3
 
 // A jolt that moves the star by no more than `tolerance` in the end leaves no step.
 pub data Calm { readings: [Reading], weights: [F64], is_calm: [Bool], tolerance: F64 }
@@ -24,21 +25,24 @@ pub fn Calm.is_at_least_half(self) -> Bool {
   lead >= 0.0
 }
 
+// Returns the star's positions at the first few times that it was calm, going one way from a jolt.
+fn Calm.edge(self, values: [F64], from: Size, way: Int) -> List<F64> {
+  var found: List<F64> = [values[from]], i = from + way
+  while found.size < edge_times and @readings.get(i) is some(reading) {
+    if not @is_calm[i] or reading.stretch != @readings[from].stretch { break }
+    if reading.at != @readings[i - way].at { found.push(values[i]) }
+    i += way
+  }
+
+  found
+}
+
 // Returns whether the star was seen to go on from one calm reading to the next, with no step.
 fn Calm.goes_on(self, values: [F64], before: Size, after: Size) -> Bool {
   if not @readings[after].follows(@readings[before]) { return false }
   if after == before + 1 { return true }
-
-  // A jolt's first and last moves may be too small to count as part of it.
-  stretch = @readings[before].stretch
-  for i in max(before + 1 - edge_readings, 0)..=before {
-    for j in after..min(after + edge_readings, values.size) {
-      are_calm = [i, j].all(each => @is_calm[each] and @readings[each].stretch == stretch)
-      if are_calm and (values[j] - values[i]).abs() <= @tolerance { return true }
-    }
-  }
-
-  false
+  (earlier, later) = (@edge(values, before, -1), @edge(values, after, 1))
+  earlier.any(was => later.any(now => (now - was).abs() <= @tolerance))
 }
 
 // Returns how far the calm star moved in a second, leaving out what nobody watched, and any step
