@@ -83,7 +83,7 @@
   began. A jolt is wind only from the first of those that was shared, and what came before is the
   mount's own. The timelines and the mount's plots split a whole jolt at its first shared kick.
 - A move that shared kicks made during an exposure stays the wind's after its jolt, for as long as
-  the star is within a third of that move of where the last of them put it. That ends with the
+  the star is within 30% of that move of where the last of them put it. That ends with the
   exposure or at a shift, but not at a cloud or a stray reading. Only the move itself is the wind's,
   so gears, drift and rough air keep their shares meanwhile.
 - Two kicks come at "the same moment" (rule 4) if they're within 4 seconds. A kick is a sudden move

@@ -11,7 +11,7 @@ import ./shape { Point, centered, mean, weights_of }
 const averaging_reach = 15s
 
 // A star stays where it was put while it's within this share of the move.
-const staying_share = 1.0 / 3.0
+const staying_share = 0.3
 
 // What's known of an exposure. `gusts` are the parts of its `jolts` from a shared kick on. Each of
 // the `pushes` is the part of a gust in which shared kicks in this exposure put the star somewhere.

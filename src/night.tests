@@ -225,15 +225,18 @@ test "there's a gust exactly from the first kick that I felt and a neighbor shar
   expect evidence.gusts.is_empty() == shared.is_empty()
   expect verdict.cause != :wind or not shared.is_empty()
 
+  // The star stays where this exposure's shared kicks put it, unless my later ones move it far.
+  pushed = own.filter(kick => kick > opened and shared.has(at(kick)))
+  moved = own.count(kick => pushed.any(first => first <= kick) and pushed.any(last => kick <= last))
+  stays = 10 * own.count(kick => pushed.all(last => last < kick)) < 3 * moved
+
   wind = evidence.parts(verdict.judgment.shape.direction).wind
   for i, reading in evidence.readings {
     is_blown =
       shared.any(kick => kick <= reading.at) and own.any(kick => reading.at <= at(kick + 60))
     expect evidence.gusts.any(gust => gust.covers(reading.at)) == is_blown
 
-    // The star stays where my last kick put it.
-    last = at(own[own.size - 1])
-    is_held = shared.has(last) and at(opened) < last <= reading.at
+    is_held = stays and reading.at >= at(own[own.size - 1])
     expect is_blown or (wind[i] != 0.0) == is_held
   }
 }
