@@ -67,6 +67,9 @@ NOTES.md has the finer rules.
   `end`.
 - `watch` misses an edit that keeps a log's length, as from `dither 10` to `dither 30`, and then has
   to be started again.
+- A shift during an exposure doesn't spoil it, though the real picture may show a double star.
+- A gear that turns within about four readings may never have its turns counted.
+- Neighbors' clocks have to agree to within a few seconds.
 - A neighbor that always shakes is always a witness to a gust.
 - A fast gear's error that appears on two neighbors at once can pass for a gust.
 - "Likely" goes by size alone, so another fault in RA can pass for the gear.
@@ -94,7 +97,7 @@ The numbers are those of the rules in NOTES.md. Three gaps apply to all of them:
    *Only tested:* the jump stays out of the smear and the fit, and a damaged shift is still a shift.
 2. **Gears.** A gear is only blamed if the star was watched for three of its periods before the
    exposure's end, with no slew up to the exposure's last reading. Watched time leaves out gaps of
-   over 30 seconds, and gaps with a shift in them. For a gear that's only "likely", see 12.
+   over 30 seconds, and gaps with a shift in them. For a gear that's only "likely", see 11.
    *Only tested:* each quarter of the turn was seen three times, and a long silence restarts the
    count.
 3. **Own readings.** An exposure's smear and its grade (usable, spoiled or not judged) depend only
@@ -133,18 +136,17 @@ The numbers are those of the rules in NOTES.md. Three gaps apply to all of them:
    *Only tested:* measuring flutter, and from the exposure's time alone; needing half of the mount's
    flutter and half of the neighbors; rough air's share; and the spells.
 10. **Only a cause.** As in 3, no neighbor and no cause changes a smear or a grade. Only a spoiled
-    exposure has a cause, so rough air takes no usable minutes.
-11. **The second look.** It only changes a cause between "too early to tell" and a likely gear, and
-    never an exposure's time, smear or grade, so it takes no usable minutes. A likely gear's minutes
-    go under "Gears".
-12. **One target.** A gear is only likely if the exposure got its `end`, and all of its readings are
+    exposure has a cause, so rough air takes no usable minutes. The second look only changes a cause
+    between "too early to tell" and a likely gear, and never an exposure's time, smear or grade. A
+    likely gear's minutes go under "Gears".
+11. **One target.** A gear is only likely if the exposure got its `end`, and all of its readings are
     of one target. The star was watched on that target for three of the gear's periods, and the
     gear's swing, in a fit made while on that target, is at least the smear. That fit has counted a
     turn of every gear. This holds after every update. But it isn't proved that the swing comes from
     that target's readings alone.
     *Only tested:* later targets don't change the swing; the fit is the last before the next slew;
     and the gear with the largest swing is named whenever it should be.
-13. **Lasting shaking.** No one jolt is longer than ten minutes.
+12. **Lasting shaking.** No one jolt is longer than ten minutes.
     *Only tested:* nor is a run of jolts that dithers, clouds or pauses break up.
 
 ## What's only tested
