@@ -564,3 +564,55 @@ test "a shared gust is the wind for as long as it holds" {
   for text in [ann, bo] { expect text.contains("{smear}\"  spoiled by wind") }
   expect reports(lines).0.contains("{smear}\"  {unknown}")
 }
+
+test "an end that repeats the last pair's time still saves the exposures before it" {
+  marks = [(300, "end"), (600, "start"), (600, "end"), (900, "start"), (900, "end"), (900, "end")]
+  var lines = [line(0, "start")] + swinging(0, 900, 2, 0.0)
+  for (second, word) in reverse marks { lines.insert(1 + second / 2, line(second, word)) }
+  text = report_of_a([lines])
+  expect text.contains("A: 10.0 usable minutes of 10.0")
+  expect text.contains("Warning: 1 end with no start, at 03:10:00\n")
+  expect text.contains("#3    03:15:00   0:00          too few readings")
+}
+
+test "a gear that's too fast to count keeps a bad worm from being likely, but not from blame" {
+  text = geared_report(wavy_run(0), [worm, Gear { name: "motor", period: 4.0 }])
+  expect verdicts_in(text) == times(4, too_early) + times(2, by_worm)
+  expect text.contains("motor (4 s): 0 of 3 turns watched")
+}
+
+test "a held gust is the wind in the next exposure only for the rest of its jolt" {
+  (until, verdict) = each((340, "1.35\"  spoiled by wind"), (500, "1.88\"  {unknown}"))
+  mine = back_to_back(2, 300, second => (if 290 <= second < until { 4.0 } else { 0.0 }, 0.0))
+  theirs = back_to_back(2, 300, second => (if second >= 290 { 4.0 } else { 0.0 }, 0.0))
+  (ann, _) = reports(mine, theirs)
+  expect ann.contains("A: 5.0 usable minutes of 10.0")
+  expect ann.contains("#2    03:05:00   5:00   {verdict}")
+}
+
+fn push_at(from: Int, second: Int) -> F64 {
+  if from <= second < from + 50 { 4.0 } else { 0.0 }
+}
+
+test "a tie for the most costly fault goes to alignment before weather, and then to weather" {
+  theirs = back_to_back(2, 300, second => (push_at(400, second), 0.0))
+  drifting = back_to_back(2, 300, second => (push_at(400, second), 0.02 * F64(min(second, 300))))
+  snagged = back_to_back(2, 300, second => (push_at(400, second) + push_at(100, second), 0.0))
+  (mine, row, fault) = each(
+    (drifting, "Alignment (drift)      5.0 min", "Alignment"),
+    (snagged, "Unexplained            5.0 min", "Weather"),
+  )
+
+  (ann, _) = reports(mine, theirs)
+  expect ann.contains(row) and ann.contains("Weather (wind)         5.0 min")
+  expect ann.contains("{fault} seems to have cost the most.")
+}
+
+test "a fast gear that goes bad at once is blamed after ten minutes" {
+  lines =
+    back_to_back(8, 300, second => (if second < 600 { 0.0 } else { 4.0 * sine(second, 20.0) }, 0.0))
+  text = geared_report(lines, [Gear { name: "pulley", period: 20.0 }])
+  expect text.contains("A: 10.0 usable minutes of 40.0") and text.contains("#3    03:10:00")
+  expect verdicts_in(text) == times(2, unknown) + times(4, "spoiled by a gear (pulley)")
+  expect text.count("2.83\"  spoiled") == 6
+}

@@ -145,3 +145,33 @@ test "w writes the reports, and says if it can't" {
     expect screen().contains("Wrote 2 reports") and saved_report("Bo").contains("B1: no exposures")
   })
 }
+
+fn header() -> Text { screen().cut('\n').0 }
+
+test "the header says whether there are logs, and whether they're still being written" {
+  io.remove("night/A1.log")
+  (age, status) = each((5s, "live"), (3m, "logs ended"))
+  while_watching(() => {
+    _ = tasks.sleep(2s)
+    expect header().contains("waiting for logs")
+
+    io.append_lines("night/A1.log", "{Clock.now() - age} guide 0 0\n")
+    _ = tasks.sleep(2s)
+    expect header().contains("  {status}  ")
+  })
+}
+
+test "f goes round the demo's speeds, and w has nowhere to write its reports" {
+  Env.arguments = ["demo"]
+  for index, key in ["f", "f", "f", "f", "w"] { Stdin.after(200ms * (index + 1), key) }
+  Stdin.after(2s, "q")
+  while_watching(() => {
+    _ = tasks.sleep(100ms)
+    for speed in [20, 120, 600, 1, 20] {
+      expect header().contains("demo ×{speed}  ")
+      _ = tasks.sleep(200ms)
+    }
+
+    expect screen().contains("The demo has no folder to write reports in.")
+  })
+}
