@@ -4,7 +4,7 @@ import math { tau }
 import random
 import zone { Zone }
 import ./blame { Cause }
-import ./helpers { at }
+import ./helpers { at, night_of_lines }
 import ./night { Night }
 import ./ranch { Gear, Mount, Ranch }
 import ./report
@@ -29,15 +29,11 @@ fn report_for(owner: Str, night: Night) -> Text {
   report.for_owner(owner, night, List<Text?>.filled(night.telescopes.size, none), Zone.new_utc())
 }
 
-// Returns the night of these mounts, which has to be the same live as the next morning.
-fn night_on(mounts: [Mount], logs: [List<Text>]) -> Night {
-  var morning = Night.new(Ranch { name: "Mesa", mounts })
-  var live = copy morning
-  for mount, lines in logs {
-    for text in lines { morning.add_line(mount, text) }
-  }
-
-  morning.refresh()
+// Returns the night of these mounts, after checking that it's the same live as the next morning.
+fn checked_night(mounts: [Mount], logs: [List<Text>]) -> Night {
+  ranch = Ranch { name: "Mesa", mounts }
+  morning = night_of_lines(logs, ranch)
+  var live = Night.new(ranch)
   for mount, lines in logs {
     // A log of hours would take too long a line at a time.
     for chunk in lines.chunks(if lines.size < 4000 { 1 } else { 47 }) {
@@ -55,16 +51,16 @@ fn night_on(mounts: [Mount], logs: [List<Text>]) -> Night {
 }
 
 // Returns the night of Ann's A and Bo's B.
-fn night_after(a: [Text], b: [Text] = [], gears: [Gear] = []) -> Night {
+fn night_of_pair(a: [Text], b: [Text] = [], gears: [Gear] = []) -> Night {
   mounts: List<Mount> = [
     Mount { name: "A", owner: "Ann", east: 0.0, north: 0.0, gears },
     Mount { name: "B", owner: "Bo", east: 4.0, north: 0.0 },
   ]
 
-  night_on(mounts, [copy a, copy b])
+  checked_night(mounts, [copy a, copy b])
 }
 
-fn reports(a: [Text], b: [Text] = []) -> (Text, Text) { written(night_after(a, b)) }
+fn reports(a: [Text], b: [Text] = []) -> (Text, Text) { written(night_of_pair(a, b)) }
 
 fn written(night: Night) -> (Text, Text) { (report_for("Ann", night), report_for("Bo", night)) }
 
@@ -108,7 +104,7 @@ test "a burst of calm readings doesn't save an exposure" {
 
 test "a burst of bad readings doesn't spoil one" {
   lines = exposure_of(swinging(0, 270, 10, 0.0) + swinging(270, 300, 1, 2.0))
-  judgment = night_after(lines).verdicts[0][0].judgment
+  judgment = night_of_pair(lines).verdicts[0][0].judgment
   expect judgment.grade is :usable and judgment.shape.smear.to_fixed(2) == "0.67"
 }
 
@@ -144,7 +140,7 @@ fn wobbling(ra: F64, dec: F64) -> Text {
     (ra * swing, dec * swing)
   }))
 
-  written(night_after(lines, gears: [Gear { name: "worm", period: 479.0 }])).0
+  written(night_of_pair(lines, gears: [Gear { name: "worm", period: 479.0 }])).0
 }
 
 test "a wobble is only too early to tell if it's in RA" {
@@ -184,7 +180,9 @@ fn row_of(count: Size) -> List<Mount> {
   })
 }
 
-fn report_of_a(logs: [List<Text>]) -> Text { report_for("A", night_on(row_of(logs.size), logs)) }
+fn report_of_a(logs: [List<Text>]) -> Text {
+  report_for("A", checked_night(row_of(logs.size), logs))
+}
 
 const by_rough_air = "spoiled by rough air"
 const unknown = "spoiled, cause unknown"
@@ -196,7 +194,7 @@ test "shaking that a neighbor shares is rough air" {
     (mounts[1].tolerance, logs[1]) = (5.0, swinging(0, 300, 2, 1.5))
   }
 
-  text = report_for("A", night_on(mounts, logs))
+  text = report_for("A", checked_night(mounts, logs))
   expect text.contains("1.50\"  spoiled by rough air")
   expect text.contains(`
     A: 0.0 usable minutes of 5.0 exposed
@@ -234,18 +232,18 @@ test "shaking isn't rough air if the neighbor is steady, missing, far off or sle
   )
 
   mounts[1].east = east
-  text = report_for("A", night_on(mounts, [shakes_by(1.5), theirs]))
+  text = report_for("A", checked_night(mounts, [shakes_by(1.5), theirs]))
   expect text.contains(unknown) and not text.contains("Rough air")
 }
 
 test "a neighbor has to shake half as much as I do, and over my tolerance" {
-  night = night_on(row_of(2), [shakes_by(1.5), shakes_by(0.75)])
+  night = checked_night(row_of(2), [shakes_by(1.5), shakes_by(0.75)])
   expect report_for("A", night).contains(by_rough_air)
   expect report_for("B", night).contains("B: 5.0 usable minutes")
   expect report_for("B", night).contains("Rough air from 03:00 to 03:05, flutter up to 1.50\"")
   expect report_of_a([shakes_by(1.5), shakes_by(0.7)]).contains(unknown)
 
-  mild = report_for(each("A", "B"), night_on(row_of(2), [shakes_by(0.5), shakes_by(0.5)]))
+  mild = report_for(each("A", "B"), checked_night(row_of(2), [shakes_by(0.5), shakes_by(0.5)]))
   expect mild.contains("5.0 usable minutes") and not mild.contains("Rough air")
 }
 
@@ -297,7 +295,7 @@ test "rough air and wind together cost more than drift" {
     mine.insert(from / 2, line(from, "start"))
   }
 
-  night = night_on(row_of(2), [mine, eventful(0.0)])
+  night = checked_night(row_of(2), [mine, eventful(0.0)])
   expect night.verdicts[0].filter_map(verdict => verdict.cause) == [:rough_air, :drift, :wind]
 
   text = report_for("A", night)
@@ -341,7 +339,7 @@ const worm = Gear { name: "worm", period: 400.0 }
 const pulley = Gear { name: "pulley", period: 250.0 }
 
 fn geared_report(lines: List<Text>, gears: List<Gear> = [worm]) -> Text {
-  report_for("A", night_on([Mount { ..row_of(1)[0], gears }], [lines]))
+  report_for("A", checked_night([Mount { ..row_of(1)[0], gears }], [lines]))
 }
 
 // Returns the verdict on each exposure that a report lists.
@@ -457,14 +455,14 @@ fn lengths_in(night: Night) -> List<Duration> {
 }
 
 test "one missing start loses only its own exposure" {
-  night = night_after(missing_a_start())
+  night = night_of_pair(missing_a_start())
   expect lengths_in(night) == [5m, 5m, 5m]
   expect written(night).0.contains("A: 15.0 usable minutes of 15.0")
   expect written(night).0.contains("Warning: 1 end with no start, at 03:10:00\n")
 }
 
 test "exposures of no length stay so if a start comes next" {
-  night = night_after(missing_a_start() + [line(1000, "start")])
+  night = night_of_pair(missing_a_start() + [line(1000, "start")])
   expect lengths_in(night) == [5m, 0s, 0s, 200s]
   expect written(night).0.contains("A: 8.3 usable minutes of 8.3")
   expect not written(night).0.contains("Warning")
@@ -494,7 +492,7 @@ test "shaking that sets in at once doesn't hide drift for more than ten minutes"
 test "nor does it hide a bad worm" {
   mine = back_to_back(36, 300, second => (6.0 * sine(second), sudden_shake(second, 3.0)))
   theirs = back_to_back(36, 300, second => (0.0, sudden_shake(second, 3.0)))
-  (ann, _) = written(night_after(mine, theirs, [worm]))
+  (ann, _) = written(night_of_pair(mine, theirs, [worm]))
   expect verdicts_in(ann)[10..] == times(26, by_worm)
 }
 
@@ -505,7 +503,7 @@ test "noise that sets in at once is rough air after ten minutes" {
     (size * rng.normal(), size * rng.normal())
   }))
 
-  for verdicts in night_after(logs[0], logs[1], [worm]).verdicts {
+  for verdicts in night_of_pair(logs[0], logs[1], [worm]).verdicts {
     expect verdicts[4..].map(verdict => verdict.cause) == List.filled(32, some(Cause.rough_air))
   }
 }

@@ -65,19 +65,36 @@ pub fn padded(plain: [Reading], seed: u32) -> List<Reading> {
     ]
 }
 
-// Returns back-to-back exposures of 200 seconds from the start of the night.
-pub fn exposures(count: Size) -> List<Event> {
-  List.filled_by(2 * count, i => if i % 2 == 0 { start(100 * i) } else { end(100 * (i + 1)) })
+// Returns back-to-back exposures of this many seconds, from the start of the night.
+pub fn exposures(count: Size, length: Int = 200) -> List<Event> {
+  List.filled_by(count, i => length * i).flat_map(opened => [start(opened), end(opened + length)])
 }
 
-// Returns a night of mounts M0, M1 and so on, which stand this many meters apart, with these logs.
-pub fn night_of(logs: [List<Event>], spacing: F64 = 5.0) -> Night {
-  mounts = List.filled_by(logs.size, i => mount("M{i}", spacing * F64(i)))
-  var night = Night.new(Ranch { name: "Mesa", mounts })
-  for index, events in logs {
-    for event in events { night.add_line(index, event.line()) }
+// Returns a ranch of mounts M0, M1 and so on, which stand this many meters apart.
+pub fn ranch_of(count: Size, spacing: F64 = 5.0) -> Ranch {
+  Ranch { name: "Mesa", mounts: List.filled_by(count, i => mount("M{i}", spacing * F64(i))) }
+}
+
+// Returns a ranch of one mount, which has these gears.
+pub fn ranch_with(gears: [Gear]) -> Ranch {
+  Ranch { name: "Mesa", mounts: [Mount { ..mount("A"), gears }] }
+}
+
+// Returns the night as it's read the next morning. The logs are in the order of the ranch's mounts.
+pub fn night_of_lines(logs: [List<Text>], ranch: Ranch) -> Night {
+  var night = Night.new(ranch)
+  for index, lines in logs {
+    for line in lines { night.add_line(index, line) }
   }
 
   night.refresh()
   night
+}
+
+// The same, for events. If no ranch is given, there's a mount for each log.
+pub fn night_of(logs: [List<Event>], ranch: Ranch? = none) -> Night {
+  night_of_lines(
+    logs.map(events => events.map(event => event.line())),
+    ranch else ranch_of(logs.size),
+  )
 }

@@ -3,9 +3,8 @@
 import math { tau }
 import random { Rng }
 import ./events { Event }
-import ./helpers { at, dither, end, guide, slew, start }
+import ./helpers { at, dither, end, guide, night_of, slew, start }
 import ./log { Exposure, Shutter }
-import ./night { Night }
 import ./ranch { Gear, Mount, Ranch }
 import ./shape { Grade }
 import ./words
@@ -83,16 +82,6 @@ pub fn shaky_logs(seed: u32) -> List<List<Event>> {
       Event { ..event, action: :guide(ra + size * rng.normal(), dec + size * rng.normal()) }
     })
   })
-}
-
-pub fn rough_night(logs: [List<Event>], ranch: Ranch = rough_ranch()) -> Night {
-  var night = Night.new(ranch)
-  for mount, events in logs {
-    for event in events { night.add_line(mount, event.line()) }
-  }
-
-  night.refresh()
-  night
 }
 
 // Returns whether each line is within a day of the middle time, or of the earlier of two.
@@ -318,7 +307,7 @@ pub fn likely_gear_in(events: [Event], exposure: Exposure, smear: F64) -> Size? 
   own = sightings(events, exposure.start, exposure.end)
   if own.any(each => shifts_by(slews, each.at) != shifts_by(slews, last.at)) { return none }
 
-  stopped = rough_night([events.filter(event => event.at < next)], geared_ranch())
+  stopped = night_of([events.filter(event => event.at < next)], geared_ranch())
   waves = try stopped.telescopes[0].latest_fit()?.waves
   if waves.any(wave => words.wave(wave).starts_with("0 of")) { return none }
   figures = waves.map(wave => words.wave(wave).strip_prefix("±")?.cut('"').0.to_float())

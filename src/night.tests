@@ -2,10 +2,12 @@ import math { tau }
 import random
 import ./events { Event }
 import ./flutter
-import ./helpers { at, dither, end, exposures, guide, night_of, readings, slew, start, worm }
+import ./helpers {
+  at, dither, end, exposures, guide, night_of, ranch_of, ranch_with, readings, slew, start, worm,
+}
 import ./model {
   expected_of, exposures_in, geared_log, geared_ranch, is_excused, likely_gear_in, rough_logs,
-  rough_minutes_in, rough_night, rough_ranch, shaky_logs, shaky_ranch, shifts_by,
+  rough_minutes_in, rough_ranch, shaky_logs, shaky_ranch, shifts_by,
 }
 import ./ranch { Gear, Mount }
 import ./shape { Point }
@@ -39,17 +41,15 @@ test "after a slew, the worm has to be watched again" {
 // gear is a sound pulley, and it dithers before each exposure.
 fn causes_with_pulley(period: F64, pulley: F64, size: F64, phase: Int, length: Int) -> List<Cause> {
   gears: List<Gear> = [Gear { name: "worm", period }, Gear { name: "pulley", period: pulley }]
-  var night = Night.new(Ranch { name: "Mesa", mounts: [Mount { ..helpers.mount("A"), gears }] })
+  var events = List<Event>()
   for second in 0..1800 by 2 {
     age = second % (length + 20)
-    if age == 0 { night.add_line(0, dither(second, 15s).line()) }
-    if age == 0 { night.add_line(0, end(second).line()) }
-    if age == 20 { night.add_line(0, start(second).line()) }
-    night.add_line(0, guide(second, size * (tau * F64(second + phase) / period).sin()).line())
+    if age == 0 { events.extend([dither(second, 15s), end(second)]) }
+    if age == 20 { events.push(start(second)) }
+    events.push(guide(second, size * (tau * F64(second + phase) / period).sin()))
   }
 
-  night.refresh()
-  causes(night).filter_map(cause => cause)
+  causes(night_of([events], ranch_with(gears))).filter_map(cause => cause)
 }
 
 test "a sound pulley isn't blamed for a worm that has yet to turn once" {
@@ -80,7 +80,8 @@ test "a neighbor that's kicked before and after my jolt, and still in between, i
 }
 
 test "a mount on the far side of the ranch is no witness" {
-  expect causes(night_of([pushed_at(300), pushed_at(300)], spacing: 100.0))[1] == :unexplained
+  expect causes(night_of([pushed_at(300), pushed_at(300)], ranch_of(2, spacing: 100.0)))[1]
+    == :unexplained
 }
 
 test "neighbors that dither together don't make a gust" {
@@ -90,7 +91,10 @@ test "neighbors that dither together don't make a gust" {
 
 test "neighbors that were settling when a gust came don't outvote the one that felt it" {
   settling = pushed_at(300) + [dither(290, 35s)]
-  night = night_of([pushed_at(300), pushed_at(300), settling, settling, settling], spacing: 1.0)
+  night = night_of(
+    [pushed_at(300), pushed_at(300), settling, settling, settling],
+    ranch_of(5, spacing: 1.0),
+  )
   expect causes(night)[1] == :wind
 }
 
@@ -299,7 +303,7 @@ test "the verdicts are the same however the lines arrive" (steps: List<Step>) {
 
 test "the exposures and their judgments are those of a plain model" (seed: u32) {
   logs = rough_logs(seed)
-  night = rough_night(logs)
+  night = night_of(logs, rough_ranch())
   for mount, verdicts in night.verdicts {
     expect verdicts.map(verdict => verdict.exposure) == exposures_in(logs[mount])
     for verdict in verdicts {
@@ -313,8 +317,9 @@ test "the exposures and their judgments are those of a plain model" (seed: u32) 
 
 // The tests on rough nights would say little if these never came up.
 test "rough nights have every kind of verdict" {
-  verdicts =
-    List.filled_by(20, seed => rough_night(rough_logs(u32(seed))).verdicts.join([])).join([])
+  verdicts = List
+    .filled_by(20, seed => night_of(rough_logs(u32(seed)), rough_ranch()).verdicts.join([]))
+    .join([])
   for cause in [Cause.gear(0), :drift, :wind, :too_early, :unexplained] {
     expect verdicts.count(verdict => verdict.cause == cause) >= 5
   }
@@ -352,7 +357,7 @@ fn expect_shifts_to_change_nothing(logs: [List<Event>], ranch: Ranch) {
     })
   })
 
-  (before, after) = (rough_night(logs, ranch), rough_night(thrown, ranch))
+  (before, after) = (night_of(logs, ranch), night_of(thrown, ranch))
   for mount, verdicts in before.verdicts {
     expect after.telescopes[mount].detector.jolts == before.telescopes[mount].detector.jolts
     expect after.verdicts[mount].map(verdict => (verdict.judgment.grade, verdict.cause))
@@ -381,7 +386,7 @@ test "at every refresh, the verdicts are those of the lines so far, put in order
 
     live.refresh()
     so_far = List.filled_by(3, i => logs[i][..delivered[i]].sorted_by(event => event.at))
-    expect live.verdicts == rough_night(so_far).verdicts
+    expect live.verdicts == night_of(so_far, rough_ranch()).verdicts
     telescope = live.telescopes[mount]
     expect telescope.flutters == flutter.by_minute(telescope.log.readings)
   }
@@ -389,7 +394,7 @@ test "at every refresh, the verdicts are those of the lines so far, put in order
 
 test "an exposure's rough minutes are a plain model's, from the lines of its own time" (seed: u32) {
   (logs, mount) = (shaky_logs(seed), seed % 5)
-  night = rough_night(logs, shaky_ranch())
+  night = night_of(logs, shaky_ranch())
   for verdict in night.verdicts[mount] {
     evidence = night.evidence(mount, verdict.exposure) else continue
     expected = rough_minutes_in(logs, mount, verdict.exposure.start, verdict.exposure.end)
@@ -402,7 +407,7 @@ test "an exposure's rough minutes are a plain model's, from the lines of its own
 test "shaky nights have exposures that rough air spoiled, and others that it didn't" {
   verdicts = List
     .filled_by(10, seed => {
-      rough_night(shaky_logs(u32(seed)), shaky_ranch()).verdicts.join([])
+      night_of(shaky_logs(u32(seed)), shaky_ranch()).verdicts.join([])
     })
     .join([])
 
@@ -413,7 +418,7 @@ test "shaky nights have exposures that rough air spoiled, and others that it did
 
 test "without my neighbors, there's no rough air, and my judgments are the same" (seed: u32) {
   logs = shaky_logs(seed)
-  (shared, alone) = (rough_night(logs, shaky_ranch()), rough_night(logs[..1], shaky_ranch()))
+  (shared, alone) = (night_of(logs, shaky_ranch()), night_of(logs[..1], shaky_ranch()))
   expect alone.spells(0).is_empty() and not causes(alone).has(:rough_air)
   expect alone.verdicts[0].map(verdict => verdict.judgment)
     == shared.verdicts[0].map(verdict => verdict.judgment)
@@ -451,7 +456,7 @@ test "at every refresh, rough air's verdicts and spells are those of the next mo
     }
 
     live.refresh()
-    morning = rough_night(List.filled_by(5, i => copy logs[i][..delivered[i]]), shaky_ranch())
+    morning = night_of(List.filled_by(5, i => copy logs[i][..delivered[i]]), shaky_ranch())
     expect live.verdicts == morning.verdicts
     for other in 0..5 { expect live.spells(other) == morning.spells(other) }
   }
@@ -482,10 +487,9 @@ test "an exposure that never ended gets no second look" {
 
 test "a worm that has yet to turn once doesn't pass for a likely pulley" {
   gears: List<Gear> = [Gear { name: "worm", period: 400.0 }, Gear { name: "pulley", period: 100.0 }]
-  ranch = Ranch { name: "Mesa", mounts: [Mount { ..helpers.mount("A"), gears }] }
   for (seconds, cause) in [(380, Cause.too_early), (1300, Cause.likely_gear(0))] {
     logged = [start(60), end(140)] + readings(0, seconds, second => 20.0 * worm(second))
-    expect causes(rough_night([logged], ranch)) == [some(cause)]
+    expect causes(night_of([logged], ranch_with(gears))) == [some(cause)]
   }
 }
 
@@ -504,7 +508,7 @@ test "a likely gear is taken back if the fit no longer bears it out" {
 
 test "a second look names a plain model's gear, and changes nothing else" (seed: u32) {
   logged = geared_log(seed)
-  night = rough_night([logged], geared_ranch())
+  night = night_of([logged], geared_ranch())
   for verdict in night.verdicts[0] {
     var expected = night.verdict_on(0, verdict.exposure)
     if expected.exposure.shutter is :closed and expected.cause == :too_early {
@@ -518,9 +522,8 @@ test "a second look names a plain model's gear, and changes nothing else" (seed:
 
 // The tests on geared nights would say little if these never came up.
 test "geared nights have each gear as the likely one, and exposures that stay too early" {
-  found = List
-    .filled_by(60, seed => causes(rough_night([geared_log(u32(seed))], geared_ranch())))
-    .join([])
+  found =
+    List.filled_by(60, seed => causes(night_of([geared_log(u32(seed))], geared_ranch()))).join([])
   for cause in [Cause.likely_gear(0), :likely_gear(1), :too_early] {
     expect found.count(each_cause => each_cause == cause) >= 5
   }
@@ -528,14 +531,14 @@ test "geared nights have each gear as the likely one, and exposures that stay to
 
 test "what the gears do after a slew names none of them for an earlier reading" (seed: u32) {
   logged = geared_log(seed)
-  night = rough_night([logged], geared_ranch())
+  night = night_of([logged], geared_ranch())
   for shift in night.telescopes[0].log.shifts.filter(shift => shift.kind is :slew) {
     worsened = logged.map(event => {
       if event.at < shift.start or event.action is not :guide(_, _) { return event }
       Event { ..event, action: :guide(9.0 * worm(8 * (event.at - at(0)).seconds()), 0.0) }
     })
 
-    for index, verdict in rough_night([worsened], geared_ranch()).verdicts[0] {
+    for index, verdict in night_of([worsened], geared_ranch()).verdicts[0] {
       own = night.telescopes[0].log.readings_between(verdict.exposure.start, verdict.exposure.end)
       if verdict.exposure.end <= shift.start {
         expect verdict == night.verdicts[0][index]
@@ -559,7 +562,7 @@ test "at every refresh, the likely gears are those of the next morning" (seed: u
     for event in events { live.add_line(0, event.line()) }
     delivered += events.size
     live.refresh()
-    expect live.verdicts == rough_night([copy logged[..delivered]], geared_ranch()).verdicts
+    expect live.verdicts == night_of([copy logged[..delivered]], geared_ranch()).verdicts
   }
 }
 
@@ -714,7 +717,7 @@ test "a held gust outlasts a stray reading or a cloud, and leaves a larger drift
     mounts: ["A", "B"].map(name => Mount { ..helpers.mount(name), gears: [] }),
   }
 
-  expect causes(rough_night([[start(0), end(600)] + mine, pushed], ranch)) == [some(cause)]
+  expect causes(night_of([[start(0), end(600)] + mine, pushed], ranch)) == [some(cause)]
 }
 
 test "a gust that was held in one exposure doesn't excuse the next" {

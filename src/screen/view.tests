@@ -2,9 +2,11 @@ import zone { Zone }
 import extra/tui
 import ../demo
 import ../events { Event }
-import ../helpers { at, dither, end, exposures, night_of, readings, start, worm }
+import ../helpers {
+  at, dither, end, exposures, night_of, ranch_of, ranch_with, readings, start, worm,
+}
 import ../night { Night }
-import ../ranch { Gear, Mount, Ranch }
+import ../ranch { Gear }
 
 fn push(second: Int, from: Int) -> F64 {
   if from <= second < from + 20 { 6.0 } else { 0.0 }
@@ -200,7 +202,7 @@ fn shakes_by(size: F64) -> List<Event> {
 
 // The first three of these five neighbors shake.
 fn shaky_night() -> Night {
-  night_of([1.5, 1.5, 1.5, 0.1, 0.1].map(shakes_by), spacing: 3.0)
+  night_of([1.5, 1.5, 1.5, 0.1, 0.1].map(shakes_by), ranch_of(5, spacing: 3.0))
 }
 
 test "the timelines mark rough minutes, and the exposures that they spoiled" {
@@ -268,20 +270,13 @@ test "all of the help fits on the screen" {
 }
 
 // Returns the first few of six exposures of five minutes, which a gear of this name spoils.
-fn geared_night(name: Str, count: Size = 6) -> Night {
-  gears: List<Gear> = [Gear { name, period: 400.0 }]
-  var night = Night.new(Ranch { name: "Mesa", mounts: [Mount { ..helpers.mount("A"), gears }] })
-  for opened in 0..300 * count by 300 {
-    shot = readings(opened, opened + 300, second => 3.0 * worm(second))
-    for event in [start(opened)] + shot + [end(opened + 300)] { night.add_line(0, event.line()) }
-  }
-
-  night.refresh()
-  night
+fn spoiled_by(name: Str, count: Size = 6) -> Night {
+  logged = exposures(count, 300) + readings(0, 300 * count, second => 3.0 * worm(second))
+  night_of([logged], ranch_with([Gear { name, period: 400.0 }]))
 }
 
 test "the timelines and the sketches mark a likely gear as they do any gear" {
-  night = geared_night("worm")
+  night = spoiled_by("worm")
   row = Text(frame_after("", night).text().lines()[2])
   expect row.count("G") == 6 and not row.contains("?")
 
@@ -298,7 +293,7 @@ fn first_exposure(night: Night, from: Size, to: Size) -> List<Text> {
 
 test "the exposure page gives a likely gear in full, and keeps its parts and shares" {
   name = each("worm", "pulley", "main worm wheel, second harmonic")
-  (early, late) = (geared_night(name, 1), geared_night(name))
+  (early, late) = (spoiled_by(name, 1), spoiled_by(name))
   expect first_exposure(early, 0, 32).has("spoiled, too early to tell why")
   expect first_exposure(late, 0, 32).join(" ").contains("spoiled, likely by a gear ({name})")
   expect first_exposure(late, 32, 80) == first_exposure(early, 32, 80)
