@@ -1,6 +1,5 @@
-import math { tau }
 import random
-import ./helpers { at, padded, worm }
+import ./helpers { at, padded, shake, sine, worm_wave }
 import ./shape { Shape }
 
 // An exposure of 300 seconds, with some noise on top of this motion.
@@ -28,7 +27,7 @@ fn cause_of(readings: [Reading], fit: Fit, jolts: [Jolt] = [], gusts: [Jolt] = [
 fn jolt(from: Int, to: Int) -> Jolt { Jolt { last_calm: at(from - 1), end: at(to) } }
 
 test "a gear is blamed after three turns, and nothing is blamed in its place before that" {
-  readings = exposure_of(second => (3.0 * worm(second), 0.0))
+  readings = exposure_of(second => (3.0 * worm_wave(second), 0.0))
   expect cause_of(readings, fit_with(0, 0.0)) is :too_early
   expect cause_of(readings, fit_with(each(1, 2), 3.0)) is :too_early
   expect cause_of(readings, fit_with(3, 3.0)) == :gear(1)
@@ -43,7 +42,7 @@ test "drift in RA waits for one turn of the slowest gear, but drift in Dec doesn
 }
 
 test "a gear that turns twice in the exposure doesn't wait for a slower one" {
-  readings = exposure_of(second => (3.0 * worm(8 * second), 0.0))
+  readings = exposure_of(second => (3.0 * worm_wave(8 * second), 0.0))
   waves: List<Wave> = [Wave { period: 50s, turns: 9, sine: 3.0 }, Wave { period: 400s, turns: 0 }]
   fit = Fit { ..fit_with(0, 0.0), waves }
   expect cause_of(readings[..102], fit) == :gear(0)
@@ -52,11 +51,13 @@ test "a gear that turns twice in the exposure doesn't wait for a slower one" {
 
 test "the larger of two faults is blamed" {
   expect cause_of(
-    exposure_of(second => (3.0 * worm(second) - 0.005 * F64(second), 0.0)),
+    exposure_of(second => (3.0 * worm_wave(second) - 0.005 * F64(second), 0.0)),
     fit_with(3, 3.0),
   ) == :gear(1)
-  expect cause_of(exposure_of(second => (worm(second) - 0.03 * F64(second), 0.0)), fit_with(3, 1.0))
-    is :drift
+  expect cause_of(
+    exposure_of(second => (worm_wave(second) - 0.03 * F64(second), 0.0)),
+    fit_with(3, 1.0),
+  ) is :drift
 }
 
 test "a jolt is only the wind if it's a gust" {
@@ -72,13 +73,13 @@ test "the step that a snag leaves isn't drift" {
 }
 
 test "a gear with a bad record isn't blamed for a smear that doesn't match its wave" {
-  readings = exposure_of(second => (if second % 2 == 0 { 4.0 } else { -4.0 }, 0.0))
+  readings = exposure_of(second => (-shake(second, 4.0), 0.0))
   expect cause_of(readings, fit_with(9, 3.0)) is :unexplained
 }
 
 test "the shares add up to the whole smear" {
   readings = exposure_of(second => {
-    (2.0 * worm(second) + if 40 <= second <= 60 { 6.0 } else { 0.0 }, 0.01 * F64(second))
+    (2.0 * worm_wave(second) + if 40 <= second <= 60 { 6.0 } else { 0.0 }, 0.01 * F64(second))
   })
 
   evidence = Evidence {
@@ -110,7 +111,7 @@ test "a gust is measured from the calm readings on its own side of a shift" {
 }
 
 test "a gear that can't be blamed yet has no part of its own" {
-  readings = exposure_of(second => (3.0 * worm(second), 0.0))
+  readings = exposure_of(second => (3.0 * worm_wave(second), 0.0))
   evidence = Evidence { readings, fit: fit_with(2, 3.0), jolts: [], gusts: [] }
   parts = evidence.parts(Shape.of(readings).direction)
   expect parts.share(parts.gears) == 0.0 and parts.share(parts.doubtful) > 0.95
@@ -133,7 +134,7 @@ test "readings that add no time change neither the smear nor any cause's share" 
   jolts = [jolt(from, from + length), jolt(90, 90 + rng.below(210))].first_items(rng.below(3))
   readings = exposure_of(second => {
     push = if jolts.any(each => each.covers(at(second))) { 6.0 } else { 0.0 }
-    (3.0 * worm(second) + push, 0.02 * F64(second) + worm(3 * second))
+    (3.0 * worm_wave(second) + push, 0.02 * F64(second) + worm_wave(3 * second))
   })
 
   expected = figures_of(readings, turns, jolts)
@@ -148,7 +149,7 @@ test "nothing that the star does in Dec is ever put in doubt" (seed: u32) {
   ra_size = 4.0 * rng.float() * F64(rng.below(2))
   (fit, jolts) = (fit_with(rng.below(4), ra_size), [jolt(40, 60)].first_items(rng.below(2)))
   readings = exposure_of(second => {
-    (ra_size * worm(second), size * (tau * F64(second) / period).sin() + slope * F64(second))
+    (ra_size * worm_wave(second), size * sine(second, period) + slope * F64(second))
   })
 
   direction = Shape.of(readings).direction
@@ -172,27 +173,23 @@ fn in_rough_air(readings: [Reading], minutes: [Int] = [0, 1, 2, 3, 4]) -> Eviden
   Evidence { readings, fit: fit_with(3, 0.0), jolts: [], gusts: [], rough_minutes: rough(minutes) }
 }
 
-fn shake(second: Int) -> F64 {
-  if second % 2 == 0 { -1.5 } else { 1.5 }
-}
-
 const along_ra = Point { ra: 1.0, dec: 0.0 }
 
 test "rough air takes quick motion in its own minutes, even if that was too early to tell" {
-  readings = exposure_of(second => (shake(second), 0.0))
+  readings = exposure_of(second => (shake(second, 1.5), 0.0))
   fit = fit_with(each(0, 3), 0.0)
   parts = Evidence { ..in_rough_air(readings, [1, 2, 4]), fit }.parts(along_ra)
   expect parts.share(parts.rough_air).is_near(0.6, 0.03)
 }
 
 test "rough air takes next to nothing of a slow wobble" {
-  parts = in_rough_air(exposure_of(second => (3.0 * worm(3 * second), 0.0))).parts(along_ra)
+  parts = in_rough_air(exposure_of(second => (3.0 * worm_wave(3 * second), 0.0))).parts(along_ra)
   expect parts.share(parts.rough_air) < 0.1
 }
 
 test "the average takes in readings that are 15 seconds away, and no more" {
   for (step, share) in [(15, 1.3), (16, 0.0)] {
-    readings = List.filled_by(19, i => Reading { at: at(step * i), ra: shake(i), dec: 0.0 })
+    readings = List.filled_by(19, i => Reading { at: at(step * i), ra: shake(i, 1.5), dec: 0.0 })
     parts = in_rough_air(readings).parts(along_ra)
     expect parts.share(parts.rough_air).is_near(share, 0.05)
   }
@@ -212,7 +209,9 @@ test "rough air has just the quick part of what was left, and the others keep th
   (from, shift, minutes) =
     (rng.below(250), rng.below(400), [0, 1, 2, 3, 4].filter(_ => rng.below(3) > 0))
   jolts = [jolt(from, from + rng.below(20)), jolt(280, 285)].first_items(rng.below(3))
-  readings = exposure_of(second => (2.0 * worm(second) + shake(second), 0.02 * F64(second)))
+  readings = exposure_of(
+    second => (2.0 * worm_wave(second) + shake(second, 1.5), 0.02 * F64(second))
+  )
     .filter(_ => rng.below(3) == 0)
     .map(reading => Reading { ..reading, stretch: if reading.at < at(shift) { 0 } else { 1 } })
   calm = Evidence { readings, fit: fit_with(rng.below(4), 2.0), jolts, gusts: jolts.first_items(1) }

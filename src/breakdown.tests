@@ -1,5 +1,5 @@
 import ./events { Event }
-import ./helpers { dither, end, exposures, night_of, readings, start, worm }
+import ./helpers { dither, end, exposures, night_of, readings, start, worm_wave }
 
 fn seconds(breakdown: Breakdown) -> List<Int> {
   Outcome.all.map(outcome => breakdown.time(outcome) / 1_000_000)
@@ -9,14 +9,14 @@ fn breakdown_of(events: List<Event>) -> Breakdown { Breakdown.of(night_of([event
 
 test "spoiled time goes to its cause, apart from the shifts in it" {
   breakdown = breakdown_of(
-    exposures(9) + readings(0, 1800, second => 4.0 * worm(second)) + [dither(1610, 15s)]
+    exposures(9) + readings(0, 1800, second => 4.0 * worm_wave(second)) + [dither(1610, 15s)]
   )
   expect seconds(breakdown) == [0, 1785, 0, 0, 0, 0, 15, 0]
   expect breakdown.total() == 1800 * 1_000_000 and breakdown.worst_fault() == :gears
 }
 
 test "what's still too early to tell is unexplained" {
-  breakdown = breakdown_of(exposures(6) + readings(0, 1200, second => 4.0 * worm(second)))
+  breakdown = breakdown_of(exposures(6) + readings(0, 1200, second => 4.0 * worm_wave(second)))
   expect seconds(breakdown) == [0, 0, 0, 0, 0, 1200, 0, 0]
   expect breakdown.worst_fault() == :unexplained
 }

@@ -4,26 +4,42 @@ import math { tau }
 import random
 import zone { Zone }
 import ./blame { Cause }
-import ./helpers { at, night_of_lines }
+import ./helpers { at, night_of_lines, shake, sine, worm, worm_wave }
 import ./night { Night }
 import ./ranch { Gear, Mount, Ranch }
 import ./report
 
 fn line(second: Int, words: Str) -> Text { "{at(3600 + second)} {words}" }
 
-// Returns a reading every 2 seconds. RA is -0.1 and +0.1 by turns, plus this motion in RA and Dec.
-fn guiding(from: Int, to: Int, motion: fn(Int) -> (F64, F64)) -> List<Text> {
-  List.filled_by((to - from) / 2, i => {
-    (ra, dec) = motion(from + 2 * i)
-    line(from + 2 * i, "guide {ra + if i % 2 == 0 { -0.1 } else { 0.1 }} {dec}")
+// Returns a reading every `step` seconds, of this motion in RA and Dec.
+fn guiding(from: Int, to: Int, step: Int, motion: fn(Int) -> (F64, F64)) -> List<Text> {
+  List.filled_by((to - from) / step, i => {
+    (ra, dec) = motion(from + step * i)
+    line(from + step * i, "guide {ra} {dec}")
   })
 }
+
+// The same, but RA is also `size` off to each side by turns.
+fn shaking(
+  from: Int,
+  to: Int,
+  size: F64,
+  motion: fn(Int) -> (F64, F64) = still,
+  step: Int = 2,
+) -> List<Text> {
+  guiding(from, to, step, second => {
+    (ra, dec) = motion(second)
+    (ra + shake((second - from) / step, size), dec)
+  })
+}
+
+fn still(_second: Int) -> (F64, F64) { (0.0, 0.0) }
 
 fn exposure_of(readings: [Text]) -> List<Text> {
   [line(0, "start")] + readings + [line(300, "end")]
 }
 
-fn calm() -> List<Text> { exposure_of(guiding(0, 300, _ => (0.0, 0.0))) }
+fn shaken_by(size: F64) -> List<Text> { exposure_of(shaking(0, 300, size)) }
 
 fn report_for(owner: Str, night: Night) -> Text {
   report.for_owner(owner, night, List<Text?>.filled(night.telescopes.size, none), Zone.new_utc())
@@ -66,7 +82,7 @@ fn written(night: Night) -> (Text, Text) { (report_for("Ann", night), report_for
 
 test "a first line with the wrong date costs nobody their night or their heading" {
   wrong: Text = "{each("1970", "2031")}-01-01T00:00:05Z guide 0 0"
-  (ann, bo) = reports([wrong] + calm(), calm())
+  (ann, bo) = reports([wrong] + shaken_by(0.1), shaken_by(0.1))
   for text in [ann, bo] {
     expect text.contains("Sat 9 Jan 2027 03:00 to Sat 03:05 UTC")
     expect text.contains("5.0 usable minutes of 5.0")
@@ -77,7 +93,8 @@ test "a first line with the wrong date costs nobody their night or their heading
 
 // The star is 5 arcseconds further on after this shift, which is at 150 and on line 77.
 fn shifted_by(words: Str) -> List<Text> {
-  var lines = exposure_of(guiding(0, 300, second => (if second >= 150 { 5.0 } else { 0.0 }, 0.0)))
+  var lines =
+    exposure_of(shaking(0, 300, 0.1, second => (if second >= 150 { 5.0 } else { 0.0 }, 0.0)))
   lines.insert(76, line(150, words))
   lines
 }
@@ -90,31 +107,24 @@ test "a shift whose time can't be read takes the usual one, with a warning" {
   expect not ann.contains("skipped")
 }
 
-// Returns a reading every `step` seconds, whose RA is this far off to each side by turns.
-fn swinging(from: Int, to: Int, step: Int, size: F64) -> List<Text> {
-  List.filled_by((to - from) / step, i => {
-    line(from + step * i, "guide {if i % 2 == 0 { -size } else { size }} 0")
-  })
-}
-
 test "a burst of calm readings doesn't save an exposure" {
-  (ann, _) = reports(exposure_of(swinging(0, 240, 10, 1.8) + swinging(240, 300, 1, 0.0)))
+  (ann, _) = reports(exposure_of(shaking(0, 240, 1.8, step: 10) + guiding(240, 300, 1, still)))
   expect ann.contains("A: 0.0 usable minutes of 5.0") and ann.contains("1.60\"  spoiled")
 }
 
 test "a burst of bad readings doesn't spoil one" {
-  lines = exposure_of(swinging(0, 270, 10, 0.0) + swinging(270, 300, 1, 2.0))
+  lines = exposure_of(guiding(0, 270, 10, still) + shaking(270, 300, 2.0, step: 1))
   judgment = night_of_pair(lines).verdicts[0][0].judgment
   expect judgment.grade is :usable and judgment.shape.smear.to_fixed(2) == "0.67"
 }
 
 // A is knocked from side to side for 90 seconds, and B is bumped once.
 fn knocked_and_bumped_at(bump: Int) -> Text {
-  knocked = guiding(0, 300, second => {
+  knocked = shaking(0, 300, 0.1, second => {
     (if not 100 <= second < 190 { 0.0 } else if second / 10 % 2 == 0 { 6.0 } else { -6.0 }, 0.0)
   })
 
-  bumped = guiding(0, 300, second => (if bump <= second <= bump + 2 { 3.0 } else { 0.0 }, 0.0))
+  bumped = shaking(0, 300, 0.1, second => (if bump <= second <= bump + 2 { 3.0 } else { 0.0 }, 0.0))
   reports(exposure_of(knocked), exposure_of(bumped)).0
 }
 
@@ -124,7 +134,7 @@ test "a snag isn't the wind because a neighbor shared a late kick" {
 }
 
 test "an end with no start gets a warning, until the start turns up" {
-  lines = calm() + guiding(310, 610, _ => (0.0, 0.0)) + [line(610, "end")]
+  lines = shaken_by(0.1) + shaking(310, 610, 0.1) + [line(610, "end")]
   (before, _) = reports(lines)
   expect before.contains("A: 5.0 usable minutes of 5.0")
   expect before.contains("Warning: 1 end with no start, at 03:10:10\n")
@@ -135,8 +145,8 @@ test "an end with no start gets a warning, until the start turns up" {
 
 // A has a worm that has yet to turn once, and its star swings this far each way once a minute.
 fn wobbling(ra: F64, dec: F64) -> Text {
-  lines = exposure_of(guiding(0, 300, second => {
-    swing = (tau * F64(second) / 60.0).sin()
+  lines = exposure_of(shaking(0, 300, 0.1, second => {
+    swing = sine(second, 60.0)
     (ra * swing, dec * swing)
   }))
 
@@ -152,25 +162,14 @@ test "a shared push just after missed readings is still a gust" {
   // The reading before the push is this many seconds before it. Past 30, nobody watched the move.
   for gap in 2..=30 by 2 {
     lines = exposure_of(
-      guiding(0, 222 - gap, _ => (0.0, 0.0))
-        + guiding(220, 300, second => (if second < 250 { 5.0 } else { 0.0 }, 0.0))
+      shaking(0, 222 - gap, 0.1)
+        + shaking(220, 300, 0.1, second => (if second < 250 { 5.0 } else { 0.0 }, 0.0))
     )
 
     (ann, bo) = reports(lines, lines)
     expect ann.contains("spoiled by wind") and bo.contains("spoiled by wind")
   }
 }
-
-// Returns a reading every 2 seconds, whose RA is this far off to each side by turns, plus the
-// motion.
-fn shaking(from: Int, to: Int, size: F64, motion: fn(Int) -> F64) -> List<Text> {
-  List.filled_by((to - from) / 2, i => {
-    second = from + 2 * i
-    line(second, "guide {motion(second) + if second % 4 == 0 { -size } else { size }} 0")
-  })
-}
-
-fn shakes_by(size: F64) -> List<Text> { exposure_of(swinging(0, 300, 2, size)) }
 
 // Mounts A, B and so on stand 3 meters apart, and each has an owner of the same name.
 fn row_of(count: Size) -> List<Mount> {
@@ -188,11 +187,9 @@ const by_rough_air = "spoiled by rough air"
 const unknown = "spoiled, cause unknown"
 
 test "shaking that a neighbor shares is rough air" {
-  var mounts = row_of(2), logs = [shakes_by(1.5), shakes_by(1.5)]
+  var mounts = row_of(2), logs = [shaken_by(1.5), shaken_by(1.5)]
   if each(false, true) { mounts[0].gears = [Gear { name: "worm", period: 479.0 }] }
-  if each(false, true) {
-    (mounts[1].tolerance, logs[1]) = (5.0, swinging(0, 300, 2, 1.5))
-  }
+  if each(false, true) { (mounts[1].tolerance, logs[1]) = (5.0, shaking(0, 300, 1.5)) }
 
   text = report_for("A", checked_night(mounts, logs))
   expect text.contains("1.50\"  spoiled by rough air")
@@ -215,7 +212,7 @@ test "shaking that a neighbor shares is rough air" {
 test "rough air is named once the neighbor's log arrives" {
   var night = Night.new(Ranch { name: "Mesa", mounts: row_of(2) })
   for mount, verdict in [unknown, by_rough_air] {
-    for text in shakes_by(1.5) { night.add_line(mount, text) }
+    for text in shaken_by(1.5) { night.add_line(mount, text) }
     night.refresh()
     expect report_for("A", night).contains(verdict)
     expect report_for("A", night).count("Rough air from") == mount
@@ -225,30 +222,30 @@ test "rough air is named once the neighbor's log arrives" {
 test "shaking isn't rough air if the neighbor is steady, missing, far off or slewing" {
   var mounts = row_of(2)
   (east, theirs) = each(
-    (3.0, shakes_by(0.1)),
+    (3.0, shaken_by(0.1)),
     (3.0, List<Text>()),
-    (16.0, shakes_by(1.5)),
-    (3.0, [line(0, "slew 300")] + shakes_by(1.5)),
+    (16.0, shaken_by(1.5)),
+    (3.0, [line(0, "slew 300")] + shaken_by(1.5)),
   )
 
   mounts[1].east = east
-  text = report_for("A", checked_night(mounts, [shakes_by(1.5), theirs]))
+  text = report_for("A", checked_night(mounts, [shaken_by(1.5), theirs]))
   expect text.contains(unknown) and not text.contains("Rough air")
 }
 
 test "a neighbor has to shake half as much as I do, and over my tolerance" {
-  night = checked_night(row_of(2), [shakes_by(1.5), shakes_by(0.75)])
+  night = checked_night(row_of(2), [shaken_by(1.5), shaken_by(0.75)])
   expect report_for("A", night).contains(by_rough_air)
   expect report_for("B", night).contains("B: 5.0 usable minutes")
   expect report_for("B", night).contains("Rough air from 03:00 to 03:05, flutter up to 1.50\"")
-  expect report_of_a([shakes_by(1.5), shakes_by(0.7)]).contains(unknown)
+  expect report_of_a([shaken_by(1.5), shaken_by(0.7)]).contains(unknown)
 
-  mild = report_for(each("A", "B"), checked_night(row_of(2), [shakes_by(0.5), shakes_by(0.5)]))
+  mild = report_for(each("A", "B"), checked_night(row_of(2), [shaken_by(0.5), shaken_by(0.5)]))
   expect mild.contains("5.0 usable minutes") and not mild.contains("Rough air")
 }
 
 test "half of the neighbors that have a flutter have to share it" {
-  (shaky, steady) = (shakes_by(1.5), shakes_by(0.1))
+  (shaky, steady) = (shaken_by(1.5), shaken_by(0.1))
   expect report_of_a([shaky, shaky, shaky, steady, steady]).contains(by_rough_air)
   expect report_of_a([shaky, shaky, steady, steady, steady]).contains(unknown)
   expect report_of_a([shaky, shaky, steady, [], []]).contains(by_rough_air)
@@ -256,26 +253,26 @@ test "half of the neighbors that have a flutter have to share it" {
 
 test "a neighbor that only shook after my exposure makes a spell, but no cause" {
   text = report_of_a([
-    [line(0, "start"), line(20, "end")] + swinging(0, 60, 2, 1.5),
-    swinging(0, 20, 2, 0.1) + swinging(20, 60, 2, 1.5),
+    [line(0, "start"), line(20, "end")] + shaking(0, 60, 1.5),
+    shaking(0, 20, 0.1) + shaking(20, 60, 1.5),
   ])
 
   expect text.contains(unknown) and text.contains("Rough air from 03:00 to 03:01")
 }
 
 test "rough air excuses neither drift nor a slow wobble" {
-  drifting = shaking(0, 300, 0.6, second => 0.02 * F64(second))
-  swaying = shaking(0, 300, 0.6, second => 3.0 * (tau * F64(second) / 150.0).cos())
+  drifting = shaking(0, 300, 0.6, second => (0.02 * F64(second), 0.0))
+  swaying = shaking(0, 300, 0.6, second => (3.0 * (tau * F64(second) / 150.0).cos(), 0.0))
   (mine, verdict) =
     each((drifting, "1.82\"  spoiled by drift"), (swaying, "2.20\"  spoiled, cause unknown"))
-  text = report_of_a([exposure_of(mine), shakes_by(0.6)])
+  text = report_of_a([exposure_of(mine), shaken_by(0.6)])
   expect text.contains(verdict)
   expect text.contains("Rough air from 03:00 to 03:05, flutter up to 1.20\"")
 }
 
 test "a shift in rough air keeps its own minutes, and doesn't split the spell" {
-  mine = swinging(0, 120, 2, 1.5) + [line(120, "dither 60")] + shaking(120, 300, 1.5, _ => 5.0)
-  text = report_of_a([exposure_of(mine), shakes_by(1.5)])
+  mine = shaking(0, 120, 1.5) + [line(120, "dither 60")] + shaking(120, 300, 1.5, _ => (5.0, 0.0))
+  text = report_of_a([exposure_of(mine), shaken_by(1.5)])
   expect text.contains("Weather (rough air)    4.0 min")
     and text.contains("Shifts and settling    1.0 min")
   expect text.count("Rough air") == 1 and text.contains("Rough air from 03:00 to 03:05")
@@ -283,8 +280,9 @@ test "a shift in rough air keeps its own minutes, and doesn't split the spell" {
 
 // The star shakes for three minutes, drifts at this rate for five, and is then pushed.
 fn eventful(rate: F64) -> List<Text> {
-  swinging(0, 180, 2, 1.5) + shaking(180, 1680, 0.1, second => {
-    rate * F64((second - 600).clamp(0, 300)) + if 1600 <= second < 1630 { 5.0 } else { 0.0 }
+  shaking(0, 180, 1.5) + shaking(180, 1680, 0.1, second => {
+    drift = rate * F64((second - 600).clamp(0, 300))
+    (drift + if 1600 <= second < 1630 { 5.0 } else { 0.0 }, 0.0)
   })
 }
 
@@ -316,11 +314,7 @@ fn back_to_back(
   var lines = List<Text>()
   for opened in from..from + count * length by length {
     lines.push(line(opened, "start"))
-    for second in opened..opened + length by 2 {
-      (ra, dec) = motion(second)
-      lines.push(line(second, "guide {ra} {dec}"))
-    }
-
+    lines.append(guiding(opened, opened + length, 2, motion))
     lines.push(line(opened + length, "end"))
   }
 
@@ -331,11 +325,8 @@ fn run_from(from: Int, motion: fn(Int) -> (F64, F64)) -> List<Text> {
   back_to_back(6, 300, motion, from)
 }
 
-fn sine(second: Int, period: F64 = 400.0) -> F64 { (tau * F64(second) / period).sin() }
+fn wavy_run(from: Int) -> List<Text> { run_from(from, second => (3.0 * worm_wave(second), 0.0)) }
 
-fn wavy_run(from: Int) -> List<Text> { run_from(from, second => (3.0 * sine(second), 0.0)) }
-
-const worm = Gear { name: "worm", period: 400.0 }
 const pulley = Gear { name: "pulley", period: 250.0 }
 
 fn geared_report(lines: List<Text>, gears: List<Gear> = [worm]) -> Text {
@@ -372,7 +363,7 @@ test "a bad worm is the likely cause of the exposures before its third turn" {
 }
 
 test "a worm that's sound on the next target is still likely on this one" {
-  text = geared_report(wavy_run(0) + [line(1810, "slew 20")] + run_from(2000, _ => (0.0, 0.0)))
+  text = geared_report(wavy_run(0) + [line(1810, "slew 20")] + run_from(2000, still))
   expect has_the_worms_run(text) and text.contains("A: 30.0 usable minutes of 60.0")
 }
 
@@ -391,8 +382,8 @@ test "a worm that's bad on the next target isn't likely on this one" {
 
 test "a smear that's larger than the swing stays too early to tell" {
   text = geared_report(run_from(0, second => {
-    jitter = if second >= 300 { 0.0 } else if second % 4 == 0 { -4.0 } else { 4.0 }
-    (3.0 * sine(second) + jitter, 0.0)
+    jitter = if second >= 300 { 0.0 } else { shake(second / 2, 4.0) }
+    (3.0 * worm_wave(second) + jitter, 0.0)
   }))
 
   expect text.contains("4.48\"  {too_early}")
@@ -400,7 +391,7 @@ test "a smear that's larger than the swing stays too early to tell" {
 }
 
 fn verdicts_with(worms: F64, pulleys: F64) -> List<Text> {
-  lines = run_from(0, second => (worms * sine(second) + pulleys * sine(second, 250.0), 0.0))
+  lines = run_from(0, second => (worms * worm_wave(second) + pulleys * sine(second, 250.0), 0.0))
   verdicts_in(geared_report(lines, [pulley, worm]))
 }
 
@@ -411,7 +402,8 @@ test "the likely gear is the one with the largest swing" {
 }
 
 test "a second look leaves drift its exposure" {
-  text = geared_report(run_from(0, second => (3.0 * sine(second), 0.06 * F64(min(second, 300)))))
+  text =
+    geared_report(run_from(0, second => (3.0 * worm_wave(second), 0.06 * F64(min(second, 300)))))
   expect text.contains("5.40\"  spoiled by drift")
   expect verdicts_in(text)[..4] == times(1, "spoiled by drift") + times(3, likely_worm)
 }
@@ -441,7 +433,7 @@ test "no gear is likely until every gear has turned once" {
 
 // The `start` at 300 is missing, and each later one is written before the `end` with its time.
 fn missing_a_start() -> List<Text> {
-  var lines = swinging(0, 1200, 2, 0.1) + [line(1200, "end")]
+  var lines = shaking(0, 1200, 0.1) + [line(1200, "end")]
   for second in [900, 600, 300] {
     lines.insert(second / 2, line(second, "end"))
     if second > 300 { lines.insert(second / 2, line(second, "start")) }
@@ -468,13 +460,9 @@ test "exposures of no length stay so if a start comes next" {
   expect not written(night).0.contains("Warning")
 }
 
-fn shake(second: Int, size: F64) -> F64 {
-  if second % 4 == 0 { -size } else { size }
-}
-
 // The shaking is slight for ten minutes, and then this large.
 fn sudden_shake(second: Int, size: F64) -> F64 {
-  shake(second, if second < 600 { 0.1 } else { size })
+  shake(second / 2, if second < 600 { 0.1 } else { size })
 }
 
 const by_drift = "spoiled by drift"
@@ -490,7 +478,7 @@ test "shaking that sets in at once doesn't hide drift for more than ten minutes"
 }
 
 test "nor does it hide a bad worm" {
-  mine = back_to_back(36, 300, second => (6.0 * sine(second), sudden_shake(second, 3.0)))
+  mine = back_to_back(36, 300, second => (6.0 * worm_wave(second), sudden_shake(second, 3.0)))
   theirs = back_to_back(36, 300, second => (0.0, sudden_shake(second, 3.0)))
   (ann, _) = written(night_of_pair(mine, theirs, [worm]))
   expect verdicts_in(ann)[10..] == times(26, by_worm)
@@ -521,7 +509,7 @@ test "a stray reading a minute doesn't hide drift" {
 
 test "a stray reading in Dec doesn't cost a bad worm an exposure" {
   text = geared_report(
-    run_from(0, second => (3.0 * sine(second), if second == 150 { 4.0 } else { 0.0 }))
+    run_from(0, second => (3.0 * worm_wave(second), if second == 150 { 4.0 } else { 0.0 }))
   )
   expect verdicts_in(text)[..4] == times(4, likely_worm)
   expect text.contains("Gears                 30.0 min")
@@ -565,7 +553,7 @@ test "a shared gust is the wind for as long as it holds" {
 
 test "an end that repeats the last pair's time still saves the exposures before it" {
   marks = [(300, "end"), (600, "start"), (600, "end"), (900, "start"), (900, "end"), (900, "end")]
-  var lines = [line(0, "start")] + swinging(0, 900, 2, 0.0)
+  var lines = [line(0, "start")] + guiding(0, 900, 2, still)
   for (second, word) in reverse marks { lines.insert(1 + second / 2, line(second, word)) }
   text = report_of_a([lines])
   expect text.contains("A: 10.0 usable minutes of 10.0")

@@ -1,15 +1,14 @@
 import random
 import ./events { Event }
-import ./helpers { at, dither, guide, log_of }
+import ./helpers { at, dither, guide, log_of, shake }
 import ./model { flutters_in, rough_logs }
 
 fn flutters_of(events: [Event]) -> List<Flutter> { by_minute(log_of(events).readings) }
 
 fn sizes_of(events: [Event]) -> List<F64> { flutters_of(events).map(flutter => flutter.size) }
 
-// RA is -1 and +1 by turns, at these seconds.
-fn shaking(seconds: [Int]) -> List<Event> {
-  List.filled_by(seconds.size, i => guide(seconds[i], if i % 2 == 0 { -1.0 } else { 1.0 }))
+fn shaking_at(seconds: [Int]) -> List<Event> {
+  List.filled_by(seconds.size, i => guide(seconds[i], shake(i, 1.0)))
 }
 
 test "steady motion has no flutter, however unevenly it's read" {
@@ -30,18 +29,18 @@ test "a minute has the middle flutter, or the lower of two, and needs three" {
 }
 
 test "a flutter belongs to its own reading's minute" {
-  expect flutters_of(shaking([59, 60, 90, 119, 120])) == [Flutter { minute: at(60), size: 2.0 }]
+  expect flutters_of(shaking_at([59, 60, 90, 119, 120])) == [Flutter { minute: at(60), size: 2.0 }]
 }
 
 test "a reading has no flutter beside a long gap or a shift" {
-  expect sizes_of(shaking([30, 60, 61, 62, 92])) == [2.0]
-  expect sizes_of(shaking(each([29, 60, 61, 62, 92], [30, 60, 61, 62, 93]))).is_empty()
-  expect sizes_of(shaking([0, 2, 4, 6, 8]) + [dither(each(1, 7), 0s)]).is_empty()
+  expect sizes_of(shaking_at([30, 60, 61, 62, 92])) == [2.0]
+  expect sizes_of(shaking_at(each([29, 60, 61, 62, 92], [30, 60, 61, 62, 93]))).is_empty()
+  expect sizes_of(shaking_at([0, 2, 4, 6, 8]) + [dither(each(1, 7), 0s)]).is_empty()
 }
 
 test "readings with the same time count as one, at their mean" {
-  expect sizes_of(shaking([0, 0, 1, 1, 2, 2, 3, 3, 4, 4])) == [0.0]
-  expect sizes_of(shaking([0, 1, 1, 1, 2, 3])).is_empty()
+  expect sizes_of(shaking_at([0, 0, 1, 1, 2, 2, 3, 3, 4, 4])) == [0.0]
+  expect sizes_of(shaking_at([0, 1, 1, 1, 2, 3])).is_empty()
 }
 
 test "the flutters are those of a plain model" (seed: u32) {

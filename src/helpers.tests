@@ -32,13 +32,22 @@ pub fn log_of(events: [Event]) -> Log {
   log
 }
 
-// Ann's mount, which has a worm gear that turns in 400 seconds.
+pub const worm = Gear { name: "worm", period: 400.0 }
+
+// Ann's mount, whose only gear is the worm.
 pub fn mount(name: Str, east: F64 = 0.0) -> Mount {
-  Mount { name, owner: "Ann", east, north: 0.0, gears: [Gear { name: "worm", period: 400.0 }] }
+  Mount { name, owner: "Ann", east, north: 0.0, gears: [worm] }
 }
 
-// That gear's error, with an amplitude of 1.
-pub fn worm(second: Int) -> F64 { (tau * F64(second) / 400.0).sin() }
+pub fn sine(second: Int, period: F64) -> F64 { (tau * F64(second) / period).sin() }
+
+// The worm's error, with an amplitude of 1.
+pub fn worm_wave(second: Int) -> F64 { sine(second, worm.period) }
+
+// Returns where a star is at its reading of this number, if it's `size` off to each side by turns.
+pub fn shake(number: Int, size: F64) -> F64 {
+  if number % 2 == 0 { -size } else { size }
+}
 
 // Returns a reading for each second from `from` up to `to`.
 pub fn readings(from: Int, to: Int, ra: fn(Int) -> F64) -> List<Event> {

@@ -1,7 +1,7 @@
 import math { tau }
 import random
 import ./events { Event }
-import ./helpers { at, dither, guide, log_of }
+import ./helpers { at, dither, guide, log_of, shake, sine }
 
 // Follows 1,000 seconds of this motion, with some noise on top.
 fn detector_after(more: [Event], ra: fn(Int) -> F64) -> Detector {
@@ -19,7 +19,7 @@ fn Detector.kicks(self) -> List<Moment> {
 
 test "noise, drift and the swing of a gear aren't jolts" {
   period = each(20.0, 120.0, 480.0)
-  expect jolts_in([], second => 3.0 * (tau * F64(second) / period).sin()).is_empty()
+  expect jolts_in([], second => 3.0 * sine(second, period)).is_empty()
   expect jolts_in([], second => 0.1 * F64(second)).is_empty()
 }
 
@@ -58,7 +58,7 @@ test "a jolt is over four times the star's usual wander" {
   (size, count) = each((2.1, 0), (2.3, 1))
   var detector = Detector.new(1.0)
   for second in 0..200 {
-    _ = detector.add(Reading { at: at(second), ra: F64(second % 2) - 0.5, dec: 0.0 })
+    _ = detector.add(Reading { at: at(second), ra: shake(second, 0.5), dec: 0.0 })
   }
 
   _ = detector.add(Reading { at: at(200), ra: 0.0, dec: size })
@@ -80,9 +80,9 @@ test "a move that nobody watched isn't a jolt" {
 // the worm's error. There are dithers, and clouds that hide the star for up to 40 seconds.
 fn smooth_readings(seed: u32) -> List<Reading> {
   var rng = random.new(seed), readings = List<Reading>(), second = 0
-  (step, worm, period) = (1 + rng.below(4), 8.0 * rng.float(), 300.0 + 300.0 * rng.float())
+  (step, swing, period) = (1 + rng.below(4), 8.0 * rng.float(), 300.0 + 300.0 * rng.float())
   for pointing in 0..4 {
-    (size, phase) = (worm * (0.3 + 0.7 * rng.float()), tau * rng.float())
+    (size, phase) = (swing * (0.3 + 0.7 * rng.float()), tau * rng.float())
     (ra_drift, dec_drift) =
       (0.2 * (rng.float() - 0.5), 0.4 * (rng.float() - 0.5) * F64(rng.below(2)))
     for stretch in 2 * pointing..2 * pointing + 2 {

@@ -3,7 +3,8 @@ import random
 import ./events { Event }
 import ./flutter
 import ./helpers {
-  at, dither, end, exposures, guide, night_of, ranch_of, ranch_with, readings, slew, start, worm,
+  at, dither, end, exposures, guide, night_of, ranch_of, ranch_with, readings, sine, slew, start,
+  worm, worm_wave,
 }
 import ./model {
   expected_of, exposures_in, geared_log, geared_ranch, is_excused, likely_gear_in, rough_logs,
@@ -27,13 +28,13 @@ fn kicked_at(kicks: [Int]) -> List<Event> {
 }
 
 test "a bad worm is blamed from the first exposure that ends after its third turn" {
-  night = night_of([exposures(8) + readings(0, 1600, second => 4.0 * worm(second))])
+  night = night_of([exposures(8) + readings(0, 1600, second => 4.0 * worm_wave(second))])
   expect causes(night)
     == List.filled(6, some(Cause.likely_gear(0))) + List.filled(2, some(Cause.gear(0)))
 }
 
 test "after a slew, the worm has to be watched again" {
-  logged = exposures(10) + readings(0, 2000, second => 4.0 * worm(second)) + [slew(1600, 0s)]
+  logged = exposures(10) + readings(0, 2000, second => 4.0 * worm_wave(second)) + [slew(1600, 0s)]
   expect causes(night_of([logged]))[7..] == [some(Cause.gear(0)), :too_early, :too_early]
 }
 
@@ -46,7 +47,7 @@ fn causes_with_pulley(period: F64, pulley: F64, size: F64, phase: Int, length: I
     age = second % (length + 20)
     if age == 0 { events.extend([dither(second, 15s), end(second)]) }
     if age == 20 { events.push(start(second)) }
-    events.push(guide(second, size * (tau * F64(second + phase) / period).sin()))
+    events.push(guide(second, size * sine(second + phase, period)))
   }
 
   causes(night_of([events], ranch_with(gears))).filter_map(cause => cause)
@@ -151,7 +152,7 @@ test "minutes of shaking are only the wind where a neighbor shook too" {
 
 test "a jolt just after an exposure's end doesn't change its cause" {
   // The worm's crest is a smooth curve, which nothing explains before the first turn.
-  crest = [start(0), end(200)] + readings(0, 200, second => 4.0 * worm(second))
+  crest = [start(0), end(200)] + readings(0, 200, second => 4.0 * worm_wave(second))
   expect causes(night_of([crest + [guide(200, each(0.0, 50.0))]])) == [some(Cause.too_early)]
 }
 
@@ -263,7 +264,7 @@ type Step = happen(on_first: Bool, on_second: Bool, Happening) | deliver(to_firs
 // Returns what a mount logs for this, and how many seconds that takes.
 fn logged(happening: Happening, now: Int) -> (List<Event>, Int) {
   match happening {
-    :track(time) => (readings(now, now + time, worm), time)
+    :track(time) => (readings(now, now + time, worm_wave), time)
     :push(time) => (readings(now, now + time, _ => 8.0), time)
     :shake(time) => (readings(now, now + time, second => F64(second % 3) * 8.0), time)
     :wait(time) => ([], time)
@@ -276,7 +277,7 @@ fn logged(happening: Happening, now: Int) -> (List<Event>, Int) {
 }
 
 test "the verdicts are the same however the lines arrive" (steps: List<Step>) {
-  opening = [start(-20)] + readings(-20, 0, worm)
+  opening = [start(-20)] + readings(-20, 0, worm_wave)
   var live = night_of([opening, opening]), now = 0
   var logs: List<List<Event>> = [opening, opening], delivered = [opening.size; 2]
   for step in steps.first_items(40) + [:deliver(true), :deliver(false)] {
@@ -284,7 +285,7 @@ test "the verdicts are the same however the lines arrive" (steps: List<Step>) {
       :happen(on_first, on_second, happening) => {
         (events, time) = logged(happening, now)
         for mount, is_on in [on_first, on_second] {
-          logs[mount].append(if is_on { copy events } else { readings(now, now + time, worm) })
+          logs[mount].append(if is_on { copy events } else { readings(now, now + time, worm_wave) })
         }
 
         now += time
@@ -428,9 +429,8 @@ test "a slow wobble is never put down to rough air" (seed: u32) {
   // The shaking alone is too small to spoil the exposure.
   var rng = random.new(seed)
   (period, size, phase) = (75.0 + 500.0 * rng.float(), 2.5 + 6.0 * rng.float(), rng.below(600))
-  logged = [start(0), end(300)] + readings(0, 300, second => {
-    size * (tau * F64(second + phase) / period).sin() + 1.2 * F64(second % 2)
-  })
+  logged = [start(0), end(300)]
+    + readings(0, 300, second => { size * sine(second + phase, period) + 1.2 * F64(second % 2) })
 
   night = night_of([logged, logged])
   expect night.spells(0).size == 1 and causes(night) != [some(Cause.rough_air)]
@@ -464,7 +464,7 @@ test "at every refresh, rough air's verdicts and spells are those of the next mo
 
 // The worm is bad on every target, and there's one exposure, from 100 to 300.
 fn cause_after(seconds: Int, others: List<Event> = []) -> Cause? {
-  logged = [start(100), end(300)] + others + readings(0, seconds, second => 4.0 * worm(second))
+  logged = [start(100), end(300)] + others + readings(0, seconds, second => 4.0 * worm_wave(second))
   causes(night_of([logged]))[0]
 }
 
@@ -481,20 +481,20 @@ test "an exposure with a slew in it isn't named from a later target than its fir
 
 test "an exposure that never ended gets no second look" {
   expect cause_after(3000, [start(299)]) == :too_early
-  open = night_of([[start(0)] + readings(0, 1100, second => 4.0 * worm(second))])
+  open = night_of([[start(0)] + readings(0, 1100, second => 4.0 * worm_wave(second))])
   expect causes(open) == [some(Cause.too_early)]
 }
 
 test "a worm that has yet to turn once doesn't pass for a likely pulley" {
-  gears: List<Gear> = [Gear { name: "worm", period: 400.0 }, Gear { name: "pulley", period: 100.0 }]
+  gears: List<Gear> = [worm, Gear { name: "pulley", period: 100.0 }]
   for (seconds, cause) in [(380, Cause.too_early), (1300, Cause.likely_gear(0))] {
-    logged = [start(60), end(140)] + readings(0, seconds, second => 20.0 * worm(second))
+    logged = [start(60), end(140)] + readings(0, seconds, second => 20.0 * worm_wave(second))
     expect causes(night_of([logged], ranch_with(gears))) == [some(cause)]
   }
 }
 
 test "a likely gear is taken back if the fit no longer bears it out" {
-  var night = night_of([exposures(1) + readings(0, 1300, second => 4.0 * worm(second))])
+  var night = night_of([exposures(1) + readings(0, 1300, second => 4.0 * worm_wave(second))])
   expect causes(night) == [some(Cause.likely_gear(0))]
 
   // The worm goes quiet, or is lost for hours, or a slew's line comes late.
@@ -535,7 +535,7 @@ test "what the gears do after a slew names none of them for an earlier reading" 
   for shift in night.telescopes[0].log.shifts.filter(shift => shift.kind is :slew) {
     worsened = logged.map(event => {
       if event.at < shift.start or event.action is not :guide(_, _) { return event }
-      Event { ..event, action: :guide(9.0 * worm(8 * (event.at - at(0)).seconds()), 0.0) }
+      Event { ..event, action: :guide(9.0 * worm_wave(8 * (event.at - at(0)).seconds()), 0.0) }
     })
 
     for index, verdict in night_of([worsened], geared_ranch()).verdicts[0] {
@@ -622,7 +622,7 @@ test "a worm's first turn is still too early to tell, however many small jolts b
   var rng = random.new(seed)
   (bumps, size, phase) = (small_bumps(edit rng), 3.0 + 3.0 * rng.float(), rng.below(400))
   expect cause_in_noise(300, 1 + rng.below(2), edit rng, second => {
-    bumps.added_to(second, size * worm(second + phase), 0.0)
+    bumps.added_to(second, size * worm_wave(second + phase), 0.0)
   }) == :too_early
 }
 
@@ -631,7 +631,7 @@ test "nor does one long push in Dec take a worm's first turn" (seed: u32) {
   (from, length, phase) = (40 + rng.below(260), 1 + rng.below(40), rng.below(400))
   expect cause_in_noise(300, 1 + rng.below(2), edit rng, second => {
     Point {
-      ra: 4.0 * worm(second + phase),
+      ra: 4.0 * worm_wave(second + phase),
       dec: if from <= second < from + length { 4.0 } else { 0.0 },
     }
   }) == :too_early

@@ -1,7 +1,7 @@
 import random
 import ./events { Event }
 import ./flutter
-import ./helpers { at, dither, end, exposures, log_of, night_of, readings, start, worm }
+import ./helpers { at, dither, end, exposures, log_of, night_of, readings, start, worm_wave }
 import ./model {
   are_in_night, expected_of, exposures_in, rough_logs, rough_minutes_in, rough_ranch, shaky_logs,
   shaky_ranch,
@@ -9,7 +9,7 @@ import ./model {
 
 test "a report gives the minutes, the likely cause and each loss" {
   // The worm goes bad as its third turn begins.
-  motion = readings(0, 1800, second => if second < 800 { 0.0 } else { 5.0 * worm(second) })
+  motion = readings(0, 1800, second => if second < 800 { 0.0 } else { 5.0 * worm_wave(second) })
   var night = night_of([exposures(9) + motion + [dither(10, 30s)], []])
   night.add_line(0, "oops")
   report = for_owner("Ann", night, [none, "M1.log: denied"], Zone.new_utc())
@@ -47,14 +47,14 @@ test "a report gives the minutes, the likely cause and each loss" {
 }
 
 test "a gear isn't named as a fault, or given a size, before its third turn" {
-  night = night_of([exposures(5) + readings(0, 1000, second => 5.0 * worm(second))])
+  night = night_of([exposures(5) + readings(0, 1000, second => 5.0 * worm_wave(second))])
   report = for_owner("Ann", night, [none], Zone.new_utc())
   expect report.contains("worm (400 s): 2 of 3 turns watched") and report.contains("too early")
   expect report.contains("Gears                  0.0 min") and not report.contains("by a gear")
 }
 
 test "the last reading counts in what's said of the gears" {
-  night = night_of([readings(0, 1201, second => 5.0 * worm(second))])
+  night = night_of([readings(0, 1201, second => 5.0 * worm_wave(second))])
   expect for_owner("Ann", night, [none], Zone.new_utc()).contains("±5.00\" after 3 turns")
 }
 

@@ -1,5 +1,5 @@
 import ./events { Event }
-import ./helpers { dither, end, guide, log_of, readings, slew, start }
+import ./helpers { dither, end, guide, log_of, readings, shake, slew, start }
 
 // Judges an exposure from second 100 to second 200.
 fn judged(events: [Event]) -> Judgment {
@@ -7,19 +7,15 @@ fn judged(events: [Event]) -> Judgment {
   judge(log, log.exposures[0], 1.0)
 }
 
-fn swing(second: Int) -> F64 {
-  if second % 2 == 0 { 1.0 } else { -1.0 }
-}
-
 test "the smear is measured along the star's longest direction" {
-  shape = judged(List.filled_by(100, i => guide(100 + i, 3.0 * swing(i), 4.0 * swing(i)))).shape
+  shape = judged(List.filled_by(100, i => guide(100 + i, -shake(i, 3.0), -shake(i, 4.0)))).shape
   expect shape.smear.is_near(5.0, 1e-9) and shape.width < 1e-6
   expect shape.direction.ra.is_near(0.6, 1e-9) and shape.direction.dec.is_near(0.8, 1e-9)
 }
 
 test "an exposure is spoiled once its smear is over the tolerance" {
-  expect judged(readings(100, 200, second => swing(second))).grade is :usable
-  expect judged(readings(100, 200, second => 1.01 * swing(second))).grade is :spoiled
+  expect judged(readings(100, 200, second => -shake(second, 1.0))).grade is :usable
+  expect judged(readings(100, 200, second => -shake(second, 1.01))).grade is :spoiled
 }
 
 test "a star that stays off its spot is still round" {
@@ -27,12 +23,12 @@ test "a star that stays off its spot is still round" {
 }
 
 test "wild readings just before and just after don't count" {
-  wild = readings(0, 300, second => if 100 <= second < 200 { 0.0 } else { 50.0 * swing(second) })
+  wild = readings(0, 300, second => if 100 <= second < 200 { 0.0 } else { -shake(second, 50.0) })
   expect judged(wild).shape.smear == 0.0 and judged(wild).grade is :usable
 }
 
 test "calm readings before and after don't save it" {
-  calm = readings(0, 999, second => if 100 <= second < 200 { 1.5 * swing(second) } else { 0.0 })
+  calm = readings(0, 999, second => if 100 <= second < 200 { -shake(second, 1.5) } else { 0.0 })
   expect judged(calm).grade is :spoiled
 }
 
@@ -40,7 +36,7 @@ test "neither a shift's settling nor its jump counts as smear" {
   events = readings(100, 200, second => if second < 140 {
     3.0
   } else if second <= 180 {
-    40.0 * swing(second)
+    -shake(second, 40.0)
   } else {
     -2.0
   })
@@ -59,7 +55,7 @@ test "the star has to be watched for three quarters of an exposure" {
 
 test "an exposure that went mostly on a shift is neither passed nor failed" {
   size = each(0.0, 5.0)
-  log = log_of([start(0), dither(0, 290s), end(300)] + readings(0, 300, at => size * swing(at)))
+  log = log_of([start(0), dither(0, 290s), end(300)] + readings(0, 300, at => -shake(at, size)))
   expect log.readings.size == 9
   expect judge(log, log.exposures[0], 1.0).grade is :unjudged
 }

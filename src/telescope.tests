@@ -1,5 +1,5 @@
 import random
-import ./helpers { at, dither, end, guide, mount, readings, slew, start, worm }
+import ./helpers { at, dither, end, guide, mount, readings, slew, start, worm_wave }
 
 fn Telescope.add_events(edit self, logged: [Event]) -> Moment? {
   for event in logged { @add_line(event.line()) }
@@ -35,14 +35,14 @@ test "bad lines are counted, and the rest are used" {
 }
 
 test "a fit only knows the readings before it" {
-  telescope = telescope_after(readings(0, 1700, second => 2.0 * worm(second)))
+  telescope = telescope_after(readings(0, 1700, second => 2.0 * worm_wave(second)))
   expect telescope.fit_before(at(0)) is none
   expect telescope.fit_before(at(1200))?.waves.first()?.turns == 2
   expect telescope.fit_before(at(1201))?.waves.first()?.turns == 3
 }
 
 test "a slew starts the count of turns again, and a dither doesn't" {
-  logged = readings(0, 1700, second => 2.0 * worm(second))
+  logged = readings(0, 1700, second => 2.0 * worm_wave(second))
   dithered = telescope_after(logged + [dither(1500, 5s)])
   slewed = telescope_after(logged + [slew(1500, 5s)])
   expect dithered.fit_before(at(1700))?.waves.first()?.turns == 4
@@ -51,7 +51,7 @@ test "a slew starts the count of turns again, and a dither doesn't" {
 
 // Returns when the fit for a second look at an exposure from 100 to 200 was made.
 fn hindsight_after(shifts: List<Event>) -> Moment? {
-  telescope = telescope_after([start(100), end(200)] + readings(0, 1001, worm) + shifts)
+  telescope = telescope_after([start(100), end(200)] + readings(0, 1001, worm_wave) + shifts)
   telescope.fit_in_hindsight(telescope.log.exposures[0])?.at
 }
 
@@ -75,9 +75,9 @@ test "jolts are left out of the fit, even if they come once a turn" {
 }
 
 test "turns that the fit has forgotten no longer count" {
-  before = readings(0, 1700, second => 2.0 * worm(second))
-  clouded = telescope_after(before + readings(2700, 2800, second => 2.0 * worm(second)))
-  parked = telescope_after(before + readings(9000, 9100, second => 2.0 * worm(second)))
+  before = readings(0, 1700, second => 2.0 * worm_wave(second))
+  clouded = telescope_after(before + readings(2700, 2800, second => 2.0 * worm_wave(second)))
+  parked = telescope_after(before + readings(9000, 9100, second => 2.0 * worm_wave(second)))
   expect clouded.fit_before(at(2800))?.waves.first()?.turns == 4
   expect parked.fit_before(at(9100))?.waves.first()?.turns == 0
 }

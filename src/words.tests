@@ -1,11 +1,11 @@
 import ./blame { Cause }
-import ./helpers { at, mount }
+import ./helpers { at, mount, worm }
 import ./log { Exposure, Shutter }
 import ./ranch { Gear }
 import ./shape { Grade, Judgment, Shape }
 
 fn said(shutter: Shutter, grade: Grade, cause: Cause?) -> Text {
-  gears: List<Gear> = [Gear { name: "worm", period: 400.0 }, Gear { name: "belt", period: 50.0 }]
+  gears: List<Gear> = [worm, Gear { name: "belt", period: 50.0 }]
   given = Verdict {
     exposure: Exposure { start: at(0), end: at(100), shutter },
     judgment: Judgment { shape: Shape.of([]), grade, shifting: 0s },

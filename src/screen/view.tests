@@ -3,7 +3,7 @@ import extra/tui
 import ../demo
 import ../events { Event }
 import ../helpers {
-  at, dither, end, exposures, night_of, ranch_of, ranch_with, readings, start, worm,
+  at, dither, end, exposures, night_of, ranch_of, ranch_with, readings, shake, start, worm_wave,
 }
 import ../night { Night }
 import ../ranch { Gear }
@@ -15,7 +15,7 @@ fn push(second: Int, from: Int) -> F64 {
 // M0 has a bad worm, M1 and M2 share a gust, and M2 is bumped later and is still exposing.
 fn sample_night() -> Night {
   night_of([
-    exposures(8) + readings(0, 1600, second => 4.0 * worm(second)) + [dither(1690, 30s)],
+    exposures(8) + readings(0, 1600, second => 4.0 * worm_wave(second)) + [dither(1690, 30s)],
     exposures(8) + readings(0, 1600, second => push(second, 500)),
     exposures(8)
       + [start(1600)]
@@ -111,7 +111,7 @@ test "an exposure's fit isn't one from just after its end" {
 }
 
 test "an exposure's sketch and its page show nothing from before or after it" {
-  events = [start(100), end(200)] + readings(100, 200, worm)
+  events = [start(100), end(200)] + readings(100, 200, worm_wave)
   (calm, wild) = (
     night_of([events + readings(90, 100, _ => 0.0) + readings(200, 210, _ => 0.0)]),
     night_of([events + readings(90, 100, _ => 0.9) + readings(200, 210, _ => -9.0)]),
@@ -148,7 +148,7 @@ test "the exposure page gives a gear no share before its third turn" {
   expect screen.contains("likely by a gear") and screen.contains("Unsure 100%")
   expect screen.contains("Gear 0%")
 
-  short = night_of([exposures(5) + readings(0, 1000, second => 4.0 * worm(second))])
+  short = night_of([exposures(5) + readings(0, 1000, second => 4.0 * worm_wave(second))])
   early = frame_after("3", short).text()
   expect early.contains("too early to tell") and early.contains("Unsure 100%")
   expect early.contains("Gear 0%")
@@ -191,31 +191,31 @@ test "no keys lose the header or the hints" (choices: Choices) {
 }
 
 test "a start that was logged twice doesn't stop the left arrow" {
-  night = night_of([exposures(3) + [start(400)] + readings(0, 600, worm)])
+  night = night_of([exposures(3) + [start(400)] + readings(0, 600, worm_wave)])
   expect frame_after("3" + left.repeat(5), night).text().contains("#1 from 02:00:00")
 }
 
 // An exposure of five minutes, in which RA is this far off to each side by turns.
-fn shakes_by(size: F64) -> List<Event> {
-  [start(0), end(300)] + readings(0, 300, second => if second % 2 == 0 { -size } else { size })
+fn shaken_by(size: F64) -> List<Event> {
+  [start(0), end(300)] + readings(0, 300, second => shake(second, size))
 }
 
 // The first three of these five neighbors shake.
-fn shaky_night() -> Night {
-  night_of([1.5, 1.5, 1.5, 0.1, 0.1].map(shakes_by), ranch_of(5, spacing: 3.0))
+fn night_in_rough_air() -> Night {
+  night_of([1.5, 1.5, 1.5, 0.1, 0.1].map(shaken_by), ranch_of(5, spacing: 3.0))
 }
 
 test "the timelines mark rough minutes, and the exposures that they spoiled" {
-  lines = frame_after("", shaky_night()).text().lines().map(line => Text(line))
+  lines = frame_after("", night_in_rough_air()).text().lines().map(line => Text(line))
   expect lines[2] == "M0      Ann     idle               0%  R~~~~~~"
   expect lines[5] == "M3      Ann     idle             100%  ╺━━━━━━"
   expect lines[21] == "━ usable  G gear  D drift  W wind  R rough air  ? unknown  · unjudged"
   expect lines[22] == "≈ gust  ! jolt  ~ rough minute"
-  expect frame_after("2", shaky_night()).text().contains("exposures   R~~~~~~~~~~\n")
+  expect frame_after("2", night_in_rough_air()).text().contains("exposures   R~~~~~~~~~~\n")
 }
 
 test "a rough minute is marked with no exposure, and keeps a chosen one's highlight" {
-  night = night_of([shakes_by(0.75), shakes_by(0.75)[2..]])
+  night = night_of([shaken_by(0.75), shaken_by(0.75)[2..]])
   expect frame_after("", night).text().lines()[2..4].all(line => line.ends_with("  ~~~~~~~"))
 
   runs = frame_after("2" + left, night)
@@ -237,13 +237,13 @@ test "a rough minute never hides a letter, a gust or a jolt" {
 }
 
 test "the mount page gives the latest flutter in view, and how many shared it" {
-  screen = frame_after("2", shaky_night()).text()
+  screen = frame_after("2", night_in_rough_air()).text()
   expect screen.contains("2 of 4 neighbors shared a flutter of 3.00\" at 02:04")
   expect screen.contains("1.50\" rough\n")
 
   // The air calms down, one neighbor stops guiding, and the last minute has too few readings.
-  logged = shakes_by(1.5) + [start(1500), end(1700)] + readings(1500, 1742, _ => 0.0)
-  night = night_of([logged, logged, shakes_by(1.5)])
+  logged = shaken_by(1.5) + [start(1500), end(1700)] + readings(1500, 1742, _ => 0.0)
+  night = night_of([logged, logged, shaken_by(1.5)])
   expect frame_after("2", night)
     .text()
     .contains("0 of 1 neighbor shared a flutter of 0.00\" at 02:28")
@@ -254,7 +254,7 @@ test "the mount page gives the latest flutter in view, and how many shared it" {
 }
 
 test "the exposure page has rough air's share beside the others, and their scale" {
-  screen = frame_after("3", shaky_night()).text()
+  screen = frame_after("3", night_in_rough_air()).text()
   for words in [
     "by rough air", "Wind 0%", "Rough 103%", "Rest 0%", "Unsure -3%", "-1.5\" to 1.5\"",
   ] {
@@ -271,7 +271,7 @@ test "all of the help fits on the screen" {
 
 // Returns the first few of six exposures of five minutes, which a gear of this name spoils.
 fn spoiled_by(name: Str, count: Size = 6) -> Night {
-  logged = exposures(count, 300) + readings(0, 300 * count, second => 3.0 * worm(second))
+  logged = exposures(count, 300) + readings(0, 300 * count, second => 3.0 * worm_wave(second))
   night_of([logged], ranch_with([Gear { name, period: 400.0 }]))
 }
 
