@@ -1,7 +1,8 @@
 import random
+import ./drawn { messy_logs }
 import ./events { Event }
 import ./helpers { at, dither, guide, log_of, shake }
-import ./model { flutters_in, rough_logs }
+import ./model { flutters_in }
 
 fn flutters_of(events: [Event]) -> List<Flutter> { by_minute(log_of(events).readings) }
 
@@ -44,7 +45,7 @@ test "readings with the same time count as one, at their mean" {
 }
 
 test "the flutters are those of a plain model" (seed: u32) {
-  events = rough_logs(seed)[0]
+  events = messy_logs(seed)[0]
   (found, expected) = (flutters_of(events), flutters_in(events, at(0), at(600)))
   expect found.size == expected.size
   for i, (minute, size) in expected {
@@ -54,7 +55,7 @@ test "the flutters are those of a plain model" (seed: u32) {
 
 test "the flutters of a part of a log owe nothing to the rest of it" (seed: u32) {
   var rng = random.new(seed)
-  log = log_of(rough_logs(seed)[0])
+  log = log_of(messy_logs(seed)[0])
   whole = by_minute(log.readings)
   for _ in 0..50 {
     from = rng.below(500)

@@ -1,88 +1,10 @@
-// Rough nights, and a slow, plain model that works straight from their lines. It shares no code
-// with the program. Every time is a whole second.
+// A slow, plain model of the rules, which works straight from a log's events. It uses the program's
+// types, and none of its logic. Every time is a whole second.
 import math { tau }
-import random { Rng }
 import ./events { Event }
-import ./helpers { at, dither, end, guide, night_of, slew, start }
 import ./log { Exposure, Shutter }
-import ./ranch { Gear, Mount, Ranch }
+import ./ranch { Ranch }
 import ./shape { Grade }
-import ./words
-
-const length = 500
-const period = 50
-
-// M0 and M1 are neighbors, and M2 is just out of M1's reach.
-pub fn rough_ranch() -> Ranch {
-  gears: List<Gear> = [Gear { name: "pulley", period: F64(period) }]
-  mounts = [(0.0, 1.5), (6.0, 2.0), (12.5, 1.0)]
-  Ranch {
-    name: "Mesa",
-    neighbor_distance: 10.0,
-    mounts: List.filled_by(3, i => {
-      (place, tolerance) = mounts[i]
-      Mount { name: "M{i}", owner: "Ann", east: place, north: place * 1.3, gears, tolerance }
-    }),
-  }
-}
-
-// Returns a log for each of those mounts, in order of time. They have ties, silences on each side
-// of the 30 seconds, shifts that overlap, and starts and ends that don't pair up.
-pub fn rough_logs(seed: u32) -> List<List<Event>> {
-  var rng = random.new(seed)
-  gusts = List.filled_by(3, _ => rng.below(length))
-  List.filled_by(3, _ => rough_log(edit rng, gusts + [rng.below(length)]))
-}
-
-fn rough_log(edit rng: Rng, pushes: [Int]) -> List<Event> {
-  (swing, drift) = (4.0 * F64(rng.below(2)), if rng.below(4) == 0 { 0.1 } else { 0.0 })
-  var events: List<Event> = [start(0)], second = 0
-  while second < length {
-    push = if pushes.any(from => from <= second < from + 15) { 20.0 } else { 0.0 }
-    ra = swing * (tau * F64(second) / F64(period)).sin() + 0.2 * rng.normal()
-    events.push(guide(second, ra, push + drift * F64(second) + 0.2 * rng.normal()))
-    settle = Duration.from_seconds(rng.below(2) * rng.below(50))
-    match rng.below(400) {
-      0..=5 => events.extend([end(second), start(second)])
-      6 => events.push(start(second))
-      7 => events.push(end(second))
-      8..=10 => events.push(dither(second, settle))
-      11 => events.push(slew(second, settle))
-      12..=13 => second += 28 + rng.below(4)
-      else => second += [0, 1, 2, 2, 3][rng.below(5)]
-    }
-  }
-
-  events
-}
-
-// Five mounts in a row, each within reach of two on each side.
-pub fn shaky_ranch() -> Ranch {
-  mounts = List.filled_by(5, i => Mount {
-    ..rough_ranch().mounts[i % 3],
-    name: "M{i}",
-    east: 5.0 * F64(i),
-    north: 0.0,
-  })
-
-  Ranch { ..rough_ranch(), mounts }
-}
-
-// Returns a rough log for each of those, in air that changes every 100 seconds. Some mounts feel it
-// less than others.
-pub fn shaky_logs(seed: u32) -> List<List<Event>> {
-  var rng = random.new(seed)
-  seeing = List.filled_by(length / 100, _ => 4.0 * rng.float())
-  gust = rng.below(length)
-  List.filled_by(5, _ => {
-    felt = [0.3, 0.7, 1.0, 1.0][rng.below(4)]
-    rough_log(edit rng, [gust, rng.below(length)]).map(event => {
-      :guide(ra, dec) = event.action else return event
-      size = felt * seeing[(event.at - at(0)).seconds() / 100]
-      Event { ..event, action: :guide(ra + size * rng.normal(), dec + size * rng.normal()) }
-    })
-  })
-}
 
 // Returns whether each line is within a day of the middle time, or of the earlier of two.
 pub fn are_in_night(events: [Event]) -> List<Bool> {
@@ -139,11 +61,12 @@ pub fn exposures_in(events: [Event]) -> List<Exposure> {
   exposures
 }
 
-data Sighting { at: Moment, ra: F64, dec: F64, shifts: Int, light: F64 = 0.0 }
+// A reading that no shift excuses.
+pub data Sighting { at: Moment, ra: F64, dec: F64, shifts: Int, light: F64 = 0.0 }
 
 pub data Expected { smear: F64, grade: Grade, shifting: Int }
 
-fn sightings(events: [Event], from: Moment, to: Moment) -> List<Sighting> {
+pub fn sightings(events: [Event], from: Moment, to: Moment) -> List<Sighting> {
   shifts = events.filter(event => event.action is :shift(_, _))
   var seen = List<Sighting>()
   for event in events {
@@ -253,64 +176,26 @@ pub fn flutters_in(events: [Event], from: Moment, to: Moment) -> List<(Moment, F
   found
 }
 
-// Returns the rough minutes of a mount on the shaky ranch, with their flutters.
+// Returns a mount's rough minutes, with their flutters.
 pub fn rough_minutes_in(
   logs: [List<Event>],
+  ranch: Ranch,
   mount: Size,
   from: Moment,
   to: Moment,
 ) -> List<(Moment, F64)> {
-  tolerance = shaky_ranch().mounts[mount].tolerance
+  own = ranch.mounts[mount]
   var theirs = List<(Moment, F64)>()
-  for other, events in logs {
-    if 1 <= (other - mount).abs() <= 2 { theirs.append(flutters_in(events, from, to)) }
+  for index, other in ranch.mounts {
+    squared = (other.east - own.east).powi(2) + (other.north - own.north).powi(2)
+    if index != mount and squared <= ranch.neighbor_distance.powi(2) {
+      theirs.append(flutters_in(logs[index], from, to))
+    }
   }
 
   flutters_in(logs[mount], from, to).filter(((minute, mine)) => {
     sizes = theirs.filter(pair => pair.0 == minute).map(pair => pair.1)
-    against = sizes.count(size => size <= tolerance or 2.0 * size < mine)
-    mine > tolerance and against < sizes.size and against <= sizes.size - against
+    against = sizes.count(size => size <= own.tolerance or 2.0 * size < mine)
+    mine > own.tolerance and against < sizes.size and against <= sizes.size - against
   })
-}
-
-// One mount, whose worm may or may not turn three times on a target.
-pub fn geared_ranch() -> Ranch {
-  gears: List<Gear> = [Gear { name: "worm", period: 90.0 }, Gear { name: "pulley", period: 50.0 }]
-  Ranch { ..rough_ranch(), mounts: [Mount { ..rough_ranch().mounts[2], gears }] }
-}
-
-// Returns a rough log for it, with a slew at any time, and one where an exposure starts or ends.
-// The worm is of another size on each target.
-pub fn geared_log(seed: u32) -> List<Event> {
-  var rng = random.new(seed)
-  var events = rough_log(edit rng, [])
-  marks = events.filter(event => event.action is :start | :end)
-  for time in [at(rng.below(length)), marks[rng.below(marks.size)].at] {
-    events.push(Event { at: time, action: :shift(:slew, 1s * rng.below(20)) })
-  }
-
-  slews = events.filter(event => event.action is :shift(:slew, _))
-  sizes = List.filled_by(slews.size + 1, _ => 8.0 * rng.float())
-  events.sorted_by(event => event.at).map(event => {
-    :guide(ra, dec) = event.action else return event
-    wave = (tau * (event.at - at(0)).float_seconds() / 90.0).sin()
-    Event { ..event, action: :guide(ra + sizes[shifts_by(slews, event.at)] * wave, dec) }
-  })
-}
-
-// Returns the gear that its owner would pick for an exposure. The fit is the program's: the swings
-// are those that a report would give if the log had stopped just before the next slew.
-pub fn likely_gear_in(events: [Event], exposure: Exposure, smear: F64) -> Size? {
-  slews = events.filter(event => event.action is :shift(:slew, _))
-  next = slews.first_where(event => event.at >= exposure.end)?.at else at(length + 100)
-  last = try sightings(events, at(0), next).last()
-  own = sightings(events, exposure.start, exposure.end)
-  if own.any(each => shifts_by(slews, each.at) != shifts_by(slews, last.at)) { return none }
-
-  stopped = night_of([events.filter(event => event.at < next)], geared_ranch())
-  waves = try stopped.telescopes[0].latest_fit()?.waves
-  if waves.any(wave => words.wave(wave).starts_with("0 of")) { return none }
-  figures = waves.map(wave => words.wave(wave).strip_prefix("±")?.cut('"').0.to_float())
-  gear = try figures.find(try figures.filter_map(figure => figure).max())
-  if waves[gear].sine.hypot(waves[gear].cosine) < smear { none } else { gear }
 }

@@ -1,17 +1,18 @@
 import math { tau }
 import random
+import ./drawn {
+  geared_log, geared_ranch, log_length, messy_logs, messy_ranch, rough_air_logs, rough_air_ranch,
+}
 import ./events { Event }
 import ./flutter
 import ./helpers {
   at, dither, end, exposures, guide, night_of, ranch_of, ranch_with, readings, sine, slew, start,
   worm, worm_wave,
 }
-import ./model {
-  expected_of, exposures_in, geared_log, geared_ranch, is_excused, likely_gear_in, rough_logs,
-  rough_minutes_in, rough_ranch, shaky_logs, shaky_ranch, shifts_by,
-}
+import ./model { expected_of, exposures_in, is_excused, rough_minutes_in, shifts_by, sightings }
 import ./ranch { Gear, Mount }
 import ./shape { Point }
+import ./words
 
 fn causes(night: Night, mount: Size = 0) -> List<Cause?> {
   night.verdicts[mount].map(verdict => verdict.cause)
@@ -303,8 +304,8 @@ test "the verdicts are the same however the lines arrive" (steps: List<Step>) {
 }
 
 test "the exposures and their judgments are those of a plain model" (seed: u32) {
-  logs = rough_logs(seed)
-  night = night_of(logs, rough_ranch())
+  logs = messy_logs(seed)
+  night = night_of(logs, messy_ranch())
   for mount, verdicts in night.verdicts {
     expect verdicts.map(verdict => verdict.exposure) == exposures_in(logs[mount])
     for verdict in verdicts {
@@ -316,10 +317,10 @@ test "the exposures and their judgments are those of a plain model" (seed: u32) 
   }
 }
 
-// The tests on rough nights would say little if these never came up.
-test "rough nights have every kind of verdict" {
+// The tests on messy nights would say little if these never came up.
+test "messy nights have every kind of verdict" {
   verdicts = List
-    .filled_by(20, seed => night_of(rough_logs(u32(seed)), rough_ranch()).verdicts.join([]))
+    .filled_by(20, seed => night_of(messy_logs(u32(seed)), messy_ranch()).verdicts.join([]))
     .join([])
   for cause in [Cause.gear(0), :drift, :wind, :too_early, :unexplained] {
     expect verdicts.count(verdict => verdict.cause == cause) >= 5
@@ -335,11 +336,11 @@ test "rough nights have every kind of verdict" {
 }
 
 test "neither a shift's jump nor its settling changes any grade or cause" (seed: u32) {
-  expect_shifts_to_change_nothing(rough_logs(seed), rough_ranch())
+  expect_shifts_to_change_nothing(messy_logs(seed), messy_ranch())
 }
 
 test "nor do they in rough air" (seed: u32) {
-  expect_shifts_to_change_nothing(shaky_logs(seed), shaky_ranch())
+  expect_shifts_to_change_nothing(rough_air_logs(seed), rough_air_ranch())
 }
 
 fn expect_shifts_to_change_nothing(logs: [List<Event>], ranch: Ranch) {
@@ -369,7 +370,7 @@ fn expect_shifts_to_change_nothing(logs: [List<Event>], ranch: Ranch) {
 test "at every refresh, the verdicts are those of the lines so far, put in order" (seed: u32) {
   // Some lines come minutes late, but those that share a time stay in their order.
   var rng = random.new(seed), delays = Map<Moment, Duration>()
-  logs = rough_logs(seed).map(events => {
+  logs = messy_logs(seed).map(events => {
     for event in events {
       delays[event.at] = if rng.below(25) == 0 { 1s * rng.below(300) } else { 0s }
     }
@@ -377,7 +378,7 @@ test "at every refresh, the verdicts are those of the lines so far, put in order
     events.sorted_by(event => event.at + (delays.get(event.at) else panic("it was just set")))
   })
 
-  var live = Night.new(rough_ranch()), delivered = [0; 3]
+  var live = Night.new(messy_ranch()), delivered = [0; 3]
   while any mount in 0..3 { delivered[mount] < logs[mount].size } {
     mount = rng.below(3)
     for event in logs[mount][delivered[mount]..].first_items(rng.below(120)) {
@@ -387,28 +388,29 @@ test "at every refresh, the verdicts are those of the lines so far, put in order
 
     live.refresh()
     so_far = List.filled_by(3, i => logs[i][..delivered[i]].sorted_by(event => event.at))
-    expect live.verdicts == night_of(so_far, rough_ranch()).verdicts
+    expect live.verdicts == night_of(so_far, messy_ranch()).verdicts
     telescope = live.telescopes[mount]
     expect telescope.flutters == flutter.by_minute(telescope.log.readings)
   }
 }
 
 test "an exposure's rough minutes are a plain model's, from the lines of its own time" (seed: u32) {
-  (logs, mount) = (shaky_logs(seed), seed % 5)
-  night = night_of(logs, shaky_ranch())
+  (logs, mount) = (rough_air_logs(seed), seed % 5)
+  night = night_of(logs, rough_air_ranch())
   for verdict in night.verdicts[mount] {
     evidence = night.evidence(mount, verdict.exposure) else continue
-    expected = rough_minutes_in(logs, mount, verdict.exposure.start, verdict.exposure.end)
+    expected =
+      rough_minutes_in(logs, rough_air_ranch(), mount, verdict.exposure.start, verdict.exposure.end)
     expect evidence.rough_minutes.map(rough => rough.minute) == expected.map(pair => pair.0)
     expect verdict.cause != :rough_air or not expected.is_empty()
   }
 }
 
-// The tests on shaky nights would say little if these never came up.
-test "shaky nights have exposures that rough air spoiled, and others that it didn't" {
+// The tests on nights of rough air would say little if these never came up.
+test "nights of rough air have exposures that rough air spoiled, and others that it didn't" {
   verdicts = List
     .filled_by(10, seed => {
-      night_of(shaky_logs(u32(seed)), shaky_ranch()).verdicts.join([])
+      night_of(rough_air_logs(u32(seed)), rough_air_ranch()).verdicts.join([])
     })
     .join([])
 
@@ -418,8 +420,8 @@ test "shaky nights have exposures that rough air spoiled, and others that it did
 }
 
 test "without my neighbors, there's no rough air, and my judgments are the same" (seed: u32) {
-  logs = shaky_logs(seed)
-  (shared, alone) = (night_of(logs, shaky_ranch()), night_of(logs[..1], shaky_ranch()))
+  logs = rough_air_logs(seed)
+  (shared, alone) = (night_of(logs, rough_air_ranch()), night_of(logs[..1], rough_air_ranch()))
   expect alone.spells(0).is_empty() and not causes(alone).has(:rough_air)
   expect alone.verdicts[0].map(verdict => verdict.judgment)
     == shared.verdicts[0].map(verdict => verdict.judgment)
@@ -439,7 +441,7 @@ test "a slow wobble is never put down to rough air" (seed: u32) {
 test "at every refresh, rough air's verdicts and spells are those of the next morning" (seed: u32) {
   // A few lines come minutes late, and some logs lag far behind the others.
   var rng = random.new(seed)
-  logs = shaky_logs(seed).map(events => {
+  logs = rough_air_logs(seed).map(events => {
     delays = events.map(_ => if rng.below(60) == 0 { 1s * rng.below(300) } else { 0s })
     List
       .filled_by(events.size, i => (events[i].at + delays[i], events[i]))
@@ -447,7 +449,7 @@ test "at every refresh, rough air's verdicts and spells are those of the next mo
       .map(pair => pair.1)
   })
 
-  var live = Night.new(shaky_ranch()), delivered = [0; 5]
+  var live = Night.new(rough_air_ranch()), delivered = [0; 5]
   for _ in 0..20 {
     mount = rng.below(5)
     for event in logs[mount][delivered[mount]..].first_items(rng.below(200)) {
@@ -456,7 +458,7 @@ test "at every refresh, rough air's verdicts and spells are those of the next mo
     }
 
     live.refresh()
-    morning = night_of(List.filled_by(5, i => copy logs[i][..delivered[i]]), shaky_ranch())
+    morning = night_of(List.filled_by(5, i => copy logs[i][..delivered[i]]), rough_air_ranch())
     expect live.verdicts == morning.verdicts
     for other in 0..5 { expect live.spells(other) == morning.spells(other) }
   }
@@ -506,7 +508,27 @@ test "a likely gear is taken back if the fit no longer bears it out" {
   expect causes(night) == [some(Cause.too_early)]
 }
 
-test "a second look names a plain model's gear, and changes nothing else" (seed: u32) {
+// Returns the gear that its owner would pick for an exposure. This isn't in model.tests, because it
+// runs the program's fit: the swings are those that a report would give if the log had stopped just
+// before the next slew.
+fn likely_gear_in(events: [Event], exposure: Exposure, smear: F64) -> Size? {
+  slews = events.filter(event => event.action is :shift(:slew, _))
+  next = slews.first_where(event => event.at >= exposure.end)?.at else at(log_length)
+  last = try sightings(events, at(0), next).last()
+  own = sightings(events, exposure.start, exposure.end)
+  if own.any(each => shifts_by(slews, each.at) != shifts_by(slews, last.at)) { return none }
+
+  stopped = night_of([events.filter(event => event.at < next)], geared_ranch())
+  waves = try stopped.telescopes[0].latest_fit()?.waves
+  if waves.any(wave => words.wave(wave).starts_with("0 of")) { return none }
+  figures = waves.map(wave => words.wave(wave).strip_prefix("±")?.cut('"').0.to_float())
+  gear = try figures.find(try figures.filter_map(figure => figure).max())
+  if waves[gear].sine.hypot(waves[gear].cosine) < smear { none } else { gear }
+}
+
+test "a second look names the gear that its owner would pick, and changes nothing else" (
+  seed: u32,
+) {
   logged = geared_log(seed)
   night = night_of([logged], geared_ranch())
   for verdict in night.verdicts[0] {

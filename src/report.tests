@@ -1,11 +1,9 @@
 import random
+import ./drawn { messy_logs, messy_ranch, rough_air_logs, rough_air_ranch }
 import ./events { Event }
 import ./flutter
 import ./helpers { at, dither, end, exposures, log_of, night_of, readings, start, worm_wave }
-import ./model {
-  are_in_night, expected_of, exposures_in, rough_logs, rough_minutes_in, rough_ranch, shaky_logs,
-  shaky_ranch,
-}
+import ./model { are_in_night, expected_of, exposures_in, rough_minutes_in }
 
 test "a report gives the minutes, the likely cause and each loss" {
   // The worm goes bad as its third turn begins.
@@ -59,11 +57,11 @@ test "the last reading counts in what's said of the gears" {
 }
 
 test "what's said of the last reading doesn't depend on a line that follows it" (seed: u32) {
-  events = rough_logs(seed)[0]
+  events = messy_logs(seed)[0]
   for count in 1..60 {
     later = end(events[count - 1].at.seconds() - at(0).seconds() + 1)
-    expect fit_section(night_of([events[..count]], rough_ranch()), 0)
-      == fit_section(night_of([events[..count] + [later]], rough_ranch()), 0)
+    expect fit_section(night_of([events[..count]], messy_ranch()), 0)
+      == fit_section(night_of([events[..count] + [later]], messy_ranch()), 0)
   }
 }
 
@@ -97,9 +95,9 @@ test "each spell gets a line under the breakdown, in order, even with no exposur
 
 test "the rough minutes and the spell that an owner reads are those of a plain model" (seed: u32) {
   // The night is too short for two spells.
-  (logs, mount) = (shaky_logs(seed), seed % 5)
-  night = night_of(logs, shaky_ranch())
-  expected = rough_minutes_in(logs, mount, at(0), at(600))
+  (logs, mount) = (rough_air_logs(seed), seed % 5)
+  night = night_of(logs, rough_air_ranch())
+  expected = rough_minutes_in(logs, rough_air_ranch(), mount, at(0), at(600))
   expect night.air_between(mount, at(0), at(600)).rough_minutes().map(rough => rough.minute)
     == expected.map(pair => pair.0)
 
@@ -118,8 +116,8 @@ fn figure_after(label: Str, text: Str) -> F64 {
 }
 
 test "the minutes that an owner reads are those of the log, and add up" (seed: u32) {
-  logs = rough_logs(seed)
-  night = night_of(logs, rough_ranch())
+  logs = messy_logs(seed)
+  night = night_of(logs, messy_ranch())
   report = for_owner("Ann", night, [none, none, none], Zone.new_utc())
   for mount, events in logs {
     var seconds = Map<Text, Int>(), open = 0
@@ -161,9 +159,9 @@ test "at every refresh, a report is that of the lines within a day of the middle
   // M0 writes its log by three clocks in turn, so the middle swings from one to another. Some are
   // about a day apart, so that only a part of their lines is skipped.
   var rng = random.new(seed), written = List<Event>(), done = [0; 3]
-  logs = rough_logs(seed)
+  logs = messy_logs(seed)
   errors = [0s, [-24h, -72h, -500_000h][rng.below(3)], [24h, 72h, 35_000h][rng.below(3)]]
-  var live = night_of([[], logs[1], logs[2]], rough_ranch())
+  var live = night_of([[], logs[1], logs[2]], messy_ranch())
   for _ in 0..12 {
     clock = rng.below(3)
     for event in logs[0][done[clock]..].first_items(1 + rng.below([2, 120][rng.below(2)])) {
@@ -180,7 +178,7 @@ test "at every refresh, a report is that of the lines within a day of the middle
       if is_kept[index] { kept.push(event) }
     }
 
-    (report, morning) = (report_on(live), night_of([written, logs[1], logs[2]], rough_ranch()))
+    (report, morning) = (report_on(live), night_of([written, logs[1], logs[2]], messy_ranch()))
     expect live.telescopes[0].log == log_of(kept)
     expect live.telescopes[0].flutters == flutter.by_minute(log_of(kept).readings)
     expect live.verdicts == morning.verdicts and report == report_on(morning)
@@ -197,15 +195,15 @@ test "whatever follows a shift's word, it's a shift that the mount isn't blamed 
   seed: u32,
   junk: List<u8>,
 ) {
-  // Rough mounts usually take 30 seconds to settle.
+  // These mounts usually take 30 seconds to settle.
   var rng = random.new(seed)
-  var damaged = night_of([], rough_ranch())
+  var damaged = night_of([], messy_ranch())
   var mended = List<Event>()
   var numbers = List<Text>()
   endings = ["10s", "-1", "86401", "NaN", "1,5", "10 20", "5 guide 0 0"].map(
     text => copy text.bytes
   ) + [concat(["?", junk])]
-  for index, event in rough_logs(seed)[0] {
+  for index, event in messy_logs(seed)[0] {
     if event.action is :shift(kind, _) and rng.below(3) > 0 {
       damaged.add_line(0, concat(["{event.at} {kind.name} ", endings[rng.below(endings.size)]]))
       mended.push(Event { ..event, action: :shift(kind, 30s) })
@@ -218,7 +216,7 @@ test "whatever follows a shift's word, it's a shift that the mount isn't blamed 
 
   damaged.refresh()
   expect damaged.telescopes[0].log == log_of(mended)
-  expect damaged.verdicts == night_of([mended], rough_ranch()).verdicts
+  expect damaged.verdicts == night_of([mended], messy_ranch()).verdicts
 
   warnings = report_on(damaged)
     .lines()
@@ -234,7 +232,7 @@ type Mark { second: Second, is_start: Bool }
 type Second = Int where 0 <= it <= 9
 
 test "every end either closes an exposure or is warned of, whenever it comes" (marks: List<Mark>) {
-  var live = night_of([], rough_ranch()), written = List<Event>()
+  var live = night_of([], messy_ranch()), written = List<Event>()
   for mark in marks.first_items(12) {
     event = if mark.is_start { start(mark.second) } else { end(mark.second) }
     written.push(event)
@@ -248,7 +246,7 @@ test "every end either closes an exposure or is warned of, whenever it comes" (m
     }
 
     report = report_on(live)
-    expect report == report_on(night_of([written], rough_ranch()))
+    expect report == report_on(night_of([written], messy_ranch()))
     if ends.first() is some(first) {
       warning = report.lines().first_where(line => line.contains("Warning")) else ""
       expect warning.starts_with("  Warning: {ends.size.with_noun("end", "ends")} with no start")
