@@ -157,7 +157,7 @@ The numbers are those of the rules in NOTES.md. Three gaps apply to all of them:
   changes with what the star does in a shift. The likely gears match a model's too, though it uses
   the program's own fit.
 - **A missing `start`** loses its own exposure and no other, in whatever order the lines come.
-- **The owner's worked examples** are in src/examples.tests, each run live and as the next morning.
+- **The owner's worked examples** are in src/examples/, each run live and as the next morning.
 - **Whether the *right* cause is named,** or any cause at all. That's checked against made-up nights
   with known faults, and not yet against real logs. On generated ones:
   - Drift and a slow worm are never a jolt, and a bad worm is never put down to drift or another
