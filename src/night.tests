@@ -1,4 +1,4 @@
-import math { tau }
+// The tests on each cause are in night/.
 import random
 import ./drawn {
   geared_log, geared_ranch, log_length, messy_logs, messy_ranch, rough_air_logs, rough_air_ranch,
@@ -6,149 +6,89 @@ import ./drawn {
 import ./events { Event }
 import ./flutter
 import ./helpers {
-  at, dither, end, exposures, guide, night_of, ranch_of, ranch_with, readings, sine, slew, start,
-  worm, worm_wave,
+  at, dither, end, exposures, guide, night_of, ranch_with, readings, slew, start, worm, worm_wave,
 }
-import ./model { expected_of, exposures_in, is_excused, rough_minutes_in, shifts_by, sightings }
-import ./ranch { Gear, Mount }
-import ./shape { Point }
+import ./model { expected_of, exposures_in, is_excused, shifts_by, sightings }
+import ./ranch { Gear }
 import ./words
+import ./night/setup { causes, pushed_at }
 
-fn causes(night: Night, mount: Size = 0) -> List<Cause?> {
-  night.verdicts[mount].map(verdict => verdict.cause)
-}
+// --- Judging an exposure on its own readings, and without its shifts
 
-// Three exposures, and a push that lasts 20 seconds.
-fn pushed_at(from: Int) -> List<Event> {
-  exposures(3) + readings(0, 600, second => if from <= second < from + 20 { 6.0 } else { 0.0 })
-}
-
-// Each kick moves the star further off, where it stays.
-fn kicked_at(kicks: [Int]) -> List<Event> {
-  readings(0, 400, second => 6.0 * F64(kicks.count(kick => kick <= second)))
-}
-
-test "a bad worm is blamed from the first exposure that ends after its third turn" {
-  night = night_of([exposures(8) + readings(0, 1600, second => 4.0 * worm_wave(second))])
-  expect causes(night)
-    == List.filled(6, some(Cause.likely_gear(0))) + List.filled(2, some(Cause.gear(0)))
-}
-
-test "after a slew, the worm has to be watched again" {
-  logged = exposures(10) + readings(0, 2000, second => 4.0 * worm_wave(second)) + [slew(1600, 0s)]
-  expect causes(night_of([logged]))[7..] == [some(Cause.gear(0)), :too_early, :too_early]
-}
-
-// Returns the causes in the first half hour of a mount whose worm is its only fault. Its other
-// gear is a sound pulley, and it dithers before each exposure.
-fn causes_with_pulley(period: F64, pulley: F64, size: F64, phase: Int, length: Int) -> List<Cause> {
-  gears: List<Gear> = [Gear { name: "worm", period }, Gear { name: "pulley", period: pulley }]
-  var events = List<Event>()
-  for second in 0..1800 by 2 {
-    age = second % (length + 20)
-    if age == 0 { events.extend([dither(second, 15s), end(second)]) }
-    if age == 20 { events.push(start(second)) }
-    events.push(guide(second, size * sine(second + phase, period)))
-  }
-
-  causes(night_of([events], ranch_with(gears))).filter_map(cause => cause)
-}
-
-test "a sound pulley isn't blamed for a worm that has yet to turn once" {
-  found = causes_with_pulley(598.0, 122.0, 14.0, 485, 120)
-  expect not found.has(:gear(1)) and not found.has(:likely_gear(1))
-}
-
-test "nothing but the worm is blamed on a mount that has no other fault" (seed: u32) {
-  var rng = random.new(seed)
-  (period, pulley) = (380.0 + 220.0 * rng.float(), 50.0 + 80.0 * rng.float())
-  (size, phase) = (2.0 + 14.0 * rng.float(), rng.below(600))
-  for length in [30, 60, 90, 120, 300] {
-    expect causes_with_pulley(period, pulley, size, phase, length)
-      .all(cause => cause is :gear(0) | :likely_gear(0) | :too_early)
+test "the exposures and their judgments are those of a plain model" (seed: u32) {
+  logs = messy_logs(seed)
+  night = night_of(logs, messy_ranch())
+  for mount, verdicts in night.verdicts {
+    expect verdicts.map(verdict => verdict.exposure) == exposures_in(logs[mount])
+    for verdict in verdicts {
+      expected = expected_of(logs[mount], verdict.exposure, [1.5, 2.0, 1.0][mount])
+      expect verdict.judgment.shifting.seconds() == expected.shifting
+      expect verdict.judgment.shape.smear.is_near(expected.smear, 1e-9)
+      expect verdict.judgment.grade == expected.grade
+    }
   }
 }
 
-test "a shared push is the wind, and a lone one isn't" {
-  night = night_of([pushed_at(300), pushed_at(302), pushed_at(500)])
-  expect causes(night, 0) == [none, some(Cause.wind), none]
-  expect causes(night, 1) == [none, some(Cause.wind), none]
-  expect causes(night, 2) == [none, none, some(Cause.unexplained)]
+// The tests on messy nights would say little if these never came up.
+test "messy nights have every kind of verdict" {
+  verdicts = List
+    .filled_by(20, seed => night_of(messy_logs(u32(seed)), messy_ranch()).verdicts.join([]))
+    .join([])
+  for cause in [Cause.gear(0), :drift, :wind, :too_early, :unexplained] {
+    expect verdicts.count(verdict => verdict.cause == cause) >= 5
+  }
+
+  for grade in shape.Grade.all {
+    expect verdicts.count(verdict => verdict.judgment.grade == grade) >= 5
+  }
+
+  for shutter in log.Shutter.all {
+    expect verdicts.count(verdict => verdict.exposure.shutter == shutter) >= 5
+  }
 }
 
-test "a neighbor that's kicked before and after my jolt, and still in between, is no witness" {
-  bumped = exposures(1) + readings(0, 260, second => if second == 150 { 30.0 } else { 0.0 })
-  expect causes(night_of([bumped, kicked_at([125, 175])])) == [some(Cause.unexplained)]
-}
+test "an open exposure is judged on its readings so far" {
+  var night = night_of([[start(0)] + readings(0, 50, _ => 0.0)])
+  expect night.verdicts[0][0].judgment.grade is :usable
 
-test "a mount on the far side of the ranch is no witness" {
-  expect causes(night_of([pushed_at(300), pushed_at(300)], ranch_of(2, spacing: 100.0)))[1]
-    == :unexplained
-}
-
-test "neighbors that dither together don't make a gust" {
-  night = night_of([pushed_at(300), pushed_at(300) + [dither(300, 25s)]])
-  expect causes(night, 0)[1] == :unexplained and causes(night, 1)[1] is none
-}
-
-test "neighbors that were settling when a gust came don't outvote the one that felt it" {
-  settling = pushed_at(300) + [dither(290, 35s)]
-  night = night_of(
-    [pushed_at(300), pushed_at(300), settling, settling, settling],
-    ranch_of(5, spacing: 1.0),
-  )
-  expect causes(night)[1] == :wind
-}
-
-test "a cloud over two drifting mounts isn't a gust" {
-  seen = readings(0, 100, second => 0.07 * F64(second))
-    + readings(125, 200, second => 0.07 * F64(second))
-  night = night_of([exposures(1) + seen, seen])
-  expect night.telescopes[0].jolts_between(at(0), at(200)).is_empty()
-}
-
-test "steady drift on a new target isn't the wind" {
-  drifting = List.filled_by(50, i => guide(204 + 4 * i, 0.0, F64(i)))
-  logged = exposures(2) + readings(0, 200, _ => 0.0) + [slew(200, 0s)] + drifting
-  expect causes(night_of([logged, logged])) == [none, some(Cause.drift)]
-}
-
-test "a neighbor's log can arrive late, or be taken back" {
-  var night = night_of([pushed_at(300), []])
-  expect causes(night)[1] == :unexplained
-
-  for event in pushed_at(300) { night.add_line(1, event.line()) }
+  for event in readings(50, 100, second => F64(second)) { night.add_line(0, event.line()) }
   night.refresh()
-  expect causes(night)[1] == :wind
-
-  night.clear_log(1)
-  night.refresh()
-  expect causes(night)[1] == :unexplained and night.verdicts[1].is_empty()
+  expect night.verdicts[0].map(verdict => verdict.judgment.grade) == [:spoiled]
+  expect night.span() == (at(0), at(99))
 }
 
-test "a neighbor's line can change a verdict half a minute after the exposure ended" {
-  // The neighbor's star is seen at 203, and has been kicked by the time it's next seen.
-  own = [start(0), end(200)] + readings(0, 260, second => if second == 199 { 30.0 } else { 0.0 })
-  var night = night_of([own, readings(0, 204, _ => 0.0)])
-  expect causes(night) == [some(Cause.unexplained)]
+fn expect_shifts_to_change_nothing(logs: [List<Event>], ranch: Ranch) {
+  thrown = logs.map(events => {
+    shifts = events.filter(event => event.action is :shift(_, _))
+    events.map(event => {
+      :guide(ra, dec) = event.action else return event
+      jump = 16.0 * F64(shifts_by(shifts, event.at) % 3)
+      ringing = if is_excused(shifts, event.at) {
+        90.0 * F64(event.at.seconds()).sin()
+      } else {
+        0.0
+      }
 
-  night.add_line(1, guide(233, 12.0).line())
-  night.refresh()
-  expect causes(night) == [some(Cause.wind)]
+      Event { ..event, action: :guide(ra + jump + ringing, dec - jump + ringing) }
+    })
+  })
+
+  (before, after) = (night_of(logs, ranch), night_of(thrown, ranch))
+  for mount, verdicts in before.verdicts {
+    expect after.telescopes[mount].detector.jolts == before.telescopes[mount].detector.jolts
+    expect after.verdicts[mount].map(verdict => (verdict.judgment.grade, verdict.cause))
+      == verdicts.map(verdict => (verdict.judgment.grade, verdict.cause))
+  }
 }
 
-test "one mount's late line isn't missed because another's is recent" {
-  var night = night_of([pushed_at(100), []])
-  night.add_line(0, dither(100, 25s).line())
-  night.add_line(1, guide(600).line())
-  night.refresh()
-  expect causes(night) == [none, none, none]
+test "neither a shift's jump nor its settling changes any grade or cause" (seed: u32) {
+  expect_shifts_to_change_nothing(messy_logs(seed), messy_ranch())
 }
 
-test "minutes of shaking are only the wind where a neighbor shook too" {
-  shaking = readings(0, 600, second => if second >= 100 { 8.0 * F64(second % 3) } else { 0.0 })
-  night = night_of([exposures(3) + shaking, pushed_at(300)])
-  expect causes(night).map(cause => cause == :wind) == [false, true, false]
+test "in rough air, neither a shift's jump nor its settling changes any grade or cause" (
+  seed: u32,
+) {
+  expect_shifts_to_change_nothing(rough_air_logs(seed), rough_air_ranch())
 }
 
 test "a jolt just after an exposure's end doesn't change its cause" {
@@ -162,16 +102,6 @@ test "a kick after an exposure's end doesn't turn its snag into the wind" {
   bumped = readings(0, 260, second => if second == 190 { 6.0 } else { 0.0 })
   night = night_of([snag + [guide(210, each(6.0, 12.0))], bumped])
   expect causes(night) == [some(Cause.unexplained)]
-}
-
-test "an open exposure is judged on its readings so far" {
-  var night = night_of([[start(0)] + readings(0, 50, _ => 0.0)])
-  expect night.verdicts[0][0].judgment.grade is :usable
-
-  for event in readings(50, 100, second => F64(second)) { night.add_line(0, event.line()) }
-  night.refresh()
-  expect night.verdicts[0].map(verdict => verdict.judgment.grade) == [:spoiled]
-  expect night.span() == (at(0), at(99))
 }
 
 // A star that jumps between three places, and holds each for a few seconds or up to a minute.
@@ -203,48 +133,38 @@ test "nothing that my star does after an exposure changes its verdict or its par
   }
 }
 
-// They come less than a minute apart, so they're all in one jolt.
-fn random_kicks(edit rng: random.Rng) -> List<Int> {
-  var kicks: List<Int> = [20 + rng.below(60)]
-  for i in 0..rng.below(5) { kicks.push(kicks[i] + 1 + rng.below(59)) }
-  kicks
+// --- Keeping the verdicts up to date as lines arrive
+
+test "a neighbor's log can arrive late, or be taken back" {
+  var night = night_of([pushed_at(300), []])
+  expect causes(night)[1] == :unexplained
+
+  for event in pushed_at(300) { night.add_line(1, event.line()) }
+  night.refresh()
+  expect causes(night)[1] == :wind
+
+  night.clear_log(1)
+  night.refresh()
+  expect causes(night)[1] == :unexplained and night.verdicts[1].is_empty()
 }
 
-test "there's a gust exactly from the first kick that I felt and a neighbor shared" (seed: u32) {
-  var rng = random.new(seed)
-  (own, theirs) = (random_kicks(edit rng), random_kicks(edit rng))
-  opened = rng.below(150)
-  closed = opened + 1 + rng.below(200)
-  night = night_of([[start(opened), end(closed)] + kicked_at(own), kicked_at(theirs)])
+test "a neighbor's line can change a verdict half a minute after the exposure ended" {
+  // The neighbor's star is seen at 203, and has been kicked by the time it's next seen.
+  own = [start(0), end(200)] + readings(0, 260, second => if second == 199 { 30.0 } else { 0.0 })
+  var night = night_of([own, readings(0, 204, _ => 0.0)])
+  expect causes(night) == [some(Cause.unexplained)]
 
-  // A kick holds the star out of place until the next one, or else through the minute after it.
-  var shared = List<Moment>()
-  for i, kick in own {
-    is_felt = kick < closed and opened < (own.get(i + 1) else kick + 61)
+  night.add_line(1, guide(233, 12.0).line())
+  night.refresh()
+  expect causes(night) == [some(Cause.wind)]
+}
 
-    // Each came in the second before its reading, so 5 seconds between readings may be only 4.
-    if is_felt and theirs.any(other => (other - kick).abs() <= 5) { shared.push(at(kick)) }
-  }
-
-  verdict = night.verdicts[0][0]
-  evidence = night.evidence(0, verdict.exposure) else panic("there are readings")
-  expect evidence.gusts.is_empty() == shared.is_empty()
-  expect verdict.cause != :wind or not shared.is_empty()
-
-  // The star stays where this exposure's shared kicks put it, unless my later ones move it far.
-  pushed = own.filter(kick => kick > opened and shared.has(at(kick)))
-  moved = own.count(kick => pushed.any(first => first <= kick) and pushed.any(last => kick <= last))
-  stays = 10 * own.count(kick => pushed.all(last => last < kick)) < 3 * moved
-
-  wind = evidence.parts(verdict.judgment.shape.direction).wind
-  for i, reading in evidence.readings {
-    is_blown =
-      shared.any(kick => kick <= reading.at) and own.any(kick => reading.at <= at(kick + 60))
-    expect evidence.gusts.any(gust => gust.covers(reading.at)) == is_blown
-
-    is_held = stays and reading.at >= at(own[own.size - 1])
-    expect is_blown or (wind[i] != 0.0) == is_held
-  }
+test "one mount's late line isn't missed because another's is recent" {
+  var night = night_of([pushed_at(100), []])
+  night.add_line(0, dither(100, 25s).line())
+  night.add_line(1, guide(600).line())
+  night.refresh()
+  expect causes(night) == [none, none, none]
 }
 
 type Pause = Int where 0 <= it <= 70
@@ -303,70 +223,6 @@ test "the verdicts are the same however the lines arrive" (steps: List<Step>) {
   expect live.verdicts == night_of(logs).verdicts
 }
 
-test "the exposures and their judgments are those of a plain model" (seed: u32) {
-  logs = messy_logs(seed)
-  night = night_of(logs, messy_ranch())
-  for mount, verdicts in night.verdicts {
-    expect verdicts.map(verdict => verdict.exposure) == exposures_in(logs[mount])
-    for verdict in verdicts {
-      expected = expected_of(logs[mount], verdict.exposure, [1.5, 2.0, 1.0][mount])
-      expect verdict.judgment.shifting.seconds() == expected.shifting
-      expect verdict.judgment.shape.smear.is_near(expected.smear, 1e-9)
-      expect verdict.judgment.grade == expected.grade
-    }
-  }
-}
-
-// The tests on messy nights would say little if these never came up.
-test "messy nights have every kind of verdict" {
-  verdicts = List
-    .filled_by(20, seed => night_of(messy_logs(u32(seed)), messy_ranch()).verdicts.join([]))
-    .join([])
-  for cause in [Cause.gear(0), :drift, :wind, :too_early, :unexplained] {
-    expect verdicts.count(verdict => verdict.cause == cause) >= 5
-  }
-
-  for grade in shape.Grade.all {
-    expect verdicts.count(verdict => verdict.judgment.grade == grade) >= 5
-  }
-
-  for shutter in log.Shutter.all {
-    expect verdicts.count(verdict => verdict.exposure.shutter == shutter) >= 5
-  }
-}
-
-test "neither a shift's jump nor its settling changes any grade or cause" (seed: u32) {
-  expect_shifts_to_change_nothing(messy_logs(seed), messy_ranch())
-}
-
-test "nor do they in rough air" (seed: u32) {
-  expect_shifts_to_change_nothing(rough_air_logs(seed), rough_air_ranch())
-}
-
-fn expect_shifts_to_change_nothing(logs: [List<Event>], ranch: Ranch) {
-  thrown = logs.map(events => {
-    shifts = events.filter(event => event.action is :shift(_, _))
-    events.map(event => {
-      :guide(ra, dec) = event.action else return event
-      jump = 16.0 * F64(shifts_by(shifts, event.at) % 3)
-      ringing = if is_excused(shifts, event.at) {
-        90.0 * F64(event.at.seconds()).sin()
-      } else {
-        0.0
-      }
-
-      Event { ..event, action: :guide(ra + jump + ringing, dec - jump + ringing) }
-    })
-  })
-
-  (before, after) = (night_of(logs, ranch), night_of(thrown, ranch))
-  for mount, verdicts in before.verdicts {
-    expect after.telescopes[mount].detector.jolts == before.telescopes[mount].detector.jolts
-    expect after.verdicts[mount].map(verdict => (verdict.judgment.grade, verdict.cause))
-      == verdicts.map(verdict => (verdict.judgment.grade, verdict.cause))
-  }
-}
-
 test "at every refresh, the verdicts are those of the lines so far, put in order" (seed: u32) {
   // Some lines come minutes late, but those that share a time stay in their order.
   var rng = random.new(seed), delays = Map<Moment, Duration>()
@@ -394,50 +250,6 @@ test "at every refresh, the verdicts are those of the lines so far, put in order
   }
 }
 
-test "an exposure's rough minutes are a plain model's, from the lines of its own time" (seed: u32) {
-  (logs, mount) = (rough_air_logs(seed), seed % 5)
-  night = night_of(logs, rough_air_ranch())
-  for verdict in night.verdicts[mount] {
-    evidence = night.evidence(mount, verdict.exposure) else continue
-    expected =
-      rough_minutes_in(logs, rough_air_ranch(), mount, verdict.exposure.start, verdict.exposure.end)
-    expect evidence.rough_minutes.map(rough => rough.minute) == expected.map(pair => pair.0)
-    expect verdict.cause != :rough_air or not expected.is_empty()
-  }
-}
-
-// The tests on nights of rough air would say little if these never came up.
-test "nights of rough air have exposures that rough air spoiled, and others that it didn't" {
-  verdicts = List
-    .filled_by(10, seed => {
-      night_of(rough_air_logs(u32(seed)), rough_air_ranch()).verdicts.join([])
-    })
-    .join([])
-
-  for cause in [Cause.rough_air, :gear(0), :drift, :wind, :unexplained] {
-    expect verdicts.count(verdict => verdict.cause == cause) >= 5
-  }
-}
-
-test "without my neighbors, there's no rough air, and my judgments are the same" (seed: u32) {
-  logs = rough_air_logs(seed)
-  (shared, alone) = (night_of(logs, rough_air_ranch()), night_of(logs[..1], rough_air_ranch()))
-  expect alone.spells(0).is_empty() and not causes(alone).has(:rough_air)
-  expect alone.verdicts[0].map(verdict => verdict.judgment)
-    == shared.verdicts[0].map(verdict => verdict.judgment)
-}
-
-test "a slow wobble is never put down to rough air" (seed: u32) {
-  // The shaking alone is too small to spoil the exposure.
-  var rng = random.new(seed)
-  (period, size, phase) = (75.0 + 500.0 * rng.float(), 2.5 + 6.0 * rng.float(), rng.below(600))
-  logged = [start(0), end(300)]
-    + readings(0, 300, second => { size * sine(second + phase, period) + 1.2 * F64(second % 2) })
-
-  night = night_of([logged, logged])
-  expect night.spells(0).size == 1 and causes(night) != [some(Cause.rough_air)]
-}
-
 test "at every refresh, rough air's verdicts and spells are those of the next morning" (seed: u32) {
   // A few lines come minutes late, and some logs lag far behind the others.
   var rng = random.new(seed)
@@ -463,6 +275,25 @@ test "at every refresh, rough air's verdicts and spells are those of the next mo
     for other in 0..5 { expect live.spells(other) == morning.spells(other) }
   }
 }
+
+test "at every refresh, the likely gears are those of the next morning" (seed: u32) {
+  // Slews are logged up to five minutes late.
+  var rng = random.new(seed)
+  late = 1s * rng.below(300)
+  logged = geared_log(seed).sorted_by(event => {
+    event.at + if event.action is :shift(:slew, _) { late } else { 0s }
+  })
+
+  var live = Night.new(geared_ranch()), delivered = 0
+  for events in logged.chunks(1 + rng.below(40)) {
+    for event in events { live.add_line(0, event.line()) }
+    delivered += events.size
+    live.refresh()
+    expect live.verdicts == night_of([copy logged[..delivered]], geared_ranch()).verdicts
+  }
+}
+
+// --- The second look
 
 // The worm is bad on every target, and there's one exposure, from 100 to 300.
 fn cause_after(seconds: Int, others: List<Event> = []) -> Cause? {
@@ -569,181 +400,4 @@ test "what the gears do after a slew names none of them for an earlier reading" 
       }
     }
   }
-}
-
-test "at every refresh, the likely gears are those of the next morning" (seed: u32) {
-  // Slews are logged up to five minutes late.
-  var rng = random.new(seed)
-  late = 1s * rng.below(300)
-  logged = geared_log(seed).sorted_by(event => {
-    event.at + if event.action is :shift(:slew, _) { late } else { 0s }
-  })
-
-  var live = Night.new(geared_ranch()), delivered = 0
-  for events in logged.chunks(1 + rng.below(40)) {
-    for event in events { live.add_line(0, event.line()) }
-    delivered += events.size
-    live.refresh()
-    expect live.verdicts == night_of([copy logged[..delivered]], geared_ranch()).verdicts
-  }
-}
-
-// Returns the cause of one exposure of this length, which has some noise on top of this motion.
-// With two mounts, the neighbor's star does the same.
-fn cause_in_noise(
-  length: Int,
-  mounts: Size,
-  edit rng: random.Rng,
-  motion: fn(Int) -> Point,
-) -> Cause? {
-  (step, noise) = (1 + rng.below(3), 0.25 * rng.float())
-  logs = List.filled_by(
-    mounts,
-    _ => [start(0), end(length)] + List.filled_by(length / step, i => {
-      Point { ra, dec } = motion(step * i)
-      guide(step * i, ra + noise * rng.normal(), dec + noise * rng.normal())
-    }),
-  )
-
-  causes(night_of(logs))[0]
-}
-
-// A push that repeats, from the first minute on.
-data Bumps { spacing: Int, length: Int, size: Point }
-
-// They're too small or too brief to spoil an exposure.
-fn small_bumps(edit rng: random.Rng) -> Bumps {
-  (spacing, angle) = (20 + rng.below(100), tau * rng.float())
-  Bumps { spacing, length: 1 + rng.below(spacing / 15), size: polar(3.0, angle) }
-}
-
-fn polar(size: F64, angle: F64) -> Point {
-  Point { ra: size * angle.cos(), dec: size * angle.sin() }
-}
-
-fn Bumps.added_to(self, second: Int, ra: F64, dec: F64) -> Point {
-  if second < 40 or second % @spacing >= @length { return Point { ra, dec } }
-  Point { ra: ra + @size.ra, dec: dec + @size.dec }
-}
-
-test "drift is still drift, however many small jolts break it up" (seed: u32) {
-  var rng = random.new(seed)
-  (length, bumps) = (300 * (1 + rng.below(4)), small_bumps(edit rng))
-
-  // Drift in RA is only named once the worm has turned.
-  angle = if length > 900 { tau * rng.float() } else { tau / 4.0 }
-  rate = polar((5.0 + 10.0 * rng.float()) / F64(length), angle)
-  expect cause_in_noise(length, 1 + rng.below(2), edit rng, second => {
-    bumps.added_to(second, rate.ra * F64(second), rate.dec * F64(second))
-  }) == :drift
-}
-
-test "a worm's first turn is still too early to tell, however many small jolts break it up" (
-  seed: u32,
-) {
-  var rng = random.new(seed)
-  (bumps, size, phase) = (small_bumps(edit rng), 3.0 + 3.0 * rng.float(), rng.below(400))
-  expect cause_in_noise(300, 1 + rng.below(2), edit rng, second => {
-    bumps.added_to(second, size * worm_wave(second + phase), 0.0)
-  }) == :too_early
-}
-
-test "nor does one long push in Dec take a worm's first turn" (seed: u32) {
-  var rng = random.new(seed)
-  (from, length, phase) = (40 + rng.below(260), 1 + rng.below(40), rng.below(400))
-  expect cause_in_noise(300, 1 + rng.below(2), edit rng, second => {
-    Point {
-      ra: 4.0 * worm_wave(second + phase),
-      dec: if from <= second < from + length { 4.0 } else { 0.0 },
-    }
-  }) == :too_early
-}
-
-test "a snag is never too early to tell, nor drift, however it comes and goes" (seed: u32) {
-  var rng = random.new(seed)
-  (length, size) = (60 * (2 + rng.below(5)), polar(6.0 + 6.0 * rng.float(), tau * rng.float()))
-  (from, rise) = (length / 3 + rng.below(length / 3), 1 + rng.below(6))
-  (until, left) = (from + 20 + rng.below(length), [0.0, 0.4, -0.4][rng.below(3)])
-  expect cause_in_noise(length, 1, edit rng, second => {
-    share = if second < until { F64((second - from).clamp(0, rise)) / F64(rise) } else { left }
-    Point { ra: share * size.ra, dec: share * size.dec }
-  }) == :unexplained
-}
-
-test "an exposure is drift exactly when its star drifted while it was watched" (seed: u32) {
-  // Behind each cloud a still star jumps, always the same way, and a drifting one goes on.
-  var rng = random.new(seed)
-  (clouds, clear, is_drifting) = (1 + rng.below(10), 160 + rng.below(100), rng.below(2) == 0)
-  var logged: List<Event> = [start(0)], second = 0
-  for piece in 0..=clouds {
-    if piece > 0 { second += 30 + rng.below(15) }
-    for _ in 0..clear / 2 {
-      dec = if is_drifting { 0.02 * F64(second) } else { 4.0 * F64(piece) }
-      logged.push(guide(second, 0.2 * rng.normal(), dec + 0.2 * rng.normal()))
-      second += 2
-    }
-  }
-
-  expect causes(night_of([logged + [end(second)]]))[0]
-    == if is_drifting { Cause.drift } else { :unexplained }
-}
-
-test "a shared move is the wind, however long it holds and however it lets go" (seed: u32) {
-  var rng = random.new(seed)
-  (length, size) = (300 * (1 + rng.below(4)), polar(5.0 + 5.0 * rng.float(), tau * rng.float()))
-  from = length / 5 + rng.below(length / 2)
-  (until, fall) = (from + length / 5 + rng.below(length), [1, 1, 10, 40][rng.below(4)])
-  expect cause_in_noise(length, 2, edit rng, second => {
-    share = if second < from {
-      0.0
-    } else {
-      F64((until + fall - second).clamp(0, fall)) / F64(fall)
-    }
-
-    Point { ra: share * size.ra, dec: share * size.dec }
-  }) == :wind
-}
-
-fn step_at(from: Int, size: F64, second: Int) -> F64 {
-  if second >= from { size } else { 0.0 }
-}
-
-test "a small shared move doesn't excuse my own snag, before it or after" (seed: u32) {
-  var rng = random.new(seed)
-  (gust, snag) = (100 + rng.below(400), 200 + rng.below(200))
-  if (gust - snag).abs() <= 5 { return }
-  theirs = readings(0, 600, second => step_at(gust, 1.5, second))
-  mine = readings(0, 600, second => step_at(gust, 1.5, second) + step_at(snag, 10.0, second))
-  expect causes(night_of([[start(0), end(600)] + mine, theirs]))[0] == :unexplained
-}
-
-test "a held gust outlasts a stray reading or a cloud, and leaves a larger drift its exposure" {
-  pushed = readings(0, 600, second => step_at(200, 4.0, second))
-  stray = each(230, 300)
-  (mine, cause) = each(
-    (
-      readings(
-        0,
-        600,
-        second => step_at(200, 4.0, second) + if second == stray { 5.0 } else { 0.0 },
-      ),
-      Cause.wind,
-    ),
-    (pushed[..stray + 40] + pushed[stray + 80..], Cause.wind),
-    (readings(0, 600, second => step_at(200, 4.0, second) + 0.003 * F64(second)), Cause.wind),
-    (readings(0, 600, second => step_at(200, 4.0, second) + 0.03 * F64(second)), Cause.drift),
-  )
-
-  ranch = Ranch {
-    name: "Mesa",
-    mounts: ["A", "B"].map(name => Mount { ..helpers.mount(name), gears: [] }),
-  }
-
-  expect causes(night_of([[start(0), end(600)] + mine, pushed], ranch)) == [some(cause)]
-}
-
-test "a gust that was held in one exposure doesn't excuse the next" {
-  theirs = readings(0, 400, second => step_at(100, 4.0, second))
-  mine = readings(0, 400, second => step_at(100, 4.0, second) - step_at(300, 4.0, second))
-  expect causes(night_of([exposures(2) + mine, theirs])) == [some(Cause.wind), :unexplained]
 }
