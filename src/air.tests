@@ -21,7 +21,7 @@ test "a neighbor's flutter has to be at least half of mine" {
   expect is_rough_beside(3.0, [each(1.5, 30.0)]) and not is_rough_beside(3.0, [1.49])
 }
 
-test "it takes one neighbor, and half of those that have a flutter in that minute" {
+test "a rough minute takes one neighbor, and half of those that have a flutter then" {
   expect not is_rough_beside(3.0, [])
   expect is_rough_beside(3.0, [3.0, 0.2]) and is_rough_beside(3.0, [3.0, 0.2, 0.2, 3.0])
   expect not is_rough_beside(3.0, [3.0, 0.2, 0.2])

@@ -20,7 +20,7 @@ test "a star's course goes on through a jolt, without the step that it left" {
   for second, value in course { expect value.is_near(0.02 * F64(second), 1e-3) }
 }
 
-test "it stands still in a jolt that has no calm reading on one side" {
+test "a star's course stands still in a jolt that has no calm reading on one side" {
   expect apart_from(0, 50, second => if second < 50 { 9.0 } else { 2.0 }).1 == List.filled(200, 2.0)
   expect apart_from(150, 200, second => if second < 150 { 2.0 } else { 9.0 }).1
     == List.filled(200, 2.0)

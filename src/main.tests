@@ -51,12 +51,12 @@ test "the terminal is put back after SIGTERM" {
   expect Terminal.mode is :normal and Signals.exit_signal == :term
 }
 
-test "it says so if there's no terminal" {
+test "watch says so if there's no terminal" {
   Terminal.attached = false
   expect main() == 1 and Log.lines.any(line => line.contains("can't use the terminal"))
 }
 
-test "it says what's wrong with the ranch file" {
+test "watch says what's wrong with the ranch file" {
   Fs.write_file("ranch.json", `{"name": "Mesa", "mounts": []}`)
   Stdin.after(1s, "q")
   expect main() == 1 and Log.lines.any(line => line.contains("has no mounts"))

@@ -27,7 +27,7 @@ test "wild readings just before and just after don't count" {
   expect judged(wild).shape.smear == 0.0 and judged(wild).grade is :usable
 }
 
-test "calm readings before and after don't save it" {
+test "calm readings before and after don't save an exposure" {
   calm = readings(0, 999, second => if 100 <= second < 200 { -shake(second, 1.5) } else { 0.0 })
   expect judged(calm).grade is :spoiled
 }

@@ -51,6 +51,9 @@ test "nothing but the worm is blamed on a mount that has no other fault" (seed: 
   }
 }
 
+// This test and the next each fail on 1 or 2 seeds in 10,000, such as 13102 here and 6315 there. A
+// push that's hard to make out against the worm leaves the exposure unexplained, or gives it to the
+// wind. That's a limit in README.md, and a real night can do it, so those inputs stay in.
 test "a worm's first turn is still too early to tell, however many small jolts break it up" (
   seed: u32,
 ) {
@@ -61,6 +64,7 @@ test "a worm's first turn is still too early to tell, however many small jolts b
   }) == :too_early
 }
 
+// This fails on rare seeds too, as is said above.
 test "a worm's first turn is still too early to tell after one long push in Dec" (seed: u32) {
   var rng = random.new(seed)
   (from, length, phase) = (40 + rng.below(260), 1 + rng.below(40), rng.below(400))

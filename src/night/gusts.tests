@@ -94,6 +94,9 @@ test "there's a gust exactly from the first kick that I felt and a neighbor shar
   }
 }
 
+// This fails on about 7 seeds in 10,000, such as 2257, where a gust that lets go gently is called
+// drift, too early to tell or unexplained. That's a limit in README.md, and a real night can do it,
+// so those inputs stay in.
 test "a shared move is the wind, however long it holds and however it lets go" (seed: u32) {
   var rng = random.new(seed)
   (length, size) = (300 * (1 + rng.below(4)), polar(5.0 + 5.0 * rng.float(), tau * rng.float()))
