@@ -5,10 +5,7 @@ import ./fit { Fit, Wave, turns_to_blame }
 import ./flutter { Flutter }
 import ./jolts { Jolt }
 import ./log { Reading }
-import ./shape { Point, centered, mean, weights_of }
-
-// Motion is quick as far as it departs from its average over this long each way.
-const averaging_reach = 15s
+import ./shape { Point, centered, weights_of }
 
 // A star stays where it was put while it's within this share of the move.
 const staying_share = 0.3
@@ -27,34 +24,11 @@ pub data Evidence {
 
 fn is_in(jolts: [Jolt], reading: Reading) -> Bool { jolts.any(jolt => jolt.covers(reading.at)) }
 
-// Splits the readings at each shift, and at each end of a jolt.
-fn Evidence.runs(self) -> List<[Reading]> {
-  @readings.chunks_by(reading => (reading.stretch, is_in(@jolts, reading)))
-}
-
-// Returns the values with each calm one averaged with those around it.
-fn Evidence.steadied(self, weights: [F64], values: [F64]) -> List<F64> {
-  var found = List<F64>()
-  for run in @runs() {
-    (from, to) = (found.size, found.size + run.size)
-    part = values[from..to]
-    found.append(
-      if is_in(@jolts, run[0]) {
-        copy part
-      } else {
-        minus(part, departures(run, weights[from..to], part))
-      }
-    )
-  }
-
-  found
-}
-
 // Returns how far the pushes had moved the star, at each reading while it stayed where it was put.
 fn Evidence.held_motion(self, calm: Calm, values: [F64], drift: [F64]) -> List<F64> {
   var held = List.filled(values.size, 0.0)
   if @pushes.is_empty() { return held }
-  steady = @steadied(calm.weights, values)
+  steady = calm.averaged(values)
   for push in @pushes {
     before = @readings.partition_point(reading => reading.at <= push.last_calm) - 1
     put = @readings.partition_point(reading => reading.at <= push.end) - 1
@@ -83,62 +57,25 @@ fn Evidence.held_motion(self, calm: Calm, values: [F64], drift: [F64]) -> List<F
 // Returns how far each reading in a gust was from the calm ones, and then how far the star was
 // held.
 fn Evidence.gust_motion(self, calm: Calm, unexplained: [F64], drift: [F64]) -> List<F64> {
-  var motion = @held_motion(calm, unexplained, drift), done = 0
-  for stretch in @readings.chunks_by(reading => reading.stretch) {
-    calm_weights = List.filled_by(stretch.size, i => {
-      if calm.is_calm[done + i] { calm.weights[done + i] } else { 0.0 }
-    })
-
-    level = mean(calm_weights, i => unexplained[done + i] - motion[done + i]) else 0.0
-    for i, reading in stretch {
-      if is_in(@gusts, reading) { motion[done + i] = unexplained[done + i] - level }
-    }
-
-    done += stretch.size
+  var motion = @held_motion(calm, unexplained, drift)
+  if @gusts.is_empty() { return motion }
+  levels = calm.levels(minus(unexplained, motion))
+  for i, reading in @readings {
+    if is_in(@gusts, reading) { motion[i] = unexplained[i] - levels[i] }
   }
 
   motion
 }
 
-// Returns how far each value is from the average of those around it.
-fn departures(readings: [Reading], weights: [F64], values: [F64]) -> List<F64> {
-  // Running totals keep this quick, however close together the readings are.
-  var light: List<F64> = [0.0], sums: List<F64> = [0.0]
-  for i, weight in weights {
-    light.push(light[i] + weight)
-    sums.push(sums[i] + weight * values[i])
-  }
-
-  var found = List<F64>(), first = 0, after = 0
-  for i, reading in readings {
-    while reading.at - readings[first].at > averaging_reach { first += 1 }
-    while after < readings.size and readings[after].at - reading.at <= averaging_reach {
-      after += 1
-    }
-
-    seconds = light[after] - light[first]
-    found.push(if seconds > 0.0 { values[i] - (sums[after] - sums[first]) / seconds } else { 0.0 })
-  }
-
-  found
-}
-
-// Returns rough air's part of this motion, which is 0 in jolts and outside rough minutes. No
-// average reaches across a shift or into a jolt, whose jump would look quick.
-fn Evidence.quick_part(self, weights: [F64], motion: [F64]) -> List<F64> {
-  var quick = List.filled(motion.size, 0.0), done = 0
-  if @rough_minutes.is_empty() { return quick }
-  for run in @runs() {
-    (from, to) = (done, done + run.size)
-    done = to
-    if is_in(@jolts, run[0]) { continue }
-    for i, value in departures(run, weights[from..to], motion[from..to]) {
-      is_rough = flutter.size_in(@rough_minutes, run[i].at.round_down(1m)) is not none
-      if is_rough { quick[from + i] = value }
-    }
-  }
-
-  quick
+// Returns rough air's part of this motion, which is how far it departs from its own average. That's
+// 0 in jolts and outside rough minutes.
+fn Evidence.quick_part(self, calm: Calm, motion: [F64]) -> List<F64> {
+  if @rough_minutes.is_empty() { return List.filled(motion.size, 0.0) }
+  averaged = calm.averaged(motion)
+  List.filled_by(motion.size, i => {
+    is_rough = flutter.size_in(@rough_minutes, @readings[i].at.round_down(1m)) is not none
+    if is_rough { motion[i] - averaged[i] } else { 0.0 }
+  })
 }
 
 // The star's motion in one direction, and the parts that add up to it. Each list has a value for
@@ -211,7 +148,7 @@ pub fn Evidence.parts(self, direction: Point) -> Parts {
   unexplained = minus(motion, plus(plus(gears, doubtful), drift))
   wind = @gust_motion(calm, unexplained, drift)
   rest = minus(unexplained, wind)
-  (quick_doubtful, quick_rest) = (@quick_part(weights, doubtful), @quick_part(weights, rest))
+  (quick_doubtful, quick_rest) = (@quick_part(calm, doubtful), @quick_part(calm, rest))
   Parts {
     weights,
     motion,

@@ -2,6 +2,7 @@
 // position along one axis at each reading.
 import ./log { Reading }
 import ./regression { Regression }
+import ./shape { mean }
 
 // If most of the time went on jolts, a slope needs this much of it in one piece.
 const share_for_slope = 0.125
@@ -12,6 +13,9 @@ const speed_reach = 30s
 // A jolt's first and last moves may be too small to count as part of it, so the star's position at
 // this many times on each side can show that it came back.
 const edge_times = 3
+
+// A calm value is averaged with those up to this long before and after it.
+const averaging_reach = 15s
 
 // A jolt that moves the star by no more than `tolerance` in the end leaves no step.
 pub data Calm { readings: [Reading], weights: [F64], is_calm: [Bool], tolerance: F64 }
@@ -107,4 +111,63 @@ pub fn Calm.course(self, values: [F64]) -> List<F64> {
 
   course.grow_to(values.size, course.last() else 0.0)
   course
+}
+
+// Splits the readings wherever the key changes, and returns the positions of each run's first
+// reading and of the one after its last.
+fn Calm.runs_by<K: Equal>(self, key: fn(Size) -> K) -> List<(Size, Size)> {
+  var runs = List<(Size, Size)>(), from: Size = 0
+  for to in 1..=@readings.size {
+    if to < @readings.size and key(to) == key(from) { continue }
+    runs.push((from, to))
+    from = to
+  }
+
+  runs
+}
+
+// Returns, for each reading, the mean of the calm values between the shifts on each side of it.
+// It's 0 if there are none.
+pub fn Calm.levels(self, values: [F64]) -> List<F64> {
+  weights = List.filled_by(@weights.size, i => if @is_calm[i] { @weights[i] } else { 0.0 })
+  var levels = List<F64>()
+  for (from, to) in @runs_by(i => @readings[i].stretch) {
+    levels.grow_to(to, mean(weights[from..to], i => values[from + i]) else 0.0)
+  }
+
+  levels
+}
+
+// Returns the values with each calm one averaged with those around it. No average reaches across a
+// shift or into a jolt, whose own values stay as they are.
+pub fn Calm.averaged(self, values: [F64]) -> List<F64> {
+  var averaged = copy values
+  for (from, to) in @runs_by(i => (@readings[i].stretch, @is_calm[i])) {
+    if @is_calm[from] {
+      average(edit averaged[from..to], @readings[from..to], @weights[from..to])
+    }
+  }
+
+  averaged
+}
+
+// Replaces each value with the average of those around it, unless none of them has any weight.
+fn average(edit values: [F64], readings: [Reading], weights: [F64]) {
+  // Running totals keep this quick, however close together the readings are.
+  var light: List<F64> = [0.0], sums: List<F64> = [0.0]
+  for i, weight in weights {
+    light.push(light[i] + weight)
+    sums.push(sums[i] + weight * values[i])
+  }
+
+  var first = 0, after = 0
+  for i, reading in readings {
+    while reading.at - readings[first].at > averaging_reach { first += 1 }
+    while after < readings.size and readings[after].at - reading.at <= averaging_reach {
+      after += 1
+    }
+
+    seconds = light[after] - light[first]
+    if seconds > 0.0 { values[i] = (sums[after] - sums[first]) / seconds }
+  }
 }
