@@ -6,65 +6,31 @@ import ./flutter { Flutter }
 import ./jolts { Jolt }
 import ./log { Reading }
 import ./shape { Point, centered, weights_of }
+import ./wind_share { Gust }
 
-// A star stays where it was put while it's within this share of the move.
-const staying_share = 0.3
+// A jolt, cut down to the exposure. It has a gust if the neighbors shared one of its kicks.
+pub data FeltJolt { span: Jolt, gust: Gust? }
 
-// What's known of an exposure. `gusts` are the parts of its `jolts` from a shared kick on. Each of
-// the `pushes` is the part of a gust in which shared kicks in this exposure put the star somewhere.
+// What's known of an exposure.
 pub data Evidence {
   readings: [Reading],
   fit: Fit,
-  jolts: List<Jolt>,
-  gusts: List<Jolt>,
-  pushes: List<Jolt> = [],
-  rough_minutes: List<Flutter> = [],
-  tolerance: F64 = 1.0,  // the mount's
+  jolts: List<FeltJolt>,
+  rough_minutes: List<Flutter>,
+  tolerance: F64,  // the mount's
 }
 
-fn is_in(jolts: [Jolt], reading: Reading) -> Bool { jolts.any(jolt => jolt.covers(reading.at)) }
+pub fn Evidence.has_gust(self) -> Bool { @jolts.any(jolt => jolt.gust is not none) }
 
-// Returns how far the pushes had moved the star, at each reading while it stayed where it was put.
-fn Evidence.held_motion(self, calm: Calm, values: [F64], drift: [F64]) -> List<F64> {
-  var held = List.filled(values.size, 0.0)
-  if @pushes.is_empty() { return held }
-  steady = calm.averaged(values)
-  for push in @pushes {
-    before = @readings.partition_point(reading => reading.at <= push.last_calm) - 1
-    put = @readings.partition_point(reading => reading.at <= push.end) - 1
-
-    // The push may have come in a jolt of the mount's own, whose move isn't the wind's.
-    last_calm = calm.is_calm[..=before].find_last_where(is_calm => is_calm) else before
-    is_nearer = (values[put] - values[last_calm]).abs() < (values[put] - values[before]).abs()
-    from = if is_nearer { last_calm } else { before }
-    moved = values[put] - values[from]
-    for i in put..values.size {
-      if @readings[i].stretch != @readings[put].stretch { break }
-
-      // A gust that lets go gently looks like drift, so the star may stay with or without that.
-      away = steady[i] - values[put]
-      if min(away.abs(), (away + drift[i] - drift[put]).abs()) < staying_share * moved.abs() {
-        held[i] = held[from] + moved
-      } else if calm.is_calm[i] {
-        break
-      }
-    }
+// Returns whether each reading is outside every jolt.
+fn Evidence.are_calm(self) -> List<Bool> {
+  var is_calm = List.filled(@readings.size, true)
+  for jolt in @jolts {
+    (from, to) = jolt.span.positions_in(@readings)
+    is_calm[from..to].fill(false)
   }
 
-  held
-}
-
-// Returns how far each reading in a gust was from the calm ones, and then how far the star was
-// held.
-fn Evidence.gust_motion(self, calm: Calm, unexplained: [F64], drift: [F64]) -> List<F64> {
-  var motion = @held_motion(calm, unexplained, drift)
-  if @gusts.is_empty() { return motion }
-  levels = calm.levels(minus(unexplained, motion))
-  for i, reading in @readings {
-    if is_in(@gusts, reading) { motion[i] = unexplained[i] - levels[i] }
-  }
-
-  motion
+  is_calm
 }
 
 // Returns rough air's part of this motion, which is how far it departs from its own average. That's
@@ -126,7 +92,7 @@ pub fn Evidence.parts(self, direction: Point) -> Parts {
   }
 
   // The exposure's own drift, in arcseconds a second, leaves out the jolts and the gears' waves.
-  is_calm = @readings.map(reading => not is_in(@jolts, reading))
+  is_calm = @are_calm()
   calm = Calm { readings: @readings, weights, is_calm, tolerance: @tolerance }
   ra = @readings.map(reading => reading.ra - @fit.gear_error(reading))
   rate = Point { ra: calm.slope(ra), dec: calm.slope(@readings.map(reading => reading.dec)) }
@@ -146,7 +112,7 @@ pub fn Evidence.parts(self, direction: Point) -> Parts {
   }
 
   unexplained = minus(motion, plus(plus(gears, doubtful), drift))
-  wind = @gust_motion(calm, unexplained, drift)
+  wind = wind_share.of(@jolts.filter_map(jolt => jolt.gust), calm, unexplained, drift)
   rest = minus(unexplained, wind)
   (quick_doubtful, quick_rest) = (@quick_part(calm, doubtful), @quick_part(calm, rest))
   Parts {
@@ -202,7 +168,7 @@ fn Evidence.worst_gear(self, parts: Parts, direction: Point) -> Size? {
 pub fn Evidence.cause(self, direction: Point) -> Cause {
   claim if result is :gear(index) { index < @fit.waves.size and @fit.waves[index].turns >= 3 }
   claim result is not :likely_gear(_)
-  claim if result is :wind { not @gusts.is_empty() }
+  claim if result is :wind { @has_gust() }
   claim if result is :rough_air { not @rough_minutes.is_empty() }
 
   // A tie goes to the earlier suspect, which accuses less. Rough air loses to them all.
@@ -213,7 +179,7 @@ pub fn Evidence.cause(self, direction: Point) -> Cause {
     (:drift, parts.share(parts.drift)),
   ]
 
-  if not @gusts.is_empty() { suspects.push((:wind, parts.share(parts.wind))) }
+  if @has_gust() { suspects.push((:wind, parts.share(parts.wind))) }
   if @worst_gear(parts, direction) is some(index) {
     suspects.push((:gear(index), parts.share(parts.gears)))
   }

@@ -20,8 +20,20 @@ fn fit_with(turns: Int, amplitude: F64) -> Fit {
   Fit { at: at(299), since: at(-4000), pointing: 0, waves, ra_drift: 0.0, dec_drift: 0.0 }
 }
 
-fn cause_of(readings: [Reading], fit: Fit, jolts: [Jolt] = [], gusts: [Jolt] = []) -> Cause {
-  Evidence { readings, fit, jolts, gusts }.cause(Shape.of(readings).direction)
+// The first `gusts` of the jolts were shared from their first kick on.
+fn evidence_of(readings: [Reading], fit: Fit, jolts: [Jolt] = [], gusts: Size = 0) -> Evidence {
+  from readings
+
+  felt = List.filled_by(jolts.size, i => FeltJolt {
+    span: jolts[i],
+    gust: if i < gusts { Gust { span: jolts[i], push: none } } else { none },
+  })
+
+  Evidence { readings, fit, jolts: felt, rough_minutes: [], tolerance: 1.0 }
+}
+
+fn cause_of(readings: [Reading], fit: Fit, jolts: [Jolt] = [], gusts: Size = 0) -> Cause {
+  evidence_of(readings, fit, jolts, gusts).cause(Shape.of(readings).direction)
 }
 
 fn jolt(from: Int, to: Int) -> Jolt { Jolt { last_calm: at(from - 1), end: at(to) } }
@@ -63,7 +75,7 @@ test "the larger of two faults is blamed" {
 test "a jolt is only the wind if it's a gust" {
   readings = exposure_of(second => if second >= 250 { (4.0, 3.0) } else { (0.0, 0.0) })
   push = [jolt(250, 299)]
-  expect cause_of(readings, fit_with(3, 0.0), push, push) is :wind
+  expect cause_of(readings, fit_with(3, 0.0), push, gusts: 1) is :wind
   expect cause_of(readings, fit_with(3, 0.0), push) is :unexplained
 }
 
@@ -82,13 +94,7 @@ test "the shares add up to the whole smear" {
     (2.0 * worm_wave(second) + if 40 <= second <= 60 { 6.0 } else { 0.0 }, 0.01 * F64(second))
   })
 
-  evidence = Evidence {
-    readings,
-    fit: fit_with(3, 2.0),
-    jolts: [jolt(40, 60)],
-    gusts: [jolt(40, 60)],
-  }
-
+  evidence = evidence_of(readings, fit_with(3, 2.0), [jolt(40, 60)], gusts: 1)
   parts = evidence.parts(Shape.of(readings).direction)
   shares = [parts.gears, parts.drift, parts.wind, parts.doubtful, parts.rest].map(
     part => parts.share(part)
@@ -104,15 +110,14 @@ test "a gust is measured from the calm readings on its own side of a shift" {
     stretch: second / 100,
   })
 
-  push = [jolt(150, 169)]
-  evidence = Evidence { readings, fit: fit_with(3, 0.0), jolts: push, gusts: push }
+  evidence = evidence_of(readings, fit_with(3, 0.0), [jolt(150, 169)], gusts: 1)
   parts = evidence.parts(Shape.of(readings).direction)
   expect parts.wind[160].is_near(6.0, 1e-9) and parts.share(parts.wind).is_near(1.0, 1e-9)
 }
 
 test "a gear that can't be blamed yet has no part of its own" {
   readings = exposure_of(second => (3.0 * worm_wave(second), 0.0))
-  evidence = Evidence { readings, fit: fit_with(2, 3.0), jolts: [], gusts: [] }
+  evidence = evidence_of(readings, fit_with(2, 3.0))
   parts = evidence.parts(Shape.of(readings).direction)
   expect parts.share(parts.gears) == 0.0 and parts.share(parts.doubtful) > 0.95
 }
@@ -120,7 +125,7 @@ test "a gear that can't be blamed yet has no part of its own" {
 // Returns the smear and each cause's share of it, if the first of these jolts is a gust.
 fn figures_of(readings: [Reading], turns: Int, jolts: [Jolt]) -> List<F64> {
   shape = Shape.of(readings)
-  evidence = Evidence { readings, fit: fit_with(turns, 2.0), jolts, gusts: jolts.first_items(1) }
+  evidence = evidence_of(readings, fit_with(turns, 2.0), jolts, gusts: 1)
   parts = evidence.parts(shape.direction)
   [shape.smear] + [parts.gears, parts.drift, parts.wind, parts.doubtful, parts.rest].map(part => {
     parts.share(part)
@@ -154,8 +159,8 @@ test "nothing that the star does in Dec is ever put in doubt" (seed: u32) {
 
   direction = Shape.of(readings).direction
   only_ra = readings.map(reading => Reading { ..reading, dec: 0.0 })
-  expected = Evidence { readings: only_ra, fit, jolts, gusts: [] }.parts(direction).doubtful
-  parts = Evidence { readings, fit, jolts, gusts: [] }.parts(direction)
+  expected = evidence_of(only_ra, fit, jolts).parts(direction).doubtful
+  parts = evidence_of(readings, fit, jolts).parts(direction)
   for i, value in parts.doubtful {
     expect value.is_near(expected[i], 1e-9)
     expect (value + parts.gears[i] + parts.drift[i] + parts.rest[i]).is_near(parts.motion[i], 1e-9)
@@ -170,7 +175,7 @@ fn rough(minutes: [Int]) -> List<Flutter> {
 
 // The mount's gears are sound, and it has no jolts.
 fn in_rough_air(readings: [Reading], minutes: [Int] = [0, 1, 2, 3, 4]) -> Evidence {
-  Evidence { readings, fit: fit_with(3, 0.0), jolts: [], gusts: [], rough_minutes: rough(minutes) }
+  Evidence { ..evidence_of(readings, fit_with(3, 0.0)), rough_minutes: rough(minutes) }
 }
 
 const along_ra = Point { ra: 1.0, dec: 0.0 }
@@ -200,7 +205,8 @@ test "a snag in rough air gives it nothing" {
     Reading { at: at(second), ra: if 100 <= second <= 120 { 6.0 } else { 0.0 }, dec: 0.0 }
   })
 
-  parts = Evidence { ..in_rough_air(readings), jolts: [jolt(100, 120)] }.parts(along_ra)
+  snag = FeltJolt { span: jolt(100, 120), gust: none }
+  parts = Evidence { ..in_rough_air(readings), jolts: [snag] }.parts(along_ra)
   expect parts.rough_air.all(value => value.is_near(0.0, 1e-9))
 }
 
@@ -214,7 +220,7 @@ test "rough air has just the quick part of what was left, and the others keep th
   )
     .filter(_ => rng.below(3) == 0)
     .map(reading => Reading { ..reading, stretch: if reading.at < at(shift) { 0 } else { 1 } })
-  calm = Evidence { readings, fit: fit_with(rng.below(4), 2.0), jolts, gusts: jolts.first_items(1) }
+  calm = evidence_of(readings, fit_with(rng.below(4), 2.0), jolts, gusts: 1)
   direction = Shape.of(readings).direction
   before = calm.parts(direction)
   after = Evidence { ..calm, rough_minutes: rough(minutes) }.parts(direction)
@@ -231,7 +237,8 @@ test "rough air has just the quick part of what was left, and the others keep th
         continue
       }
 
-      if readings[min(i, j)..=max(i, j)].any(between => is_in(jolts, between)) { continue }
+      between = readings[min(i, j)..=max(i, j)]
+      if between.any(passed => jolts.any(each => each.covers(passed.at))) { continue }
       (sum, light) = (sum + before.weights[j] * left[j], light + before.weights[j])
     }
 

@@ -35,6 +35,12 @@ pub data Jolt { last_calm: Moment, end: Moment }
 
 pub fn Jolt.covers(self, at: Moment) -> Bool { @last_calm < at <= @end }
 
+// Returns the positions of the first reading that the jolt covers, and of the one after the last.
+pub fn Jolt.positions_in(self, readings: [Reading]) -> (Size, Size) {
+  first = readings.partition_point(reading => reading.at <= @last_calm)
+  (first, readings.partition_point(reading => reading.at <= @end))
+}
+
 // A reading that found the star out of place. `from` is the time of the reading before it. It's a
 // kick if the star moved suddenly between the two, as it does at the start of each jolt.
 pub data Stray { from: Moment, at: Moment, is_kick: Bool }

@@ -1,6 +1,6 @@
 // One night on the whole ranch: every mount's log, and a verdict on each of its exposures.
 import ./air { Air, Spell, shook }
-import ./blame { Cause, Evidence }
+import ./blame { Cause, Evidence, FeltJolt }
 import ./flutter { Flutter }
 import ./jolts { Jolt, Stray }
 import ./log { Exposure, Log }
@@ -8,6 +8,7 @@ import ./ranch { Ranch, are_within }
 import ./shape { Judgment, judge, own_readings }
 import ./telescope { Telescope }
 import ./wind
+import ./wind_share { Gust, Push }
 
 // A new line can show a kick since the reading up to 30 seconds before it, and so make a gust of a
 // neighbor's. Verdicts on exposures that ended longer ago than this can't change, except by a
@@ -258,16 +259,18 @@ pub fn Night.evidence(self, mount: Size, exposure: Exposure) -> Evidence? {
     identical(evidence.readings, own_readings(@telescopes[mount].log, exposure))
   }
 
-  claim if result is some(evidence) and not evidence.gusts.is_empty() {
+  claim if result is some(evidence) and evidence.has_gust() {
     any jolt in @jolts_in(mount, exposure) { @gust_in(mount, jolt) is not none }
   }
 
-  claim if result is some(evidence) and not evidence.gusts.is_empty() {
+  claim if result is some(evidence) and evidence.has_gust() {
     @was_jolted_with_a_neighbor(mount, exposure)
   }
 
   claim if result is some(evidence) {
-    every gust in evidence.gusts { @begins_with_a_shared_kick(mount, gust) }
+    every jolt in evidence.jolts {
+      if jolt.gust is some(gust) { @begins_with_a_shared_kick(mount, gust.span) }
+    }
   }
 
   claim if result is some(evidence) and not evidence.rough_minutes.is_empty() {
@@ -285,9 +288,11 @@ pub fn Night.evidence(self, mount: Size, exposure: Exposure) -> Evidence? {
   Evidence {
     readings: telescope.log.readings_between(exposure.start, exposure.end),
     fit: try telescope.fit_before(exposure.end),
-    gusts: jolts.filter_map(jolt => @gust_in(mount, jolt)),
-    pushes: jolts.filter_map(jolt => @push_in(mount, jolt, exposure)),
-    jolts,
+    jolts: jolts.map(span => FeltJolt {
+      span,
+      gust: @gust_in(mount, span)
+        .map(gust => Gust { span: gust, push: @push_in(mount, gust, exposure) }),
+    }),
     rough_minutes: @rough_minutes_in(mount, exposure),
     tolerance: telescope.mount.tolerance,
   }
@@ -354,12 +359,12 @@ pub fn Night.gust_in(self, mount: Size, jolt: Jolt) -> Jolt? {
   Jolt { last_calm: kick.from, end: jolt.end }
 }
 
-// Returns the part of a jolt from its first shared kick in this exposure, for as long as the star
+// Returns the part of a gust from its first shared kick in this exposure, for as long as the star
 // was left where the last shared kick put it.
-fn Night.push_in(self, mount: Size, jolt: Jolt, exposure: Exposure) -> Jolt? {
-  var push = try @gust_in(mount, Jolt { ..jolt, last_calm: max(jolt.last_calm, exposure.start) })
-  strays = @telescopes[mount].detector.strays_within(push.last_calm, push.end)
-  for stray in reverse strays {
+fn Night.push_in(self, mount: Size, gust: Jolt, exposure: Exposure) -> Push? {
+  own = try @gust_in(mount, Jolt { ..gust, last_calm: max(gust.last_calm, exposure.start) })
+  var push = Push { start: own.last_calm, end: own.end }
+  for stray in reverse @telescopes[mount].detector.strays_within(own.last_calm, own.end) {
     if not stray.is_kick { continue }
     if wind.is_gust(stray, @neighbors[mount], @telescopes) { break }
     push.end = stray.from

@@ -75,7 +75,7 @@ test "there's a gust exactly from the first kick that I felt and a neighbor shar
 
   verdict = night.verdicts[0][0]
   evidence = night.evidence(0, verdict.exposure) else panic("there are readings")
-  expect evidence.gusts.is_empty() == shared.is_empty()
+  expect evidence.has_gust() != shared.is_empty()
   expect verdict.cause != :wind or not shared.is_empty()
 
   // The star stays where this exposure's shared kicks put it, unless my later ones move it far.
@@ -87,7 +87,8 @@ test "there's a gust exactly from the first kick that I felt and a neighbor shar
   for i, reading in evidence.readings {
     is_blown =
       shared.any(kick => kick <= reading.at) and own.any(kick => reading.at <= at(kick + 60))
-    expect evidence.gusts.any(gust => gust.covers(reading.at)) == is_blown
+    expect evidence.jolts.any(jolt => jolt.gust is some(gust) and gust.span.covers(reading.at))
+      == is_blown
 
     is_held = stays and reading.at >= at(own[own.size - 1])
     expect is_blown or (wind[i] != 0.0) == is_held
