@@ -33,17 +33,6 @@ fn Evidence.are_calm(self) -> List<Bool> {
   is_calm
 }
 
-// Returns rough air's part of this motion, which is how far it departs from its own average. That's
-// 0 in jolts and outside rough minutes.
-fn Evidence.quick_part(self, calm: Calm, motion: [F64]) -> List<F64> {
-  if @rough_minutes.is_empty() { return List.filled(motion.size, 0.0) }
-  averaged = calm.averaged(motion)
-  List.filled_by(motion.size, i => {
-    is_rough = flutter.size_in(@rough_minutes, @readings[i].at.round_down(1m)) is not none
-    if is_rough { motion[i] - averaged[i] } else { 0.0 }
-  })
-}
-
 // The star's motion in one direction, and the parts that add up to it. Each list has a value for
 // each reading, in arcseconds.
 pub data Parts {
@@ -80,37 +69,84 @@ fn Evidence.can_blame(self, wave: Wave) -> Bool {
   wave.turns >= turns_to_blame and not (@is_slow(wave) and @has_unknown_slow_gear())
 }
 
-pub fn Evidence.parts(self, direction: Point) -> Parts {
-  positions = @readings.map(reading => Point { ra: reading.ra, dec: reading.dec }.along(direction))
-  weights = weights_of(@readings)
-  motion = centered(@readings, weights, positions)
-  nothing = List.filled(motion.size, 0.0)
-  var gears = nothing, doubtful = nothing
+// Returns the motion of all the gears whose waves are chosen.
+fn Evidence.sum_of_gears(
+  self,
+  weights: [F64],
+  direction: Point,
+  is_chosen: fn(Wave) -> Bool,
+) -> List<F64> {
+  var sum = List.filled(@readings.size, 0.0)
   for wave in @fit.waves {
-    edit part = if @can_blame(wave) { gears } else { doubtful }
-    part = plus(part, @gear_motion(weights, wave, direction))
+    if is_chosen(wave) { sum = plus(sum, @gear_motion(weights, wave, direction)) }
   }
 
-  // The exposure's own drift, in arcseconds a second, leaves out the jolts and the gears' waves.
-  is_calm = @are_calm()
-  calm = Calm { readings: @readings, weights, is_calm, tolerance: @tolerance }
+  sum
+}
+
+// The star's steady motion in the exposure, apart from its jolts and the gears' waves.
+data Trend {
+  rate: Point,         // in arcseconds a second
+  seconds: List<F64>,  // each reading's time, from the mean of its stretch
+  ra: List<F64>,       // each reading's RA, less the waves
+}
+
+fn Evidence.trend(self, calm: Calm) -> Trend {
   ra = @readings.map(reading => reading.ra - @fit.gear_error(reading))
   rate = Point { ra: calm.slope(ra), dec: calm.slope(@readings.map(reading => reading.dec)) }
   times = @readings.map(reading => (reading.at - @fit.at).float_seconds())
-  seconds = centered(@readings, weights, times)
-  ra_drift = seconds.map(second => second * rate.ra * direction.ra)
-  var drift = seconds.map(second => second * rate.dec * direction.dec)
+  Trend { rate, seconds: centered(@readings, calm.weights, times), ra }
+}
 
-  // Part of a gear's turn looks like drift in RA, or like a smooth curve that nothing explains. No
-  // gear moves the star in Dec, or jolts it.
-  is_unsure = @has_unknown_slow_gear()
-  if is_unsure { doubtful = plus(doubtful, ra_drift) } else { drift = plus(drift, ra_drift) }
-  if is_unsure and calm.is_at_least_half() {
-    curve = calm.course(minus(ra, seconds.map(second => second * rate.ra)))
-    doubtful =
-      plus(doubtful, centered(@readings, weights, curve.map(value => value * direction.ra)))
-  }
+fn Trend.in_ra(self, direction: Point) -> List<F64> {
+  @seconds.map(second => second * @rate.ra * direction.ra)
+}
 
+fn Trend.in_dec(self, direction: Point) -> List<F64> {
+  @seconds.map(second => second * @rate.dec * direction.dec)
+}
+
+// Part of a gear's turn looks like drift in RA, but no gear moves the star in Dec.
+fn Evidence.drift_part(self, trend: Trend, direction: Point) -> List<F64> {
+  in_dec = trend.in_dec(direction)
+  if @has_unknown_slow_gear() { in_dec } else { plus(in_dec, trend.in_ra(direction)) }
+}
+
+// Returns what may be the doing of gears that can't be blamed yet. A slow one that has no wave may
+// have made the drift in RA, or a smooth curve that nothing explains. But no gear jolts the star.
+fn Evidence.doubtful_part(self, calm: Calm, trend: Trend, direction: Point) -> List<F64> {
+  waves = @sum_of_gears(calm.weights, direction, wave => not @can_blame(wave))
+  if not @has_unknown_slow_gear() { return waves }
+  with_drift = plus(waves, trend.in_ra(direction))
+  if not calm.is_at_least_half() { return with_drift }
+
+  curve = calm.course(minus(trend.ra, trend.seconds.map(second => second * trend.rate.ra)))
+  plus(with_drift, centered(@readings, calm.weights, curve.map(value => value * direction.ra)))
+}
+
+// Returns rough air's part of this motion, which is how far it departs from its own average. That's
+// 0 in jolts and outside rough minutes.
+fn Evidence.quick_part(self, calm: Calm, motion: [F64]) -> List<F64> {
+  if @rough_minutes.is_empty() { return List.filled(motion.size, 0.0) }
+  averaged = calm.averaged(motion)
+  List.filled_by(motion.size, i => {
+    is_rough = flutter.size_in(@rough_minutes, @readings[i].at.round_down(1m)) is not none
+    if is_rough { motion[i] - averaged[i] } else { 0.0 }
+  })
+}
+
+pub fn Evidence.parts(self, direction: Point) -> Parts {
+  (weights, is_calm) = (weights_of(@readings), @are_calm())
+  calm = Calm { readings: @readings, weights, is_calm, tolerance: @tolerance }
+  positions = @readings.map(reading => Point { ra: reading.ra, dec: reading.dec }.along(direction))
+  motion = centered(@readings, weights, positions)
+
+  gears = @sum_of_gears(weights, direction, wave => @can_blame(wave))
+  trend = @trend(calm)
+  drift = @drift_part(trend, direction)
+  doubtful = @doubtful_part(calm, trend, direction)
+
+  // The wind takes from what those leave, and then rough air from what still has no cause.
   unexplained = minus(motion, plus(plus(gears, doubtful), drift))
   wind = wind_share.of(@jolts.filter_map(jolt => jolt.gust), calm, unexplained, drift)
   rest = minus(unexplained, wind)
