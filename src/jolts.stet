@@ -76,6 +76,17 @@ type Track {
   clock: F64 = 0.0,  // It stands still in a jolt, whose readings were left out and not missed.
 }
 
+// Returns the track of a star that's known to be standing where this reading found it.
+fn Track.standing_at(reading: Reading) -> Track {
+  place = Place { ra: reading.ra, dec: reading.dec }
+  Track { recent: place, older: place, count: readings_for_position }
+}
+
+// Returns where a reading found the star, as a place that's this many seconds on from the clock.
+fn Track.place_of(self, reading: Reading, seconds_on: F64) -> Place {
+  Place { time: @clock + seconds_on, ra: reading.ra, dec: reading.dec }
+}
+
 fn Track.add(edit self, place: Place) {
   (@count, @clock) = (@count + 1, place.time)
   weight = max(1.0 / F64(@count), position_weight)
@@ -88,6 +99,10 @@ fn Track.expected_at(self, time: F64) -> Place {
   if span > 0.0 { @older.toward(@recent, (time - @older.time) / span) } else { @recent }
 }
 
+fn Track.distance_off_course(self, place: Place) -> F64 {
+  place.distance_to(@expected_at(place.time))
+}
+
 // Where a star has been lately, and how far it usually wanders from there.
 type Habit {
   track: Track = Track {},
@@ -95,23 +110,19 @@ type Habit {
   usual_gap: Average = Average {},  // in seconds
 }
 
-// `gap` is the seconds since the reading before.
-fn Habit.place_of(self, reading: Reading, gap: F64) -> Place {
-  Place { time: @track.clock + gap, ra: reading.ra, dec: reading.dec }
-}
-
 // Returns how far a reading is from the star's recent position, or 0 if that isn't known.
 fn Habit.distance_to(self, reading: Reading) -> F64 {
-  if @track.count > 0 { @place_of(reading, 0.0).distance_to(@track.recent) } else { 0.0 }
+  if @track.count > 0 { @track.place_of(reading, 0.0).distance_to(@track.recent) } else { 0.0 }
 }
 
+// `gap` is the seconds since the reading before.
 fn Habit.learn(edit self, reading: Reading, gap: F64) {
   if @track.count > 0 {
     @usual_distance.add(@distance_to(reading), distance_weight)
     @usual_gap.add(gap, distance_weight)
   }
 
-  @track.add(@place_of(reading, gap))
+  @track.add(@track.place_of(reading, gap))
 }
 
 // Returns how many times further than usual the star may wander, if readings have been missed. A
@@ -136,12 +147,15 @@ type Unrest {
   still_count: Size = 0,  // of the readings since then
 }
 
-// Takes the next reading, and returns whether the unrest is over.
+// Takes the next reading, and returns whether there has been a lull.
 fn Unrest.see(edit self, reading: Reading, gap: F64, distance: F64) -> Bool {
   @habit.learn(reading, gap)
   if distance > @limit { (@still_since, @still_count) = (reading.at, 0) } else { @still_count += 1 }
   @still_count >= readings_for_distance and reading.at - @still_since >= longest_lull
 }
+
+// A jolt that the star is in is the last of the detector's.
+type State = calm | in_jolt(last_kick: Moment)
 
 pub type Detector {
   pub readonly jolts: List<Jolt> = [],
@@ -150,20 +164,20 @@ pub type Detector {
   habit: Habit = Habit {},  // learned from the calm readings
   unrest: Unrest? = none,
   pub readonly previous: Reading? = none,
-  last_kick: Moment? = none,  // of the jolt that the star is in
+  state: State = :calm,
 }
   claim are_in_order(@jolts)
   claim every jolt in @jolts { jolt.end - jolt.last_calm <= 10m }
   claim every jolt in @jolts { @previous is some(previous) and jolt.end <= previous.at }
   claim if @previous is none {
-    @habit.track.count == 0 and @last_kick is none and @unrest is none
+    @habit.track.count == 0 and @state is :calm and @unrest is none
   }
 
   // The jolt that the star is in is part of the unrest.
   claim if @unrest is some(unrest) {
     @jolts.last() is some(jolt) and unrest.since <= jolt.last_calm
   } else {
-    @last_kick is none
+    @state is :calm
   }
 
   claim every i, stray in @strays {
@@ -180,16 +194,6 @@ pub spec fn are_in_order(jolts: [Jolt]) -> Bool {
 // A move of less than `smallest_jolt` arcseconds isn't a jolt, however still the star has been.
 pub fn Detector.new(smallest_jolt: F64) -> Detector { Detector { smallest_jolt } }
 
-fn Detector.forget_position(edit self) { (@habit.track, @last_kick) = (Track {}, none) }
-
-// Ends a jolt with the star in a new position, from which its very next move may be another.
-fn Detector.settle_at(edit self, reading: Reading) {
-  proved require @previous is not none
-
-  @forget_position()
-  for _ in 0..readings_for_position { @habit.track.add(@habit.place_of(reading, 0.0)) }
-}
-
 fn Detector.limit(self) -> F64 {
   max(@smallest_jolt, sudden_ratio * @habit.usual_distance.value)
 }
@@ -197,25 +201,26 @@ fn Detector.limit(self) -> F64 {
 // Drift and gears also take the star from its recent position, so it has to be off its course too.
 fn Detector.is_sudden(self, place: Place) -> Bool {
   limit = sudden_ratio * @habit.usual_distance.value * @habit.allowance_at(place.time)
-  off_course = place.distance_to(@habit.track.expected_at(place.time))
+  off_course = @habit.track.distance_off_course(place)
   place.distance_to(@habit.track.recent) > limit
     and off_course > max(@smallest_jolt, off_course_share * limit)
 }
 
-// Drift and gears go on during a jolt, so the star may come back further along its course.
+// Drift and gears go on during a jolt, so the star may come back further along its course. The
+// track's clock stopped as the jolt began, so it's behind by the jolt's whole length.
 fn Detector.is_still_off_course(self, reading: Reading, jolt: Jolt) -> Bool {
-  place = @habit.place_of(reading, (reading.at - jolt.last_calm).float_seconds())
-  place.distance_to(@habit.track.expected_at(place.time)) > @limit()
+  length = (reading.at - jolt.last_calm).float_seconds()
+  @habit.track.distance_off_course(@habit.track.place_of(reading, length)) > @limit()
 }
 
 fn Detector.is_out_of_place(self, reading: Reading, gap: F64) -> Bool {
   is_ready = @habit.track.count >= readings_for_position
     and @habit.usual_distance.count >= readings_for_distance
   if not (is_ready and @habit.distance_to(reading) > @limit()) { return false }
-  if @last_kick is not none and @jolts.last() is some(jolt) {
+  if @state is :in_jolt(_) and @jolts.last() is some(jolt) {
     @is_still_off_course(reading, jolt)
   } else {
-    @is_sudden(@habit.place_of(reading, gap))
+    @is_sudden(@habit.track.place_of(reading, gap))
   }
 }
 
@@ -236,65 +241,80 @@ pub fn Detector.add(edit self, reading: Reading) -> Bool {
 
   previous = @previous else reading
   @previous = reading
-  if not reading.follows(previous) {
-    @forget_position()
-    if edit @unrest is some(unrest) { unrest.habit.track = Track {} }
-  }
-
-  if @last_kick is some(kicked) and @jolts.last() is some(jolt) {
-    is_back = previous.at - jolt.end >= longest_pause
-    if is_back { @last_kick = none }
-
-    // If it came back well along its course, its old position would make another jolt at once.
-    has_moved_on = is_back and @habit.distance_to(previous) > @limit() / 2.0
-    if has_moved_on or reading.at - kicked > longest_push { @settle_at(previous) }
-  }
+  if not reading.follows(previous) { @forget_position() }
+  @end_jolt_if_over(previous, reading.at)
 
   gap = (reading.at - previous.at).float_seconds()
   var is_stray = @is_out_of_place(reading, gap)
-  if is_stray and @unrest is some(unrest) and reading.at - unrest.since > longest_unrest {
-    // This is how the star moves now.
-    (@habit, @unrest, @last_kick) = (unrest.habit, none, none)
+  if is_stray and @has_long_unrest(reading.at) {
+    @take_unrest_as_usual()
     is_stray = @is_out_of_place(reading, gap)
   }
 
-  if is_stray {
-    step = (reading.ra - previous.ra).hypot(reading.dec - previous.dec)
-    @record(Stray {
-      from: previous.at,
-      at: reading.at,
-      is_kick: @last_kick is none or step > @limit(),
-    })
-  }
-
-  is_calm = @last_kick is none
-  if edit @unrest is some(unrest) {
-    is_over = unrest.see(reading, gap, @habit.distance_to(reading))
-    if is_over and is_calm { @unrest = none }
-  }
-
-  if is_calm { @habit.learn(reading, gap) }
-  is_calm
+  if is_stray { @record_stray(previous, reading) }
+  @follow_unrest(reading, gap)
+  if @state is :calm { @habit.learn(reading, gap) }
+  @state is :calm
 }
 
-fn Detector.record(edit self, stray: Stray) {
-  proved require @previous?.at == stray.at and stray.from <= stray.at
-  proved require every jolt in @jolts { jolt.end <= stray.from }
-  proved require every earlier in @strays { earlier.at <= stray.from }
-  proved require stray.at - (@unrest?.since else stray.from) <= longest_unrest
+// The star may be anywhere after a shift or a silence, which ends a jolt but not the unrest.
+fn Detector.forget_position(edit self) {
+  (@habit.track, @state) = (Track {}, :calm)
+  if edit @unrest is some(unrest) { unrest.habit.track = Track {} }
+}
 
-  @strays.push(stray)
-  if @last_kick is not none and edit @jolts.last() is some(jolt) {
-    jolt.end = stray.at
+// A jolt is over once the star has been back for more than a pause, or has long had no kick.
+fn Detector.end_jolt_if_over(edit self, previous: Reading, now: Moment) {
+  :in_jolt(last_kick) = @state else return
+  jolt = @jolts[@jolts.size - 1]
+  is_back = previous.at - jolt.end >= longest_pause
+  has_stayed = now - last_kick > longest_push
+  if is_back or has_stayed { @state = :calm }
+
+  // If it came back well along its course, its old position would make another jolt at once. From
+  // the new one, its very next move may be a jolt.
+  has_moved_on = is_back and @habit.distance_to(previous) > @limit() / 2.0
+  if has_stayed or has_moved_on { @habit.track = Track.standing_at(previous) }
+}
+
+fn Detector.has_long_unrest(self, now: Moment) -> Bool {
+  @unrest is some(unrest) and now - unrest.since > longest_unrest
+}
+
+// This is how the star moves now, so a new jolt has to stand out from it.
+fn Detector.take_unrest_as_usual(edit self) {
+  unrest = @unrest else return
+  (@habit, @unrest, @state) = (unrest.habit, none, :calm)
+}
+
+// Begins a jolt, or lengthens the one that the star is in. It also begins the unrest, if need be.
+fn Detector.record_stray(edit self, previous: Reading, reading: Reading) {
+  proved require @previous?.at == reading.at and previous.at <= reading.at
+  proved require every jolt in @jolts { jolt.end <= previous.at }
+  proved require every earlier in @strays { earlier.at <= previous.at }
+  proved require reading.at - (@unrest?.since else previous.at) <= longest_unrest
+
+  step = (reading.ra - previous.ra).hypot(reading.dec - previous.dec)
+  is_kick = @state is :calm or step > @limit()
+  @strays.push(Stray { from: previous.at, at: reading.at, is_kick })
+  if @state is :in_jolt(_) and edit @jolts.last() is some(jolt) {
+    jolt.end = reading.at
   } else {
-    @jolts.push(Jolt { last_calm: stray.from, end: stray.at })
+    @jolts.push(Jolt { last_calm: previous.at, end: reading.at })
   }
 
   if @unrest is none {
-    @unrest = Unrest { since: stray.from, limit: @limit(), habit: @habit, still_since: stray.at }
+    @unrest = Unrest { since: previous.at, limit: @limit(), habit: @habit, still_since: reading.at }
   }
 
-  if stray.is_kick { @last_kick = stray.at }
+  if is_kick { @state = :in_jolt(reading.at) }
+}
+
+// The unrest goes on for as long as the star is in a jolt, and then until there's a lull.
+fn Detector.follow_unrest(edit self, reading: Reading, gap: F64) {
+  edit unrest = @unrest else return
+  is_lull = unrest.see(reading, gap, @habit.distance_to(reading))
+  if is_lull and @state is :calm { @unrest = none }
 }
 
 pub fn Detector.strays_within(self, start: Moment, end: Moment) -> [Stray] {
