@@ -1,5 +1,6 @@
 // Finds the sudden disturbances in one mount's readings.
-import ./log { Exposure, Reading }
+import ./camera { Exposure }
+import ./log { Reading }
 
 // A reading is disturbed if it's this many times further from the star's recent position than
 // usual.

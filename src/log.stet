@@ -1,5 +1,6 @@
 // What one mount did in a night. This is where readings are dropped if they were taken during a
 // deliberate shift, so no other module ever sees one.
+import ./camera { Camera, Exposure }
 import ./events { Arcseconds, Event, ShiftKind }
 
 // The star isn't being watched while readings are further apart than this.
@@ -38,34 +39,14 @@ pub spec fn is_in_order(readings: [Reading]) -> Bool {
 // A shift lasts until the mount has settled from it, and from any before it.
 pub data Shift { kind: ShiftKind, start: Moment, settled: Moment }
 
-// An exposure is abandoned if the next one starts before it has ended.
-pub type Shutter = open | closed | abandoned
-
-// While the shutter is open, `end` is the time of the log's latest event.
-pub data Exposure { start: Moment, end: Moment, shutter: Shutter } where start <= end
-
-pub fn Exposure.length(self) -> Duration { @end - @start }
-
 pub type Log {
   pub readonly readings: List<Reading> = [],
   pub readonly shifts: List<Shift> = [],
-  pub readonly exposures: List<Exposure> = [],
-  pub readonly lone_ends: List<Moment> = [],  // the times of the ends that ended no exposure
+  pub readonly camera: Camera = Camera.new(),
   pub readonly earliest: Moment? = none,
   pub readonly latest: Moment? = none,
   pub readonly slews: List<Moment> = [],  // when each began
-
-  // How many of the last exposures are pairs, whose `start` came while none was open, and whose
-  // `end` has the same time. The last may be open still. They have no length unless an `end` comes
-  // next.
-  pub readonly pairs: Size = 0,
 }
-  claim @pairs <= @exposures.size
-  claim every i in @exposures.size - @pairs..@exposures.size {
-    @exposures[i].shutter is :open
-      or (@exposures[i].shutter is :closed and @exposures[i].end == @exposures[i].start)
-  }
-
   // No reading that's kept was taken during a shift or its settling.
   claim every reading in @readings { not is_shifting(@shifts, reading.at) }
 
@@ -74,16 +55,9 @@ pub type Log {
     reading.stretch == @shifts.count(shift => shift.start <= reading.at)
       and reading.pointing == slews_by(@shifts, reading.at)
   }
-  claim @slews.size == @shifts.count(shift => shift.kind is :slew)
   claim @slews == @shifts.filter(shift => shift.kind is :slew).map(shift => shift.start)
   claim @slews.is_sorted()
 
-  // No moment is in two exposures.
-  claim every i in 0..@exposures.size {
-    every j in 0..i { @exposures[j].end <= @exposures[i].start }
-  }
-
-  claim every i in 0..@exposures.size - 1 { @exposures[i].shutter is not :open }
   claim is_in_order(@readings)
   claim every i in 0..@shifts.size {
     every j in 0..i {
@@ -92,7 +66,7 @@ pub type Log {
   }
   claim every shift in @shifts { @latest is some(latest) and shift.start <= latest }
   claim every reading in @readings { @latest is some(latest) and reading.at <= latest }
-  claim every exposure in @exposures { @latest is some(latest) and exposure.end <= latest }
+  claim every exposure in @camera.exposures { @latest is some(latest) and exposure.end <= latest }
 
 pub spec fn is_shifting(shifts: [Shift], at: Moment) -> Bool {
   any shift in shifts { shift.start <= at <= shift.settled }
@@ -114,140 +88,65 @@ pub fn Log.add(edit self, event: Event) {
   require @accepts(event)
 
   claim @earliest == (old @earliest else event.at) and @latest == event.at
+  claim are_shifts_after(@shifts, old @shifts, event)
+  claim are_readings_after(@readings, old @readings, @shifts, event)
+  claim @camera.is_after(old @camera, event)
 
-  // A shift is recorded with all of its settling time, and never forgotten.
-  claim if event.action is :shift(kind, settle) {
-    @shifts.size == (old @shifts).size + 1
-      and @shifts[..@shifts.size - 1] == old @shifts
-      and @shifts[@shifts.size - 1].kind == kind
-      and @shifts[@shifts.size - 1].start == event.at
-      and @shifts[@shifts.size - 1].settled
-        == max(event.at + settle, (old @shifts).last()?.settled else event.at)
-  } else {
-    @shifts == old @shifts
-  }
-
-  // Every other reading is kept as it was logged, and none is made up.
-  claim identical(@readings.first_items((old @readings).size), old @readings)
-  claim if event.action is :guide(ra, dec) and not is_shifting(@shifts, event.at) {
-    @readings.size == (old @readings).size + 1
-      and @readings.last() is some(kept)
-      and kept.at == event.at
-      and identical(kept.ra, ra)
-      and identical(kept.dec, dec)
-  } else {
-    @readings.size == (old @readings).size
-  }
-
-  // Each `start` opens an exposure, which runs until the next `start` or `end`.
-  claim @exposures.size == (old @exposures).size + if event.action is :start { 1 } else { 0 }
-  claim if event.action is :start {
-    @exposures.last() == Exposure { start: event.at, end: event.at, shutter: :open }
-  }
-
-  // But if that `start` has an `end` with the same time right after it, the `end` is taken first.
-  spec last = (old @exposures).size - 1
-  spec is_swapped = event.action is :end
-    and last >= 1
-    and (old @exposures)[last - 1].shutter is :abandoned
-    and (old @exposures)[last].shutter is :open
-    and (old @exposures)[last].start == event.at
-
-  // And if an `end` follows pairs, each of their exposures runs until the next one begins.
-  spec was_shut = every before in old @exposures { before.shutter is not :open }
-  spec first_pair = (old @exposures).size - old @pairs
-  spec is_chain = event.action is :end and was_shut and old @pairs > 0
-  claim every i, before in old @exposures {
-    if is_chain and i >= first_pair {
-      @exposures[i] == Exposure {
-        ..before,
-        end: if i == last { event.at } else { (old @exposures)[i + 1].start },
-      }
-    } else if is_swapped and i == last - 1 {
-      @exposures[i] == Exposure { ..before, shutter: :closed }
-    } else if before.shutter is :open and not is_swapped {
-      @exposures[i].start == before.start
-        and @exposures[i].end == event.at
-        and (@exposures[i].shutter is :closed) == (event.action is :end)
-        and (@exposures[i].shutter is :abandoned) == (event.action is :start)
-    } else {
-      @exposures[i] == before
-    }
-  }
-
-  // An `end` that finds no exposure open is noted, or else the first pair's is.
-  claim if is_chain {
-    @lone_ends == old @lone_ends + [(old @exposures)[first_pair].start]
-  } else if event.action is :end and was_shut {
-    @lone_ends == old @lone_ends + [event.at]
-  } else {
-    @lone_ends == old @lone_ends
-  }
-
-  claim @pairs == match event.action {
-    :start => if was_shut { old @pairs + 1 } else { 0 }
-    :end => if not was_shut and (old @exposures)[last].start == event.at { old @pairs } else { 0 }
-    :guide(_, _) | :shift(_, _) => old @pairs
-  }
-
-  at = event.at
-  was_open = @exposures.last()?.shutter == :open
-  settled = @shifts.last()?.settled
-  (@earliest, @latest) = (@earliest else at, at)
-  run_on(edit @exposures, event)
+  @camera.add(event)
+  (@earliest, @latest) = (@earliest else event.at, event.at)
   match event.action {
-    :guide(ra, dec) => {
-      if settled is some(moment) and at <= moment { return }
-      @readings.push(Reading { at, ra, dec, stretch: @shifts.size, pointing: @slews.size })
-    }
-    :shift(kind, settle) => {
-      @shifts.push(Shift { kind, start: at, settled: max(at + settle, settled else at) })
-      if kind is :slew { @slews.push(at) }
-    }
-    :start => {
-      @exposures.push(Exposure { start: at, end: at, shutter: :open })
-      @pairs = if was_open { 0 } else { @pairs + 1 }
-    }
-    :end => {
-      if not was_open {
-        @lone_ends.push(chain(edit @exposures[@exposures.size - @pairs..], at))
-      }
-
-      if not was_open or @exposures.last()?.start != at { @pairs = 0 }
-    }
+    :guide(ra, dec) => @add_reading(event.at, ra, dec)
+    :shift(kind, settle) => @add_shift(event.at, kind, settle)
+    :start | :end => {}
   }
 }
 
-// An `end` has followed these pairs, so in each of them one exposure ended as the next began.
-// Returns the time of the `end` that has no start.
-fn chain(edit pairs: [Exposure], end: Moment) -> Moment {
-  for i in 0..pairs.size {
-    pairs[i] = Exposure { ..pairs[i], end: pairs.get(i + 1)?.start else end }
-  }
+fn Log.add_reading(edit self, at: Moment, ra: Arcseconds, dec: Arcseconds) {
+  proved require @latest == at
 
-  pairs.first()?.start else end
+  if @shifts.last() is some(shift) and at <= shift.settled { return }
+  @readings.push(Reading { at, ra, dec, stretch: @shifts.size, pointing: @slews.size })
 }
 
-// Lengthens the open exposure to this event, which may end it.
-fn run_on(edit exposures: [Exposure], event: Event) {
-  last = Size.of(exposures.size - 1) else return
-  start = exposures[last].start
-  if exposures[last].shutter is not :open { return }
+fn Log.add_shift(edit self, at: Moment, kind: ShiftKind, settle: Duration) {
+  proved require @latest == at and every reading in @readings { reading.at < at }
 
-  // When one exposure starts as another ends, the `start` may be written first.
-  is_tie = event.action is :end and event.at == start
-  if is_tie and edit exposures.get(last - 1) is some(earlier) and earlier.shutter is :abandoned {
-    earlier = Exposure { ..earlier, shutter: :closed }
-    return
+  settled = max(at + settle, @shifts.last()?.settled else at)
+  @shifts.push(Shift { kind, start: at, settled })
+  if kind is :slew { @slews.push(at) }
+}
+
+// A shift is recorded with all of its settling time, and never forgotten.
+spec fn are_shifts_after(shifts: [Shift], before: [Shift], event: Event) -> Bool {
+  if event.action is :shift(kind, settle) {
+    shifts.size == before.size + 1
+      and shifts[..before.size] == before
+      and shifts[before.size].kind == kind
+      and shifts[before.size].start == event.at
+      and shifts[before.size].settled
+        == max(event.at + settle, before.last()?.settled else event.at)
+  } else {
+    shifts == before
   }
+}
 
-  shutter: Shutter = match event.action {
-    :start => :abandoned
-    :end => :closed
-    :guide(_, _) | :shift(_, _) => :open
-  }
-
-  exposures[last] = Exposure { start, end: event.at, shutter }
+// Every reading that no shift excuses is kept as it was logged, and none is made up.
+spec fn are_readings_after(
+  readings: [Reading],
+  before: [Reading],
+  shifts: [Shift],
+  event: Event,
+) -> Bool {
+  identical(readings.first_items(before.size), before)
+    and if event.action is :guide(ra, dec) and not is_shifting(shifts, event.at) {
+      readings.size == before.size + 1
+        and readings.last() is some(kept)
+        and kept.at == event.at
+        and identical(kept.ra, ra)
+        and identical(kept.dec, dec)
+    } else {
+      readings.size == before.size
+    }
 }
 
 // Returns the readings from `start` up to, but not including, `end`.

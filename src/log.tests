@@ -1,5 +1,4 @@
-import ./helpers { at, dither, end, guide, log_of, slew, start }
-import ./model { exposures_in }
+import ./helpers { at, dither, end, guide, log_of, slew }
 
 test "readings are dropped from the moment of a shift to the end of its settling" {
   log = log_of([guide(9), guide(10), dither(10, 5s), guide(15), guide(16)])
@@ -17,15 +16,6 @@ test "an event that's out of order isn't accepted" {
   log = log_of([guide(10)])
   expect not log.accepts(guide(9)) and not log.accepts(dither(10, 5s))
   expect log.accepts(end(10)) and log.accepts(dither(11, 5s))
-}
-
-test "an exposure is closed, abandoned or still open" {
-  log = log_of([end(1), start(2), end(5), end(6), start(7), start(9), guide(12)])
-  expect log.exposures == [
-    Exposure { start: at(2), end: at(5), shutter: :closed },
-    Exposure { start: at(7), end: at(9), shutter: :abandoned },
-    Exposure { start: at(9), end: at(12), shutter: :open },
-  ]
 }
 
 test "a reading at the end of one exposure belongs to the next" {
@@ -48,13 +38,4 @@ test "the shifting time is the seconds that any shift covers" (
 
   exposure = Exposure { start: at(from), end: at(from + length), shutter: :closed }
   expect log.shifting_time(exposure) == covered
-}
-
-type Tick = Int where 0 <= it <= 4
-
-test "starts and ends with many ties make a plain model's exposures" (marks: List<(Tick, Bool)>) {
-  events = marks.first_items(12)
-    .map(((second, is_start)) => if is_start { start(second) } else { end(second) })
-    .sorted_by(event => event.at)
-  expect log_of(events).exposures == exposures_in(events)
 }

@@ -1,8 +1,8 @@
 // A slow, plain model of the rules, which works straight from a log's events. It uses the program's
 // types, and none of its logic. Every time is a whole second.
 import math { tau }
+import ./camera { Exposure, Shutter }
 import ./events { Event }
-import ./log { Exposure, Shutter }
 import ./ranch { Ranch }
 import ./shape { Grade }
 

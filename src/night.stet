@@ -1,9 +1,10 @@
 // One night on the whole ranch: every mount's log, and a verdict on each of its exposures.
 import ./air { Air, Spell, shook }
 import ./blame { Cause, Evidence, FeltJolt }
+import ./camera { Exposure }
 import ./flutter { Flutter }
 import ./jolts { Jolt, Stray }
-import ./log { Exposure, Log }
+import ./log { Log }
 import ./ranch { Ranch, are_within }
 import ./shape { Judgment, judge, own_readings }
 import ./telescope { Telescope }
@@ -91,13 +92,14 @@ pub fn Night.refresh(edit self) {
   }
 
   for mount in 0..@telescopes.size {
-    kept = count_unaffected(@verdicts[mount], @telescopes[mount].log.exposures, changes.min())
+    kept =
+      count_unaffected(@verdicts[mount], @telescopes[mount].log.camera.exposures, changes.min())
     @verdicts[mount].truncate(kept)
-    for index in kept..@telescopes[mount].log.exposures.size {
+    for index in kept..@telescopes[mount].log.camera.exposures.size {
       invariant @verdicts[mount].map(verdict => verdict.exposure)
-        == @telescopes[mount].log.exposures[..index]
+        == @telescopes[mount].log.camera.exposures[..index]
 
-      verdict = @verdict_on(mount, @telescopes[mount].log.exposures[index])
+      verdict = @verdict_on(mount, @telescopes[mount].log.camera.exposures[index])
       @verdicts[mount].push(verdict)
     }
 
@@ -144,7 +146,7 @@ spec fn Verdict.is_borne_out(self, telescope: Telescope) -> Bool {
 spec fn Night.has_each_exposure_once(self, mount: Int) -> Bool {
   require 0 <= mount < @telescopes.size
 
-  @verdicts[mount].map(verdict => verdict.exposure) == @telescopes[mount].log.exposures
+  @verdicts[mount].map(verdict => verdict.exposure) == @telescopes[mount].log.camera.exposures
 }
 
 // Returns how many of a mount's first verdicts still stand, given the earliest of the new lines.

@@ -1,5 +1,6 @@
 // The tests on each cause are in night/.
 import random
+import ./camera { Shutter }
 import ./drawn {
   geared_log, geared_ranch, log_length, messy_logs, messy_ranch, rough_air_logs, rough_air_ranch,
 }
@@ -42,7 +43,7 @@ test "messy nights have every kind of verdict" {
     expect verdicts.count(verdict => verdict.judgment.grade == grade) >= 5
   }
 
-  for shutter in log.Shutter.all {
+  for shutter in Shutter.all {
     expect verdicts.count(verdict => verdict.exposure.shutter == shutter) >= 5
   }
 }

@@ -1,6 +1,7 @@
 // The shape of the star that an exposure records, and whether that spoils it.
+import ./camera { Exposure }
 import ./log {
-  Exposure, Log, Reading, Shift, is_in_order, is_spent_shifting, micros_shifting, micros_watched,
+  Log, Reading, Shift, is_in_order, is_spent_shifting, micros_shifting, micros_watched,
 }
 import ./ranch { Positive }
 

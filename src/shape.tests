@@ -4,7 +4,7 @@ import ./helpers { dither, end, guide, log_of, readings, shake, slew, start }
 // Judges an exposure from second 100 to second 200.
 fn judged(events: [Event]) -> Judgment {
   log = log_of(events + [start(100), end(200)])
-  judge(log, log.exposures[0], 1.0)
+  judge(log, log.camera.exposures[0], 1.0)
 }
 
 test "the smear is measured along the star's longest direction" {
@@ -57,7 +57,7 @@ test "an exposure that went mostly on a shift is neither passed nor failed" {
   size = each(0.0, 5.0)
   log = log_of([start(0), dither(0, 290s), end(300)] + readings(0, 300, at => -shake(at, size)))
   expect log.readings.size == 9
-  expect judge(log, log.exposures[0], 1.0).grade is :unjudged
+  expect judge(log, log.camera.exposures[0], 1.0).grade is :unjudged
 }
 
 test "the star has to be watched for over half of an exposure, shifts and all" {

@@ -1,11 +1,12 @@
 // Turns the lines of one mount's log into its readings, jolts, flutters and fits.
+import ./camera { Exposure }
 import ./events { Event }
 import ./fit { Fit }
 import ./flutter { Flutter }
 import ./history { History, micros_on_target }
 import ./jolts { Detector, Jolt }
 import ./lines { Dates, Lines, Skipped }
-import ./log { Exposure, Log, is_shifting }
+import ./log { Log, is_shifting }
 import ./ranch { Mount, duration }
 import ./shape { own_readings }
 
@@ -54,7 +55,7 @@ spec fn is_on_a_line(time: Moment, events: [Event]) -> Bool {
 }
 
 // Whether the log has this event's shift or exposure, or else its reading or a shift to excuse it.
-// No exposure runs on through an `end`, and nor will a pair's.
+// No exposure runs on through an `end`.
 spec fn is_recorded(event: Event, log: Log) -> Bool {
   match event.action {
     :shift(kind, settle) => any shift in log.shifts {
@@ -63,16 +64,8 @@ spec fn is_recorded(event: Event, log: Log) -> Bool {
     :guide(ra, dec) => is_shifting(log.shifts, event.at) or any reading in log.readings {
       reading.at == event.at and identical(reading.ra, ra) and identical(reading.dec, dec)
     }
-    :start => any exposure in log.exposures { exposure.start == event.at }
-    :end => log.latest is some(latest)
-      and event.at <= latest
-      and every i, exposure in log.exposures {
-        event.at <= exposure.start
-          or (exposure.end <= event.at
-            and exposure.shutter is not :open
-            and (i < log.exposures.size - log.pairs
-              or log.exposures.get(i + 1) is some(next) and next.start <= event.at))
-      }
+    :start => any exposure in log.camera.exposures { exposure.start == event.at }
+    :end => log.latest is some(latest) and event.at <= latest and log.camera.is_cut_at(event.at)
   }
 }
 

@@ -1,4 +1,5 @@
 import random
+import ./camera { Shutter }
 import ./helpers { at, dither, end, guide, mount, readings, slew, start, worm_wave }
 
 fn Telescope.add_events(edit self, logged: [Event]) -> Moment? {
@@ -52,7 +53,7 @@ test "a slew starts the count of turns again, and a dither doesn't" {
 // Returns when the fit for a second look at an exposure from 100 to 200 was made.
 fn hindsight_after(shifts: List<Event>) -> Moment? {
   telescope = telescope_after([start(100), end(200)] + readings(0, 1001, worm_wave) + shifts)
-  telescope.fit_in_hindsight(telescope.log.exposures[0])?.at
+  telescope.fit_in_hindsight(telescope.log.camera.exposures[0])?.at
 }
 
 test "hindsight goes as far as the first slew at or after the exposure's end" {
@@ -112,8 +113,8 @@ test "a fast gear's turns are remembered for 20 minutes" {
 test "starts and ends that share a time are taken in the order of their lines" {
   // The reading comes late, so that the lines are sorted.
   telescope = telescope_after([start(0), end(9), start(9), end(9), start(9), guide(1)])
-  expect telescope.log.exposures.map(exposure => (exposure.length(), exposure.shutter))
-    == [(9s, log.Shutter.closed), (0s, log.Shutter.closed), (0s, log.Shutter.open)]
+  expect telescope.log.camera.exposures.map(exposure => (exposure.length(), exposure.shutter))
+    == [(9s, Shutter.closed), (0s, Shutter.closed), (0s, Shutter.open)]
 }
 
 type Length = Int where 1 <= it <= 3
@@ -123,17 +124,17 @@ test "the exposures are those that were taken, in whatever order their lines com
   taken: List<(Rest, Length)>,
   seed: u32,
 ) {
-  var lines = List<Event>(), expected = List<log.Exposure>(), second = 0
+  var lines = List<Event>(), expected = List<Exposure>(), second = 0
   for (rest, length) in taken {
     opened = second + rest
     second = opened + length
     lines.extend([start(opened), guide(opened), end(second)])
-    expected.push(log.Exposure { start: at(opened), end: at(second), shutter: :closed })
+    expected.push(Exposure { start: at(opened), end: at(second), shutter: :closed })
   }
 
   var rng = random.new(seed)
   rng.shuffle(edit lines)
-  expect telescope_after(lines).log.exposures == expected
+  expect telescope_after(lines).log.camera.exposures == expected
 }
 
 test "a line of another night is named first if it comes before an unreadable one" {
@@ -147,7 +148,7 @@ test "a missing start loses its own exposure and no other, in whatever order the
   seed: u32,
 ) {
   var rng = random.new(seed), lines = List<Event>(), second = 0
-  var expected = List<log.Exposure>(), lost = List<Moment>()
+  var expected = List<Exposure>(), lost = List<Moment>()
   for (rest, length) in taken {
     opened = second + rest
     second = opened + length
@@ -156,11 +157,11 @@ test "a missing start loses its own exposure and no other, in whatever order the
       lost.push(at(second))
     } else {
       lines.push(start(opened))
-      expected.push(log.Exposure { start: at(opened), end: at(second), shutter: :closed })
+      expected.push(Exposure { start: at(opened), end: at(second), shutter: :closed })
     }
   }
 
   rng.shuffle(edit lines)
   found = telescope_after(lines).log
-  expect found.exposures == expected and found.lone_ends == lost
+  expect found.camera.exposures == expected and found.camera.lone_ends == lost
 }

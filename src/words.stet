@@ -59,7 +59,7 @@ pub fn warnings(telescope: Telescope, local: Zone) -> List<Text> {
     found.push("{shifts} took the usual settling time, at {noun} {numbers}")
   }
 
-  ends = telescope.log.lone_ends
+  ends = telescope.log.camera.lone_ends
   if ends.first() is some(first) {
     which = if ends.size == 1 { "at" } else { "the first at" }
     time = local.format("%H:%M:%S", first)

@@ -1,6 +1,6 @@
 import ./blame { Cause }
+import ./camera { Exposure, Shutter }
 import ./helpers { at, mount, worm }
-import ./log { Exposure, Shutter }
 import ./ranch { Gear }
 import ./shape { Grade, Judgment, Shape }
 
