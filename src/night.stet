@@ -1,15 +1,11 @@
 // One night on the whole ranch: every mount's log, and a verdict on each of its exposures.
-import ./air { Air, Spell, shook }
-import ./blame { Cause, Evidence, FeltJolt }
+import ./blame { Cause, Evidence }
 import ./camera { Exposure }
-import ./flutter { Flutter }
-import ./jolts { Jolt, Stray }
-import ./log { Log }
 import ./ranch { Ranch, are_within }
 import ./shape { Judgment, judge, own_readings }
 import ./telescope { Telescope }
-import ./wind
-import ./wind_share { Gust, Push }
+
+part night/gusts, night/rough_air
 
 // A new line can show a kick since the reading up to 30 seconds before it, and so make a gust of a
 // neighbor's. Verdicts on exposures that ended longer ago than this can't change, except by a
@@ -19,8 +15,6 @@ const reach_of_a_line = 1m
 // Only a spoiled exposure has a cause.
 pub data Verdict { exposure: Exposure, judgment: Judgment, cause: Cause? }
   where 0s <= judgment.shifting <= exposure.length()
-
-pub data Disturbance { jolt: Jolt, is_gust: Bool }
 
 // The lists are in the order of the ranch's mounts.
 pub type Night {
@@ -174,16 +168,17 @@ fn Night.verdict_on(self, mount: Size, exposure: Exposure) -> Verdict {
   claim (result.cause is not none) == (result.judgment.grade is :spoiled)
   claim result.cause is not some(:likely_gear(_))
 
+  // A gear or the wind is only blamed if the program counted its turns, or found a gust.
   claim if result.cause is some(:gear(index)) {
     @telescopes[mount].fit_before(exposure.end) is some(fit) and fit.waves[index].turns >= 3
   }
 
+  claim if result.cause is some(:wind) { @had_gust(mount, exposure) }
+
+  // These are the owner's rules. The first two follow from those above, but are needed because they
+  // don't rest on the code that counts turns and finds gusts, which might be wrong.
   claim if result.cause is some(:gear(index)) {
     @telescopes[mount].has_watched(3, index, exposure.end)
-  }
-
-  claim if result.cause is some(:wind) {
-    any jolt in @jolts_in(mount, exposure) { @gust_in(mount, jolt) is not none }
   }
 
   claim if result.cause is some(:wind) { @was_jolted_with_a_neighbor(mount, exposure) }
@@ -196,64 +191,6 @@ fn Night.verdict_on(self, mount: Size, exposure: Exposure) -> Verdict {
   Verdict { exposure, judgment, cause: evidence.cause(judgment.shape.direction) }
 }
 
-spec fn is_felt(jolt: Jolt, log: Log, exposure: Exposure) -> Bool {
-  any reading in own_readings(log, exposure) { jolt.last_calm < reading.at <= jolt.end }
-}
-
-// Whether one of the exposure's readings was taken in a jolt, and one of that jolt's kicks from
-// before the exposure's end was shared.
-spec fn Night.was_jolted_with_a_neighbor(self, mount: Size, exposure: Exposure) -> Bool {
-  opaque
-
-  require mount < @telescopes.size
-
-  any jolt in @telescopes[mount].detector.jolts {
-    is_felt(jolt, @telescopes[mount].log, exposure)
-      and any kick in @telescopes[mount].detector.strays {
-        jolt.last_calm <= kick.from
-          and kick.at <= jolt.end
-          and kick.at < exposure.end
-          and @is_shared_kick(mount, kick)
-      }
-  }
-}
-
-// Whether another mount within reach was kicked within 4 seconds of this kick.
-spec fn Night.is_shared_kick(self, mount: Size, kick: Stray) -> Bool {
-  require mount < @telescopes.size
-
-  kick.is_kick and any other in 0..@telescopes.size {
-    other != mount
-      and are_within(@reach, @telescopes[mount].mount, @telescopes[other].mount)
-      and wind.was_kicked_too(@telescopes[other], kick)
-  }
-}
-
-spec fn Night.begins_with_a_shared_kick(self, mount: Size, gust: Jolt) -> Bool {
-  require mount < @telescopes.size
-
-  any kick in @telescopes[mount].detector.strays {
-    kick.from == gust.last_calm and kick.at <= gust.end and @is_shared_kick(mount, kick)
-  }
-}
-
-// Whether this mount and another within reach both fluttered by over its tolerance in one minute,
-// going by the readings from the exposure's time.
-spec fn Night.shook_with_a_neighbor(self, mount: Size, exposure: Exposure) -> Bool {
-  opaque
-
-  require mount < @telescopes.size
-
-  tolerance = @telescopes[mount].mount.tolerance
-  any other in 0..@telescopes.size {
-    other != mount
-      and are_within(@reach, @telescopes[mount].mount, @telescopes[other].mount)
-      and any own in @flutters_in(mount, exposure) {
-        own.size > tolerance and shook(@flutters_in(other, exposure), own.minute, tolerance)
-      }
-  }
-}
-
 // Returns none if the mount had no readings by the end of the exposure.
 pub fn Night.evidence(self, mount: Size, exposure: Exposure) -> Evidence? {
   // The readings that are split among the causes are the ones that were judged.
@@ -261,14 +198,7 @@ pub fn Night.evidence(self, mount: Size, exposure: Exposure) -> Evidence? {
     identical(evidence.readings, own_readings(@telescopes[mount].log, exposure))
   }
 
-  claim if result is some(evidence) and evidence.has_gust() {
-    any jolt in @jolts_in(mount, exposure) { @gust_in(mount, jolt) is not none }
-  }
-
-  claim if result is some(evidence) and evidence.has_gust() {
-    @was_jolted_with_a_neighbor(mount, exposure)
-  }
-
+  claim if result is some(evidence) and evidence.has_gust() { @had_gust(mount, exposure) }
   claim if result is some(evidence) {
     every jolt in evidence.jolts {
       if jolt.gust is some(gust) { @begins_with_a_shared_kick(mount, gust.span) }
@@ -280,131 +210,13 @@ pub fn Night.evidence(self, mount: Size, exposure: Exposure) -> Evidence? {
   }
 
   telescope = @telescopes[mount]
-  jolts = @jolts_in(mount, exposure)
-
-  // The gusts are found from cut jolts, and the claim is about whole ones.
-  prove every cut in jolts {
-    if @gust_in(mount, cut) returns some(_) { @was_jolted_with_a_neighbor(mount, exposure) }
-  }
-
   Evidence {
     readings: telescope.log.readings_between(exposure.start, exposure.end),
     fit: try telescope.fit_before(exposure.end),
-    jolts: jolts.map(span => FeltJolt {
-      span,
-      gust: @gust_in(mount, span)
-        .map(gust => Gust { span: gust, push: @push_in(mount, gust, exposure) }),
-    }),
+    jolts: @felt_jolts(mount, exposure),
     rough_minutes: @rough_minutes_in(mount, exposure),
     tolerance: telescope.mount.tolerance,
   }
-}
-
-// Only the readings from this exposure's time count, the neighbors' too.
-fn Night.rough_minutes_in(self, mount: Size, exposure: Exposure) -> List<Flutter> {
-  claim result.is_empty() or @shook_with_a_neighbor(mount, exposure)
-
-  tolerance = @telescopes[mount].mount.tolerance
-  mine = @flutters_in(mount, exposure)
-
-  // Most of the work is in the neighbors' flutters, which a steady star has no need of.
-  if not mine.any(own => own.size > tolerance) { return [] }
-  theirs = @neighbors[mount].map(other => @flutters_in(other, exposure))
-  rough = Air { tolerance, mine, theirs }.rough_minutes()
-  prove if rough.size > 0 {
-    shook(@flutters_in(mount, exposure), rough[0].minute, tolerance)
-      and any other in @neighbors[mount] {
-        shook(@flutters_in(other, exposure), rough[0].minute, tolerance)
-      }
-  }
-
-  rough
-}
-
-fn Night.flutters_in(self, mount: Size, exposure: Exposure) -> List<Flutter> {
-  claim every found in result { exposure.start.round_down(1m) <= found.minute < exposure.end }
-
-  telescope = @telescopes[mount]
-  flutter.of_part(telescope.log.readings_between(exposure.start, exposure.end), telescope.flutters)
-}
-
-// Minutes of shaking only count as a gust if the neighbors shook during this exposure, so each jolt
-// is cut down to it.
-fn Night.jolts_in(self, mount: Size, exposure: Exposure) -> List<Jolt> {
-  claim every cut in result {
-    any jolt in @telescopes[mount].detector.jolts {
-      is_felt(jolt, @telescopes[mount].log, exposure)
-        and jolt.last_calm <= cut.last_calm
-        and cut.end <= jolt.end
-        and cut.end < exposure.end
-    }
-  }
-
-  telescope = @telescopes[mount]
-  readings = telescope.log.readings_between(exposure.start, exposure.end)
-  telescope.jolts_between(exposure.start, exposure.end)
-    .filter_map(jolt => telescope.detector.cut(jolt, exposure))
-    .filter(cut => readings.any(reading => cut.covers(reading.at)))
-}
-
-// Returns the part of a jolt from the first kick that the neighbors shared. What came before that
-// is the mount's own.
-pub fn Night.gust_in(self, mount: Size, jolt: Jolt) -> Jolt? {
-  claim if result is some(gust) {
-    jolt.last_calm <= gust.last_calm
-      and gust.end == jolt.end
-      and @begins_with_a_shared_kick(mount, gust)
-  }
-
-  kick = try @telescopes[mount].detector.strays_within(jolt.last_calm, jolt.end)
-    .first_where(stray => stray.is_kick and wind.is_gust(stray, @neighbors[mount], @telescopes))
-  Jolt { last_calm: kick.from, end: jolt.end }
-}
-
-// Returns the part of a gust from its first shared kick in this exposure, for as long as the star
-// was left where the last shared kick put it.
-fn Night.push_in(self, mount: Size, gust: Jolt, exposure: Exposure) -> Push? {
-  own = try @gust_in(mount, Jolt { ..gust, last_calm: max(gust.last_calm, exposure.start) })
-  var push = Push { start: own.last_calm, end: own.end }
-  for stray in reverse @telescopes[mount].detector.strays_within(own.last_calm, own.end) {
-    if not stray.is_kick { continue }
-    if wind.is_gust(stray, @neighbors[mount], @telescopes) { break }
-    push.end = stray.from
-  }
-
-  push
-}
-
-// Splits the jolts that overlap this time into the mount's own parts and the gusts, for the screen.
-pub fn Night.disturbances(self, mount: Size, start: Moment, end: Moment) -> List<Disturbance> {
-  var found = List<Disturbance>()
-  for jolt in @telescopes[mount].jolts_between(start, end) {
-    gust = @gust_in(mount, jolt)
-    if gust != jolt {
-      own = Jolt { ..jolt, end: gust?.last_calm else jolt.end }
-      found.push(Disturbance { jolt: own, is_gust: false })
-    }
-
-    if gust is some(shared) { found.push(Disturbance { jolt: shared, is_gust: true }) }
-  }
-
-  found
-}
-
-// Returns the minutes that overlap this time, going by all of the night's readings.
-pub fn Night.air_between(self, mount: Size, start: Moment, end: Moment) -> Air {
-  Air {
-    tolerance: @telescopes[mount].mount.tolerance,
-    mine: flutter.between(@telescopes[mount].flutters, start, end),
-    theirs: @neighbors[mount].map(other => {
-      copy flutter.between(@telescopes[other].flutters, start, end)
-    }),
-  }
-}
-
-pub fn Night.spells(self, mount: Size) -> List<Spell> {
-  (first, latest) = @span() else return []
-  @air_between(mount, first, latest).spells()
 }
 
 // Returns the times of the first and the latest event in any log.

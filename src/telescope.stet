@@ -191,6 +191,8 @@ pub fn Telescope.fit_before(self, time: Moment) -> read Fit? {
       and every gear, wave in known.waves { @has_watched(wave.turns, gear, time) }
   }
 
+  // This follows from the claim above, but the proof of `fit_in_hindsight` needs it spelled out,
+  // because `has_watched` is opaque.
   claim if result is some(known) {
     every gear, wave in known.waves { wave.turns < 3 or @has_watched(3, gear, time) }
   }

@@ -3,10 +3,11 @@ import extra/term_ui as ui
 import extra/tui { Frame, Style }
 import ../breakdown
 import ../log { Reading }
-import ../night { Disturbance, Night }
+import ../night { Night }
 import ../telescope { Telescope }
 import ../words
 import ./app { App, Scene }
+import ./disturbances { Disturbance }
 import ./palette
 import ./plot { Plot, gutter }
 import ./sketch
@@ -82,7 +83,12 @@ fn draw_errors(edit frame: Frame, night: Night, mount: Size, timeline: Timeline,
     graph.curve(stretch, fitted(telescope, stretch, axis), style)
   }
 
-  for Disturbance { jolt, is_gust } in night.disturbances(mount, timeline.start, timeline.end()) {
+  for Disturbance { jolt, is_gust } in disturbances.between(
+    night,
+    mount,
+    timeline.start,
+    timeline.end(),
+  ) {
     moved = telescope.log.readings_between(jolt.last_calm, jolt.end + 1us)
     (_, jolt_style) = palette.jolt_mark(is_gust)
     graph.curve(moved, moved.map(reading => axis.of(reading)), jolt_style)

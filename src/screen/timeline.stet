@@ -2,7 +2,8 @@
 import zone { Zone }
 import extra/tui { Frame, Style }
 import ../breakdown { Outcome }
-import ../night { Disturbance, Night }
+import ../night { Night }
+import ./disturbances { Disturbance }
 import ./palette
 
 pub data Timeline { start: Moment, length: Duration, columns: Size }
@@ -58,7 +59,7 @@ pub fn Timeline.draw_exposures(self, edit frame: Frame, night: Night, mount: Siz
 
   var jolted = Set<Int>()
   if @length <= longest_column_with_jolts * @columns {
-    for Disturbance { jolt, is_gust } in night.disturbances(mount, @start, @end()) {
+    for Disturbance { jolt, is_gust } in disturbances.between(night, mount, @start, @end()) {
       (mark, style) = palette.jolt_mark(is_gust)
       frame.put(@position(jolt.last_calm), 0, mark, style)
       jolted.add(@position(jolt.last_calm))
