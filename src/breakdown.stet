@@ -1,18 +1,25 @@
 // Where the time went while a mount's shutter was open.
 import ./night { Verdict }
 
-pub table Outcome | title: Str            | is_fault: Bool {
-  usable          | "Usable"              | false
-  gears           | "Gears"               | true
-  alignment       | "Alignment (drift)"   | true
-  weather         | "Weather (wind)"      | true
-  rough_air       | "Weather (rough air)" | true
-  unexplained     | "Unexplained"         | true
-  shifting        | "Shifts and settling" | false
-  unjudged        | "Not judged"          | false
+// What an owner may be told cost the most.
+pub type Fault = gears | alignment | weather | unexplained
+
+pub table Outcome | title: Str            | fault: Fault? {
+  usable          | "Usable"              | none
+  gears           | "Gears"               | :gears
+  alignment       | "Alignment (drift)"   | :alignment
+  wind            | "Weather (wind)"      | :weather
+  rough_air       | "Weather (rough air)" | :weather
+  unexplained     | "Unexplained"         | :unexplained
+  shifting        | "Shifts and settling" | none
+  unjudged        | "Not judged"          | none
 }
 
-claim not Outcome.shifting.is_fault
+const outcome_count = Outcome.all.size
+
+pub fn Outcome.is_fault(self) -> Bool { @fault is not none }
+
+claim not Outcome.shifting.is_fault()
 
 // Returns what became of an exposure, going by its readings so far.
 pub fn outlook(verdict: Verdict) -> Outcome {
@@ -21,7 +28,7 @@ pub fn outlook(verdict: Verdict) -> Outcome {
     none => if verdict.judgment.grade is :usable { :usable } else { :unjudged }
     some(:gear(_) | :likely_gear(_)) => :gears
     some(:drift) => :alignment
-    some(:wind) => :weather
+    some(:wind) => :wind
     some(:rough_air) => :rough_air
     some(:too_early | :unexplained) => :unexplained
   }
@@ -39,15 +46,15 @@ pub fn outcome_of(verdict: Verdict) -> Outcome {
   spec is_closed = verdict.exposure.shutter is :closed
   claim (result is :gears) == (is_closed and verdict.cause is some(:gear(_) | :likely_gear(_)))
   claim (result is :alignment) == (is_closed and verdict.cause is some(:drift))
-  claim (result is :weather) == (is_closed and verdict.cause is some(:wind))
+  claim (result is :wind) == (is_closed and verdict.cause is some(:wind))
   claim (result is :rough_air) == (is_closed and verdict.cause is some(:rough_air))
-  claim result.is_fault == (is_closed and verdict.cause is not none)
+  claim result.is_fault() == (is_closed and verdict.cause is not none)
 
   if verdict.exposure.shutter is :open { :unjudged } else { outlook(verdict) }
 }
 
 // The microseconds of each outcome.
-pub type Breakdown { times: [Int; 8] }
+pub type Breakdown { times: [Int; outcome_count] }
   claim every time in @times { time >= 0 }
 
 pub fn Breakdown.time(self, outcome: Outcome) -> Int { @times[Int(outcome)] }
@@ -68,7 +75,7 @@ pub fn Breakdown.of(verdicts: [Verdict]) -> Breakdown {
       })
   }
 
-  var times = [0; 8]
+  var times = [0; outcome_count]
   for verdict in verdicts {
     shifting = verdict.judgment.shifting.micros()
     times[Int(Outcome.shifting)] += shifting
@@ -78,12 +85,13 @@ pub fn Breakdown.of(verdicts: [Verdict]) -> Breakdown {
   Breakdown { times }
 }
 
-// Returns the fault that cost the most, or none if none cost anything. The two kinds of
-// weather count together.
-pub fn Breakdown.worst_fault(self) -> Outcome? {
-  faults = Outcome.all.filter(outcome => outcome.is_fault and @time(outcome) > 0)
-  weather = @time(:weather) + @time(:rough_air)
-  faults.max_by(outcome => if outcome is :weather | :rough_air { weather } else { @time(outcome) })
+fn Breakdown.cost(self, fault: Fault) -> Int {
+  Outcome.all.sum(outcome => if outcome.fault == fault { @time(outcome) } else { 0 })
+}
+
+// Returns the first of the faults that cost the most, or none if none cost anything.
+pub fn Breakdown.worst_fault(self) -> Fault? {
+  Fault.all.filter(fault => @cost(fault) > 0).max_by(fault => @cost(fault))
 }
 
 fn to_tenths(micros: Int) -> Int { (micros + 3_000_000) / 6_000_000 }

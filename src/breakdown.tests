@@ -28,8 +28,8 @@ test "an exposure that's open, abandoned or unwatched isn't usable" {
   expect breakdown.worst_fault() is none
 }
 
-test "the rounded minutes add up, and none is far off" (times: [u32; 8]) {
-  var breakdown = Breakdown { times: [0; 8] }
+test "the rounded minutes add up, and none is far off" (times: [u32; outcome_count]) {
+  var breakdown = Breakdown { times: [0; outcome_count] }
   for index, time in times { breakdown.times[index] = time }
   expect breakdown.tenths().sum(row => row.1) == to_tenths(breakdown.total())
   for (outcome, tenths) in breakdown.tenths() {
@@ -46,6 +46,6 @@ test "wind and rough air count together in what cost the most" {
   // Drift cost 5.
   for (wind, rough) in [(3, 3), (0, 6), (6, 0), (2, 2), (0, 4)] {
     worst = Breakdown { times: [9, 0, 5, wind, rough, 0, 0, 0] }.worst_fault()
-    expect if wind + rough > 5 { worst is some(:weather | :rough_air) } else { worst == :alignment }
+    expect worst == if wind + rough > 5 { Fault.weather } else { :alignment }
   }
 }

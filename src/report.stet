@@ -52,8 +52,8 @@ fn minutes_section(name: Str, breakdown: Breakdown) -> List<Text> {
     none => "  No exposure was found to be spoiled."
     some(:gears) => "  Gears seem to have cost the most."
     some(:alignment) => "  Alignment seems to have cost the most."
-    some(:weather | :rough_air) => "  Weather seems to have cost the most."
-    some(_) => "  The largest loss has no clear cause."
+    some(:weather) => "  Weather seems to have cost the most."
+    some(:unexplained) => "  The largest loss has no clear cause."
   })
 
   lines

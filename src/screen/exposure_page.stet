@@ -61,7 +61,7 @@ fn lanes(parts: Parts) -> List<Lane> {
     Lane { title: "Total", values: parts.motion, style: palette.plain },
     lane_for("Gear", parts.gears, parts, palette.style_of(:gears)),
     lane_for("Drift", parts.drift, parts, palette.style_of(:alignment)),
-    lane_for("Wind", parts.wind, parts, palette.style_of(:weather)),
+    lane_for("Wind", parts.wind, parts, palette.style_of(:wind)),
     lane_for("Rough", parts.rough_air, parts, palette.style_of(:rough_air)),
     lane_for("Rest", parts.rest, parts, palette.muted),
   ]

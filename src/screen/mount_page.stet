@@ -133,7 +133,7 @@ fn draw_jolt_counts(edit frame: Frame, night: Night, mount: Size, timeline: Time
   }
 
   for column, count in counts {
-    style = if count > 1 { palette.style_of(:weather) } else { palette.muted }
+    style = if count > 1 { palette.style_of(:wind) } else { palette.muted }
     frame.put(column, 0, if count > 9 { "+" } else { "{count}" }, style)
   }
 }

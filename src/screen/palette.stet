@@ -13,7 +13,7 @@ pub table style_of(outcome: Outcome) -> Style {
   :usable                => Style { color: :green }
   :gears                 => Style { color: :magenta }
   :alignment             => Style { color: :yellow }
-  :weather               => Style { color: :cyan }
+  :wind                  => Style { color: :cyan }
   :rough_air             => Style { color: :blue }
   :unexplained           => Style { color: :red }
   :shifting or :unjudged => muted
@@ -26,7 +26,7 @@ pub table symbols_of(outcome: Outcome) -> Symbols {
   :usable                => Symbols { mark: "━", fill: "━", word: "usable" }
   :gears                 => Symbols { mark: "G", fill: "─", word: "gear" }
   :alignment             => Symbols { mark: "D", fill: "─", word: "drift" }
-  :weather               => Symbols { mark: "W", fill: "─", word: "wind" }
+  :wind                  => Symbols { mark: "W", fill: "─", word: "wind" }
   :rough_air             => Symbols { mark: "R", fill: "─", word: "rough air" }
   :unexplained           => Symbols { mark: "?", fill: "─", word: "unknown" }
   :shifting or :unjudged => Symbols { mark: "·", fill: "·", word: "unjudged" }
@@ -35,7 +35,9 @@ pub table symbols_of(outcome: Outcome) -> Symbols {
 // Returns a verdict in a dozen columns or so.
 pub fn caption(verdict: Verdict) -> Text {
   outcome = breakdown.outlook(verdict)
-  (word, _) = symbols_of(outcome).word.cut(' ')
+
+  // With its smear, "rough air" would overrun a sketch's card.
+  word = if outcome is :rough_air { "rough" } else { symbols_of(outcome).word }
   if outcome is :unjudged {
     word
   } else {

@@ -46,8 +46,8 @@ fn mount_row(app: App, scene: Scene, mount: Size, timeline_width: Size) {
   night = scene.night
   breakdown = Breakdown.of(night.verdicts[mount])
   usable = breakdown.time(:usable)
-  judged =
-    Outcome.all.sum(outcome => if outcome.is_fault { breakdown.time(outcome) } else { 0 }) + usable
+  judged = Outcome.all.sum(outcome => if outcome.is_fault() { breakdown.time(outcome) } else { 0 })
+    + usable
   status = status_of(scene, mount)
   ui.row(() => {
     name = night.telescopes[mount].mount.name

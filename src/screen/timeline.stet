@@ -48,7 +48,7 @@ pub fn Timeline.draw_exposures(self, edit frame: Frame, night: Night, mount: Siz
   }
 
   // Where several share a column, a spoiled one isn't hidden behind a good one.
-  bars.sort_by(bar => (bar.is_chosen, bar.outcome.is_fault))
+  bars.sort_by(bar => (bar.is_chosen, bar.outcome.is_fault()))
   for bar in bars {
     frame.put(bar.first, 0, palette.symbols_of(bar.outcome).fill.repeat(bar.width), bar.style())
     if bar.outcome is :usable and bar.width > 1 { frame.put(bar.first, 0, "╺", bar.style()) }
@@ -67,7 +67,7 @@ pub fn Timeline.draw_exposures(self, edit frame: Frame, night: Night, mount: Siz
   }
 
   for bar in bars {
-    if not bar.outcome.is_fault { continue }
+    if not bar.outcome.is_fault() { continue }
     var column = bar.first
     while jolted.has(column) and column < bar.first + bar.width - 1 { column += 1 }
     frame.put(column, 0, palette.symbols_of(bar.outcome).mark, bar.style())
