@@ -10,7 +10,7 @@ README.md explains the terms that are used here.
 5. My breakdown counts every minute that my shutter was open, once.
 6. An exposure is never called usable unless the star was watched for most of it.
 7. The verdicts, spells and warnings are the same whether the logs are watched as they grow or read
-   the next morning.
+   the next morning. README.md's limits give two exceptions, for a log that's edited or removed.
 8. One line that's days out never costs me my night.
 9. Rough air is only blamed if a neighbor's star shook too, in the same minute and during my
    exposure.
@@ -106,7 +106,7 @@ README.md explains the terms that are used here.
 
 **Logs**
 - Lines may come out of order. A bad line is skipped, with a warning.
-- A log's middle time is the earlier of two, if it has an even number of readable lines. In `watch`,
+- A log's middle time goes by its readable lines, and is the earlier if there are two. In `watch`,
   lines that were too far from it come back if later lines move it.
 - A line with a good time and then the word `dither` or `slew` is a shift, whatever follows. If the
   rest can't be read, it takes the mount's `settle`, and one warning lists all such lines.
