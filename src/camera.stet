@@ -124,7 +124,6 @@ fn take_ends_first(edit exposures: List<Exposure>, edit lone_ends: List<Moment>,
   claim are_back_to_back(exposures, old exposures, kept)
 
   for done, tie in exposures.split_off(exposures.size - count) {
-    invariant exposures.size == first + done
     invariant if done == 0 {
       exposures == (old exposures)[..first] and lone_ends == old lone_ends
     } else {
