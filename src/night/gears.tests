@@ -64,16 +64,26 @@ test "a worm's first turn is still too early to tell, however many small jolts b
   }) == :too_early
 }
 
-// This fails on rare seeds too, as is said above.
-test "a worm's first turn is still too early to tell after one long push in Dec" (seed: u32) {
+fn cause_after_push_in_dec(seed: u32) -> Cause? {
   var rng = random.new(seed)
   (from, length, phase) = (40 + rng.below(260), 1 + rng.below(40), rng.below(400))
-  expect cause_in_noise(300, 1 + rng.below(2), edit rng, second => {
+  cause_in_noise(300, 1 + rng.below(2), edit rng, second => {
     Point {
       ra: 4.0 * worm_wave(second + phase),
       dec: if from <= second < from + length { 4.0 } else { 0.0 },
     }
-  }) == :too_early
+  })
+}
+
+// This fails on rare seeds too, as is said above. Renaming or moving a test draws other seeds for
+// it, so that alone can bring one up.
+test "one long push in Dec doesn't take a worm's first turn" (seed: u32) {
+  expect cause_after_push_in_dec(seed) == :too_early
+}
+
+// The right answer is "too early to tell". This records what the program says today.
+test "a known limit: a push that's hard to make out can leave a worm's first turn unexplained" {
+  expect cause_after_push_in_dec(1_852_765_996) == :unexplained
 }
 
 test "a snag is never too early to tell, nor drift, however it comes and goes" (seed: u32) {
